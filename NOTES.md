@@ -1,0 +1,41 @@
+# Notes
+
+## Open questions
+The brief doesn't settle these. Each says what the app does for now.
+
+- **Can a promise grow?** No. It would keep its place in line and could push a newer, safe promise out of the certain games. More mentions for a sponsor are a new promise, at the back.
+- **Is there only one producer?** There can be several, so that someone can cover a night. Producers are in charge of accounts too.
+- **Can one salesperson change another's promise?** Yes, so that none is stuck when its seller is away. Each cut records who made it.
+- **What becomes of mentions still owed when a series ends?** They stay owed and are listed as short. They don't carry over to another series.
+
+## Rules that always hold
+Who may do what:
+
+- Nobody sees anything without an account, and nobody gets an account without a producer's invitation.
+- Only a producer sets up a series, says how many mentions fit in each game, and logs results.
+- Only a producer logs an airing, or takes one back.
+- Only sales staff enter or change a promise.
+- Producers and sales staff see everything about every series. Only producers see email addresses.
+- An announcer sees the scores and what's left to read tonight, and nothing else about any promise.
+
+The series and the plan:
+
+- A series ends as soon as one team has won four games, and no game follows that.
+- A game is called certain only if it's played whoever wins the games before it.
+- The oldest promise gets the earliest free slots, and no slot goes to two mentions.
+- A promise is called safe only if all its remaining mentions fit into certain games.
+- A promise never grows, and is never deleted.
+
+What aired:
+
+- Mentions promised always equal those aired plus those still owed.
+- A promise's count of aired mentions is the number in the log, and so is a game's.
+- An old screen can never pay off a mention twice.
+- No game has more mentions aired than fit in it.
+- No mention counts as aired in a game that the series hasn't reached.
+- The log is never rewritten. A mistake is marked as taken back, and stays in it.
+
+## Other rules
+- "Tonight" is the first game that has no result. A date is only a label, and its passing changes no plan.
+- A promise's age is the order in which the server received it.
+- Slots that are unused when a game's result is logged are lost, so a safe promise can become at risk. So can one whose games are given fewer slots.
