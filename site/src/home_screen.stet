@@ -1,0 +1,55 @@
+// The first screen lists every series, and is where a producer sets up a new one.
+import icons { Icon }
+import widgets/dialog
+import ../../src/account
+import ../../src/series { Scoreboard }
+import ./layout { Field, Layout }
+
+view Home() at "/" in Layout {
+  live me = await Server.account.me()
+  live boards = await Server.series.list()
+  var is_adding = false
+
+  <header>
+    <h1>"Series"</h1>
+    if @me.may.has(:produce) {
+      <button class="primary" on.click={@is_adding = true}>
+        <Icon name={icons.plus}/>
+        "New series"
+      </button>
+    }
+    <button on.click={Server.sign_out("/")}>"Sign out"</button>
+  </header>
+  if @boards.is_empty() {
+    <div class="empty">
+      <h2>"No series yet"</h2>
+      <p>"Once a producer has set one up, sales staff can enter what each sponsor is owed."</p>
+    </div>
+  }
+  for board in @boards { <SeriesCard board={board}/> }
+  if @is_adding { <NewSeries on.close={@is_adding = false}/> }
+}
+
+view SeriesCard(board: Scoreboard) {
+  <div class="card series-card">
+    <h2>{board.matchup.title}</h2>
+    <p>"{board.matchup.first_team} and {board.matchup.second_team}"</p>
+  </div>
+}
+
+view NewSeries(on.close) {
+  <dialog.Dialog aria-label="New series" on.close={on.close()}>
+    <form
+      on.submit={
+        _ = await Server.series.create(form)
+        on.close()
+      }
+    >
+      <h2>"New series"</h2>
+      <Field label="Name of the series" name="title" placeholder="Conference Finals" required/>
+      <Field label="First team" name="first_team" required/>
+      <Field label="Second team" name="second_team" required/>
+      <button class="primary">"Create series"</button>
+    </form>
+  </dialog.Dialog>
+}

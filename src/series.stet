@@ -1,0 +1,34 @@
+// Setting up a series, and listing them all.
+import calls
+import unicode
+import server/backend { Tx, User }
+import ./access
+import ./state { Series, SeriesTitle, State, TeamName }
+
+pub data Matchup { title: SeriesTitle, first_team: TeamName, second_team: TeamName }
+
+pub data Scoreboard { key id: Text, matchup: Matchup }
+
+fn Matchup.new(series: Series) -> Matchup {
+  Matchup { title: series.title, first_team: series.first_team, second_team: series.second_team }
+}
+
+// A result is logged by the winner's name, so the two have to differ.
+fn Matchup.check_teams(self) {
+  if unicode.name_key(@first_team) == unicode.name_key(@second_team) {
+    fail calls.invalid("The two teams need different names.", field: "second_team")
+  }
+}
+
+export query list(user: User, db: State) -> List<Scoreboard> {
+  access.all_series(db, user).map(((id, series)) => Scoreboard { id, matchup: Matchup(series) })
+}
+
+export mutation create(edit db: State, edit tx: Tx, matchup: Matchup) -> Text {
+  access.permit(tx, :produce)
+  matchup.check_teams()
+  Matchup { title, first_team, second_team } = matchup
+  id = tx.new_id()
+  db.series.insert(id, Series { title, first_team, second_team })
+  id
+}

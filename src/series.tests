@@ -1,0 +1,34 @@
+import test_tabs { css }
+import server/scenarios { TestClient }
+import ./main { play }
+import ./people { producer, staff }
+
+pub const finals = Matchup { title: "Finals", first_team: "Harbor", second_team: "Ridge" }
+
+test "a producer sets up series, which are listed newest first" with scenarios, test_tabs {
+  play(() => {
+    pat = producer()
+    tab = pat.open_tab("/")
+    expect tab.is_visible("No series yet")
+    _ = pat.send(Server.series.create(finals))
+    tab.click("New series")
+    tab.type("Name of the series", "Semifinal")
+    tab.type("First team", "Lakes")
+    tab.type("Second team", " lakes")
+    tab.click("Create series")
+    expect tab.is_visible("The two teams need different names.")
+    tab.type("Second team", "Mesa")
+    tab.click("Create series")
+    tab.visit("/")
+    expect tab.texts(css(".series-card h2")) == ["Semifinal", "Finals"]
+  })
+}
+
+test "nobody but a producer can set up a series" with scenarios, test_tabs {
+  play(() => {
+    other = staff("sam", each(:sales, :announcer))
+    expect not other.open_tab("/").is_visible("New series")
+    expect other.send(Server.series.create(finals)) fails e
+      and e.message == "Only a producer can do that."
+  })
+}
