@@ -1,4 +1,5 @@
 // Signing in, and a user's own account. Nobody joins by themselves, as people.stet invites them.
+import calls { Edit }
 import server/backend { Password, Session, User }
 import ./access { Action }
 import ./roles { Role }
@@ -6,13 +7,19 @@ import ./state { database, State }
 
 pub type UserName = state.UserName
 
-pub fn name_of(db: State, user_id: Str) -> Text { db.names.get(user_id) else "" }
+pub fn name_of(db: State, user_id: Str) -> UserName { db.names.get(user_id) else "Someone" }
 
 // The page offers just what's in `may`, and doesn't test roles itself.
-pub data Me { name: Text, role: Role, may: List<Action> }
+pub data Me { name: UserName, role: Role, may: List<Action> }
 
 export query me(user: User, db: State) -> Me {
   Me { name: name_of(db, user.id), role: roles.with_rank(user.role), may: access.allowed(user) }
+}
+
+export mutation rename(user: User, edit db: State, change: Edit<UserName>) -> UserName {
+  name = change.over(name_of(db, user.id))
+  db.names.put(user.id, name)
+  name
 }
 
 export mutation sign_in(edit session: Session, email: Text, password: Password) by anyone {

@@ -47,3 +47,12 @@ test "a stranger sees nothing, and can't give themselves an account" with scenar
     expect anonymous().send(inviting) fails e and e.kind is :signed_out
   })
 }
+
+test "the first producer gives themselves their own name" with scenarios, test_tabs {
+  play(() => {
+    tab = signed_in("pat").open_tab("/account")
+    tab.type("Your name", "Pat Okafor")
+    tab.click("Change name")
+    expect tab.has_text("Your menu", "Pat Okafor")
+  })
+}

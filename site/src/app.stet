@@ -1,25 +1,23 @@
 // The page. Each screen is a view with an address. To add one, write it in a file of its own and
 // import that file here.
 import calls { CallError }
-import site
 import ./layout { Layout }
 import ./account_screen
 import ./home_screen
 import ./people_screen
 import ./reset_screens
-import ./sign_in { SignInForm }
-
-// The page's settings, which an ordinary app leaves as they are.
-const config = site.Config {}
+import ./sign_in { Welcome }
 
 // This takes a screen's place if there's no such address, or if a query that the screen awaits is
 // refused.
 view ErrorPage(error: CallError) at else in Layout {
   // If a session has just ended, the layout is already offering a sign-in.
   if error.kind is :signed_out and not Server.session_ended {
-    <SignInForm/>
+    <Welcome/>
   } else {
-    <h1>{error.message}</h1>
-    <a href="/">"See all series"</a>
+    <main class="flow narrow">
+      <h1>{error.message}</h1>
+      <p><a href="/">"See all series"</a></p>
+    </main>
   }
 }

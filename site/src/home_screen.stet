@@ -1,11 +1,10 @@
 // The first screen lists every series, and is where a producer sets up a new one.
 import icons { Icon }
-import widgets/dialog
 import ../../src/account
 import ../../src/series { Scoreboard }
-import ./layout { Field, Layout }
+import ./layout { Field, FormButtons, Modal, Office }
 
-view Home() at "/" in Layout {
+view Home() at "/" in Office {
   live me = await Server.account.me()
   live boards = await Server.series.list()
   var is_adding = false
@@ -18,7 +17,6 @@ view Home() at "/" in Layout {
         "New series"
       </button>
     }
-    <button on.click={Server.sign_out("/")}>"Sign out"</button>
   </header>
   if @boards.is_empty() {
     <div class="empty">
@@ -38,18 +36,17 @@ view SeriesCard(board: Scoreboard) {
 }
 
 view NewSeries(on.close) {
-  <dialog.Dialog aria-label="New series" on.close={on.close()}>
+  <Modal title="New series" on.close={on.close()}>
     <form
       on.submit={
         _ = await Server.series.create(form)
         on.close()
       }
     >
-      <h2>"New series"</h2>
       <Field label="Name of the series" name="title" placeholder="Conference Finals" required/>
       <Field label="First team" name="first_team" required/>
       <Field label="Second team" name="second_team" required/>
-      <button class="primary">"Create series"</button>
+      <FormButtons submit="Create series" on.cancel={on.close()}/>
     </form>
-  </dialog.Dialog>
+  </Modal>
 }

@@ -1,72 +1,111 @@
-// The staff's list of accounts. For anyone else the query is refused, and they get the error page.
+// The producers' list of accounts. For anyone else the query is refused, and they get the error
+// page.
+import fields
+import icons { Icon }
+import extra/data_table
+import widgets/menus
+import widgets/toasts
 import ../../src/people { Person }
 import ../../src/roles { Role }
-import ./layout { Field, Layout }
+import ./layout { Field, FormButtons, Modal, Office }
 
-view PeopleScreen() at "/people" in Layout {
-  live everyone = await Server.people.list()
+data PersonRow { person: Person, status: Text }
 
-  <title>"People"</title>
-  <nav><a href="/account">"Back"</a></nav>
-  <h1>"People"</h1>
-  <ul class="list">
-    for person in @everyone { <PersonRow person={person}/> }
-  </ul>
-  <h2>"Invite someone"</h2>
-  <form
-    class="card"
-    on.submit={
-      await Server.people.invite(form)
-      form.reset()
-    }
-  >
-    <Field label="Their name" name="name" required autocomplete="off"/>
-    <Field label="Their email" name="email" type="email" required autocomplete="off"/>
-    <label>
-      "Their role"
-      <select name="role">
-        for role in Role.all key role {
-          <option value={role}>{role.name}</option>
-        }
-      </select>
-    </label>
-    <button class="primary">"Invite"</button>
-  </form>
+PersonRow is fields.Fields
+
+fn PersonRow.new(person: Person) -> PersonRow {
+  status = if person.is_disabled {
+    "Disabled"
+  } else if person.is_invited {
+    "Invited"
+  } else {
+    "Active"
+  }
+
+  PersonRow { person, status }
 }
 
-view PersonRow(person: Person) {
-  <li tabindex="-1">
-    <div>
-      "{person.name} ({person.email})"
-      <small>
-        {person.role.name}
-        if person.is_invited { ", invited" }
-      </small>
-    </div>
-    if person.may_change {
-      for role in Role.all.filter(it => it != person.role) key role {
-        <button
-          aria-label="Make {person.email} {role.name}"
-          on.click={await Server.people.set_role(person.id, role)}
-        >
-          "Make {role.name}"
-        </button>
-      }
-      verb = if person.is_disabled { "Enable" } else { "Disable" }
-      <button
-        aria-label="{verb} {person.email}"
-        on.click={await Server.people.set_disabled(person.id, not person.is_disabled)}
-      >
-        {verb}
-      </button>
-      if person.is_invited {
-        <button
-          aria-label="Delete {person.email}"
-          on.click={await Server.people.withdraw(person.id)}
-        >
-          "Delete"
-        </button>
+table duties(role: Role) -> Str {
+  :announcer => "sees tonight's reads"
+  :sales     => "enters promises"
+  :producer  => "logs games, and manages people"
+}
+
+view PeopleScreen() at "/people" in Office {
+  live everyone = await Server.people.list()
+  live columns = [
+    data_table.column("person.name", "Name"),
+    data_table.column("person.email", "Email"),
+    data_table.column("person.role", "Role"),
+    data_table.column("status", "Status"),
+    data_table.actions_column("Change"),
+  ]
+  live table = data_table.table(@everyone.map(PersonRow.new), row => row.person.id, @columns)
+  var is_inviting = false
+
+  <title>"People"</title>
+  <header>
+    <hgroup>
+      <h1>"People"</h1>
+      <p>"Only those you invite can sign in."</p>
+    </hgroup>
+    <button class="primary" on.click={@is_inviting = true}>
+      <Icon name={icons.user_plus}/>
+      "Invite someone"
+    </button>
+  </header>
+  <data_table.Table table={@table} label="People">
+    view cell(row, field) {
+      match field {
+        "person.role" => <span class="badge">{row.person.role.title}</span>
+        "actions" => if row.person.may_change { <PersonMenu person={row.person}/> }
+        else => "{@table.cell_text(row, field)}"
       }
     }
-  </li>
+  </data_table.Table>
+  if @is_inviting { <Invitation on.close={@is_inviting = false}/> }
+}
+
+view PersonMenu(person: Person) {
+  <menus.Menu aria-label="Change {person.email}" class="ghost icon small">
+    view label() { <Icon name={icons.ellipsis}/> }
+    for role in Role.all if role != person.role {
+      <menus.MenuItem on.click={await Server.people.set_role(person.id, role)}>
+        "Change role to {role.title}"
+      </menus.MenuItem>
+    }
+    <menus.MenuItem on.click={await Server.people.set_disabled(person.id, not person.is_disabled)}>
+      if person.is_disabled { "Enable" } else { "Disable" }
+    </menus.MenuItem>
+    if person.is_invited {
+      <menus.MenuItem on.click={await Server.people.withdraw(person.id)}>
+        "Withdraw invitation"
+      </menus.MenuItem>
+    }
+  </menus.Menu>
+}
+
+view Invitation(on.close) {
+  <Modal title="Invite someone" on.close={on.close()}>
+    <form
+      on.submit={
+        await Server.people.invite(form)
+        toasts.show("They've been sent a link to choose a password.", kind: :success)
+        on.close()
+      }
+    >
+      <Field label="Their name" name="name" required autocomplete="off"/>
+      <Field label="Their email" name="email" type="email" required autocomplete="off"/>
+      <label>
+        "Their role"
+        <select name="role" value="sales">
+          for role in Role.all {
+            <option value={role}>"{role.title}: {duties(role)}"</option>
+          }
+        </select>
+      </label>
+      <p class="muted">"A producer can demote or disable any other producer, including you."</p>
+      <FormButtons submit="Send invitation" on.cancel={on.close()}/>
+    </form>
+  </Modal>
 }

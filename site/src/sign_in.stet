@@ -2,7 +2,23 @@
 import ../../src/account
 import ./layout { Field }
 
-pub view SignInForm() {
+pub view Welcome() {
+  <main class="welcome">
+    <div class="pitch">
+      <p class="eyebrow">"If Necessary"</p>
+      <h1>"Four games are certain. Know what's riding on the other three."</h1>
+      <div class="seven" aria-hidden="true">
+        for game in 1..=7 { <span class.certain={game <= 4}>"{game}"</span> }
+      </div>
+      <p>
+        "Fit every sponsor's mentions into a best-of-seven series, and see which promises depend on a game that may never be played."
+      </p>
+    </div>
+    <div><SignInForm/></div>
+  </main>
+}
+
+view SignInForm() {
   <div class="card stack sign-in">
     <h2>"Welcome back"</h2>
     <form on.submit={await Server.account.sign_in(form)}>
