@@ -1,0 +1,71 @@
+// What the results so far say about the rest of a best-of-seven series. A series is known by the
+// winner of each game that has been played, in order.
+
+pub const wins_needed = 4
+pub const most_games = 7
+
+pub type Side = first | second
+pub type GameNumber = Int where 1 <= it <= most_games, "Choose a game from 1 to 7."
+pub type Winners = List<Side> where is_possible(it), "No game follows a team's fourth win."
+
+pub table GameStatus | label: Str {
+  final              | "Final"
+  tonight            | "Up next"
+  certain            | "Certain"
+  if_necessary       | "If necessary"
+  not_needed         | "Not needed"
+}
+
+pub fn Side.other(self) -> Side {
+  if self is :first { :second } else { :first }
+}
+
+pub fn wins(winners: [Side], side: Side) -> Int { winners.count(winner => winner == side) }
+
+pub fn is_over(winners: [Side]) -> Bool {
+  claim result == (any side: Side { winners.count(winner => winner == side) >= 4 })
+
+  wins(winners, :first) >= wins_needed or wins(winners, :second) >= wins_needed
+}
+
+pub fn is_possible(winners: [Side]) -> Bool {
+  winners.is_empty() or (winners.size <= most_games and not is_over(winners[..winners.size - 1]))
+}
+
+// How many games the series is sure to have, counting those already played. It's shortest if the
+// leader wins out, and then has the leader's four wins and whatever the other team has now.
+pub fn certain_games(winners: [Side]) -> Int {
+  wins_needed + min(wins(winners, :first), wins(winners, :second))
+}
+
+// However a series goes on, it can't end before the games that were called certain.
+pub proof fn certain_games_are_played(whole_series: [Side], played: Size) {
+  require is_over(whole_series) and played <= whole_series.size
+  claim certain_games(whole_series[..played]) <= whole_series.size
+}
+
+// The first game that has no result, or none once the series is over.
+pub fn tonight(winners: [Side]) -> GameNumber? {
+  if is_over(winners) { none } else { GameNumber.of(winners.size + 1) }
+}
+
+// How many games are final or under way. Only those can have had a mention on the air.
+pub fn games_reached(winners: [Side]) -> Int { tonight(winners) else winners.size }
+
+pub fn status(winners: [Side], game: GameNumber) -> GameStatus {
+  if game <= winners.size { return :final }
+  if is_over(winners) { return :not_needed }
+  if game == winners.size + 1 { return :tonight }
+  if game <= certain_games(winners) { :certain } else { :if_necessary }
+}
+
+// The chance, from 0 to 1, that a game is played if each one before it is a coin toss.
+pub fn chance_of(winners: [Side], game: GameNumber) -> F64 {
+  chance_from(wins(winners, :first), wins(winners, :second), game)
+}
+
+fn chance_from(first: Int, second: Int, game: GameNumber) -> F64 {
+  if first + second >= game { return 1.0 }
+  if max(first, second) >= wins_needed { return 0.0 }
+  (chance_from(first + 1, second, game) + chance_from(first, second + 1, game)) / 2.0
+}
