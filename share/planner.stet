@@ -1,0 +1,117 @@
+// Fits the mentions that are owed into the games that are left, oldest promise first.
+import ./best_of_seven { GameNumber, Side, certain_games, is_over, most_games }
+
+// A count of mentions or of slots for each game, with Game 1's at index 0.
+pub type PerGame = [Size; most_games]
+
+pub table Standing | label: Str {
+  settled          | "Delivered"  // Nothing is owed.
+  safe             | "Safe"       // All that's owed fits into certain games.
+  at_risk          | "At risk"    // It fits, but needs a game that may not be played.
+  no_room          | "No room"    // It wouldn't fit even if the series went to seven.
+  short            | "Short"      // The series is over, and something is still owed.
+}
+
+// Where one promise's remaining mentions go.
+pub data Placement { by_game: PerGame, unplaced: Size, standing: Standing }
+
+// `free` is the slots that haven't been used in each game, and `owed` is what's left of each
+// promise, oldest first. The result has a placement for each promise, in the same order.
+pub fn plan(winners: [Side], free: PerGame, owed: [Size]) -> List<Placement> {
+  claim result.size == owed.size
+
+  // No mention is lost or made up.
+  claim every i, it in result { it.by_game.sum() + it.unplaced == owed[i] }
+
+  // No slot goes to two mentions.
+  claim every game in 0..7 { result.sum(it => it.by_game[game]) <= free[game] }
+
+  // Nothing is planned for a game that has ended, or once the series has.
+  claim every it in result {
+    every game in 0..7 {
+      if game < winners.size or is_over(winners) { it.by_game[game] == 0 }
+    }
+  }
+
+  // A promise is safe exactly when something is owed, and all of that is in certain games.
+  claim every i, it in result {
+    (it.standing is :safe) == (owed[i] > 0 and it.is_done_within(certain_games(winners)))
+  }
+
+  // A mention only waits past a game that its own promise and older ones have filled.
+  claim every i, it in result {
+    every game in winners.size..7 {
+      if not is_over(winners) and not it.is_done_within(game + 1) {
+        result[..i + 1].sum(older => older.by_game[game]) == free[game]
+      }
+    }
+  }
+
+  var room = usable_slots(winners, free), placements = List<Placement>()
+  spec usable = room
+  for mentions in owed {
+    invariant every game in 0..7 {
+      placements.sum(it => it.by_game[game]) + room[game] == usable[game]
+    }
+
+    placements.push(place(winners, edit room, mentions))
+  }
+
+  placements
+}
+
+spec fn Placement.is_done_within(self, games: Int) -> Bool {
+  @unplaced == 0 and (every game in 0..7 { game < games or @by_game[game] == 0 })
+}
+
+// A free slot is no use in a game that has ended, or that will never be played.
+pub fn usable_slots(winners: [Side], free: PerGame) -> PerGame {
+  claim every game in 0..7 {
+    result[game] == if game < winners.size or is_over(winners) { 0 } else { free[game] }
+  }
+
+  var room = free
+  for game in 0..most_games {
+    if game < winners.size or is_over(winners) { room[game] = 0 }
+  }
+
+  room
+}
+
+// Takes the earliest slots out of `room`.
+fn place(winners: [Side], edit room: PerGame, owed: Size) -> Placement {
+  claim result.by_game.sum() + result.unplaced == owed
+  claim every game in 0..7 { room[game] + result.by_game[game] == (old room)[game] }
+  claim every game in 0..7 { room[game] == 0 or result.is_done_within(game + 1) }
+  claim (result.standing is :safe) == (owed > 0 and result.is_done_within(certain_games(winners)))
+
+  var by_game: PerGame = [0; most_games], unplaced = owed, games_needed = 0
+  for game in 0..most_games {
+    taken = min(unplaced, room[game])
+    by_game[game] = taken
+    room[game] -= taken
+    unplaced -= taken
+    if taken > 0 { games_needed = game + 1 }
+  }
+
+  Placement { by_game, unplaced, standing: standing(winners, games_needed, unplaced) }
+}
+
+fn standing(winners: [Side], games_needed: Int, unplaced: Size) -> Standing {
+  if unplaced > 0 {
+    return if is_over(winners) { :short } else { :no_room }
+  }
+
+  if games_needed == 0 { return :settled }
+  if games_needed <= certain_games(winners) { :safe } else { :at_risk }
+}
+
+// The last game that has one of the promise's mentions.
+pub fn Placement.last_game(self) -> GameNumber? {
+  GameNumber.of((try @by_game.find_last_where(mentions => mentions > 0)) + 1)
+}
+
+// How many of the promise's mentions are in certain games.
+pub fn Placement.certain_mentions(self, winners: [Side]) -> Int {
+  @by_game[..min(certain_games(winners), most_games)].sum()
+}
