@@ -29,6 +29,8 @@ pub fn permit(tx: Tx, action: Action) {
 }
 
 // Everyone who is signed in may see every series. They come newest first, with their ids.
-pub fn all_series(db: State, _user: User) -> List<(Text, Series)> {
-  db.series.all().reversed().to_list()
+pub fn all_series(db: State) -> List<(Text, Series)> { db.series.all().reversed().to_list() }
+
+pub fn series(db: State, id: Str) -> Series {
+  db.series.get(id) else fail calls.not_found("There's no such series.")
 }

@@ -27,7 +27,7 @@ test "only a producer can tell what someone's email address is" with scenarios {
 // These list what a role may use after `except`, so that a route that's added later is refused.
 const closed_to_announcers = """
   /_calls/* except /_calls/account/* /_calls/reset/* /_calls/session /_calls/sign_out
-  /_calls/series/list
+  /_calls/series/list /_calls/series/one
   """
 
 const closed_to_sales = closed_to_announcers

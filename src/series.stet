@@ -3,11 +3,16 @@ import calls
 import unicode
 import server/backend { Tx, User }
 import ./access
+import ./results { Score }
 import ./state { Series, SeriesTitle, State, TeamName }
 
 pub data Matchup { title: SeriesTitle, first_team: TeamName, second_team: TeamName }
 
-pub data Scoreboard { key id: Text, matchup: Matchup }
+pub data Scoreboard { key id: Text, matchup: Matchup, score: Score }
+
+fn Scoreboard.new(id: Str, series: Series) -> Scoreboard {
+  Scoreboard { id, matchup: Matchup(series), score: Score(id, series) }
+}
 
 fn Matchup.new(series: Series) -> Matchup {
   Matchup { title: series.title, first_team: series.first_team, second_team: series.second_team }
@@ -20,8 +25,12 @@ fn Matchup.check_teams(self) {
   }
 }
 
-export query list(user: User, db: State) -> List<Scoreboard> {
-  access.all_series(db, user).map(((id, series)) => Scoreboard { id, matchup: Matchup(series) })
+export query list(_user: User, db: State) -> List<Scoreboard> {
+  access.all_series(db).map(((id, series)) => Scoreboard(id, series))
+}
+
+export query one(_user: User, db: State, id: Text) -> Scoreboard {
+  Scoreboard(id, access.series(db, id))
 }
 
 export mutation create(edit db: State, edit tx: Tx, matchup: Matchup) -> Text {

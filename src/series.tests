@@ -5,12 +5,14 @@ import ./people { producer, staff }
 
 pub const finals = Matchup { title: "Finals", first_team: "Harbor", second_team: "Ridge" }
 
+pub fn new_series(pat: TestClient) -> Text { pat.send(Server.series.create(finals)) }
+
 test "a producer sets up series, which are listed newest first" with scenarios, test_tabs {
   play(() => {
     pat = producer()
     tab = pat.open_tab("/")
     expect tab.is_visible("No series yet")
-    _ = pat.send(Server.series.create(finals))
+    _ = new_series(pat)
     tab.click("New series")
     tab.type("Name of the series", "Semifinal")
     tab.type("First team", "Lakes")
@@ -20,7 +22,7 @@ test "a producer sets up series, which are listed newest first" with scenarios, 
     tab.type("Second team", "Mesa")
     tab.click("Create series")
     tab.visit("/")
-    expect tab.texts(css(".series-card h2")) == ["Semifinal", "Finals"]
+    expect tab.texts(css(".scoreboard .eyebrow")) == ["Semifinal", "Finals"]
   })
 }
 
@@ -28,7 +30,6 @@ test "nobody but a producer can set up a series" with scenarios, test_tabs {
   play(() => {
     other = staff("sam", each(:sales, :announcer))
     expect not other.open_tab("/").is_visible("New series")
-    expect other.send(Server.series.create(finals)) fails e
-      and e.message == "Only a producer can do that."
+    expect new_series(other) fails e and e.message == "Only a producer can do that."
   })
 }

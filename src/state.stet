@@ -3,6 +3,7 @@
 import server/members
 import server/saved_state
 import server/store
+import ../share/best_of_seven { Winners }
 import ./roles { Role }
 
 // A form shows the message that follows each `where`.
@@ -15,7 +16,13 @@ pub type SeriesTitle = Text
 pub type TeamName = Text
   where not it.is_blank() and it.char_count() <= 30, "Enter a name of up to 30 characters."
 
-pub data Series { title: SeriesTitle, first_team: TeamName, second_team: TeamName }
+pub data Series {
+  title: SeriesTitle,
+  first_team: TeamName,
+  second_team: TeamName,
+  winners: Winners = [],
+  revision: Int = 0,  // This goes up whenever `winners` changes.
+}
 
 pub type State {
   // By user id. Show these to others, and not email addresses.

@@ -1,8 +1,10 @@
 // The first screen lists every series, and is where a producer sets up a new one.
 import icons { Icon }
+import router
 import ../../src/account
-import ../../src/series { Scoreboard }
+import ../../src/series
 import ./layout { Field, FormButtons, Modal, Office }
+import ./scoreboard { ScoreBanner }
 
 view Home() at "/" in Office {
   live me = await Server.account.me()
@@ -24,23 +26,18 @@ view Home() at "/" in Office {
       <p>"Once a producer has set one up, sales staff can enter what each sponsor is owed."</p>
     </div>
   }
-  for board in @boards { <SeriesCard board={board}/> }
+  for board in @boards {
+    <a class="series-link" href="/series/{board.id}"><ScoreBanner board={board}/></a>
+  }
   if @is_adding { <NewSeries on.close={@is_adding = false}/> }
-}
-
-view SeriesCard(board: Scoreboard) {
-  <div class="card series-card">
-    <h2>{board.matchup.title}</h2>
-    <p>"{board.matchup.first_team} and {board.matchup.second_team}"</p>
-  </div>
 }
 
 view NewSeries(on.close) {
   <Modal title="New series" on.close={on.close()}>
     <form
       on.submit={
-        _ = await Server.series.create(form)
-        on.close()
+        id = await Server.series.create(form)
+        router.push("/series/{id}")
       }
     >
       <Field label="Name of the series" name="title" placeholder="Conference Finals" required/>

@@ -1,0 +1,2 @@
+.series-link { display: block; text-decoration: none }
+.series-link:hover { filter: brightness(1.2) }
