@@ -61,11 +61,11 @@ pub fn status(winners: [Side], game: GameNumber) -> GameStatus {
 
 // The chance, from 0 to 1, that a game is played if each one before it is a coin toss.
 pub fn chance_of(winners: [Side], game: GameNumber) -> F64 {
-  chance_from(wins(winners, :first), wins(winners, :second), game)
-}
+  if game <= winners.size { return 1.0 }
+  var paths: List<List<Side>> = [winners]
+  for _ in winners.size + 1..game {
+    paths = paths.flat_map(path => Side.all.map(side => path + [side]))
+  }
 
-fn chance_from(first: Int, second: Int, game: GameNumber) -> F64 {
-  if first + second >= game { return 1.0 }
-  if max(first, second) >= wins_needed { return 0.0 }
-  (chance_from(first + 1, second, game) + chance_from(first, second + 1, game)) / 2.0
+  F64(paths.count(path => not is_over(path))) / F64(paths.size)
 }

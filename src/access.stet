@@ -1,8 +1,8 @@
 // Who may see and do what. Queries get their rows from here, and mutations ask here first.
 import calls
-import server/backend { Tx, User }
+import server/backend { User }
 import ./roles { Role }
-import ./state { Series, State }
+import ./state { Game, Series, State }
 
 pub type Action = produce | sell | see_promises
 
@@ -24,8 +24,8 @@ pub fn allowed(user: User) -> List<Action> {
   Action.all.filter(action => may(roles.with_rank(user.role), action))
 }
 
-pub fn permit(tx: Tx, action: Action) {
-  if not may(roles.with_rank(tx.role), action) { fail calls.forbidden(refusal(action)) }
+pub fn permit(rank: Int, action: Action) {
+  if not may(roles.with_rank(rank), action) { fail calls.forbidden(refusal(action)) }
 }
 
 // Everyone who is signed in may see every series. They come newest first, with their ids.
@@ -33,4 +33,8 @@ pub fn all_series(db: State) -> List<(Text, Series)> { db.series.all().reversed(
 
 pub fn series(db: State, id: Str) -> Series {
   db.series.get(id) else fail calls.not_found("There's no such series.")
+}
+
+pub fn game(db: State, series_id: Str, number: Int) -> Game {
+  db.games.get((series_id, number)) else fail calls.not_found("There's no such series.")
 }

@@ -1,8 +1,11 @@
+import calls { Edit }
 import server/access_test { Customer }
-import server/scenarios { anonymous }
+import server/scenarios { TestClient, anonymous }
 import server/two_worlds
 import ./main { play }
 import ./people { id_of, producer, staff }
+import ./schedule { set_slots }
+import ./series { new_series }
 
 // This finds each export by itself, so one that's added later is tried too. The whole crew works on
 // the same series, so what it checks is the roles, and that a stranger gets nothing.
@@ -15,13 +18,23 @@ test "only a producer can tell what someone's email address is" with scenarios {
   set_time_limit(5m)
   two_worlds.run(play, worlds => {
     (pat, sam) = (producer(), staff("sam", :sales))
+    id = new_series(pat)
     _ = worlds.secretly_either(
       owner: pat,
       outsiders: [sam, anonymous()],
       () => pat.post_call(Server.people.invite("Ann", "ann@example.com", :sales)),
       () => pat.post_call(Server.people.invite("Ann", "amy@example.com", :sales)),
     )
+    try_to_save_schedule(sam, id)
   })
+}
+
+// two_worlds makes up every other call by itself, but can't guess a whole schedule.
+fn try_to_save_schedule(outsider: TestClient, id: Str) {
+  saved = producer().send(Server.schedule.of(id))
+  for client in [copy outsider, anonymous()] {
+    expect client.send(Server.schedule.save(id, Edit.of(saved, saved))) fails _
+  }
 }
 
 // These list what a role may use after `except`, so that a route that's added later is refused.
@@ -36,6 +49,8 @@ fn set_up_crew(name: Str) -> Customer {
   (pat, seller) = (producer(), staff("seller-{name}", :sales))
   (announcer, leaver) = (staff("voice-{name}", :announcer), staff("left-{name}", :producer))
   pat.send(Server.people.set_disabled(id_of("left-{name}"), true))
+  id = new_series(pat)
+  set_slots(pat, id, 2, 1)
   Customer {
     people: [copy announcer],
     staff: [copy pat, copy seller],

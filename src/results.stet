@@ -35,7 +35,7 @@ export mutation swap_winner(edit db: State, edit tx: Tx, seen: Seen<Score>, game
 }
 
 fn winners_to_change(db: State, tx: Tx, seen: Seen<Score>) -> List<Side> {
-  access.permit(tx, :produce)
+  access.permit(tx.role, :produce)
   series_id = seen.value.series_id
   score = Score(series_id, access.series(db, series_id))
   seen.check_unchanged(score, message: "The score has changed since you saw it. Check it again.")

@@ -6,6 +6,7 @@ import ./account_mail
 import ./people
 import ./reset
 import ./results
+import ./schedule
 import ./series
 import ./state { database }
 
@@ -21,6 +22,7 @@ pub fn add(edit router: backend.Router) {
   people.add_routes(edit router)
   reset.add_routes(edit router)
   results.add_routes(edit router)
+  schedule.add_routes(edit router)
   series.add_routes(edit router)
   backend.add_sign_out(edit router, database)
   router.background(() => account_mail.send_links(database))

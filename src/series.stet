@@ -1,10 +1,11 @@
 // Setting up a series, and listing them all.
-import calls
+import calls { Edit }
 import unicode
 import server/backend { Tx, User }
+import ../share/best_of_seven { most_games }
 import ./access
 import ./results { Score }
-import ./state { Series, SeriesTitle, State, TeamName }
+import ./state { Game, Series, SeriesTitle, Slots, State, TeamName }
 
 pub data Matchup { title: SeriesTitle, first_team: TeamName, second_team: TeamName }
 
@@ -33,11 +34,23 @@ export query one(_user: User, db: State, id: Text) -> Scoreboard {
   Scoreboard(id, access.series(db, id))
 }
 
-export mutation create(edit db: State, edit tx: Tx, matchup: Matchup) -> Text {
-  access.permit(tx, :produce)
+// Each game starts out with the same number of slots.
+export mutation create(edit db: State, edit tx: Tx, matchup: Matchup, slots: Slots) -> Text {
+  access.permit(tx.role, :produce)
   matchup.check_teams()
   Matchup { title, first_team, second_team } = matchup
   id = tx.new_id()
   db.series.insert(id, Series { title, first_team, second_team })
+  for number in 1..=most_games { db.games.insert((id, number), Game { slots }) }
   id
+}
+
+export mutation rename(edit db: State, edit tx: Tx, id: Text, change: Edit<Matchup>) -> Matchup {
+  access.permit(tx.role, :produce)
+  saved = access.series(db, id)
+  matchup = change.over(Matchup(saved))
+  matchup.check_teams()
+  Matchup { title, first_team, second_team } = matchup
+  db.series.put(id, Series { ..saved, title, first_team, second_team })
+  matchup
 }

@@ -5,7 +5,8 @@ import ./people { producer, staff }
 
 pub const finals = Matchup { title: "Finals", first_team: "Harbor", second_team: "Ridge" }
 
-pub fn new_series(pat: TestClient) -> Text { pat.send(Server.series.create(finals)) }
+// Three mentions fit in each of its games.
+pub fn new_series(pat: TestClient) -> Text { pat.send(Server.series.create(finals, 3)) }
 
 test "a producer sets up series, which are listed newest first" with scenarios, test_tabs {
   play(() => {
@@ -31,5 +32,16 @@ test "nobody but a producer can set up a series" with scenarios, test_tabs {
     other = staff("sam", each(:sales, :announcer))
     expect not other.open_tab("/").is_visible("New series")
     expect new_series(other) fails e and e.message == "Only a producer can do that."
+  })
+}
+
+test "a producer corrects a team's name" with scenarios, test_tabs {
+  play(() => {
+    pat = producer()
+    tab = pat.open_tab("/series/{new_series(pat)}")
+    tab.click("Setup")
+    tab.type("Second team", "Summit")
+    tab.click("Save names")
+    expect tab.texts(css(".teams span")) == ["Harbor", "Summit"]
   })
 }

@@ -1,5 +1,6 @@
 // What the server saves, and the rules that it follows. Rows are held in memory, and each change is
 // synced to a log on disk before the reply is sent.
+import time
 import server/members
 import server/saved_state
 import server/store
@@ -16,6 +17,8 @@ pub type SeriesTitle = Text
 pub type TeamName = Text
   where not it.is_blank() and it.char_count() <= 30, "Enter a name of up to 30 characters."
 
+pub type Slots = Int where 0 <= it <= 60, "Enter a number from 0 to 60."
+
 pub data Series {
   title: SeriesTitle,
   first_team: TeamName,
@@ -24,10 +27,14 @@ pub data Series {
   revision: Int = 0,  // This goes up whenever `winners` changes.
 }
 
+// `slots` is how many mentions fit.
+pub data Game { slots: Slots, date: time.Date? = none }
+
 pub type State {
   // By user id. Show these to others, and not email addresses.
   pub names: store.Table<Text, UserName> = store.Table(),
-  pub series: store.Table<Text, Series> = store.Table(),  // by id
+  pub series: store.Table<Text, Series> = store.Table(),      // by id
+  pub games: store.Table<(Text, Int), Game> = store.Table(),  // by series and number
 }
 
 pub State is store.Tables
@@ -51,14 +58,15 @@ pub State is saved_state.Stored {
   // This runs after every change, whichever mutation made it. If a rule is broken, nothing is
   // saved.
   fn rules(before: State, after: State, edit tx: saved_state.Tx) {
-    State { names, series } = after
+    State { names, series, games } = after
     is_producer = tx.role == Role.producer.rank
 
     only_own_name = names.all_changes(before.names, (member_id, _, _) => member_id == tx.user_id)
     tx.guard_rule("only a producer can set someone else's name", only_own_name or is_producer)
 
     series_by_producer = series.all_changes(before.series, (_, _, _) => is_producer)
-    kept_series = tx.keeps_rule("only a producer changes a series", series_by_producer)
+      and games.all_changes(before.games, (_, _, _) => is_producer)
+    kept_series = tx.keeps_rule("only a producer changes a series or its games", series_by_producer)
     proved require kept_series
   }
 }

@@ -25,8 +25,10 @@ test "only a producer can set someone else's name" {
     == "only a producer can set someone else's name"
 }
 
-test "only a producer changes a series" {
+test "only a producer changes a series or its games" {
   expect broken_rule(:producer, db => db.series.put("other", finals)) is none
   expect broken_rule(each(:sales, :announcer), db => db.series.put("other", finals))
-    == "only a producer changes a series"
+    == "only a producer changes a series or its games"
+  expect broken_rule(:sales, db => db.games.put(("finals", 7), Game { slots: 9 }))
+    == "only a producer changes a series or its games"
 }

@@ -43,6 +43,13 @@ view NewSeries(on.close) {
       <Field label="Name of the series" name="title" placeholder="Conference Finals" required/>
       <Field label="First team" name="first_team" required/>
       <Field label="Second team" name="second_team" required/>
+      <div>
+        <label>
+          "Mentions that fit in a game"
+          <input name="slots" type="number" value="8" required/>
+          <small>"You can change this for each game afterward."</small>
+        </label>
+      </div>
       <FormButtons submit="Create series" on.cancel={on.close()}/>
     </form>
   </Modal>

@@ -20,6 +20,12 @@ pub view SeriesLayout(id: Text, children: view()) at "/series/{id}" in Layout {
           "Tonight"
         </a>
       }
+      if @me.may.has(:produce) {
+        <a href="/series/{id}/setup" aria-current={if @section == "setup" { "page" }}>
+          <Icon name={icons.settings_2}/>
+          "Setup"
+        </a>
+      }
     }
     <ScoreBanner board={@board}/>
     children()

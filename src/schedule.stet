@@ -1,0 +1,52 @@
+// When each game is, and how many mentions fit in it.
+import calls { Edit }
+import time
+import server/backend { Tx, User }
+import ../share/best_of_seven { GameNumber, most_games }
+import ./access
+import ./state { Slots, State }
+
+pub data ScheduledGame { key number: GameNumber, slots: Slots, date: time.Date? }
+pub data Schedule { games: List<ScheduledGame> }
+
+fn Schedule.new(db: State, series_id: Str) -> Schedule {
+  var games = List<ScheduledGame>()
+  for number in 1..=most_games {
+    game = access.game(db, series_id, number)
+    games.push(ScheduledGame { number, slots: game.slots, date: game.date })
+  }
+
+  Schedule { games }
+}
+
+fn Schedule.check_order(self) {
+  if @games.map(game => game.number) != [1, 2, 3, 4, 5, 6, 7] {
+    fail calls.invalid("A schedule has to list Games 1 to 7, in order.")
+  }
+
+  for i, game in @games {
+    date = game.date else continue
+    if @games[..i].any(earlier => earlier.date is some(other) and other > date) {
+      fail calls.invalid("This is before an earlier game.", field: "games[{i}].date")
+    }
+  }
+}
+
+export query of(user: User, db: State, id: Text) -> Schedule {
+  access.permit(user.role, :produce)
+  Schedule(db, id)
+}
+
+export mutation save(edit db: State, edit tx: Tx, id: Text, change: Edit<Schedule>) -> Schedule {
+  access.permit(tx.role, :produce)
+  schedule = change.over(Schedule(db, id))
+  schedule.check_order()
+  for wanted in schedule.games {
+    var game = access.game(db, id, wanted.number)
+    game.slots = wanted.slots
+    game.date = wanted.date
+    db.games.put((id, wanted.number), game)
+  }
+
+  schedule
+}

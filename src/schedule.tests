@@ -1,0 +1,69 @@
+import test_tabs
+import server/scenarios { TestClient }
+import ./main { play }
+import ./people { producer, staff }
+import ./series { finals, new_series }
+
+pub fn change_schedule(client: TestClient, id: Str, make_edit: fn(edit Schedule)) {
+  was = client.send(Server.schedule.of(id))
+  var now = copy was
+  make_edit(edit now)
+  _ = client.send(Server.schedule.save(id, Edit.of(was, now)))
+}
+
+pub fn set_slots(client: TestClient, id: Str, game: GameNumber, slots: Slots) {
+  change_schedule(client, id, it => { it.games[game - 1].slots = slots })
+}
+
+fn slots_of(client: TestClient, id: Str) -> List<Slots> {
+  client.send(Server.schedule.of(id)).games.map(game => game.slots)
+}
+
+test "a producer sets each game's slots and date, and is told of mistakes"
+    with scenarios, test_tabs {
+  play(() => {
+    pat = producer()
+    id = new_series(pat)
+    tab = pat.open_tab("/series/{id}/setup")
+    tab.type("Mentions in Game 2", "-1")
+    tab.click("Save games")
+    expect tab.is_visible("Enter a number from 0 to 60.")
+
+    tab.type("Mentions in Game 2", "9")
+    tab.type("Date of Game 1", "2027-03-05")
+    tab.type("Date of Game 3", "2027-03-04")
+    tab.click("Save games")
+    expect tab.is_visible("This is before an earlier game.")
+
+    tab.type("Date of Game 3", "2027-03-09")
+    tab.click("Save games")
+    expect slots_of(pat, id) == [3, 9, 3, 3, 3, 3, 3]
+    expect pat.send(Server.schedule.of(id)).games[2].date == time.Date.parse("2027-03-09")
+  })
+}
+
+test "an old schedule doesn't overwrite a newer one, and each has all seven games" with scenarios {
+  play(() => {
+    pat = producer()
+    id = new_series(pat)
+    as_it_was = pat.send(Server.schedule.of(id))
+    set_slots(pat, id, 7, 0)
+    expect pat.send(Server.schedule.save(id, Edit.of(as_it_was, as_it_was))) fails _
+    expect change_schedule(pat, id, it => it.games.truncate(6)) fails e
+      and e.message.contains("Games 1 to 7")
+    expect slots_of(pat, id) == [3, 3, 3, 3, 3, 3, 0]
+  })
+}
+
+test "sales staff can't make room for their own promises, or rename a team"
+    with scenarios, test_tabs {
+  play(() => {
+    (id, sam) = (new_series(producer()), staff("sam", :sales))
+    expect sam.open_tab("/series/{id}/setup").is_visible("Only a producer can do that.")
+    saved = producer().send(Server.schedule.of(id))
+    expect sam.send(Server.schedule.save(id, Edit.of(saved, saved))) fails e
+      and e.kind is :forbidden
+    expect sam.send(Server.series.rename(id, Edit.of(finals, finals))) fails e
+      and e.kind is :forbidden
+  })
+}
