@@ -1,8 +1,11 @@
 // Who may see and do what. Queries get their rows from here, and mutations ask here first.
 import calls
 import server/backend { User }
+import server/private_rows { Reader }
+import ../share/best_of_seven { most_games }
+import ../share/planner { PerGame }
 import ./roles { Role }
-import ./state { Game, Series, State }
+import ./state { Game, Promise, Series, State }
 
 pub type Action = produce | sell | see_promises
 
@@ -37,4 +40,30 @@ pub fn series(db: State, id: Str) -> Series {
 
 pub fn game(db: State, series_id: Str, number: Int) -> Game {
   db.games.get((series_id, number)) else fail calls.not_found("There's no such series.")
+}
+
+pub fn free_slots(db: State, series_id: Str) -> PerGame {
+  var free: PerGame = [0; most_games]
+  for i in 0..most_games { free[i] = game(db, series_id, i + 1).slots }
+  free
+}
+
+// ## Promises
+
+// A caller who may see the promises. Only this module can make one, so no query can skip the check.
+pub check Insider { reader: Reader }
+
+pub fn insider(user: User) -> Insider {
+  claim succeeds == (user.role == Role.producer.rank or user.role == Role.sales.rank)
+
+  permit(user.role, :see_promises)
+  Insider { reader: private_rows.read_as(state.insiders) }
+}
+
+// A series' promises with their ids, oldest first.
+pub fn promises(db: State, who: Insider, series_id: Str) -> List<(Text, Promise)> {
+  db.promises.all().under(series_id).map(row => {
+    stored = row.value()
+    (row.key().1, stored.read(who.reader) else panic("every promise is the insiders'"))
+  })
 }

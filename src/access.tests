@@ -1,10 +1,12 @@
 import calls { Edit }
+import time
 import server/access_test { Customer }
 import server/scenarios { TestClient, anonymous }
 import server/two_worlds
 import ./main { play }
 import ./people { id_of, producer, staff }
-import ./schedule { set_slots }
+import ./promises { promise }
+import ./schedule { change_schedule }
 import ./series { new_series }
 
 // This finds each export by itself, so one that's added later is tried too. The whole crew works on
@@ -43,14 +45,16 @@ const closed_to_announcers = """
   /_calls/series/list /_calls/series/one
   """
 
-const closed_to_sales = closed_to_announcers
+const closed_to_sales = "{closed_to_announcers} /_calls/promises/*"
+const closed_to_producers = "/_calls/promises/* except /_calls/promises/all"
 
 fn set_up_crew(name: Str) -> Customer {
   (pat, seller) = (producer(), staff("seller-{name}", :sales))
   (announcer, leaver) = (staff("voice-{name}", :announcer), staff("left-{name}", :producer))
   pat.send(Server.people.set_disabled(id_of("left-{name}"), true))
   id = new_series(pat)
-  set_slots(pat, id, 2, 1)
+  change_schedule(pat, id, it => { it.games[0].date = time.Date.parse("2027-03-01") })
+  _ = promise(seller, id, "Sponsor {name}", 3)
   Customer {
     people: [copy announcer],
     staff: [copy pat, copy seller],
@@ -58,7 +62,8 @@ fn set_up_crew(name: Str) -> Customer {
     refused: [
       (announcer, closed_to_announcers),
       (seller, closed_to_sales),
-      (leaver, "/_calls/series/* /_calls/people/*"),
+      (pat, closed_to_producers),
+      (leaver, "/_calls/series/* /_calls/promises/* /_calls/people/*"),
     ],
   }
 }

@@ -2,6 +2,7 @@
 // synced to a log on disk before the reply is sent.
 import time
 import server/members
+import server/private_rows { Private }
 import server/saved_state
 import server/store
 import ../share/best_of_seven { Winners }
@@ -17,6 +18,11 @@ pub type SeriesTitle = Text
 pub type TeamName = Text
   where not it.is_blank() and it.char_count() <= 30, "Enter a name of up to 30 characters."
 
+pub type SponsorName = Text
+  where not it.is_blank() and it.char_count() <= 60, "Enter a name of up to 60 characters."
+
+pub type Script = Text where it.char_count() <= 500, "Keep the script to 500 characters."
+pub type Mentions = Int where 1 <= it <= 999, "Enter a number from 1 to 999."
 pub type Slots = Int where 0 <= it <= 60, "Enter a number from 0 to 60."
 
 pub data Series {
@@ -30,14 +36,43 @@ pub data Series {
 // `slots` is how many mentions fit.
 pub data Game { slots: Slots, date: time.Date? = none }
 
+// Who did something, and when.
+pub data Stamp { by: Text, at: Moment }
+
+pub fn Stamp.new(tx: saved_state.Tx) -> Stamp { Stamp { by: tx.user_id, at: tx.now } }
+
+pub data Promise {
+  sponsor: SponsorName,
+  script: Script,
+  made: Stamp,
+  promised: Size,
+  aired: Size = 0,
+} where aired <= promised
+
+pub fn Promise.owed(self) -> Size {
+  claim @promised == @aired + result
+
+  @promised - @aired
+}
+
+// Promises are private to the producers and the sales staff together, who go by this name.
+pub const insiders = "insiders"
+
 pub type State {
   // By user id. Show these to others, and not email addresses.
   pub names: store.Table<Text, UserName> = store.Table(),
   pub series: store.Table<Text, Series> = store.Table(),      // by id
   pub games: store.Table<(Text, Int), Game> = store.Table(),  // by series and number
+
+  // By series and id. An id sorts after earlier ones, so a series' oldest promise comes first.
+  pub promises: store.Table<(Text, Text), Private<Promise>> = store.Table(),
 }
 
 pub State is store.Tables
+
+pub fn State.put_promise(edit self, series_id: Str, id: Str, take promise: Promise) {
+  @promises.put((series_id, id), Private(insiders, promise))
+}
 
 pub const database = saved_state.Database<State>.new()
 
@@ -58,7 +93,7 @@ pub State is saved_state.Stored {
   // This runs after every change, whichever mutation made it. If a rule is broken, nothing is
   // saved.
   fn rules(before: State, after: State, edit tx: saved_state.Tx) {
-    State { names, series, games } = after
+    State { names, series, games, promises } = after
     is_producer = tx.role == Role.producer.rank
 
     only_own_name = names.all_changes(before.names, (member_id, _, _) => member_id == tx.user_id)
@@ -68,5 +103,22 @@ pub State is saved_state.Stored {
       and games.all_changes(before.games, (_, _, _) => is_producer)
     kept_series = tx.keeps_rule("only a producer changes a series or its games", series_by_producer)
     proved require kept_series
+
+    reader = private_rows.read_as(insiders)
+    promises_by_sales = promises.all_changes(before.promises, (_, was, now) => {
+      tx.role == Role.sales.rank or has_same_terms(was?.read(reader), now?.read(reader))
+    })
+
+    kept_sellers = tx.keeps_rule("only sales staff enter or change a promise", promises_by_sales)
+    proved require kept_sellers
   }
+}
+
+// Whether a promise is the same, apart from how much of it has aired.
+fn has_same_terms(was: Promise?, now: Promise?) -> Bool {
+  (some(earlier), some(later)) = (was, now) else return false
+  later.sponsor == earlier.sponsor
+    and later.script == earlier.script
+    and later.made == earlier.made
+    and later.promised == earlier.promised
 }

@@ -3,9 +3,13 @@
 
 const finals = Series { title: "Finals", first_team: "Harbor", second_team: "Ridge" }
 
+const stamp = Stamp { by: "ann", at: Moment.epoch() }
+const acme = Promise { sponsor: "Acme", script: "", made: stamp, promised: 3 }
+
 fn sample_state() -> State {
   var sample = State {}
   sample.series.insert("finals", finals)
+  sample.put_promise("finals", "acme", acme)
   sample
 }
 
@@ -31,4 +35,11 @@ test "only a producer changes a series or its games" {
     == "only a producer changes a series or its games"
   expect broken_rule(:sales, db => db.games.put(("finals", 7), Game { slots: 9 }))
     == "only a producer changes a series or its games"
+}
+
+test "only sales staff enter or change a promise" {
+  (id, smaller) = (each("acme", "new"), Promise { ..acme, promised: 2 })
+  expect broken_rule(:sales, db => db.put_promise("finals", id, smaller)) is none
+  expect broken_rule(each(:producer, :announcer), db => db.put_promise("finals", id, smaller))
+    == "only sales staff enter or change a promise"
 }

@@ -1,0 +1,31 @@
+// A series' promises and the plan for them, as producers and sales staff are shown it.
+import time
+import ./best_of_seven { GameNumber, Side }
+import ./planner { PerGame, Placement }
+
+pub data Entry {
+  key id: Text,
+  place: Int,  // The oldest promise is first in line.
+  sponsor: Text,
+  script: Text,
+  seller: Text,
+  made_at: Moment,
+  promised: Size,
+  aired: Size,
+  owed: Size,
+  placement: Placement,
+} where promised == aired + owed
+
+pub data Broadcast { key number: GameNumber, slots: Size, date: time.Date? }
+
+// `entries` has the oldest promise first, and `free` is the slots that haven't been used.
+pub data Book { winners: List<Side>, games: List<Broadcast>, free: PerGame, entries: List<Entry> }
+
+// Where a promise would go if it were made now.
+pub fn Book.try_promise(self, mentions: Size) -> Placement {
+  owed = @entries.map(entry => entry.owed) + [mentions]
+  planner.plan(@winners, @free, owed)[@entries.size]
+}
+
+// The largest promise that would be safe if it were made now.
+pub fn Book.safe_to_sell(self) -> Int { @try_promise(@free.sum()).certain_mentions(@winners) }

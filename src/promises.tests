@@ -1,0 +1,80 @@
+import tasks
+import server/scenarios { TestClient, anonymous }
+import ./main { play }
+import ./people { producer, staff }
+import ./results { log_results }
+import ./schedule { set_slots }
+import ./series { new_series }
+
+pub fn promise(seller: TestClient, id: Str, sponsor: SponsorName, mentions: Mentions) -> Entry {
+  wording = Wording { sponsor, script: "Brought to you by {sponsor}." }
+  seller.send(Server.promises.make(id, wording, mentions))
+}
+
+// Returns Pat the producer, Sam from sales, and a series that Sam has oversold by two. With three
+// slots a game, the plan is AAA ABB BBB CCC CCD DDD EEE, and two of Echo's are left over.
+pub fn sold_series() -> (TestClient, TestClient, Text) {
+  (pat, sam) = (producer(), staff("sam", :sales))
+  id = new_series(pat)
+  for (sponsor, mentions) in [("Acme", 4), ("Bolt", 5), ("Cola", 5), ("Dune", 4), ("Echo", 5)] {
+    _ = promise(sam, id, sponsor, mentions)
+  }
+
+  (pat, sam, id)
+}
+
+pub fn book_of(client: TestClient, id: Str) -> Book { client.send(Server.promises.all(id)) }
+
+pub fn standings(client: TestClient, id: Str) -> Text {
+  book_of(client, id).entries.map(entry => entry.placement.standing.name).join(" ")
+}
+
+test "the plan follows the slots and the results" with scenarios {
+  play(() => {
+    (pat, sam, id) = sold_series()
+    expect standings(sam, id) == "safe safe at_risk at_risk no_room"
+    set_slots(pat, id, 4, 5)
+    expect standings(sam, id) == "safe safe safe at_risk at_risk"
+
+    // Nothing aired in Game 1, so its slots are lost.
+    log_results(pat, id, "1")
+    expect standings(sam, id) == "safe safe at_risk at_risk no_room"
+    log_results(pat, id, "111")
+    expect standings(sam, id) == "short short short short short"
+    expect promise(sam, id, "Fizz", 1) fails e and e.message.contains("This series is over")
+  })
+}
+
+test "each series has its own promises, in the order that they were made" with scenarios {
+  play(() => {
+    (pat, sam, _) = sold_series()
+    other = new_series(pat)
+    for sponsor in ["Zed", "Acme"] { _ = promise(sam, other, sponsor, 6) }
+    expect book_of(pat, other).entries.map(entry => entry.sponsor) == ["Zed", "Acme"]
+    expect standings(pat, other) == "safe safe"
+    expect promise(sam, "no-such-series", "Zed", 1) fails e and e.kind is :not_found
+  })
+}
+
+test "when two people sell the last certain slots at once, only one is told it's safe"
+    with scenarios {
+  play(() => {
+    (id, sellers) = (new_series(producer()), [staff("sam", :sales), staff("sue", :sales)])
+    made = tasks.map_index(2, i => promise(sellers[i], id, "Sponsor {i}", 12))
+    expect made.map(entry => entry.placement.standing.name).sorted().join(" ") == "no_room safe"
+  })
+}
+
+test "only sales staff make promises, and an announcer or a stranger can't read them"
+    with scenarios {
+  play(() => {
+    ((pat, _, id), ava) = (sold_series(), staff("ava", :announcer))
+    for other in [pat, copy ava] {
+      expect promise(other, id, "Fizz", 1) fails e
+        and e.message == "Only sales staff can enter or change a promise."
+    }
+
+    expect book_of(ava, id) fails e and e.kind is :forbidden
+    expect book_of(anonymous(), id) fails e and e.kind is :signed_out
+  })
+}
