@@ -29,3 +29,19 @@ pub fn Book.try_promise(self, mentions: Size) -> Placement {
 
 // The largest promise that would be safe if it were made now.
 pub fn Book.safe_to_sell(self) -> Int { @try_promise(@free.sum()).certain_mentions(@winners) }
+
+// Where the mentions of some promises stand. Each mention is in just one of these.
+pub data Tally { aired: Int, certain: Int, uncertain: Int, unplaced: Int }
+
+pub fn Tally.new(entries: [Entry], winners: [Side]) -> Tally {
+  certain = entries.sum(entry => entry.placement.certain_mentions(winners))
+  Tally {
+    aired: entries.sum(entry => entry.aired),
+    certain,
+    uncertain: entries.sum(entry => entry.placement.by_game.sum()) - certain,
+    unplaced: entries.sum(entry => entry.placement.unplaced),
+  }
+}
+
+pub fn Tally.owed(self) -> Int { @certain + @uncertain + @unplaced }
+pub fn Tally.promised(self) -> Int { @aired + @owed() }

@@ -10,6 +10,11 @@
   --board-text: #f5f7ff;
   --board-muted: #aab6dd;
   --board-lamp: #ffc53d;
+  /* A mention has one of these four colors wherever it's drawn. */
+  --aired: light-dark(#3558d8, #7d98ff);
+  --certain: light-dark(#1a9560, #3fc48a);
+  --uncertain: light-dark(#e09a00, #f2b632);
+  --unplaced: light-dark(#d63d43, #f2686d);
 }
 
 .eyebrow { font-size: 0.75rem; font-weight: 700; letter-spacing: 0.08em; text-transform: uppercase }

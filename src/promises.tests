@@ -1,4 +1,5 @@
 import tasks
+import test_tabs { BrowserTab, css }
 import server/scenarios { TestClient, anonymous }
 import ./main { play }
 import ./people { producer, staff }
@@ -76,5 +77,66 @@ test "only sales staff make promises, and an announcer or a stranger can't read 
 
     expect book_of(ava, id) fails e and e.kind is :forbidden
     expect book_of(anonymous(), id) fails e and e.kind is :signed_out
+  })
+}
+
+// ## Through the page
+
+pub fn column(tab: BrowserTab, number: Int) -> List<Text> {
+  tab.texts(css("tbody tr > :nth-child({number})"))
+}
+
+test "the table and the totals say where each promise stands" with scenarios, test_tabs {
+  play(() => {
+    (pat, _, id) = sold_series()
+    tab = pat.open_tab("/series/{id}/promises")
+    expect column(tab, 1) == ["Acme", "Bolt", "Cola", "Dune", "Echo"]
+    expect column(tab, 3) == ["Safe", "Safe", "At risk", "At risk", "No room"]
+    expect column(tab, 4) == [
+      "Done by Game 2",
+      "Done by Game 3",
+      "Needs Game 5, with 2 mentions uncertain",
+      "Needs Game 6, with 4 mentions uncertain",
+      "2 mentions won't fit, even in seven games",
+    ]
+    expect tab.is_visible("23 promised = 0 aired + 23 owed")
+    expect tab.texts(css(".legend li"))
+      == ["0 aired", "12 in certain games", "9 in games that may not happen", "2 with no room"]
+    expect tab.attribute(css(".totals .meter .fill-uncertain"), "style") == "flex-grow: 9;"
+    expect tab.is_visible("The certain games are full, so no new promise would be safe.")
+    expect not tab.is_visible("New promise")
+  })
+}
+
+test "a seller sees how safe a promise would be before making it" with scenarios, test_tabs {
+  play(() => {
+    tab = staff("sam", :sales).open_tab("/series/{new_series(producer())}/promises")
+    expect tab.is_visible("No sponsor has been promised anything yet.")
+    tab.click("New promise")
+    tab.type("Sponsor", "Acme")
+    tab.type("Mentions promised", "0")
+    tab.click("Make promise")
+    expect tab.is_visible("Enter a number from 1 to 999.")
+    tab.type("Mentions promised", "13")
+    expect tab.is_visible("At risk. Needs Game 5, with 1 mention uncertain.")
+    tab.type("Mentions promised", "7")
+    expect tab.is_visible("Safe. Done by Game 3.")
+    tab.click("Make promise")
+    expect tab.is_visible("The certain games still have room for 5 mentions.")
+    expect column(tab, 8) == ["sam"]
+  })
+}
+
+test "a promise is made once, whatever the network does" with scenarios, test_tabs {
+  play(() => {
+    (id, sam) = (new_series(producer()), staff("sam", :sales))
+    tab = sam.open_tab("/series/{id}/promises")
+    tab.click("New promise")
+    tab.type("Sponsor", "Acme")
+    tab.type("Mentions promised", "7")
+    tab.set_network(each(:lost_request(1), :lost_reply(1), :repeat(5s)))
+    tab.click("Make promise")
+    scenarios.wait(45s)
+    expect book_of(sam, id).entries.size == 1 and column(tab, 1) == ["Acme"]
   })
 }

@@ -33,15 +33,15 @@ pub view Office(children: view()) in Layout {
 
   <Frame me={@me}>
     view links() {
-      <a href="/" aria-current={if @section == "" { "page" }}>
+      <NavLink href="/" is_current={@section == ""}>
         <Icon name={icons.trophy}/>
         "Series"
-      </a>
+      </NavLink>
       if @me.may.has(:produce) {
-        <a href="/people" aria-current={if @section == "people" { "page" }}>
+        <NavLink href="/people" is_current={@section == "people"}>
           <Icon name={icons.users}/>
           "People"
-        </a>
+        </NavLink>
       }
     }
     children()
@@ -61,6 +61,12 @@ pub view Frame(me: Me, links: view(), children: view()) {
     </header>
     <main class="flow">children()</main>
   </div>
+}
+
+pub view NavLink(is_current: Bool, children: view(), ...a) {
+  <a aria-current={if is_current { "page" }} ...>
+    children()
+  </a>
 }
 
 view AccountMenu(me: Me) {

@@ -3,7 +3,7 @@ import icons { Icon }
 import router
 import ../../src/account
 import ../../src/series
-import ./layout { Frame, Layout }
+import ./layout { Frame, Layout, NavLink }
 import ./scoreboard { ScoreBanner }
 
 pub view SeriesLayout(id: Text, children: view()) at "/series/{id}" in Layout {
@@ -15,16 +15,17 @@ pub view SeriesLayout(id: Text, children: view()) at "/series/{id}" in Layout {
   <Frame me={@me}>
     view links() {
       if @me.may.has(:see_promises) {
-        <a href="/series/{id}" aria-current={if @section == "" { "page" }}>
-          <Icon name={icons.list_checks}/>
-          "Tonight"
-        </a>
+        <NavLink href="/series/{id}" is_current={@section == ""}>
+          <Icon name={icons.list_checks}/>"Tonight"
+        </NavLink>
+        <NavLink href="/series/{id}/promises" is_current={@section == "promises"}>
+          <Icon name={icons.handshake}/>"Promises"
+        </NavLink>
       }
       if @me.may.has(:produce) {
-        <a href="/series/{id}/setup" aria-current={if @section == "setup" { "page" }}>
-          <Icon name={icons.settings_2}/>
-          "Setup"
-        </a>
+        <NavLink href="/series/{id}/setup" is_current={@section == "setup"}>
+          <Icon name={icons.settings_2}/>"Setup"
+        </NavLink>
       }
     }
     <ScoreBanner board={@board}/>

@@ -1,0 +1,91 @@
+// Every promise in a series, in the order that they get their slots.
+import fields
+import extra/data_table { DataTable }
+import ../../share/book { Book, Tally }
+import ../../src/account
+import ../../src/promises
+import ./new_promise { NewPromise }
+import ./series_layout { SeriesLayout }
+import ./standing { Meter, StandingBadge, Totals, mentions, outlook }
+import ../../share/best_of_seven
+
+data PromiseRow {
+  id: Text,
+  place: Int,
+  sponsor: Text,
+  status: Text,
+  outlook: Text,
+  promised: Int,
+  aired: Int,
+  owed: Int,
+  seller: Text,
+}
+
+PromiseRow is fields.Fields
+
+fn rows(book: Book) -> List<PromiseRow> {
+  book.entries.map(entry => PromiseRow {
+    id: entry.id,
+    place: entry.place,
+    sponsor: entry.sponsor,
+    status: entry.placement.standing.label,
+    outlook: outlook(entry.placement, book.winners),
+    promised: entry.promised,
+    aired: entry.aired,
+    owed: entry.owed,
+    seller: entry.seller,
+  })
+}
+
+view Promises(id: Text) at "/series/{id}/promises" in SeriesLayout {
+  live me = await Server.account.me()
+  live book = await Server.promises.all(id)
+  live is_over = best_of_seven.is_over(@book.winners)
+
+  <title>"Promises"</title>
+  <header>
+    <hgroup>
+      <h1>"Promises"</h1>
+      <p>
+        if @is_over {
+          "The series is over, so nothing more can be promised."
+        } else if @book.safe_to_sell() == 0 {
+          "The certain games are full, so no new promise would be safe."
+        } else {
+          "The certain games still have room for {mentions(@book.safe_to_sell())}."
+        }
+      </p>
+    </hgroup>
+    if @me.may.has(:sell) and not @is_over { <NewPromise id={id} book={@book}/> }
+  </header>
+  <Totals book={@book}/>
+  <PromiseTable book={@book}/>
+}
+
+view PromiseTable(book: Book) {
+  live columns = [
+    data_table.column("sponsor", "Sponsor", cell_class: "wrap"),
+    data_table.column("place", "In line", searchable: false),
+    data_table.column("status", "Status", filter: true, cell_class: "card-top"),
+    data_table.column("outlook", "Outlook", sortable: false, cell_class: "wrap"),
+    data_table.column("promised", "Promised"),
+    data_table.column("aired", "Aired"),
+    data_table.column("owed", "Owed"),
+    data_table.column("seller", "Sold by", filter: true),
+  ]
+  live table = data_table.table(rows(book), row => row.id, @columns, default_sort: "place")
+
+  <DataTable table={@table} label="Promises" empty="No sponsor has been promised anything yet.">
+    view cell(row, field) {
+      entry = book.entries.get(row.place - 1) else return
+      match field {
+        "status" => <StandingBadge entry={entry}/>
+        "outlook" => <div>
+          <small class="muted">{row.outlook}</small>
+          <Meter tally={Tally([entry], book.winners)}/>
+        </div>
+        else => "{@table.cell_text(row, field)}"
+      }
+    }
+  </DataTable>
+}
