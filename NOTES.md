@@ -39,3 +39,6 @@ What aired:
 - "Tonight" is the first game that has no result. A date is only a label, and its passing changes no plan.
 - A promise's age is the order in which the server received it.
 - Slots that are unused when a game's result is logged are lost, so a safe promise can become at risk. So can one whose games are given fewer slots.
+- A producer can log any owed mention in any game that has been reached and has a free slot, even if it wasn't on that game's list. In tonight's game, that takes a slot from an older promise.
+- A result can't be corrected in a way that removes a game with mentions logged, until those are taken back.
+- Nothing can be promised once a series is over. Until then, a promise that doesn't fit is accepted, with a warning.

@@ -3,6 +3,10 @@ import time
 import ./best_of_seven { GameNumber, Side }
 import ./planner { PerGame, Placement }
 
+// What a producer hands in to log a promise's next airing. Each number works once, which is why an
+// old screen can't pay off a mention twice. `tonight` is the game that the screen showed as next.
+pub data Ticket { series_id: Text, promise_id: Text, number: Int, tonight: GameNumber? }
+
 pub data Entry {
   key id: Text,
   place: Int,  // The oldest promise is first in line.
@@ -14,6 +18,7 @@ pub data Entry {
   aired: Size,
   owed: Size,
   placement: Placement,
+  ticket: Ticket,
 } where promised == aired + owed
 
 pub data Broadcast { key number: GameNumber, slots: Size, date: time.Date? }

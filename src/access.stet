@@ -44,7 +44,11 @@ pub fn game(db: State, series_id: Str, number: Int) -> Game {
 
 pub fn free_slots(db: State, series_id: Str) -> PerGame {
   var free: PerGame = [0; most_games]
-  for i in 0..most_games { free[i] = game(db, series_id, i + 1).slots }
+  for i in 0..most_games {
+    Game { slots, aired, .. } = game(db, series_id, i + 1)
+    free[i] = slots - aired
+  }
+
   free
 }
 
@@ -61,9 +65,14 @@ pub fn insider(user: User) -> Insider {
 }
 
 // A series' promises with their ids, oldest first.
-pub fn promises(db: State, who: Insider, series_id: Str) -> List<(Text, Promise)> {
+pub fn promises_in(db: State, who: Insider, series_id: Str) -> List<(Text, Promise)> {
   db.promises.all().under(series_id).map(row => {
     stored = row.value()
     (row.key().1, stored.read(who.reader) else panic("every promise is the insiders'"))
   })
+}
+
+pub fn promise(db: State, who: Insider, series_id: Str, id: Str) -> Promise {
+  stored = db.promises.get((series_id, id)) else fail calls.not_found("There's no such promise.")
+  stored.read(who.reader) else panic("every promise is the insiders'")
 }

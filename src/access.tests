@@ -1,11 +1,12 @@
-import calls { Edit }
+import calls { Edit, Seen }
 import time
 import server/access_test { Customer }
 import server/scenarios { TestClient, anonymous }
 import server/two_worlds
+import ./airings { air, entry_of }
 import ./main { play }
 import ./people { id_of, producer, staff }
-import ./promises { promise }
+import ./promises { sell, sold_series }
 import ./schedule { change_schedule }
 import ./series { new_series }
 
@@ -19,23 +20,24 @@ test "each route refuses the roles that it isn't for" with scenarios {
 test "only a producer can tell what someone's email address is" with scenarios {
   set_time_limit(5m)
   two_worlds.run(play, worlds => {
-    (pat, sam) = (producer(), staff("sam", :sales))
-    id = new_series(pat)
+    (pat, sam, id) = sold_series()
     _ = worlds.secretly_either(
       owner: pat,
       outsiders: [sam, anonymous()],
       () => pat.post_call(Server.people.invite("Ann", "ann@example.com", :sales)),
       () => pat.post_call(Server.people.invite("Ann", "amy@example.com", :sales)),
     )
-    try_to_save_schedule(sam, id)
+    try_unguessable_calls(sam, id)
   })
 }
 
-// two_worlds makes up every other call by itself, but can't guess a whole schedule.
-fn try_to_save_schedule(outsider: TestClient, id: Str) {
+// two_worlds makes up every other call by itself, but can't guess a whole schedule or a ticket.
+fn try_unguessable_calls(outsider: TestClient, id: Str) {
   saved = producer().send(Server.schedule.of(id))
+  ticket = entry_of(producer(), id, "Acme").ticket
   for client in [copy outsider, anonymous()] {
     expect client.send(Server.schedule.save(id, Edit.of(saved, saved))) fails _
+    expect client.send(Server.airings.log(Seen.of(ticket), 1)) fails _
   }
 }
 
@@ -54,7 +56,8 @@ fn set_up_crew(name: Str) -> Customer {
   pat.send(Server.people.set_disabled(id_of("left-{name}"), true))
   id = new_series(pat)
   change_schedule(pat, id, it => { it.games[0].date = time.Date.parse("2027-03-01") })
-  _ = promise(seller, id, "Sponsor {name}", 3)
+  _ = sell(seller, id, "Sponsor {name}", 3)
+  air(pat, id, "Sponsor {name}", 1)
   Customer {
     people: [copy announcer],
     staff: [copy pat, copy seller],

@@ -6,6 +6,7 @@ import ../share/book { Book, Broadcast, Entry }
 import ../share/planner
 import ./access { Insider }
 import ./account
+import ./airings
 import ./state { Mentions, Promise, Script, SponsorName, Stamp, State }
 
 pub data Wording { sponsor: SponsorName, script: Script }
@@ -13,7 +14,7 @@ pub data Wording { sponsor: SponsorName, script: Script }
 // The plan is never saved, so it can't fall behind the promises, the slots or the score.
 pub fn open_book(db: State, insider: Insider, series_id: Str) -> Book {
   winners = access.series(db, series_id).winners
-  (promises, free) = (access.promises(db, insider, series_id), access.free_slots(db, series_id))
+  (promises, free) = (access.promises_in(db, insider, series_id), access.free_slots(db, series_id))
   placements = planner.plan(winners, free, promises.map(((_, promise)) => promise.owed()))
   var entries = List<Entry>()
   for i, (id, promise) in promises {
@@ -28,6 +29,7 @@ pub fn open_book(db: State, insider: Insider, series_id: Str) -> Book {
       aired: promise.aired,
       owed: promise.owed(),
       placement: placements[i],
+      ticket: airings.next_ticket(db, series_id, id),
     })
   }
 
@@ -61,6 +63,6 @@ export mutation make(
   }
 
   Wording { sponsor, script } = wording
-  db.put_promise(id, tx.new_id(), Promise { sponsor, script, made: Stamp(tx), promised: mentions })
+  db.add_promise(id, tx.new_id(), Promise { sponsor, script, made: Stamp(tx), promised: mentions })
   open_book(db, access.insider(user), id).entries.last() else panic("it was just added")
 }

@@ -7,7 +7,7 @@ import ./results { log_results }
 import ./schedule { set_slots }
 import ./series { new_series }
 
-pub fn promise(seller: TestClient, id: Str, sponsor: SponsorName, mentions: Mentions) -> Entry {
+pub fn sell(seller: TestClient, id: Str, sponsor: SponsorName, mentions: Mentions) -> Entry {
   wording = Wording { sponsor, script: "Brought to you by {sponsor}." }
   seller.send(Server.promises.make(id, wording, mentions))
 }
@@ -18,7 +18,7 @@ pub fn sold_series() -> (TestClient, TestClient, Text) {
   (pat, sam) = (producer(), staff("sam", :sales))
   id = new_series(pat)
   for (sponsor, mentions) in [("Acme", 4), ("Bolt", 5), ("Cola", 5), ("Dune", 4), ("Echo", 5)] {
-    _ = promise(sam, id, sponsor, mentions)
+    _ = sell(sam, id, sponsor, mentions)
   }
 
   (pat, sam, id)
@@ -42,7 +42,7 @@ test "the plan follows the slots and the results" with scenarios {
     expect standings(sam, id) == "safe safe at_risk at_risk no_room"
     log_results(pat, id, "111")
     expect standings(sam, id) == "short short short short short"
-    expect promise(sam, id, "Fizz", 1) fails e and e.message.contains("This series is over")
+    expect sell(sam, id, "Fizz", 1) fails e and e.message.contains("This series is over")
   })
 }
 
@@ -50,10 +50,10 @@ test "each series has its own promises, in the order that they were made" with s
   play(() => {
     (pat, sam, _) = sold_series()
     other = new_series(pat)
-    for sponsor in ["Zed", "Acme"] { _ = promise(sam, other, sponsor, 6) }
+    for sponsor in ["Zed", "Acme"] { _ = sell(sam, other, sponsor, 6) }
     expect book_of(pat, other).entries.map(entry => entry.sponsor) == ["Zed", "Acme"]
     expect standings(pat, other) == "safe safe"
-    expect promise(sam, "no-such-series", "Zed", 1) fails e and e.kind is :not_found
+    expect sell(sam, "no-such-series", "Zed", 1) fails e and e.kind is :not_found
   })
 }
 
@@ -61,7 +61,7 @@ test "when two people sell the last certain slots at once, only one is told it's
     with scenarios {
   play(() => {
     (id, sellers) = (new_series(producer()), [staff("sam", :sales), staff("sue", :sales)])
-    made = tasks.map_index(2, i => promise(sellers[i], id, "Sponsor {i}", 12))
+    made = tasks.map_index(2, i => sell(sellers[i], id, "Sponsor {i}", 12))
     expect made.map(entry => entry.placement.standing.name).sorted().join(" ") == "no_room safe"
   })
 }
@@ -71,7 +71,7 @@ test "only sales staff make promises, and an announcer or a stranger can't read 
   play(() => {
     ((pat, _, id), ava) = (sold_series(), staff("ava", :announcer))
     for other in [pat, copy ava] {
-      expect promise(other, id, "Fizz", 1) fails e
+      expect sell(other, id, "Fizz", 1) fails e
         and e.message == "Only sales staff can enter or change a promise."
     }
 

@@ -46,6 +46,10 @@ fn save(edit db: State, series_id: Str, take winners: List<Side>) {
   var series = access.series(db, series_id)
   series.winners = Winners.of(winners)
     else fail calls.invalid("The series would have ended sooner. Reopen its later games first.")
+  if db.stranded_game(series_id, series.winners) is some(game) {
+    fail calls.invalid("Game {game} has mentions logged. Take those back first.")
+  }
+
   series.revision += 1
   db.series.put(series_id, series)
 }

@@ -43,6 +43,11 @@ export mutation save(edit db: State, edit tx: Tx, id: Text, change: Edit<Schedul
   schedule.check_order()
   for wanted in schedule.games {
     var game = access.game(db, id, wanted.number)
+    if wanted.slots < game.aired {
+      field = "games[{wanted.number - 1}].slots"
+      fail calls.invalid("This game has already aired {game.aired}.", field: field)
+    }
+
     game.slots = wanted.slots
     game.date = wanted.date
     db.games.put((id, wanted.number), game)

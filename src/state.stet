@@ -5,7 +5,7 @@ import server/members
 import server/private_rows { Private }
 import server/saved_state
 import server/store
-import ../share/best_of_seven { Winners }
+import ../share/best_of_seven { GameNumber, Side, Winners, games_reached, most_games }
 import ./roles { Role }
 
 // A form shows the message that follows each `where`.
@@ -34,7 +34,7 @@ pub data Series {
 }
 
 // `slots` is how many mentions fit.
-pub data Game { slots: Slots, date: time.Date? = none }
+pub data Game { slots: Slots, date: time.Date? = none, aired: Size = 0 } where aired <= slots
 
 // Who did something, and when.
 pub data Stamp { by: Text, at: Moment }
@@ -55,6 +55,19 @@ pub fn Promise.owed(self) -> Size {
   @promised - @aired
 }
 
+pub data Airing {
+  series_id: Text,
+  promise_id: Text,
+  game: GameNumber,
+  logged: Stamp,
+  taken_back: Stamp? = none,
+}
+
+// How many mentions this pays off.
+fn Airing.mentions(self) -> Int {
+  if @taken_back is none { 1 } else { 0 }
+}
+
 // Promises are private to the producers and the sales staff together, who go by this name.
 pub const insiders = "insiders"
 
@@ -66,12 +79,28 @@ pub type State {
 
   // By series and id. An id sorts after earlier ones, so a series' oldest promise comes first.
   pub promises: store.Table<(Text, Text), Private<Promise>> = store.Table(),
+  pub airings: store.Table<(Text, Int), Airing> = store.Table(),  // by promise and ticket number
 }
 
 pub State is store.Tables
 
+pub fn State.add_promise(edit self, series_id: Str, id: Str, take promise: Promise) {
+  @promises.insert((series_id, id), Private(insiders, promise))
+}
+
 pub fn State.put_promise(edit self, series_id: Str, id: Str, take promise: Promise) {
   @promises.put((series_id, id), Private(insiders, promise))
+}
+
+// Returns a game that has mentions logged, though a series with these winners hasn't reached it.
+pub fn State.stranded_game(self, series_id: Str, winners: [Side]) -> Int? {
+  for number in 1..=most_games {
+    if number > games_reached(winners) and (@games.get((series_id, number))?.aired else 0) > 0 {
+      return number
+    }
+  }
+
+  none
 }
 
 pub const database = saved_state.Database<State>.new()
@@ -93,11 +122,16 @@ pub State is saved_state.Stored {
   // This runs after every change, whichever mutation made it. If a rule is broken, nothing is
   // saved.
   fn rules(before: State, after: State, edit tx: saved_state.Tx) {
-    State { names, series, games, promises } = after
+    State { names, series, games, promises, airings } = after
     is_producer = tx.role == Role.producer.rank
 
     only_own_name = names.all_changes(before.names, (member_id, _, _) => member_id == tx.user_id)
     tx.guard_rule("only a producer can set someone else's name", only_own_name or is_producer)
+
+    airings_by_producer = airings.all_changes(before.airings, (_, _, _) => is_producer)
+    kept_airings =
+      tx.keeps_rule("only a producer logs an airing or takes one back", airings_by_producer)
+    proved require kept_airings
 
     series_by_producer = series.all_changes(before.series, (_, _, _) => is_producer)
       and games.all_changes(before.games, (_, _, _) => is_producer)
@@ -111,6 +145,60 @@ pub State is saved_state.Stored {
 
     kept_sellers = tx.keeps_rule("only sales staff enter or change a promise", promises_by_sales)
     proved require kept_sellers
+
+    log_is_kept = airings.all_changes(before.airings, (_, was, now) => {
+      earlier = was else return true
+      earlier.taken_back is none and now == Airing { ..earlier, taken_back: Stamp(tx) }
+    })
+
+    kept_log = tx.keeps_rule("the log is never rewritten", log_is_kept)
+    proved require kept_log
+  }
+
+  // These run after every change too, and a new release tests them on the rows that it starts with.
+  fn invariants(before: State, after: State, edit checks: saved_state.Checks) {
+    State { series, games, promises, airings, .. } = after
+
+    reader = private_rows.read_as(insiders)
+    promises_match_log = airings.totals_match(
+      before.airings,
+      key: airing => (airing.series_id, airing.promise_id),
+      amount: airing => airing.mentions(),
+      totals: promises,
+      totals_before: before.promises,
+      total: stored => stored.read(reader)?.aired else 0,
+    )
+    kept_promise_counts =
+      checks.keeps_rule("a promise has aired what the log says", promises_match_log)
+    proved require kept_promise_counts
+
+    games_match_log = airings.totals_match(
+      before.airings,
+      key: airing => (airing.series_id, Int(airing.game)),
+      amount: airing => airing.mentions(),
+      totals: games,
+      totals_before: before.games,
+      total: game => game.aired,
+    )
+    kept_game_counts = checks.keeps_rule("a game has aired what the log says", games_match_log)
+    proved require kept_game_counts
+
+    // This can be broken from either side, by logging an airing or by taking away a result.
+    only_reached_games = games.all_changes(before.games, ((series_id, number), was, now) => {
+      (now?.aired else 0) <= (was?.aired else 0)
+        or (series.get(series_id) is some(its) and number <= games_reached(its.winners))
+    })
+
+    none_stranded = series.all_changes(before.series, (id, was, now) => {
+      now is some(its)
+        and (was?.winners == its.winners or after.stranded_game(id, its.winners) is none)
+    })
+
+    kept_reach = checks.keeps_rule(
+      "nothing airs in a game that the series hasn't reached",
+      only_reached_games and none_stranded,
+    )
+    proved require kept_reach
   }
 }
 

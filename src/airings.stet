@@ -1,0 +1,74 @@
+// Logging the mentions that went on the air, and taking back a mistake.
+import calls { Seen }
+import server/backend { Tx, User }
+import ../share/best_of_seven { GameNumber, games_reached }
+import ../share/book { Ticket }
+import ./access
+import ./state { Airing, Game, Promise, Stamp, State }
+
+pub fn next_ticket(db: State, series_id: Str, promise_id: Str) -> Ticket {
+  Ticket {
+    series_id,
+    promise_id,
+    number: db.airings.count_under(promise_id) + 1,
+    tonight: best_of_seven.tonight(access.series(db, series_id).winners),
+  }
+}
+
+// The mention needn't have been on the game's list, since the log is for what really happened.
+export mutation log(user: User, edit db: State, edit tx: Tx, seen: Seen<Ticket>, game: GameNumber) {
+  // A ticket only works if it has no row in the log, and then it gets one. No row ever leaves the
+  // log (`State.rules`), so no ticket works twice.
+  claim if succeeds {
+    (old db).airings.row((seen.value.promise_id, seen.value.number)) is none
+      and db.airings.row((seen.value.promise_id, seen.value.number)) is not none
+  }
+
+  access.permit(tx.role, :produce)
+  Ticket { series_id, promise_id, number, .. } = seen.value
+  promise = access.promise(db, access.insider(user), series_id, promise_id)
+  if db.airings.has((promise_id, number)) {
+    fail calls.invalid("That mention has been logged already, so it wasn't counted again.")
+  }
+
+  seen.check_unchanged(
+    next_ticket(db, series_id, promise_id),
+    message: "The score has changed since you saw it. Check which game this aired in.",
+  )
+
+  if promise.owed() == 0 { fail calls.invalid("Nothing more is owed on that promise.") }
+  broadcast = game_with_room(db, series_id, game)
+  db.airings.insert((promise_id, number), Airing { series_id, promise_id, game, logged: Stamp(tx) })
+  db.put_promise(series_id, promise_id, Promise { ..promise, aired: promise.aired + 1 })
+  db.games.put((series_id, game), Game { ..broadcast, aired: broadcast.aired + 1 })
+}
+
+fn game_with_room(db: State, series_id: Str, number: GameNumber) -> Game {
+  if number > games_reached(access.series(db, series_id).winners) {
+    fail calls.invalid("The series hasn't reached Game {number}.")
+  }
+
+  game = access.game(db, series_id, number)
+  if game.aired == game.slots {
+    fail calls.invalid("Game {number} is full. If more really aired, give it more room in Setup.")
+  }
+
+  game
+}
+
+// The mention is owed again. Taking it back a second time changes nothing.
+export mutation take_back(user: User, edit db: State, edit tx: Tx, promise_id: Text, number: Int) {
+  access.permit(tx.role, :produce)
+  airing = db.airings.get((promise_id, number)) else fail calls.not_found("That isn't in the log.")
+  if airing.taken_back is not none { return }
+
+  promise = access.promise(db, access.insider(user), airing.series_id, airing.promise_id)
+  broadcast = access.game(db, airing.series_id, airing.game)
+  db.put_promise(airing.series_id, airing.promise_id, Promise {
+    ..promise,
+    aired: promise.aired - 1,
+  })
+
+  db.games.put((airing.series_id, airing.game), Game { ..broadcast, aired: broadcast.aired - 1 })
+  db.airings.put((promise_id, number), Airing { ..airing, taken_back: Stamp(tx) })
+}
