@@ -17,14 +17,27 @@ pub data Entry {
   promised: Size,
   aired: Size,
   owed: Size,
+  aired_by_game: PerGame,
   placement: Placement,
   ticket: Ticket,
 } where promised == aired + owed
+
+pub fn Entry.aired_in(self, game: GameNumber) -> Int { @aired_by_game[game - 1] }
+pub fn Entry.planned_in(self, game: GameNumber) -> Int { @placement.by_game[game - 1] }
 
 pub data Broadcast { key number: GameNumber, slots: Size, date: time.Date? }
 
 // `entries` has the oldest promise first, and `free` is the slots that haven't been used.
 pub data Book { winners: List<Side>, games: List<Broadcast>, free: PerGame, entries: List<Entry> }
+
+// A game's list, which has the promises that have aired in it or are still to.
+pub fn Book.entries_in(self, game: GameNumber) -> List<Entry> {
+  @entries.filter(entry => entry.aired_in(game) + entry.planned_in(game) > 0)
+}
+
+pub fn Book.aired_in(self, game: GameNumber) -> Int { @entries.sum(it => it.aired_in(game)) }
+pub fn Book.planned_in(self, game: GameNumber) -> Int { @entries.sum(it => it.planned_in(game)) }
+pub fn Book.open_in(self, game: GameNumber) -> Int { @free[game - 1] - @planned_in(game) }
 
 // Where a promise would go if it were made now.
 pub fn Book.try_promise(self, mentions: Size) -> Placement {

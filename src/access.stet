@@ -5,7 +5,7 @@ import server/private_rows { Reader }
 import ../share/best_of_seven { most_games }
 import ../share/planner { PerGame }
 import ./roles { Role }
-import ./state { Game, Promise, Series, State }
+import ./state { Airing, Game, Promise, Series, State }
 
 pub type Action = produce | sell | see_promises
 
@@ -75,4 +75,9 @@ pub fn promises_in(db: State, who: Insider, series_id: Str) -> List<(Text, Promi
 pub fn promise(db: State, who: Insider, series_id: Str, id: Str) -> Promise {
   stored = db.promises.get((series_id, id)) else fail calls.not_found("There's no such promise.")
   stored.read(who.reader) else panic("every promise is the insiders'")
+}
+
+// A promise's part of the log, by ticket number.
+pub fn airings_of(db: State, _who: Insider, promise_id: Str) -> Map<Int, Airing> {
+  Map.of(db.airings.all().under(promise_id).to_list(), ((key, airing)) => (key.1, airing))
 }

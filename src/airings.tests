@@ -1,11 +1,13 @@
 import tasks
-import server/scenarios { TestClient, kill, start }
+import test_tabs { css }
+import time
+import server/scenarios { TestClient, becomes_true, kill, start, wait }
+import ../share/book { Entry }
 import ./main { play }
 import ./people { staff }
 import ./promises { book_of, sold_series }
 import ./results { log_results, score_of }
-import ./schedule { set_slots }
-import ../share/book { Entry }
+import ./schedule { change_schedule, set_slots }
 
 pub fn entry_of(client: TestClient, id: Str, sponsor: Str) -> Entry {
   book_of(client, id).entries.first_where(it => it.sponsor == sponsor) else panic("not listed")
@@ -100,5 +102,102 @@ test "nobody but a producer logs an airing or takes one back" with scenarios {
     acme = entry_of(pat, id, "Acme")
     expect other.send(Server.airings.log(Seen.of(acme.ticket), 1)) fails e and e.kind is :forbidden
     expect other.send(Server.airings.take_back(acme.id, 1)) fails e and e.kind is :forbidden
+  })
+}
+
+// ## Through the page
+
+test "a producer ticks off tonight's list, and sales staff watch" with scenarios, test_tabs {
+  play(() => {
+    (pat, sam, id) = sold_series()
+    (truck, office) = (pat.open_tab("/series/{id}"), sam.open_tab("/series/{id}"))
+    expect office.is_visible("0 of 3 aired") and not office.is_visible("Mark aired: Acme")
+    for _ in 0..2 { truck.click("Mark aired: Acme") }
+    expect truck.is_visible("2 aired · 1 to go · 0 open")
+    truck.click("Log the result")
+    expect truck.has_text(css("dialog"), "The list still has 1 mention to go.")
+    truck.click("Harbor won")
+
+    truck.click("Mark aired: Bolt")
+    expect becomes_true(15s, () => office.is_visible("23 promised = 3 aired + 20 owed"))
+    expect office.texts(css(".rundown h3")) == ["Acme", "Bolt"]
+    expect office.texts(css(".rundown small")) == ["0 of 2 aired", "1 of 1 aired"]
+    expect office.count(css(".progress i")) == 3 and office.count(css(".progress .lit")) == 1
+    expect not truck.is_visible("Mark aired: Bolt")
+
+    truck.click("Undo")
+    expect truck.is_visible("23 promised = 2 aired + 21 owed")
+    expect aired_and_owed(pat, id, "Bolt") == (0, 5)
+  })
+}
+
+test "of two producers who tick the same mention, the slower is told why it didn't count"
+    with scenarios, test_tabs {
+  play(() => {
+    (pat, _, id) = sold_series()
+    slow = staff("quinn", :producer).open_tab("/series/{id}")
+    slow.set_network(:late_request(2s))
+    slow.click("Mark aired: Acme")
+    air(pat, id, "Acme", 1)
+    refusal = "That mention has been logged already, so it wasn't counted again."
+    expect becomes_true(5s, () => slow.is_visible(refusal))
+    expect slow.is_visible("1 of 3 aired") and aired_and_owed(pat, id, "Acme") == (1, 3)
+  })
+}
+
+test "a tick is stopped once if the screen has just caught up with someone else's"
+    with scenarios, test_tabs {
+  play(() => {
+    (pat, _, id) = sold_series()
+    tab = staff("quinn", :producer).open_tab("/series/{id}")
+    air(pat, id, "Acme", 1)
+    expect becomes_true(15s, () => tab.is_visible("1 of 3 aired"))
+    tab.click("Mark aired: Acme")
+    expect tab.has_text(css("body"), "has changed since") and tab.is_visible("1 of 3 aired")
+    tab.click("Mark aired: Acme")
+    expect tab.is_visible("2 of 3 aired")
+  })
+}
+
+test "a screen that has missed a result can't log into the game that ended"
+    with scenarios, test_tabs {
+  play(() => {
+    (pat, _, id) = sold_series()
+    tab = staff("quinn", :producer).open_tab("/series/{id}")
+    tab.set_network(:late_request(2s))
+    tab.click("Mark aired: Acme")
+    log_results(pat, id, "1")
+    wait(5s)
+    expect tab.has_text(css("body"), "Check which game this aired in.")
+    expect tab.is_visible("Tonight: Game 2") and aired_and_owed(pat, id, "Acme") == (0, 4)
+  })
+}
+
+test "a tick counts once, whatever the network does" with scenarios, test_tabs {
+  play(() => {
+    (pat, _, id) = sold_series()
+    tab = pat.open_tab("/series/{id}")
+    tab.set_network(each(:lost_request(1), :lost_reply(1), :repeat(5s)))
+    tab.double_click("Mark aired: Acme")
+    wait(45s)
+    expect tab.is_visible("1 of 3 aired") and aired_and_owed(pat, id, "Acme") == (1, 3)
+  })
+}
+
+test "a game whose date passes with no result keeps its list, and says so"
+    with scenarios, test_tabs {
+  play(() => {
+    (pat, _, id) = sold_series()
+    change_schedule(pat, id, it => { it.games[0].date = time.Date.parse("2027-03-02") })
+    for heading in [
+      "Up next: Game 1",
+      "Tonight: Game 1",
+      "It was set for Mar 2, 2027, and has no result yet.",
+    ] {
+      tab = pat.open_tab("/series/{id}")
+      expect tab.is_visible(heading) and tab.is_visible("0 of 3 aired")
+      tab.close()
+      wait(24h)
+    }
   })
 }

@@ -3,11 +3,11 @@ import calls
 import server/backend { Tx, User }
 import ../share/best_of_seven { most_games }
 import ../share/book { Book, Broadcast, Entry }
-import ../share/planner
+import ../share/planner { PerGame }
 import ./access { Insider }
 import ./account
 import ./airings
-import ./state { Mentions, Promise, Script, SponsorName, Stamp, State }
+import ./state { Airing, Mentions, Promise, Script, SponsorName, Stamp, State }
 
 pub data Wording { sponsor: SponsorName, script: Script }
 
@@ -28,12 +28,19 @@ pub fn open_book(db: State, insider: Insider, series_id: Str) -> Book {
       promised: promise.promised,
       aired: promise.aired,
       owed: promise.owed(),
+      aired_by_game: aired_by_game(access.airings_of(db, insider, id).values()),
       placement: placements[i],
       ticket: airings.next_ticket(db, series_id, id),
     })
   }
 
   Book { winners, games: broadcasts(db, series_id), free, entries }
+}
+
+fn aired_by_game(log: [Airing]) -> PerGame {
+  var aired: PerGame = [0; most_games]
+  for airing in log { aired[airing.game - 1] += airing.mentions() }
+  aired
 }
 
 fn broadcasts(db: State, series_id: Str) -> List<Broadcast> {

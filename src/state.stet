@@ -64,7 +64,7 @@ pub data Airing {
 }
 
 // How many mentions this pays off.
-fn Airing.mentions(self) -> Int {
+pub fn Airing.mentions(self) -> Int {
   if @taken_back is none { 1 } else { 0 }
 }
 

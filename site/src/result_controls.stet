@@ -8,19 +8,25 @@ import ../../src/results
 import ../../src/series { Scoreboard }
 import ./layout { Modal }
 import ./scoreboard { score_in_words, team }
+import ./standing { mentions }
 
-pub view LogResult(board: Scoreboard, game: GameNumber) {
+pub view LogResult(board: Scoreboard, game: GameNumber, unaired: Int) {
   live decision = calls.deciding_on(board.score)
 
   // This holds the game that was asked about, so the question goes if someone else answers it.
   var asking_about: GameNumber? = none
 
-  <button class="primary" on.click={@asking_about = game}>
+  <button on.click={@asking_about = game}>
     <Icon name={icons.flag}/>
     "Log the result"
   </button>
   if @asking_about == game {
     <Modal title="Who won Game {game}?" on.close={@asking_about = none}>
+      if unaired > 0 {
+        <p class="alert warning">
+          "The list still has {mentions(unaired)} to go. What hasn't aired stays owed, and needs room in a later game."
+        </p>
+      }
       <div class="choices">
         for side in Side.all {
           <button

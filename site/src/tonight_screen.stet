@@ -1,22 +1,65 @@
 // The screen that's open during a game.
-import ../../share/best_of_seven
+import locale
+import time
+import ../../share/best_of_seven { GameNumber }
 import ../../src/account
+import ../../src/promises
 import ../../src/series
+import ./new_promise { NewPromise }
 import ./result_controls { CorrectResult, LogResult }
+import ./rundown { Rundown }
 import ./series_layout { SeriesLayout }
+import ./standing { Totals }
 
 view Tonight(id: Text) at "/series/{id}" in SeriesLayout {
   live me = await Server.account.me()
   live board = await Server.series.one(id)
-  live tonight = best_of_seven.tonight(@board.score.winners)
+  live book = await Server.promises.all(id)
+  live tonight = best_of_seven.tonight(@book.winners)
+  live is_producer = @me.may.has(:produce)
 
   <header>
-    <h1>
-      if @tonight is some(game) { "Tonight: Game {game}" } else { "The series is over" }
-    </h1>
-    if @me.may.has(:produce) {
-      if not @board.score.winners.is_empty() { <CorrectResult board={@board}/> }
-      if @tonight is some(game) { <LogResult board={@board} game={game}/> }
+    if @tonight is some(game) {
+      <GameHeading game={game} date={@book.games[game - 1].date}/>
+    } else {
+      <h1>"The series is over"</h1>
+    }
+    if @is_producer and not @book.winners.is_empty() { <CorrectResult board={@board}/> }
+    if @tonight is some(game) {
+      if @is_producer {
+        <LogResult board={@board} game={game} unaired={@book.planned_in(game)}/>
+      }
+      if @me.may.has(:sell) { <NewPromise id={id} book={@book}/> }
     }
   </header>
+  <Totals book={@book}/>
+  if @tonight is some(game) {
+    <Rundown book={@book} game={game} may_log={@is_producer}/>
+  }
+}
+
+view GameHeading(game: GameNumber, date: time.Date?) {
+  var now = Clock.now()
+  live today = locale.local_date(@now)
+
+  // The screen may be left open overnight.
+  task keep_time {
+    loop {
+      await sleep(1m)
+      @now = Clock.now()
+    }
+  }
+
+  <hgroup>
+    if date is some(day) and @today is some(today) and day != today {
+      <h1>"Up next: Game {game}"</h1>
+      if day < today {
+        <p class="warning">"It was set for {locale.date(day)}, and has no result yet."</p>
+      } else {
+        <p>{locale.date(day, :full)}</p>
+      }
+    } else {
+      <h1>"Tonight: Game {game}"</h1>
+    }
+  </hgroup>
 }

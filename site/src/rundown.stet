@@ -1,0 +1,70 @@
+// Tonight's list, on which the producer ticks off each mention as it airs.
+import calls
+import icons { Icon }
+import widgets/toasts
+import ../../share/best_of_seven { GameNumber }
+import ../../share/book { Book, Entry, Ticket }
+import ../../src/airings
+
+pub view Rundown(book: Book, game: GameNumber, may_log: Bool) {
+  live entries = book.entries_in(game)
+
+  <div class="card stack">
+    <hgroup>
+      <h2>"The list"</h2>
+      <p>
+        "{book.aired_in(game)} aired · {book.planned_in(game)} to go · {book.open_in(game)} open"
+      </p>
+    </hgroup>
+    if @entries.is_empty() {
+      <p class="empty">"No mentions are planned for this game."</p>
+    }
+    <ol class="list rundown">
+      for entry in @entries {
+        <RundownRow entry={entry} game={game} may_log={may_log}/>
+      }
+    </ol>
+  </div>
+}
+
+view RundownRow(entry: Entry, game: GameNumber, may_log: Bool) {
+  live decision = calls.deciding_on(entry.ticket)
+  live aired = entry.aired_in(game)
+  live total = @aired + entry.planned_in(game)
+
+  <li class.done={@aired == @total}>
+    <div class="read">
+      <h3>{entry.sponsor}</h3>
+      if not entry.script.is_blank() { <p class="muted">{entry.script}</p> }
+      <p class="progress">
+        for i in 0..@total { <i class.lit={i < @aired}></i> }
+        <small>"{@aired} of {@total} aired"</small>
+      </p>
+    </div>
+    if @aired == @total {
+      <span class="badge primary"><Icon name={icons.check}/>"Done"</span>
+    } else if may_log {
+      <button
+        class="primary"
+        aria-label="Mark aired: {entry.sponsor}"
+        on.click={
+          seen = @decision.seen
+          await Server.airings.log(seen, game)
+          offer_undo(entry.sponsor, seen.value)
+        }
+      >
+        <Icon name={icons.mic}/>
+        "Mark aired"
+      </button>
+    }
+  </li>
+}
+
+// Only the latest airing has a toast, so that a busy break doesn't cover the list with them.
+pub action offer_undo(sponsor: Text, ticket: Ticket) {
+  restart if running
+
+  if await toasts.show_with_button("Logged a mention of {sponsor}.", "Undo", kind: :success) {
+    await Server.airings.take_back(ticket.promise_id, ticket.number)
+  }
+}
