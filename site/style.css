@@ -17,6 +17,9 @@
   --unplaced: light-dark(#d63d43, #f2686d);
 }
 
+.shell > main :is(p, h3) { margin-block: 0 }
+.scoreboard + :is(header, h1) { margin-block-start: 1.5rem }
+.columns { align-items: start }
 .eyebrow { font-size: 0.75rem; font-weight: 700; letter-spacing: 0.08em; text-transform: uppercase }
 
 .sign-in { width: 100%; max-width: 24rem; margin-inline: auto }

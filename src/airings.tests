@@ -18,6 +18,19 @@ pub fn air(client: TestClient, id: Str, sponsor: Str, game: GameNumber) {
   client.send(Server.airings.log(Seen.of(entry_of(client, id, sponsor).ticket), game))
 }
 
+// Airs each game's whole list, and then logs its result as `log_results` does.
+pub fn play_games(pat: TestClient, id: Str, games: Str) {
+  for winner in games.chars {
+    book = book_of(pat, id)
+    game = book.winners.size + 1
+    for entry in book.entries {
+      for _ in 0..entry.planned_in(game) { air(pat, id, entry.sponsor, game) }
+    }
+
+    log_results(pat, id, "{winner}")
+  }
+}
+
 fn aired_and_owed(client: TestClient, id: Str, sponsor: Str) -> (Int, Int) {
   entry = entry_of(client, id, sponsor)
   (entry.aired, entry.owed)

@@ -1,6 +1,7 @@
 import tasks
 import test_tabs { BrowserTab, css }
 import server/scenarios { TestClient, anonymous }
+import ./airings { play_games }
 import ./main { play }
 import ./people { producer, staff }
 import ./results { log_results }
@@ -138,5 +139,40 @@ test "a promise is made once, whatever the network does" with scenarios, test_ta
     tab.click("Make promise")
     scenarios.wait(45s)
     expect book_of(sam, id).entries.size == 1 and column(tab, 1) == ["Acme"]
+  })
+}
+
+test "the promises at risk are listed with their odds, and with what each result would do"
+    with scenarios, test_tabs {
+  play(() => {
+    (pat, sam, id) = sold_series()
+    play_games(pat, id, "111")
+    tab = sam.open_tab("/series/{id}")
+    expect tab.texts(css(".at-risk b")) == ["Cola", "Dune", "Echo"]
+    expect tab.texts(css(".odds")) == ["50% chance", "25% chance"]
+    expect tab.texts(css(".outcome > *")) == [
+      "A win for Harbor",
+      "The series ends.",
+      "Left short: Cola, Dune, and Echo",
+      "A win for Ridge",
+      "Game 5 becomes certain.",
+      "Made safe: Cola",
+    ]
+
+    play_games(pat, id, "21")
+    tab.reload()
+    expect tab.is_visible("Promises that fell short") and not tab.is_visible("New promise")
+    expect tab.texts(css(".at-risk b")) == ["Dune", "Echo"]
+    expect tab.texts(css(".at-risk small")) == ["3 mentions never aired", "5 mentions never aired"]
+    expect tab.texts(css(".legend li")) == ["15 aired", "8 never aired"]
+  })
+}
+
+test "a series with no promises has an empty list and nothing at risk" with scenarios, test_tabs {
+  play(() => {
+    tab = producer().open_tab("/series/{new_series(producer())}")
+    expect tab.is_visible("0 aired · 0 to go · 3 open")
+    expect tab.is_visible("None. All that's owed fits into certain games.")
+    expect tab.count(css(".outcome p", text: "No more games become certain.")) == 2
   })
 }

@@ -7,6 +7,7 @@ import ../../src/promises
 import ../../src/series
 import ./new_promise { NewPromise }
 import ./result_controls { CorrectResult, LogResult }
+import ./risk { PromisesAtRisk, RidingOnTonight }
 import ./rundown { Rundown }
 import ./series_layout { SeriesLayout }
 import ./standing { Totals }
@@ -32,10 +33,17 @@ view Tonight(id: Text) at "/series/{id}" in SeriesLayout {
       if @me.may.has(:sell) { <NewPromise id={id} book={@book}/> }
     }
   </header>
-  <Totals book={@book}/>
-  if @tonight is some(game) {
-    <Rundown book={@book} game={game} may_log={@is_producer}/>
-  }
+  // On a phone these would push the list off the screen, and Promises has them too.
+  <div class="wide-only"><Totals book={@book}/></div>
+  <div class="panels">
+    if @tonight is some(game) {
+      <div class="stack">
+        <Rundown book={@book} game={game} may_log={@is_producer}/>
+        <RidingOnTonight board={@board} book={@book} game={game}/>
+      </div>
+    }
+    <PromisesAtRisk book={@book}/>
+  </div>
 }
 
 view GameHeading(game: GameNumber, date: time.Date?) {
