@@ -18,6 +18,7 @@
 }
 
 .shell > main :is(p, h3) { margin-block: 0 }
+.shell hgroup { display: grid; gap: 0.25rem }
 .scoreboard + :is(header, h1) { margin-block-start: 1.5rem }
 .columns { align-items: start }
 .eyebrow { font-size: 0.75rem; font-weight: 700; letter-spacing: 0.08em; text-transform: uppercase }

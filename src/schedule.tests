@@ -1,7 +1,10 @@
-import test_tabs
+import test_tabs { css }
 import server/scenarios { TestClient }
+import ./airings { air }
 import ./main { play }
 import ./people { producer, staff }
+import ./promises { sold_series }
+import ./results { log_results }
 import ./series { finals, new_series }
 
 pub fn change_schedule(client: TestClient, id: Str, make_edit: fn(edit Schedule)) {
@@ -65,5 +68,29 @@ test "sales staff can't make room for their own promises, or rename a team"
       and e.kind is :forbidden
     expect sam.send(Server.series.rename(id, Edit.of(finals, finals))) fails e
       and e.kind is :forbidden
+  })
+}
+
+test "the plan shows what aired, what was wasted, what's to come and what's left out"
+    with scenarios, test_tabs {
+  play(() => {
+    (pat, sam, id) = sold_series()
+    air(pat, id, "Acme", 1)
+    log_results(pat, id, "2")
+    air(pat, id, "Bolt", 2)
+    set_slots(pat, id, 5, 4)
+    tab = sam.open_tab("/series/{id}/plan")
+    expect List.filled_by(7, i => tab.texts(css("#game-{i + 1} li")).join(", ")) == [
+      "Acme ×1 aired, 2 unused",
+      "Bolt ×1 aired, Acme ×2",
+      "Acme ×1, Bolt ×2",
+      "Bolt ×2, Cola ×1",
+      "Cola ×4",
+      "Dune ×3",
+      "Dune ×1, Echo ×2",
+    ]
+    expect tab.texts(css(".block-uncertain")) == ["Cola ×4", "Dune ×3", "Dune ×1", "Echo ×2"]
+    expect tab.texts(css(".left-out li")) == ["Echo ×3"]
+    expect tab.texts(css("#game-5 small")) == ["4 slots", "88% chance"]
   })
 }

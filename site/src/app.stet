@@ -5,6 +5,7 @@ import ./layout { Layout }
 import ./account_screen
 import ./home_screen
 import ./people_screen
+import ./plan_screen
 import ./promises_screen
 import ./reset_screens
 import ./setup_screen

@@ -80,7 +80,7 @@ view PromiseTable(book: Book) {
       entry = book.entries.get(row.place - 1) else return
       match field {
         "status" => <StandingBadge entry={entry}/>
-        "outlook" => <div>
+        "outlook" => <div class="outlook">
           <small class="muted">{row.outlook}</small>
           <Meter tally={Tally([entry], book.winners)}/>
         </div>

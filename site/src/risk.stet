@@ -39,17 +39,21 @@ view RiskRow(entry: Entry, winners: List<Side>) {
       <p class="title">
         <small>{outlook(entry.placement, winners)}</small>
         if entry.placement.standing is :at_risk and entry.placement.last_game() is some(game) {
-          <small
-            class="odds"
-            tabindex="0"
-            data-tip="The chance of a Game {game}, if each game is a coin toss"
-          >
-            "{locale.percent(chance_of(winners, game))} chance"
-          </small>
+          <Odds winners={winners} game={game}/>
         }
       </p>
     </div>
   </li>
+}
+
+pub view Odds(winners: List<Side>, game: GameNumber) {
+  <small
+    class="odds"
+    tabindex="0"
+    data-tip="The chance of a Game {game}, if each game is a coin toss"
+  >
+    "{locale.percent(chance_of(winners, game))} chance"
+  </small>
 }
 
 pub view RidingOnTonight(board: Scoreboard, book: Book, game: GameNumber) {

@@ -18,6 +18,9 @@ pub view SeriesLayout(id: Text, children: view()) at "/series/{id}" in Layout {
         <NavLink href="/series/{id}" is_current={@section == ""}>
           <Icon name={icons.list_checks}/>"Tonight"
         </NavLink>
+        <NavLink href="/series/{id}/plan" is_current={@section == "plan"}>
+          <Icon name={icons.columns_3}/>"Plan"
+        </NavLink>
         <NavLink href="/series/{id}/promises" is_current={@section == "promises"}>
           <Icon name={icons.handshake}/>"Promises"
         </NavLink>

@@ -33,6 +33,7 @@ view Tonight(id: Text) at "/series/{id}" in SeriesLayout {
       if @me.may.has(:sell) { <NewPromise id={id} book={@book}/> }
     }
   </header>
+
   // On a phone these would push the list off the screen, and Promises has them too.
   <div class="wide-only"><Totals book={@book}/></div>
   <div class="panels">
