@@ -4,7 +4,39 @@ import server/backend { Tx, User }
 import ../share/best_of_seven { GameNumber, games_reached }
 import ../share/book { Ticket }
 import ./access
+import ./account
 import ./state { Airing, Game, Promise, Stamp, State }
+
+pub data LoggedAiring {
+  promise_id: Text,
+  number: Int,
+  sponsor: Text,
+  game: Int,
+  at: Moment,
+  by: Text,
+  taken_back_by: Text?,
+}
+
+// Gives the newest first.
+export query all(user: User, db: State, id: Text) -> List<LoggedAiring> {
+  insider = access.insider(user)
+  var logged = List<LoggedAiring>()
+  for (promise_id, promise) in access.promises_in(db, insider, id) {
+    for number, airing in access.airings_of(db, insider, promise_id) {
+      logged.push(LoggedAiring {
+        promise_id,
+        number,
+        sponsor: promise.sponsor,
+        game: airing.game,
+        at: airing.logged.at,
+        by: account.name_of(db, airing.logged.by),
+        taken_back_by: airing.taken_back.map(stamp => Text(account.name_of(db, stamp.by))),
+      })
+    }
+  }
+
+  logged.sorted_by(airing => airing.at).reversed()
+}
 
 pub fn next_ticket(db: State, series_id: Str, promise_id: Str) -> Ticket {
   Ticket {

@@ -5,7 +5,7 @@ import server/scenarios { TestClient, becomes_true, kill, start, wait }
 import ../share/book { Entry }
 import ./main { play }
 import ./people { staff }
-import ./promises { book_of, sold_series }
+import ./promises { book_of, column, sold_series }
 import ./results { log_results, score_of }
 import ./schedule { change_schedule, set_slots }
 
@@ -212,5 +212,31 @@ test "a game whose date passes with no result keeps its list, and says so"
       tab.close()
       wait(24h)
     }
+  })
+}
+
+test "the log keeps a mention that's taken back, on the screen and in its download"
+    with scenarios, test_tabs {
+  play(() => {
+    (pat, sam, id) = sold_series()
+    air(pat, id, "Bolt", 1)
+    log_results(pat, id, "1")
+    wait(1m)
+    air(pat, id, "Acme", 2)
+    truck = pat.open_tab("/series/{id}/log")
+    truck.click("Take back airing 1 of Bolt")
+    truck.click("Take it back")
+    expect aired_and_owed(pat, id, "Bolt") == (0, 5)
+
+    office = sam.open_tab("/series/{id}/log")
+    expect column(office, 1) == ["Acme", "Bolt"] and column(office, 2) == ["Game 2", "Game 1"]
+    expect column(office, 5) == ["Aired", "Taken back by Lead producer"]
+    expect not office.is_visible("Take back airing 1 of Acme")
+
+    office.type("Search", "bolt")
+    wait(1s)
+    office.click("Download")
+    lines = office.downloads()[0].text().lines()
+    expect lines.size == 2 and lines[1].contains("Bolt") and lines[1].contains("Taken back")
   })
 }

@@ -24,6 +24,9 @@ pub view SeriesLayout(id: Text, children: view()) at "/series/{id}" in Layout {
         <NavLink href="/series/{id}/promises" is_current={@section == "promises"}>
           <Icon name={icons.handshake}/>"Promises"
         </NavLink>
+        <NavLink href="/series/{id}/log" is_current={@section == "log"}>
+          <Icon name={icons.scroll_text}/>"Log"
+        </NavLink>
       }
       if @me.may.has(:produce) {
         <NavLink href="/series/{id}/setup" is_current={@section == "setup"}>
