@@ -42,3 +42,5 @@ What aired:
 - A producer can log any owed mention in any game that has been reached and has a free slot, even if it wasn't on that game's list. In tonight's game, that takes a slot from an older promise.
 - A result can't be corrected in a way that removes a game with mentions logged, until those are taken back.
 - Nothing can be promised once a series is over. Until then, a promise that doesn't fit is accepted, with a warning.
+- A promise can be cut as far as what has aired, even after the series, and a cut can't be undone. One that's cut to nothing shows as withdrawn.
+- A promise's sponsor can be corrected until its first mention is logged. Its script can always change.

@@ -47,8 +47,10 @@ const closed_to_announcers = """
   /_calls/series/list /_calls/series/one
   """
 
-const closed_to_sales = "{closed_to_announcers} /_calls/promises/* /_calls/airings/all"
-const closed_to_producers = "/_calls/promises/* except /_calls/promises/all"
+const closed_to_sales =
+  "{closed_to_announcers} /_calls/promises/* /_calls/amendments/* /_calls/airings/all"
+
+const closed_to_producers = "/_calls/promises/* /_calls/amendments/* except /_calls/promises/all"
 
 fn set_up_crew(name: Str) -> Customer {
   (pat, seller) = (producer(), staff("seller-{name}", :sales))

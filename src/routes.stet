@@ -4,6 +4,7 @@ import server/http
 import ./account
 import ./account_mail
 import ./airings
+import ./amendments
 import ./people
 import ./promises
 import ./reset
@@ -22,6 +23,7 @@ pub fn config() -> http.Config {
 pub fn add(edit router: backend.Router) {
   account.add_routes(edit router)
   airings.add_routes(edit router)
+  amendments.add_routes(edit router)
   people.add_routes(edit router)
   promises.add_routes(edit router)
   reset.add_routes(edit router)

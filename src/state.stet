@@ -41,12 +41,15 @@ pub data Stamp { by: Text, at: Moment }
 
 pub fn Stamp.new(tx: saved_state.Tx) -> Stamp { Stamp { by: tx.user_id, at: tx.now } }
 
+pub data Cut { made: Stamp, from: Size, to: Size }
+
 pub data Promise {
   sponsor: SponsorName,
   script: Script,
   made: Stamp,
   promised: Size,
   aired: Size = 0,
+  cuts: List<Cut> = [],
 } where aired <= promised
 
 pub fn Promise.owed(self) -> Size {
@@ -146,6 +149,14 @@ pub State is saved_state.Stored {
     kept_sellers = tx.keeps_rule("only sales staff enter or change a promise", promises_by_sales)
     proved require kept_sellers
 
+    only_shrinks = promises.all_changes(before.promises, (_, was, now) => {
+      earlier = was?.read(reader) else return true
+      now?.read(reader) is some(later) and later.promised <= earlier.promised
+    })
+
+    kept_sizes = tx.keeps_rule("a promise never grows, and is never deleted", only_shrinks)
+    proved require kept_sizes
+
     log_is_kept = airings.all_changes(before.airings, (_, was, now) => {
       earlier = was else return true
       earlier.taken_back is none and now == Airing { ..earlier, taken_back: Stamp(tx) }
@@ -209,4 +220,5 @@ fn has_same_terms(was: Promise?, now: Promise?) -> Bool {
     and later.script == earlier.script
     and later.made == earlier.made
     and later.promised == earlier.promised
+    and later.cuts == earlier.cuts
 }

@@ -12,6 +12,7 @@ fn sample_state() -> State {
   sample.series.insert("finals", Series { ..finals, winners: [:first] })
   for number in 1..=7 { sample.games.insert(("finals", number), Game { slots: 3 }) }
   sample.put_promise("finals", "acme", acme)
+  sample.put_promise("finals", "bolt", Promise { ..acme, sponsor: "Bolt" })
   force_airing(edit sample, 1, 2)
   sample
 }
@@ -57,6 +58,13 @@ test "only sales staff enter or change a promise" {
   expect broken_rule(:sales, db => db.put_promise("finals", id, smaller)) is none
   expect broken_rule(each(:producer, :announcer), db => db.put_promise("finals", id, smaller))
     == "only sales staff enter or change a promise"
+}
+
+test "a promise never grows, and is never deleted" {
+  larger = Promise { ..acme, promised: 4, aired: 1 }
+  rule = "a promise never grows, and is never deleted"
+  expect broken_rule(:sales, db => db.put_promise("finals", "acme", larger)) == rule
+  expect broken_rule(:sales, db => db.promises.remove(("finals", "bolt"))) == rule
 }
 
 test "only a producer logs an airing" {
