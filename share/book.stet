@@ -7,6 +7,8 @@ import ./planner { PerGame, Placement }
 // old screen can't pay off a mention twice. `tonight` is the game that the screen showed as next.
 pub data Ticket { series_id: Text, promise_id: Text, number: Int, tonight: GameNumber? }
 
+pub data ShownCut { by: Text, at: Moment, from: Size, to: Size }
+
 pub data Entry {
   key id: Text,
   place: Int,  // The oldest promise is first in line.
@@ -14,6 +16,7 @@ pub data Entry {
   script: Text,
   seller: Text,
   made_at: Moment,
+  cuts: List<ShownCut>,
   promised: Size,
   aired: Size,
   owed: Size,

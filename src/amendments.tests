@@ -1,10 +1,13 @@
 import calls { Seen }
+import calls { Seen }
 import tasks
+import test_tabs { css }
 import server/scenarios
 import ./airings { air, entry_of }
 import ./main { play }
 import ./people { staff }
-import ./promises { sold_series, standings }
+import ./promises { column, sold_series, standings }
+import ./results { log_results }
 
 const acme_wording = Wording { sponsor: "Acme", script: "Brought to you by Acme." }
 
@@ -64,5 +67,51 @@ test "a producer can't change a promise" with scenarios {
     expect pat.send(Server.amendments.cut(id, acme, 0)) fails e and e.kind is :forbidden
     expect pat.send(Server.amendments.reword(id, acme, Edit.of(acme_wording, acme_wording))) fails e
       and e.kind is :forbidden
+  })
+}
+
+// ## Through the page
+
+test "a seller rewords and cuts a promise, and its page keeps the history"
+    with scenarios, test_tabs {
+  play(() => {
+    (_, sam, id) = sold_series()
+    tab = sam.open_tab("/series/{id}/promises")
+    tab.click("Cola")
+    expect tab.texts(css(".by-game li")) == ["Game 4 3 to come", "Game 5 2 if necessary"]
+    expect not tab.is_visible("Log an airing")
+
+    tab.click("Edit wording")
+    tab.type("Sponsor's name", "Kola")
+    tab.click("Save")
+    for total in ["3", "0"] {
+      tab.click("Cut or withdraw")
+      tab.type("New total", total)
+      tab.click("Cut promise")
+      expect tab.is_visible("{total} promised = 0 aired + {total} owed")
+    }
+
+    expect tab.texts(css("h1")) == ["Kola"] and tab.is_visible("Withdrawn")
+    expect tab.texts(css(".history p"))
+      == ["sam promised 5 mentions", "sam cut it from 5 to 3", "sam cut it from 3 to 0"]
+  })
+}
+
+test "a producer logs a mention that was missed in an earlier game" with scenarios, test_tabs {
+  play(() => {
+    (pat, _, id) = sold_series()
+    air(pat, id, "Acme", 1)
+    log_results(pat, id, "1")
+    tab = pat.open_tab("/series/{id}/promises/{entry_of(pat, id, "Echo").id}")
+    expect not tab.is_visible("Edit wording") and not tab.is_visible("Cut or withdraw")
+    tab.click("Log an airing")
+    expect not tab.is_visible("In Game 3")
+    tab.click("In Game 1")
+    expect column(tab, 1) == ["Echo"] and column(tab, 2) == ["Game 1"]
+
+    tab.visit("/series/{id}/promises")
+    expect column(tab, 5) == ["4", "5", "5", "4", "5"]
+    expect column(tab, 6) == ["1", "0", "0", "0", "1"]
+    expect column(tab, 7) == ["3", "5", "5", "4", "4"]
   })
 }

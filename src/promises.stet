@@ -2,12 +2,12 @@
 import calls
 import server/backend { Tx, User }
 import ../share/best_of_seven { most_games }
-import ../share/book { Book, Broadcast, Entry }
+import ../share/book { Book, Broadcast, Entry, ShownCut }
 import ../share/planner { PerGame }
 import ./access { Insider }
 import ./account
 import ./airings
-import ./state { Airing, Mentions, Promise, Script, SponsorName, Stamp, State }
+import ./state { Airing, Cut, Mentions, Promise, Script, SponsorName, Stamp, State }
 
 pub data Wording { sponsor: SponsorName, script: Script }
 
@@ -25,6 +25,7 @@ pub fn open_book(db: State, insider: Insider, series_id: Str) -> Book {
       script: promise.script,
       seller: account.name_of(db, promise.made.by),
       made_at: promise.made.at,
+      cuts: promise.cuts.map(cut => shown_cut(db, cut)),
       promised: promise.promised,
       aired: promise.aired,
       owed: promise.owed(),
@@ -35,6 +36,10 @@ pub fn open_book(db: State, insider: Insider, series_id: Str) -> Book {
   }
 
   Book { winners, games: broadcasts(db, series_id), free, entries }
+}
+
+fn shown_cut(db: State, cut: Cut) -> ShownCut {
+  ShownCut { by: account.name_of(db, cut.made.by), at: cut.made.at, from: cut.from, to: cut.to }
 }
 
 fn aired_by_game(log: [Airing]) -> PerGame {

@@ -7,6 +7,7 @@ import ./home_screen
 import ./log_screen
 import ./people_screen
 import ./plan_screen
+import ./promise_screen
 import ./promises_screen
 import ./reset_screens
 import ./setup_screen

@@ -6,6 +6,7 @@ import ../../share/book { Book, Broadcast, Entry }
 import ../../src/promises
 import ./risk { Odds }
 import ./series_layout { SeriesLayout }
+import ./standing { SponsorLink }
 
 // The promise that the pointer is on, which stands out in every game that it's in.
 var pointed_at: Text? = none
@@ -90,7 +91,7 @@ view Block(entry: Entry, count: Int, kind: BlockKind) {
     on.pointerenter={@pointed_at = entry.id}
     on.pointerleave={@pointed_at = none}
   >
-    <span>{entry.sponsor}</span>
+    <SponsorLink entry={entry}/>
     <b>
       " ×{count}"
       if kind is :aired {

@@ -6,7 +6,7 @@ import ../../src/account
 import ../../src/promises
 import ./new_promise { NewPromise }
 import ./series_layout { SeriesLayout }
-import ./standing { Meter, StandingBadge, Totals, mentions, outlook }
+import ./standing { Meter, SponsorLink, StandingBadge, Totals, mentions, outlook, status_of }
 import ../../share/best_of_seven
 
 data PromiseRow {
@@ -28,7 +28,7 @@ fn rows(book: Book) -> List<PromiseRow> {
     id: entry.id,
     place: entry.place,
     sponsor: entry.sponsor,
-    status: entry.placement.standing.label,
+    status: status_of(entry),
     outlook: outlook(entry.placement, book.winners),
     promised: entry.promised,
     aired: entry.aired,
@@ -58,7 +58,7 @@ view Promises(id: Text) at "/series/{id}/promises" in SeriesLayout {
     </hgroup>
     if @me.may.has(:sell) and not @is_over { <NewPromise id={id} book={@book}/> }
   </header>
-  <Totals book={@book}/>
+  <Totals entries={@book.entries} winners={@book.winners}/>
   <PromiseTable book={@book}/>
 }
 
@@ -79,6 +79,7 @@ view PromiseTable(book: Book) {
     view cell(row, field) {
       entry = book.entries.get(row.place - 1) else return
       match field {
+        "sponsor" => <SponsorLink entry={entry} class="row-link"/>
         "status" => <StandingBadge entry={entry}/>
         "outlook" => <div class="outlook">
           <small class="muted">{row.outlook}</small>

@@ -5,7 +5,7 @@ import ../../share/book { Book, Entry, Tally }
 import ../../share/stakes { Stakes }
 import ../../src/series { Scoreboard }
 import ./scoreboard { team }
-import ./standing { Meter, StandingBadge, outlook }
+import ./standing { Meter, SponsorLink, StandingBadge, outlook }
 
 pub view PromisesAtRisk(book: Book) {
   live entries = book.entries.filter(it => it.placement.standing is :at_risk | :no_room | :short)
@@ -34,7 +34,7 @@ pub view PromisesAtRisk(book: Book) {
 view RiskRow(entry: Entry, winners: List<Side>) {
   <li>
     <div class="risk">
-      <p class="title"><b>{entry.sponsor}</b> <StandingBadge entry={entry}/></p>
+      <p class="title"><b><SponsorLink entry={entry}/></b> <StandingBadge entry={entry}/></p>
       <Meter tally={Tally([entry], winners)}/>
       <p class="title">
         <small>{outlook(entry.placement, winners)}</small>

@@ -5,6 +5,7 @@ import widgets/toasts
 import ../../share/best_of_seven { GameNumber }
 import ../../share/book { Book, Entry, Ticket }
 import ../../src/airings
+import ./standing { SponsorLink }
 
 pub view Rundown(book: Book, game: GameNumber, may_log: Bool) {
   live entries = book.entries_in(game)
@@ -24,6 +25,9 @@ pub view Rundown(book: Book, game: GameNumber, may_log: Bool) {
         <RundownRow entry={entry} game={game} may_log={may_log}/>
       }
     </ol>
+    if may_log {
+      <small class="muted">"If something else aired, log it from its page in Promises."</small>
+    }
   </div>
 }
 
@@ -34,7 +38,7 @@ view RundownRow(entry: Entry, game: GameNumber, may_log: Bool) {
 
   <li class.done={@aired == @total}>
     <div class="read">
-      <h3>{entry.sponsor}</h3>
+      <h3><SponsorLink entry={entry}/></h3>
       if not entry.script.is_blank() { <p class="muted">{entry.script}</p> }
       <p class="progress">
         for i in 0..@total { <i class.lit={i < @aired}></i> }

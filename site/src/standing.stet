@@ -1,6 +1,6 @@
 // The words, badges and bars that say how promises stand.
 import ../../share/best_of_seven { Side }
-import ../../share/book { Book, Entry, Tally }
+import ../../share/book { Entry, Tally }
 import ../../share/planner { Placement, Standing }
 
 pub fn mentions(count: Int) -> Text { count.with_noun("mention", "mentions") }
@@ -27,8 +27,20 @@ pub fn outlook(placement: Placement, winners: [Side]) -> Text {
   }
 }
 
+pub fn status_of(entry: Entry) -> Text {
+  if entry.promised == 0 { "Withdrawn" } else { entry.placement.standing.label }
+}
+
 pub view StandingBadge(entry: Entry) {
-  <span class="badge {tone(entry.placement.standing)}">{entry.placement.standing.label}</span>
+  live color: Literal = if entry.promised == 0 { "muted" } else { tone(entry.placement.standing) }
+
+  <span class="badge {@color}">{status_of(entry)}</span>
+}
+
+pub view SponsorLink(entry: Entry, ...a) {
+  <a class="sponsor" href="/series/{entry.ticket.series_id}/promises/{entry.id}" ...>
+    {entry.sponsor}
+  </a>
 }
 
 // The figures beside a meter say the same thing, so screen readers skip it.
@@ -49,8 +61,8 @@ pub view Meter(tally: Tally) {
   </div>
 }
 
-pub view Totals(book: Book) {
-  live tally = Tally(book.entries, book.winners)
+pub view Totals(entries: List<Entry>, winners: List<Side>) {
+  live tally = Tally(entries, winners)
 
   <div class="card totals">
     <p class="equation">
@@ -64,7 +76,7 @@ pub view Totals(book: Book) {
       <Meter tally={@tally}/>
       <ul class="legend">
         <li><i class="fill-aired"></i>"{@tally.aired} aired"</li>
-        if best_of_seven.is_over(book.winners) {
+        if best_of_seven.is_over(winners) {
           <li><i class="fill-unplaced"></i>"{@tally.unplaced.with_commas()} never aired"</li>
         } else {
           <li><i class="fill-certain"></i>"{@tally.certain} in certain games"</li>

@@ -35,7 +35,7 @@ view Tonight(id: Text) at "/series/{id}" in SeriesLayout {
   </header>
 
   // On a phone these would push the list off the screen, and Promises has them too.
-  <div class="wide-only"><Totals book={@book}/></div>
+  <div class="wide-only"><Totals entries={@book.entries} winners={@book.winners}/></div>
   <div class="panels">
     if @tonight is some(game) {
       <div class="stack">
