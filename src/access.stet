@@ -4,6 +4,7 @@ import server/backend { User }
 import server/private_rows { Reader }
 import ../share/best_of_seven { most_games }
 import ../share/planner { PerGame }
+import ./promises
 import ./roles { Role }
 import ./state { Airing, Game, Promise, Series, State }
 
@@ -80,4 +81,21 @@ pub fn promise(db: State, who: Insider, series_id: Str, id: Str) -> Promise {
 // A promise's part of the log, by ticket number.
 pub fn airings_of(db: State, _who: Insider, promise_id: Str) -> Map<Int, Airing> {
   Map.of(db.airings.all().under(promise_id).to_list(), ((key, airing)) => (key.1, airing))
+}
+
+// ## The booth
+
+pub data Read { sponsor: Text, script: Text, times: Int }
+
+// Everyone who is signed in may see this much of the promises. The Insider never leaves here.
+pub fn tonights_reads(db: State, series_id: Str) -> List<Read> {
+  claim if succeeds {
+    every line in result { line.times > 0 }
+  }
+
+  book = promises.open_book(db, Insider { reader: private_rows.read_as(state.insiders) }, series_id)
+  tonight = best_of_seven.tonight(book.winners) else return []
+  book.entries
+    .map(it => Read { sponsor: it.sponsor, script: it.script, times: it.planned_in(tonight) })
+    .filter(line => line.times > 0)
 }

@@ -6,7 +6,7 @@ import server/two_worlds
 import ./airings { air, entry_of }
 import ./main { play }
 import ./people { id_of, producer, staff }
-import ./promises { sell, sold_series }
+import ./promises { Wording, sell, sold_series }
 import ./schedule { change_schedule }
 import ./series { new_series }
 
@@ -31,6 +31,20 @@ test "only a producer can tell what someone's email address is" with scenarios {
   })
 }
 
+test "an announcer can't tell who else has been promised what" with scenarios {
+  set_time_limit(5m)
+  two_worlds.run(play, worlds => {
+    ((_, sam, id), ava) = (sold_series(), staff("ava", :announcer))
+    _ = worlds.secretly_either(
+      owner: sam,
+      outsiders: [ava, anonymous()],
+      () => sam.post_call(Server.promises.make(id, Wording { sponsor: "Fizz", script: "a" }, 2)),
+      () => sam.post_call(Server.promises.make(id, Wording { sponsor: "Gulp", script: "b" }, 90)),
+    )
+    try_unguessable_calls(ava, id)
+  })
+}
+
 // two_worlds makes up every other call by itself, but can't guess a whole schedule or a ticket.
 fn try_unguessable_calls(outsider: TestClient, id: Str) {
   saved = producer().send(Server.schedule.of(id))
@@ -44,7 +58,7 @@ fn try_unguessable_calls(outsider: TestClient, id: Str) {
 // These list what a role may use after `except`, so that a route that's added later is refused.
 const closed_to_announcers = """
   /_calls/* except /_calls/account/* /_calls/reset/* /_calls/session /_calls/sign_out
-  /_calls/series/list /_calls/series/one
+  /_calls/series/list /_calls/series/one /_calls/booth/reads
   """
 
 const closed_to_sales =

@@ -20,6 +20,7 @@ import ./state { database }
 // Only these can look inside a saved promise. This doesn't cover a copy of what's in one.
 claim never uses private_rows.read_as except [
   access.insider,
+  access.tonights_reads,
   state.State.rules,
   state.State.invariants,
 ]

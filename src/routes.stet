@@ -5,6 +5,7 @@ import ./account
 import ./account_mail
 import ./airings
 import ./amendments
+import ./booth
 import ./people
 import ./promises
 import ./reset
@@ -24,6 +25,7 @@ pub fn add(edit router: backend.Router) {
   account.add_routes(edit router)
   airings.add_routes(edit router)
   amendments.add_routes(edit router)
+  booth.add_routes(edit router)
   people.add_routes(edit router)
   promises.add_routes(edit router)
   reset.add_routes(edit router)

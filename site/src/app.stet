@@ -1,6 +1,7 @@
 // The page. Each screen is a view with an address. To add one, write it in a file of its own and
 // import that file here.
 import calls { CallError }
+import ./booth_screen
 import ./layout { Layout }
 import ./account_screen
 import ./home_screen

@@ -27,7 +27,12 @@ view Home() at "/" in Office {
     </div>
   }
   for board in @boards {
-    <a class="series-link" href="/series/{board.id}"><ScoreBanner board={board}/></a>
+    address: Href = if @me.may.has(:see_promises) {
+      "/series/{board.id}"
+    } else {
+      "/series/{board.id}/booth"
+    }
+    <a class="series-link" href={address}><ScoreBanner board={board}/></a>
   }
   if @is_adding { <NewSeries on.close={@is_adding = false}/> }
 }

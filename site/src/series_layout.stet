@@ -28,6 +28,9 @@ pub view SeriesLayout(id: Text, children: view()) at "/series/{id}" in Layout {
           <Icon name={icons.scroll_text}/>"Log"
         </NavLink>
       }
+      <NavLink href="/series/{id}/booth" is_current={@section == "booth"}>
+        <Icon name={icons.mic}/>"Booth"
+      </NavLink>
       if @me.may.has(:produce) {
         <NavLink href="/series/{id}/setup" is_current={@section == "setup"}>
           <Icon name={icons.settings_2}/>"Setup"

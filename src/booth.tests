@@ -1,0 +1,28 @@
+import test_tabs { css }
+import server/scenarios { becomes_true }
+import ./airings { air, play_games }
+import ./main { play }
+import ./people { staff }
+import ./promises { sold_series }
+import ./results { log_results }
+
+test "an announcer's reads count down as the producer logs them" with scenarios, test_tabs {
+  play(() => {
+    (pat, _, id) = sold_series()
+    play_games(pat, id, "1")
+    tab = staff("ava", :announcer).open_tab("/")
+    tab.click(css(".series-link"))
+    expect tab.is_visible("To read in Game 2") and not tab.is_visible("Promises")
+    expect tab.texts(css(".script")) == ["Brought to you by Acme.", "Brought to you by Bolt."]
+    expect tab.texts(css(".times")) == ["1 to go", "2 to go"]
+
+    for sponsor in ["Acme", "Bolt"] { air(pat, id, sponsor, 2) }
+    expect becomes_true(15s, () => tab.texts(css(".times")) == ["1 to go"])
+    expect tab.texts(css(".reads h2")) == ["Bolt"]
+
+    log_results(pat, id, "111")
+    expect becomes_true(15s, () => tab.is_visible("There's nothing left to read."))
+    tab.visit("/series/{id}/promises")
+    expect tab.is_visible("Only producers and sales staff can see the promises.")
+  })
+}
