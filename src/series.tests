@@ -1,7 +1,9 @@
 import test_tabs { css }
 import server/scenarios { TestClient }
+import ./airings { play_games }
 import ./main { play }
 import ./people { producer, staff }
+import ./promises { sell }
 
 pub const finals = Matchup { title: "Finals", first_team: "Harbor", second_team: "Ridge" }
 
@@ -43,5 +45,30 @@ test "a producer corrects a team's name" with scenarios, test_tabs {
     tab.type("Second team", "Summit")
     tab.click("Save names")
     expect tab.texts(css(".teams span")) == ["Harbor", "Summit"]
+  })
+}
+
+test "no screen runs off the side of a phone or a tablet, even with the longest names"
+    with scenarios, test_tabs {
+  set_time_limit(3m)
+  play(() => {
+    (pat, sam) = (producer(), staff("sam", :sales))
+    matchup = Matchup {
+      title: "W".repeat(60),
+      first_team: "M".repeat(30),
+      second_team: "W".repeat(30),
+    }
+
+    id = pat.send(Server.series.create(matchup, 2))
+    made = sell(sam, id, "W".repeat(60), 999)
+    play_games(pat, id, "111")
+    tab = pat.open_tab("/")
+    for width in [390, 820] {
+      tab.resize(width, 800)
+      for screen in ["", "/plan", "/promises", "/promises/{made.id}", "/log", "/booth", "/setup"] {
+        tab.visit("/series/{id}{screen}")
+        expect not tab.overflows_horizontally(css("body"))
+      }
+    }
   })
 }

@@ -73,8 +73,8 @@ view AccountMenu(me: Me) {
   <menus.Menu aria-label="Your menu" class="ghost">
     view label() {
       <Avatar name={me.name}/>
-      <span class="wide-only">{me.name}</span>
-      <span class="badge">{me.role.title}</span>
+      <span class="name">{me.name}</span>
+      <span class="badge role">{me.role.title}</span>
     }
     <menus.MenuLink href="/">"All series"</menus.MenuLink>
     if me.may.has(:produce) { <menus.MenuLink href="/people">"People"</menus.MenuLink> }

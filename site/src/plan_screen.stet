@@ -15,6 +15,9 @@ view Plan(id: Text) at "/series/{id}/plan" in SeriesLayout {
   live book = await Server.promises.all(id)
   live left_out = @book.entries.filter(entry => entry.placement.unplaced > 0)
 
+  // Following a link takes a block away without the pointer leaving it.
+  task forget_pointer { @pointed_at = none }
+
   <title>"Plan"</title>
   <header>
     <hgroup>

@@ -65,13 +65,13 @@ view Promises(id: Text) at "/series/{id}/promises" in SeriesLayout {
 view PromiseTable(book: Book) {
   live columns = [
     data_table.column("sponsor", "Sponsor", cell_class: "wrap"),
-    data_table.column("place", "In line", searchable: false),
+    data_table.column("place", "In line", cell_class: "wide-only", searchable: false),
     data_table.column("status", "Status", filter: true, cell_class: "card-top"),
     data_table.column("outlook", "Outlook", sortable: false, cell_class: "wrap"),
     data_table.column("promised", "Promised"),
-    data_table.column("aired", "Aired"),
+    data_table.column("aired", "Aired", cell_class: "wide-only"),
     data_table.column("owed", "Owed"),
-    data_table.column("seller", "Sold by", filter: true),
+    data_table.column("seller", "Sold by", filter: true, cell_class: "wide-only"),
   ]
   live table = data_table.table(rows(book), row => row.id, @columns, default_sort: "place")
 

@@ -41,7 +41,9 @@ pub view LogResult(board: Scoreboard, game: GameNumber, unaired: Int) {
           </button>
         }
       </div>
-      <button class="ghost" autofocus on.click={@asking_about = none}>"Not yet"</button>
+      <div class="row">
+        <button class="end" autofocus on.click={@asking_about = none}>"Not yet"</button>
+      </div>
     </Modal>
   }
 }
