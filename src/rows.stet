@@ -1,0 +1,65 @@
+// The rows that State's tables hold.
+part of state
+
+// A form shows the message that follows each `where`.
+pub type UserName = Text
+  where not it.is_blank() and it.char_count() <= 100, "Enter a name of up to 100 characters."
+
+pub type SeriesTitle = Text
+  where not it.is_blank() and it.char_count() <= 60, "Enter a name of up to 60 characters."
+
+pub type TeamName = Text
+  where not it.is_blank() and it.char_count() <= 30, "Enter a name of up to 30 characters."
+
+pub type SponsorName = Text
+  where not it.is_blank() and it.char_count() <= 60, "Enter a name of up to 60 characters."
+
+pub type Script = Text where it.char_count() <= 500, "Keep the script to 500 characters."
+pub type Mentions = Int where 1 <= it <= 999, "Enter a number from 1 to 999."
+pub type Slots = Int where 0 <= it <= 60, "Enter a number from 0 to 60."
+
+pub data Series {
+  title: SeriesTitle,
+  first_team: TeamName,
+  second_team: TeamName,
+  winners: Winners = [],
+  revision: Int = 0,  // This goes up whenever `winners` changes.
+}
+
+// `slots` is how many mentions fit.
+pub data Game { slots: Slots, date: time.Date? = none, aired: Size = 0 } where aired <= slots
+
+// Who did something, and when.
+pub data Stamp { by: Text, at: Moment }
+
+pub fn Stamp.new(tx: saved_state.Tx) -> Stamp { Stamp { by: tx.user_id, at: tx.now } }
+
+pub data Cut { made: Stamp, from: Size, to: Size }
+
+pub data Promise {
+  sponsor: SponsorName,
+  script: Script,
+  made: Stamp,
+  promised: Size,
+  aired: Size = 0,
+  cuts: List<Cut> = [],
+} where aired <= promised
+
+pub fn Promise.owed(self) -> Size {
+  claim @promised == @aired + result
+
+  @promised - @aired
+}
+
+pub data Airing {
+  series_id: Text,
+  promise_id: Text,
+  game: GameNumber,
+  logged: Stamp,
+  taken_back: Stamp? = none,
+}
+
+// How many mentions this pays off.
+pub fn Airing.mentions(self) -> Int {
+  if @taken_back is none { 1 } else { 0 }
+}
