@@ -60,12 +60,28 @@ pub fn plan(winners: [Side], free: PerGame, owed: [Size]) -> List<Placement> {
   placements
 }
 
+// The harm that must never happen: a sponsor is told that they're safe, and then the series ends
+// before a game that one of their mentions was waiting for.
+pub proof fn safe_promises_outlast_any_ending(
+  whole_series: [Side],
+  played: Size,
+  free: PerGame,
+  owed: [Size],
+) {
+  require is_over(whole_series) and played <= whole_series.size
+  claim every it in plan(whole_series[..played], free, owed) {
+    if it.standing is :safe { it.is_done_within(whole_series.size) }
+  }
+
+  best_of_seven.certain_games_are_played(whole_series, played)
+}
+
 spec fn Placement.is_done_within(self, games: Int) -> Bool {
   @unplaced == 0 and (every game in 0..7 { game < games or @by_game[game] == 0 })
 }
 
 // A free slot is no use in a game that has ended, or that will never be played.
-pub fn usable_slots(winners: [Side], free: PerGame) -> PerGame {
+fn usable_slots(winners: [Side], free: PerGame) -> PerGame {
   claim every game in 0..7 {
     result[game] == if game < winners.size or is_over(winners) { 0 } else { free[game] }
   }

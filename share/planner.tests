@@ -48,3 +48,15 @@ test "if each night's list airs, no promise that was ever safe ends up short, wh
 
   for i in called_safe { expect owed[i] == 0 }
 }
+
+test "a new promise moves no older one, and a cut makes no safe one unsafe" (
+  promised: List<Few>,
+  extra: Few,
+) {
+  owed = promised.map(it => Size(it))
+  alone = plan([], two_each, owed)
+  expect plan([], two_each, owed + [extra])[..owed.size] == alone
+  for i, crowded in plan([], two_each, [Size(extra)] + owed)[1..] {
+    if crowded.standing is :safe { expect alone[i].standing is :safe }
+  }
+}

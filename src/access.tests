@@ -1,20 +1,28 @@
 import calls { Edit, Seen }
 import time
 import server/access_test { Customer }
+import server/request_search
 import server/scenarios { TestClient, anonymous }
 import server/two_worlds
 import ./airings { air, entry_of }
 import ./main { play }
 import ./people { id_of, producer, staff }
 import ./promises { Wording, sell, sold_series }
+import ./results { log_results, score_of }
 import ./schedule { change_schedule }
 import ./series { new_series }
+import ./amendments
 
 // This finds each export by itself, so one that's added later is tried too. The whole crew works on
 // the same series, so what it checks is the roles, and that a stranger gets nothing.
 test "each route refuses the roles that it isn't for" with scenarios {
   set_time_limit(5m)
   access_test.run(play, set_up_crew, [:shared("/*")])
+}
+
+test "no generated request breaks a rule or crashes" (seed: request_search.Seed) with scenarios {
+  set_time_limit(5m)
+  request_search.run(play, seed, set_up_crew)
 }
 
 test "only a producer can tell what someone's email address is" with scenarios {
@@ -70,10 +78,9 @@ fn set_up_crew(name: Str) -> Customer {
   (pat, seller) = (producer(), staff("seller-{name}", :sales))
   (announcer, leaver) = (staff("voice-{name}", :announcer), staff("left-{name}", :producer))
   pat.send(Server.people.set_disabled(id_of("left-{name}"), true))
-  id = new_series(pat)
-  change_schedule(pat, id, it => { it.games[0].date = time.Date.parse("2027-03-01") })
-  _ = sell(seller, id, "Sponsor {name}", 3)
-  air(pat, id, "Sponsor {name}", 1)
+  pat.send(Server.people.invite("Nobody", "unwanted-{name}@example.com", :sales))
+  pat.send(Server.people.withdraw(id_of("unwanted-{name}")))
+  work_on_a_series(pat, seller, "Sponsor {name}")
   Customer {
     people: [copy announcer],
     staff: [copy pat, copy seller],
@@ -82,7 +89,24 @@ fn set_up_crew(name: Str) -> Customer {
       (announcer, closed_to_announcers),
       (seller, closed_to_sales),
       (pat, closed_to_producers),
-      (leaver, "/_calls/series/* /_calls/promises/* /_calls/people/*"),
+      (leaver, "/_calls/series/* /_calls/promises/* /_calls/booth/* /_calls/people/*"),
     ],
   }
+}
+
+// The generated requests are modeled on these. They leave the series one win from its end.
+fn work_on_a_series(pat: TestClient, seller: TestClient, sponsor: Str) {
+  id = new_series(pat)
+  change_schedule(pat, id, it => { it.games[0].date = time.Date.parse("2027-03-01") })
+  made = sell(seller, id, sponsor, 4)
+  wording = Wording { sponsor, script: made.script }
+  _ = seller.send(Server.amendments.reword(id, made.id, Edit.of(wording, Wording {
+    sponsor,
+    script: "",
+  })))
+
+  seller.send(Server.amendments.cut(id, made.id, 3))
+  air(pat, id, sponsor, 1)
+  log_results(pat, id, "112")
+  pat.send(Server.results.swap_winner(Seen.of(score_of(pat, id)), 3))
 }
