@@ -73,6 +73,7 @@ pub proof fn safe_promises_outlast_any_ending(
     if it.standing is :safe { it.is_done_within(whole_series.size) }
   }
 
+  // Safe mentions are in certain games, and every ending has those.
   best_of_seven.certain_games_are_played(whole_series, played)
 }
 

@@ -107,6 +107,7 @@ fn work_on_a_series(pat: TestClient, seller: TestClient, sponsor: Str) {
 
   seller.send(Server.amendments.cut(id, made.id, 3))
   air(pat, id, sponsor, 1)
-  log_results(pat, id, "112")
+  log_results(pat, id, "1121")
+  pat.send(Server.results.reopen(Seen.of(score_of(pat, id))))
   pat.send(Server.results.swap_winner(Seen.of(score_of(pat, id)), 3))
 }
