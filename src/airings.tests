@@ -140,6 +140,7 @@ test "a producer ticks off tonight's list, and sales staff watch" with scenarios
 
     truck.click("Undo")
     expect truck.is_visible("23 promised = 2 aired + 21 owed")
+    expect truck.texts(css(".rundown small")) == ["0 of 2 aired", "0 of 1 aired"]
     expect aired_and_owed(pat, id, "Bolt") == (0, 5)
   })
 }

@@ -108,6 +108,7 @@ test "a producer logs a mention that was missed in an earlier game" with scenari
     expect not tab.is_visible("In Game 3")
     tab.click("In Game 1")
     expect column(tab, 1) == ["Echo"] and column(tab, 2) == ["Game 1"]
+    expect tab.texts(css(".by-game li")) == ["Game 1 1 aired", "Game 7 1 if necessary"]
 
     tab.visit("/series/{id}/promises")
     expect column(tab, 5) == ["4", "5", "5", "4", "5"]

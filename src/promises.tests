@@ -87,6 +87,13 @@ pub fn column(tab: BrowserTab, number: Int) -> List<Text> {
   tab.texts(css("tbody tr > :nth-child({number})"))
 }
 
+// Whether the parts of a drawing are as large as these numbers say, to within `slack` pixels.
+pub fn is_to_scale(pixels: [F64], numbers: [F64], slack: F64) -> Bool {
+  unit = pixels.sum() / numbers.sum()
+  pixels.size == numbers.size
+    and List.filled_by(pixels.size, i => pixels[i] - numbers[i] * unit).all(it => it.abs() <= slack)
+}
+
 test "the table and the totals say where each promise stands" with scenarios, test_tabs {
   play(() => {
     (pat, _, id) = sold_series()
@@ -123,6 +130,7 @@ test "a seller sees how safe a promise would be before making it" with scenarios
     tab.type("Mentions promised", "7")
     expect tab.is_visible("Safe. Done by Game 3.")
     tab.click("Make promise")
+    expect tab.is_visible("Acme: Safe. Done by Game 3.")
     expect tab.is_visible("The certain games still have room for 5 mentions.")
     expect column(tab, 8) == ["sam"]
   })
@@ -149,6 +157,8 @@ test "the promises at risk are listed with their odds, and with what each result
     play_games(pat, id, "111")
     tab = sam.open_tab("/series/{id}")
     expect tab.texts(css(".at-risk b")) == ["Cola", "Dune", "Echo"]
+    widths = tab.bounding_boxes(css(".totals .meter span")).map(box => box.width)
+    expect is_to_scale(widths, [9.0, 3.0, 9.0, 2.0], 1.0)
     expect tab.texts(css(".odds")) == ["50% chance", "25% chance"]
     expect tab.texts(css(".outcome > *")) == [
       "A win for Harbor",
@@ -174,5 +184,30 @@ test "a series with no promises has an empty list and nothing at risk" with scen
     expect tab.is_visible("0 aired · 0 to go · 3 open")
     expect tab.is_visible("None. All that's owed fits into certain games.")
     expect tab.count(css(".outcome p", text: "No more games become certain.")) == 2
+  })
+}
+
+test "a promise that's safe already isn't said to be riding on tonight" with scenarios, test_tabs {
+  play(() => {
+    (pat, sam, id) = sold_series()
+    play_games(pat, id, "1")
+    expect sam.open_tab("/series/{id}").texts(css(".outcome p"))
+      == ["No more games become certain.", "Game 5 becomes certain.", "Made safe: Cola"]
+  })
+}
+
+test "a seller who is beaten to the certain slots is told that their promise is at risk"
+    with scenarios, test_tabs {
+  play(() => {
+    (id, sue) = (new_series(producer()), staff("sue", :sales))
+    tab = staff("sam", :sales).open_tab("/series/{id}")
+    tab.click("New promise")
+    tab.type("Sponsor", "Acme")
+    tab.type("Mentions promised", "7")
+    tab.set_network(:late_request(2s))
+    tab.click("Make promise")
+    _ = sell(sue, id, "Bolt", 8)
+    scenarios.wait(5s)
+    expect tab.is_visible("Acme: At risk. Needs Game 5, with 3 mentions uncertain.")
   })
 }

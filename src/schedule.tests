@@ -3,7 +3,7 @@ import server/scenarios { TestClient }
 import ./airings { air }
 import ./main { play }
 import ./people { producer, staff }
-import ./promises { sold_series }
+import ./promises { is_to_scale, sold_series }
 import ./results { log_results }
 import ./series { finals, new_series }
 
@@ -90,6 +90,10 @@ test "the plan shows what aired, what was wasted, what's to come and what's left
       "Dune ×1, Echo ×2",
     ]
     expect tab.texts(css(".block-uncertain")) == ["Cola ×4", "Dune ×3", "Dune ×1", "Echo ×2"]
+
+    // Each block also has a little padding, whatever its count.
+    heights = tab.bounding_boxes(css("#game-3 li, #game-5 li")).map(box => box.height)
+    expect is_to_scale(heights, [1.0, 2.0, 4.0], 5.0)
     expect tab.texts(css(".left-out li")) == ["Echo ×3"]
     expect tab.texts(css("#game-5 small")) == ["4 slots", "88% chance"]
   })
