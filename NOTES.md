@@ -44,3 +44,6 @@ What aired:
 - Nothing can be promised once a series is over. Until then, a promise that doesn't fit is accepted, with a warning.
 - A promise can be cut as far as what has aired, even after the series, and a cut can't be undone. One that's cut to nothing shows as withdrawn.
 - A promise's sponsor can be corrected until its first mention is logged. Its script can always change.
+- A game holds up to 60 mentions, and a promise is for 1 to 999. Games' dates have to be in order.
+- The chance that's shown for a game treats each game before it as a coin toss. It plays no part in what's called safe.
+- A series can be renamed, but not deleted.
