@@ -1,5 +1,5 @@
 .risk { display: grid; gap: 0.375rem }
-.title { display: flex; align-items: baseline; justify-content: space-between; gap: 0.75rem; overflow-wrap: anywhere }
+.title { display: flex; align-items: baseline; justify-content: space-between; gap: 0.75rem; max-width: none; overflow-wrap: anywhere }
 .odds { flex: none; text-decoration: underline dotted; text-underline-offset: 3px; cursor: help }
 
 .outcomes { display: grid; grid-template-columns: repeat(auto-fit, minmax(13rem, 1fr)); gap: 0.75rem }

@@ -17,7 +17,9 @@ pub view Rundown(book: Book, game: GameNumber, may_log: Bool) {
         "{book.aired_in(game)} aired · {book.planned_in(game)} to go · {book.open_in(game)} open"
       </p>
     </hgroup>
-    if @entries.is_empty() {
+    if book.entries.is_empty() {
+      <p class="empty">"This list fills up as sales staff enter what each sponsor is owed."</p>
+    } else if @entries.is_empty() {
       <p class="empty">"No mentions are planned for this game."</p>
     }
     <ol class="list rundown">
@@ -25,7 +27,7 @@ pub view Rundown(book: Book, game: GameNumber, may_log: Bool) {
         <RundownRow entry={entry} game={game} may_log={may_log}/>
       }
     </ol>
-    if may_log {
+    if may_log and not book.entries.is_empty() {
       <small class="muted">"If something else aired, log it from its page in Promises."</small>
     }
   </div>
