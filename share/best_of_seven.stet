@@ -53,6 +53,8 @@ pub fn tonight(winners: [Side]) -> GameNumber? {
 pub fn games_reached(winners: [Side]) -> Int { tonight(winners) else winners.size }
 
 pub fn status(winners: [Side], game: GameNumber) -> GameStatus {
+  claim if result is :certain { game <= certain_games(winners) }
+
   if game <= winners.size { return :final }
   if is_over(winners) { return :not_needed }
   if game == winners.size + 1 { return :tonight }
