@@ -29,6 +29,8 @@ pub fn is_over(winners: [Side]) -> Bool {
 }
 
 pub fn is_possible(winners: [Side]) -> Bool {
+  claim result == (every played in 0..winners.size { not is_over(winners[..played]) })
+
   winners.is_empty() or (winners.size <= most_games and not is_over(winners[..winners.size - 1]))
 }
 
@@ -44,16 +46,51 @@ pub proof fn certain_games_are_played(whole_series: [Side], played: Size) {
   claim certain_games(whole_series[..played]) <= whole_series.size
 }
 
+// No game that's bound to be played is left out, since the series can end with the certain ones.
+pub proof fn no_later_game_is_certain(winners: Winners) {
+  claim any ending: List<Side> {
+    is_possible(ending)
+      and is_over(ending)
+      and ending.size == certain_games(winners)
+      and winners.size <= ending.size
+      and ending[..winners.size] == winners
+  }
+
+  ending = leader_wins_out(winners)
+  prove is_possible(ending) and is_over(ending) and ending.size == certain_games(winners)
+}
+
+fn leader_wins_out(winners: Winners) -> List<Side> {
+  leader: Side = if wins(winners, :first) >= wins(winners, :second) { :first } else { :second }
+  winners + List.filled(wins_needed - wins(winners, leader), leader)
+}
+
 // The first game that has no result, or none once the series is over.
 pub fn tonight(winners: [Side]) -> GameNumber? {
+  claim (result is none) == is_over(winners)
+  claim if result is some(game) { game == winners.size + 1 }
+
   if is_over(winners) { none } else { GameNumber.of(winners.size + 1) }
 }
 
 // How many games are final or under way. Only those can have had a mention on the air.
-pub fn games_reached(winners: [Side]) -> Int { tonight(winners) else winners.size }
+pub fn games_reached(winners: [Side]) -> Int {
+  // A game is reached once all the games before it have results, unless those ended the series.
+  claim if is_possible(winners) {
+    every earlier: Size {
+      (earlier < result) == (earlier <= winners.size and not is_over(winners[..earlier]))
+    }
+  }
+
+  tonight(winners) else winners.size
+}
 
 pub fn status(winners: [Side], game: GameNumber) -> GameStatus {
+  claim (result is :final) == (game <= winners.size)
+  claim (result is :not_needed) == (game > winners.size and is_over(winners))
+  claim (result is :tonight) == (tonight(winners) == game)
   claim if result is :certain { game <= certain_games(winners) }
+  claim (result is :if_necessary) == (game > certain_games(winners) and not is_over(winners))
 
   if game <= winners.size { return :final }
   if is_over(winners) { return :not_needed }

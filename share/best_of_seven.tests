@@ -21,6 +21,7 @@ test "a game is certain exactly when every ending has it, at each point of each 
       expect certain_games(series_of(so_far)) == shortest
       expect is_possible(series_of(so_far))
       expect is_over(series_of(so_far)) == (played == whole.size)
+      expect games_reached(series_of(so_far)) == min(played + 1, whole.size)
     }
 
     expect not is_possible(series_of("{whole}1")) and not is_possible(series_of("{whole}2"))
