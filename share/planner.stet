@@ -38,6 +38,9 @@ pub fn plan(winners: [Side], free: PerGame, owed: [Size]) -> List<Placement> {
     (it.standing is :safe) == (owed[i] > 0 and it.is_done_within(certain_games(winners)))
   }
 
+  // Each of the other standings is given exactly when it's true, too.
+  claim every i, it in result { it.has_true_standing(winners, owed[i]) }
+
   // A mention only waits past a game that its own promise and older ones have filled.
   claim every i, it in result {
     every game in winners.size..7 {
@@ -77,7 +80,15 @@ pub proof fn safe_promises_outlast_any_ending(
   best_of_seven.certain_games_are_played(whole_series, played)
 }
 
-spec fn Placement.is_done_within(self, games: Int) -> Bool {
+pub spec fn Placement.has_true_standing(self, winners: [Side], owed: Int) -> Bool {
+  (@standing is :settled) == (owed == 0)
+    and (@standing is :safe) == (owed > 0 and @is_done_within(certain_games(winners)))
+    and (@standing is :at_risk) == (@unplaced == 0 and not @is_done_within(certain_games(winners)))
+    and (@standing is :no_room) == (@unplaced > 0 and not is_over(winners))
+    and (@standing is :short) == (@unplaced > 0 and is_over(winners))
+}
+
+pub spec fn Placement.is_done_within(self, games: Int) -> Bool {
   @unplaced == 0 and (every game in 0..7 { game < games or @by_game[game] == 0 })
 }
 
@@ -100,7 +111,7 @@ fn place(winners: [Side], edit room: PerGame, owed: Size) -> Placement {
   claim result.by_game.sum() + result.unplaced == owed
   claim every game in 0..7 { room[game] + result.by_game[game] == (old room)[game] }
   claim every game in 0..7 { room[game] == 0 or result.is_done_within(game + 1) }
-  claim (result.standing is :safe) == (owed > 0 and result.is_done_within(certain_games(winners)))
+  claim result.has_true_standing(winners, owed)
 
   var by_game: PerGame = [0; most_games], unplaced = owed, games_needed = 0
   for game in 0..most_games {
@@ -125,6 +136,9 @@ fn standing(winners: [Side], games_needed: Int, unplaced: Size) -> Standing {
 
 // The last game that has one of the promise's mentions.
 pub fn Placement.last_game(self) -> GameNumber? {
+  claim if result is some(game) { @by_game[game - 1] > 0 }
+  claim every later in (result else 0)..7 { @by_game[later] == 0 }
+
   GameNumber.of((try @by_game.find_last_where(mentions => mentions > 0)) + 1)
 }
 
