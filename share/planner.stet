@@ -50,9 +50,23 @@ pub fn plan(winners: [Side], free: PerGame, owed: [Size]) -> List<Placement> {
     }
   }
 
+  // A promise's placement follows from what it's owed and how many mentions are ahead of it.
+  claim every i, it in result { it.is_in_line(winners, free, owed[..i].sum(), owed[i]) }
+
+  // So it's safe exactly when the certain games have room for it and for all the older ones.
+  claim every i, it in result {
+    (it.standing is :safe)
+      == (owed[i] > 0
+        and owed[..i].sum() + owed[i] <= slots_within(winners, free, certain_games(winners)))
+  }
+
   var room = usable_slots(winners, free), placements = List<Placement>()
   spec usable = room
-  for mentions in owed {
+  for i, mentions in owed {
+    invariant every games in 0..=7 {
+      within(room, games) == max(0, slots_within(winners, free, games) - owed[..i].sum())
+    }
+
     invariant every game in 0..7 {
       placements.sum(it => it.by_game[game]) + room[game] == usable[game]
     }
@@ -79,6 +93,31 @@ pub proof fn safe_promises_outlast_any_ending(
   // Safe mentions are in certain games, and every ending has those.
   best_of_seven.certain_games_are_played(whole_series, played)
 }
+
+// Lay the usable slots out in a row, earliest first. Older promises take the first `ahead` of them,
+// and this one takes the next `owed`, as far as the row goes. That leaves just one placement.
+pub spec fn Placement.is_in_line(
+  self,
+  winners: [Side],
+  free: PerGame,
+  ahead: Int,
+  owed: Int,
+) -> Bool {
+  @by_game.sum() + @unplaced == owed
+    and @has_true_standing(winners, owed)
+    and (every games in 0..=7 {
+      within(@by_game, games) == min(owed, max(0, slots_within(winners, free, games) - ahead))
+    })
+}
+
+// How many slots can still be used, up to the end of this many games.
+pub spec fn slots_within(winners: [Side], free: PerGame, games: Int) -> Int {
+  if is_over(winners) or games <= winners.size { return 0 }
+  within(free, games) - within(free, winners.size)
+}
+
+// The total for this many games, from Game 1 on.
+pub spec fn within(counts: PerGame, games: Int) -> Int { counts[..min(max(games, 0), 7)].sum() }
 
 pub spec fn Placement.has_true_standing(self, winners: [Side], owed: Int) -> Bool {
   (@standing is :settled) == (owed == 0)
@@ -111,6 +150,14 @@ fn place(winners: [Side], edit room: PerGame, owed: Size) -> Placement {
   claim result.by_game.sum() + result.unplaced == owed
   claim every game in 0..7 { room[game] + result.by_game[game] == (old room)[game] }
   claim every game in 0..7 { room[game] == 0 or result.is_done_within(game + 1) }
+  claim every games in 0..=7 {
+    within(result.by_game, games) == min(owed, within(old room, games))
+  }
+
+  claim every games in 0..=7 {
+    within(room, games) == max(0, within(old room, games) - owed)
+  }
+
   claim result.has_true_standing(winners, owed)
 
   var by_game: PerGame = [0; most_games], unplaced = owed, games_needed = 0
