@@ -1,7 +1,7 @@
 // A series' promises and the plan for them, as producers and sales staff are shown it.
 import time
-import ./best_of_seven { GameNumber, Side }
-import ./planner { PerGame, Placement }
+import ./best_of_seven { GameNumber, Side, certain_games }
+import ./planner { PerGame, Placement, slots_within, within }
 
 // What a producer hands in to log a promise's next airing. Each number works once, which is why an
 // old screen can't pay off a mention twice. `tonight` is the game that the screen showed as next.
@@ -33,6 +33,14 @@ pub data Broadcast { key number: GameNumber, slots: Size, date: time.Date? }
 // `entries` has the oldest promise first, and `free` is the slots that haven't been used.
 pub data Book { winners: List<Side>, games: List<Broadcast>, free: PerGame, entries: List<Entry> }
 
+// Each promise has the placement that its place in line gives it. The claims on a book's figures
+// start from this, and it's proved of every book that the server sends.
+pub spec fn Book.is_planned(self) -> Bool {
+  every i, entry in @entries {
+    entry.placement.is_in_line(@winners, @free, @entries[..i].sum(it => it.owed), entry.owed)
+  }
+}
+
 // A game's list, which has the promises that have aired in it or are still to.
 pub fn Book.entries_in(self, game: GameNumber) -> List<Entry> {
   @entries.filter(entry => entry.aired_in(game) + entry.planned_in(game) > 0)
@@ -44,17 +52,44 @@ pub fn Book.open_in(self, game: GameNumber) -> Int { @free[game - 1] - @planned_
 
 // Where a promise would go if it were made now.
 pub fn Book.try_promise(self, mentions: Size) -> Placement {
+  claim result.is_in_line(@winners, @free, @entries.sum(it => it.owed), mentions)
+
   owed = @entries.map(entry => entry.owed) + [mentions]
   planner.plan(@winners, @free, owed)[@entries.size]
 }
 
 // The largest promise that would be safe if it were made now.
-pub fn Book.safe_to_sell(self) -> Int { @try_promise(@free.sum()).certain_mentions(@winners) }
+pub fn Book.safe_to_sell(self) -> Int {
+  spec certain_slots = slots_within(@winners, @free, certain_games(@winners))
+  claim result == max(0, certain_slots - @entries.sum(it => it.owed))
+
+  @try_promise(@free.sum()).certain_mentions(@winners)
+}
+
+// A seller who keeps to that figure is never let down by it, and it never costs them a safe sale.
+pub proof fn safe_to_sell_is_the_limit(book: Book, mentions: Size) {
+  claim if book.safe_to_sell() returns most {
+    (book.try_promise(mentions).standing is :safe) == (0 < mentions <= most)
+  }
+}
 
 // Where the mentions of some promises stand. Each mention is in just one of these.
 pub data Tally { aired: Int, certain: Int, uncertain: Int, unplaced: Int }
 
 pub fn Tally.new(entries: [Entry], winners: [Side]) -> Tally {
+  claim result.aired == entries.sum(it => it.aired)
+  claim result.certain == entries.sum(it => within(it.placement.by_game, certain_games(winners)))
+  claim result.certain + result.uncertain == entries.sum(it => it.placement.by_game.sum())
+  claim result.unplaced == entries.sum(it => it.placement.unplaced)
+
+  // The four figures add up to what's really promised and owed.
+  claim if every it in entries {
+    it.placement.by_game.sum() + it.placement.unplaced == it.owed
+  } {
+    result.owed() == entries.sum(it => it.owed)
+      and result.promised() == entries.sum(it => it.promised)
+  }
+
   certain = entries.sum(entry => entry.placement.certain_mentions(winners))
   Tally {
     aired: entries.sum(entry => entry.aired),
@@ -66,3 +101,27 @@ pub fn Tally.new(entries: [Entry], winners: [Side]) -> Tally {
 
 pub fn Tally.owed(self) -> Int { @certain + @uncertain + @unplaced }
 pub fn Tally.promised(self) -> Int { @aired + @owed() }
+
+// A whole book's tally counts as many mentions as certain as the certain games have room for, and
+// leaves out only those that seven games can't hold.
+pub proof fn tally_follows_the_slots(book: Book) {
+  require book.is_planned()
+
+  spec owed = book.entries.sum(it => it.owed)
+  spec tally = Tally(book.entries, book.winners)
+  claim tally.owed() == owed
+  claim tally.certain
+    == min(owed, slots_within(book.winners, book.free, certain_games(book.winners)))
+  claim tally.unplaced == max(0, owed - slots_within(book.winners, book.free, 7))
+
+  oldest_fill_the_slots(book, book.entries.size, certain_games(book.winners))
+  oldest_fill_the_slots(book, book.entries.size, 7)
+}
+
+proof fn oldest_fill_the_slots(book: Book, oldest: Size, games: Int) {
+  require book.is_planned() and oldest <= book.entries.size and games >= 0
+  claim book.entries[..oldest].sum(it => within(it.placement.by_game, games))
+    == min(book.entries[..oldest].sum(it => it.owed), slots_within(book.winners, book.free, games))
+
+  if oldest > 0 { oldest_fill_the_slots(book, oldest - 1, games) }
+}
