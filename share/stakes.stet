@@ -1,7 +1,9 @@
 // What tonight's result would mean for the promises.
-import ./best_of_seven { GameNumber, Side, certain_games }
-import ./book { Book }
-import ./planner { Standing }
+part stakes_proof
+
+import ./best_of_seven { GameNumber, Side, certain_games, is_over }
+import ./book { Book, Entry }
+import ./planner { PerGame, Placement, Standing, slots_within, within }
 
 // The lists have a sponsor's name for each promise.
 pub data Stakes {
@@ -13,21 +15,63 @@ pub data Stakes {
 
 // This supposes that the rest of tonight's list airs first.
 pub fn Stakes.new(book: Book, tonight: GameNumber, winner: Side) -> Stakes {
-  winners = book.winners + [winner]
+  spec later = after_win(book, winner)
+  claim result.ends_series == is_over(later)
+  claim every game: Int {
+    (result.newly_certain_game == game)
+      == (certain_games(book.winners) < game <= certain_games(later))
+  }
+
+  // The code plans the rest of the series afresh, and these read the answer off today's plan.
+  spec is_current = book.is_planned() and best_of_seven.tonight(book.winners) == tonight
+  claim if is_current {
+    result.made_safe == book.entries.filter(it => is_made_safe(it, later)).map(it => it.sponsor)
+  }
+
+  claim if is_current {
+    result.left_short
+      == book.entries.filter(it => is_left_short(it, tonight, later)).map(it => it.sponsor)
+  }
+
+  winners = after_win(book, winner)
   owed = book.entries.map(entry => Size(entry.owed - entry.planned_in(tonight)))
-  standings = planner.plan(winners, book.free, owed).map(placement => placement.standing)
+  placements = planner.plan(winners, book.free, owed)
+  standings = placements.map(placement => placement.standing)
+  prove if is_current {
+    lists_agree(book, tonight, winners, standings, book.entries.size)
+  } by {
+    replanning_agrees(book, tonight, winners, owed, placements)
+    same_sponsors(book, tonight, winners, standings, book.entries.size)
+  }
+
   certain = certain_games(winners)
   Stakes {
-    ends_series: best_of_seven.is_over(winners),
+    ends_series: is_over(winners),
     newly_certain_game: if certain > certain_games(book.winners) { certain } else { none },
     made_safe: sponsors_who_become(:safe, book, standings),
     left_short: sponsors_who_become(:short, book, standings),
   }
 }
 
+fn after_win(book: Book, winner: Side) -> List<Side> { book.winners + [winner] }
+
+// It's at risk now, and every game that it needs would be certain.
+spec fn is_made_safe(entry: Entry, later: [Side]) -> Bool {
+  entry.placement.standing is :at_risk and entry.placement.is_done_within(certain_games(later))
+}
+
+// The series would end, and tonight's list doesn't have all that's owed.
+spec fn is_left_short(entry: Entry, tonight: GameNumber, later: [Side]) -> Bool {
+  is_over(later) and entry.owed > entry.placement.by_game[tonight - 1]
+}
+
 fn sponsors_who_become(standing: Standing, book: Book, later: [Standing]) -> List<Text> {
+  claim result == oldest_who_become(standing, book, later, book.entries.size)
+
   var sponsors = List<Text>()
   for i, entry in book.entries {
+    invariant sponsors == oldest_who_become(standing, book, later, i)
+
     if later[i] == standing and entry.placement.standing != standing {
       sponsors.push(entry.sponsor)
     }
