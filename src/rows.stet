@@ -32,7 +32,11 @@ pub data Game { slots: Slots, date: time.Date? = none, aired: Size = 0 } where a
 // Who did something, and when.
 pub data Stamp { by: Text, at: Moment }
 
-pub fn Stamp.new(tx: saved_state.Tx) -> Stamp { Stamp { by: tx.user_id, at: tx.now } }
+pub fn Stamp.new(tx: saved_state.Tx) -> Stamp {
+  claim result.by == tx.user_id and result.at == tx.now
+
+  Stamp { by: tx.user_id, at: tx.now }
+}
 
 pub data Cut { made: Stamp, from: Size, to: Size }
 

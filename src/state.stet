@@ -7,7 +7,7 @@ import server/members
 import server/private_rows { Private }
 import server/saved_state
 import server/store
-import ../share/best_of_seven { GameNumber, Side, Winners, games_reached, most_games }
+import ../share/best_of_seven { GameNumber, Side, Winners, games_reached, is_over, most_games }
 import ./roles { Role }
 
 // Promises are private to the producers and the sales staff together, who go by this name.
@@ -103,6 +103,29 @@ pub State is saved_state.Stored {
 
     kept_log = tx.keeps_rule("the log is never rewritten", log_is_kept)
     proved require kept_log
+
+    made_in_time = promises.all_changes(before.promises, ((series_id, _), was, _) => {
+      was is not none or (series.get(series_id) is some(its) and not is_over(its.winners))
+    })
+
+    kept_deadline = tx.keeps_rule("nothing is promised once a series is over", made_in_time)
+    proved require kept_deadline
+
+    // A mention that was taken back counts too, since it's still in the log.
+    sponsor_is_fixed = promises.all_changes(before.promises, ((_, id), was, now) => {
+      earlier = was?.read(reader) else return true
+      now?.read(reader)?.sponsor == earlier.sponsor or airings.count_under(id) == 0
+    })
+
+    kept_sponsors = tx.keeps_rule("a sponsor is fixed once a mention is logged", sponsor_is_fixed)
+    proved require kept_sponsors
+
+    cuts_are_recorded = promises.all_changes(before.promises, (_, was, now) => {
+      records_its_cut(was?.read(reader), now?.read(reader), tx)
+    })
+
+    kept_cuts = tx.keeps_rule("each cut is recorded, with who made it", cuts_are_recorded)
+    proved require kept_cuts
   }
 
   // These run after every change too, and a new release tests them on the rows that it starts with.
@@ -160,4 +183,12 @@ fn has_same_terms(was: Promise?, now: Promise?) -> Bool {
     and later.made == earlier.made
     and later.promised == earlier.promised
     and later.cuts == earlier.cuts
+}
+
+// A promise's history gains a line when its total changes, and is otherwise left alone.
+fn records_its_cut(was: Promise?, now: Promise?, tx: saved_state.Tx) -> Bool {
+  later = now else return true
+  earlier = was else return later.cuts.is_empty()
+  if later.promised == earlier.promised { return later.cuts == earlier.cuts }
+  later.cuts == earlier.cuts + [Cut { made: Stamp(tx), from: earlier.promised, to: later.promised }]
 }

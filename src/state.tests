@@ -5,6 +5,8 @@ const finals = Series { title: "Finals", first_team: "Harbor", second_team: "Rid
 
 const stamp = Stamp { by: "ann", at: Moment.epoch() }
 const acme = Promise { sponsor: "Acme", script: "", made: stamp, promised: 3 }
+const anns_cut = Cut { made: stamp, from: 3, to: 2 }
+const cut_acme = Promise { ..acme, promised: 2, aired: 1, cuts: [anns_cut] }
 
 // Game 1 is over, and one of Acme's mentions has aired in Game 2.
 fn sample_state() -> State {
@@ -30,7 +32,10 @@ fn force_airing(edit db: State, number: Size, game: GameNumber) {
 
 // Returns the name of the first rule that's broken if Ann, who has this role, makes this edit.
 fn broken_rule(role: Role, make_edit: fn(edit State)) -> Text? {
-  before = sample_state()
+  broken_rule_from(sample_state(), role, make_edit)
+}
+
+fn broken_rule_from(before: State, role: Role, make_edit: fn(edit State)) -> Text? {
   var after = copy before, tx = saved_state.fake_tx("ann", Moment.epoch(), role.rank)
   make_edit(edit after)
   saved_state.run_rules(before, after, edit tx)
@@ -53,8 +58,7 @@ test "only a producer changes a series or its games" {
 }
 
 test "only sales staff enter or change a promise" {
-  (id, aired) = each(("acme", 1), ("new", 0))
-  smaller = Promise { ..acme, promised: 2, aired }
+  (id, smaller) = each(("acme", cut_acme), ("new", Promise { ..acme, promised: 2 }))
   expect broken_rule(:sales, db => db.put_promise("finals", id, smaller)) is none
   expect broken_rule(each(:producer, :announcer), db => db.put_promise("finals", id, smaller))
     == "only sales staff enter or change a promise"
@@ -97,4 +101,54 @@ test "nothing airs in a game that the series hasn't reached" {
   rule = "nothing airs in a game that the series hasn't reached"
   expect broken_rule(:producer, db => force_airing(edit db, 2, 3)) == rule
   expect broken_rule(:producer, db => db.series.put("finals", finals)) == rule
+}
+
+test "nothing is promised once a series is over, though a promise can still be cut" {
+  var over = sample_state()
+  over.series.put("finals", Series { ..finals, winners: [:first, :first, :first, :first] })
+  expect broken_rule_from(over, :sales, db => db.put_promise("finals", "acme", cut_acme)) is none
+  series_id = each("finals", "no-such-series")
+  expect broken_rule_from(over, :sales, db => db.put_promise(series_id, "new", acme))
+    == "nothing is promised once a series is over"
+}
+
+test "a sponsor is fixed once a mention is logged, even if that's taken back" {
+  (rule, apex) =
+    ("a sponsor is fixed once a mention is logged", Promise { ..acme, sponsor: "Apex" })
+  expect broken_rule(:sales, db => db.put_promise("finals", "bolt", apex)) is none
+  expect broken_rule(:sales, db => db.put_promise("finals", "acme", Promise { ..apex, aired: 1 }))
+    == rule
+
+  var undone = sample_state()
+  undone.airings.put(("acme", 1), Airing { ..airing_in(2), taken_back: stamp })
+  undone.put_promise("finals", "acme", acme)
+  undone.games.put(("finals", 2), Game { slots: 3 })
+  expect broken_rule_from(undone, :sales, db => db.put_promise("finals", "acme", apex)) == rule
+}
+
+test "each cut is recorded, with who made it" {
+  rule = "each cut is recorded, with who made it"
+  forged = each(
+    Promise { ..cut_acme, cuts: [] },
+    Promise { ..cut_acme, cuts: [Cut { ..anns_cut, made: Stamp { ..stamp, by: "bo" } }] },
+    Promise { ..cut_acme, cuts: [Cut { ..anns_cut, from: 9 }] },
+    Promise { ..cut_acme, promised: 1 },
+    Promise { ..cut_acme, promised: 3 },
+  )
+  expect broken_rule(:sales, db => db.put_promise("finals", "acme", forged)) == rule
+  expect broken_rule(:sales, db => db.put_promise("finals", "new", Promise {
+    ..cut_acme,
+    aired: 0,
+  })) == rule
+}
+
+test "an earlier cut stays in the record" {
+  var was_cut = sample_state()
+  was_cut.put_promise("finals", "acme", cut_acme)
+  second = Cut { made: stamp, from: 2, to: 1 }
+  fair = Promise { ..cut_acme, promised: 1, cuts: [anns_cut, second] }
+  expect broken_rule_from(was_cut, :sales, db => db.put_promise("finals", "acme", fair)) is none
+  erased = each(Promise { ..cut_acme, cuts: [] }, Promise { ..fair, cuts: [second] })
+  expect broken_rule_from(was_cut, :sales, db => db.put_promise("finals", "acme", erased))
+    == "each cut is recorded, with who made it"
 }
