@@ -5,6 +5,7 @@ import ../share/best_of_seven { GameNumber, games_reached }
 import ../share/book { Ticket }
 import ./access
 import ./account
+import ./roles { Role }
 import ./state { Airing, Game, Promise, Stamp, State }
 
 pub data LoggedAiring {
@@ -56,6 +57,24 @@ export mutation log(user: User, edit db: State, edit tx: Tx, seen: Seen<Ticket>,
       and db.airings.row((seen.value.promise_id, seen.value.number)) is not none
   }
 
+  // That row is for the ticket's promise and this game, and it pays off exactly one mention.
+  spec ticket = seen.value
+  spec row = Airing {
+    series_id: ticket.series_id,
+    promise_id: ticket.promise_id,
+    game,
+    logged: Stamp(old tx),
+  }
+
+  claim if succeeds {
+    is_only_change(old db, db, (ticket.promise_id, ticket.number), row, paid: 1)
+  }
+
+  // A producer's good ticket is accepted, and nothing else is.
+  claim if user.role == (old tx).role {
+    succeeds == (user.role == Role.producer.rank and is_good(old db, ticket, game))
+  }
+
   access.permit(tx.role, :produce)
   Ticket { series_id, promise_id, number, .. } = seen.value
   promise = access.promise(db, access.insider(user), series_id, promise_id)
@@ -75,6 +94,38 @@ export mutation log(user: User, edit db: State, edit tx: Tx, seen: Seen<Ticket>,
   db.games.put((series_id, game), Game { ..broadcast, aired: broadcast.aired + 1 })
 }
 
+// The ticket is the promise's next, it was shown tonight, something is owed, and the game has room.
+spec fn is_good(db: State, ticket: Ticket, game: GameNumber) -> Bool {
+  series = db.series.row(ticket.series_id) else return false
+  promise = db.promise(ticket.series_id, ticket.promise_id) else return false
+  broadcast = db.games.row((ticket.series_id, game)) else return false
+  db.airings.row((ticket.promise_id, ticket.number)) is none
+    and ticket.number == db.airings.count_under(ticket.promise_id) + 1
+    and ticket.tonight == best_of_seven.tonight(series.winners)
+    and promise.aired < promise.promised
+    and game <= games_reached(series.winners)
+    and broadcast.aired < broadcast.slots
+}
+
+// The log has `row` at `key`, its promise and its game have each aired `paid` more, and all else is
+// as it was.
+spec fn is_only_change(was: State, now: State, key: (Text, Int), row: Airing, paid: Int) -> Bool {
+  old_promise = was.promise(row.series_id, row.promise_id) else return false
+  promise = now.promise(row.series_id, row.promise_id) else return false
+  old_game = was.games.row((row.series_id, row.game)) else return false
+  game = now.games.row((row.series_id, row.game)) else return false
+  now.airings.row(key) == row
+    and promise.aired == old_promise.aired + paid
+    and game.aired == old_game.aired + paid
+    and state.has_same_terms(old_promise, promise)
+    and (game.slots, game.date) == (old_game.slots, old_game.date)
+    and now.airings.differs_only_at(was.airings, key)
+    and now.promises.differs_only_at(was.promises, (row.series_id, row.promise_id))
+    and now.games.differs_only_at(was.games, (row.series_id, row.game))
+    and identical(now.series, was.series)
+    and identical(now.names, was.names)
+}
+
 fn game_with_room(db: State, series_id: Str, number: GameNumber) -> Game {
   if number > games_reached(access.series(db, series_id).winners) {
     fail calls.invalid("The series hasn't reached Game {number}.")
@@ -90,6 +141,30 @@ fn game_with_room(db: State, series_id: Str, number: GameNumber) -> Game {
 
 // The mention is owed again. Taking it back a second time changes nothing.
 export mutation take_back(user: User, edit db: State, edit tx: Tx, promise_id: Text, number: Int) {
+  // The row is marked, and just that one mention goes back to its promise and its game.
+  spec logged = (old db).airings.row((promise_id, number))
+  claim if succeeds and logged is some(row) {
+    if row.taken_back is none {
+      is_only_change(
+        old db,
+        db,
+        (promise_id, number),
+        Airing { ..row, taken_back: Stamp(old tx) },
+        paid: -1,
+      )
+    } else {
+      identical(db, old db)
+    }
+  }
+
+  // A producer can take back any row whose promise and game exist, even once the series is over.
+  claim if succeeds { (old tx).role == Role.producer.rank and logged is not none }
+  claim if user.role == (old tx).role == Role.producer.rank and logged is some(row) {
+    succeeds
+      or (old db).promise(row.series_id, row.promise_id) is none
+      or (old db).games.row((row.series_id, row.game)) is none
+  }
+
   access.permit(tx.role, :produce)
   airing = db.airings.get((promise_id, number)) else fail calls.not_found("That isn't in the log.")
   if airing.taken_back is not none { return }

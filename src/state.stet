@@ -34,6 +34,11 @@ pub fn State.put_promise(edit self, series_id: Str, id: Str, take promise: Promi
   @promises.put((series_id, id), Private(insiders, promise))
 }
 
+// A saved promise, as a claim reads it.
+pub spec fn State.promise(self, series_id: Str, id: Str) -> Promise? {
+  (try @promises.row((series_id, id))).read(private_rows.read_as(insiders))
+}
+
 // Returns a game that has mentions logged, though a series with these winners hasn't reached it.
 pub fn State.stranded_game(self, series_id: Str, winners: [Side]) -> Int? {
   for number in 1..=most_games {
@@ -176,7 +181,7 @@ pub State is saved_state.Stored {
 }
 
 // Whether a promise is the same, apart from how much of it has aired.
-fn has_same_terms(was: Promise?, now: Promise?) -> Bool {
+pub fn has_same_terms(was: Promise?, now: Promise?) -> Bool {
   (some(earlier), some(later)) = (was, now) else return false
   later.sponsor == earlier.sponsor
     and later.script == earlier.script
