@@ -3,6 +3,7 @@ import calls { Edit }
 import server/backend { Tx, User }
 import ./access
 import ./promises { Wording }
+import ./roles { Role }
 import ./state { Cut, Promise, Stamp, State }
 
 export mutation reword(
@@ -13,6 +14,14 @@ export mutation reword(
   id: Text,
   change: Edit<Wording>,
 ) -> Wording {
+  // Only the wording changes, and only that promise's.
+  claim if succeeds {
+    (old db).promise(series_id, id) is some(was)
+      and db.promise(series_id, id)
+        == Promise { ..was, sponsor: result.sponsor, script: result.script }
+      and db.differs_only_in_promise(old db, series_id, id)
+  }
+
   access.permit(tx.role, :sell)
   saved = access.promise(db, access.insider(user), series_id, id)
   wording = change.over(Wording { sponsor: saved.sponsor, script: saved.script })
@@ -40,6 +49,24 @@ export mutation cut(
   id: Text,
   total: Int,
 ) {
+  // Sales staff can cut a promise as far as what has aired, and no other call is accepted.
+  spec stored = (old db).promise(series_id, id)
+  claim if user.role == (old tx).role {
+    succeeds
+      == (user.role == Role.sales.rank
+        and stored is some(was)
+        and was.aired <= total < was.promised)
+  }
+
+  // It then stands at `total`, the cut is recorded under the caller, and nothing else changes.
+  claim if succeeds and stored is some(was) {
+    0 <= was.aired <= total < was.promised
+      and db.promise(series_id, id) is some(now)
+      and now == Promise { ..was, promised: total, cuts: now.cuts }
+      and now.cuts == was.cuts + [Cut { made: Stamp(old tx), from: was.promised, to: total }]
+      and db.differs_only_in_promise(old db, series_id, id)
+  }
+
   access.permit(tx.role, :sell)
   saved = access.promise(db, access.insider(user), series_id, id)
   if total >= saved.promised {

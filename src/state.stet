@@ -39,6 +39,11 @@ pub spec fn State.promise(self, series_id: Str, id: Str) -> Promise? {
   (try @promises.row((series_id, id))).read(private_rows.read_as(insiders))
 }
 
+pub spec fn State.differs_only_in_promise(self, was: State, series_id: Str, id: Str) -> Bool {
+  @promises.differs_only_at(was.promises, (series_id, id))
+    and identical(self, State { ..was, promises: @promises })
+}
+
 // Returns a game that has mentions logged, though a series with these winners hasn't reached it.
 pub fn State.stranded_game(self, series_id: Str, winners: [Side]) -> Int? {
   for number in 1..=most_games {
