@@ -41,6 +41,16 @@ pub spec fn Book.is_planned(self) -> Bool {
   }
 }
 
+// A book is planned if its entries were given `planner.plan`'s placements, in order.
+pub proof fn takes_the_plan(book: Book, owed: [Size], placements: [Placement]) {
+  require book.entries.size == owed.size and owed.size == placements.size
+  require every i, it in placements { it.is_in_line(book.winners, book.free, owed[..i].sum(), owed[i]) }
+  require every i, entry in book.entries { entry.owed == owed[i] and entry.placement == placements[i] }
+  claim book.is_planned()
+
+  prove every n in 0..=owed.size { book.entries[..n].sum(it => it.owed) == owed[..n].sum() }
+}
+
 // A game's list, which has the promises that have aired in it or are still to.
 pub fn Book.entries_in(self, game: GameNumber) -> List<Entry> {
   @entries.filter(entry => entry.aired_in(game) + entry.planned_in(game) > 0)

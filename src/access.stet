@@ -44,6 +44,11 @@ pub fn game(db: State, series_id: Str, number: Int) -> Game {
 }
 
 pub fn free_slots(db: State, series_id: Str) -> PerGame {
+  claim succeeds == (every number in 1..=7 { db.games.row((series_id, number)) is not none })
+  claim if succeeds {
+    every i in 0..7 { db.games.row((series_id, i + 1)) is some(it) and result[i] == it.slots - it.aired }
+  }
+
   var free: PerGame = [0; most_games]
   for i in 0..most_games {
     Game { slots, aired, .. } = game(db, series_id, i + 1)
@@ -56,7 +61,7 @@ pub fn free_slots(db: State, series_id: Str) -> PerGame {
 // ## Promises
 
 // A caller who may see the promises. Only this module can make one, so no query can skip the check.
-pub check Insider { reader: Reader }
+pub check Insider { reader: Reader } where reader.owner == state.insiders
 
 pub fn insider(user: User) -> Insider {
   claim succeeds == (user.role == Role.producer.rank or user.role == Role.sales.rank)
@@ -67,9 +72,13 @@ pub fn insider(user: User) -> Insider {
 
 // A series' promises with their ids, oldest first.
 pub fn promises_in(db: State, who: Insider, series_id: Str) -> List<(Text, Promise)> {
-  db.promises.all().under(series_id).map(row => {
-    stored = row.value()
-    (row.key().1, stored.read(who.reader) else panic("every promise is the insiders'"))
+  claim every (id, promise) in result { db.promise(series_id, id) == promise }
+  claim every i in 1..result.size { result[i - 1].0 < result[i].0 }
+  claim every id: Text { db.promises.row((series_id, id)) is none or (any it in result { it.0 == id }) }
+
+  rows = db.promises.all().under(series_id).to_list()
+  rows.map(((key, stored)) => {
+    (key.1, stored.read(who.reader) else panic("every promise is the insiders'"))
   })
 }
 

@@ -40,12 +40,22 @@ export query all(user: User, db: State, id: Text) -> List<LoggedAiring> {
 }
 
 pub fn next_ticket(db: State, series_id: Str, promise_id: Str) -> Ticket {
+  claim succeeds == (db.series.row(series_id) is not none)
+  claim if succeeds { result.series_id == series_id and result.promise_id == promise_id and is_current(db, result) }
+
   Ticket {
     series_id,
     promise_id,
     number: db.airings.count_under(promise_id) + 1,
     tonight: best_of_seven.tonight(access.series(db, series_id).winners),
   }
+}
+
+// It's the ticket that a screen opened now would get.
+pub spec fn is_current(db: State, ticket: Ticket) -> Bool {
+  series = db.series.row(ticket.series_id) else return false
+  ticket.number == db.airings.count_in(:under(ticket.promise_id)) + 1
+    and ticket.tonight == best_of_seven.tonight(series.winners)
 }
 
 // The mention needn't have been on the game's list, since the log is for what really happened.
@@ -94,14 +104,13 @@ export mutation log(user: User, edit db: State, edit tx: Tx, seen: Seen<Ticket>,
   db.games.put((series_id, game), Game { ..broadcast, aired: broadcast.aired + 1 })
 }
 
-// The ticket is the promise's next, it was shown tonight, something is owed, and the game has room.
+// The ticket is unused and current, something is owed, and the game is reached and has room.
 spec fn is_good(db: State, ticket: Ticket, game: GameNumber) -> Bool {
   series = db.series.row(ticket.series_id) else return false
   promise = db.promise(ticket.series_id, ticket.promise_id) else return false
   broadcast = db.games.row((ticket.series_id, game)) else return false
   db.airings.row((ticket.promise_id, ticket.number)) is none
-    and ticket.number == db.airings.count_under(ticket.promise_id) + 1
-    and ticket.tonight == best_of_seven.tonight(series.winners)
+    and is_current(db, ticket)
     and promise.aired < promise.promised
     and game <= games_reached(series.winners)
     and broadcast.aired < broadcast.slots

@@ -13,11 +13,26 @@ pub data Wording { sponsor: SponsorName, script: Script }
 
 // The plan is never saved, so it can't fall behind the promises, the slots or the score.
 pub fn open_book(db: State, insider: Insider, series_id: Str) -> Book {
+  claim succeeds
+    == (db.series.row(series_id) is not none
+      and (every number in 1..=7 { db.games.row((series_id, number)) is not none }))
+
+  // The book has what's saved, and each promise has the placement that follows from that.
+  claim if succeeds { has_saved_games(result, db, series_id) }
+  claim if succeeds { has_saved_promises(result.entries, db, series_id) }
+  claim if succeeds { result.is_planned() }
+
   winners = access.series(db, series_id).winners
   (promises, free) = (access.promises_in(db, insider, series_id), access.free_slots(db, series_id))
-  placements = planner.plan(winners, free, promises.map(((_, promise)) => promise.owed()))
+  owed = promises.map(((_, promise)) => promise.owed())
+  placements = planner.plan(winners, free, owed)
   var entries = List<Entry>()
   for i, (id, promise) in promises {
+    invariant entries.size == i
+    invariant every at, entry in entries {
+      entry.id == promises[at].0 and entry.owed == owed[at] and entry.placement == placements[at]
+    }
+
     entries.push(Entry {
       id,
       place: i + 1,
@@ -35,7 +50,41 @@ pub fn open_book(db: State, insider: Insider, series_id: Str) -> Book {
     })
   }
 
-  Book { winners, games: broadcasts(db, series_id), free, entries }
+  opened = Book { winners, games: broadcasts(db, series_id), free, entries }
+  proof book.takes_the_plan(opened, owed, placements)
+  opened
+}
+
+// The score is the saved one, and a game's free slots are those that haven't aired.
+spec fn has_saved_games(book: Book, db: State, series_id: Str) -> Bool {
+  db.series.row(series_id)?.winners == book.winners
+    and book.games.size == 7
+    and (every i in 0..7 {
+      db.games.row((series_id, i + 1)) is some(game)
+        and book.free[i] == game.slots - game.aired
+        and book.games[i] == Broadcast { number: i + 1, slots: game.slots, date: game.date }
+    })
+}
+
+// Each of the series' promises is there once, in the order of their ids, and no other is.
+spec fn has_saved_promises(entries: [Entry], db: State, series_id: Str) -> Bool {
+  (every i, entry in entries { entry.place == i + 1 and is_as_saved(entry, db, series_id) })
+    and (every i in 1..entries.size { entries[i - 1].id < entries[i].id })
+    and (every id: Text {
+      db.promises.row((series_id, id)) is none or (any entry in entries { entry.id == id })
+    })
+}
+
+spec fn is_as_saved(entry: Entry, db: State, series_id: Str) -> Bool {
+  promise = db.promise(series_id, entry.id) else return false
+  entry.sponsor == promise.sponsor
+    and entry.script == promise.script
+    and entry.promised == promise.promised
+    and entry.aired == promise.aired
+    and entry.owed == promise.promised - promise.aired
+    and entry.ticket.series_id == series_id
+    and entry.ticket.promise_id == entry.id
+    and airings.is_current(db, entry.ticket)
 }
 
 fn shown_cut(db: State, cut: Cut) -> ShownCut {
@@ -43,6 +92,10 @@ fn shown_cut(db: State, cut: Cut) -> ShownCut {
 }
 
 fn aired_by_game(log: [Airing]) -> PerGame {
+  claim every i in 0..7 {
+    result[i] == log.count(it => it.game == i + 1 and it.taken_back is none)
+  }
+
   var aired: PerGame = [0; most_games]
   for airing in log { aired[airing.game - 1] += airing.mentions() }
   aired
