@@ -44,8 +44,14 @@ pub spec fn Book.is_planned(self) -> Bool {
 // A book is planned if its entries were given `planner.plan`'s placements, in order.
 pub proof fn takes_the_plan(book: Book, owed: [Size], placements: [Placement]) {
   require book.entries.size == owed.size and owed.size == placements.size
-  require every i, it in placements { it.is_in_line(book.winners, book.free, owed[..i].sum(), owed[i]) }
-  require every i, entry in book.entries { entry.owed == owed[i] and entry.placement == placements[i] }
+  require every i, it in placements {
+    it.is_in_line(book.winners, book.free, owed[..i].sum(), owed[i])
+  }
+
+  require every i, entry in book.entries {
+    entry.owed == owed[i] and entry.placement == placements[i]
+  }
+
   claim book.is_planned()
 
   prove every n in 0..=owed.size { book.entries[..n].sum(it => it.owed) == owed[..n].sum() }

@@ -46,7 +46,9 @@ pub fn game(db: State, series_id: Str, number: Int) -> Game {
 pub fn free_slots(db: State, series_id: Str) -> PerGame {
   claim succeeds == (every number in 1..=7 { db.games.row((series_id, number)) is not none })
   claim if succeeds {
-    every i in 0..7 { db.games.row((series_id, i + 1)) is some(it) and result[i] == it.slots - it.aired }
+    every i in 0..7 {
+      db.games.row((series_id, i + 1)) is some(it) and result[i] == it.slots - it.aired
+    }
   }
 
   var free: PerGame = [0; most_games]
@@ -74,7 +76,9 @@ pub fn insider(user: User) -> Insider {
 pub fn promises_in(db: State, who: Insider, series_id: Str) -> List<(Text, Promise)> {
   claim every (id, promise) in result { db.promise(series_id, id) == promise }
   claim every i in 1..result.size { result[i - 1].0 < result[i].0 }
-  claim every id: Text { db.promises.row((series_id, id)) is none or (any it in result { it.0 == id }) }
+  claim every id: Text {
+    db.promises.row((series_id, id)) is none or (any it in result { it.0 == id })
+  }
 
   rows = db.promises.all().under(series_id).to_list()
   rows.map(((key, stored)) => {

@@ -41,7 +41,9 @@ export query all(user: User, db: State, id: Text) -> List<LoggedAiring> {
 
 pub fn next_ticket(db: State, series_id: Str, promise_id: Str) -> Ticket {
   claim succeeds == (db.series.row(series_id) is not none)
-  claim if succeeds { result.series_id == series_id and result.promise_id == promise_id and is_current(db, result) }
+  claim if succeeds {
+    result.series_id == series_id and result.promise_id == promise_id and is_current(db, result)
+  }
 
   Ticket {
     series_id,

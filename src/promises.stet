@@ -7,20 +7,15 @@ import ../share/planner { PerGame }
 import ./access { Insider }
 import ./account
 import ./airings
+import ./roles { Role }
 import ./state { Airing, Cut, Mentions, Promise, Script, SponsorName, Stamp, State }
 
 pub data Wording { sponsor: SponsorName, script: Script }
 
 // The plan is never saved, so it can't fall behind the promises, the slots or the score.
 pub fn open_book(db: State, insider: Insider, series_id: Str) -> Book {
-  claim succeeds
-    == (db.series.row(series_id) is not none
-      and (every number in 1..=7 { db.games.row((series_id, number)) is not none }))
-
-  // The book has what's saved, and each promise has the placement that follows from that.
-  claim if succeeds { has_saved_games(result, db, series_id) }
-  claim if succeeds { has_saved_promises(result.entries, db, series_id) }
-  claim if succeeds { result.is_planned() }
+  claim succeeds == is_set_up(db, series_id)
+  claim if succeeds { is_true_book(result, db, series_id) }
 
   winners = access.series(db, series_id).winners
   (promises, free) = (access.promises_in(db, insider, series_id), access.free_slots(db, series_id))
@@ -29,6 +24,10 @@ pub fn open_book(db: State, insider: Insider, series_id: Str) -> Book {
   var entries = List<Entry>()
   for i, (id, promise) in promises {
     invariant entries.size == i
+    invariant every at, entry in entries {
+      entry.place == at + 1 and is_as_saved(entry, db, series_id)
+    }
+
     invariant every at, entry in entries {
       entry.id == promises[at].0 and entry.owed == owed[at] and entry.placement == placements[at]
     }
@@ -53,6 +52,18 @@ pub fn open_book(db: State, insider: Insider, series_id: Str) -> Book {
   opened = Book { winners, games: broadcasts(db, series_id), free, entries }
   proof book.takes_the_plan(opened, owed, placements)
   opened
+}
+
+spec fn is_set_up(db: State, series_id: Str) -> Bool {
+  db.series.row(series_id) is not none
+    and (every number in 1..=7 { db.games.row((series_id, number)) is not none })
+}
+
+// The book has what's saved, and each promise has the placement that follows from that.
+pub spec fn is_true_book(book: Book, db: State, series_id: Str) -> Bool {
+  has_saved_games(book, db, series_id)
+    and has_saved_promises(book.entries, db, series_id)
+    and book.is_planned()
 }
 
 // The score is the saved one, and a game's free slots are those that haven't aired.
@@ -109,6 +120,10 @@ fn broadcasts(db: State, series_id: Str) -> List<Broadcast> {
 }
 
 export query all(user: User, db: State, id: Text) -> Book {
+  claim succeeds
+    == ((user.role == Role.producer.rank or user.role == Role.sales.rank) and is_set_up(db, id))
+  claim if succeeds { is_true_book(result, db, id) }
+
   open_book(db, access.insider(user), id)
 }
 
@@ -122,12 +137,36 @@ export mutation make(
   wording: Wording,
   mentions: Mentions,
 ) -> Entry {
+  // Sales staff can promise until the series is over, whether or not it fits.
+  claim if user.role == (old tx).role {
+    succeeds
+      == (user.role == Role.sales.rank
+        and is_set_up(old db, id)
+        and (old db).series.row(id) is some(series)
+        and not best_of_seven.is_over(series.winners))
+  }
+
+  // One promise is added, as it was entered and under the caller's name, and the reply is that one.
+  claim if succeeds {
+    (old db).promises.row((id, result.id)) is none
+      and db.promise(id, result.id) == Promise {
+        sponsor: wording.sponsor,
+        script: wording.script,
+        made: Stamp(old tx),
+        promised: mentions,
+      }
+      and db.differs_only_in_promise(old db, id, result.id)
+      and is_as_saved(result, db, id)
+  }
+
   access.permit(tx.role, :sell)
   if best_of_seven.is_over(access.series(db, id).winners) {
     fail calls.invalid("This series is over, so nothing more can be promised in it.")
   }
 
   Wording { sponsor, script } = wording
-  db.add_promise(id, tx.new_id(), Promise { sponsor, script, made: Stamp(tx), promised: mentions })
-  open_book(db, access.insider(user), id).entries.last() else panic("it was just added")
+  promise_id = tx.new_id()
+  db.add_promise(id, promise_id, Promise { sponsor, script, made: Stamp(tx), promised: mentions })
+  entries = open_book(db, access.insider(user), id).entries
+  entries.last_where(entry => entry.id == promise_id) else panic("it was just added")
 }

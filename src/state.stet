@@ -121,6 +121,18 @@ pub State is saved_state.Stored {
     kept_deadline = tx.keeps_rule("nothing is promised once a series is over", made_in_time)
     proved require kept_deadline
 
+    // This one isn't proved, since it rests on the order of the store's ids.
+    joins_the_back = promises.all_changes(before.promises, (key, was, _) => {
+      was is not none or before.promises.all().under(key.0).after(key).count() == 0
+    })
+
+    tx.guard_rule("a new promise joins the back of the line", joins_the_back)
+
+    // The other rules can't see inside a promise that has any other owner.
+    all_readable = promises.all_new_values(before.promises, it => it.owner, it => it == insiders)
+    kept_owner = tx.keeps_rule("every promise is the insiders'", all_readable)
+    proved require kept_owner
+
     // A mention that was taken back counts too, since it's still in the log.
     sponsor_is_fixed = promises.all_changes(before.promises, ((_, id), was, now) => {
       earlier = was?.read(reader) else return true

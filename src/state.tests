@@ -152,3 +152,18 @@ test "an earlier cut stays in the record" {
   expect broken_rule_from(was_cut, :sales, db => db.put_promise("finals", "acme", erased))
     == "each cut is recorded, with who made it"
 }
+
+test "a new promise joins the back of its own series' line" {
+  var two_series = sample_state()
+  two_series.series.put("earlier", finals)
+  expect broken_rule_from(two_series, :sales, db => db.put_promise("earlier", "aaa", acme)) is none
+  expect broken_rule(:sales, db => db.put_promise("finals", "cola", acme)) is none
+  id = each("aaa", "axle")
+  expect broken_rule(:sales, db => db.put_promise("finals", id, acme))
+    == "a new promise joins the back of the line"
+}
+
+test "every promise is the insiders'" {
+  expect broken_rule(:sales, db => db.promises.put(("finals", "new"), Private("ann", acme)))
+    == "every promise is the insiders'"
+}
