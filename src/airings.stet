@@ -60,6 +60,12 @@ pub spec fn is_current(db: State, ticket: Ticket) -> Bool {
     and ticket.tonight == best_of_seven.tonight(series.winners)
 }
 
+// So a screen that's up to date is never told that its mention was logged already.
+pub proof fn current_tickets_are_unused(db: State, ticket: Ticket) {
+  require db.has_numbered_log() and is_current(db, ticket)
+  claim db.airings.row((ticket.promise_id, ticket.number)) is none
+}
+
 // The mention needn't have been on the game's list, since the log is for what really happened.
 export mutation log(user: User, edit db: State, edit tx: Tx, seen: Seen<Ticket>, game: GameNumber) {
   // A ticket only works if it has no row in the log, and then it gets one. No row ever leaves the

@@ -44,6 +44,30 @@ pub spec fn State.differs_only_in_promise(self, was: State, series_id: Str, id: 
     and identical(self, State { ..was, promises: @promises })
 }
 
+// `invariants` proves that this is true of every state that the server has.
+pub spec fn State.has_numbered_log(self) -> Bool {
+  every key: (Text, Int) {
+    if @airings.row(key) is some(airing) {
+      airing.promise_id == key.0 and 1 <= key.1 <= @airings.count_in(:under(key.0))
+    }
+  }
+}
+
+pub proof fn new_log_is_numbered() { claim State {}.has_numbered_log() }
+
+// At a start, this shows the prover that the stored rows are numbered.
+fn State.whole_log_is_numbered(self) -> Bool {
+  claim if result { @has_numbered_log() }
+
+  for (key, airing) in @airings.all().to_list() {
+    if airing.promise_id != key.0 or not (1 <= key.1 <= @airings.count_under(key.0)) {
+      return false
+    }
+  }
+
+  true
+}
+
 // Returns a game that has mentions logged, though a series with these winners hasn't reached it.
 pub fn State.stranded_game(self, series_id: Str, winners: [Side]) -> Int? {
   for number in 1..=most_games {
@@ -177,6 +201,20 @@ pub State is saved_state.Stored {
     )
     kept_game_counts = checks.keeps_rule("a game has aired what the log says", games_match_log)
     proved require kept_game_counts
+
+    // With a gap in its numbers, a promise's next ticket could be one that's already been used.
+    log_is_numbered = airings.all_changes(before.airings, ((promise_id, number), _, now) => {
+      now?.promise_id == promise_id and 1 <= number <= airings.count_under(promise_id)
+    })
+
+    starts_numbered = before.airings.size() > 0 or after.whole_log_is_numbered()
+    checks.guard_rule(
+      "a promise's airings are numbered from 1",
+      log_is_numbered and starts_numbered,
+    )
+    proved require if before.has_numbered_log() and checks.have_passed() {
+      after.has_numbered_log()
+    }
 
     // This can be broken from either side, by logging an airing or by taking away a result.
     only_reached_games = games.all_changes(before.games, ((series_id, number), was, now) => {

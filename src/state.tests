@@ -167,3 +167,14 @@ test "every promise is the insiders'" {
   expect broken_rule(:sales, db => db.promises.put(("finals", "new"), Private("ann", acme)))
     == "every promise is the insiders'"
 }
+
+test "a promise's airings are numbered from 1" {
+  key = each(("acme", 0), ("acme", 3), ("bolt", 1))
+  misfiled = broken_rule(:producer, db => {
+    force_airing(edit db, 2, 2)
+    db.airings.remove(("acme", 2))
+    db.airings.put(key, airing_in(2))
+  })
+
+  expect misfiled == "a promise's airings are numbered from 1"
+}
