@@ -17,6 +17,8 @@ pub table GameStatus | label: Str {
 }
 
 pub fn Side.other(self) -> Side {
+  claim result != self
+
   if self is :first { :second } else { :first }
 }
 

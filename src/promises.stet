@@ -54,7 +54,7 @@ pub fn open_book(db: State, insider: Insider, series_id: Str) -> Book {
   opened
 }
 
-spec fn is_set_up(db: State, series_id: Str) -> Bool {
+pub spec fn is_set_up(db: State, series_id: Str) -> Bool {
   db.series.row(series_id) is not none
     and (every number in 1..=7 { db.games.row((series_id, number)) is not none })
 }

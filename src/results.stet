@@ -3,6 +3,7 @@ import calls { Seen }
 import server/backend { Tx }
 import ../share/best_of_seven { GameNumber, Side, Winners }
 import ./access
+import ./roles { Role }
 import ./state { Series, State }
 
 // The score as a producer saw it. A result can be logged and then reopened, which leaves the same
@@ -14,6 +15,16 @@ pub fn Score.new(series_id: Str, series: Series) -> Score {
 }
 
 export mutation log(edit db: State, edit tx: Tx, seen: Seen<Score>, winner: Side) {
+  spec shown = seen.value.winners
+  claim if succeeds { may_change(old db, (old tx).role, seen.value) }
+  claim if succeeds { has_new_score(old db, db, seen.value, shown + [winner]) }
+
+  // `State.invariants` sees to it that no game is stranded.
+  claim if may_change(old db, (old tx).role, seen.value)
+      and (old db).stranded_game(seen.value.series_id, shown) is none {
+    succeeds == not best_of_seven.is_over(shown)
+  }
+
   var winners = winners_to_change(db, tx, seen)
   if best_of_seven.is_over(winners) { fail calls.invalid("This series is already over.") }
   winners.push(winner)
@@ -22,16 +33,50 @@ export mutation log(edit db: State, edit tx: Tx, seen: Seen<Score>, winner: Side
 
 // Takes back the last result, so that its game is tonight's again.
 export mutation reopen(edit db: State, edit tx: Tx, seen: Seen<Score>) {
+  spec shown = seen.value.winners
+  claim if succeeds {
+    may_change(old db, (old tx).role, seen.value)
+      and shown.size > 0
+      and has_new_score(old db, db, seen.value, shown[..shown.size - 1])
+  }
+
   var winners = winners_to_change(db, tx, seen)
   _ = winners.pop() else fail calls.invalid("No result has been logged yet.")
   save(edit db, seen.value.series_id, winners)
 }
 
 export mutation swap_winner(edit db: State, edit tx: Tx, seen: Seen<Score>, game: GameNumber) {
+  spec shown = seen.value.winners
+  claim if succeeds {
+    may_change(old db, (old tx).role, seen.value)
+      and game <= shown.size
+      and has_new_score(
+        old db,
+        db,
+        seen.value,
+        shown[..game - 1] + [shown[game - 1].other()] + shown[game..],
+      )
+  }
+
   var winners = winners_to_change(db, tx, seen)
   if game > winners.size { fail calls.invalid("Game {game} has no result yet.") }
   winners[game - 1] = winners[game - 1].other()
   save(edit db, seen.value.series_id, winners)
+}
+
+// The caller is a producer, and the score that they saw is the saved one.
+spec fn may_change(db: State, role: Int, seen: Score) -> Bool {
+  series = db.series.row(seen.series_id) else return false
+  role == Role.producer.rank and series.winners == seen.winners and series.revision == seen.revision
+}
+
+// Only that series changes, and its new revision puts the score that was seen out of date.
+spec fn has_new_score(was: State, now: State, seen: Score, winners: [Side]) -> Bool {
+  series = now.series.row(seen.series_id) else return false
+  series.winners == winners
+    and series.revision == seen.revision + 1
+    and now.series.differs_only_at(was.series, seen.series_id)
+    and identical(now, State { ..was, series: now.series })
 }
 
 fn winners_to_change(db: State, tx: Tx, seen: Seen<Score>) -> List<Side> {

@@ -38,6 +38,25 @@ export query of(user: User, db: State, id: Text) -> Schedule {
 }
 
 export mutation save(edit db: State, edit tx: Tx, id: Text, change: Edit<Schedule>) -> Schedule {
+  // Each game is saved with the slots and the date that the reply shows, and the dates are in
+  // order.
+  claim if succeeds {
+    result.games.size == 7
+      and (every i, it in result.games {
+        db.games.row((id, i + 1)) is some(saved)
+          and saved.slots == it.slots
+          and saved.date == it.date
+      })
+  }
+
+  claim if succeeds {
+    every i, it in result.games {
+      every earlier in result.games[..i] {
+        if earlier.date is some(first) and it.date is some(second) { first <= second }
+      }
+    }
+  }
+
   access.permit(tx.role, :produce)
   schedule = change.over(Schedule(db, id))
   schedule.check_order()

@@ -70,6 +70,10 @@ fn State.whole_log_is_numbered(self) -> Bool {
 
 // Returns a game that has mentions logged, though a series with these winners hasn't reached it.
 pub fn State.stranded_game(self, series_id: Str, winners: [Side]) -> Int? {
+  claim (result is none) == (every number in 1..=7 {
+    number <= games_reached(winners) or (@games.row((series_id, number))?.aired else 0) == 0
+  })
+
   for number in 1..=most_games {
     if number > games_reached(winners) and (@games.get((series_id, number))?.aired else 0) > 0 {
       return number
