@@ -1,0 +1,244 @@
+// Runs generated steps on the real server and on a plain model of NOTES.md, and compares all that
+// the screens are sent. The model calls none of the program's code, so they can't share a mistake.
+import calls { Seen }
+import server/scenarios { TestClient, kill, start }
+import ../share/best_of_seven { GameNumber, Side }
+import ../share/book { Ticket }
+import ./airings
+import ./amendments
+import ./booth
+import ./main { play }
+import ./people { producer, staff }
+import ./promises { book_of, sell }
+import ./results { score_of }
+import ./schedule { set_slots }
+import ./series { new_series }
+
+data ModelPromise { sponsor: Text, promised: Int, cuts: List<Text> = [] }
+data ModelAiring { promise: Int, game: Int, ticket: Ticket, counts: Bool = true }
+
+data Model {
+  winners: List<Side> = [],
+  slots: [Int; 7] = [3; 7],
+  promises: List<ModelPromise> = [],
+  log: List<ModelAiring> = [],
+}
+
+fn has_ended(winners: [Side]) -> Bool { Side.all.any(side => winners.count(it => it == side) == 4) }
+
+fn fewest_games(winners: [Side]) -> Int {
+  if has_ended(winners) { return winners.size }
+  min(fewest_games(winners + [Side.first]), fewest_games(winners + [Side.second]))
+}
+
+fn has_reached(winners: [Side], game: Int) -> Bool {
+  game <= winners.size or (game == winners.size + 1 and not has_ended(winners))
+}
+
+fn Model.aired(self, promise: Int) -> Int { @log.count(it => it.counts and it.promise == promise) }
+fn Model.owed(self, promise: Int) -> Int { @promises[promise].promised - @aired(promise) }
+
+fn Model.free(self, game: Int) -> Int {
+  @slots[game - 1] - @log.count(it => it.counts and it.game == game)
+}
+
+// Hands out the slots one at a time, and gives the game of each mention that this promise gets.
+fn Model.games_of(self, promise: Int) -> List<Int> {
+  var slots = List<Int>(), taken = List<Int>()
+  if has_ended(@winners) { return [] }
+  for game in @winners.size + 1..=7 { slots.grow_by(@free(game), game) }
+  for served in 0..=promise {
+    taken = []
+    while taken.size < @owed(served) and not slots.is_empty() { taken.push(slots.remove(0)) }
+  }
+
+  taken
+}
+
+fn Model.standing(self, promise: Int) -> Str {
+  games = @games_of(promise)
+  if @owed(promise) == 0 { return "Delivered" }
+  if has_ended(@winners) { return "Short" }
+  if games.size < @owed(promise) { return "No room" }
+  if games.all(game => game <= fewest_games(@winners)) { "Safe" } else { "At risk" }
+}
+
+// Returns false, and changes nothing, if these can't be the results.
+fn Model.set_winners(edit self, winners: List<Side>) -> Bool {
+  for played in 0..winners.size {
+    if has_ended(winners[..played]) { return false }
+  }
+
+  if @log.any(it => it.counts and not has_reached(winners, it.game)) { return false }
+  @winners = winners
+  true
+}
+
+// ## Steps
+
+// A pick is taken modulo the number of promises, or of rows in the log.
+type Pick = Int where 0 <= it <= 5
+
+type Step =
+  | sell(extra: Pick)
+  | cut(promise: Pick, total: Pick)
+  | air_tonight(promise: Pick)
+  | air_in(promise: Pick, game: GameNumber)
+  | reuse_ticket(row: Pick)
+  | take_back(row: Pick)
+  | set_slots(game: GameNumber, slots: Pick)
+  | win(side: Side)
+  | reopen
+  | swap(game: GameNumber)
+  | restart
+
+type Steps = List<Step> where it.size <= 24
+
+// Pat produces, Sam sells and Sue cuts.
+data Crew { id: Text, pat: TestClient, sam: TestClient, sue: TestClient, ava: TestClient }
+
+fn is_accepted(call: fn() fails calls.CallError) -> Bool {
+  call() catch e {
+    expect e.kind is :invalid
+    return false
+  }
+
+  true
+}
+
+fn take_step(edit model: Model, crew: Crew, step: Step) {
+  Crew { id, pat, sam, sue, .. } = crew
+  (score, played) = (Seen.of(score_of(pat, id)), model.winners.size)
+  match step {
+    :sell(extra) => {
+      sponsor = "Sponsor {99 - model.promises.size}"  // so that they don't sort by age
+      (promised, is_fair) = (2 * extra + 1, not has_ended(model.winners))
+      expect is_accepted(() => { _ = sell(sam, id, sponsor, promised) }) == is_fair
+      if is_fair { model.promises.push(ModelPromise { sponsor, promised }) }
+    }
+    :cut(pick, total) => {
+      i = pick % model.promises.size
+      (promise_id, was) = (book_of(sue, id).entries[i].id, model.promises[i].promised)
+      is_fair = model.aired(i) <= total < was
+      expect is_accepted(() => sue.send(Server.amendments.cut(id, promise_id, total))) == is_fair
+      if is_fair {
+        model.promises[i].promised = total
+        model.promises[i].cuts.push("sue: {was} to {total}")
+      }
+    }
+    :air_tonight(pick) => air(edit model, crew, pick % model.promises.size, min(played + 1, 7))
+    :air_in(pick, game) => air(edit model, crew, pick % model.promises.size, game)
+    :reuse_ticket(pick) => if not model.log.is_empty() {
+      used = model.log[pick % model.log.size]
+      expect not is_accepted(() => pat.send(Server.airings.log(Seen.of(used.ticket), used.game)))
+    }
+    :take_back(pick) => if not model.log.is_empty() {
+      edit row = model.log[pick % model.log.size]
+      pat.send(Server.airings.take_back(row.ticket.promise_id, row.ticket.number))
+      row.counts = false
+    }
+    :set_slots(game, slots) => {
+      is_fair = slots >= model.slots[game - 1] - model.free(game)
+      expect is_accepted(() => set_slots(pat, id, game, slots)) == is_fair
+      if is_fair { model.slots[game - 1] = slots }
+    }
+    :win(side) => {
+      is_fair = model.set_winners(model.winners + [side])
+      expect is_accepted(() => pat.send(Server.results.log(score, side))) == is_fair
+    }
+    :reopen => {
+      is_fair = played > 0 and model.set_winners(model.winners[..played - 1])
+      expect is_accepted(() => pat.send(Server.results.reopen(score))) == is_fair
+    }
+    :swap(game) => {
+      var winners = copy model.winners
+      if game <= played {
+        winners[game - 1] = if winners[game - 1] is :first { :second } else { :first }
+      }
+
+      is_fair = game <= played and model.set_winners(winners)
+      expect is_accepted(() => pat.send(Server.results.swap_winner(score, game))) == is_fair
+    }
+    :restart => {
+      kill()
+      start([])
+    }
+  }
+}
+
+fn air(edit model: Model, crew: Crew, promise: Int, game: GameNumber) {
+  ticket = book_of(crew.pat, crew.id).entries[promise].ticket
+  is_fair = model.owed(promise) > 0 and has_reached(model.winners, game) and model.free(game) > 0
+  expect is_accepted(() => crew.pat.send(Server.airings.log(Seen.of(ticket), game))) == is_fair
+  if is_fair { model.log.push(ModelAiring { promise, game, ticket }) }
+}
+
+// ## What the screens are sent
+
+fn compare(model: Model, crew: Crew) {
+  book = book_of(crew.sam, crew.id)
+  expect book.winners == model.winners and book.entries.size == model.promises.size
+  for game in 1..=7 { expect book.free[game - 1] == model.free(game) }
+
+  var reads = List<Text>()
+  for i, entry in book.entries {
+    (promise, games) = (model.promises[i], model.games_of(i))
+    expect entry.sponsor == promise.sponsor and entry.seller == "sam"
+    expect entry.promised == promise.promised and entry.owed == model.owed(i)
+    expect entry.cuts.map(cut => "{cut.by}: {cut.from} to {cut.to}") == promise.cuts
+    expect entry.placement.standing.label == model.standing(i)
+    for game in 1..=7 {
+      expect entry.planned_in(game) == games.count(it => it == game)
+      expect entry.aired_in(game)
+        == model.log.count(it => it.counts and it.promise == i and it.game == game)
+    }
+
+    tonight = games.count(it => it == model.winners.size + 1)
+    if tonight > 0 { reads.push("{promise.sponsor} x{tonight}") }
+  }
+
+  expect crew.ava.send(Server.booth.reads(crew.id)).map(it => "{it.sponsor} x{it.times}") == reads
+  logged = crew.sam.send(Server.airings.all(crew.id)).reversed()
+  expect logged.map(it => "{it.sponsor} {it.game} {it.taken_back_by is none}")
+    == model.log.map(it => "{model.promises[it.promise].sponsor} {it.game} {it.counts}")
+}
+
+fn run_steps(steps: [Step]) {
+  play(() => {
+    (pat, sam) = (producer(), staff("sam", :sales))
+    _ = sell(sam, new_series(pat), "Elsewhere", 9)
+    crew = Crew {
+      id: new_series(pat),
+      pat,
+      sam,
+      sue: staff("sue", :sales),
+      ava: staff("ava", :announcer),
+    }
+
+    var model = Model {}
+    for step in [Step.sell(0), :sell(5), :sell(2)] + steps {
+      take_step(edit model, crew, step)
+      compare(model, crew)
+    }
+  })
+}
+
+type Opening = List<Side> where it.size <= 6
+
+// Few runs would get far into a series without the opening results.
+test "the server agrees with a plain model" (opening: Opening, steps: Steps) with scenarios {
+  set_time_limit(5m)
+  run_steps(opening.map(side => Step.win(side)) + steps)
+}
+
+test "it agrees through a sweep that's corrected, and then goes to seven games" with scenarios {
+  set_time_limit(2m)
+  run_steps([
+    :air_tonight(0), :air_tonight(0), :air_tonight(2), :air_tonight(1), :air_tonight(1),
+    :set_slots(1, 2), :win(:first), :restart, :sell(4), :take_back(0), :reuse_ticket(0),
+    :win(:first), :win(:first), :air_tonight(1), :win(:first), :win(:first), :air_tonight(1),
+    :air_in(0, 1), :cut(1, 2), :cut(1, 5), :reopen, :reopen, :swap(2), :win(:first),
+    :air_tonight(3), :swap(2), :win(:second), :swap(2), :win(:second), :set_slots(7, 5),
+    :air_tonight(1), :win(:second), :take_back(1), :take_back(1),
+  ])
+}
