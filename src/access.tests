@@ -53,6 +53,24 @@ test "an announcer can't tell who else has been promised what" with scenarios {
   })
 }
 
+// Tonight's list is three of Acme's mentions either way.
+test "an announcer can't tell how many promises there are, what's owed or what aired earlier"
+    with scenarios {
+  set_time_limit(5m)
+  two_worlds.run(play, worlds => {
+    ((pat, sam, id), ava) = (sold_series(), staff("ava", :announcer))
+    log_results(pat, id, "1")
+    (acme, bolt) = (entry_of(pat, id, "Acme"), entry_of(pat, id, "Bolt"))
+    _ = worlds.secretly(owner: sam, outsiders: [ava, anonymous()], () => {
+      sam.send(Server.amendments.cut(id, acme.id, 3))
+      pat.send(Server.airings.log(Seen.of(bolt.ticket), 1))
+      sam.post_call(Server.promises.make(id, Wording { sponsor: "Fizz", script: "" }, 2))
+    })
+
+    try_unguessable_calls(ava, id)
+  })
+}
+
 // two_worlds makes up every other call by itself, but can't guess a whole schedule or a ticket.
 fn try_unguessable_calls(outsider: TestClient, id: Str) {
   saved = producer().send(Server.schedule.of(id))
