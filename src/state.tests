@@ -19,6 +19,15 @@ fn sample_state() -> State {
   sample
 }
 
+// The same, once that mention has been taken back.
+fn taken_back_state() -> State {
+  var undone = sample_state()
+  undone.airings.put(("acme", 1), Airing { ..airing_in(2), taken_back: stamp })
+  undone.put_promise("finals", "acme", acme)
+  undone.games.put(("finals", 2), Game { slots: 3 })
+  undone
+}
+
 fn airing_in(game: GameNumber) -> Airing {
   Airing { series_id: "finals", promise_id: "acme", game, logged: stamp }
 }
@@ -119,10 +128,7 @@ test "a sponsor is fixed once a mention is logged, even if that's taken back" {
   expect broken_rule(:sales, db => db.put_promise("finals", "acme", Promise { ..apex, aired: 1 }))
     == rule
 
-  var undone = sample_state()
-  undone.airings.put(("acme", 1), Airing { ..airing_in(2), taken_back: stamp })
-  undone.put_promise("finals", "acme", acme)
-  undone.games.put(("finals", 2), Game { slots: 3 })
+  undone = taken_back_state()
   expect broken_rule_from(undone, :sales, db => db.put_promise("finals", "acme", apex)) == rule
 }
 
@@ -177,4 +183,27 @@ test "a promise's airings are numbered from 1" {
   })
 
   expect misfiled == "a promise's airings are numbered from 1"
+}
+
+test "a producer can't change any one of a promise's terms" {
+  bolt = Promise { ..acme, sponsor: "Bolt" }
+  changed = each(
+    Promise { ..bolt, sponsor: "Volt" },
+    Promise { ..bolt, script: "Bolt!" },
+    Promise { ..bolt, made: Stamp { ..stamp, by: "bo" } },
+    Promise { ..bolt, promised: 2 },
+    Promise { ..bolt, cuts: [anns_cut] },
+  )
+  expect broken_rule(:producer, db => db.put_promise("finals", "bolt", changed))
+    == "only sales staff enter or change a promise"
+}
+
+test "a mention that was taken back can't be made to count again" {
+  expect broken_rule_from(taken_back_state(), :producer, db => force_airing(edit db, 1, 2))
+    == "the log is never rewritten"
+}
+
+test "a series is never deleted" {
+  expect broken_rule(:producer, db => db.series.remove("finals"))
+    == "nothing airs in a game that the series hasn't reached"
 }
