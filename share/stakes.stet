@@ -53,7 +53,11 @@ pub fn Stakes.new(book: Book, tonight: GameNumber, winner: Side) -> Stakes {
   }
 }
 
-fn after_win(book: Book, winner: Side) -> List<Side> { book.winners + [winner] }
+fn after_win(book: Book, winner: Side) -> List<Side> {
+  claim result.last() == winner and result[..result.size - 1] == book.winners
+
+  book.winners + [winner]
+}
 
 // It's at risk now, and every game that it needs would be certain.
 spec fn is_made_safe(entry: Entry, later: [Side]) -> Bool {

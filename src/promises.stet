@@ -156,7 +156,12 @@ export mutation make(
         promised: mentions,
       }
       and db.differs_only_in_promise(old db, id, result.id)
-      and is_as_saved(result, db, id)
+  }
+
+  claim if succeeds {
+    any true_book: Book {
+      is_true_book(true_book, db, id) and true_book.entries.has(result)
+    }
   }
 
   access.permit(tx.role, :sell)
@@ -167,6 +172,8 @@ export mutation make(
   Wording { sponsor, script } = wording
   promise_id = tx.new_id()
   db.add_promise(id, promise_id, Promise { sponsor, script, made: Stamp(tx), promised: mentions })
-  entries = open_book(db, access.insider(user), id).entries
-  entries.last_where(entry => entry.id == promise_id) else panic("it was just added")
+  opened = open_book(db, access.insider(user), id)
+  made = opened.entries.last_where(entry => entry.id == promise_id) else panic("it was just added")
+  prove is_true_book(opened, db, id) and opened.entries.has(made)
+  made
 }
