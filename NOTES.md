@@ -21,10 +21,12 @@ Who may do what:
 The series and the plan:
 
 - A series ends as soon as one team has won four games, and no game follows that.
-- A game is called certain only if it's played whoever wins the games before it.
+- A game is called certain exactly when it's played whoever wins the games before it.
 - The oldest promise gets the earliest free slots, and no slot goes to two mentions.
 - A promise is called safe only if all its remaining mentions fit into certain games.
-- A promise never grows, and is never deleted.
+- A promise never grows, and is never deleted. Each cut is recorded, with who made it.
+- A new promise joins the back of the line, and nothing is promised once a series is over.
+- A promise's sponsor is fixed once its first mention is logged, even if that's taken back.
 
 What aired:
 
@@ -38,12 +40,12 @@ What aired:
 ## Other rules
 - "Tonight" is the first game that has no result. A date is only a label, and its passing changes no plan.
 - A promise's age is the order in which the server received it.
-- Slots that are unused when a game's result is logged are lost, so a safe promise can become at risk. So can one whose games are given fewer slots.
+- Slots that are unused when a game's result is logged are lost, so a safe promise can become at risk. So can one whose games are given fewer slots, and correcting a result or taking back an earlier game's airing can do the same.
 - A producer can log any owed mention in any game that has been reached and has a free slot, even if it wasn't on that game's list. In tonight's game, that takes a slot from an older promise.
 - A result can't be corrected in a way that removes a game with mentions logged, until those are taken back.
-- Nothing can be promised once a series is over. Until then, a promise that doesn't fit is accepted, with a warning.
+- A promise that doesn't fit is accepted, with a warning.
 - A promise can be cut as far as what has aired, even after the series, and a cut can't be undone. One that's cut to nothing shows as withdrawn.
-- A promise's sponsor can be corrected until its first mention is logged. Its script can always change.
+- A promise's script can always change, and its sponsor can be corrected until it's fixed.
 - A game holds up to 60 mentions, and a promise is for 1 to 999. Games' dates have to be in order.
 - The chance that's shown for a game treats each game before it as a coin toss. It plays no part in what's called safe.
 - A series can be renamed, but not deleted.

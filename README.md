@@ -16,27 +16,51 @@ Open http://127.0.0.1:8080 and sign in as that first producer. Set up a series, 
 `stet test` runs the tests, which need Node 22.15 or later and Chromium, and `stet prove` runs the proofs.
 
 ## What's proved
-About the planner, for any results, slots and promises:
-- However a series ends, it includes every game that was called certain.
-- A promise is safe exactly when something is owed and all of that is planned for certain games.
-- No mention is lost, and no slot is used twice. A mention only waits past a game that its own promise and older ones have filled.
+About the series and the planner, for any results, slots and promises:
+- A game is called certain exactly when the series can't end without it. It's reached exactly when all the games before it have results that didn't end the series.
+- The oldest promise takes the earliest slots that can still be used, the next takes the ones after those, and so on. No mention is lost, and no slot is used twice.
+- A promise is Delivered exactly when nothing is owed. Otherwise it's Short if the series is over, Safe if the certain games have room for it and all older ones, At risk if only seven games do, and No room if not.
 
-About every change that the server can save:
+About the book, from which the screens draw the promises and the plan:
+- It has the saved score and each game's real free slots. It lists each of the series' promises once, in the order of their ids, with what's really owed and its own placement.
+- Producers and sales staff can open it, and nobody else can. The booth is sent tonight's part of that plan, and whether it's refused doesn't depend on any promise.
+
+About the figures that are worked out from such a book:
+- A preview puts a new promise behind all the others. It's safe exactly when it's no larger than the room that's said to be left.
+- The totals count each mention as aired, certain, uncertain or without room, as the plan has it, and add up to what's promised.
+- What's riding on tonight says whether a win would end the series, and which game it would make certain. It names exactly the promises at risk whose games would all be certain, and if the series would end, those that tonight's list doesn't finish.
+
+About each of these calls:
+- **Logging an airing** takes the numbered ticket that a screen was shown. It's accepted exactly when a producer hands in the current ticket, something is owed, and the game has been reached and has a free slot. It adds one row, for that promise and that game, pays off one mention and changes nothing else. No ticket works twice.
+- **Taking one back** marks its row and returns that one mention, and a second time changes nothing. A producer is only refused if the row, its promise or its game doesn't exist.
+- **A new promise** is accepted from sales staff until the series is over. It's saved as it was entered, and the reply has its true placement.
+- **A cut** is accepted from sales staff exactly when the total is lower and no less than what has aired. It changes only that total and its record, and rewording changes only the wording.
+- **Logging or correcting a result** only works from the current score, and makes just that change to the winners. A saved schedule has its dates in order.
+
+About every change that the server can save, including those of calls that are added later:
 - Only a producer changes a series, its games or the log. Only sales staff enter a promise or change its terms.
 - A promise's count of aired mentions is the number in the log, and so is a game's. What's owed is the rest of the promise.
-- A promise never grows and is never deleted. A row of the log can be marked as taken back, and is otherwise never changed.
-- No mention counts as aired in a game that the series hasn't reached. Which games it has reached is only tested.
+- A promise never grows and is never deleted. Each cut is recorded with who made it, and that record is never changed.
+- Nothing is promised once a series is over, and a sponsor can't change once a mention has been logged.
+- A row of the log can be marked as taken back, and is otherwise never changed.
+- No mention counts as aired in a game that the series hasn't reached.
 
-To log an airing, a screen hands in the numbered ticket that it was shown, and it's proved that no ticket works twice. The proofs take Stet's store and sign-in on trust.
+The proofs take Stet's store and sign-in on trust, including that a call and its change see the same role. They're about calls that return, so they don't rule out a panic, which saves nothing. They stop at the values that the page is given or works out, and say nothing of how it draws them.
 
-The saved types also check, on every change, that no game follows a fourth win, that no game airs more than fits, and that no promise airs more than was promised.
+## What's checked at run time
+A change that breaks one of these isn't saved:
+- A new promise's id sorts after the others in its series. This is what makes the order of the ids oldest first.
+- No game follows a fourth win, no game airs more than fits, and no promise airs more than was promised.
+- Only a producer sets someone else's name.
 
 ## What's only tested
-- That the server gives the planner the right slots and the oldest promise first, and that it accepts the calls that it should.
-- That no game which is bound to be played is left out of the certain ones. This is tried at every point of all 70 possible series.
-- Everything on the page, including its totals, drawings, odds and forecasts, and that it sends the ticket that it showed.
-- That strangers see nothing, and that announcers learn only the scores and tonight's reads. The compiler limits which functions can read a promise.
-- Old screens, two people acting at once, lost replies, restarts and disk failures.
+- Everything that the page draws, that it uses the proved figures, and that it sends the ticket that it showed.
+- The odds, each game's list and its counts, the log's listing, what a promise aired game by game, and the history that's shown for it.
+- That a fair correction, schedule or rewording is accepted, and that the last two save what was typed. Setting up and renaming a series, and all that's about accounts.
+- That strangers see nothing, that only producers see email addresses, and that no other call tells an announcer about a promise. The compiler limits which functions can read one.
+- Two people acting at once, lost replies, restarts and disk failures.
+
+src/model.tests also runs generated steps on the real server, and compares its replies with a plain model of the rules.
 
 ## Reading the code
 NOTES.md has the rules and the open questions. Start with share/best_of_seven.stet and share/planner.stet. Then read src/rows.stet and src/state.stet for what's saved, and src/access.stet for who may do what. Most other files in src/ export what the screens in site/src/ call.
