@@ -3,6 +3,7 @@ import test_tabs { css }
 import time
 import server/scenarios { TestClient, becomes_true, kill, start, wait }
 import ../share/book { Entry }
+import ./amendments { change_wording }
 import ./main { play }
 import ./people { staff }
 import ./promises { book_of, column, sold_series }
@@ -239,5 +240,19 @@ test "the log keeps a mention that's taken back, on the screen and in its downlo
     office.click("Download")
     lines = office.downloads()[0].text().lines()
     expect lines.size == 2 and lines[1].contains("Bolt") and lines[1].contains("Taken back")
+  })
+}
+
+test "a tick for one sponsor isn't logged for another who has just taken over the promise"
+    with scenarios, test_tabs {
+  play(() => {
+    (pat, sam, id) = sold_series()
+    tab = pat.open_tab("/series/{id}")
+    tab.set_network(:late_request(2s))
+    tab.click("Mark aired: Acme")
+    change_wording(sam, id, "Acme", it => { it.sponsor = "Zest" })
+    wait(5s)
+    expect aired_and_owed(pat, id, "Zest") == (0, 4)
+    expect tab.has_text(css("body"), "That promise is now to Zest. Check whose mention aired.")
   })
 }

@@ -1,8 +1,7 @@
 import calls { Seen }
-import calls { Seen }
 import tasks
 import test_tabs { css }
-import server/scenarios
+import server/scenarios { TestClient, wait }
 import ./airings { air, entry_of }
 import ./main { play }
 import ./people { staff }
@@ -10,6 +9,14 @@ import ./promises { column, sold_series, standings }
 import ./results { log_results }
 
 const acme_wording = Wording { sponsor: "Acme", script: "Brought to you by Acme." }
+
+pub fn change_wording(seller: TestClient, id: Str, sponsor: Str, make_edit: fn(edit Wording)) {
+  entry = entry_of(seller, id, sponsor)
+  was = Wording { sponsor: entry.sponsor, script: entry.script }
+  var now = copy was
+  make_edit(edit now)
+  _ = seller.send(Server.amendments.reword(id, entry.id, Edit.of(was, now)))
+}
 
 test "a cut makes room for newer promises, but can't add mentions or remove aired ones"
     with scenarios {
@@ -114,5 +121,24 @@ test "a producer logs a mention that was missed in an earlier game" with scenari
     expect column(tab, 5) == ["4", "5", "5", "4", "5"]
     expect column(tab, 6) == ["1", "0", "0", "0", "1"]
     expect column(tab, 7) == ["3", "5", "5", "4", "4"]
+  })
+}
+
+test "withdrawing one sponsor's promise doesn't withdraw it from another who has taken it over"
+    with scenarios, test_tabs {
+  play(() => {
+    ((_, sam, id), sue) = (sold_series(), staff("sue", :sales))
+    tab = sam.open_tab("/series/{id}/promises/{entry_of(sam, id, "Acme").id}")
+    tab.click("Cut or withdraw")
+    tab.type("New total", "0")
+    change_wording(sue, id, "Acme", it => { it.sponsor = "Zest" })
+    wait(5s)
+    tab.click("Cut promise")
+    expect entry_of(sam, id, "Zest").promised == 4
+      and tab.has_text(css("body"), "has changed since")
+
+    // Sam has now been told, and may still go ahead.
+    tab.click("Cut promise")
+    expect entry_of(sam, id, "Zest").promised == 0
   })
 }

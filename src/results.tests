@@ -1,10 +1,10 @@
 import tasks
 import test_tabs { css }
-import server/scenarios { TestClient }
+import server/scenarios { TestClient, wait }
 import ../share/best_of_seven { series_of }
 import ./main { play }
 import ./people { producer, staff }
-import ./series { new_series }
+import ./series { new_series, swap_teams }
 
 pub fn score_of(client: TestClient, id: Str) -> Score { client.send(Server.series.one(id)).score }
 
@@ -103,5 +103,21 @@ test "sales staff can't log or correct a result" with scenarios, test_tabs {
     expect sam.send(Server.results.log(seen, :first)) fails e and e.kind is :forbidden
     expect sam.send(Server.results.reopen(seen)) fails e and e.kind is :forbidden
     expect sam.send(Server.results.swap_winner(seen, 1)) fails e and e.kind is :forbidden
+  })
+}
+
+test "a win doesn't go to the loser when the teams' names have just been swapped"
+    with scenarios, test_tabs {
+  play(() => {
+    pat = producer()
+    id = new_series(pat)
+    log_results(pat, id, "111")
+    tab = staff("quinn", :producer).open_tab("/series/{id}")
+    tab.click("Log the result")
+    tab.set_network(:late_request(2s))
+    tab.click("Ridge won")
+    swap_teams(pat, id)
+    wait(5s)
+    expect tab.is_visible("Ridge ahead 3–0") and tab.has_text(css("body"), "has changed since")
   })
 }

@@ -10,6 +10,12 @@ pub const finals = Matchup { title: "Finals", first_team: "Harbor", second_team:
 // Three mentions fit in each of its games.
 pub fn new_series(pat: TestClient) -> Text { pat.send(Server.series.create(finals, 3)) }
 
+pub fn swap_teams(pat: TestClient, id: Str) {
+  was = pat.send(Server.series.one(id)).matchup
+  swapped = Matchup { ..was, first_team: was.second_team, second_team: was.first_team }
+  _ = pat.send(Server.series.rename(id, Edit.of(was, swapped)))
+}
+
 test "a producer sets up series, which are listed newest first" with scenarios, test_tabs {
   play(() => {
     pat = producer()
