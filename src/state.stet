@@ -118,6 +118,16 @@ pub State is saved_state.Stored {
     kept_series = tx.keeps_rule("only a producer changes a series or its games", series_by_producer)
     proved require kept_series
 
+    // A result is only accepted from a screen that has the latest revision.
+    dates_old_scores = series.all_changes(before.series, (_, was, now) => {
+      (some(earlier), some(later)) = (was, now) else return true
+      later.revision > earlier.revision
+        or (later.revision == earlier.revision and has_same_score(earlier, later))
+    })
+
+    kept_revisions = tx.keeps_rule("a new score or team has a later revision", dates_old_scores)
+    proved require kept_revisions
+
     reader = private_rows.read_as(insiders)
     promises_by_sales = promises.all_changes(before.promises, (_, was, now) => {
       tx.role == Role.sales.rank or has_same_terms(was?.read(reader), now?.read(reader))
@@ -237,6 +247,12 @@ pub State is saved_state.Stored {
     )
     proved require kept_reach
   }
+}
+
+fn has_same_score(was: Series, now: Series) -> Bool {
+  now.winners == was.winners
+    and now.first_team == was.first_team
+    and now.second_team == was.second_team
 }
 
 // Whether a promise is the same, apart from how much of it has aired.

@@ -66,6 +66,22 @@ test "only a producer changes a series or its games" {
     == "only a producer changes a series or its games"
 }
 
+test "a new score or team has a later revision, and a new title needs none" {
+  saved = Series { ..finals, winners: [:first] }
+  expect broken_rule(:producer, db => db.series.put("finals", Series { ..saved, title: "Cup" }))
+    is none
+  changed = each(
+    Series { ..saved, winners: [:second] },
+    Series { ..saved, first_team: "Lakes" },
+    Series { ..saved, second_team: "Lakes" },
+    Series { ..saved, revision: -1 },
+  )
+  expect broken_rule(:producer, db => db.series.put("finals", changed))
+    == "a new score or team has a later revision"
+  expect broken_rule(:producer, db => db.series.put("finals", Series { ..changed, revision: 1 }))
+    is none
+}
+
 test "only sales staff enter or change a promise" {
   (id, smaller) = each(("acme", cut_acme), ("new", Promise { ..acme, promised: 2 }))
   expect broken_rule(:sales, db => db.put_promise("finals", id, smaller)) is none
@@ -109,7 +125,8 @@ test "the counts of what aired agree with the log" {
 test "nothing airs in a game that the series hasn't reached" {
   rule = "nothing airs in a game that the series hasn't reached"
   expect broken_rule(:producer, db => force_airing(edit db, 2, 3)) == rule
-  expect broken_rule(:producer, db => db.series.put("finals", finals)) == rule
+  expect broken_rule(:producer, db => db.series.put("finals", Series { ..finals, revision: 1 }))
+    == rule
 }
 
 test "nothing is promised once a series is over, though a promise can still be cut" {

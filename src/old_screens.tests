@@ -1,0 +1,126 @@
+// Tries each decision that a screen offers against each change that can overtake it on its way to
+// the server. It goes by the words on the screen, so it doesn't care what a call is sent.
+import calls { Seen }
+import test_tabs { BrowserTab }
+import server/scenarios { TestClient, wait }
+import ../share/best_of_seven { Side }
+import ./airings { air, entry_of, play_games }
+import ./amendments { change_wording }
+import ./main { play }
+import ./promises { book_of, sold_series }
+import ./results { log_results, score_of }
+import ./schedule { set_slots }
+import ./series { swap_teams }
+
+data Crew { pat: TestClient, sam: TestClient, id: Text }
+
+// Harbor won Game 1, in which Acme aired three times. Bolt is on tonight's list, and hasn't aired.
+fn second_night() -> Crew {
+  (pat, sam, id) = sold_series()
+  play_games(pat, id, "1")
+  Crew { pat, sam, id }
+}
+
+table Decision | last_press: Str     | meaning: Str {
+  tick         | "Mark aired: Bolt"  | "Bolt aired in Game 2"
+  log_airing   | "In Game 2"         | "Bolt aired in Game 2"
+  take_back    | "Take it back"      | "Acme's airing 1 was taken back"
+  withdraw     | "Cut promise"       | "Bolt was cut from 5 to 0"
+  log_result   | "Ridge won"         | "Ridge won Game 2"
+  give_game    | "Change the result" | "Ridge won Game 1"
+  reopen       | "Reopen it"         | "Game 1 has no result"
+}
+
+// Opens the screen, and does all but the last press.
+fn begin(crew: Crew, decision: Decision) -> BrowserTab {
+  Crew { pat, sam, id } = crew
+  bolt = "/promises/{entry_of(pat, id, "Bolt").id}"
+  (screen, presses): (Text, List<Text>) = match decision {
+    :tick => ("", [])
+    :log_airing => (bolt, ["Log an airing"])
+    :take_back => ("/log", ["Take back airing 1 of Acme"])
+    :withdraw => (bolt, ["Cut or withdraw"])
+    :log_result => ("", ["Log the result"])
+    :give_game => ("", ["Correct a result", "Give Game 1 to Ridge"])
+    :reopen => ("", ["Correct a result", "Reopen Game 1"])
+  }
+
+  tab = (if decision is :withdraw { sam } else { pat }).open_tab("/series/{id}{screen}")
+  for press in presses { tab.click(press) }
+  if decision is :withdraw { tab.type("New total", "0") }
+  tab
+}
+
+table Change    | is_harmless: Bool {
+  new_script    | true
+  more_slots    | true
+  new_sponsor   | false
+  cut           | false
+  airing        | false
+  taking_back   | false
+  swapped_teams | false
+  next_result   | false
+  other_winner  | false
+  reopening     | false
+}
+
+fn make_change(crew: Crew, change: Change) {
+  Crew { pat, sam, id } = crew
+  match change {
+    :new_script => change_wording(sam, id, "Bolt", it => { it.script = "Bolt!" })
+    :more_slots => set_slots(pat, id, 2, 9)
+    :new_sponsor => change_wording(sam, id, "Bolt", it => { it.sponsor = "Zest" })
+    :cut => sam.send(Server.amendments.cut(id, entry_of(sam, id, "Bolt").id, 3))
+    :airing => air(pat, id, "Bolt", 2)
+    :taking_back => pat.send(Server.airings.take_back(entry_of(pat, id, "Acme").id, 2))
+    :swapped_teams => swap_teams(pat, id)
+    :next_result => log_results(pat, id, "1")
+    :other_winner => pat.send(Server.results.swap_winner(Seen.of(score_of(pat, id)), 1))
+    :reopening => pat.send(Server.results.reopen(Seen.of(score_of(pat, id))))
+  }
+}
+
+// All that's on record, in the words of `Decision.meaning`.
+fn facts(crew: Crew) -> List<Text> {
+  var found = List<Text>()
+  for it in crew.pat.send(Server.airings.all(crew.id)) {
+    found.push("{it.sponsor} aired in Game {it.game}")
+    if it.taken_back_by is not none {
+      found.push("{it.sponsor}'s airing {it.number} was taken back")
+    }
+  }
+
+  for entry in book_of(crew.pat, crew.id).entries {
+    for cut in entry.cuts {
+      found.push("{entry.sponsor} was cut from {cut.from} to {cut.to}")
+    }
+  }
+
+  board = crew.pat.send(Server.series.one(crew.id))
+  for game in 1..=7 {
+    found.push(match board.score.winners.get(game - 1) {
+      some(:first) => "{board.matchup.first_team} won Game {game}"
+      some(:second) => "{board.matchup.second_team} won Game {game}"
+      none => "Game {game} has no result"
+    })
+  }
+
+  found
+}
+
+test "a decision that's overtaken does what its screen said, or nothing" with scenarios, test_tabs {
+  set_time_limit(5m)
+  (decision, change) = (each(Decision.all), each(Change.all))
+  play(() => {
+    crew = second_night()
+    tab = begin(crew, decision)
+    tab.set_network(:late_request(2s))
+    tab.click(decision.last_press)
+    make_change(crew, change)
+    before = facts(crew)
+    wait(5s)
+    after = facts(crew)
+    news = after.filter(fact => after.count(it => it == fact) > before.count(it => it == fact))
+    expect news == [decision.meaning] or (after == before and not change.is_harmless)
+  })
+}
