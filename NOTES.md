@@ -33,6 +33,7 @@ What aired:
 - Mentions promised always equal those aired plus those still owed.
 - A promise's count of aired mentions is the number in the log, and so is a game's.
 - An old screen can never pay off a mention twice.
+- A tick, a cut or a result from an old screen does what that screen said, or is refused.
 - No game has more mentions aired than fit in it.
 - No mention counts as aired in a game that the series hasn't reached.
 - The log is never rewritten. A mistake is marked as taken back, and stays in it.
@@ -45,7 +46,8 @@ What aired:
 - A result can't be corrected in a way that removes a game with mentions logged, until those are taken back.
 - A promise that doesn't fit is accepted, with a warning.
 - A promise can be cut as far as what has aired, even after the series, and a cut can't be undone. One that's cut to nothing shows as withdrawn.
+- A cut is refused once if the promise's sponsor, total or aired count has changed since the form showed it.
 - A promise's script can always change, and its sponsor can be corrected until it's fixed.
 - A game holds up to 60 mentions, and a promise is for 1 to 999. Games' dates have to be in order.
 - The chance that's shown for a game treats each game before it as a coin toss. It plays no part in what's called safe.
-- A series can be renamed, but not deleted.
+- A series can be renamed, but not deleted. Wins stay with the first or the second team when they're renamed, so swapping the two names swaps the score.

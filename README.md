@@ -31,14 +31,15 @@ About the figures that are worked out from such a book:
 - What's riding on tonight says whether a win would end the series, and which game it would make certain. It names exactly the promises at risk whose games would all be certain, and if the series would end, those that tonight's list doesn't finish.
 
 About each of these calls:
-- **Logging an airing** takes the numbered ticket that a screen was shown. It's accepted exactly when a producer hands in the current ticket, something is owed, and the game has been reached and has a free slot. It adds one row, for that promise and that game, pays off one mention and changes nothing else. No ticket works twice.
+- **Logging an airing** takes the numbered ticket that a screen was shown. It's accepted exactly when a producer hands in the current ticket, something is owed, and the game has been reached and has a free slot. A ticket names the sponsor and tonight's game, so it stops being current if either changes. It adds one row, for that promise and that game, pays off one mention and changes nothing else. No ticket works twice.
 - **Taking one back** marks its row and returns that one mention, and a second time changes nothing. A producer is only refused if the row, its promise or its game doesn't exist.
 - **A new promise** is accepted from sales staff until the series is over. It's saved as it was entered, and the reply has its true placement.
-- **A cut** is accepted from sales staff exactly when the total is lower and no less than what has aired. It changes only that total and its record, and rewording changes only the wording.
+- **A cut** is accepted from sales staff exactly when the total is lower and no less than what has aired, and the sponsor, the total and the aired count are still those that they were shown. It changes only that total and its record, and rewording changes only the wording.
 - **Logging or correcting a result** only works from the current score, and makes just that change to the winners. A saved schedule has its dates in order.
 
 About every change that the server can save, including those of calls that are added later:
 - Only a producer changes a series, its games or the log. Only sales staff enter a promise or change its terms.
+- A new score or a team's new name puts every earlier score out of date.
 - A promise's count of aired mentions is the number in the log, and so is a game's. What's owed is the rest of the promise.
 - A promise never grows and is never deleted. Each cut is recorded with who made it, and that record is never changed.
 - Nothing is promised once a series is over, and a sponsor can't change once a mention has been logged.
@@ -54,13 +55,13 @@ A change that breaks one of these isn't saved:
 - Only a producer sets someone else's name.
 
 ## What's only tested
-- Everything that the page draws, that it uses the proved figures, and that it sends the ticket that it showed.
+- Everything that the page draws, that it uses the proved figures, and that it sends the ticket, the score or the figures that it showed.
 - The odds, each game's list and its counts, the log's listing, what a promise aired game by game, and the history that's shown for it.
 - That a fair correction, schedule or rewording is accepted, and that the last two save what was typed. Setting up and renaming a series, and all that's about accounts.
 - That strangers see nothing, that only producers see email addresses, and that no other call tells an announcer about a promise. The compiler limits which functions can read one.
 - Two people acting at once, lost replies, restarts and disk failures.
 
-src/model.tests also runs generated steps on the real server, and compares its replies with a plain model of the rules.
+src/model.tests also runs generated steps on the real server, and compares its replies with a plain model of the rules. src/old_screens.tests has each change overtake each decision that a screen offers.
 
 ## Reading the code
 NOTES.md has the rules and the open questions. Start with share/best_of_seven.stet and share/planner.stet. Then read src/rows.stet and src/state.stet for what's saved, and src/access.stet for who may do what. Most other files in src/ export what the screens in site/src/ call.

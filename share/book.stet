@@ -4,8 +4,17 @@ import ./best_of_seven { GameNumber, Side, certain_games }
 import ./planner { PerGame, Placement, slots_within, within }
 
 // What a producer hands in to log a promise's next airing. Each number works once, which is why an
-// old screen can't pay off a mention twice. `tonight` is the game that the screen showed as next.
-pub data Ticket { series_id: Text, promise_id: Text, number: Int, tonight: GameNumber? }
+// old screen can't pay off a mention twice. `sponsor` and `tonight` are as the screen showed them.
+pub data Ticket {
+  series_id: Text,
+  promise_id: Text,
+  number: Int,
+  sponsor: Text,
+  tonight: GameNumber?,
+}
+
+// What a seller goes by in cutting a promise.
+pub data Balance { sponsor: Text, promised: Size, aired: Size }
 
 pub data ShownCut { by: Text, at: Moment, from: Size, to: Size }
 
@@ -24,6 +33,10 @@ pub data Entry {
   placement: Placement,
   ticket: Ticket,
 } where promised == aired + owed
+
+pub fn Entry.balance(self) -> Balance {
+  Balance { sponsor: @sponsor, promised: @promised, aired: @aired }
+}
 
 pub fn Entry.aired_in(self, game: GameNumber) -> Int { @aired_by_game[game - 1] }
 pub fn Entry.planned_in(self, game: GameNumber) -> Int { @placement.by_game[game - 1] }

@@ -17,7 +17,13 @@ pub fn sample_book(winners: [Side], free: PerGame, owed: [Size]) -> Book {
       owed: owed[i],
       aired_by_game: [1, 0, 0, 0, 0, 0, 0],
       placement,
-      ticket: Ticket { series_id: "finals", promise_id: "promise-{i}", number: 2, tonight: none },
+      ticket: Ticket {
+        series_id: "finals",
+        promise_id: "promise-{i}",
+        number: 2,
+        sponsor: "{i + 1}",
+        tonight: none,
+      },
     })
   }
 

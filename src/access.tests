@@ -11,7 +11,7 @@ import ./promises { Wording, sell, sold_series }
 import ./results { log_results, score_of }
 import ./schedule { change_schedule }
 import ./series { new_series }
-import ./amendments
+import ./amendments { cut_to }
 
 // This finds each export by itself, so one that's added later is tried too. The whole crew works on
 // the same series, so what it checks is the roles, and that a stranger gets nothing.
@@ -60,9 +60,9 @@ test "an announcer can't tell how many promises there are, what's owed or what a
   two_worlds.run(play, worlds => {
     ((pat, sam, id), ava) = (sold_series(), staff("ava", :announcer))
     log_results(pat, id, "1")
-    (acme, bolt) = (entry_of(pat, id, "Acme"), entry_of(pat, id, "Bolt"))
+    bolt = entry_of(pat, id, "Bolt")
     _ = worlds.secretly(owner: sam, outsiders: [ava, anonymous()], () => {
-      sam.send(Server.amendments.cut(id, acme.id, 3))
+      cut_to(sam, id, "Acme", 3)
       pat.send(Server.airings.log(Seen.of(bolt.ticket), 1))
       sam.post_call(Server.promises.make(id, Wording { sponsor: "Fizz", script: "" }, 2))
     })
@@ -123,7 +123,7 @@ fn work_on_a_series(pat: TestClient, seller: TestClient, sponsor: Str) {
     script: "",
   })))
 
-  seller.send(Server.amendments.cut(id, made.id, 3))
+  cut_to(seller, id, sponsor, 3)
   air(pat, id, sponsor, 1)
   log_results(pat, id, "1121")
   pat.send(Server.results.reopen(Seen.of(score_of(pat, id))))

@@ -39,7 +39,8 @@ export query all(user: User, db: State, id: Text) -> List<LoggedAiring> {
   logged.sorted_by(airing => airing.at).reversed()
 }
 
-pub fn next_ticket(db: State, series_id: Str, promise_id: Str) -> Ticket {
+pub fn next_ticket(db: State, series_id: Str, promise_id: Str, promise: Promise) -> Ticket {
+  proved require db.promise(series_id, promise_id) == promise
   claim succeeds == (db.series.row(series_id) is not none)
   claim if succeeds {
     result.series_id == series_id and result.promise_id == promise_id and is_current(db, result)
@@ -49,6 +50,7 @@ pub fn next_ticket(db: State, series_id: Str, promise_id: Str) -> Ticket {
     series_id,
     promise_id,
     number: db.airings.count_under(promise_id) + 1,
+    sponsor: promise.sponsor,
     tonight: best_of_seven.tonight(access.series(db, series_id).winners),
   }
 }
@@ -57,6 +59,7 @@ pub fn next_ticket(db: State, series_id: Str, promise_id: Str) -> Ticket {
 pub spec fn is_current(db: State, ticket: Ticket) -> Bool {
   series = db.series.row(ticket.series_id) else return false
   ticket.number == db.airings.count_in(:under(ticket.promise_id)) + 1
+    and db.promise(ticket.series_id, ticket.promise_id)?.sponsor == ticket.sponsor
     and ticket.tonight == best_of_seven.tonight(series.winners)
 }
 
@@ -88,6 +91,11 @@ export mutation log(user: User, edit db: State, edit tx: Tx, seen: Seen<Ticket>,
     is_only_change(old db, db, (ticket.promise_id, ticket.number), row, paid: 1)
   }
 
+  // No sponsor is logged as having aired when it's another's mention that was ticked.
+  claim if succeeds {
+    db.promise(ticket.series_id, ticket.promise_id)?.sponsor == ticket.sponsor
+  }
+
   // A producer's good ticket is accepted, and nothing else is.
   claim if user.role == (old tx).role {
     succeeds == (user.role == Role.producer.rank and is_good(old db, ticket, game))
@@ -100,10 +108,13 @@ export mutation log(user: User, edit db: State, edit tx: Tx, seen: Seen<Ticket>,
     fail calls.invalid("That mention has been logged already, so it wasn't counted again.")
   }
 
-  seen.check_unchanged(
-    next_ticket(db, series_id, promise_id),
-    message: "The score has changed since you saw it. Check which game this aired in.",
-  )
+  change: Text = if promise.sponsor != seen.value.sponsor {
+    "That promise is now to {promise.sponsor}. Check whose mention aired."
+  } else {
+    "The score has changed since you saw it. Check which game this aired in."
+  }
+
+  seen.check_unchanged(next_ticket(db, series_id, promise_id, promise), message: change)
 
   if promise.owed() == 0 { fail calls.invalid("Nothing more is owed on that promise.") }
   broadcast = game_with_room(db, series_id, game)

@@ -1,6 +1,7 @@
 // Changing a promise after it's been made. Nothing here can hurt another sponsor's promise.
-import calls { Edit }
+import calls { Edit, Seen }
 import server/backend { Tx, User }
+import ../share/book { Balance }
 import ./access
 import ./promises { Wording }
 import ./roles { Role }
@@ -47,14 +48,19 @@ export mutation cut(
   edit tx: Tx,
   series_id: Text,
   id: Text,
+  seen: Seen<Balance>,
   total: Int,
 ) {
-  // Sales staff can cut a promise as far as what has aired, and no other call is accepted.
+  // Sales staff can cut a promise as far as what has aired, if it's still as they saw it, and no
+  // other call is accepted.
   spec stored = (old db).promise(series_id, id)
   claim if user.role == (old tx).role {
     succeeds
       == (user.role == Role.sales.rank
         and stored is some(was)
+        and was.sponsor == seen.value.sponsor
+        and was.promised == seen.value.promised
+        and was.aired == seen.value.aired
         and was.aired <= total < was.promised)
   }
 
@@ -69,6 +75,11 @@ export mutation cut(
 
   access.permit(tx.role, :sell)
   saved = access.promise(db, access.insider(user), series_id, id)
+  seen.check_unchanged(
+    Balance { sponsor: saved.sponsor, promised: saved.promised, aired: saved.aired },
+    message: "This promise has changed since you saw it. Check it again.",
+  )
+
   if total >= saved.promised {
     fail calls.invalid(
       "It stands at {saved.promised}, so enter fewer. For more, make a new promise.",

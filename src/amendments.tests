@@ -18,17 +18,21 @@ pub fn change_wording(seller: TestClient, id: Str, sponsor: Str, make_edit: fn(e
   _ = seller.send(Server.amendments.reword(id, entry.id, Edit.of(was, now)))
 }
 
+// Cuts a promise, from a screen that's up to date.
+pub fn cut_to(seller: TestClient, id: Str, sponsor: Str, total: Int) {
+  entry = entry_of(seller, id, sponsor)
+  seller.send(Server.amendments.cut(id, entry.id, Seen.of(entry.balance()), total))
+}
+
 test "a cut makes room for newer promises, but can't add mentions or remove aired ones"
     with scenarios {
   play(() => {
     (pat, sam, id) = sold_series()
     air(pat, id, "Acme", 1)
-    acme = entry_of(sam, id, "Acme").id
-    expect sam.send(Server.amendments.cut(id, acme, each(4, 5))) fails e
-      and e.message.contains("make a new promise")
-    expect sam.send(Server.amendments.cut(id, acme, 0)) fails e
+    expect cut_to(sam, id, "Acme", each(4, 5)) fails e and e.message.contains("make a new promise")
+    expect cut_to(sam, id, "Acme", 0) fails e
       and e.message == "It can't go below what has aired, which is 1."
-    staff("sue", :sales).send(Server.amendments.cut(id, acme, 1))
+    cut_to(staff("sue", :sales), id, "Acme", 1)
     expect standings(sam, id) == "settled safe safe at_risk at_risk"
   })
 }
@@ -41,12 +45,23 @@ test "when a withdrawal races an airing, just one of them happens" with scenario
       if i == 0 {
         pat.post_call(Server.airings.log(Seen.of(acme.ticket), 1))
       } else {
-        sam.post_call(Server.amendments.cut(id, acme.id, 0))
+        sam.post_call(Server.amendments.cut(id, acme.id, Seen.of(acme.balance()), 0))
       }
     }))
 
     now = entry_of(sam, id, "Acme")
     expect (now.promised, now.aired, now.owed) is (4, 1, 3) | (0, 0, 0)
+  })
+}
+
+test "a withdrawal that has missed a taking back doesn't leave a mention owed" with scenarios {
+  play(() => {
+    (pat, sam, id) = sold_series()
+    air(pat, id, "Acme", 1)
+    acme = entry_of(sam, id, "Acme")
+    pat.send(Server.airings.take_back(acme.id, 1))
+    expect sam.send(Server.amendments.cut(id, acme.id, Seen.of(acme.balance()), 1)) fails e
+      and e.message == "This promise has changed since you saw it. Check it again."
   })
 }
 
@@ -71,7 +86,7 @@ test "a producer can't change a promise" with scenarios {
   play(() => {
     (pat, _, id) = sold_series()
     acme = entry_of(pat, id, "Acme").id
-    expect pat.send(Server.amendments.cut(id, acme, 0)) fails e and e.kind is :forbidden
+    expect cut_to(pat, id, "Acme", 0) fails e and e.kind is :forbidden
     expect pat.send(Server.amendments.reword(id, acme, Edit.of(acme_wording, acme_wording))) fails e
       and e.kind is :forbidden
   })

@@ -5,7 +5,7 @@ import server/scenarios { TestClient, kill, start }
 import ../share/best_of_seven { GameNumber, Side }
 import ../share/book { Ticket }
 import ./airings
-import ./amendments
+import ./amendments { cut_to }
 import ./booth
 import ./main { play }
 import ./people { producer, staff }
@@ -118,9 +118,9 @@ fn take_step(edit model: Model, crew: Crew, step: Step) {
     }
     :cut(pick, total) => {
       i = pick % model.promises.size
-      (promise_id, was) = (book_of(sue, id).entries[i].id, model.promises[i].promised)
+      (sponsor, was) = (copy model.promises[i].sponsor, model.promises[i].promised)
       is_fair = model.aired(i) <= total < was
-      expect is_accepted(() => sue.send(Server.amendments.cut(id, promise_id, total))) == is_fair
+      expect is_accepted(() => cut_to(sue, id, sponsor, total)) == is_fair
       if is_fair {
         model.promises[i].promised = total
         model.promises[i].cuts.push("sue: {was} to {total}")

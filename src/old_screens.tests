@@ -3,9 +3,8 @@
 import calls { Seen }
 import test_tabs { BrowserTab }
 import server/scenarios { TestClient, wait }
-import ../share/best_of_seven { Side }
 import ./airings { air, entry_of, play_games }
-import ./amendments { change_wording }
+import ./amendments { change_wording, cut_to }
 import ./main { play }
 import ./promises { book_of, sold_series }
 import ./results { log_results, score_of }
@@ -70,7 +69,7 @@ fn make_change(crew: Crew, change: Change) {
     :new_script => change_wording(sam, id, "Bolt", it => { it.script = "Bolt!" })
     :more_slots => set_slots(pat, id, 2, 9)
     :new_sponsor => change_wording(sam, id, "Bolt", it => { it.sponsor = "Zest" })
-    :cut => sam.send(Server.amendments.cut(id, entry_of(sam, id, "Bolt").id, 3))
+    :cut => cut_to(sam, id, "Bolt", 3)
     :airing => air(pat, id, "Bolt", 2)
     :taking_back => pat.send(Server.airings.take_back(entry_of(pat, id, "Acme").id, 2))
     :swapped_teams => swap_teams(pat, id)

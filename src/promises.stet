@@ -45,7 +45,7 @@ pub fn open_book(db: State, insider: Insider, series_id: Str) -> Book {
       owed: promise.owed(),
       aired_by_game: aired_by_game(access.airings_of(db, insider, id).values()),
       placement: placements[i],
-      ticket: airings.next_ticket(db, series_id, id),
+      ticket: airings.next_ticket(db, series_id, id, promise),
     })
   }
 

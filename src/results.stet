@@ -83,7 +83,11 @@ fn winners_to_change(db: State, tx: Tx, seen: Seen<Score>) -> List<Side> {
   access.permit(tx.role, :produce)
   series_id = seen.value.series_id
   score = Score(series_id, access.series(db, series_id))
-  seen.check_unchanged(score, message: "The score has changed since you saw it. Check it again.")
+  seen.check_unchanged(
+    score,
+    message: "The score or a team's name has changed since you saw it. Check it again.",
+  )
+
   score.winners
 }
 

@@ -89,7 +89,8 @@ test "a result that arrives late doesn't undo a reopening" with scenarios {
     logging = Server.results.log(Seen.of(score_of(pat, id)), :first)
     pat.send(logging)
     pat.send(Server.results.reopen(Seen.of(score_of(pat, id))))
-    expect pat.send(logging) fails e and e.message.contains("The score has changed")
+    expect pat.send(logging) fails e
+      and e.message.contains("The score or a team's name has changed")
   })
 }
 

@@ -23,7 +23,7 @@ pub data Series {
   first_team: TeamName,
   second_team: TeamName,
   winners: Winners = [],
-  revision: Int = 0,  // This goes up whenever `winners` changes.
+  revision: Int = 0,  // This goes up whenever `winners` or a team's name changes.
 }
 
 // `slots` is how many mentions fit.

@@ -51,6 +51,10 @@ export mutation rename(edit db: State, edit tx: Tx, id: Text, change: Edit<Match
   matchup = change.over(Matchup(saved))
   matchup.check_teams()
   Matchup { title, first_team, second_team } = matchup
-  db.series.put(id, Series { ..saved, title, first_team, second_team })
+
+  // A winner is chosen by name and sent as a side, so a new name puts older screens out of date.
+  has_same_teams = first_team == saved.first_team and second_team == saved.second_team
+  revision = if has_same_teams { saved.revision } else { saved.revision + 1 }
+  db.series.put(id, Series { ..saved, title, first_team, second_team, revision })
   matchup
 }

@@ -1,4 +1,5 @@
 // The forms in which sales staff reword a promise or cut it.
+import calls
 import editing { Draft }
 import icons { Icon }
 import ../../share/book { Entry }
@@ -42,10 +43,12 @@ view WordingForm(series_id: Text, entry: Entry, on.close) {
 }
 
 view CutForm(series_id: Text, entry: Entry, on.close) {
+  live decision = calls.deciding_on(entry.balance())
+
   <Modal title="Cut the promise to {entry.sponsor}" on.close={on.close()}>
     <form
       on.submit={
-        await Server.amendments.cut(series_id, entry.id, form)
+        await Server.amendments.cut(series_id, entry.id, @decision.seen, form)
         on.close()
       }
     >
