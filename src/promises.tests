@@ -211,3 +211,23 @@ test "a seller who is beaten to the certain slots is told that their promise is 
     expect tab.is_visible("Acme: At risk. Needs Game 5, with 3 mentions uncertain.")
   })
 }
+
+test "a seller whose promise arrives just after a result is told its true uncertain mentions"
+    with scenarios, test_tabs {
+  play(() => {
+    pat = producer()
+    id = new_series(pat)
+    log_results(pat, id, "1")
+    tab = staff("sam", :sales).open_tab("/series/{id}")
+    tab.click("New promise")
+    tab.type("Sponsor", "Acme")
+    tab.type("Mentions promised", "10")
+    tab.set_network(:late_request(2s))
+    tab.click("Make promise")
+
+    // At 1-1, Games 3 to 5 are certain, and hold nine.
+    log_results(pat, id, "2")
+    scenarios.wait(5s)
+    expect tab.is_visible("Acme: At risk. Needs Game 6, with 1 mention uncertain.")
+  })
+}
