@@ -6,7 +6,7 @@ import server/scenarios { TestClient, wait }
 import ./airings { air, entry_of, play_games }
 import ./amendments { change_wording, cut_to }
 import ./main { play }
-import ./promises { book_of, sold_series }
+import ./promises { book_of, column, sold_series }
 import ./results { log_results, score_of }
 import ./schedule { set_slots }
 import ./series { swap_teams }
@@ -59,6 +59,7 @@ table Change    | is_harmless: Bool {
   taking_back   | false
   swapped_teams | false
   next_result   | false
+  tying_result  | false
   other_winner  | false
   reopening     | false
 }
@@ -74,6 +75,7 @@ fn make_change(crew: Crew, change: Change) {
     :taking_back => pat.send(Server.airings.take_back(entry_of(pat, id, "Acme").id, 2))
     :swapped_teams => swap_teams(pat, id)
     :next_result => log_results(pat, id, "1")
+    :tying_result => log_results(pat, id, "2")
     :other_winner => pat.send(Server.results.swap_winner(Seen.of(score_of(pat, id)), 1))
     :reopening => pat.send(Server.results.reopen(Seen.of(score_of(pat, id))))
   }
@@ -121,5 +123,25 @@ test "a decision that's overtaken does what its screen said, or nothing" with sc
     after = facts(crew)
     news = after.filter(fact => after.count(it => it == fact) > before.count(it => it == fact))
     expect news == [decision.meaning] or (after == before and not change.is_harmless)
+  })
+}
+
+// With Cola, Dune and Echo withdrawn, these sizes are safe, at risk and without room.
+test "a new promise that's overtaken is announced as the table then shows it"
+    with scenarios, test_tabs {
+  set_time_limit(5m)
+  (mentions, change) = (each("2", "9", "30"), each(Change.all))
+  play(() => {
+    crew = second_night()
+    for sponsor in ["Cola", "Dune", "Echo"] { cut_to(crew.sam, crew.id, sponsor, 0) }
+    tab = crew.sam.open_tab("/series/{crew.id}/promises")
+    tab.click("New promise")
+    tab.type("Sponsor", "Fizz")
+    tab.type("Mentions promised", mentions)
+    tab.set_network(:late_request(2s))
+    tab.click("Make promise")
+    make_change(crew, change)
+    wait(5s)
+    expect tab.is_visible("Fizz: {column(tab, 3)[5]}. {column(tab, 4)[5]}.")
   })
 }
