@@ -33,7 +33,7 @@ About the figures that are worked out from such a book:
 About each of these calls:
 - **Logging an airing** takes the numbered ticket that a screen was shown. It's accepted exactly when a producer hands in the current ticket, something is owed, and the game has been reached and has a free slot. A ticket names the sponsor and tonight's game, so it stops being current if either changes. It adds one row, for that promise and that game, pays off one mention and changes nothing else. No ticket works twice.
 - **Taking one back** marks its row and returns that one mention, and a second time changes nothing. A producer is only refused if the row, its promise or its game doesn't exist.
-- **A new promise** is accepted from sales staff until the series is over. It's saved as it was entered, and the reply has its true placement.
+- **A new promise** is accepted from sales staff until the series is over. It's saved as it was entered, and the reply has its true placement, including how many of its mentions are in certain games.
 - **A cut** is accepted from sales staff exactly when the total is lower and no less than what has aired, and the sponsor, the total and the aired count are still those that they were shown. It changes only that total and its record, and rewording changes only the wording.
 - **Logging or correcting a result** only works from the current score, and makes just that change to the winners. A saved schedule has its dates in order.
 

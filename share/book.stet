@@ -92,7 +92,7 @@ pub fn Book.safe_to_sell(self) -> Int {
   spec certain_slots = slots_within(@winners, @free, certain_games(@winners))
   claim result == max(0, certain_slots - @entries.sum(it => it.owed))
 
-  @try_promise(@free.sum()).certain_mentions(@winners)
+  @try_promise(@free.sum()).certain
 }
 
 // A seller who keeps to that figure is never let down by it, and it never costs them a safe sale.
@@ -105,9 +105,9 @@ pub proof fn safe_to_sell_is_the_limit(book: Book, mentions: Size) {
 // Where the mentions of some promises stand. Each mention is in just one of these.
 pub data Tally { aired: Int, certain: Int, uncertain: Int, unplaced: Int }
 
-pub fn Tally.new(entries: [Entry], winners: [Side]) -> Tally {
+pub fn Tally.new(entries: [Entry]) -> Tally {
   claim result.aired == entries.sum(it => it.aired)
-  claim result.certain == entries.sum(it => within(it.placement.by_game, certain_games(winners)))
+  claim result.certain == entries.sum(it => it.placement.certain)
   claim result.certain + result.uncertain == entries.sum(it => it.placement.by_game.sum())
   claim result.unplaced == entries.sum(it => it.placement.unplaced)
 
@@ -119,7 +119,7 @@ pub fn Tally.new(entries: [Entry], winners: [Side]) -> Tally {
       and result.promised() == entries.sum(it => it.promised)
   }
 
-  certain = entries.sum(entry => entry.placement.certain_mentions(winners))
+  certain = entries.sum(entry => entry.placement.certain)
   Tally {
     aired: entries.sum(entry => entry.aired),
     certain,
@@ -137,7 +137,7 @@ pub proof fn tally_follows_the_slots(book: Book) {
   require book.is_planned()
 
   spec owed = book.entries.sum(it => it.owed)
-  spec tally = Tally(book.entries, book.winners)
+  spec tally = Tally(book.entries)
   claim tally.owed() == owed
   claim tally.certain
     == min(owed, slots_within(book.winners, book.free, certain_games(book.winners)))

@@ -44,7 +44,7 @@ expect room_after("121212", []) == 7 and room_after("1111", []) == 0
 
 fn tally_after(games: Str, owed: [Size]) -> Tally {
   book = sample_book(series_of(games), uneven, owed)
-  Tally(book.entries, book.winners)
+  Tally(book.entries)
 }
 
 expect tally_after("", []) == Tally { aired: 0, certain: 0, uncertain: 0, unplaced: 0 }

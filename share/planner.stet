@@ -12,8 +12,8 @@ pub table Standing | label: Str {
   short            | "Short"      // The series is over, and something is still owed.
 }
 
-// Where one promise's remaining mentions go.
-pub data Placement { by_game: PerGame, unplaced: Size, standing: Standing }
+// Where one promise's remaining mentions go. `certain` is how many of them are in certain games.
+pub data Placement { by_game: PerGame, certain: Int, unplaced: Size, standing: Standing }
 
 // `free` is the slots that haven't been used in each game, and `owed` is what's left of each
 // promise, oldest first. The result has a placement for each promise, in the same order.
@@ -104,6 +104,7 @@ pub spec fn Placement.is_in_line(
   owed: Int,
 ) -> Bool {
   @by_game.sum() + @unplaced == owed
+    and @certain == within(@by_game, certain_games(winners))
     and @has_true_standing(winners, owed)
     and (every games in 0..=7 {
       within(@by_game, games) == min(owed, max(0, slots_within(winners, free, games) - ahead))
@@ -158,6 +159,7 @@ fn place(winners: [Side], edit room: PerGame, owed: Size) -> Placement {
     within(room, games) == max(0, within(old room, games) - owed)
   }
 
+  claim result.certain == within(result.by_game, certain_games(winners))
   claim result.has_true_standing(winners, owed)
 
   var by_game: PerGame = [0; most_games], unplaced = owed, games_needed = 0
@@ -169,7 +171,8 @@ fn place(winners: [Side], edit room: PerGame, owed: Size) -> Placement {
     if taken > 0 { games_needed = game + 1 }
   }
 
-  Placement { by_game, unplaced, standing: standing(winners, games_needed, unplaced) }
+  certain = by_game[..min(certain_games(winners), most_games)].sum()
+  Placement { by_game, certain, unplaced, standing: standing(winners, games_needed, unplaced) }
 }
 
 fn standing(winners: [Side], games_needed: Int, unplaced: Size) -> Standing {
@@ -187,9 +190,4 @@ pub fn Placement.last_game(self) -> GameNumber? {
   claim every later in (result else 0)..7 { @by_game[later] == 0 }
 
   GameNumber.of((try @by_game.find_last_where(mentions => mentions > 0)) + 1)
-}
-
-// How many of the promise's mentions are in certain games.
-pub fn Placement.certain_mentions(self, winners: [Side]) -> Int {
-  @by_game[..min(certain_games(winners), most_games)].sum()
 }

@@ -10,7 +10,7 @@ test "the oldest promise gets the earliest slots, around a game that has none" {
   placements = plan([], [2, 0, 3, 1, 2, 2, 2], [3, 4, 9])
   expect placements[0].by_game == [2, 0, 1, 0, 0, 0, 0]
   expect placements[1].by_game == [0, 0, 2, 1, 1, 0, 0]
-  expect placements[1].last_game() == 5 and placements[1].certain_mentions([]) == 3
+  expect placements[1].last_game() == 5 and placements[1].certain == 3
   expect placements[2].by_game == [0, 0, 0, 0, 1, 2, 2] and placements[2].unplaced == 4
 }
 

@@ -16,8 +16,8 @@ pub view NewPromise(id: Text, book: Book) {
   }
 }
 
-fn verdict(placement: Placement, book: Book) -> Text {
-  "{placement.standing.label}. {outlook(placement, book.winners)}."
+fn verdict(placement: Placement) -> Text {
+  "{placement.standing.label}. {outlook(placement)}."
 }
 
 view PromiseForm(id: Text, book: Book, on.close) {
@@ -28,7 +28,7 @@ view PromiseForm(id: Text, book: Book, on.close) {
       on.submit={
         made = await Server.promises.make(id, form)
         kind: toasts.Kind = if made.placement.standing is :safe { :success } else { :warning }
-        toasts.show("{made.sponsor}: {verdict(made.placement, book)}", kind: kind, duration: 10s)
+        toasts.show("{made.sponsor}: {verdict(made.placement)}", kind: kind, duration: 10s)
         on.close()
       }
     >
@@ -43,7 +43,7 @@ view PromiseForm(id: Text, book: Book, on.close) {
       <div role="status">
         if @typed.to_int() is some(count) and 1 <= count <= 999 {
           placement = book.try_promise(count)
-          <p class="alert {tone(placement.standing)}">{verdict(placement, book)}</p>
+          <p class="alert {tone(placement.standing)}">{verdict(placement)}</p>
         } else {
           <p class="alert">"It will be number {book.entries.size + 1} in line."</p>
         }

@@ -28,7 +28,7 @@ view OnePromise(
     <header>
       <hgroup>
         <h1>{entry.sponsor}</h1>
-        <p><StandingBadge entry={entry}/> " {outlook(entry.placement, @book.winners)}"</p>
+        <p><StandingBadge entry={entry}/> " {outlook(entry.placement)}"</p>
       </hgroup>
       if @me.may.has(:sell) { <Amendments series_id={id} entry={entry}/> }
       if @is_producer and entry.owed > 0 { <LogAiring book={@book} entry={entry}/> }

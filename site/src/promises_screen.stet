@@ -29,7 +29,7 @@ fn rows(book: Book) -> List<PromiseRow> {
     place: entry.place,
     sponsor: entry.sponsor,
     status: status_of(entry),
-    outlook: outlook(entry.placement, book.winners),
+    outlook: outlook(entry.placement),
     promised: entry.promised,
     aired: entry.aired,
     owed: entry.owed,
@@ -83,7 +83,7 @@ view PromiseTable(book: Book) {
         "status" => <StandingBadge entry={entry}/>
         "outlook" => <div class="outlook">
           <small class="muted">{row.outlook}</small>
-          <Meter tally={Tally([entry], book.winners)}/>
+          <Meter tally={Tally([entry])}/>
         </div>
         else => "{@table.cell_text(row, field)}"
       }

@@ -35,9 +35,9 @@ view RiskRow(entry: Entry, winners: List<Side>) {
   <li>
     <div class="risk">
       <p class="title"><b><SponsorLink entry={entry}/></b> <StandingBadge entry={entry}/></p>
-      <Meter tally={Tally([entry], winners)}/>
+      <Meter tally={Tally([entry])}/>
       <p class="title">
-        <small>{outlook(entry.placement, winners)}</small>
+        <small>{outlook(entry.placement)}</small>
         if entry.placement.standing is :at_risk and entry.placement.last_game() is some(game) {
           <Odds winners={winners} game={game}/>
         }

@@ -13,13 +13,13 @@ pub table tone(standing: Standing) -> Literal {
 }
 
 // Says why a promise stands as it does.
-pub fn outlook(placement: Placement, winners: [Side]) -> Text {
+pub fn outlook(placement: Placement) -> Text {
   last_game = placement.last_game() else 0
   match placement.standing {
     :settled => "Nothing owed"
     :safe => "Done by Game {last_game}"
     :at_risk => {
-      uncertain = placement.by_game.sum() - placement.certain_mentions(winners)
+      uncertain = placement.by_game.sum() - placement.certain
       "Needs Game {last_game}, with {mentions(uncertain)} uncertain"
     }
     :no_room => "{mentions(placement.unplaced)} won't fit, even in seven games"
@@ -62,7 +62,7 @@ pub view Meter(tally: Tally) {
 }
 
 pub view Totals(entries: List<Entry>, winners: List<Side>) {
-  live tally = Tally(entries, winners)
+  live tally = Tally(entries)
 
   <div class="card totals">
     <p class="equation">
