@@ -122,3 +122,19 @@ test "a win doesn't go to the loser when the teams' names have just been swapped
     expect tab.is_visible("Ridge ahead 3–0") and tab.has_text(css("body"), "has changed since")
   })
 }
+
+test "a question that someone else answered doesn't come back when its game is reopened"
+    with scenarios, test_tabs {
+  play(() => {
+    pat = producer()
+    id = new_series(pat)
+    tab = staff("quinn", :producer).open_tab("/series/{id}")
+    tab.click("Log the result")
+    log_results(pat, id, "1")
+    wait(5s)
+    expect tab.is_visible("Tonight: Game 2") and tab.count(css("dialog")) == 0
+    pat.send(Server.results.reopen(Seen.of(score_of(pat, id))))
+    wait(5s)
+    expect tab.is_visible("Tonight: Game 1") and tab.count(css("dialog")) == 0
+  })
+}
