@@ -1,7 +1,7 @@
 // Tries each decision that a screen offers against each change that can overtake it on its way to
 // the server. It goes by the words on the screen, so it doesn't care what a call is sent.
 import calls { Seen }
-import test_tabs { BrowserTab }
+import test_tabs { BrowserTab, css }
 import server/scenarios { TestClient, wait }
 import ./airings { air, entry_of, play_games }
 import ./amendments { change_wording, cut_to }
@@ -143,5 +143,27 @@ test "a new promise that's overtaken is announced as the table then shows it"
     make_change(crew, change)
     wait(5s)
     expect tab.is_visible("Fizz: {column(tab, 3)[5]}. {column(tab, 4)[5]}.")
+  })
+}
+
+test "other people's changes never open a dialog, even when they're undone"
+    with scenarios, test_tabs {
+  set_time_limit(5m)
+  decision = each(Decision.all)
+  there_and_back: [Change; 2] = each(
+    [:next_result, :reopening],
+    [:reopening, :next_result],
+    [:other_winner, :other_winner],
+    [:swapped_teams, :swapped_teams],
+  )
+  play(() => {
+    crew = second_night()
+    tab = begin(crew, decision)
+    for change in there_and_back {
+      dialogs = tab.count(css("dialog"))
+      make_change(crew, change)
+      wait(5s)
+      expect tab.count(css("dialog")) <= dialogs
+    }
   })
 }
