@@ -16,6 +16,13 @@ pub view LogResult(board: Scoreboard, game: GameNumber, unaired: Int) {
   // This holds the game that was asked about, so the question goes if someone else answers it.
   var asking_about: GameNumber? = none
 
+  // Otherwise it would come back if that game were reopened.
+  task forget_question {
+    restart on game
+
+    @asking_about = none
+  }
+
   <button on.click={@asking_about = game}>
     <Icon name={icons.flag}/>
     "Log the result"
