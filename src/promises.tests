@@ -231,3 +231,29 @@ test "a seller whose promise arrives just after a result is told its true uncert
     expect tab.is_visible("Acme: At risk. Needs Game 6, with 1 mention uncertain.")
   })
 }
+
+test "a click beside a form's dialog doesn't lose what was typed, and Escape still cancels"
+    with scenarios, test_tabs {
+  set_time_limit(2m)
+  play(() => {
+    (pat, sam, id) = sold_series()
+    acme = "/series/{id}/promises/{book_of(sam, id).entries[0].id}"
+    (person, address, button, field): (TestClient, Text, Text, Text) = each(
+      (sam, "/series/{id}", "New promise", "Script"),
+      (sam, acme, "Edit wording", "Script"),
+      (sam, acme, "Cut or withdraw", "New total"),
+      (pat, "/", "New series", "First team"),
+      (pat, "/people", "Invite someone", "Their name"),
+    )
+    tab = person.open_tab(address)
+    tab.click(button)
+    tab.type(field, "2")
+    scenarios.wait(1s)
+    tab.point_at(css("dialog"), -40.0, 5.0)
+    tab.pointer_down()
+    tab.pointer_up()
+    expect tab.count(css("dialog")) == 1 and tab.value(field) == "2"
+    tab.press("escape")
+    expect tab.count(css("dialog")) == 0
+  })
+}
