@@ -50,4 +50,5 @@ What aired:
 - A promise's script can always change, and its sponsor can be corrected until it's fixed.
 - A game holds up to 60 mentions, and a promise is for 1 to 999. Games' dates have to be in order.
 - The chance that's shown for a game treats each game before it as a coin toss. It plays no part in what's called safe.
+- Cancel and Escape discard what's been typed in a dialog. A click outside it does nothing.
 - A series can be renamed, but not deleted. Wins stay with the first or the second team when they're renamed, so swapping the two names swaps the score.

@@ -87,14 +87,15 @@ view AccountMenu(me: Me) {
 // the div.
 pub view Field(label: Str, ...input) {<div><label>{label} <input .../></label></div>}
 
-// A dialog whose heading is also its name for screen readers.
+// A dialog whose heading is also its name for screen readers. Closing it discards what's been typed
+// in it, so it's the kind that a click outside doesn't close.
 pub view Modal(title: Str, on.close, children: view()) {
-  <dialog.Dialog aria-label={title} on.close={on.close()}>
+  <dialog.AlertDialog aria-label={title} on.close={on.close()}>
     <div class="stack">
       <h2>{title}</h2>
       children()
     </div>
-  </dialog.Dialog>
+  </dialog.AlertDialog>
 }
 
 pub view FormButtons(submit: Str, on.cancel) {
