@@ -35,7 +35,7 @@ About each of these calls:
 - **Taking one back** marks its row and returns that one mention, and a second time changes nothing. A producer is only refused if the row, its promise or its game doesn't exist.
 - **A new promise** is accepted from sales staff until the series is over. It's saved as it was entered, and the reply has its true placement, including how many of its mentions are in certain games.
 - **A cut** is accepted from sales staff exactly when the total is lower and no less than what has aired, and the sponsor, the total and the aired count are still those that they were shown. It changes only that total and its record, and rewording changes only the wording.
-- **Logging or correcting a result** only works from the current score, and makes just that change to the winners. A saved schedule has its dates in order.
+- **Logging or correcting a result** only works from the current score, and makes just that change to the winners and none to the names. Renaming a series or a team changes no game's winning side. A saved schedule has its dates in order.
 
 About every change that the server can save, including those of calls that are added later:
 - Only a producer changes a series, its games or the log. Only sales staff enter a promise or change its terms.
@@ -57,7 +57,7 @@ A change that breaks one of these isn't saved:
 ## What's only tested
 - Everything that the page draws, that it uses the proved figures, and that it sends the ticket, the score or the figures that it showed.
 - The odds, each game's list and its counts, the log's listing, what a promise aired game by game, and the history that's shown for it.
-- That a fair correction, schedule or rewording is accepted, and that the last two save what was typed. Setting up and renaming a series, and all that's about accounts.
+- That a fair correction, renaming, schedule or rewording is accepted, and that the last three save what was typed. That a schedule changes no other series. Setting up a series, and all that's about accounts.
 - That strangers see nothing, that only producers see email addresses, and that no other call tells an announcer about a promise. The compiler limits which functions can read one.
 - Two people acting at once, lost replies, restarts and disk failures.
 

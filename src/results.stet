@@ -70,10 +70,12 @@ spec fn may_change(db: State, role: Int, seen: Score) -> Bool {
   role == Role.producer.rank and series.winners == seen.winners and series.revision == seen.revision
 }
 
-// Only that series changes, and its new revision puts the score that was seen out of date.
+// Only that series' winners change, and its new revision puts the score that was seen out of date.
 spec fn has_new_score(was: State, now: State, seen: Score, winners: [Side]) -> Bool {
+  earlier = was.series.row(seen.series_id) else return false
   series = now.series.row(seen.series_id) else return false
   series.winners == winners
+    and series == Series { ..earlier, winners: series.winners, revision: series.revision }
     and series.revision == seen.revision + 1
     and now.series.differs_only_at(was.series, seen.series_id)
     and identical(now, State { ..was, series: now.series })

@@ -46,6 +46,18 @@ export mutation create(edit db: State, edit tx: Tx, matchup: Matchup, slots: Slo
 }
 
 export mutation rename(edit db: State, edit tx: Tx, id: Text, change: Edit<Matchup>) -> Matchup {
+  // The names are saved as the reply shows them, and no result or other row changes.
+  claim if succeeds {
+    (old db).series.row(id) is some(was)
+      and db.series.row(id) is some(now)
+      and now.title == result.title
+      and now.first_team == result.first_team
+      and now.second_team == result.second_team
+      and now.winners == was.winners
+      and db.series.differs_only_at((old db).series, id)
+      and identical(db, State { ..old db, series: db.series })
+  }
+
   access.permit(tx.role, :produce)
   saved = access.series(db, id)
   matchup = change.over(Matchup(saved))

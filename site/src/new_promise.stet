@@ -16,9 +16,7 @@ pub view NewPromise(id: Text, book: Book) {
   }
 }
 
-fn verdict(placement: Placement) -> Text {
-  "{placement.standing.label}. {outlook(placement)}."
-}
+fn verdict(placement: Placement) -> Text { "{placement.standing.label}. {outlook(placement)}." }
 
 view PromiseForm(id: Text, book: Book, on.close) {
   var typed = ""
