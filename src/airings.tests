@@ -5,7 +5,7 @@ import server/scenarios { TestClient, becomes_true, kill, start, wait }
 import ../share/book { Entry }
 import ./amendments { change_wording }
 import ./main { play }
-import ./people { staff }
+import ./people { id_of, staff }
 import ./promises { book_of, column, sold_series }
 import ./results { log_results, score_of }
 import ./schedule { change_schedule, set_slots }
@@ -185,6 +185,20 @@ test "a screen that has missed a result can't log into the game that ended"
     wait(5s)
     expect tab.has_text(css("body"), "Check which game this aired in.")
     expect tab.is_visible("Tonight: Game 2") and aired_and_owed(pat, id, "Acme") == (0, 4)
+  })
+}
+
+test "a tick that's on its way when its producer is demoted doesn't count"
+    with scenarios, test_tabs {
+  play(() => {
+    (pat, _, id) = sold_series()
+    tab = staff("quinn", :producer).open_tab("/series/{id}")
+    tab.set_network(:late_request(2s))
+    tab.click("Mark aired: Acme")
+    pat.send(Server.people.set_role(id_of("quinn"), :sales))
+    wait(5s)
+    expect tab.is_visible("Only a producer can do that.")
+    expect aired_and_owed(pat, id, "Acme") == (0, 4)
   })
 }
 

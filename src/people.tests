@@ -1,3 +1,4 @@
+import tasks
 import test_tabs { open_tab }
 import server/scenarios { TestClient, anonymous, checkpoint }
 import ./account { mailed_code, signed_in }
@@ -61,5 +62,33 @@ test "a producer can disable another, even the first, but not themselves" with s
     ann.send(Server.people.set_disabled(first_id, true))
     expect first.send(Server.people.list()) fails e and e.kind is :signed_out
     expect ann.send(Server.people.set_disabled(ann_id, true)) fails e and e.kind is :forbidden
+  })
+}
+
+test "when two producers demote each other at once, one of them is left" with scenarios {
+  play(() => {
+    (producers, others) = ([staff("ann", :producer), producer()], [id_of("pat"), id_of("ann")])
+    _ = simulate(only: [], () => tasks.map_index(2, i => {
+      producers[i].post_call(Server.people.set_role(others[i], :sales))
+    }))
+
+    expect producers.count(it => it.send(Server.account.me()).role is :producer) == 1
+  })
+}
+
+test "withdrawing an invitation ends its link, but can't remove someone who has accepted"
+    with scenarios {
+  play(() => {
+    (pat, since) = (producer(), checkpoint())
+    pat.send(Server.people.invite("ann", "ann@example.com", :producer))
+    code = mailed_code("ann", since)
+    pat.send(Server.people.withdraw(id_of("ann")))
+    expect anonymous().send(Server.reset.set_password(code, "a-password")) fails e
+      and e.code == "bad-link"
+
+    ann = staff("ann", :announcer)
+    expect pat.send(Server.people.withdraw(id_of("ann"))) fails e and e.code == "in_use"
+    me = ann.send(Server.account.me())
+    expect me.name == "ann" and me.role is :announcer
   })
 }

@@ -58,6 +58,18 @@ test "each series has its own promises, in the order that they were made" with s
   })
 }
 
+test "a promise joins the back of the line even if the server's clock has gone back"
+    with scenarios {
+  play(() => {
+    (_, sam, id) = sold_series()
+    scenarios.move_clock(-48h)
+    scenarios.kill()
+    scenarios.start([])
+    expect sell(sam, id, "Able", 1).place == 6
+    expect standings(sam, id) == "safe safe at_risk at_risk no_room no_room"
+  })
+}
+
 test "when two people sell the last certain slots at once, only one is told it's safe"
     with scenarios {
   play(() => {
