@@ -3,6 +3,17 @@
 ## Open questions
 The brief doesn't settle these. Each says what the app does for now.
 
+These five can mislead a sponsor or the crew, and every proof allows them, so **the owner should answer them before a release:**
+
+- **May a promise be given to a different sponsor?** Yes, until its first mention is logged, even after the series, since the app can't tell that from correcting a typo. So a seller can put a new sponsor in an old promise's place in line, and nothing shows that the first was ever promised anything. Each change of sponsor could be recorded as a cut is, or be refused so that a mistake has to be withdrawn.
+- **Is a promise that's cut to what has aired "Delivered"?** Yes, even after the series, when it also leaves the list of those that fell short. Only its own page shows the cut. It could show as "Cut short", or cuts could stop with the series.
+- **Can a promise be safe on a game whose date has passed?** Yes, until its result is logged. Only the Tonight screen says that one is overdue, so a seller may promise slots in last night's game. That warning could be shown wherever a promise is called safe.
+- **How should two promises to one sponsor be told apart?** Tonight's list, the log and what's riding on tonight give only the name. So "Made safe: Cola" can be about one promise while Cola's other has no room. They could give each one's place in line too.
+- **May two people have the same name?** Yes, and anyone can change their own. The log and a promise's history keep the account but show its current name, so a seller's cut can be made to look like a colleague's. Names could be unique, or set only by producers.
+
+And the rest:
+
+- **Should anything warn before a safe promise loses its slots?** Only Setup does, and "Log the result" while the list is unfinished. Logging a mention that wasn't on the list, taking back an earlier game's airing and correcting a result don't. The plan is right again at once, but nobody tells the seller.
 - **Can a promise grow?** No. It would keep its place in line and could push a newer, safe promise out of the certain games. More mentions for a sponsor are a new promise, at the back.
 - **Is there only one producer?** There can be several, so that someone can cover a night. Producers are in charge of accounts too.
 - **Can one salesperson change another's promise?** Yes, so that none is stuck when its seller is away. Each cut records who made it.

@@ -46,6 +46,8 @@ About every change that the server can save, including those of calls that are a
 - A row of the log can be marked as taken back, and is otherwise never changed.
 - No mention counts as aired in a game that the series hasn't reached.
 
+The line and these rules are about promises, and not sponsors. They don't stop sales staff from giving an unaired promise to another sponsor, which NOTES.md puts to the owner. "Who made it" is an account, and the name that's shown for one can change. That a promise and a row of the log have the right person's stamp is proved of today's calls, and not of later ones.
+
 The proofs take Stet's store and sign-in on trust, including that a call and its change see the same role. They're about calls that return, so they don't rule out a panic, which saves nothing. They stop at the values that the page is given or works out, and say nothing of how it draws them.
 
 ## What's checked at run time

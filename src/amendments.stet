@@ -1,4 +1,4 @@
-// Changing a promise after it's been made. Nothing here can hurt another sponsor's promise.
+// Changing a promise after it's been made. Nothing here can push another promise back.
 import calls { Edit, Seen }
 import server/backend { Tx, User }
 import ../share/book { Balance }
