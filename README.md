@@ -63,7 +63,7 @@ A change that breaks one of these isn't saved:
 - That strangers see nothing, that only producers see email addresses, and that no other call tells an announcer about a promise. The compiler limits which functions can read one.
 - Two people acting at once, lost replies, restarts and disk failures.
 
-src/model.tests also runs generated steps on the real server, and compares its replies with a plain model of the rules. src/old_screens.tests has each change overtake each decision that a screen offers.
+src/model.tests also runs generated steps on the real server, and compares its replies with a plain model of the rules. src/old_screens.tests has other people's changes overtake each decision about a result, an airing or a cut.
 
 ## Reading the code
 NOTES.md has the rules and the open questions. Start with share/best_of_seven.stet and share/planner.stet. Then read src/rows.stet and src/state.stet for what's saved, and src/access.stet for who may do what. Most other files in src/ export what the screens in site/src/ call.

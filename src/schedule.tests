@@ -58,6 +58,16 @@ test "an old schedule doesn't overwrite a newer one, and each has all seven game
   })
 }
 
+test "saving a schedule leaves the other series alone" with scenarios {
+  play(() => {
+    pat = producer()
+    (earlier, id, later) = (new_series(pat), new_series(pat), new_series(pat))
+    set_slots(pat, id, 1, 9)
+    expect slots_of(pat, id) == [9, 3, 3, 3, 3, 3, 3]
+    for other in [earlier, later] { expect slots_of(pat, other) == [3, 3, 3, 3, 3, 3, 3] }
+  })
+}
+
 test "sales staff can't make room for their own promises, or rename a team"
     with scenarios, test_tabs {
   play(() => {
