@@ -1,23 +1,9 @@
 # Notes
 
 ## Open questions
-The brief doesn't settle these. Each says what the app does for now.
+Each says what the app does for now.
 
-These five can mislead a sponsor or the crew, and every proof allows them, so **the owner should answer them before a release:**
-
-- **May a promise be given to a different sponsor?** Yes, until its first mention is logged, even after the series, since the app can't tell that from correcting a typo. So a seller can put a new sponsor in an old promise's place in line, and nothing shows that the first was ever promised anything. Each change of sponsor could be recorded as a cut is, or be refused so that a mistake has to be withdrawn.
-- **Is a promise that's cut to what has aired "Delivered"?** Yes, even after the series, when it also leaves the list of those that fell short. Only its own page shows the cut. It could show as "Cut short", or cuts could stop with the series.
-- **Can a promise be safe on a game whose date has passed?** Yes, until its result is logged. Only the Tonight screen says that one is overdue, so a seller may promise slots in last night's game. That warning could be shown wherever a promise is called safe.
-- **How should two promises to one sponsor be told apart?** Tonight's list, the log and what's riding on tonight give only the name. So "Made safe: Cola" can be about one promise while Cola's other has no room. They could give each one's place in line too.
-- **May two people have the same name?** Yes, and anyone can change their own. The log and a promise's history keep the account but show its current name, so a seller's cut can be made to look like a colleague's. Names could be unique, or set only by producers.
-
-And the rest:
-
-- **Should anything warn before a safe promise loses its slots?** Only Setup does, and "Log the result" while the list is unfinished. Logging a mention that wasn't on the list, taking back an earlier game's airing and correcting a result don't. The plan is right again at once, but nobody tells the seller.
-- **Can a promise grow?** No. It would keep its place in line and could push a newer, safe promise out of the certain games. More mentions for a sponsor are a new promise, at the back.
-- **Is there only one producer?** There can be several, so that someone can cover a night. Producers are in charge of accounts too.
-- **Can one salesperson change another's promise?** Yes, so that none is stuck when its seller is away. Each cut records who made it.
-- **What becomes of mentions still owed when a series ends?** They stay owed and are listed as short. They don't carry over to another series.
+- **Should the Promises table say "Cola (no. 3)" too?** It doesn't, and nor does the notice of a new promise, since the owner's list of places leaves them out. The table has an "In line" column, but a phone hides that.
 
 ## Rules that always hold
 Who may do what:
@@ -38,6 +24,9 @@ The series and the plan:
 - A promise never grows, and is never deleted. Each cut is recorded, with who made it.
 - A new promise joins the back of the line, and nothing is promised once a series is over.
 - A promise's sponsor is fixed once its first mention is logged, even if that's taken back.
+- No promise changes sponsor without a record of who changed it, and that record is never altered.
+- While a series is over, nothing that sales staff do changes who is short, or by how much.
+- A promise is shown as plain "Delivered" only if every mention first promised has aired.
 
 What aired:
 
@@ -50,16 +39,27 @@ What aired:
 - The log is never rewritten. A mistake is marked as taken back, and stays in it.
 
 ## Other rules
-- "Tonight" is the first game that has no result. A date is only a label, and its passing changes no plan.
+- There may be several producers, and any salesperson may amend any promise.
+- People may share a name and change their own, since the staff are few and invited. The log and a promise's history show their current names.
+- "Tonight" is the first game that has no result. A date changes no plan or standing.
+- While a series isn't over, its earliest game that has no result and is dated before the viewer's today is overdue, even if it isn't tonight's. Tonight, Plan, Promises, each promise's page and the New promise form warn that its slots may already be gone. The warning comes and goes without a reload.
 - A promise's age is the order in which the server received it.
-- Slots that are unused when a game's result is logged are lost, so a safe promise can become at risk. So can one whose games are given fewer slots, and correcting a result or taking back an earlier game's airing can do the same.
+- Slots that are unused when a game's result is logged are lost, so a safe promise can become at risk. So can one whose games are given fewer slots, and correcting a result or taking back an earlier game's airing can do the same. Logging or correcting what really happened needs no further warning of that.
 - A producer can log any owed mention in any game that has been reached and has a free slot, even if it wasn't on that game's list. In tonight's game, that takes a slot from an older promise.
 - A result can't be corrected in a way that removes a game with mentions logged, until those are taken back.
 - A promise that doesn't fit is accepted, with a warning.
-- A promise can be cut as far as what has aired, even after the series, and a cut can't be undone. One that's cut to nothing shows as withdrawn.
+- More mentions for a sponsor are a new promise, at the back of the line.
+- A promise can be cut as far as what has aired, and a cut can't be undone. Totals go by the cut figure.
+- A promise that has been cut and owes nothing is "Delivered as cut", with "2 aired of 5 first promised", and the status filter tells it from "Delivered". One that's cut to nothing is "Withdrawn".
 - A cut is refused once if the promise's sponsor, total or aired count has changed since the form showed it.
-- A promise's script can always change, and its sponsor can be corrected until it's fixed.
+- A promise's script can always change, and that isn't recorded.
+- A change of sponsor keeps the promise's place. Its history lists each one in order with its cuts, with both names, who and when. A change of capitals counts as one.
+- While a sponsor's name differs from the original, Promises and the promise's page add "first entered as Acme", and searching Promises finds either name. For a promise that was saved before changes were recorded, the original is the sponsor that it had then.
+- While a series is over, the page offers no cut or change of sponsor. A form that was opened earlier stays open, and either is refused with the reason. Producers can still log and take back airings. If a corrected result reopens the series, both are allowed again.
+- What's owed when a series ends stays listed as short, and doesn't carry over to another series.
+- Promises in one series that have the same sponsor, withdrawn or not, are each named with their place in line, as "Cola (no. 3)". Capitals and spaces around the name are ignored. That goes for tonight's list with its buttons and notices, promises at risk, what's riding on tonight, Plan, the promise's page and the log, and not for the booth.
+- The log's sponsor filter gathers all of a sponsor's rows, under the spelling of their oldest promise. Its download has each promise's plain name, and ends with the column "In line".
 - A game holds up to 60 mentions, and a promise is for 1 to 999. Games' dates have to be in order.
-- The chance that's shown for a game treats each game before it as a coin toss. It plays no part in what's called safe.
+- The chance that's shown for a game treats each game before it as a coin toss. It plays no part in what's called safe. Beside a promise at risk it names its game, as in "88% chance of Game 5".
 - Cancel and Escape discard what's been typed in a dialog. A click outside it does nothing.
 - A series can be renamed, but not deleted. Wins stay with the first or the second team when they're renamed, so swapping the two names swaps the score.
