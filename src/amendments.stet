@@ -5,7 +5,7 @@ import ../share/book { Balance }
 import ./access
 import ./promises { Wording }
 import ./roles { Role }
-import ./state { Cut, Promise, Stamp, State }
+import ./state { Cut, Promise, SponsorChange, Stamp, State }
 
 export mutation reword(
   user: User,
@@ -15,11 +15,16 @@ export mutation reword(
   id: Text,
   change: Edit<Wording>,
 ) -> Wording {
-  // Only the wording changes, and only that promise's.
+  // Only that promise's wording changes, with the record that `State.rules` asks of a new sponsor.
   claim if succeeds {
     (old db).promise(series_id, id) is some(was)
-      and db.promise(series_id, id)
-        == Promise { ..was, sponsor: result.sponsor, script: result.script }
+      and db.promise(series_id, id) is some(now)
+      and now == Promise {
+        ..was,
+        sponsor: result.sponsor,
+        script: result.script,
+        sponsor_changes: now.sponsor_changes,
+      }
       and db.differs_only_in_promise(old db, series_id, id)
   }
 
@@ -27,17 +32,25 @@ export mutation reword(
   saved = access.promise(db, access.insider(user), series_id, id)
   wording = change.over(Wording { sponsor: saved.sponsor, script: saved.script })
 
-  // The log would then say that another sponsor had been on the air.
-  if wording.sponsor != saved.sponsor and db.airings.count_under(id) > 0 {
-    fail calls.invalid("The sponsor can't change once a mention has been logged.", field: "sponsor")
+  var reworded = Promise { ..saved, sponsor: wording.sponsor, script: wording.script }
+  if wording.sponsor != saved.sponsor {
+    // The log would then say that another sponsor had been on the air.
+    if db.airings.count_under(id) > 0 {
+      fail calls.invalid(
+        "The sponsor can't change once a mention has been logged.",
+        field: "sponsor",
+      )
+    }
+
+    reworded.sponsor_changes.push(SponsorChange {
+      made: Stamp(tx),
+      from: saved.sponsor,
+      to: wording.sponsor,
+      cuts_before: saved.cuts.size,
+    })
   }
 
-  db.put_promise(series_id, id, Promise {
-    ..saved,
-    sponsor: wording.sponsor,
-    script: wording.script,
-  })
-
+  db.put_promise(series_id, id, reworded)
   wording
 }
 

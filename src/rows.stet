@@ -40,6 +40,10 @@ pub fn Stamp.new(tx: saved_state.Tx) -> Stamp {
 
 pub data Cut { made: Stamp, from: Size, to: Size }
 
+// `cuts_before` puts it in order with the promise's cuts. Their times can't, as a clock can go
+// back.
+pub data SponsorChange { made: Stamp, from: SponsorName, to: SponsorName, cuts_before: Size }
+
 pub data Promise {
   sponsor: SponsorName,
   script: Script,
@@ -47,7 +51,11 @@ pub data Promise {
   promised: Size,
   aired: Size = 0,
   cuts: List<Cut> = [],
+  sponsor_changes: List<SponsorChange> = [],
 } where aired <= promised
+
+pub fn Promise.first_sponsor(self) -> SponsorName { @sponsor_changes.first()?.from else @sponsor }
+pub fn Promise.first_promised(self) -> Size { @cuts.first()?.from else @promised }
 
 pub fn Promise.owed(self) -> Size {
   claim @promised == @aired + result

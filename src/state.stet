@@ -186,6 +186,25 @@ pub State is saved_state.Stored {
 
     kept_cuts = tx.keeps_rule("each cut is recorded, with who made it", cuts_are_recorded)
     proved require kept_cuts
+
+    sponsors_are_recorded = promises.all_changes(before.promises, (_, was, now) => {
+      records_its_sponsor(was?.read(reader), now?.read(reader), tx)
+    })
+
+    kept_sponsor_changes =
+      tx.keeps_rule("each change of sponsor is recorded, with who made it", sponsors_are_recorded)
+    proved require kept_sponsor_changes
+
+    // This is the harm that those two records are there to prevent.
+    keeps_the_original = promises.all_changes(before.promises, (_, was, now) => {
+      earlier = was?.read(reader) else return true
+      now?.read(reader) is some(later)
+        and later.first_sponsor() == earlier.first_sponsor()
+        and later.first_promised() == earlier.first_promised()
+    })
+
+    kept_originals = tx.keeps_rule("what was first promised is never lost", keeps_the_original)
+    proved require kept_originals
   }
 
   // These run after every change too, and a new release tests them on the rows that it starts with.
@@ -263,12 +282,28 @@ pub fn has_same_terms(was: Promise?, now: Promise?) -> Bool {
     and later.made == earlier.made
     and later.promised == earlier.promised
     and later.cuts == earlier.cuts
+    and later.sponsor_changes == earlier.sponsor_changes
 }
 
-// A promise's history gains a line when its total changes, and is otherwise left alone.
+// A promise's cuts gain a line when its total changes, and are otherwise left alone.
 fn records_its_cut(was: Promise?, now: Promise?, tx: saved_state.Tx) -> Bool {
   later = now else return true
   earlier = was else return later.cuts.is_empty()
   if later.promised == earlier.promised { return later.cuts == earlier.cuts }
   later.cuts == earlier.cuts + [Cut { made: Stamp(tx), from: earlier.promised, to: later.promised }]
+}
+
+// The same goes for its changes of sponsor.
+fn records_its_sponsor(was: Promise?, now: Promise?, tx: saved_state.Tx) -> Bool {
+  later = now else return true
+  earlier = was else return later.sponsor_changes.is_empty()
+  if later.sponsor == earlier.sponsor { return later.sponsor_changes == earlier.sponsor_changes }
+  change = SponsorChange {
+    made: Stamp(tx),
+    from: earlier.sponsor,
+    to: later.sponsor,
+    cuts_before: earlier.cuts.size,
+  }
+
+  later.sponsor_changes == earlier.sponsor_changes + [change]
 }

@@ -7,6 +7,8 @@ const stamp = Stamp { by: "ann", at: Moment.epoch() }
 const acme = Promise { sponsor: "Acme", script: "", made: stamp, promised: 3 }
 const anns_cut = Cut { made: stamp, from: 3, to: 2 }
 const cut_acme = Promise { ..acme, promised: 2, aired: 1, cuts: [anns_cut] }
+const anns_change = SponsorChange { made: stamp, from: "Bolt", to: "Volt", cuts_before: 0 }
+const volt = Promise { ..acme, sponsor: "Volt", sponsor_changes: [anns_change] }
 
 // Game 1 is over, and one of Acme's mentions has aired in Game 2.
 fn sample_state() -> State {
@@ -139,9 +141,10 @@ test "nothing is promised once a series is over, though a promise can still be c
 }
 
 test "a sponsor is fixed once a mention is logged, even if that's taken back" {
-  (rule, apex) =
-    ("a sponsor is fixed once a mention is logged", Promise { ..acme, sponsor: "Apex" })
-  expect broken_rule(:sales, db => db.put_promise("finals", "bolt", apex)) is none
+  rule = "a sponsor is fixed once a mention is logged"
+  to_apex = SponsorChange { ..anns_change, from: "Acme", to: "Apex" }
+  apex = Promise { ..acme, sponsor: "Apex", sponsor_changes: [to_apex] }
+  expect broken_rule(:sales, db => db.put_promise("finals", "bolt", volt)) is none
   expect broken_rule(:sales, db => db.put_promise("finals", "acme", Promise { ..apex, aired: 1 }))
     == rule
 
@@ -174,6 +177,41 @@ test "an earlier cut stays in the record" {
   erased = each(Promise { ..cut_acme, cuts: [] }, Promise { ..fair, cuts: [second] })
   expect broken_rule_from(was_cut, :sales, db => db.put_promise("finals", "acme", erased))
     == "each cut is recorded, with who made it"
+}
+
+test "each change of sponsor is recorded, with who made it" {
+  rule = "each change of sponsor is recorded, with who made it"
+  record: List<SponsorChange> = each(
+    [],
+    [anns_change, anns_change],
+    [SponsorChange { ..anns_change, made: Stamp { ..stamp, by: "bo" } }],
+    [SponsorChange { ..anns_change, made: Stamp { ..stamp, at: stamp.at + 1h } }],
+    [SponsorChange { ..anns_change, from: "Acme" }],
+    [SponsorChange { ..anns_change, to: "Acme" }],
+    [SponsorChange { ..anns_change, cuts_before: 1 }],
+  )
+  forged = Promise { ..volt, sponsor_changes: record }
+  expect broken_rule(:sales, db => db.put_promise("finals", "bolt", forged)) == rule
+
+  unchanged = Promise { ..volt, sponsor: "Bolt" }
+  expect broken_rule(:sales, db => db.put_promise("finals", "bolt", unchanged)) == rule
+  expect broken_rule(:sales, db => db.put_promise("finals", "new", volt)) == rule
+}
+
+test "an earlier change of sponsor stays in the record, even if the name is changed back" {
+  var was_changed = sample_state()
+  was_changed.put_promise("finals", "bolt", volt)
+  back = SponsorChange { ..anns_change, from: "Volt", to: "Bolt" }
+  fair = Promise { ..acme, sponsor: "Bolt", sponsor_changes: [anns_change, back] }
+  expect broken_rule_from(was_changed, :sales, db => db.put_promise("finals", "bolt", fair)) is none
+  altered = each(
+    Promise { ..fair, sponsor_changes: [] },
+    Promise { ..fair, sponsor_changes: [back] },
+    Promise { ..volt, sponsor_changes: [] },
+    Promise { ..volt, sponsor_changes: [SponsorChange { ..anns_change, from: "Acme" }] },
+  )
+  expect broken_rule_from(was_changed, :sales, db => db.put_promise("finals", "bolt", altered))
+    == "each change of sponsor is recorded, with who made it"
 }
 
 test "a new promise joins the back of its own series' line" {
@@ -210,6 +248,7 @@ test "a producer can't change any one of a promise's terms" {
     Promise { ..bolt, made: Stamp { ..stamp, by: "bo" } },
     Promise { ..bolt, promised: 2 },
     Promise { ..bolt, cuts: [anns_cut] },
+    Promise { ..bolt, sponsor_changes: [anns_change] },
   )
   expect broken_rule(:producer, db => db.put_promise("finals", "bolt", changed))
     == "only sales staff enter or change a promise"
