@@ -16,7 +16,8 @@ pub data Ticket {
 // What a seller goes by in cutting a promise.
 pub data Balance { sponsor: Text, promised: Size, aired: Size }
 
-pub data ShownCut { by: Text, at: Moment, from: Size, to: Size }
+pub type NewTerms = cut(from: Size, to: Size) | sponsor(from: Text, to: Text)
+pub data Amendment { by: Text, at: Moment, terms: NewTerms }
 
 pub data Entry {
   key id: Text,
@@ -25,7 +26,9 @@ pub data Entry {
   script: Text,
   seller: Text,
   made_at: Moment,
-  cuts: List<ShownCut>,
+  first_sponsor: Text,
+  first_promised: Size,
+  amendments: List<Amendment>,  // The earliest comes first.
   promised: Size,
   aired: Size,
   owed: Size,

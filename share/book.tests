@@ -11,7 +11,9 @@ pub fn sample_book(winners: [Side], free: PerGame, owed: [Size]) -> Book {
       script: "",
       seller: "Sam",
       made_at: Moment.epoch(),
-      cuts: [],
+      first_sponsor: "{i + 1}",
+      first_promised: owed[i] + 1,
+      amendments: [],
       promised: owed[i] + 1,
       aired: 1,
       owed: owed[i],

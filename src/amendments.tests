@@ -1,12 +1,13 @@
 import calls { Seen }
 import tasks
-import test_tabs { css }
+import test_tabs { BrowserTab, css }
 import server/scenarios { TestClient, wait }
 import ./airings { air, entry_of }
 import ./main { play }
 import ./people { staff }
-import ./promises { column, sold_series, standings }
+import ./promises { column, sell, sold_series, standings }
 import ./results { log_results }
+import ./series { small_series }
 
 const acme_wording = Wording { sponsor: "Acme", script: "Brought to you by Acme." }
 
@@ -114,8 +115,71 @@ test "a seller rewords and cuts a promise, and its page keeps the history"
     }
 
     expect tab.texts(css("h1")) == ["Kola"] and tab.is_visible("Withdrawn")
-    expect tab.texts(css(".history p"))
-      == ["sam promised 5 mentions", "sam cut it from 5 to 3", "sam cut it from 3 to 0"]
+    expect history(tab) == [
+      "sam promised 5 mentions",
+      "sam changed the sponsor from Cola to Kola",
+      "sam cut it from 5 to 3",
+      "sam cut it from 3 to 0",
+    ]
+  })
+}
+
+fn history(tab: BrowserTab) -> List<Text> { tab.texts(css(".history p")) }
+
+test "a change of sponsor keeps its place and stays in the history, and a new script leaves none"
+    with scenarios, test_tabs {
+  play(() => {
+    ((_, sam, id), lee) = (small_series(), staff("lee", :sales))
+    address = "/series/{id}/promises/{sell(sam, id, "Acme", 3).id}"
+    _ = sell(sam, id, "Bolt", 1)
+    wait(1h)
+    change_wording(lee, id, "Acme", it => { it.sponsor = "Zest" })
+    wait(1h)
+    cut_to(sam, id, "Zest", 2)
+    change_wording(lee, id, "Zest", it => { it.script = "Zest!" })
+
+    tab = sam.open_tab("/series/{id}/promises")
+    tab.type("Search", "acme")
+    wait(1s)
+    expect tab.texts(css("tbody .sponsor, .first-sponsor")) == ["Zest", "first entered as Acme"]
+    expect column(tab, 2) == ["1"] and column(tab, 3) == ["Safe"]
+
+    tab.visit(address)
+    three: List<Text> = [
+      "sam promised 3 mentions",
+      "lee changed the sponsor from Acme to Zest",
+      "sam cut it from 3 to 2",
+    ]
+    expect tab.texts(css("h1, .first-sponsor")) == ["Zest", "first entered as Acme"]
+    expect history(tab) == three
+    expect tab.texts(css(".history time"))
+      == ["Mar 1, 2027, 9:00 AM", "Mar 1, 2027, 10:00 AM", "Mar 1, 2027, 11:00 AM"]
+
+    change_wording(sam, id, "Zest", it => { it.sponsor = "Acme" })
+    scenarios.kill()
+    scenarios.start([])
+    tab.reload()
+    expect history(tab) == three + ["sam changed the sponsor from Zest to Acme"]
+    expect not tab.screen().contains("first entered as")
+    tab.visit("/series/{id}/promises")
+    expect column(tab, 1) == ["Acme", "Bolt"]
+  })
+}
+
+test "the history stays in order when the server's clock goes back" with scenarios, test_tabs {
+  play(() => {
+    (_, sam, id) = small_series()
+    made = sell(sam, id, "Acme", 3)
+    cut_to(sam, id, "Acme", 2)
+    scenarios.move_clock(-2h)
+    change_wording(sam, id, "Acme", it => { it.sponsor = "ACME" })
+    scenarios.move_clock(-2h)
+    cut_to(sam, id, "ACME", 1)
+    expect history(sam.open_tab("/series/{id}/promises/{made.id}"))[1..] == [
+      "sam cut it from 3 to 2",
+      "sam changed the sponsor from Acme to ACME",
+      "sam cut it from 2 to 1",
+    ]
   })
 }
 

@@ -1,20 +1,26 @@
 // Runs generated steps on the real server and on a plain model of NOTES.md, and compares all that
 // the screens are sent. The model calls none of the program's code, so they can't share a mistake.
-import calls { Seen }
+import calls { Edit, Seen }
 import server/scenarios { TestClient, kill, start }
 import ../share/best_of_seven { GameNumber, Side }
-import ../share/book { Ticket }
+import ../share/book { Amendment, Ticket }
 import ./airings
-import ./amendments { cut_to }
+import ./amendments
 import ./booth
 import ./main { play }
 import ./people { producer, staff }
-import ./promises { book_of, sell }
+import ./promises { Wording, book_of, sell }
 import ./results { score_of }
 import ./schedule { set_slots }
 import ./series { new_series }
 
-data ModelPromise { sponsor: Text, promised: Int, cuts: List<Text> = [] }
+data ModelPromise {
+  sponsor: Text,
+  promised: Int,
+  first_terms: (Text, Int),
+  history: List<Text> = [],
+}
+
 data ModelAiring { promise: Int, game: Int, ticket: Ticket, counts: Bool = true }
 
 data Model {
@@ -82,6 +88,7 @@ type Pick = Int where 0 <= it <= 5
 type Step =
   | sell(extra: Pick)
   | cut(promise: Pick, total: Pick)
+  | reword(promise: Pick, sponsor: Pick)
   | air_tonight(promise: Pick)
   | air_in(promise: Pick, game: GameNumber)
   | reuse_ticket(row: Pick)
@@ -94,7 +101,9 @@ type Step =
 
 type Steps = List<Step> where it.size <= 24
 
-// Pat produces, Sam sells and Sue cuts.
+const sponsors: List<Text> = ["Acme", "Acme", "ACME", "Zest", "Sponsor 99", "sponsor 98"]
+
+// Pat produces, Sam sells and Sue amends.
 data Crew { id: Text, pat: TestClient, sam: TestClient, sue: TestClient, ava: TestClient }
 
 fn is_accepted(call: fn() fails calls.CallError) -> Bool {
@@ -114,18 +123,23 @@ fn take_step(edit model: Model, crew: Crew, step: Step) {
       sponsor = "Sponsor {99 - model.promises.size}"  // so that they don't sort by age
       (promised, is_fair) = (2 * extra + 1, not has_ended(model.winners))
       expect is_accepted(() => { _ = sell(sam, id, sponsor, promised) }) == is_fair
-      if is_fair { model.promises.push(ModelPromise { sponsor, promised }) }
+      if is_fair {
+        model.promises.push(ModelPromise { sponsor, promised, first_terms: (sponsor, promised) })
+      }
     }
     :cut(pick, total) => {
       i = pick % model.promises.size
-      (sponsor, was) = (copy model.promises[i].sponsor, model.promises[i].promised)
+      (entry, was) = (book_of(sue, id).entries[i], model.promises[i].promised)
       is_fair = model.aired(i) <= total < was
-      expect is_accepted(() => cut_to(sue, id, sponsor, total)) == is_fair
+      cutting = Server.amendments.cut(id, entry.id, Seen.of(entry.balance()), total)
+      expect is_accepted(() => sue.send(cutting)) == is_fair
       if is_fair {
         model.promises[i].promised = total
-        model.promises[i].cuts.push("sue: {was} to {total}")
+        model.promises[i].history.push("sue: {was} to {total}")
       }
     }
+    :reword(pick, sponsor) =>
+      reword(edit model, crew, pick % model.promises.size, sponsors[sponsor])
     :air_tonight(pick) => air(edit model, crew, pick % model.promises.size, min(played + 1, 7))
     :air_in(pick, game) => air(edit model, crew, pick % model.promises.size, game)
     :reuse_ticket(pick) => if not model.log.is_empty() {
@@ -166,6 +180,21 @@ fn take_step(edit model: Model, crew: Crew, step: Step) {
   }
 }
 
+fn reword(edit model: Model, crew: Crew, promise: Int, sponsor: Str) {
+  (entry, was) = (book_of(crew.sue, crew.id).entries[promise], copy model.promises[promise].sponsor)
+  change = Edit.of(
+    Wording { sponsor: entry.sponsor, script: entry.script },
+    Wording { sponsor, script: "{entry.script}!" },
+  )
+  is_fair = sponsor == was or not model.log.any(it => it.promise == promise)
+  rewording = Server.amendments.reword(crew.id, entry.id, change)
+  expect is_accepted(() => { _ = crew.sue.send(rewording) }) == is_fair
+  if is_fair and sponsor != was {
+    model.promises[promise].sponsor = sponsor
+    model.promises[promise].history.push("sue: {was} to {sponsor}")
+  }
+}
+
 fn air(edit model: Model, crew: Crew, promise: Int, game: GameNumber) {
   ticket = book_of(crew.pat, crew.id).entries[promise].ticket
   is_fair = model.owed(promise) > 0 and has_reached(model.winners, game) and model.free(game) > 0
@@ -174,6 +203,13 @@ fn air(edit model: Model, crew: Crew, promise: Int, game: GameNumber) {
 }
 
 // ## What the screens are sent
+
+fn in_words(amendment: Amendment) -> Text {
+  match amendment.terms {
+    :cut(from, to) => "{amendment.by}: {from} to {to}"
+    :sponsor(from, to) => "{amendment.by}: {from} to {to}"
+  }
+}
 
 fn compare(model: Model, crew: Crew) {
   book = book_of(crew.sam, crew.id)
@@ -185,7 +221,8 @@ fn compare(model: Model, crew: Crew) {
     (promise, games) = (model.promises[i], model.games_of(i))
     expect entry.sponsor == promise.sponsor and entry.seller == "sam"
     expect entry.promised == promise.promised and entry.owed == model.owed(i)
-    expect entry.cuts.map(cut => "{cut.by}: {cut.from} to {cut.to}") == promise.cuts
+    expect (entry.first_sponsor, Int(entry.first_promised)) == promise.first_terms
+    expect entry.amendments.map(in_words) == promise.history
     expect entry.placement.standing.label == model.standing(i)
     for game in 1..=7 {
       expect entry.planned_in(game) == games.count(it => it == game)
@@ -240,5 +277,14 @@ test "it agrees through a sweep that's corrected, and then goes to seven games" 
     :air_in(0, 1), :cut(1, 2), :cut(1, 5), :reopen, :reopen, :swap(2), :win(:first),
     :air_tonight(3), :swap(2), :win(:second), :swap(2), :win(:second), :set_slots(7, 5),
     :air_tonight(1), :win(:second), :take_back(1), :take_back(1),
+  ])
+}
+
+test "it agrees through cuts and changes of sponsor" with scenarios {
+  set_time_limit(2m)
+  run_steps([
+    :cut(1, 5), :reword(1, 0), :reword(1, 1), :reword(1, 3), :cut(1, 4), :cut(1, 2), :reword(1, 2),
+    :restart, :reword(0, 0), :air_tonight(1), :take_back(0), :reword(1, 3), :reword(1, 2),
+    :air_tonight(1), :air_tonight(1), :air_tonight(0), :reword(2, 0), :cut(2, 0),
   ])
 }

@@ -92,8 +92,10 @@ fn facts(crew: Crew) -> List<Text> {
   }
 
   for entry in book_of(crew.pat, crew.id).entries {
-    for cut in entry.cuts {
-      found.push("{entry.sponsor} was cut from {cut.from} to {cut.to}")
+    for amendment in entry.amendments {
+      if amendment.terms is :cut(from, to) {
+        found.push("{entry.sponsor} was cut from {from} to {to}")
+      }
     }
   }
 

@@ -2,13 +2,13 @@
 import calls
 import server/backend { Tx, User }
 import ../share/best_of_seven { most_games }
-import ../share/book { Book, Broadcast, Entry, ShownCut }
+import ../share/book { Amendment, Book, Broadcast, Entry, NewTerms }
 import ../share/planner { PerGame }
 import ./access { Insider }
 import ./account
 import ./airings
 import ./roles { Role }
-import ./state { Airing, Cut, Mentions, Promise, Script, SponsorName, Stamp, State }
+import ./state { Airing, Mentions, Promise, Script, SponsorName, Stamp, State }
 
 pub data Wording { sponsor: SponsorName, script: Script }
 
@@ -39,7 +39,9 @@ pub fn open_book(db: State, insider: Insider, series_id: Str) -> Book {
       script: promise.script,
       seller: account.name_of(db, promise.made.by),
       made_at: promise.made.at,
-      cuts: promise.cuts.map(cut => shown_cut(db, cut)),
+      first_sponsor: promise.first_sponsor(),
+      first_promised: promise.first_promised(),
+      amendments: amendments_of(db, promise),
       promised: promise.promised,
       aired: promise.aired,
       owed: promise.owed(),
@@ -90,6 +92,8 @@ spec fn is_as_saved(entry: Entry, db: State, series_id: Str) -> Bool {
   promise = db.promise(series_id, entry.id) else return false
   entry.sponsor == promise.sponsor
     and entry.script == promise.script
+    and entry.first_sponsor == promise.first_sponsor()
+    and entry.first_promised == promise.first_promised()
     and entry.promised == promise.promised
     and entry.aired == promise.aired
     and entry.owed == promise.promised - promise.aired
@@ -98,8 +102,18 @@ spec fn is_as_saved(entry: Entry, db: State, series_id: Str) -> Bool {
     and airings.is_current(db, entry.ticket)
 }
 
-fn shown_cut(db: State, cut: Cut) -> ShownCut {
-  ShownCut { by: account.name_of(db, cut.made.by), at: cut.made.at, from: cut.from, to: cut.to }
+fn amendments_of(db: State, promise: Promise) -> List<Amendment> {
+  var amendments = promise.cuts.map(cut => amendment(db, cut.made, :cut(cut.from, cut.to)))
+  for changes_before, change in promise.sponsor_changes {
+    shown = amendment(db, change.made, :sponsor(change.from, change.to))
+    amendments.insert(change.cuts_before + changes_before, shown)
+  }
+
+  amendments
+}
+
+fn amendment(db: State, made: Stamp, take terms: NewTerms) -> Amendment {
+  Amendment { by: account.name_of(db, made.by), at: made.at, terms }
 }
 
 fn aired_by_game(log: [Airing]) -> PerGame {

@@ -1,6 +1,7 @@
 import test_tabs { css }
 import server/scenarios { TestClient }
 import ./airings { play_games }
+import ./amendments { change_wording }
 import ./main { play }
 import ./people { producer, staff }
 import ./promises { sell }
@@ -9,6 +10,14 @@ pub const finals = Matchup { title: "Finals", first_team: "Harbor", second_team:
 
 // Three mentions fit in each of its games.
 pub fn new_series(pat: TestClient) -> Text { pat.send(Server.series.create(finals, 3)) }
+
+// Returns Pat, Sam and an empty series with two slots a game. Ridge is its first team.
+pub fn small_series() -> (TestClient, TestClient, Text) {
+  pat = producer()
+  matchup = Matchup { ..finals, first_team: "Ridge", second_team: "Harbor" }
+  id = pat.send(Server.series.create(matchup, 2))
+  (pat, staff("sam", :sales), id)
+}
 
 pub fn swap_teams(pat: TestClient, id: Str) {
   was = pat.send(Server.series.one(id)).matchup
@@ -66,7 +75,8 @@ test "no screen runs off the side of a phone or a tablet, even with the longest 
     }
 
     id = pat.send(Server.series.create(matchup, 2))
-    made = sell(sam, id, "W".repeat(60), 999)
+    made = sell(sam, id, "M".repeat(60), 999)
+    change_wording(sam, id, made.sponsor, it => { it.sponsor = "W".repeat(60) })
     play_games(pat, id, "111")
     tab = pat.open_tab("/")
     for width in [390, 820] {

@@ -12,7 +12,7 @@ import ./amendment_forms { Amendments }
 import ./log_screen { LogTable }
 import ./rundown
 import ./series_layout { SeriesLayout }
-import ./standing { StandingBadge, Totals, mentions, outlook }
+import ./standing { FirstSponsor, StandingBadge, Totals, mentions, outlook }
 
 view OnePromise(
   id: Text,
@@ -28,6 +28,7 @@ view OnePromise(
     <header>
       <hgroup>
         <h1>{entry.sponsor}</h1>
+        <FirstSponsor entry={entry}/>
         <p><StandingBadge entry={entry}/> " {outlook(entry.placement)}"</p>
       </hgroup>
       if @me.may.has(:sell) { <Amendments series_id={id} entry={entry}/> }
@@ -111,15 +112,20 @@ view HistoryCard(entry: Entry) {
     <ul class="list history">
       <li>
         <div>
-          <p>"{entry.seller} promised {mentions(entry.cuts.first()?.from else entry.promised)}"</p>
+          <p>"{entry.seller} promised {mentions(entry.first_promised)}"</p>
           <small><time>{locale.date_time(entry.made_at)}</time></small>
         </div>
       </li>
-      for cut in entry.cuts key cut.to {
+      for i, amendment in entry.amendments key i {
         <li>
           <div>
-            <p>"{cut.by} cut it from {cut.from} to {cut.to}"</p>
-            <small><time>{locale.date_time(cut.at)}</time></small>
+            <p>
+              match amendment.terms {
+                :cut(from, to) => "{amendment.by} cut it from {from} to {to}"
+                :sponsor(from, to) => "{amendment.by} changed the sponsor from {from} to {to}"
+              }
+            </p>
+            <small><time>{locale.date_time(amendment.at)}</time></small>
           </div>
         </li>
       }

@@ -6,13 +6,16 @@ import ../../src/account
 import ../../src/promises
 import ./new_promise { NewPromise }
 import ./series_layout { SeriesLayout }
-import ./standing { Meter, SponsorLink, StandingBadge, Totals, mentions, outlook, status_of }
+import ./standing {
+  FirstSponsor, Meter, SponsorLink, StandingBadge, Totals, mentions, outlook, status_of,
+}
 import ../../share/best_of_seven
 
 data PromiseRow {
   id: Text,
   place: Int,
   sponsor: Text,
+  first_sponsor: Text,
   status: Text,
   outlook: Text,
   promised: Int,
@@ -28,6 +31,7 @@ fn rows(book: Book) -> List<PromiseRow> {
     id: entry.id,
     place: entry.place,
     sponsor: entry.sponsor,
+    first_sponsor: entry.first_sponsor,
     status: status_of(entry),
     outlook: outlook(entry.placement),
     promised: entry.promised,
@@ -64,7 +68,7 @@ view Promises(id: Text) at "/series/{id}/promises" in SeriesLayout {
 
 view PromiseTable(book: Book) {
   live columns = [
-    data_table.column("sponsor", "Sponsor", cell_class: "wrap"),
+    data_table.column("sponsor", "Sponsor", cell_class: "wrap", also_shows: ["first_sponsor"]),
     data_table.column("place", "In line", cell_class: "wide-only", searchable: false),
     data_table.column("status", "Status", filter: true, cell_class: "card-top"),
     data_table.column("outlook", "Outlook", sortable: false, cell_class: "wrap"),
@@ -79,7 +83,10 @@ view PromiseTable(book: Book) {
     view cell(row, field) {
       entry = book.entries.get(row.place - 1) else return
       match field {
-        "sponsor" => <SponsorLink entry={entry} class="row-link"/>
+        "sponsor" => <div>
+          <SponsorLink entry={entry} class="row-link"/>
+          <FirstSponsor entry={entry}/>
+        </div>
         "status" => <StandingBadge entry={entry}/>
         "outlook" => <div class="outlook">
           <small class="muted">{row.outlook}</small>

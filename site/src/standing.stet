@@ -43,6 +43,12 @@ pub view SponsorLink(entry: Entry, ...a) {
   </a>
 }
 
+pub view FirstSponsor(entry: Entry) {
+  if entry.sponsor != entry.first_sponsor {
+    <p class="first-sponsor muted">"first entered as {entry.first_sponsor}"</p>
+  }
+}
+
 // The figures beside a meter say the same thing, so screen readers skip it.
 pub view Meter(tally: Tally) {
   <div class="meter" aria-hidden="true">
