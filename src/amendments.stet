@@ -1,6 +1,7 @@
 // Changing a promise after it's been made. Nothing here can push another promise back.
 import calls { Edit, Seen }
 import server/backend { Tx, User }
+import ../share/best_of_seven { is_over }
 import ../share/book { Balance }
 import ./access
 import ./promises { Wording }
@@ -34,6 +35,10 @@ export mutation reword(
 
   var reworded = Promise { ..saved, sponsor: wording.sponsor, script: wording.script }
   if wording.sponsor != saved.sponsor {
+    if is_over(access.series(db, series_id).winners) {
+      fail calls.invalid("This series is over, so the sponsor can't change.", field: "sponsor")
+    }
+
     // The log would then say that another sponsor had been on the air.
     if db.airings.count_under(id) > 0 {
       fail calls.invalid(
@@ -64,12 +69,14 @@ export mutation cut(
   seen: Seen<Balance>,
   total: Int,
 ) {
-  // Sales staff can cut a promise as far as what has aired, if it's still as they saw it, and no
-  // other call is accepted.
+  // Until the series is over, sales staff can cut a promise as far as what has aired, if it's still
+  // as they saw it. No other call is accepted.
   spec stored = (old db).promise(series_id, id)
   claim if user.role == (old tx).role {
     succeeds
       == (user.role == Role.sales.rank
+        and (old db).series.row(series_id) is some(series)
+        and not is_over(series.winners)
         and stored is some(was)
         and was.sponsor == seen.value.sponsor
         and was.promised == seen.value.promised
@@ -88,6 +95,10 @@ export mutation cut(
 
   access.permit(tx.role, :sell)
   saved = access.promise(db, access.insider(user), series_id, id)
+  if is_over(access.series(db, series_id).winners) {
+    fail calls.invalid("This series is over, so its promises can't be cut.")
+  }
+
   seen.check_unchanged(
     Balance { sponsor: saved.sponsor, promised: saved.promised, aired: saved.aired },
     message: "This promise has changed since you saw it. Check it again.",

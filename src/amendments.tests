@@ -5,11 +5,12 @@ import server/scenarios { TestClient, wait }
 import ./airings { air, entry_of }
 import ./main { play }
 import ./people { staff }
-import ./promises { column, sell, sold_series, standings }
-import ./results { log_results }
+import ./promises { book_of, column, sell, sold_series, standings }
+import ./results { log_results, score_of }
 import ./series { small_series }
 
 const acme_wording = Wording { sponsor: "Acme", script: "Brought to you by Acme." }
+const too_late_to_cut = "This series is over, so its promises can't be cut."
 
 pub fn change_wording(seller: TestClient, id: Str, sponsor: Str, make_edit: fn(edit Wording)) {
   entry = entry_of(seller, id, sponsor)
@@ -80,6 +81,28 @@ test "once a mention is logged, the script can change but the sponsor can't" wit
     from_old_screen = Edit.of(acme_wording, Wording { ..acme_wording, script: "Stale" })
     expect sam.send(Server.amendments.reword(id, acme, from_old_screen)) fails _
     expect entry_of(sam, id, "Acme").script == "Acme!"
+  })
+}
+
+test "when amendments race the last result, each is saved or refused whole, and then none is"
+    with scenarios {
+  play(() => {
+    ((pat, sam, id), lee) = (small_series(), staff("lee", :sales))
+    (acme, bolt) = (sell(sam, id, "Acme", 5), sell(sam, id, "Bolt", 5))
+    was = Wording { sponsor: bolt.sponsor, script: bolt.script }
+    renaming = Edit.of(was, Wording { sponsor: "Zest", script: "Zest!" })
+    log_results(pat, id, "111")
+    score = Seen.of(score_of(pat, id))
+    replies = simulate(only: [], () => tasks.map_index(3, i => match i {
+      0 => sam.post_call(Server.amendments.cut(id, acme.id, Seen.of(acme.balance()), 2))
+      1 => lee.post_call(Server.amendments.reword(id, bolt.id, renaming))
+      else => pat.post_call(Server.results.log(score, :first))
+    }))
+
+    now = book_of(sam, id).entries.map(it => "{it.script} {it.owed} {it.amendments.size}")
+    expect now[0] == "{acme.script} {if replies[0].status() == 200 { "2 1" } else { "5 0" }}"
+    expect now[1] == if replies[1].status() == 200 { "Zest! 5 1" } else { "{bolt.script} 5 0" }
+    expect cut_to(sam, id, "Acme", 0) fails e and e.message == too_late_to_cut
   })
 }
 
@@ -219,5 +242,56 @@ test "withdrawing one sponsor's promise doesn't withdraw it from another who has
     // Sam has now been told, and may still go ahead.
     tab.click("Cut promise")
     expect entry_of(sam, id, "Zest").promised == 0
+  })
+}
+
+fn shortfalls(client: TestClient, id: Str) -> List<Text> {
+  client.open_tab("/series/{id}").texts(css(".at-risk b, .at-risk small"))
+}
+
+test "terms close with the series, even for forms that are open, until it's reopened"
+    with scenarios, test_tabs {
+  set_time_limit(2m)
+  play(() => {
+    ((pat, sam, id), lee) = (small_series(), staff("lee", :sales))
+    (acme, zest) = (sell(sam, id, "Acme", 5), sell(sam, id, "Zest", 3))
+    for _ in 0..2 { air(pat, id, "Acme", 1) }
+    log_results(pat, id, "111")
+    sams = sam.open_tab("/series/{id}/promises/{acme.id}")
+    lees = lee.open_tab("/series/{id}/promises/{zest.id}")
+    sams.click("Cut or withdraw")
+    lees.click("Edit wording")
+    log_results(pat, id, "1")
+    wait(5s)
+
+    sams.type("New total", "2")
+    sams.click("Cut promise")
+    lees.type("Sponsor's name", "Bolt")
+    lees.click("Save")
+    expect sams.is_visible(too_late_to_cut)
+    expect lees.is_visible("This series is over, so the sponsor can't change.")
+    expect shortfalls(pat, id)
+      == ["Acme", "3 mentions never aired", "Zest", "3 mentions never aired"]
+
+    // The page now offers neither, and the name that was refused doesn't hold up a new script.
+    sams.click("Cancel")
+    expect not sams.is_visible("Cut or withdraw")
+    if each(false, true) { lees.reload() } else { lees.click("Cancel") }
+    lees.click("Edit wording")
+    expect not lees.is_visible("Sponsor's name")
+    lees.type("Script", "Zest!")
+    lees.click("Save")
+    expect entry_of(sam, id, "Zest").script == "Zest!"
+
+    air(pat, id, "Acme", 2)
+    expect shortfalls(pat, id)
+      == ["Acme", "2 mentions never aired", "Zest", "3 mentions never aired"]
+
+    lees.click("Edit wording")
+    pat.send(Server.results.reopen(Seen.of(score_of(pat, id))))
+    wait(5s)
+    lees.type("Sponsor's name", "Bolt")
+    lees.click("Save")
+    expect lees.texts(css("h1")) == ["Bolt"] and sams.is_visible("Cut or withdraw")
   })
 }

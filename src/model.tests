@@ -130,7 +130,7 @@ fn take_step(edit model: Model, crew: Crew, step: Step) {
     :cut(pick, total) => {
       i = pick % model.promises.size
       (entry, was) = (book_of(sue, id).entries[i], model.promises[i].promised)
-      is_fair = model.aired(i) <= total < was
+      is_fair = model.aired(i) <= total < was and not has_ended(model.winners)
       cutting = Server.amendments.cut(id, entry.id, Seen.of(entry.balance()), total)
       expect is_accepted(() => sue.send(cutting)) == is_fair
       if is_fair {
@@ -186,7 +186,8 @@ fn reword(edit model: Model, crew: Crew, promise: Int, sponsor: Str) {
     Wording { sponsor: entry.sponsor, script: entry.script },
     Wording { sponsor, script: "{entry.script}!" },
   )
-  is_fair = sponsor == was or not model.log.any(it => it.promise == promise)
+  is_fair =
+    sponsor == was or not (has_ended(model.winners) or model.log.any(it => it.promise == promise))
   rewording = Server.amendments.reword(crew.id, entry.id, change)
   expect is_accepted(() => { _ = crew.sue.send(rewording) }) == is_fair
   if is_fair and sponsor != was {
@@ -286,5 +287,7 @@ test "it agrees through cuts and changes of sponsor" with scenarios {
     :cut(1, 5), :reword(1, 0), :reword(1, 1), :reword(1, 3), :cut(1, 4), :cut(1, 2), :reword(1, 2),
     :restart, :reword(0, 0), :air_tonight(1), :take_back(0), :reword(1, 3), :reword(1, 2),
     :air_tonight(1), :air_tonight(1), :air_tonight(0), :reword(2, 0), :cut(2, 0),
+    :sell(1), :win(:first), :win(:first), :win(:first), :win(:first), :cut(3, 1), :reword(3, 3),
+    :reword(0, 0), :swap(4), :cut(3, 1), :reword(3, 3),
   ])
 }

@@ -159,6 +159,17 @@ pub State is saved_state.Stored {
     kept_deadline = tx.keeps_rule("nothing is promised once a series is over", made_in_time)
     proved require kept_deadline
 
+    // A producer can still log what aired, and take it back.
+    shortfalls_stand = promises.all_changes(before.promises, ((series_id, _), was, now) => {
+      is_producer
+        or not (before.series.get(series_id) is some(its) and is_over(its.winners))
+        or has_same_balance(was?.read(reader), now?.read(reader))
+    })
+
+    kept_shortfalls =
+      tx.keeps_rule("sales staff change no shortfall while a series is over", shortfalls_stand)
+    proved require kept_shortfalls
+
     // This one isn't proved, since it rests on the order of the store's ids.
     joins_the_back = promises.all_changes(before.promises, (key, was, _) => {
       was is not none or before.promises.all().under(key.0).after(key).count() == 0
@@ -272,6 +283,13 @@ fn has_same_score(was: Series, now: Series) -> Bool {
   now.winners == was.winners
     and now.first_team == was.first_team
     and now.second_team == was.second_team
+}
+
+fn has_same_balance(was: Promise?, now: Promise?) -> Bool {
+  (some(earlier), some(later)) = (was, now) else return false
+  later.sponsor == earlier.sponsor
+    and later.promised == earlier.promised
+    and later.aired == earlier.aired
 }
 
 // Whether a promise is the same, apart from how much of it has aired.

@@ -131,12 +131,24 @@ test "nothing airs in a game that the series hasn't reached" {
     == rule
 }
 
-test "nothing is promised once a series is over, though a promise can still be cut" {
+fn swept_state() -> State {
   var over = sample_state()
   over.series.put("finals", Series { ..finals, winners: [:first, :first, :first, :first] })
-  expect broken_rule_from(over, :sales, db => db.put_promise("finals", "acme", cut_acme)) is none
+  over
+}
+
+test "sales staff change no shortfall while a series is over, though they can change a script" {
+  (over, rewritten) = (swept_state(), Promise { ..acme, script: "Acme!", aired: 1 })
+  expect broken_rule_from(over, :sales, db => db.put_promise("finals", "acme", rewritten)) is none
+  expect broken_rule_from(over, :producer, db => force_airing(edit db, 2, 2)) is none
+  (id, changed) = each(("acme", cut_acme), ("bolt", volt), ("acme", Promise { ..acme, aired: 3 }))
+  expect broken_rule_from(over, :sales, db => db.put_promise("finals", id, changed))
+    == "sales staff change no shortfall while a series is over"
+}
+
+test "nothing is promised once a series is over" {
   series_id = each("finals", "no-such-series")
-  expect broken_rule_from(over, :sales, db => db.put_promise(series_id, "new", acme))
+  expect broken_rule_from(swept_state(), :sales, db => db.put_promise(series_id, "new", acme))
     == "nothing is promised once a series is over"
 }
 

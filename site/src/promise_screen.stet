@@ -31,7 +31,9 @@ view OnePromise(
         <FirstSponsor entry={entry}/>
         <p><StandingBadge entry={entry}/> " {outlook(entry.placement)}"</p>
       </hgroup>
-      if @me.may.has(:sell) { <Amendments series_id={id} entry={entry}/> }
+      if @me.may.has(:sell) {
+        <Amendments series_id={id} entry={entry} is_over={best_of_seven.is_over(@book.winners)}/>
+      }
       if @is_producer and entry.owed > 0 { <LogAiring book={@book} entry={entry}/> }
     </header>
     <Totals entries={[entry]} winners={@book.winners}/>
