@@ -41,6 +41,33 @@ pub fn Entry.balance(self) -> Balance {
   Balance { sponsor: @sponsor, promised: @promised, aired: @aired }
 }
 
+pub fn Entry.is_delivered_as_cut(self) -> Bool {
+  @owed == 0 and @promised > 0 and @promised != @first_promised
+}
+
+// The words on a promise's badge.
+pub fn Entry.status(self) -> Text {
+  spec is_placed = (@placement.standing is :settled) == (@owed == 0)
+  claim if is_placed {
+    (result == "Delivered") == (0 < @aired == @promised and @aired == @first_promised)
+  }
+
+  claim (result == "Delivered as cut") == (0 < @aired == @promised and @aired != @first_promised)
+  claim (result == "Withdrawn") == (@promised == 0)
+  claim if @owed > 0 { result == @placement.standing.label }
+
+  if @promised == 0 { return "Withdrawn" }
+  if @is_delivered_as_cut() { "Delivered as cut" } else { @placement.standing.label }
+}
+
+// The harm that must never happen: a promise that was broken looks kept.
+pub proof fn delivered_means_all_aired(book: Book) {
+  require book.is_planned()
+  claim every it in book.entries {
+    if it.status() == "Delivered" { it.aired == it.first_promised }
+  }
+}
+
 pub fn Entry.aired_in(self, game: GameNumber) -> Int { @aired_by_game[game - 1] }
 pub fn Entry.planned_in(self, game: GameNumber) -> Int { @placement.by_game[game - 1] }
 

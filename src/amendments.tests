@@ -5,7 +5,7 @@ import server/scenarios { TestClient, wait }
 import ./airings { air, entry_of }
 import ./main { play }
 import ./people { staff }
-import ./promises { book_of, column, sell, sold_series, standings }
+import ./promises { book_of, column, filter_by, sell, sold_series, standings }
 import ./results { log_results, score_of }
 import ./series { small_series }
 
@@ -293,5 +293,48 @@ test "terms close with the series, even for forms that are open, until it's reop
     lees.type("Sponsor's name", "Bolt")
     lees.click("Save")
     expect lees.texts(css("h1")) == ["Bolt"] and sams.is_visible("Cut or withdraw")
+  })
+}
+
+test "a promise that's cut to what has aired is delivered as cut, until one is taken back"
+    with scenarios, test_tabs {
+  play(() => {
+    (pat, sam, id) = small_series()
+    acme = sell(sam, id, "Acme", 5)
+    for _ in 0..2 { air(pat, id, "Acme", 1) }
+    cut_to(sam, id, "Acme", 2)
+    tab = sam.open_tab("/series/{id}/promises/{acme.id}")
+    expect tab.texts(css("hgroup p")) == ["Delivered as cut 2 aired of 5 first promised"]
+    expect tab.is_visible("2 promised = 2 aired + 0 owed")
+
+    pat.send(Server.airings.take_back(acme.id, 2))
+    wait(5s)
+    expect tab.texts(css("hgroup p")) == ["Safe Done by Game 1"]
+    expect tab.is_visible("2 promised = 1 aired + 1 owed")
+  })
+}
+
+test "only a promise that aired all that was first promised is filtered as delivered"
+    with scenarios, test_tabs {
+  play(() => {
+    (pat, sam, id) = small_series()
+    for (sponsor, mentions) in [("Acme", 6), ("Zest", 1), ("Bolt", 2)] {
+      _ = sell(sam, id, sponsor, mentions)
+    }
+
+    for (sponsor, total) in [("Acme", 4), ("Acme", 1), ("Bolt", 0)] {
+      cut_to(sam, id, sponsor, total)
+    }
+
+    tab = sam.open_tab("/series/{id}/promises")
+    expect column(tab, 3) == ["Safe", "Safe", "Withdrawn"]
+    for sponsor in ["Acme", "Zest"] { air(pat, id, sponsor, 1) }
+    wait(5s)
+    expect column(tab, 3) == ["Delivered as cut", "Delivered", "Withdrawn"]
+    expect column(tab, 4) == ["1 aired of 6 first promised", "Nothing owed", "Nothing owed"]
+
+    (status, sponsor) = each(("Delivered", "Zest"), ("Delivered as cut", "Acme"))
+    filter_by(tab, "Status", status)
+    expect column(tab, 1) == [sponsor]
   })
 }

@@ -63,7 +63,9 @@ fn Model.games_of(self, promise: Int) -> List<Int> {
 
 fn Model.standing(self, promise: Int) -> Str {
   games = @games_of(promise)
-  if @owed(promise) == 0 { return "Delivered" }
+  if @promises[promise].promised == 0 { return "Withdrawn" }
+  if @aired(promise) == @promises[promise].first_terms.1 { return "Delivered" }
+  if @owed(promise) == 0 { return "Delivered as cut" }
   if has_ended(@winners) { return "Short" }
   if games.size < @owed(promise) { return "No room" }
   if games.all(game => game <= fewest_games(@winners)) { "Safe" } else { "At risk" }
@@ -224,7 +226,8 @@ fn compare(model: Model, crew: Crew) {
     expect entry.promised == promise.promised and entry.owed == model.owed(i)
     expect (entry.first_sponsor, Int(entry.first_promised)) == promise.first_terms
     expect entry.amendments.map(in_words) == promise.history
-    expect entry.placement.standing.label == model.standing(i)
+    expect entry.status() == model.standing(i)
+    expect (entry.placement.standing is :settled) == (model.owed(i) == 0)
     for game in 1..=7 {
       expect entry.planned_in(game) == games.count(it => it == game)
       expect entry.aired_in(game)

@@ -99,6 +99,11 @@ pub fn column(tab: BrowserTab, number: Int) -> List<Text> {
   tab.texts(css("tbody tr > :nth-child({number})"))
 }
 
+pub fn filter_by(tab: BrowserTab, heading: Str, choice: Str) {
+  tab.click("Filter by {heading}")
+  tab.click(choice)
+}
+
 // Whether the parts of a drawing are as large as these numbers say, to within `slack` pixels.
 pub fn is_to_scale(pixels: [F64], numbers: [F64], slack: F64) -> Bool {
   unit = pixels.sum() / numbers.sum()

@@ -12,7 +12,7 @@ import ./amendment_forms { Amendments }
 import ./log_screen { LogTable }
 import ./rundown
 import ./series_layout { SeriesLayout }
-import ./standing { FirstSponsor, StandingBadge, Totals, mentions, outlook }
+import ./standing { FirstSponsor, StandingBadge, Totals, mentions, outlook_of }
 
 view OnePromise(
   id: Text,
@@ -29,7 +29,7 @@ view OnePromise(
       <hgroup>
         <h1>{entry.sponsor}</h1>
         <FirstSponsor entry={entry}/>
-        <p><StandingBadge entry={entry}/> " {outlook(entry.placement)}"</p>
+        <p><StandingBadge entry={entry}/> " {outlook_of(entry)}"</p>
       </hgroup>
       if @me.may.has(:sell) {
         <Amendments series_id={id} entry={entry} is_over={best_of_seven.is_over(@book.winners)}/>

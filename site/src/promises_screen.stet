@@ -6,9 +6,7 @@ import ../../src/account
 import ../../src/promises
 import ./new_promise { NewPromise }
 import ./series_layout { SeriesLayout }
-import ./standing {
-  FirstSponsor, Meter, SponsorLink, StandingBadge, Totals, mentions, outlook, status_of,
-}
+import ./standing { FirstSponsor, Meter, SponsorLink, StandingBadge, Totals, mentions, outlook_of }
 import ../../share/best_of_seven
 
 data PromiseRow {
@@ -32,8 +30,8 @@ fn rows(book: Book) -> List<PromiseRow> {
     place: entry.place,
     sponsor: entry.sponsor,
     first_sponsor: entry.first_sponsor,
-    status: status_of(entry),
-    outlook: outlook(entry.placement),
+    status: entry.status(),
+    outlook: outlook_of(entry),
     promised: entry.promised,
     aired: entry.aired,
     owed: entry.owed,

@@ -27,14 +27,15 @@ pub fn outlook(placement: Placement) -> Text {
   }
 }
 
-pub fn status_of(entry: Entry) -> Text {
-  if entry.promised == 0 { "Withdrawn" } else { entry.placement.standing.label }
+pub fn outlook_of(entry: Entry) -> Text {
+  if not entry.is_delivered_as_cut() { return outlook(entry.placement) }
+  "{entry.aired} aired of {entry.first_promised} first promised"
 }
 
 pub view StandingBadge(entry: Entry) {
   live color: Literal = if entry.promised == 0 { "muted" } else { tone(entry.placement.standing) }
 
-  <span class="badge {@color}">{status_of(entry)}</span>
+  <span class="badge {@color}">{entry.status()}</span>
 }
 
 pub view SponsorLink(entry: Entry, ...a) {
