@@ -109,6 +109,27 @@ pub fn Book.aired_in(self, game: GameNumber) -> Int { @entries.sum(it => it.aire
 pub fn Book.planned_in(self, game: GameNumber) -> Int { @entries.sum(it => it.planned_in(game)) }
 pub fn Book.open_in(self, game: GameNumber) -> Int { @free[game - 1] - @planned_in(game) }
 
+// The earliest game whose date has passed with no result. That needn't be tonight's, which may have
+// no date.
+pub fn Book.overdue_game(self, today: time.Date) -> Broadcast? {
+  claim (result is none) == (every game in @games { not @is_overdue(game, today) })
+  claim if result is some(found) {
+    any i in 0..@games.size {
+      @games[i] == found
+        and @is_overdue(found, today)
+        and (every earlier in @games[..i] { not @is_overdue(earlier, today) })
+    }
+  }
+
+  tonight = try best_of_seven.tonight(@winners)
+  @games.first_where(game => game.number >= tonight and game.date is some(day) and day < today)
+}
+
+spec fn Book.is_overdue(self, game: Broadcast, today: time.Date) -> Bool {
+  day = game.date else return false
+  not best_of_seven.is_over(@winners) and game.number > @winners.size and day < today
+}
+
 // Where a promise would go if it were made now.
 pub fn Book.try_promise(self, mentions: Size) -> Placement {
   claim result.is_in_line(@winners, @free, @entries.sum(it => it.owed), mentions)

@@ -221,7 +221,7 @@ test "a game whose date passes with no result keeps its list, and says so"
     for heading in [
       "Up next: Game 1",
       "Tonight: Game 1",
-      "It was set for Mar 2, 2027, and has no result yet.",
+      "Game 1 was set for Mar 2, 2027 and has no result yet, so its slots may already be gone.",
     ] {
       tab = pat.open_tab("/series/{id}")
       expect tab.is_visible(heading) and tab.is_visible("0 of 3 aired")

@@ -1,11 +1,11 @@
-import test_tabs { css }
-import server/scenarios { TestClient }
+import test_tabs { BrowserTab, css }
+import server/scenarios { TestClient, wait }
 import ./airings { air }
 import ./main { play }
 import ./people { producer, staff }
-import ./promises { is_to_scale, sold_series }
+import ./promises { is_to_scale, sell, sold_series, standings }
 import ./results { log_results }
-import ./series { finals, new_series }
+import ./series { finals, new_series, small_series }
 
 pub fn change_schedule(client: TestClient, id: Str, make_edit: fn(edit Schedule)) {
   was = client.send(Server.schedule.of(id))
@@ -106,5 +106,82 @@ test "the plan shows what aired, what was wasted, what's to come and what's left
     expect is_to_scale(heights, [1.0, 2.0, 4.0], 5.0)
     expect tab.texts(css(".left-out li")) == ["Echo ×3"]
     expect tab.texts(css("#game-5 small")) == ["4 slots", "88% chance"]
+  })
+}
+
+// ## Overdue results. A scene starts on March 1.
+
+fn set_date(client: TestClient, id: Str, game: GameNumber, date: Str) {
+  change_schedule(client, id, it => { it.games[game - 1].date = time.Date.parse(date) })
+}
+
+fn warning(game: Int, date: Str) -> Text {
+  "Game {game} was set for {date}, 2027 and has no result yet, so its slots may already be gone."
+}
+
+fn warnings(tab: BrowserTab) -> List<Text> { tab.texts(css(".overdue")) }
+
+test "an overdue result is shown wherever slots are sold, until it's logged"
+    with scenarios, test_tabs {
+  set_time_limit(2m)
+  play(() => {
+    (pat, sam, id) = small_series()
+    log_results(pat, id, "1")
+    set_date(pat, id, 2, "2027-02-28")
+    acme = sell(sam, id, "Acme", 6)
+    expect standings(sam, id) == "safe"
+
+    screen = each("", "/plan", "/promises", "/promises/{acme.id}")
+    tab = sam.open_tab("/series/{id}{screen}")
+    expect warnings(tab) == [warning(2, "Feb 28")]
+    if screen == "" or screen == "/promises" {
+      tab.click("New promise")
+      expect tab.texts(css("dialog .overdue")) == [warning(2, "Feb 28")]
+    }
+
+    log_results(pat, id, "1")
+    wait(5s)
+    expect warnings(tab).is_empty()
+  })
+}
+
+test "the warning is about the earliest such game, and none once the series is over"
+    with scenarios, test_tabs {
+  play(() => {
+    (pat, sam, id) = small_series()
+    tab = sam.open_tab("/series/{id}")
+    for (game, date) in [(3, "2027-02-27"), (5, "2027-02-28"), (6, "2027-03-01")] {
+      set_date(pat, id, game, date)
+    }
+
+    // Games 1, 2 and 4 have no date.
+    wait(5s)
+    expect warnings(tab) == [warning(3, "Feb 27")]
+    log_results(pat, id, "111")
+    wait(5s)
+    expect warnings(tab) == [warning(5, "Feb 28")]
+
+    // Either it's a sweep, or Game 6 is next and is dated today.
+    log_results(pat, id, each("1", "22"))
+    wait(5s)
+    expect warnings(tab).is_empty()
+  })
+}
+
+test "the warning appears on an open screen at the viewer's midnight" with scenarios, test_tabs {
+  play(() => {
+    (pat, sam, id) = small_series()
+    set_date(pat, id, 1, "2027-03-01")
+    sam.open_tab("/").close()  // This signs in Sam's browser.
+    tab = test_tabs.open_blank_tab("sam")
+
+    // It's just after 23:00 there.
+    tab.set_time_zone("Pacific/Kiritimati")
+    tab.visit("/series/{id}/promises")
+    wait(58m)
+    expect warnings(tab).is_empty()
+    wait(3m)
+    expect warnings(tab) == [warning(1, "Mar 1")]
+    expect warnings(pat.open_tab("/series/{id}/promises")).is_empty()
   })
 }

@@ -5,6 +5,7 @@ import ../../share/book { Book }
 import ../../share/planner { Placement }
 import ../../src/promises
 import ./layout { Field, FormButtons, Modal }
+import ./overdue { OverdueWarning }
 import ./standing { outlook, tone }
 
 pub view NewPromise(id: Text, book: Book) {
@@ -30,6 +31,7 @@ view PromiseForm(id: Text, book: Book, on.close) {
         on.close()
       }
     >
+      <OverdueWarning book={book}/>
       <Field label="Sponsor" name="sponsor" required autocomplete="off"/>
       <Field
         label="Mentions promised"

@@ -4,6 +4,7 @@ import locale
 import ../../share/best_of_seven
 import ../../share/book { Book, Broadcast, Entry }
 import ../../src/promises
+import ./overdue { OverdueWarning }
 import ./risk { Odds }
 import ./series_layout { SeriesLayout }
 import ./standing { SponsorLink }
@@ -27,6 +28,7 @@ view Plan(id: Text) at "/series/{id}/plan" in SeriesLayout {
       </p>
     </hgroup>
   </header>
+  <OverdueWarning book={@book}/>
   <div class="games">
     for game in @book.games { <GameColumn book={@book} game={game}/> }
   </div>

@@ -10,6 +10,7 @@ import ../../src/airings
 import ../../src/promises
 import ./amendment_forms { Amendments }
 import ./log_screen { LogTable }
+import ./overdue { OverdueWarning }
 import ./rundown
 import ./series_layout { SeriesLayout }
 import ./standing { FirstSponsor, StandingBadge, Totals, mentions, outlook_of }
@@ -36,6 +37,7 @@ view OnePromise(
       }
       if @is_producer and entry.owed > 0 { <LogAiring book={@book} entry={entry}/> }
     </header>
+    <OverdueWarning book={@book}/>
     <Totals entries={[entry]} winners={@book.winners}/>
     <div class="facts">
       <ScriptCard script={entry.script}/>

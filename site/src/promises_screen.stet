@@ -5,6 +5,7 @@ import ../../share/book { Book, Tally }
 import ../../src/account
 import ../../src/promises
 import ./new_promise { NewPromise }
+import ./overdue { OverdueWarning }
 import ./series_layout { SeriesLayout }
 import ./standing { FirstSponsor, Meter, SponsorLink, StandingBadge, Totals, mentions, outlook_of }
 import ../../share/best_of_seven
@@ -60,6 +61,7 @@ view Promises(id: Text) at "/series/{id}/promises" in SeriesLayout {
     </hgroup>
     if @me.may.has(:sell) and not @is_over { <NewPromise id={id} book={@book}/> }
   </header>
+  <OverdueWarning book={@book}/>
   <Totals entries={@book.entries} winners={@book.winners}/>
   <PromiseTable book={@book}/>
 }

@@ -6,6 +6,7 @@ import ../../src/account
 import ../../src/promises
 import ../../src/series
 import ./new_promise { NewPromise }
+import ./overdue { OverdueWarning, wall_calendar }
 import ./result_controls { CorrectResult, LogResult }
 import ./risk { PromisesAtRisk, RidingOnTonight }
 import ./rundown { Rundown }
@@ -33,6 +34,7 @@ view Tonight(id: Text) at "/series/{id}" in SeriesLayout {
       if @me.may.has(:sell) { <NewPromise id={id} book={@book}/> }
     }
   </header>
+  <OverdueWarning book={@book}/>
 
   // On a phone these would push the list off the screen, and Promises has them too.
   <div class="wide-only"><Totals entries={@book.entries} winners={@book.winners}/></div>
@@ -48,25 +50,12 @@ view Tonight(id: Text) at "/series/{id}" in SeriesLayout {
 }
 
 view GameHeading(game: GameNumber, date: time.Date?) {
-  var now = Clock.now()
-  live today = locale.local_date(@now)
-
-  // The screen may be left open overnight.
-  task keep_time {
-    loop {
-      await sleep(1m)
-      @now = Clock.now()
-    }
-  }
+  live calendar = wall_calendar()
 
   <hgroup>
-    if date is some(day) and @today is some(today) and day != today {
+    if date is some(day) and @calendar.today is some(today) and day != today {
       <h1>"Up next: Game {game}"</h1>
-      if day < today {
-        <p class="warning">"It was set for {locale.date(day)}, and has no result yet."</p>
-      } else {
-        <p>{locale.date(day, :full)}</p>
-      }
+      if day > today { <p>{locale.date(day, :full)}</p> }
     } else {
       <h1>"Tonight: Game {game}"</h1>
     }

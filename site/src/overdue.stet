@@ -1,0 +1,28 @@
+// The warning that a game's date has passed with no result.
+import locale
+import ../../share/book { Book }
+
+// Keeps up with the viewer's date, since a screen may be left open overnight.
+pub helper wall_calendar() {
+  var now = Clock.now()
+  pub live today = locale.local_date(@now)
+
+  task keep_time {
+    loop {
+      await sleep(1m)
+      @now = Clock.now()
+    }
+  }
+}
+
+pub view OverdueWarning(book: Book) {
+  live calendar = wall_calendar()
+
+  today = @calendar.today else return
+
+  if book.overdue_game(today) is some(game) and game.date is some(day) {
+    <p class="alert warning overdue" role="status">
+      "Game {game.number} was set for {locale.date(day)} and has no result yet, so its slots may already be gone."
+    </p>
+  }
+}
