@@ -23,6 +23,7 @@ pub data Entry {
   key id: Text,
   place: Int,  // The oldest promise is first in line.
   sponsor: Text,
+  name: Text,  // The sponsor, with the place in line if they have another promise in the series.
   script: Text,
   seller: Text,
   made_at: Moment,

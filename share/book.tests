@@ -8,6 +8,7 @@ pub fn sample_book(winners: [Side], free: PerGame, owed: [Size]) -> Book {
       id: "promise-{i}",
       place: i + 1,
       sponsor: "{i + 1}",
+      name: "{i + 1}",
       script: "",
       seller: "Sam",
       made_at: Moment.epoch(),

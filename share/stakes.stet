@@ -5,7 +5,7 @@ import ./best_of_seven { GameNumber, Side, certain_games, is_over }
 import ./book { Book, Entry }
 import ./planner { PerGame, Placement, Standing, slots_within, within }
 
-// The lists have a sponsor's name for each promise.
+// The lists have each promise's name.
 pub data Stakes {
   ends_series: Bool,
   newly_certain_game: Int?,
@@ -25,12 +25,12 @@ pub fn Stakes.new(book: Book, tonight: GameNumber, winner: Side) -> Stakes {
   // The code plans the rest of the series afresh, and these read the answer off today's plan.
   spec is_current = book.is_planned() and best_of_seven.tonight(book.winners) == tonight
   claim if is_current {
-    result.made_safe == book.entries.filter(it => is_made_safe(it, later)).map(it => it.sponsor)
+    result.made_safe == book.entries.filter(it => is_made_safe(it, later)).map(it => it.name)
   }
 
   claim if is_current {
     result.left_short
-      == book.entries.filter(it => is_left_short(it, tonight, later)).map(it => it.sponsor)
+      == book.entries.filter(it => is_left_short(it, tonight, later)).map(it => it.name)
   }
 
   winners = after_win(book, winner)
@@ -76,9 +76,7 @@ fn sponsors_who_become(standing: Standing, book: Book, later: [Standing]) -> Lis
   for i, entry in book.entries {
     invariant sponsors == oldest_who_become(standing, book, later, i)
 
-    if later[i] == standing and entry.placement.standing != standing {
-      sponsors.push(entry.sponsor)
-    }
+    if later[i] == standing and entry.placement.standing != standing { sponsors.push(entry.name) }
   }
 
   sponsors

@@ -128,7 +128,7 @@ spec fn oldest_who_become(
   entry = book.entries[oldest - 1]
   earlier = oldest_who_become(standing, book, later, oldest - 1)
   if later[oldest - 1] == standing and entry.placement.standing != standing {
-    earlier + [entry.sponsor]
+    earlier + [entry.name]
   } else {
     earlier
   }
@@ -143,9 +143,9 @@ spec fn lists_agree(
 ) -> Bool {
   entries = book.entries[..min(oldest, book.entries.size)]
   oldest_who_become(:safe, book, standings, oldest)
-      == entries.filter(it => is_made_safe(it, later)).map(it => it.sponsor)
+      == entries.filter(it => is_made_safe(it, later)).map(it => it.name)
     and oldest_who_become(:short, book, standings, oldest)
-      == entries.filter(it => is_left_short(it, tonight, later)).map(it => it.sponsor)
+      == entries.filter(it => is_left_short(it, tonight, later)).map(it => it.name)
 }
 
 proof fn same_sponsors(

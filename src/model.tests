@@ -71,6 +71,12 @@ fn Model.standing(self, promise: Int) -> Str {
   if games.all(game => game <= fewest_games(@winners)) { "Safe" } else { "At risk" }
 }
 
+fn Model.name(self, promise: Int) -> Text {
+  sponsor = @promises[promise].sponsor
+  is_shared = @promises.count(it => it.sponsor.lower_ascii() == sponsor.lower_ascii()) > 1
+  if is_shared { "{sponsor} (no. {promise + 1})" } else { sponsor }
+}
+
 // Returns false, and changes nothing, if these can't be the results.
 fn Model.set_winners(edit self, winners: List<Side>) -> Bool {
   for played in 0..winners.size {
@@ -222,7 +228,9 @@ fn compare(model: Model, crew: Crew) {
   var reads = List<Text>()
   for i, entry in book.entries {
     (promise, games) = (model.promises[i], model.games_of(i))
-    expect entry.sponsor == promise.sponsor and entry.seller == "sam"
+    expect entry.sponsor == promise.sponsor
+      and entry.name == model.name(i)
+      and entry.seller == "sam"
     expect entry.promised == promise.promised and entry.owed == model.owed(i)
     expect (entry.first_sponsor, Int(entry.first_promised)) == promise.first_terms
     expect entry.amendments.map(in_words) == promise.history

@@ -8,6 +8,7 @@ import ./access { Insider }
 import ./account
 import ./airings
 import ./roles { Role }
+import ./sponsors
 import ./state { Airing, Mentions, Promise, Script, SponsorName, Stamp, State }
 
 pub data Wording { sponsor: SponsorName, script: Script }
@@ -21,6 +22,7 @@ pub fn open_book(db: State, insider: Insider, series_id: Str) -> Book {
   (promises, free) = (access.promises_in(db, insider, series_id), access.free_slots(db, series_id))
   owed = promises.map(((_, promise)) => promise.owed())
   placements = planner.plan(winners, free, owed)
+  names = sponsors.promise_names(promises.map(((_, promise)) => Text(promise.sponsor)))
   var entries = List<Entry>()
   for i, (id, promise) in promises {
     invariant entries.size == i
@@ -36,6 +38,7 @@ pub fn open_book(db: State, insider: Insider, series_id: Str) -> Book {
       id,
       place: i + 1,
       sponsor: promise.sponsor,
+      name: names[i],
       script: promise.script,
       seller: account.name_of(db, promise.made.by),
       made_at: promise.made.at,

@@ -63,7 +63,7 @@ view WordingForm(series_id: Text, entry: Entry, is_over: Bool, on.close) {
 view CutForm(series_id: Text, entry: Entry, on.close) {
   live decision = calls.deciding_on(entry.balance())
 
-  <Modal title="Cut the promise to {entry.sponsor}" on.close={on.close()}>
+  <Modal title="Cut the promise to {entry.name}" on.close={on.close()}>
     <form
       on.submit={
         await Server.amendments.cut(series_id, entry.id, @decision.seen, form)

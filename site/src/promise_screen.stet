@@ -25,10 +25,10 @@ view OnePromise(
   live is_producer = @me.may.has(:produce)
 
   if @book.entries.first_where(it => it.id == promise_id) is some(entry) {
-    <title>{entry.sponsor}</title>
+    <title>{entry.name}</title>
     <header>
       <hgroup>
-        <h1>{entry.sponsor}</h1>
+        <h1>{entry.name}</h1>
         <FirstSponsor entry={entry}/>
         <p><StandingBadge entry={entry}/> " {outlook_of(entry)}"</p>
       </hgroup>
@@ -65,7 +65,7 @@ view LogAiring(book: Book, entry: Entry) {
         on.click={
           seen = @decision.seen
           await Server.airings.log(seen, game)
-          rundown.offer_undo(entry.sponsor, seen.value)
+          rundown.offer_undo(entry.name, seen.value)
         }
       >
         "In Game {game}"

@@ -84,7 +84,7 @@ view PromiseTable(book: Book) {
       entry = book.entries.get(row.place - 1) else return
       match field {
         "sponsor" => <div>
-          <SponsorLink entry={entry} class="row-link"/>
+          <SponsorLink entry={entry} is_plain={true} class="row-link"/>
           <FirstSponsor entry={entry}/>
         </div>
         "status" => <StandingBadge entry={entry}/>

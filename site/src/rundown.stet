@@ -52,11 +52,11 @@ view RundownRow(entry: Entry, game: GameNumber, may_log: Bool) {
     } else if may_log {
       <button
         class="primary"
-        aria-label="Mark aired: {entry.sponsor}"
+        aria-label="Mark aired: {entry.name}"
         on.click={
           seen = @decision.seen
           await Server.airings.log(seen, game)
-          offer_undo(entry.sponsor, seen.value)
+          offer_undo(entry.name, seen.value)
         }
       >
         <Icon name={icons.mic}/>
@@ -67,10 +67,10 @@ view RundownRow(entry: Entry, game: GameNumber, may_log: Bool) {
 }
 
 // Only the latest airing has a toast, so that a busy break doesn't cover the list with them.
-pub action offer_undo(sponsor: Text, ticket: Ticket) {
+pub action offer_undo(name: Text, ticket: Ticket) {
   restart if running
 
-  if await toasts.show_with_button("Logged a mention of {sponsor}.", "Undo", kind: :success) {
+  if await toasts.show_with_button("Logged a mention of {name}.", "Undo", kind: :success) {
     await Server.airings.take_back(ticket.promise_id, ticket.number)
   }
 }

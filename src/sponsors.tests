@@ -1,0 +1,80 @@
+import test_tabs { css }
+import server/scenarios { TestClient, wait }
+import ./amendments { change_wording, cut_to }
+import ./main { play }
+import ./promises { column, sell }
+import ./results { log_results }
+import ./series { small_series }
+
+expect promise_names([]).is_empty() and promise_names(["Cola", "Colas"]) == ["Cola", "Colas"]
+
+expect promise_names(["Éclair", "Acme", "éCLAIR ", "Eclair", "Éclair"])
+  == ["Éclair (no. 1)", "Acme", "éCLAIR  (no. 3)", "Eclair", "Éclair (no. 5)"]
+
+// Ridge has won Game 1, and the plan for the rest is CC CC CC CA CC CC, with five left over.
+fn two_colas() -> (TestClient, TestClient, Text) {
+  (pat, sam, id) = small_series()
+  log_results(pat, id, "1")
+  for (sponsor, mentions) in [("Cola", 7), ("Acme", 1), ("Cola", 9)] {
+    _ = sell(sam, id, sponsor, mentions)
+  }
+
+  (pat, sam, id)
+}
+
+test "tonight's screen tells two promises to one sponsor apart, and the booth doesn't"
+    with scenarios, test_tabs {
+  play(() => {
+    (pat, _, id) = two_colas()
+    (tab, booth) = (pat.open_tab("/series/{id}"), pat.open_tab("/series/{id}/booth"))
+    expect tab.texts(css(".rundown h3, .rundown small")) == ["Cola (no. 1)", "0 of 2 aired"]
+    expect tab.texts(css(".outcome:last-child > *"))
+      == ["A win for Harbor", "Game 5 becomes certain.", "Made safe: Cola (no. 1) and Acme"]
+    expect tab.texts(css(".at-risk b")) == ["Cola (no. 1)", "Acme", "Cola (no. 3)"]
+    expect tab.has_text(css(".at-risk li:last-child"), "5 mentions won't fit")
+    expect booth.texts(css(".times, .reads h2")) == ["2 to go", "Cola"]
+
+    tab.click("Mark aired: Cola (no. 1)")
+    expect tab.is_visible("Logged a mention of Cola (no. 1).")
+    log_results(pat, id, "11")
+    wait(5s)
+    expect tab.is_visible("Left short: Cola (no. 1), Acme, and Cola (no. 3)")
+  })
+}
+
+test "the plan and a promise's page tell them apart, and the table has a column for that"
+    with scenarios, test_tabs {
+  play(() => {
+    (pat, sam, id) = two_colas()
+    tab = sam.open_tab("/series/{id}/promises")
+    expect column(tab, 1) == ["Cola", "Acme", "Cola"] and column(tab, 2) == ["1", "2", "3"]
+    tab.click("Plan")
+    expect tab.texts(css("#game-5 li, #game-6 li, .left-out li"))
+      == ["Cola (no. 1) ×1", "Acme ×1", "Cola (no. 3) ×2", "Cola (no. 3) ×5"]
+
+    tab.click(css(".left-out a"))
+    expect tab.texts(css("h1")) == ["Cola (no. 3)"] and tab.title() == "Cola (no. 3)"
+    tab.click("Cut or withdraw")
+    expect tab.is_visible("Cut the promise to Cola (no. 3)")
+
+    truck = pat.open_tab(tab.address())
+    truck.click("Log an airing")
+    truck.click("In Game 1")
+    expect truck.is_visible("Logged a mention of Cola (no. 3).")
+  })
+}
+
+test "a withdrawn promise still counts, and one in another series or to a former sponsor doesn't"
+    with scenarios, test_tabs {
+  play(() => {
+    (pat, sam, id) = small_series()
+    _ = sell(sam, series.new_series(pat), "Cola", 1)
+    for sponsor in ["Cola", "COLA"] { _ = sell(sam, id, sponsor, 1) }
+    cut_to(sam, id, "Cola", 0)
+    tab = pat.open_tab("/series/{id}")
+    expect tab.texts(css(".rundown h3")) == ["COLA (no. 2)"]
+    change_wording(sam, id, "Cola", it => { it.sponsor = "Kola" })
+    wait(5s)
+    expect tab.texts(css(".rundown h3")) == ["COLA"]
+  })
+}
