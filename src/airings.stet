@@ -3,15 +3,19 @@ import calls { Seen }
 import server/backend { Tx, User }
 import ../share/best_of_seven { GameNumber, games_reached }
 import ../share/book { Ticket }
-import ./access
+import ./access { Insider }
 import ./account
 import ./roles { Role }
+import ./sponsors
 import ./state { Airing, Game, Promise, Stamp, State }
 
 pub data LoggedAiring {
   promise_id: Text,
   number: Int,
+  place: Int,  // This, `sponsor` and `name` are as in the promise's `Entry`.
   sponsor: Text,
+  name: Text,
+  filed_under: Text,  // The same for all of a sponsor's rows, whatever capitals each promise has.
   game: Int,
   at: Moment,
   by: Text,
@@ -21,13 +25,19 @@ pub data LoggedAiring {
 // Gives the newest first.
 export query all(user: User, db: State, id: Text) -> List<LoggedAiring> {
   insider = access.insider(user)
+  promises = access.promises_in(db, insider, id)
+  line = sponsors.in_line(promises)
+  (names, spellings) = (sponsors.promise_names(line), sponsors.first_spellings(line))
   var logged = List<LoggedAiring>()
-  for (promise_id, promise) in access.promises_in(db, insider, id) {
+  for i, (promise_id, promise) in promises {
     for number, airing in access.airings_of(db, insider, promise_id) {
       logged.push(LoggedAiring {
         promise_id,
         number,
+        place: i + 1,
         sponsor: promise.sponsor,
+        name: names[i],
+        filed_under: spellings[i],
         game: airing.game,
         at: airing.logged.at,
         by: account.name_of(db, airing.logged.by),
@@ -109,7 +119,8 @@ export mutation log(user: User, edit db: State, edit tx: Tx, seen: Seen<Ticket>,
   }
 
   change: Text = if promise.sponsor != seen.value.sponsor {
-    "That promise is now to {promise.sponsor}. Check whose mention aired."
+    name = promise_name(db, access.insider(user), series_id, promise_id)
+    "That promise is now to {name}. Check whose mention aired."
   } else {
     "The score has changed since you saw it. Check which game this aired in."
   }
@@ -121,6 +132,12 @@ export mutation log(user: User, edit db: State, edit tx: Tx, seen: Seen<Ticket>,
   db.airings.insert((promise_id, number), Airing { series_id, promise_id, game, logged: Stamp(tx) })
   db.put_promise(series_id, promise_id, Promise { ..promise, aired: promise.aired + 1 })
   db.games.put((series_id, game), Game { ..broadcast, aired: broadcast.aired + 1 })
+}
+
+fn promise_name(db: State, insider: Insider, series_id: Str, id: Str) -> Text {
+  promises = access.promises_in(db, insider, series_id)
+  at = promises.find_where(it => it.0 == id) else panic("the caller has just read it")
+  sponsors.promise_names(sponsors.in_line(promises))[at]
 }
 
 // The ticket is unused and current, something is owed, and the game is reached and has room.

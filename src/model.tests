@@ -248,8 +248,11 @@ fn compare(model: Model, crew: Crew) {
 
   expect crew.ava.send(Server.booth.reads(crew.id)).map(it => "{it.sponsor} x{it.times}") == reads
   logged = crew.sam.send(Server.airings.all(crew.id)).reversed()
-  expect logged.map(it => "{it.sponsor} {it.game} {it.taken_back_by is none}")
-    == model.log.map(it => "{model.promises[it.promise].sponsor} {it.game} {it.counts}")
+  expect logged.map(it => "{it.place} {it.sponsor} {it.name} {it.game} {it.taken_back_by is none}")
+    == model.log.map(it => {
+      sponsor = model.promises[it.promise].sponsor
+      "{it.promise + 1} {sponsor} {model.name(it.promise)} {it.game} {it.counts}"
+    })
 }
 
 fn run_steps(steps: [Step]) {

@@ -22,7 +22,7 @@ pub fn open_book(db: State, insider: Insider, series_id: Str) -> Book {
   (promises, free) = (access.promises_in(db, insider, series_id), access.free_slots(db, series_id))
   owed = promises.map(((_, promise)) => promise.owed())
   placements = planner.plan(winners, free, owed)
-  names = sponsors.promise_names(promises.map(((_, promise)) => Text(promise.sponsor)))
+  names = sponsors.promise_names(sponsors.in_line(promises))
   var entries = List<Entry>()
   for i, (id, promise) in promises {
     invariant entries.size == i

@@ -1,6 +1,11 @@
-// Telling apart a series' promises to the same sponsor. Each function takes all of their sponsors,
-// in the order of the line.
+// Telling apart a series' promises to the same sponsor.
 import unicode
+import ./state { Promise }
+
+// The other functions take this, which has the sponsor of each of a series' promises in order.
+pub fn in_line(promises: [(Text, Promise)]) -> List<Text> {
+  promises.map(((_, promise)) => Text(promise.sponsor))
+}
 
 // What to call each promise, such as "Acme", or "Cola (no. 3)" if Cola has another.
 pub fn promise_names(sponsors: [Text]) -> List<Text> {
@@ -21,4 +26,14 @@ spec fn has_namesake(sponsors: [Text], at: Int) -> Bool {
   any i in 0..sponsors.size {
     i != at and unicode.name_key(sponsors[i]) == unicode.name_key(sponsors[at])
   }
+}
+
+// Each promise's sponsor, spelled as on the oldest of that sponsor's promises.
+pub fn first_spellings(sponsors: [Text]) -> List<Text> {
+  var first = Map<Text, Text>(), spellings = List<Text>()
+  for sponsor in sponsors {
+    spellings.push(first.get_or_insert(unicode.name_key(sponsor), sponsor))
+  }
+
+  spellings
 }

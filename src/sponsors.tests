@@ -1,8 +1,9 @@
-import test_tabs { css }
+import test_tabs { BrowserTab, css }
 import server/scenarios { TestClient, wait }
+import ./airings { air }
 import ./amendments { change_wording, cut_to }
 import ./main { play }
-import ./promises { column, sell }
+import ./promises { column, filter_by, sell }
 import ./results { log_results }
 import ./series { small_series }
 
@@ -76,5 +77,62 @@ test "a withdrawn promise still counts, and one in another series or to a former
     change_wording(sam, id, "Cola", it => { it.sponsor = "Kola" })
     wait(5s)
     expect tab.texts(css(".rundown h3")) == ["COLA"]
+  })
+}
+
+test "a tick that's overtaken by a change of sponsor says which of their promises it now is"
+    with scenarios, test_tabs {
+  play(() => {
+    (pat, sam, id) = small_series()
+    for sponsor in ["Cola", "Acme"] { _ = sell(sam, id, sponsor, 1) }
+    tab = pat.open_tab("/series/{id}")
+    tab.set_network(:late_request(2s))
+    tab.click("Mark aired: Acme")
+    change_wording(sam, id, "Acme", it => { it.sponsor = "Cola" })
+    wait(5s)
+    expect tab.has_text(css("body"), "That promise is now to Cola (no. 2). Check")
+  })
+}
+
+// The first and the last field of each line.
+fn downloaded(tab: BrowserTab) -> List<Text> {
+  tab.click("Download")
+  lines = tab.downloads()[0].text().replace("\u{feff}", "").replace("\"", "").lines()
+  lines.map(line => "{line.cut(',').0}: {line.cut_last(',').1 else ""}")
+}
+
+test "the log tells them apart, and its download has the plain name and the place in line"
+    with scenarios, test_tabs {
+  play(() => {
+    (pat, _, id) = two_colas()
+    air(pat, id, "Cola", 2)
+    wait(1m)
+    air(pat, id, "Acme", 2)
+    tab = pat.open_tab("/series/{id}/log")
+    expect column(tab, 1) == ["Acme", "Cola (no. 1)"]
+    expect downloaded(tab) == ["Sponsor: In line", "Acme: 2", "Cola: 1"]
+    tab.click("Take back airing 1 of Cola (no. 1)")
+    expect tab.has_text(css("dialog"), "Cola (no. 1) will be owed it again")
+  })
+}
+
+test "the log's filter gathers all of a sponsor's rows, whatever their capitals"
+    with scenarios, test_tabs {
+  play(() => {
+    (pat, sam, id) = two_colas()
+    _ = sell(sam, id, "COLA", 1)
+    for (sponsor, game) in [("Cola", 1), ("Acme", 1), ("COLA", 2)] {
+      air(pat, id, sponsor, game)
+      wait(1m)
+    }
+
+    tab = sam.open_tab("/series/{id}/log")
+    filter_by(tab, "Sponsor", "Cola")
+    expect column(tab, 1) == ["COLA (no. 4)", "Cola (no. 1)"]
+    tab.press("escape")
+    expect downloaded(tab) == ["Sponsor: In line", "COLA: 4", "Cola: 1"]
+    tab.type("Search", "(no. 4)")
+    wait(1s)
+    expect column(tab, 1) == ["COLA (no. 4)"]
   })
 }

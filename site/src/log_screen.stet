@@ -39,7 +39,13 @@ fn LogRow.id(self) -> Text { "{@airing.promise_id}-{@airing.number}" }
 
 pub view LogTable(logged: List<LoggedAiring>, may_take_back: Bool) {
   live columns = [
-    data_table.column("airing.sponsor", "Sponsor", filter: true, cell_class: "wrap"),
+    data_table.column(
+      "airing.filed_under",
+      "Sponsor",
+      filter: true,
+      cell_class: "wrap",
+      also_shows: ["airing.name"],
+    ),
     data_table.column("game", "Game", filter: true),
     data_table.column("airing.at", "Logged"),
     data_table.column("airing.by", "By"),
@@ -57,6 +63,7 @@ pub view LogTable(logged: List<LoggedAiring>, may_take_back: Bool) {
     view cell(row, field) {
       counts = row.airing.taken_back_by is none
       match field {
+        "airing.filed_under" => "{row.airing.name}"
         "airing.at" => <time>{locale.date_time(row.airing.at)}</time>
         "status" => <span class="badge" class.primary={counts}>{row.status}</span>
         "actions" => if may_take_back and counts { <TakeBack airing={row.airing}/> }
@@ -69,10 +76,9 @@ pub view LogTable(logged: List<LoggedAiring>, may_take_back: Bool) {
 view TakeBack(airing: LoggedAiring) {
   <button
     class="ghost small"
-    aria-label="Take back airing {airing.number} of {airing.sponsor}"
+    aria-label="Take back airing {airing.number} of {airing.name}"
     on.click={
-      detail =
-        "{airing.sponsor} will be owed it again, and its slot in Game {airing.game} is freed."
+      detail = "{airing.name} will be owed it again, and its slot in Game {airing.game} is freed."
       if await dialog.confirm("Take back this mention?", detail: detail, accept: "Take it back") {
         await Server.airings.take_back(airing.promise_id, airing.number)
       }
@@ -84,9 +90,10 @@ view TakeBack(airing: LoggedAiring) {
 
 fn download(rows: [LogRow]) {
   var sheet = csv.Writer.for_people(',', [:words])
-  sheet.write_row(["Sponsor", "Game", "Logged (UTC)", "By", "Status"])
+  sheet.write_row(["Sponsor", "Game", "Logged (UTC)", "By", "Status", "In line"])
   for row in rows {
-    sheet.write_row([row.airing.sponsor, row.game, "{row.airing.at}", row.airing.by, row.status])
+    LoggedAiring { sponsor, at, by, place, .. } = row.airing
+    sheet.write_row([sponsor, row.game, "{at}", by, row.status, "{place}"])
   }
 
   // Excel needs the mark at the start to read the file as UTF-8.
