@@ -6,7 +6,7 @@ import ./main { play }
 import ./people { producer, staff }
 import ./results { log_results }
 import ./schedule { set_slots }
-import ./series { new_series }
+import ./series { new_series, small_series }
 
 pub fn sell(seller: TestClient, id: Str, sponsor: SponsorName, mentions: Mentions) -> Entry {
   wording = Wording { sponsor, script: "Brought to you by {sponsor}." }
@@ -176,7 +176,7 @@ test "the promises at risk are listed with their odds, and with what each result
     expect tab.texts(css(".at-risk b")) == ["Cola", "Dune", "Echo"]
     widths = tab.bounding_boxes(css(".totals .meter span")).map(box => box.width)
     expect is_to_scale(widths, [9.0, 3.0, 9.0, 2.0], 1.0)
-    expect tab.texts(css(".odds")) == ["50% chance", "25% chance"]
+    expect tab.texts(css(".odds")) == ["50% chance of Game 5", "25% chance of Game 6"]
     expect tab.texts(css(".outcome > *")) == [
       "A win for Harbor",
       "The series ends.",
@@ -192,6 +192,15 @@ test "the promises at risk are listed with their odds, and with what each result
     expect tab.texts(css(".at-risk b")) == ["Dune", "Echo"]
     expect tab.texts(css(".at-risk small")) == ["3 mentions never aired", "5 mentions never aired"]
     expect tab.texts(css(".legend li")) == ["15 aired", "8 never aired"]
+  })
+}
+
+test "the odds beside a promise at risk name the game that it needs" with scenarios, test_tabs {
+  play(() => {
+    (_, sam, id) = small_series()
+    _ = sell(sam, id, "Acme", 9)
+    expect sam.open_tab("/series/{id}").texts(css(".at-risk small"))
+      == ["Needs Game 5, with 1 mention uncertain", "88% chance of Game 5"]
   })
 }
 

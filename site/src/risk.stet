@@ -39,20 +39,21 @@ view RiskRow(entry: Entry, winners: List<Side>) {
       <p class="title">
         <small>{outlook(entry.placement)}</small>
         if entry.placement.standing is :at_risk and entry.placement.last_game() is some(game) {
-          <Odds winners={winners} game={game}/>
+          <Odds winners={winners} game={game} names_game={true}/>
         }
       </p>
     </div>
   </li>
 }
 
-pub view Odds(winners: List<Side>, game: GameNumber) {
+pub view Odds(winners: List<Side>, game: GameNumber, names_game: Bool = false) {
   <small
     class="odds"
     tabindex="0"
     data-tip="The chance of a Game {game}, if each game is a coin toss"
   >
     "{locale.percent(chance_of(winners, game))} chance"
+    if names_game { " of Game {game}" }
   </small>
 }
 
