@@ -29,6 +29,17 @@ export mutation reword(
       and db.differs_only_in_promise(old db, series_id, id)
   }
 
+  // A seller whose form is up to date can always change the script. They can change the sponsor
+  // exactly when the series isn't over and no mention has been logged.
+  claim if user.role == (old tx).role == Role.sales.rank
+      and (old db).series.row(series_id) is some(series)
+      and (old db).promise(series_id, id) is some(was)
+      and change.over(Wording { sponsor: was.sponsor, script: was.script }) returns typed {
+    succeeds
+      == (typed.sponsor == was.sponsor
+        or (not is_over(series.winners) and (old db).airings.count_in(:under(id)) == 0))
+  }
+
   access.permit(tx.role, :sell)
   saved = access.promise(db, access.insider(user), series_id, id)
   wording = change.over(Wording { sponsor: saved.sponsor, script: saved.script })

@@ -22,7 +22,8 @@ pub fn open_book(db: State, insider: Insider, series_id: Str) -> Book {
   (promises, free) = (access.promises_in(db, insider, series_id), access.free_slots(db, series_id))
   owed = promises.map(((_, promise)) => promise.owed())
   placements = planner.plan(winners, free, owed)
-  names = sponsors.promise_names(sponsors.in_line(promises))
+  line = sponsors.in_line(promises)
+  names = sponsors.promise_names(line)
   var entries = List<Entry>()
   for i, (id, promise) in promises {
     invariant entries.size == i
@@ -33,6 +34,8 @@ pub fn open_book(db: State, insider: Insider, series_id: Str) -> Book {
     invariant every at, entry in entries {
       entry.id == promises[at].0 and entry.owed == owed[at] and entry.placement == placements[at]
     }
+
+    invariant every at, entry in entries { entry.sponsor == line[at] and entry.name == names[at] }
 
     entries.push(Entry {
       id,
@@ -54,6 +57,7 @@ pub fn open_book(db: State, insider: Insider, series_id: Str) -> Book {
     })
   }
 
+  prove entries.map(it => it.sponsor) == line
   opened = Book { winners, games: broadcasts(db, series_id), free, entries }
   proof book.takes_the_plan(opened, owed, placements)
   opened
@@ -68,6 +72,7 @@ pub spec fn is_set_up(db: State, series_id: Str) -> Bool {
 pub spec fn is_true_book(book: Book, db: State, series_id: Str) -> Bool {
   has_saved_games(book, db, series_id)
     and has_saved_promises(book.entries, db, series_id)
+    and has_true_names(book.entries)
     and book.is_planned()
 }
 
@@ -89,6 +94,12 @@ spec fn has_saved_promises(entries: [Entry], db: State, series_id: Str) -> Bool 
     and (every id: Text {
       db.promises.row((series_id, id)) is none or (any entry in entries { entry.id == id })
     })
+}
+
+// A promise's name has its place in line exactly when another of them has the same sponsor.
+spec fn has_true_names(entries: [Entry]) -> Bool {
+  line = entries.map(it => it.sponsor)
+  every i, entry in entries { entry.name == sponsors.name_at(line, i) }
 }
 
 spec fn is_as_saved(entry: Entry, db: State, series_id: Str) -> Bool {

@@ -10,22 +10,29 @@ pub fn in_line(promises: [(Text, Promise)]) -> List<Text> {
 // What to call each promise, such as "Acme", or "Cola (no. 3)" if Cola has another.
 pub fn promise_names(sponsors: [Text]) -> List<Text> {
   claim result.size == sponsors.size
-  claim every i, sponsor in sponsors {
-    result[i] == if has_namesake(sponsors, i) { "{sponsor} (no. {i + 1})" } else { sponsor }
-  }
+  claim every i, name in result { name == name_at(sponsors, i) }
 
   keys = sponsors.map(sponsor => unicode.name_key(sponsor))
   var counts = Map<Text, Int>()
-  for key in keys { counts.get_or_insert(key, 0) += 1 }
+  for at, key in keys {
+    invariant every other: Text {
+      (counts.get(other) else 0) == keys[..at].count(it => it == other)
+    }
+
+    counts.get_or_insert(key, 0) += 1
+  }
+
   List.filled_by(sponsors.size, i => {
     if counts.get(keys[i]) == 1 { sponsors[i] } else { "{sponsors[i]} (no. {i + 1})" }
   })
 }
 
-spec fn has_namesake(sponsors: [Text], at: Int) -> Bool {
-  any i in 0..sponsors.size {
+pub spec fn name_at(sponsors: [Text], at: Int) -> Text {
+  has_another = any i in 0..sponsors.size {
     i != at and unicode.name_key(sponsors[i]) == unicode.name_key(sponsors[at])
   }
+
+  if has_another { "{sponsors[at]} (no. {at + 1})" } else { sponsors[at] }
 }
 
 // Each promise's sponsor, spelled as on the oldest of that sponsor's promises.
