@@ -21,8 +21,8 @@ pub view OverdueWarning(book: Book) {
   today = @calendar.today else return
 
   if book.overdue_game(today) is some(game) and game.date is some(day) {
-    <p class="alert warning overdue" role="status">
+    <div class="alert warning overdue" role="status">
       "Game {game.number} was set for {locale.date(day)} and has no result yet, so its slots may already be gone."
-    </p>
+    </div>
   }
 }
