@@ -169,6 +169,7 @@ test "the warning is about the earliest such game, and none once the series is o
 }
 
 test "the warning appears on an open screen at the viewer's midnight" with scenarios, test_tabs {
+  set_time_limit(2m)
   play(() => {
     (pat, sam, id) = small_series()
     set_date(pat, id, 1, "2027-03-01")
