@@ -208,10 +208,13 @@ pub State is saved_state.Stored {
 
     // This is the harm that those two records are there to prevent.
     keeps_the_original = promises.all_changes(before.promises, (_, was, now) => {
-      earlier = was?.read(reader) else return true
-      now?.read(reader) is some(later)
-        and later.first_sponsor() == earlier.first_sponsor()
-        and later.first_promised() == earlier.first_promised()
+      later = now?.read(reader) else return false
+      if was?.read(reader) is some(earlier) {
+        later.first_sponsor() == earlier.first_sponsor()
+          and later.first_promised() == earlier.first_promised()
+      } else {
+        later.first_sponsor() == later.sponsor and later.first_promised() == later.promised
+      }
     })
 
     kept_originals = tx.keeps_rule("what was first promised is never lost", keeps_the_original)
