@@ -43,12 +43,12 @@ test "tonight's screen tells two promises to one sponsor apart, and the booth do
   })
 }
 
-test "the plan and a promise's page tell them apart, and the table has a column for that"
-    with scenarios, test_tabs {
+test "the table, the plan and a promise's page tell them apart" with scenarios, test_tabs {
   play(() => {
     (pat, sam, id) = two_colas()
     tab = sam.open_tab("/series/{id}/promises")
-    expect column(tab, 1) == ["Cola", "Acme", "Cola"] and column(tab, 2) == ["1", "2", "3"]
+    expect column(tab, 1) == ["Cola (no. 1)", "Acme", "Cola (no. 3)"]
+    expect column(tab, 2) == ["1", "2", "3"]
     tab.click("Plan")
     expect tab.texts(css("#game-5 li, #game-6 li, .left-out li"))
       == ["Cola (no. 1) ×1", "Acme ×1", "Cola (no. 3) ×2", "Cola (no. 3) ×5"]
@@ -62,6 +62,23 @@ test "the plan and a promise's page tell them apart, and the table has a column 
     truck.click("Log an airing")
     truck.click("In Game 1")
     expect truck.is_visible("Logged a mention of Cola (no. 3).")
+  })
+}
+
+test "the notice of a new promise tells them apart, and the table's search finds that name"
+    with scenarios, test_tabs {
+  play(() => {
+    (_, sam, id) = small_series()
+    _ = sell(sam, id, "Cola", 1)
+    tab = sam.open_tab("/series/{id}/promises")
+    tab.click("New promise")
+    tab.type("Sponsor", "COLA")
+    tab.type("Mentions promised", "1")
+    tab.click("Make promise")
+    expect tab.is_visible("COLA (no. 2): Safe. Done by Game 1.")
+    tab.type("Search", "(no. 2)")
+    wait(1s)
+    expect column(tab, 1) == ["COLA (no. 2)"]
   })
 }
 

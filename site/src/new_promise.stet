@@ -27,7 +27,7 @@ view PromiseForm(id: Text, book: Book, on.close) {
       on.submit={
         made = await Server.promises.make(id, form)
         kind: toasts.Kind = if made.placement.standing is :safe { :success } else { :warning }
-        toasts.show("{made.sponsor}: {verdict(made.placement)}", kind: kind, duration: 10s)
+        toasts.show("{made.name}: {verdict(made.placement)}", kind: kind, duration: 10s)
         on.close()
       }
     >

@@ -29,7 +29,7 @@ fn rows(book: Book) -> List<PromiseRow> {
   book.entries.map(entry => PromiseRow {
     id: entry.id,
     place: entry.place,
-    sponsor: entry.sponsor,
+    sponsor: entry.name,
     first_sponsor: entry.first_sponsor,
     status: entry.status(),
     outlook: outlook_of(entry),
@@ -84,7 +84,7 @@ view PromiseTable(book: Book) {
       entry = book.entries.get(row.place - 1) else return
       match field {
         "sponsor" => <div>
-          <SponsorLink entry={entry} is_plain={true} class="row-link"/>
+          <SponsorLink entry={entry} class="row-link"/>
           <FirstSponsor entry={entry}/>
         </div>
         "status" => <StandingBadge entry={entry}/>

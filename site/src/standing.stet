@@ -38,9 +38,9 @@ pub view StandingBadge(entry: Entry) {
   <span class="badge {@color}">{entry.status()}</span>
 }
 
-pub view SponsorLink(entry: Entry, is_plain: Bool = false, ...a) {
+pub view SponsorLink(entry: Entry, ...a) {
   <a class="sponsor" href="/series/{entry.ticket.series_id}/promises/{entry.id}" ...>
-    if is_plain { {entry.sponsor} } else { {entry.name} }
+    {entry.name}
   </a>
 }
 
