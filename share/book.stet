@@ -1,7 +1,7 @@
 // A series' promises and the plan for them, as producers and sales staff are shown it.
 import time
 import ./best_of_seven { GameNumber, Side, certain_games }
-import ./planner { PerGame, Placement, slots_within, within }
+import ./planner { Demand, GameLimits, Limit, PerGame, Placement, slots_within, within }
 
 // What a producer hands in to log a promise's next airing. Each number works once, which is why an
 // old screen can't pay off a mention twice. `sponsor` and `tonight` are as the screen showed them.
@@ -23,6 +23,7 @@ pub data Entry {
   key id: Text,
   place: Int,  // The oldest promise is first in line.
   sponsor: Text,
+  sponsor_key: Text,  // The same for all of a sponsor's promises, whatever their capitals.
   name: Text,  // The sponsor, with the place in line if they have another promise in the series.
   script: Text,
   seller: Text,
@@ -33,6 +34,7 @@ pub data Entry {
   promised: Size,
   aired: Size,
   owed: Size,
+  most_per_game: Limit?,
   aired_by_game: PerGame,
   placement: Placement,
   ticket: Ticket,
@@ -40,6 +42,15 @@ pub data Entry {
 
 pub fn Entry.balance(self) -> Balance {
   Balance { sponsor: @sponsor, promised: @promised, aired: @aired }
+}
+
+pub fn Entry.demand(self) -> Demand {
+  Demand {
+    sponsor_key: @sponsor_key,
+    owed: @owed,
+    most_per_game: @most_per_game,
+    aired: @aired_by_game,
+  }
 }
 
 pub fn Entry.is_delivered_as_cut(self) -> Bool {
@@ -75,31 +86,22 @@ pub fn Entry.planned_in(self, game: GameNumber) -> Int { @placement.by_game[game
 pub data Broadcast { key number: GameNumber, slots: Size, date: time.Date? }
 
 // `entries` has the oldest promise first, and `free` is the slots that haven't been used.
-pub data Book { winners: List<Side>, games: List<Broadcast>, free: PerGame, entries: List<Entry> }
+pub data Book {
+  winners: List<Side>,
+  games: List<Broadcast>,
+  free: PerGame,
+  limits: GameLimits,
+  entries: List<Entry>,
+}
 
-// Each promise has the placement that its place in line gives it. The claims on a book's figures
-// start from this, and it's proved of every book that the server sends.
+// Each promise has the placement that its place in line and the limits give it. The claims on a
+// book's figures start from this, and it's proved of every book that the server sends.
 pub spec fn Book.is_planned(self) -> Bool {
-  every i, entry in @entries {
-    entry.placement.is_in_line(@winners, @free, @entries[..i].sum(it => it.owed), entry.owed)
-  }
+  planner.is_plan(@placements(), @winners, @free, @limits, @demands())
 }
 
-// A book is planned if its entries were given `planner.plan`'s placements, in order.
-pub proof fn takes_the_plan(book: Book, owed: [Size], placements: [Placement]) {
-  require book.entries.size == owed.size and owed.size == placements.size
-  require every i, it in placements {
-    it.is_in_line(book.winners, book.free, owed[..i].sum(), owed[i])
-  }
-
-  require every i, entry in book.entries {
-    entry.owed == owed[i] and entry.placement == placements[i]
-  }
-
-  claim book.is_planned()
-
-  prove every n in 0..=owed.size { book.entries[..n].sum(it => it.owed) == owed[..n].sum() }
-}
+pub spec fn Book.placements(self) -> [Placement] { @entries.map(it => it.placement) }
+pub spec fn Book.demands(self) -> [Demand] { @entries.map(it => it.demand()) }
 
 // A game's list, which has the promises that have aired in it or are still to.
 pub fn Book.entries_in(self, game: GameNumber) -> List<Entry> {
@@ -133,22 +135,30 @@ spec fn Book.is_overdue(self, game: Broadcast, today: time.Date) -> Bool {
 
 // Where a promise would go if it were made now.
 pub fn Book.try_promise(self, mentions: Size) -> Placement {
-  claim result.is_in_line(@winners, @free, @entries.sum(it => it.owed), mentions)
+  spec with_it = @demands() + [Demand { sponsor_key: none, owed: mentions }]
+  claim if @is_planned() {
+    result.is_placed_after(@placements(), @winners, @free, @limits, with_it)
+  }
 
-  owed = @entries.map(entry => entry.owed) + [mentions]
-  planner.plan(@winners, @free, owed)[@entries.size]
+  demands = @entries.map(entry => entry.demand()) + [Demand { sponsor_key: none, owed: mentions }]
+  planner.plan(@winners, @free, @limits, demands)[@entries.size]
 }
 
 // The largest promise that would be safe if it were made now.
 pub fn Book.safe_to_sell(self) -> Int {
-  spec certain_slots = slots_within(@winners, @free, certain_games(@winners))
-  claim result == max(0, certain_slots - @entries.sum(it => it.owed))
+  // That's all of each certain game's open slots, as far as its limit goes.
+  claim if @is_planned() {
+    result == range_list(0, min(certain_games(@winners), 7)).sum(game => {
+      planner.capped(planner.slots_left(@placements(), @winners, @free, game), @limits[game], 0)
+    })
+  }
 
   @try_promise(@free.sum()).certain
 }
 
 // A seller who keeps to that figure is never let down by it, and it never costs them a safe sale.
 pub proof fn safe_to_sell_is_the_limit(book: Book, mentions: Size) {
+  require book.is_planned()
   claim if book.safe_to_sell() returns most {
     (book.try_promise(mentions).standing is :safe) == (0 < mentions <= most)
   }
@@ -183,24 +193,29 @@ pub fn Tally.new(entries: [Entry]) -> Tally {
 pub fn Tally.owed(self) -> Int { @certain + @uncertain + @unplaced }
 pub fn Tally.promised(self) -> Int { @aired + @owed() }
 
-// A whole book's tally counts as many mentions as certain as the certain games have room for, and
-// leaves out only those that seven games can't hold.
+// A whole book's tally never counts more mentions as certain than the certain games have room for.
+// Without limits it counts as many as that, and leaves out only those that seven games can't hold.
 pub proof fn tally_follows_the_slots(book: Book) {
   require book.is_planned()
 
   spec owed = book.entries.sum(it => it.owed)
   spec tally = Tally(book.entries)
-  claim tally.owed() == owed
-  claim tally.certain
-    == min(owed, slots_within(book.winners, book.free, certain_games(book.winners)))
-  claim tally.unplaced == max(0, owed - slots_within(book.winners, book.free, 7))
+  spec certain_slots = slots_within(book.winners, book.free, certain_games(book.winners))
+  claim tally.owed() == owed and tally.certain <= min(owed, certain_slots)
+  claim if planner.has_no_limits(book.limits, book.demands()) {
+    tally.certain == min(owed, certain_slots)
+      and tally.unplaced == max(0, owed - slots_within(book.winners, book.free, 7))
+  }
 
-  oldest_fill_the_slots(book, book.entries.size, certain_games(book.winners))
-  oldest_fill_the_slots(book, book.entries.size, 7)
+  if planner.has_no_limits(book.limits, book.demands()) {
+    oldest_fill_the_slots(book, book.entries.size, certain_games(book.winners))
+    oldest_fill_the_slots(book, book.entries.size, 7)
+  }
 }
 
 proof fn oldest_fill_the_slots(book: Book, oldest: Size, games: Int) {
   require book.is_planned() and oldest <= book.entries.size and games >= 0
+  require planner.has_no_limits(book.limits, book.demands())
   claim book.entries[..oldest].sum(it => within(it.placement.by_game, games))
     == min(book.entries[..oldest].sum(it => it.owed), slots_within(book.winners, book.free, games))
 

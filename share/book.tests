@@ -1,36 +1,47 @@
 import ./best_of_seven { series_of }
+import ./planner { no_limits, plain_demands }
 
-// The sponsors are named by their places in line, from "1", and each has aired one mention.
+// The sponsors are named by their places in line too, and each has aired one mention.
 pub fn sample_book(winners: [Side], free: PerGame, owed: [Size]) -> Book {
+  limited_book(winners, free, no_limits, plain_demands(owed)
+    .map(it => Demand { ..it, aired: [1, 0, 0, 0, 0, 0, 0] }))
+}
+
+// The promises are named by their places in line, from "1".
+pub fn limited_book(winners: [Side], free: PerGame, limits: GameLimits, demands: [Demand]) -> Book {
   var entries = List<Entry>()
-  for i, placement in planner.plan(winners, free, owed) {
+  for i, placement in planner.plan(winners, free, limits, demands) {
+    Demand { sponsor_key, owed, most_per_game, aired } = demands[i]
+    sponsor = sponsor_key else panic("a promise has a sponsor")
     entries.push(Entry {
       id: "promise-{i}",
       place: i + 1,
-      sponsor: "{i + 1}",
+      sponsor,
+      sponsor_key: sponsor,
       name: "{i + 1}",
       script: "",
       seller: "Sam",
       made_at: Moment.epoch(),
-      first_sponsor: "{i + 1}",
-      first_promised: owed[i] + 1,
+      first_sponsor: sponsor,
+      first_promised: owed + aired.sum(),
       amendments: [],
-      promised: owed[i] + 1,
-      aired: 1,
-      owed: owed[i],
-      aired_by_game: [1, 0, 0, 0, 0, 0, 0],
+      promised: owed + aired.sum(),
+      aired: aired.sum(),
+      owed,
+      most_per_game,
+      aired_by_game: aired,
       placement,
       ticket: Ticket {
         series_id: "finals",
         promise_id: "promise-{i}",
         number: 2,
-        sponsor: "{i + 1}",
+        sponsor,
         tonight: none,
       },
     })
   }
 
-  Book { winners, games: [], free, entries }
+  Book { winners, games: [], free, limits, entries }
 }
 
 const uneven: PerGame = [1, 2, 3, 4, 5, 6, 7]

@@ -4,6 +4,21 @@ import ./best_of_seven { GameNumber, Side, certain_games, is_over, most_games }
 // A count of mentions or of slots for each game, with Game 1's at index 0.
 pub type PerGame = [Size; most_games]
 
+// The most mentions that a sponsor or a promise may have in one game.
+pub type Limit = Int where 1 <= it <= 60, "Enter a whole number from 1 to 60, or leave it blank."
+
+// Each game's most per sponsor, if it has one.
+pub type GameLimits = [Limit?; most_games]
+
+// What the planner needs to know of a promise.
+pub data Demand {
+  // Promises that have the same key share a game's limit. It's none for a sponsor with no name yet.
+  sponsor_key: Text?,
+  owed: Size,
+  most_per_game: Limit? = none,
+  aired: PerGame = [0; most_games],
+}
+
 pub table Standing | label: Str {
   settled          | "Delivered"  // Nothing is owed.
   safe             | "Safe"       // All that's owed fits into certain games.
@@ -13,15 +28,26 @@ pub table Standing | label: Str {
 }
 
 // Where one promise's remaining mentions go. `certain` is how many of them are in certain games.
-pub data Placement { by_game: PerGame, certain: Int, unplaced: Size, standing: Standing }
+pub data Placement {
+  by_game: PerGame,
+  certain: Int,
+  unplaced: Size,
+  standing: Standing,
+  is_held_back: Bool,  // It's at risk or has no room, and a limit made it pass over a free slot.
+}
 
-// `free` is the slots that haven't been used in each game, and `owed` is what's left of each
-// promise, oldest first. The result has a placement for each promise, in the same order.
-pub fn plan(winners: [Side], free: PerGame, owed: [Size]) -> List<Placement> {
-  claim result.size == owed.size
+// `free` is the slots that haven't been used in each game, and `demands` has the oldest promise
+// first. The result has a placement for each promise, in the same order.
+pub fn plan(
+  winners: [Side],
+  free: PerGame,
+  limits: GameLimits,
+  demands: [Demand],
+) -> List<Placement> {
+  claim is_plan(result, winners, free, limits, demands)
 
   // No mention is lost or made up.
-  claim every i, it in result { it.by_game.sum() + it.unplaced == owed[i] }
+  claim every i, it in result { it.by_game.sum() + it.unplaced == demands[i].owed }
 
   // No slot goes to two mentions.
   claim every game in 0..7 { result.sum(it => it.by_game[game]) <= free[game] }
@@ -35,43 +61,19 @@ pub fn plan(winners: [Side], free: PerGame, owed: [Size]) -> List<Placement> {
 
   // A promise is safe exactly when something is owed, and all of that is in certain games.
   claim every i, it in result {
-    (it.standing is :safe) == (owed[i] > 0 and it.is_done_within(certain_games(winners)))
+    (it.standing is :safe) == (demands[i].owed > 0 and it.is_done_within(certain_games(winners)))
   }
 
   // Each of the other standings is given exactly when it's true, too.
-  claim every i, it in result { it.has_true_standing(winners, owed[i]) }
+  claim every i, it in result { it.has_true_standing(winners, demands[i].owed) }
 
-  // A mention only waits past a game that its own promise and older ones have filled.
-  claim every i, it in result {
-    every game in winners.size..7 {
-      if not is_over(winners) and not it.is_done_within(game + 1) {
-        result[..i + 1].sum(older => older.by_game[game]) == free[game]
-      }
-    }
-  }
-
-  // A promise's placement follows from what it's owed and how many mentions are ahead of it.
-  claim every i, it in result { it.is_in_line(winners, free, owed[..i].sum(), owed[i]) }
-
-  // So it's safe exactly when the certain games have room for it and for all the older ones.
-  claim every i, it in result {
-    (it.standing is :safe)
-      == (owed[i] > 0
-        and owed[..i].sum() + owed[i] <= slots_within(winners, free, certain_games(winners)))
-  }
-
-  var room = usable_slots(winners, free), placements = List<Placement>()
-  spec usable = room
-  for i, mentions in owed {
-    invariant every games in 0..=7 {
-      within(room, games) == max(0, slots_within(winners, free, games) - owed[..i].sum())
-    }
-
-    invariant every game in 0..7 {
-      placements.sum(it => it.by_game[game]) + room[game] == usable[game]
-    }
-
-    placements.push(place(winners, edit room, mentions))
+  var room = usable_slots(winners, free), used = aired_by_sponsor(demands)
+  var placements = List<Placement>()
+  for demand in demands {
+    so_far = used.get(demand.sponsor_key) else no_mentions
+    placement = place(winners, edit room, demand.owed, allowance(demand, limits, so_far))
+    used[demand.sponsor_key] = plus(so_far, placement.by_game)
+    placements.push(placement)
   }
 
   placements
@@ -83,15 +85,36 @@ pub proof fn safe_promises_outlast_any_ending(
   whole_series: [Side],
   played: Size,
   free: PerGame,
-  owed: [Size],
+  limits: GameLimits,
+  demands: [Demand],
 ) {
   require is_over(whole_series) and played <= whole_series.size
-  claim every it in plan(whole_series[..played], free, owed) {
+  claim every it in plan(whole_series[..played], free, limits, demands) {
     if it.standing is :safe { it.is_done_within(whole_series.size) }
   }
 
   // Safe mentions are in certain games, and every ending has those.
   best_of_seven.certain_games_are_played(whole_series, played)
+}
+
+// Where nobody has set a limit, each promise takes the slots that follow the older ones'.
+pub proof fn without_limits_is_one_line(
+  placements: [Placement],
+  winners: [Side],
+  free: PerGame,
+  limits: GameLimits,
+  demands: [Demand],
+) {
+  require is_plan(placements, winners, free, limits, demands) and has_no_limits(limits, demands)
+  claim every i, it in placements {
+    it.is_in_line(winners, free, demands[..i].sum(older => older.owed), demands[i].owed)
+      and not it.is_held_back
+  }
+}
+
+pub spec fn has_no_limits(limits: GameLimits, demands: [Demand]) -> Bool {
+  (every game in 0..7 { limits[game] is none })
+    and (every it in demands { it.most_per_game is none })
 }
 
 // Lay the usable slots out in a row, earliest first. Older promises take the first `ahead` of them,
@@ -103,12 +126,101 @@ pub spec fn Placement.is_in_line(
   ahead: Int,
   owed: Int,
 ) -> Bool {
-  @by_game.sum() + @unplaced == owed
-    and @certain == within(@by_game, certain_games(winners))
-    and @has_true_standing(winners, owed)
+  @accounts_for(winners, owed)
     and (every games in 0..=7 {
       within(@by_game, games) == min(owed, max(0, slots_within(winners, free, games) - ahead))
     })
+}
+
+// Each promise in turn takes all that it can in each game in turn. That leaves just one plan.
+pub spec fn is_plan(
+  placements: [Placement],
+  winners: [Side],
+  free: PerGame,
+  limits: GameLimits,
+  demands: [Demand],
+) -> Bool {
+  placements.size == demands.size
+    and (every i in 0..demands.size {
+      placements[i].is_placed_after(placements[..i], winners, free, limits, demands)
+    })
+}
+
+// This is the placement of the next of the demands, given those of the older ones.
+pub spec fn Placement.is_placed_after(
+  self,
+  older: [Placement],
+  winners: [Side],
+  free: PerGame,
+  limits: GameLimits,
+  demands: [Demand],
+) -> Bool {
+  demand = demands.get(older.size) else return false
+  @accounts_for(winners, demand.owed)
+    and (every game in 0..7 {
+      @by_game[game] == capped(
+        capped(
+          @could_take(demand.owed, older, winners, free, game),
+          demand.most_per_game,
+          demand.aired[game],
+        ),
+        limits[game],
+        aired_for(demand.sponsor_key, demands, game)
+          + planned_for(demand.sponsor_key, demands, older, game),
+      )
+    })
+    and @is_held_back
+      == (@standing is :at_risk | :no_room
+        and (any game in 0..7 {
+          @by_game[game] < @could_take(demand.owed, older, winners, free, game)
+        }))
+}
+
+// What it would take in a game but for the limits: all it has left, as far as slots are free.
+pub spec fn Placement.could_take(
+  self,
+  owed: Int,
+  older: [Placement],
+  winners: [Side],
+  free: PerGame,
+  game: Int,
+) -> Int {
+  min(owed - within(@by_game, game), slots_left(older, winners, free, game))
+}
+
+// A game's slots that can still be used, and that none of these placements has.
+pub spec fn slots_left(placements: [Placement], winners: [Side], free: PerGame, game: Int) -> Int {
+  if is_over(winners) or not (winners.size <= game < 7) { return 0 }
+  free[game] - placements.sum(it => it.by_game[game])
+}
+
+// As many of `wanted` as a limit allows, when `counted` mentions count toward it already.
+pub spec fn capped(wanted: Int, limit: Limit?, counted: Int) -> Int {
+  if limit is some(most) { min(wanted, max(0, most - counted)) } else { wanted }
+}
+
+// What all of a sponsor's promises have aired in a game.
+pub spec fn aired_for(sponsor: Text?, demands: [Demand], game: Int) -> Int {
+  demands.sum(it => if it.sponsor_key == sponsor { it.aired[game] } else { 0 })
+}
+
+// What a sponsor has in a game, by these placements of the oldest promises.
+pub spec fn planned_for(
+  sponsor: Text?,
+  demands: [Demand],
+  placements: [Placement],
+  game: Int,
+) -> Int {
+  last = placements.size - 1
+  if last < 0 or last >= demands.size or not (0 <= game < 7) { return 0 }
+  its = if demands[last].sponsor_key == sponsor { placements[last].by_game[game] } else { 0 }
+  planned_for(sponsor, demands, placements[..last], game) + its
+}
+
+pub spec fn Placement.accounts_for(self, winners: [Side], owed: Int) -> Bool {
+  @by_game.sum() + @unplaced == owed
+    and @certain == within(@by_game, certain_games(winners))
+    and @has_true_standing(winners, owed)
 }
 
 // How many slots can still be used, up to the end of this many games.
@@ -146,33 +258,64 @@ fn usable_slots(winners: [Side], free: PerGame) -> PerGame {
   room
 }
 
-// Takes the earliest slots out of `room`.
-fn place(winners: [Side], edit room: PerGame, owed: Size) -> Placement {
-  claim result.by_game.sum() + result.unplaced == owed
-  claim every game in 0..7 { room[game] + result.by_game[game] == (old room)[game] }
-  claim every game in 0..7 { room[game] == 0 or result.is_done_within(game + 1) }
-  claim every games in 0..=7 {
-    within(result.by_game, games) == min(owed, within(old room, games))
+const no_mentions: PerGame = [0; most_games]
+
+fn plus(some_mentions: PerGame, more: PerGame) -> PerGame {
+  var total = some_mentions
+  for game in 0..most_games { total[game] += more[game] }
+  total
+}
+
+fn aired_by_sponsor(demands: [Demand]) -> Map<Text?, PerGame> {
+  var aired = Map<Text?, PerGame>()
+  for demand in demands {
+    aired[demand.sponsor_key] = plus(aired.get(demand.sponsor_key) else no_mentions, demand.aired)
   }
 
-  claim every games in 0..=7 {
-    within(room, games) == max(0, within(old room, games) - owed)
-  }
+  aired
+}
 
-  claim result.certain == within(result.by_game, certain_games(winners))
-  claim result.has_true_standing(winners, owed)
-
-  var by_game: PerGame = [0; most_games], unplaced = owed, games_needed = 0
+// The most that both limits let a promise add to each game, if its sponsor has `used` there.
+fn allowance(demand: Demand, limits: GameLimits, used: PerGame) -> PerGame {
+  var allowed: PerGame = [demand.owed; most_games]
   for game in 0..most_games {
-    taken = min(unplaced, room[game])
+    // A producer can log mentions beyond a limit, or lower it to below what has aired.
+    if demand.most_per_game is some(most) {
+      allowed[game] = min(allowed[game], max(0, most - demand.aired[game]))
+    }
+
+    if limits[game] is some(most) {
+      allowed[game] = min(allowed[game], max(0, most - used[game]))
+    }
+  }
+
+  allowed
+}
+
+// Takes the earliest slots that are allowed out of `room`.
+fn place(winners: [Side], edit room: PerGame, owed: Size, allowed: PerGame) -> Placement {
+  claim result.accounts_for(winners, owed)
+  claim every game in 0..7 { room[game] + result.by_game[game] == (old room)[game] }
+
+  var by_game = no_mentions, unplaced = owed, games_needed = 0, has_passed_over = false
+  for game in 0..most_games {
+    wanted = min(unplaced, room[game])
+    taken = min(wanted, allowed[game])
     by_game[game] = taken
     room[game] -= taken
     unplaced -= taken
     if taken > 0 { games_needed = game + 1 }
+    if taken < wanted { has_passed_over = true }
   }
 
-  certain = by_game[..min(certain_games(winners), most_games)].sum()
-  Placement { by_game, certain, unplaced, standing: standing(winners, games_needed, unplaced) }
+  outcome = standing(winners, games_needed, unplaced)
+  Placement {
+    by_game,
+    certain: by_game[..min(certain_games(winners), most_games)].sum(),
+    unplaced,
+    standing: outcome,
+    is_held_back: has_passed_over and outcome is :at_risk | :no_room,
+  }
 }
 
 fn standing(winners: [Side], games_needed: Int, unplaced: Size) -> Standing {

@@ -3,7 +3,7 @@ part stakes_proof
 
 import ./best_of_seven { GameNumber, Side, certain_games, is_over }
 import ./book { Book, Entry }
-import ./planner { PerGame, Placement, Standing, slots_within, within }
+import ./planner { Demand, Standing }
 
 // The lists have each promise's name.
 pub data Stakes {
@@ -34,13 +34,12 @@ pub fn Stakes.new(book: Book, tonight: GameNumber, winner: Side) -> Stakes {
   }
 
   winners = after_win(book, winner)
-  owed = book.entries.map(entry => Size(entry.owed - entry.planned_in(tonight)))
-  placements = planner.plan(winners, book.free, owed)
+  demands = book.entries.map(it => Demand { ..it.demand(), owed: it.owed - it.planned_in(tonight) })
+  placements = planner.plan(winners, book.free, book.limits, demands)
   standings = placements.map(placement => placement.standing)
   prove if is_current {
     lists_agree(book, tonight, winners, standings, book.entries.size)
   } by {
-    replanning_agrees(book, tonight, winners, owed, placements)
     same_sponsors(book, tonight, winners, standings, book.entries.size)
   }
 

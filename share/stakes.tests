@@ -1,5 +1,6 @@
 import ./best_of_seven { series_of }
-import ./book { sample_book }
+import ./book { limited_book, sample_book }
+import ./planner { Setup }
 
 // Each game has two slots.
 fn stakes_after(games: Str, winner: Side, owed: [Size]) -> Stakes {
@@ -30,21 +31,18 @@ test "nothing rides on Game 1, and Game 7 ends the series whoever wins" {
 
 expect stakes_after("11122", :second, []) == Stakes { ..no_change, newly_certain_game: 7 }
 
-type Few = Int where 0 <= it <= 6
-
-test "each night's forecast comes true once its list has aired" (
-  slots: [Few; 7],
-  promised: List<Few>,
-  luck: [Side; 7],
-) {
-  var free: PerGame = [0; 7]
-  for game in 0..7 { free[game] = slots[game] }
-  var today = sample_book([], free, promised.map(it => Size(it)))
+test "each night's forecast comes true once its list has aired" (setup: Setup, luck: [Side; 7]) {
+  var free = setup.free(), demands = setup.demands()
+  var today = limited_book([], free, setup.game_limits(), demands)
   while best_of_seven.tonight(today.winners) is some(game) {
     forecast = Stakes(today, game, luck[game - 1])
     free[game - 1] -= today.planned_in(game)
-    owed = today.entries.map(it => Size(it.owed - it.planned_in(game)))
-    tomorrow = sample_book(today.winners + [luck[game - 1]], free, owed)
+    for i, entry in today.entries {
+      demands[i].owed -= entry.planned_in(game)
+      demands[i].aired[game - 1] += entry.planned_in(game)
+    }
+
+    tomorrow = limited_book(today.winners + [luck[game - 1]], free, today.limits, demands)
 
     safe_already = sponsors_in(today, :safe)
     expect forecast.made_safe == sponsors_in(tomorrow, :safe).filter(it => not safe_already.has(it))
@@ -54,5 +52,5 @@ test "each night's forecast comes true once its list has aired" (
 }
 
 fn sponsors_in(book: Book, standing: Standing) -> List<Text> {
-  book.entries.filter(it => it.placement.standing == standing).map(it => it.sponsor)
+  book.entries.filter(it => it.placement.standing == standing).map(it => it.name)
 }

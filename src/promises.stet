@@ -1,9 +1,10 @@
 // What each sponsor is owed, and where it fits.
 import calls
+import unicode
 import server/backend { Tx, User }
 import ../share/best_of_seven { most_games }
 import ../share/book { Amendment, Book, Broadcast, Entry, NewTerms }
-import ../share/planner { PerGame }
+import ../share/planner { Demand, GameLimits, PerGame }
 import ./access { Insider }
 import ./account
 import ./airings
@@ -20,10 +21,20 @@ pub fn open_book(db: State, insider: Insider, series_id: Str) -> Book {
 
   winners = access.series(db, series_id).winners
   (promises, free) = (access.promises_in(db, insider, series_id), access.free_slots(db, series_id))
-  owed = promises.map(((_, promise)) => promise.owed())
-  placements = planner.plan(winners, free, owed)
+  limits: GameLimits = [none; most_games]
   line = sponsors.in_line(promises)
-  names = sponsors.promise_names(line)
+  keys = sponsors.keys_of(line)
+  names = sponsors.names_by_key(line, keys)
+  demands = List.filled_by(promises.size, i => {
+    (id, promise) = promises[i]
+    Demand {
+      sponsor_key: keys[i],
+      owed: promise.owed(),
+      aired: aired_by_game(access.airings_of(db, insider, id).values()),
+    }
+  })
+
+  placements = planner.plan(winners, free, limits, demands)
   var entries = List<Entry>()
   for i, (id, promise) in promises {
     invariant entries.size == i
@@ -32,7 +43,9 @@ pub fn open_book(db: State, insider: Insider, series_id: Str) -> Book {
     }
 
     invariant every at, entry in entries {
-      entry.id == promises[at].0 and entry.owed == owed[at] and entry.placement == placements[at]
+      entry.id == promises[at].0
+        and entry.demand() == demands[at]
+        and entry.placement == placements[at]
     }
 
     invariant every at, entry in entries { entry.sponsor == line[at] and entry.name == names[at] }
@@ -41,6 +54,7 @@ pub fn open_book(db: State, insider: Insider, series_id: Str) -> Book {
       id,
       place: i + 1,
       sponsor: promise.sponsor,
+      sponsor_key: keys[i],
       name: names[i],
       script: promise.script,
       seller: account.name_of(db, promise.made.by),
@@ -51,16 +65,15 @@ pub fn open_book(db: State, insider: Insider, series_id: Str) -> Book {
       promised: promise.promised,
       aired: promise.aired,
       owed: promise.owed(),
-      aired_by_game: aired_by_game(access.airings_of(db, insider, id).values()),
+      most_per_game: none,
+      aired_by_game: demands[i].aired,
       placement: placements[i],
       ticket: airings.next_ticket(db, series_id, id, promise),
     })
   }
 
   prove entries.map(it => it.sponsor) == line
-  opened = Book { winners, games: broadcasts(db, series_id), free, entries }
-  proof book.takes_the_plan(opened, owed, placements)
-  opened
+  Book { winners, games: broadcasts(db, series_id), free, limits, entries }
 }
 
 pub spec fn is_set_up(db: State, series_id: Str) -> Bool {
@@ -105,6 +118,7 @@ spec fn has_true_names(entries: [Entry]) -> Bool {
 spec fn is_as_saved(entry: Entry, db: State, series_id: Str) -> Bool {
   promise = db.promise(series_id, entry.id) else return false
   entry.sponsor == promise.sponsor
+    and entry.sponsor_key == unicode.name_key(promise.sponsor)
     and entry.script == promise.script
     and entry.first_sponsor == promise.first_sponsor()
     and entry.first_promised == promise.first_promised()
