@@ -4,7 +4,7 @@ import server/backend { User }
 import server/private_rows { Reader }
 import ../share/best_of_seven { most_games }
 import ../share/book { Book }
-import ../share/planner { PerGame }
+import ../share/planner { GameLimits, PerGame }
 import ./promises
 import ./roles { Role }
 import ./state { Airing, Game, Promise, Series, State }
@@ -59,6 +59,19 @@ pub fn free_slots(db: State, series_id: Str) -> PerGame {
   }
 
   free
+}
+
+pub fn game_limits(db: State, series_id: Str) -> GameLimits {
+  claim succeeds == (every number in 1..=7 { db.games.row((series_id, number)) is not none })
+  claim if succeeds {
+    every i in 0..7 {
+      db.games.row((series_id, i + 1)) is some(it) and result[i] == it.most_per_sponsor
+    }
+  }
+
+  var limits: GameLimits = [none; most_games]
+  for i in 0..most_games { limits[i] = game(db, series_id, i + 1).most_per_sponsor }
+  limits
 }
 
 // ## Promises

@@ -164,6 +164,7 @@ spec fn is_only_change(was: State, now: State, key: (Text, Int), row: Airing, pa
     and game.aired == old_game.aired + paid
     and state.has_same_terms(old_promise, promise)
     and (game.slots, game.date) == (old_game.slots, old_game.date)
+    and game.most_per_sponsor == old_game.most_per_sponsor
     and now.airings.differs_only_at(was.airings, key)
     and now.promises.differs_only_at(was.promises, (row.series_id, row.promise_id))
     and now.games.differs_only_at(was.games, (row.series_id, row.game))

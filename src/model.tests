@@ -4,6 +4,7 @@ import calls { Edit, Seen }
 import server/scenarios { TestClient, kill, start }
 import ../share/best_of_seven { GameNumber, Side }
 import ../share/book { Amendment, Ticket }
+import ../share/planner { Limit }
 import ./airings
 import ./amendments
 import ./booth
@@ -11,7 +12,7 @@ import ./main { play }
 import ./people { producer, staff }
 import ./promises { Wording, book_of, sell }
 import ./results { score_of }
-import ./schedule { set_slots }
+import ./schedule { set_game_limit, set_slots }
 import ./series { new_series }
 
 data ModelPromise {
@@ -26,6 +27,7 @@ data ModelAiring { promise: Int, game: Int, ticket: Ticket, counts: Bool = true 
 data Model {
   winners: List<Side> = [],
   slots: [Int; 7] = [3; 7],
+  most_per_sponsor: [Int?; 7] = [none; 7],
   promises: List<ModelPromise> = [],
   log: List<ModelAiring> = [],
 }
@@ -48,17 +50,40 @@ fn Model.free(self, game: Int) -> Int {
   @slots[game - 1] - @log.count(it => it.counts and it.game == game)
 }
 
-// Hands out the slots one at a time, and gives the game of each mention that this promise gets.
-fn Model.games_of(self, promise: Int) -> List<Int> {
-  var slots = List<Int>(), taken = List<Int>()
+fn Model.has_same_sponsor(self, promise: Int, other: Int) -> Bool {
+  @promises[promise].sponsor.lower_ascii() == @promises[other].sponsor.lower_ascii()
+}
+
+data ModelMention { promise: Int, game: Int }
+
+// Whether one more of this promise's mentions can join those that have aired or are planned.
+fn Model.limits_allow(self, planned: [ModelMention], promise: Int, game: Int) -> Bool {
+  in_game = @log.filter(it => it.counts and it.game == game).map(it => it.promise)
+    + planned.filter(it => it.game == game).map(it => it.promise)
+  sponsors_own = in_game.count(it => @has_same_sponsor(promise, it))
+  not (@most_per_sponsor[game - 1] is some(most) and sponsors_own >= most)
+}
+
+// Offers each promise the free slots one at a time, oldest promise and earliest slot first.
+fn Model.plan(self) -> List<ModelMention> {
+  var planned = List<ModelMention>()
   if has_ended(@winners) { return [] }
-  for game in @winners.size + 1..=7 { slots.grow_by(@free(game), game) }
-  for served in 0..=promise {
-    taken = []
-    while taken.size < @owed(served) and not slots.is_empty() { taken.push(slots.remove(0)) }
+  for promise in 0..@promises.size {
+    for game in @winners.size + 1..=7 {
+      while planned.count(it => it.promise == promise) < @owed(promise)
+          and planned.count(it => it.game == game) < @free(game)
+          and @limits_allow(planned, promise, game) {
+        planned.push(ModelMention { promise, game })
+      }
+    }
   }
 
-  taken
+  planned
+}
+
+// The game of each mention that this promise gets.
+fn Model.games_of(self, promise: Int) -> List<Int> {
+  @plan().filter(it => it.promise == promise).map(it => it.game)
 }
 
 fn Model.standing(self, promise: Int) -> Str {
@@ -93,6 +118,8 @@ fn Model.set_winners(edit self, winners: List<Side>) -> Bool {
 // A pick is taken modulo the number of promises, or of rows in the log.
 type Pick = Int where 0 <= it <= 5
 
+type Tight = Int where 1 <= it <= 3
+
 type Step =
   | sell(extra: Pick)
   | cut(promise: Pick, total: Pick)
@@ -102,6 +129,7 @@ type Step =
   | reuse_ticket(row: Pick)
   | take_back(row: Pick)
   | set_slots(game: GameNumber, slots: Pick)
+  | set_game_limit(game: GameNumber, most: Tight?)
   | win(side: Side)
   | reopen
   | swap(game: GameNumber)
@@ -163,6 +191,10 @@ fn take_step(edit model: Model, crew: Crew, step: Step) {
       is_fair = slots >= model.slots[game - 1] - model.free(game)
       expect is_accepted(() => set_slots(pat, id, game, slots)) == is_fair
       if is_fair { model.slots[game - 1] = slots }
+    }
+    :set_game_limit(game, most) => {
+      set_game_limit(pat, id, game, most.map(it => Limit(it)))
+      model.most_per_sponsor[game - 1] = most.map(it => Int(it))
     }
     :win(side) => {
       is_fair = model.set_winners(model.winners + [side])
@@ -303,5 +335,15 @@ test "it agrees through cuts and changes of sponsor" with scenarios {
     :air_tonight(1), :air_tonight(1), :air_tonight(0), :reword(2, 0), :cut(2, 0),
     :sell(1), :win(:first), :win(:first), :win(:first), :win(:first), :cut(3, 1), :reword(3, 3),
     :reword(0, 0), :swap(4), :cut(3, 1), :reword(3, 3),
+  ])
+}
+
+test "it agrees through games' limits that a sponsor's promises share" with scenarios {
+  set_time_limit(2m)
+  run_steps([
+    :reword(0, 0), :reword(2, 2), :set_game_limit(1, 2), :set_game_limit(2, 1),
+    :set_game_limit(5, 1), :air_tonight(2), :air_tonight(2), :air_tonight(0), :take_back(1),
+    :set_game_limit(1, 1), :restart, :win(:first), :air_tonight(2), :reopen, :take_back(3), :reopen,
+    :set_game_limit(1, none), :cut(1, 3),
   ])
 }

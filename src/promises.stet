@@ -4,7 +4,7 @@ import unicode
 import server/backend { Tx, User }
 import ../share/best_of_seven { most_games }
 import ../share/book { Amendment, Book, Broadcast, Entry, NewTerms }
-import ../share/planner { Demand, GameLimits, PerGame }
+import ../share/planner { Demand, PerGame }
 import ./access { Insider }
 import ./account
 import ./airings
@@ -21,7 +21,7 @@ pub fn open_book(db: State, insider: Insider, series_id: Str) -> Book {
 
   winners = access.series(db, series_id).winners
   (promises, free) = (access.promises_in(db, insider, series_id), access.free_slots(db, series_id))
-  limits: GameLimits = [none; most_games]
+  limits = access.game_limits(db, series_id)
   line = sponsors.in_line(promises)
   keys = sponsors.keys_of(line)
   names = sponsors.names_by_key(line, keys)
@@ -89,13 +89,14 @@ pub spec fn is_true_book(book: Book, db: State, series_id: Str) -> Bool {
     and book.is_planned()
 }
 
-// The score is the saved one, and a game's free slots are those that haven't aired.
+// The score and the limits are the saved ones, and a game's free slots are those that haven't aired.
 spec fn has_saved_games(book: Book, db: State, series_id: Str) -> Bool {
   db.series.row(series_id)?.winners == book.winners
     and book.games.size == 7
     and (every i in 0..7 {
       db.games.row((series_id, i + 1)) is some(game)
         and book.free[i] == game.slots - game.aired
+        and book.limits[i] == game.most_per_sponsor
         and book.games[i] == Broadcast { number: i + 1, slots: game.slots, date: game.date }
     })
 }

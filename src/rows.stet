@@ -27,7 +27,12 @@ pub data Series {
 }
 
 // `slots` is how many mentions fit.
-pub data Game { slots: Slots, date: time.Date? = none, aired: Size = 0 } where aired <= slots
+pub data Game {
+  slots: Slots,
+  date: time.Date? = none,
+  aired: Size = 0,
+  most_per_sponsor: Limit? = none,  // This only binds the plan, so more may have aired.
+} where aired <= slots
 
 // Who did something, and when.
 pub data Stamp { by: Text, at: Moment }

@@ -1,19 +1,26 @@
-// When each game is, and how many mentions fit in it.
+// When each game is, how many mentions fit in it, and how many of those one sponsor may have.
 import calls { Edit }
 import time
 import server/backend { Tx, User }
 import ../share/best_of_seven { GameNumber, most_games }
+import ../share/planner { Limit }
 import ./access
-import ./state { Slots, State }
+import ./state { Game, Slots, State }
 
-pub data ScheduledGame { key number: GameNumber, slots: Slots, date: time.Date? }
+pub data ScheduledGame {
+  key number: GameNumber,
+  slots: Slots,
+  most_per_sponsor: Limit?,
+  date: time.Date?,
+}
+
 pub data Schedule { games: List<ScheduledGame> }
 
 fn Schedule.new(db: State, series_id: Str) -> Schedule {
   var games = List<ScheduledGame>()
   for number in 1..=most_games {
-    game = access.game(db, series_id, number)
-    games.push(ScheduledGame { number, slots: game.slots, date: game.date })
+    Game { slots, most_per_sponsor, date, .. } = access.game(db, series_id, number)
+    games.push(ScheduledGame { number, slots, most_per_sponsor, date })
   }
 
   Schedule { games }
@@ -38,13 +45,14 @@ export query of(user: User, db: State, id: Text) -> Schedule {
 }
 
 export mutation save(edit db: State, edit tx: Tx, id: Text, change: Edit<Schedule>) -> Schedule {
-  // Each game is saved with the slots and the date that the reply shows, and the dates are in
-  // order.
+  // Each game is saved with the slots, the limit and the date that the reply shows, and the dates
+  // are in order.
   claim if succeeds {
     result.games.size == 7
       and (every i, it in result.games {
         db.games.row((id, i + 1)) is some(saved)
           and saved.slots == it.slots
+          and saved.most_per_sponsor == it.most_per_sponsor
           and saved.date == it.date
       })
   }
@@ -68,6 +76,7 @@ export mutation save(edit db: State, edit tx: Tx, id: Text, change: Edit<Schedul
     }
 
     game.slots = wanted.slots
+    game.most_per_sponsor = wanted.most_per_sponsor
     game.date = wanted.date
     db.games.put((id, wanted.number), game)
   }

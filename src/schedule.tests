@@ -18,6 +18,10 @@ pub fn set_slots(client: TestClient, id: Str, game: GameNumber, slots: Slots) {
   change_schedule(client, id, it => { it.games[game - 1].slots = slots })
 }
 
+pub fn set_game_limit(client: TestClient, id: Str, game: GameNumber, most: Limit?) {
+  change_schedule(client, id, it => { it.games[game - 1].most_per_sponsor = most })
+}
+
 fn slots_of(client: TestClient, id: Str) -> List<Slots> {
   client.send(Server.schedule.of(id)).games.map(game => game.slots)
 }

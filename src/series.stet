@@ -3,6 +3,7 @@ import calls { Edit }
 import unicode
 import server/backend { Tx, User }
 import ../share/best_of_seven { most_games }
+import ../share/planner { Limit }
 import ./access
 import ./results { Score }
 import ./state { Game, Series, SeriesTitle, Slots, State, TeamName }
@@ -34,14 +35,23 @@ export query one(_user: User, db: State, id: Text) -> Scoreboard {
   Scoreboard(id, access.series(db, id))
 }
 
-// Each game starts out with the same number of slots.
-export mutation create(edit db: State, edit tx: Tx, matchup: Matchup, slots: Slots) -> Text {
+// Each game starts out with the same number of slots, and the same limit.
+export mutation create(
+  edit db: State,
+  edit tx: Tx,
+  matchup: Matchup,
+  slots: Slots,
+  most_per_sponsor: Limit?,
+) -> Text {
   access.permit(tx.role, :produce)
   matchup.check_teams()
   Matchup { title, first_team, second_team } = matchup
   id = tx.new_id()
   db.series.insert(id, Series { title, first_team, second_team })
-  for number in 1..=most_games { db.games.insert((id, number), Game { slots }) }
+  for number in 1..=most_games {
+    db.games.insert((id, number), Game { slots, most_per_sponsor })
+  }
+
   id
 }
 

@@ -9,13 +9,13 @@ import ./promises { sell }
 pub const finals = Matchup { title: "Finals", first_team: "Harbor", second_team: "Ridge" }
 
 // Three mentions fit in each of its games.
-pub fn new_series(pat: TestClient) -> Text { pat.send(Server.series.create(finals, 3)) }
+pub fn new_series(pat: TestClient) -> Text { pat.send(Server.series.create(finals, 3, none)) }
 
 // Returns Pat, Sam and an empty series with two slots a game. Ridge is its first team.
 pub fn small_series() -> (TestClient, TestClient, Text) {
   pat = producer()
   matchup = Matchup { ..finals, first_team: "Ridge", second_team: "Harbor" }
-  id = pat.send(Server.series.create(matchup, 2))
+  id = pat.send(Server.series.create(matchup, 2, none))
   (pat, staff("sam", :sales), id)
 }
 
@@ -74,7 +74,7 @@ test "no screen runs off the side of a phone or a tablet, even with the longest 
       second_team: "W".repeat(30),
     }
 
-    id = pat.send(Server.series.create(matchup, 2))
+    id = pat.send(Server.series.create(matchup, 2, 60))
     made = sell(sam, id, "M".repeat(60), 999)
     change_wording(sam, id, made.sponsor, it => { it.sponsor = "W".repeat(60) })
     play_games(pat, id, "111")

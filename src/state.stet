@@ -8,6 +8,7 @@ import server/private_rows { Private }
 import server/saved_state
 import server/store
 import ../share/best_of_seven { GameNumber, Side, Winners, games_reached, is_over, most_games }
+import ../share/planner { Limit }
 import ./roles { Role }
 
 // Promises are private to the producers and the sales staff together, who go by this name.

@@ -55,6 +55,13 @@ view NewSeries(on.close) {
           <small>"You can change this for each game afterward."</small>
         </label>
       </div>
+      <div>
+        <label>
+          "Most per sponsor"
+          <input name="most_per_sponsor" type="number" placeholder="No limit"/>
+          <small>"This is for each game too, and a sponsor's promises share it."</small>
+        </label>
+      </div>
       <FormButtons submit="Create series" on.cancel={on.close()}/>
     </form>
   </Modal>

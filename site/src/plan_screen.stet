@@ -24,7 +24,7 @@ view Plan(id: Text) at "/series/{id}/plan" in SeriesLayout {
     <hgroup>
       <h1>"Plan"</h1>
       <p>
-        "The oldest promises get the earliest slots. Blue has aired, green is certain, and amber depends on a game that may not happen."
+        "The oldest promises get the earliest slots that the limits allow. Blue has aired, green is certain, and amber depends on a game that may not happen."
       </p>
     </hgroup>
   </header>
@@ -62,6 +62,9 @@ view GameColumn(book: Book, game: Broadcast) {
         {game.slots.with_noun("slot", "slots")}
         if game.date is some(day) { " · {locale.date(day, :month_and_day)}" }
       </small>
+      if book.limits[@number - 1] is some(most) {
+        <small class="limit">"At most {most} per sponsor"</small>
+      }
     </div>
     <ul style.min-height="{@height}rem">
       for entry in book.entries if entry.aired_in(@number) > 0 {

@@ -1,4 +1,4 @@
-// Where a producer says how many mentions fit in each game, and corrects names.
+// Where a producer sets each game's slots, limit and date, and corrects names.
 import editing { Draft }
 import widgets/toasts
 import ../../share/best_of_seven { Side }
@@ -33,12 +33,13 @@ view GamesForm(id: Text, saved: Schedule, winners: List<Side>) {
   >
     <hgroup>
       <h2>"Games"</h2>
-      <p>"Making a certain game smaller can put a safe promise at risk."</p>
+      <p>"Making a certain game smaller, or changing its limit, can put a safe promise at risk."</p>
     </hgroup>
     <div class="games">
       <div class="game muted" aria-hidden="true">
         <span></span>
         <span>"Mentions that fit"</span>
+        <span>"Most per sponsor"</span>
         <span>"Date, if known"</span>
       </div>
       for i, game in saved.games {
@@ -54,6 +55,14 @@ view GamesForm(id: Text, saved: Schedule, winners: List<Side>) {
               type="number"
               aria-label="Mentions in Game {game.number}"
               value={edit @draft.games[i].slots}
+            />
+          </div>
+          <div>
+            <input
+              type="number"
+              aria-label="Most per sponsor in Game {game.number}"
+              placeholder="Any"
+              value={edit @draft.games[i].most_per_sponsor}
             />
           </div>
           <div>

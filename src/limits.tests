@@ -1,0 +1,143 @@
+// A game's most per sponsor, and a promise's most per game.
+import calls { Edit }
+import test_tabs { BrowserTab, css }
+import server/scenarios { TestClient, wait }
+import ../share/planner { Limit, in_short }
+import ./airings { air, entry_of }
+import ./main { play }
+import ./people { producer, staff }
+import ./promises { book_of, sell }
+import ./results { log_results }
+import ./schedule { change_schedule, set_game_limit }
+import ./series { Matchup }
+
+// Returns Pat, Sam and an empty series with four slots a game. Ridge is its first team.
+fn series_with(most_per_sponsor: Limit?) -> (TestClient, TestClient, Text) {
+  pat = producer()
+  matchup = Matchup { title: "Finals", first_team: "Ridge", second_team: "Harbor" }
+  (copy pat, staff("sam", :sales), pat.send(Server.series.create(matchup, 4, most_per_sponsor)))
+}
+
+fn plans(client: TestClient, id: Str) -> List<Text> {
+  book_of(client, id).entries.map(it => "{it.name} {in_short(it.placement)}")
+}
+
+const out_of_range = "Enter a whole number from 1 to 60, or leave it blank."
+
+const bad_limits: List<(Text, Text)> = [
+  ("0", out_of_range),
+  ("61", out_of_range),
+  ("1.5", "Enter a whole number."),
+]
+
+// ## A game's limit
+
+test "a game's limit spreads each sponsor out, until it's cleared" with scenarios, test_tabs {
+  play(() => {
+    (pat, sam, id) = series_with(2)
+    for (sponsor, mentions) in [("Acme", 9), ("Zest", 3), ("Bolt", 2)] {
+      _ = sell(sam, id, sponsor, mentions)
+    }
+
+    expect plans(sam, id)
+      == ["Acme 2-2-2-2-1 At risk, held back", "Zest 2-1 Safe", "Bolt 0-1-1 Safe"]
+    expect sam.open_tab("/series/{id}/booth").texts(css(".times, .reads h2"))
+      == ["2 to go", "Acme", "2 to go", "Zest"]
+
+    setup = pat.open_tab("/series/{id}/setup")
+    for game in 1..=7 { setup.type("Most per sponsor in Game {game}", "") }
+    setup.click("Save games")
+    expect plans(sam, id) == ["Acme 4-4-1 Safe", "Zest 0-0-3 Safe", "Bolt 0-0-0-2 Safe"]
+  })
+}
+
+test "a new series takes one limit for all seven games, and Plan shows each game's"
+    with scenarios, test_tabs {
+  play(() => {
+    tab = producer().open_tab("/")
+    tab.click("New series")
+    tab.type("Name of the series", "Finals")
+    tab.type("First team", "Ridge")
+    tab.type("Second team", "Harbor")
+    for (wrong, reason) in bad_limits {
+      tab.type(css("[name=most_per_sponsor]"), wrong)
+      tab.click("Create series")
+      expect tab.texts(css(".field-error")) == [reason]
+    }
+
+    tab.type(css("[name=most_per_sponsor]"), "60")
+    tab.click("Create series")
+    tab.click("Setup")
+    for (wrong, reason) in bad_limits {
+      tab.type("Most per sponsor in Game 2", wrong)
+      tab.click("Save games")
+      expect tab.texts(css(".field-error")) == [reason]
+    }
+
+    tab.type("Most per sponsor in Game 2", "1")
+    tab.type("Most per sponsor in Game 3", "")
+    tab.click("Save games")
+    tab.click("Plan")
+    expect tab.texts(css("#game-1 .limit, #game-2 .limit, #game-3 .limit"))
+      == ["At most 60 per sponsor", "At most 1 per sponsor"]
+    expect tab.count(css(".limit")) == 6
+  })
+}
+
+test "sales staff can't change a game's limit" with scenarios {
+  play(() => {
+    (pat, sam, id) = series_with(2)
+    was = pat.send(Server.schedule.of(id))
+    var now = copy was
+    now.games[0].most_per_sponsor = none
+    expect sam.send(Server.schedule.save(id, Edit.of(was, now))) fails e and e.kind is :forbidden
+    expect pat.send(Server.schedule.of(id)) == was
+  })
+}
+
+test "a producer logs mentions beyond a limit, and they count until they're taken back"
+    with scenarios, test_tabs {
+  play(() => {
+    (pat, sam, id) = series_with(2)
+    (acme, _) = (sell(sam, id, "Acme", 8), sell(sam, id, "Zest", 2))
+    expect plans(sam, id) == ["Acme 2-2-2-2 Safe", "Zest 2 Safe"]
+    (page, tonight) = (pat.open_tab("/series/{id}"), sam.open_tab("/series/{id}"))
+    page.click("Mark aired: Acme")
+    expect plans(sam, id) == ["Acme 1-2-2-2 Safe", "Zest 2 Safe"]
+
+    page.visit("/series/{id}/promises/{acme.id}")
+    for _ in 0..2 {
+      page.click("Log an airing")
+      page.click("In Game 1")
+      wait(5s)
+    }
+
+    expect entry_of(sam, id, "Acme").aired == 3
+    expect plans(sam, id) == ["Acme 0-2-2-1 Safe", "Zest 1-1 Safe"]
+    expect tonight.texts(css(".rundown small")) == ["3 of 3 aired", "0 of 1 aired"]
+
+    for number in [2, 3] { pat.send(Server.airings.take_back(acme.id, number)) }
+    for _ in 0..2 { air(pat, id, "Zest", 1) }
+    log_results(pat, id, "1")
+    wait(5s)
+    expect plans(sam, id)[0] == "Acme 0-2-2-2-1 At risk, held back"
+    expect tonight.texts(css(".outcome > *")) == [
+      "A win for Ridge",
+      "No more games become certain.",
+      "A win for Harbor",
+      "Game 5 becomes certain.",
+      "Made safe: Acme",
+    ]
+  })
+}
+
+test "a game's limit can go below what has aired, whichever of the sponsor's promises aired it"
+    with scenarios {
+  play(() => {
+    (pat, sam, id) = series_with(none)
+    for sponsor in ["Cola", "COLA "] { _ = sell(sam, id, sponsor, 2) }
+    for _ in 0..2 { air(pat, id, "COLA ", 1) }
+    set_game_limit(pat, id, 1, 1)
+    expect plans(sam, id)[0] == "Cola (no. 1) 0-2 Safe"
+  })
+}
