@@ -46,8 +46,8 @@ test "an announcer can't tell who else has been promised what" with scenarios {
     _ = worlds.secretly_either(
       owner: sam,
       outsiders: [ava, anonymous()],
-      () => sam.post_call(Server.promises.make(id, Wording { sponsor: "Fizz", script: "a" }, 2)),
-      () => sam.post_call(Server.promises.make(id, Wording { sponsor: "Gulp", script: "b" }, 90)),
+      () => sam.post_call(Server.promises.make(id, Wording { sponsor: "Fizz", script: "a" }, 2, none)),
+      () => sam.post_call(Server.promises.make(id, Wording { sponsor: "Gulp", script: "b" }, 90, 1)),
     )
     try_unguessable_calls(ava, id)
   })
@@ -64,7 +64,7 @@ test "an announcer can't tell how many promises there are, what's owed or what a
     _ = worlds.secretly(owner: sam, outsiders: [ava, anonymous()], () => {
       cut_to(sam, id, "Acme", 3)
       pat.send(Server.airings.log(Seen.of(bolt.ticket), 1))
-      sam.post_call(Server.promises.make(id, Wording { sponsor: "Fizz", script: "" }, 2))
+      sam.post_call(Server.promises.make(id, Wording { sponsor: "Fizz", script: "" }, 2, none))
     })
 
     try_unguessable_calls(ava, id)

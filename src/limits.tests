@@ -6,7 +6,7 @@ import ../share/planner { Limit, in_short }
 import ./airings { air, entry_of }
 import ./main { play }
 import ./people { producer, staff }
-import ./promises { book_of, sell }
+import ./promises { book_of, column, sell }
 import ./results { log_results }
 import ./schedule { change_schedule, set_game_limit }
 import ./series { Matchup }
@@ -43,6 +43,8 @@ test "a game's limit spreads each sponsor out, until it's cleared" with scenario
       == ["Acme 2-2-2-2-1 At risk, held back", "Zest 2-1 Safe", "Bolt 0-1-1 Safe"]
     expect sam.open_tab("/series/{id}/booth").texts(css(".times, .reads h2"))
       == ["2 to go", "Acme", "2 to go", "Zest"]
+    expect sam.open_tab("/series/{id}").texts(css(".at-risk small"))
+      == ["Needs Game 5, with 1 mention uncertain. Held back by a limit", "88% chance of Game 5"]
 
     setup = pat.open_tab("/series/{id}/setup")
     for game in 1..=7 { setup.type("Most per sponsor in Game {game}", "") }
@@ -139,5 +141,45 @@ test "a game's limit can go below what has aired, whichever of the sponsor's pro
     for _ in 0..2 { air(pat, id, "COLA ", 1) }
     set_game_limit(pat, id, 1, 1)
     expect plans(sam, id)[0] == "Cola (no. 1) 0-2 Safe"
+  })
+}
+
+// ## A promise's limit
+
+test "a seller enters a promise's limit, and is told that it's held back"
+    with scenarios, test_tabs {
+  play(() => {
+    (_, sam, id) = series_with(none)
+    tab = sam.open_tab("/series/{id}/promises")
+    tab.click("New promise")
+    tab.type("Sponsor", "Acme")
+    tab.type("Mentions promised", "8")
+    for (wrong, reason) in bad_limits {
+      tab.type("Most per game", wrong)
+      tab.click("Make promise")
+      expect tab.texts(css(".field-error")) == [reason]
+    }
+
+    tab.type("Most per game", "1")
+    tab.click("Make promise")
+    outlook = "1 mention won't fit, even in seven games. Held back by a limit"
+    expect tab.is_visible("Acme: No room. {outlook}.")
+
+    _ = sell(sam, id, "Zest", 5)
+    wait(5s)
+    expect plans(sam, id) == ["Acme 1-1-1-1-1-1-1 No room, held back", "Zest 3-2 Safe"]
+    expect tab.texts(css("tbody .sponsor, .most-per-game")) == ["Acme", "At most 1 a game", "Zest"]
+    expect column(tab, 4) == [outlook, "Done by Game 2"]
+    tab.click("Acme")
+    expect tab.texts(css("hgroup p")) == ["At most 1 a game", "No room {outlook}"]
+  })
+}
+
+test "a producer logs mentions beyond a promise's own limit" with scenarios {
+  play(() => {
+    (pat, sam, id) = series_with(none)
+    _ = sell(sam, id, "Acme", 4, most_per_game: 1)
+    for _ in 0..2 { air(pat, id, "Acme", 1) }
+    expect plans(sam, id) == ["Acme 0-1-1 Safe"]
   })
 }

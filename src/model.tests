@@ -19,6 +19,7 @@ data ModelPromise {
   sponsor: Text,
   promised: Int,
   first_terms: (Text, Int),
+  most_per_game: Int?,
   history: List<Text> = [],
 }
 
@@ -61,7 +62,9 @@ fn Model.limits_allow(self, planned: [ModelMention], promise: Int, game: Int) ->
   in_game = @log.filter(it => it.counts and it.game == game).map(it => it.promise)
     + planned.filter(it => it.game == game).map(it => it.promise)
   sponsors_own = in_game.count(it => @has_same_sponsor(promise, it))
-  not (@most_per_sponsor[game - 1] is some(most) and sponsors_own >= most)
+  if @most_per_sponsor[game - 1] is some(most) and sponsors_own >= most { return false }
+  not (@promises[promise].most_per_game is some(most)
+    and in_game.count(it => it == promise) >= most)
 }
 
 // Offers each promise the free slots one at a time, oldest promise and earliest slot first.
@@ -96,6 +99,20 @@ fn Model.standing(self, promise: Int) -> Str {
   if games.all(game => game <= fewest_games(@winners)) { "Safe" } else { "At risk" }
 }
 
+// In some game it left a slot that no older promise had, though it had more mentions to place.
+fn Model.is_held_back(self, promise: Int) -> Bool {
+  if @standing(promise) != "At risk" and @standing(promise) != "No room" { return false }
+  (planned, games) = (@plan(), @games_of(promise))
+  for game in @winners.size + 1..=7 {
+    if planned.count(it => it.game == game and it.promise <= promise) < @free(game)
+        and games.count(it => it <= game) < @owed(promise) {
+      return true
+    }
+  }
+
+  false
+}
+
 fn Model.name(self, promise: Int) -> Text {
   sponsor = @promises[promise].sponsor
   is_shared = @promises.count(it => it.sponsor.lower_ascii() == sponsor.lower_ascii()) > 1
@@ -122,6 +139,7 @@ type Tight = Int where 1 <= it <= 3
 
 type Step =
   | sell(extra: Pick)
+  | sell_limited(extra: Pick, most: Tight)
   | cut(promise: Pick, total: Pick)
   | reword(promise: Pick, sponsor: Pick)
   | air_tonight(promise: Pick)
@@ -152,17 +170,11 @@ fn is_accepted(call: fn() fails calls.CallError) -> Bool {
 }
 
 fn take_step(edit model: Model, crew: Crew, step: Step) {
-  Crew { id, pat, sam, sue, .. } = crew
+  Crew { id, pat, sue, .. } = crew
   (score, played) = (Seen.of(score_of(pat, id)), model.winners.size)
   match step {
-    :sell(extra) => {
-      sponsor = "Sponsor {99 - model.promises.size}"  // so that they don't sort by age
-      (promised, is_fair) = (2 * extra + 1, not has_ended(model.winners))
-      expect is_accepted(() => { _ = sell(sam, id, sponsor, promised) }) == is_fair
-      if is_fair {
-        model.promises.push(ModelPromise { sponsor, promised, first_terms: (sponsor, promised) })
-      }
-    }
+    :sell(extra) => make_promise(edit model, crew, 2 * extra + 1, none)
+    :sell_limited(extra, most) => make_promise(edit model, crew, 2 * extra + 1, most)
     :cut(pick, total) => {
       i = pick % model.promises.size
       (entry, was) = (book_of(sue, id).entries[i], model.promises[i].promised)
@@ -220,6 +232,21 @@ fn take_step(edit model: Model, crew: Crew, step: Step) {
   }
 }
 
+fn make_promise(edit model: Model, crew: Crew, promised: Int, most: Tight?) {
+  sponsor = "Sponsor {99 - model.promises.size}"  // so that they don't sort by age
+  is_fair = not has_ended(model.winners)
+  limit = most.map(it => Limit(it))
+  expect is_accepted(() => { _ = sell(crew.sam, crew.id, sponsor, promised, limit) }) == is_fair
+  if is_fair {
+    model.promises.push(ModelPromise {
+      sponsor,
+      promised,
+      first_terms: (sponsor, promised),
+      most_per_game: most.map(it => Int(it)),
+    })
+  }
+}
+
 fn reword(edit model: Model, crew: Crew, promise: Int, sponsor: Str) {
   (entry, was) = (book_of(crew.sue, crew.id).entries[promise], copy model.promises[promise].sponsor)
   change = Edit.of(
@@ -266,7 +293,9 @@ fn compare(model: Model, crew: Crew) {
     expect entry.promised == promise.promised and entry.owed == model.owed(i)
     expect (entry.first_sponsor, Int(entry.first_promised)) == promise.first_terms
     expect entry.amendments.map(in_words) == promise.history
+    expect entry.most_per_game.map(it => Int(it)) == promise.most_per_game
     expect entry.status() == model.standing(i)
+    expect entry.placement.is_held_back == model.is_held_back(i)
     expect (entry.placement.standing is :settled) == (model.owed(i) == 0)
     for game in 1..=7 {
       expect entry.planned_in(game) == games.count(it => it == game)
@@ -344,6 +373,6 @@ test "it agrees through games' limits that a sponsor's promises share" with scen
     :reword(0, 0), :reword(2, 2), :set_game_limit(1, 2), :set_game_limit(2, 1),
     :set_game_limit(5, 1), :air_tonight(2), :air_tonight(2), :air_tonight(0), :take_back(1),
     :set_game_limit(1, 1), :restart, :win(:first), :air_tonight(2), :reopen, :take_back(3), :reopen,
-    :set_game_limit(1, none), :cut(1, 3),
+    :set_game_limit(1, none), :cut(1, 3), :sell_limited(2, 1), :air_tonight(3),
   ])
 }

@@ -4,7 +4,7 @@ import unicode
 import server/backend { Tx, User }
 import ../share/best_of_seven { most_games }
 import ../share/book { Amendment, Book, Broadcast, Entry, NewTerms }
-import ../share/planner { Demand, PerGame }
+import ../share/planner { Demand, Limit, PerGame }
 import ./access { Insider }
 import ./account
 import ./airings
@@ -30,6 +30,7 @@ pub fn open_book(db: State, insider: Insider, series_id: Str) -> Book {
     Demand {
       sponsor_key: keys[i],
       owed: promise.owed(),
+      most_per_game: promise.most_per_game,
       aired: aired_by_game(access.airings_of(db, insider, id).values()),
     }
   })
@@ -65,7 +66,7 @@ pub fn open_book(db: State, insider: Insider, series_id: Str) -> Book {
       promised: promise.promised,
       aired: promise.aired,
       owed: promise.owed(),
-      most_per_game: none,
+      most_per_game: promise.most_per_game,
       aired_by_game: demands[i].aired,
       placement: placements[i],
       ticket: airings.next_ticket(db, series_id, id, promise),
@@ -89,7 +90,8 @@ pub spec fn is_true_book(book: Book, db: State, series_id: Str) -> Bool {
     and book.is_planned()
 }
 
-// The score and the limits are the saved ones, and a game's free slots are those that haven't aired.
+// The score and the limits are the saved ones, and a game's free slots are those that haven't
+// aired.
 spec fn has_saved_games(book: Book, db: State, series_id: Str) -> Bool {
   db.series.row(series_id)?.winners == book.winners
     and book.games.size == 7
@@ -126,6 +128,7 @@ spec fn is_as_saved(entry: Entry, db: State, series_id: Str) -> Bool {
     and entry.promised == promise.promised
     and entry.aired == promise.aired
     and entry.owed == promise.promised - promise.aired
+    and entry.most_per_game == promise.most_per_game
     and entry.ticket.series_id == series_id
     and entry.ticket.promise_id == entry.id
     and airings.is_current(db, entry.ticket)
@@ -179,6 +182,7 @@ export mutation make(
   id: Text,
   wording: Wording,
   mentions: Mentions,
+  most_per_game: Limit?,
 ) -> Entry {
   // Sales staff can promise until the series is over, whether or not it fits.
   claim if user.role == (old tx).role {
@@ -197,6 +201,7 @@ export mutation make(
         script: wording.script,
         made: Stamp(old tx),
         promised: mentions,
+        most_per_game,
       }
       and db.differs_only_in_promise(old db, id, result.id)
   }
@@ -214,7 +219,14 @@ export mutation make(
 
   Wording { sponsor, script } = wording
   promise_id = tx.new_id()
-  db.add_promise(id, promise_id, Promise { sponsor, script, made: Stamp(tx), promised: mentions })
+  db.add_promise(id, promise_id, Promise {
+    sponsor,
+    script,
+    made: Stamp(tx),
+    promised: mentions,
+    most_per_game,
+  })
+
   opened = open_book(db, access.insider(user), id)
   made = opened.entries.last_where(entry => entry.id == promise_id) else panic("it was just added")
   prove is_true_book(opened, db, id) and opened.entries.has(made)

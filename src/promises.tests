@@ -8,9 +8,15 @@ import ./results { log_results }
 import ./schedule { set_slots }
 import ./series { new_series, small_series }
 
-pub fn sell(seller: TestClient, id: Str, sponsor: SponsorName, mentions: Mentions) -> Entry {
+pub fn sell(
+  seller: TestClient,
+  id: Str,
+  sponsor: SponsorName,
+  mentions: Mentions,
+  most_per_game: Limit? = none,
+) -> Entry {
   wording = Wording { sponsor, script: "Brought to you by {sponsor}." }
-  seller.send(Server.promises.make(id, wording, mentions))
+  seller.send(Server.promises.make(id, wording, mentions, most_per_game))
 }
 
 // Returns Pat the producer, Sam from sales, and a series that Sam has oversold by two. With three

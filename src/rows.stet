@@ -57,6 +57,7 @@ pub data Promise {
   aired: Size = 0,
   cuts: List<Cut> = [],
   sponsor_changes: List<SponsorChange> = [],
+  most_per_game: Limit? = none,
 } where aired <= promised
 
 pub fn Promise.first_sponsor(self) -> SponsorName { @sponsor_changes.first()?.from else @sponsor }

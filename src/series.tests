@@ -75,7 +75,7 @@ test "no screen runs off the side of a phone or a tablet, even with the longest 
     }
 
     id = pat.send(Server.series.create(matchup, 2, 60))
-    made = sell(sam, id, "M".repeat(60), 999)
+    made = sell(sam, id, "M".repeat(60), 999, most_per_game: 1)
     change_wording(sam, id, made.sponsor, it => { it.sponsor = "W".repeat(60) })
     play_games(pat, id, "111")
     tab = pat.open_tab("/")

@@ -305,6 +305,7 @@ pub fn has_same_terms(was: Promise?, now: Promise?) -> Bool {
     and later.promised == earlier.promised
     and later.cuts == earlier.cuts
     and later.sponsor_changes == earlier.sponsor_changes
+    and later.most_per_game == earlier.most_per_game
 }
 
 // A promise's cuts gain a line when its total changes, and are otherwise left alone.

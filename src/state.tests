@@ -261,6 +261,7 @@ test "a producer can't change any one of a promise's terms" {
     Promise { ..bolt, promised: 2 },
     Promise { ..bolt, cuts: [anns_cut] },
     Promise { ..bolt, sponsor_changes: [anns_change] },
+    Promise { ..bolt, most_per_game: 2 },
   )
   expect broken_rule(:producer, db => db.put_promise("finals", "bolt", changed))
     == "only sales staff enter or change a promise"

@@ -40,6 +40,7 @@ view PromiseForm(id: Text, book: Book, on.close) {
         required
         on.input={@typed = value}
       />
+      <Field label="Most per game" name="most_per_game" type="number" placeholder="No limit"/>
       <div role="status">
         if @typed.to_int() is some(count) and 1 <= count <= 999 {
           placement = book.try_promise(count)

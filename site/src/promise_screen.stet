@@ -13,7 +13,7 @@ import ./log_screen { LogTable }
 import ./overdue { OverdueWarning }
 import ./rundown
 import ./series_layout { SeriesLayout }
-import ./standing { FirstSponsor, StandingBadge, Totals, mentions, outlook_of }
+import ./standing { FirstSponsor, MostPerGame, StandingBadge, Totals, mentions, outlook_of }
 
 view OnePromise(
   id: Text,
@@ -30,6 +30,7 @@ view OnePromise(
       <hgroup>
         <h1>{entry.name}</h1>
         <FirstSponsor entry={entry}/>
+        <MostPerGame entry={entry}/>
         <p><StandingBadge entry={entry}/> " {outlook_of(entry)}"</p>
       </hgroup>
       if @me.may.has(:sell) {

@@ -7,7 +7,7 @@ import ../../src/promises
 import ./new_promise { NewPromise }
 import ./overdue { OverdueWarning }
 import ./series_layout { SeriesLayout }
-import ./standing { FirstSponsor, Meter, SponsorLink, StandingBadge, Totals, mentions, outlook_of }
+import ./standing { FirstSponsor, Meter, MostPerGame, SponsorLink, StandingBadge, Totals, mentions, outlook_of }
 import ../../share/best_of_seven
 
 data PromiseRow {
@@ -86,6 +86,7 @@ view PromiseTable(book: Book) {
         "sponsor" => <div>
           <SponsorLink entry={entry} class="row-link"/>
           <FirstSponsor entry={entry}/>
+          <MostPerGame entry={entry}/>
         </div>
         "status" => <StandingBadge entry={entry}/>
         "outlook" => <div class="outlook">

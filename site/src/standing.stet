@@ -15,7 +15,7 @@ pub table tone(standing: Standing) -> Literal {
 // Says why a promise stands as it does.
 pub fn outlook(placement: Placement) -> Text {
   last_game = placement.last_game() else 0
-  match placement.standing {
+  words: Text = match placement.standing {
     :settled => "Nothing owed"
     :safe => "Done by Game {last_game}"
     :at_risk => {
@@ -25,6 +25,8 @@ pub fn outlook(placement: Placement) -> Text {
     :no_room => "{mentions(placement.unplaced)} won't fit, even in seven games"
     :short => "{mentions(placement.unplaced)} never aired"
   }
+
+  if placement.is_held_back { "{words}. Held back by a limit" } else { words }
 }
 
 pub fn outlook_of(entry: Entry) -> Text {
@@ -48,6 +50,10 @@ pub view FirstSponsor(entry: Entry) {
   if entry.sponsor != entry.first_sponsor {
     <p class="first-sponsor muted">"first entered as {entry.first_sponsor}"</p>
   }
+}
+
+pub view MostPerGame(entry: Entry) {
+  if entry.most_per_game is some(most) { <p class="most-per-game muted">"At most {most} a game"</p> }
 }
 
 // The figures beside a meter say the same thing, so screen readers skip it.
