@@ -1,5 +1,6 @@
 // A series' promises and the plan for them, as producers and sales staff are shown it.
 import time
+import unicode
 import ./best_of_seven { GameNumber, Side, certain_games }
 import ./planner { Demand, GameLimits, Limit, PerGame, Placement, slots_within, within }
 
@@ -133,18 +134,34 @@ spec fn Book.is_overdue(self, game: Broadcast, today: time.Date) -> Bool {
   not best_of_seven.is_over(@winners) and game.number > @winners.size and day < today
 }
 
-// Where a promise would go if it were made now.
-pub fn Book.try_promise(self, mentions: Size) -> Placement {
-  spec with_it = @demands() + [Demand { sponsor_key: none, owed: mentions }]
+// Where a promise would go if it were made now. A blank sponsor is taken as a new one.
+pub fn Book.try_promise(self, sponsor: Str, mentions: Size, most_per_game: Limit?) -> Placement {
+  spec key = if sponsor.is_blank() { none } else { some(unicode.name_key(sponsor)) }
+  spec with_it = @demands() + [Demand { sponsor_key: key, owed: mentions, most_per_game }]
   claim if @is_planned() {
     result.is_placed_after(@placements(), @winners, @free, @limits, with_it)
   }
 
-  demands = @entries.map(entry => entry.demand()) + [Demand { sponsor_key: none, owed: mentions }]
+  var demand = Demand { sponsor_key: none, owed: mentions, most_per_game }
+  if not sponsor.is_blank() { demand.sponsor_key = unicode.name_key(sponsor) }
+  demands = @entries.map(entry => entry.demand()) + [demand]
   planner.plan(@winners, @free, @limits, demands)[@entries.size]
 }
 
-// The largest promise that would be safe if it were made now.
+// How many slots are open in the certain games, whatever the limits.
+pub fn Book.open_certain_slots(self) -> Int {
+  spec certain_slots = slots_within(@winners, @free, certain_games(@winners))
+  claim if @is_planned() {
+    result == certain_slots - @entries.sum(it => it.placement.certain)
+  }
+
+  tonight = best_of_seven.tonight(@winners) else return 0
+  var open = 0
+  for game in tonight..=certain_games(@winners) { open += @open_in(game) }
+  open
+}
+
+// The largest promise to a new sponsor that would be safe if it were made now.
 pub fn Book.safe_to_sell(self) -> Int {
   // That's all of each certain game's open slots, as far as its limit goes.
   claim if @is_planned() {
@@ -153,14 +170,14 @@ pub fn Book.safe_to_sell(self) -> Int {
     })
   }
 
-  @try_promise(@free.sum()).certain
+  @try_promise("", @free.sum(), none).certain
 }
 
 // A seller who keeps to that figure is never let down by it, and it never costs them a safe sale.
 pub proof fn safe_to_sell_is_the_limit(book: Book, mentions: Size) {
   require book.is_planned()
   claim if book.safe_to_sell() returns most {
-    (book.try_promise(mentions).standing is :safe) == (0 < mentions <= most)
+    (book.try_promise("", mentions, none).standing is :safe) == (0 < mentions <= most)
   }
 }
 

@@ -56,6 +56,14 @@ expect room_after("", []) == 10 and room_after("", [4, 0, 5]) == 1 and room_afte
 expect room_after("11", [2]) == 5 and room_after("12", [2]) == 10
 expect room_after("121212", []) == 7 and room_after("1111", []) == 0
 
+test "open slots are counted whatever the limits, and a new sponsor gets what those allow" {
+  limits: GameLimits = [none, 1, 1, 3, 1, none, none]
+  demands = [Demand { sponsor_key: "cola", owed: 3 }]
+  (games, open, for_one) = each(("", 7, 5), ("11", 4, 3), ("12", 9, 4), ("1111", 0, 0))
+  book = limited_book(series_of(games), uneven, limits, demands)
+  expect (book.open_certain_slots(), book.safe_to_sell()) == (open, for_one)
+}
+
 fn tally_after(games: Str, owed: [Size]) -> Tally {
   book = sample_book(series_of(games), uneven, owed)
   Tally(book.entries)

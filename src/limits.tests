@@ -22,6 +22,14 @@ fn plans(client: TestClient, id: Str) -> List<Text> {
   book_of(client, id).entries.map(it => "{it.name} {in_short(it.placement)}")
 }
 
+// Fills in New promise.
+fn preview(tab: BrowserTab, sponsor: Str, mentions: Str, limit: Str) -> Text {
+  tab.type("Mentions promised", mentions)
+  tab.type("Most per game", limit)
+  tab.type("Sponsor", sponsor)
+  tab.texts(css("dialog [role=status]")).join("")
+}
+
 const out_of_range = "Enter a whole number from 1 to 60, or leave it blank."
 
 const bad_limits: List<(Text, Text)> = [
@@ -46,10 +54,44 @@ test "a game's limit spreads each sponsor out, until it's cleared" with scenario
     expect sam.open_tab("/series/{id}").texts(css(".at-risk small"))
       == ["Needs Game 5, with 1 mention uncertain. Held back by a limit", "88% chance of Game 5"]
 
+    tab = sam.open_tab("/series/{id}/promises")
+    expect tab.is_visible("The certain games still have room for 3 mentions.")
+    tab.click("New promise")
+    expect preview(tab, "Dune", "4", "") == "At risk. Needs Game 5, with 1 mention uncertain."
+
     setup = pat.open_tab("/series/{id}/setup")
     for game in 1..=7 { setup.type("Most per sponsor in Game {game}", "") }
     setup.click("Save games")
     expect plans(sam, id) == ["Acme 4-4-1 Safe", "Zest 0-0-3 Safe", "Bolt 0-0-0-2 Safe"]
+  })
+}
+
+test "a sponsor's promises share a game's limit, and the preview follows what's typed"
+    with scenarios, test_tabs {
+  play(() => {
+    (_, sam, id) = series_with(3)
+    for (sponsor, mentions) in [("Cola", 4), ("Acme", 1), ("COLA", 5)] {
+      _ = sell(sam, id, sponsor, mentions)
+    }
+
+    expect plans(sam, id) == ["Cola (no. 1) 3-1 Safe", "Acme 1 Safe", "COLA (no. 3) 0-2-3 Safe"]
+    tab = sam.open_tab("/series/{id}/promises")
+    expect column(tab, 1) == ["Cola (no. 1)", "Acme", "COLA (no. 3)"]
+    expect tab.is_visible(
+      "The certain games still have room for 6 mentions, or 5 for any one new sponsor."
+    )
+
+    tab.click("New promise")
+    held_back = "At risk. Needs Game 5, with 1 mention uncertain. Held back by a limit."
+    for sponsor in ["Zest", "", " "] {
+      expect preview(tab, sponsor, "4", "") == "Safe. Done by Game 4."
+    }
+
+    expect preview(tab, "Zest", "4", "1") == held_back
+    for sponsor in ["cola", " Cola "] { expect preview(tab, sponsor, "4", "") == held_back }
+    for (wrong, _) in bad_limits {
+      expect preview(tab, "Zest", "4", wrong) == "It will be number 4 in line."
+    }
   })
 }
 

@@ -284,6 +284,13 @@ fn compare(model: Model, crew: Crew) {
   expect book.winners == model.winners and book.entries.size == model.promises.size
   for game in 1..=7 { expect book.free[game - 1] == model.free(game) }
 
+  var open = 0
+  for game in model.winners.size + 1..=fewest_games(model.winners) {
+    open += model.free(game) - model.plan().count(it => it.game == game)
+  }
+
+  expect book.open_certain_slots() == open
+
   var reads = List<Text>()
   for i, entry in book.entries {
     (promise, games) = (model.promises[i], model.games_of(i))

@@ -2,11 +2,10 @@
 import icons { Icon }
 import widgets/toasts
 import ../../share/book { Book }
-import ../../share/planner { Placement }
 import ../../src/promises
 import ./layout { Field, FormButtons, Modal }
 import ./overdue { OverdueWarning }
-import ./standing { outlook, tone }
+import ./standing { Preview, limit_in, verdict }
 
 pub view NewPromise(id: Text, book: Book) {
   var is_open = false
@@ -17,10 +16,11 @@ pub view NewPromise(id: Text, book: Book) {
   }
 }
 
-fn verdict(placement: Placement) -> Text { "{placement.standing.label}. {outlook(placement)}." }
-
 view PromiseForm(id: Text, book: Book, on.close) {
-  var typed = ""
+  var sponsor = ""
+  var typed_mentions = ""
+  var typed_limit = ""
+  live limit = limit_in(@typed_limit)
 
   <Modal title="New promise" on.close={on.close()}>
     <form
@@ -32,19 +32,18 @@ view PromiseForm(id: Text, book: Book, on.close) {
       }
     >
       <OverdueWarning book={book}/>
-      <Field label="Sponsor" name="sponsor" required autocomplete="off"/>
+      <Field label="Sponsor" name="sponsor" required autocomplete="off" on.input={@sponsor = value}/>
       <Field
         label="Mentions promised"
         name="mentions"
         type="number"
         required
-        on.input={@typed = value}
+        on.input={@typed_mentions = value}
       />
-      <Field label="Most per game" name="most_per_game" type="number" placeholder="No limit"/>
+      <Field label="Most per game" name="most_per_game" type="number" placeholder="No limit" on.input={@typed_limit = value}/>
       <div role="status">
-        if @typed.to_int() is some(count) and 1 <= count <= 999 {
-          placement = book.try_promise(count)
-          <p class="alert {tone(placement.standing)}">{verdict(placement)}</p>
+        if @typed_mentions.to_int() is some(count) and 1 <= count <= 999 and (@limit is not none or @typed_limit.is_blank()) {
+          <Preview placement={book.try_promise(@sponsor, count, @limit)}/>
         } else {
           <p class="alert">"It will be number {book.entries.size + 1} in line."</p>
         }

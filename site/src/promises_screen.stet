@@ -40,6 +40,13 @@ fn rows(book: Book) -> List<PromiseRow> {
   })
 }
 
+fn room_left(book: Book) -> Text {
+  (open, for_one) = (book.open_certain_slots(), book.safe_to_sell())
+  if open == 0 { return "The certain games are full, so no new promise would be safe." }
+  room = "The certain games still have room for {mentions(open)}"
+  if for_one < open { "{room}, or {for_one} for any one new sponsor." } else { "{room}." }
+}
+
 view Promises(id: Text) at "/series/{id}/promises" in SeriesLayout {
   live me = await Server.account.me()
   live book = await Server.promises.all(id)
@@ -52,10 +59,8 @@ view Promises(id: Text) at "/series/{id}/promises" in SeriesLayout {
       <p>
         if @is_over {
           "The series is over, so nothing more can be promised."
-        } else if @book.safe_to_sell() == 0 {
-          "The certain games are full, so no new promise would be safe."
         } else {
-          "The certain games still have room for {mentions(@book.safe_to_sell())}."
+          {room_left(@book)}
         }
       </p>
     </hgroup>

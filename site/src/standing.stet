@@ -1,7 +1,7 @@
 // The words, badges and bars that say how promises stand.
 import ../../share/best_of_seven { Side }
 import ../../share/book { Entry, Tally }
-import ../../share/planner { Placement, Standing }
+import ../../share/planner { Limit, Placement, Standing }
 
 pub fn mentions(count: Int) -> Text { count.with_noun("mention", "mentions") }
 
@@ -33,6 +33,16 @@ pub fn outlook_of(entry: Entry) -> Text {
   if not entry.is_delivered_as_cut() { return outlook(entry.placement) }
   "{entry.aired} aired of {entry.first_promised} first promised"
 }
+
+pub fn verdict(placement: Placement) -> Text { "{placement.standing.label}. {outlook(placement)}." }
+
+// How a promise would stand if a form were sent.
+pub view Preview(placement: Placement) {
+  <p class="alert {tone(placement.standing)}">{verdict(placement)}</p>
+}
+
+// This is none if the field is blank, and also if it would be refused.
+pub fn limit_in(typed: Str) -> Limit? { Limit.of(try typed.to_int()) }
 
 pub view StandingBadge(entry: Entry) {
   live color: Literal = if entry.promised == 0 { "muted" } else { tone(entry.placement.standing) }
