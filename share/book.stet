@@ -181,6 +181,21 @@ pub proof fn safe_to_sell_is_the_limit(book: Book, mentions: Size) {
   }
 }
 
+// The names of the promises, other than the one that's changed, that are safe here but not later.
+pub fn Book.undone_sales(self, later: Book, changed_id: Str) -> List<Text> {
+  claim result == @entries.filter(it => it.is_undone_in(later, changed_id)).map(it => it.name)
+
+  still_safe = Set.of(later.entries.filter(it => it.placement.standing is :safe).map(it => it.id))
+  others = @entries.filter(it => it.id != changed_id and it.placement.standing is :safe)
+  others.filter(it => not still_safe.has(it.id)).map(it => it.name)
+}
+
+pub spec fn Entry.is_undone_in(self, later: Book, changed_id: Str) -> Bool {
+  @id != changed_id
+    and @placement.standing is :safe
+    and not (any it in later.entries { it.id == @id and it.placement.standing is :safe })
+}
+
 // Where the mentions of some promises stand. Each mention is in just one of these.
 pub data Tally { aired: Int, certain: Int, uncertain: Int, unplaced: Int }
 

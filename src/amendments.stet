@@ -1,10 +1,10 @@
-// Changing a promise after it's been made. Nothing here can push another promise back.
+// Changing a promise after it's been made. Nothing here can take another promise out of Safe.
 import calls { Edit, Seen }
 import server/backend { Tx, User }
 import ../share/best_of_seven { is_over }
-import ../share/book { Balance }
-import ./access
-import ./promises { Wording }
+import ../share/book { Balance, Book }
+import ./access { Insider }
+import ./promises { Wording, is_set_up, is_true_book, open_book }
 import ./roles { Role }
 import ./state { Cut, Promise, SponsorChange, Stamp, State }
 
@@ -29,15 +29,23 @@ export mutation reword(
       and db.differs_only_in_promise(old db, series_id, id)
   }
 
-  // A seller whose form is up to date can always change the script. They can change the sponsor
-  // exactly when the series isn't over and no mention has been logged.
+  // A seller whose form is up to date can always change the script. A new sponsor is only taken
+  // if the series isn't over and no mention has been logged, and then only refused to save a sale.
   claim if user.role == (old tx).role == Role.sales.rank
       and (old db).series.row(series_id) is some(series)
       and (old db).promise(series_id, id) is some(was)
       and change.over(Wording { sponsor: was.sponsor, script: was.script }) returns typed {
-    succeeds
-      == (typed.sponsor == was.sponsor
-        or (not is_over(series.winners) and (old db).airings.count_in(:under(id)) == 0))
+    if typed.sponsor == was.sponsor {
+      succeeds
+    } else if is_over(series.winners) or (old db).airings.count_in(:under(id)) > 0 {
+      fails
+    } else {
+      succeeds or not is_set_up(old db, series_id) or undoes_a_sale(old db, db, series_id, id)
+    }
+  }
+
+  claim if succeeds and result.sponsor != (old db).promise(series_id, id)?.sponsor {
+    keeps_other_sales(old db, db, series_id, id)
   }
 
   access.permit(tx.role, :sell)
@@ -64,10 +72,51 @@ export mutation reword(
       to: wording.sponsor,
       cuts_before: saved.cuts.size,
     })
+
+    put_if_others_stay_safe(edit db, access.insider(user), series_id, id, reworded, "sponsor")
+  } else {
+    db.put_promise(series_id, id, reworded)
   }
 
-  db.put_promise(series_id, id, reworded)
   wording
+}
+
+// A refusal is shown at `field`. The store then discards the whole change, so nothing is saved.
+fn put_if_others_stay_safe(
+  edit db: State,
+  insider: Insider,
+  series_id: Str,
+  id: Str,
+  take changed: Promise,
+  field: Str,
+) {
+  before = open_book(db, insider, series_id)
+  db.put_promise(series_id, id, changed)
+  after = open_book(db, insider, series_id)
+  undone = before.undone_sales(after, id)
+  if not undone.is_empty() {
+    fail calls.invalid(
+      "That would take {undone.join(", ")} out of Safe, so nothing was saved.",
+      field: field,
+    )
+  }
+}
+
+// By the true plans for the two states, every other promise that was safe still is.
+spec fn keeps_other_sales(was: State, now: State, series_id: Str, id: Str) -> Bool {
+  any before: Book, after: Book {
+    is_true_book(before, was, series_id)
+      and is_true_book(after, now, series_id)
+      and (every it in before.entries { not it.is_undone_in(after, id) })
+  }
+}
+
+spec fn undoes_a_sale(was: State, now: State, series_id: Str, id: Str) -> Bool {
+  any before: Book, after: Book {
+    is_true_book(before, was, series_id)
+      and is_true_book(after, now, series_id)
+      and (any it in before.entries { it.is_undone_in(after, id) })
+  }
 }
 
 // This takes the new total, and not how many to remove, so the same cut can't be made twice.

@@ -4,6 +4,7 @@ import test_tabs { BrowserTab, css }
 import server/scenarios { TestClient, wait }
 import ../share/planner { Limit, in_short }
 import ./airings { air, entry_of }
+import ./amendments { change_wording, cut_to }
 import ./main { play }
 import ./people { producer, staff }
 import ./promises { book_of, column, sell }
@@ -223,5 +224,44 @@ test "a producer logs mentions beyond a promise's own limit" with scenarios {
     _ = sell(sam, id, "Acme", 4, most_per_game: 1)
     for _ in 0..2 { air(pat, id, "Acme", 1) }
     expect plans(sam, id) == ["Acme 0-1-1 Safe"]
+  })
+}
+
+// ## Someone else's sale
+
+fn undoing(names: Str) -> Text { "That would take {names} out of Safe, so nothing was saved." }
+
+test "a change of sponsor is refused while it would take another promise out of Safe"
+    with scenarios, test_tabs {
+  play(() => {
+    ((_, sam, id), lee) = (series_with(2), staff("lee", :sales))
+    (acme, _) = (sell(sam, id, "Acme", 2), sell(sam, id, "Cola", 7))
+    before = book_of(sam, id)
+    expect plans(sam, id) == ["Acme 2 Safe", "Cola 2-2-2-1 Safe"]
+    tab = lee.open_tab("/series/{id}/promises/{acme.id}")
+    tab.click("Edit wording")
+    tab.type("Sponsor's name", "Cola")
+    tab.type("Script", "Cola!")
+    tab.click("Save")
+    expect tab.texts(css(".field-error")) == [undoing("Cola")] and book_of(sam, id) == before
+
+    cut_to(sam, id, "Cola", 6)
+    tab.click("Save")
+    expect plans(sam, id) == ["Cola (no. 1) 2 Safe", "Cola (no. 2) 0-2-2-2 Safe"]
+  })
+}
+
+test "a refusal names each promise that would lose out, and one may lose its own standing"
+    with scenarios {
+  play(() => {
+    (_, sam, id) = series_with(2)
+    for (sponsor, mentions) in [("Acme", 3), ("Cola", 5), ("COLA", 1), ("cola", 2), ("Zest", 1)] {
+      _ = sell(sam, id, sponsor, mentions)
+    }
+
+    expect change_wording(sam, id, "Acme", it => { it.sponsor = "Cola" }) fails e
+      and e.message == undoing("COLA (no. 3), cola (no. 4)")
+    change_wording(sam, id, "Zest", it => { it.sponsor = "Cola" })
+    expect plans(sam, id)[4] == "Cola (no. 5) 0-0-0-0-1 At risk, held back"
   })
 }

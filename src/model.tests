@@ -119,6 +119,15 @@ fn Model.name(self, promise: Int) -> Text {
   if is_shared { "{sponsor} (no. {promise + 1})" } else { sponsor }
 }
 
+// Whether every promise but the changed one that's safe here is safe in `later` too.
+fn Model.others_stay_safe(self, later: Model, changed: Int) -> Bool {
+  for i in 0..@promises.size {
+    if i != changed and @standing(i) == "Safe" and later.standing(i) != "Safe" { return false }
+  }
+
+  true
+}
+
 // Returns false, and changes nothing, if these can't be the results.
 fn Model.set_winners(edit self, winners: List<Side>) -> Bool {
   for played in 0..winners.size {
@@ -253,8 +262,10 @@ fn reword(edit model: Model, crew: Crew, promise: Int, sponsor: Str) {
     Wording { sponsor: entry.sponsor, script: entry.script },
     Wording { sponsor, script: "{entry.script}!" },
   )
-  is_fair =
-    sponsor == was or not (has_ended(model.winners) or model.log.any(it => it.promise == promise))
+  var later = copy model
+  later.promises[promise].sponsor = sponsor
+  is_fixed = has_ended(model.winners) or model.log.any(it => it.promise == promise)
+  is_fair = sponsor == was or (not is_fixed and model.others_stay_safe(later, promise))
   rewording = Server.amendments.reword(crew.id, entry.id, change)
   expect is_accepted(() => { _ = crew.sue.send(rewording) }) == is_fair
   if is_fair and sponsor != was {
@@ -337,8 +348,12 @@ fn run_steps(steps: [Step]) {
 
     var model = Model {}
     for step in [Step.sell(0), :sell(5), :sell(2)] + steps {
+      before = copy model
       take_step(edit model, crew, step)
       compare(model, crew)
+      if step is :cut(pick, _) {
+        expect before.others_stay_safe(model, pick % model.promises.size)
+      }
     }
   })
 }
