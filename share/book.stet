@@ -17,7 +17,14 @@ pub data Ticket {
 // What a seller goes by in cutting a promise.
 pub data Balance { sponsor: Text, promised: Size, aired: Size }
 
-pub type NewTerms = cut(from: Size, to: Size) | sponsor(from: Text, to: Text)
+// What a seller goes by in changing a limit. `changes` shows one that was changed and changed back.
+pub data ShownLimit { most_per_game: Limit?, changes: Int }
+
+pub type NewTerms =
+  | cut(from: Size, to: Size)
+  | sponsor(from: Text, to: Text)
+  | limit(from: Limit?, to: Limit?)
+
 pub data Amendment { by: Text, at: Moment, terms: NewTerms }
 
 pub data Entry {
@@ -43,6 +50,11 @@ pub data Entry {
 
 pub fn Entry.balance(self) -> Balance {
   Balance { sponsor: @sponsor, promised: @promised, aired: @aired }
+}
+
+pub fn Entry.shown_limit(self) -> ShownLimit {
+  changes = @amendments.count(it => it.terms is :limit(_, _))
+  ShownLimit { most_per_game: @most_per_game, changes }
 }
 
 pub fn Entry.demand(self) -> Demand {

@@ -4,6 +4,7 @@ import server/access_test { Customer }
 import server/request_search
 import server/scenarios { TestClient, anonymous }
 import server/two_worlds
+import ../share/book { ShownLimit }
 import ./airings { air, entry_of }
 import ./main { play }
 import ./people { id_of, producer, staff }
@@ -11,7 +12,7 @@ import ./promises { Wording, sell, sold_series }
 import ./results { log_results, score_of }
 import ./schedule { change_schedule }
 import ./series { new_series }
-import ./amendments { cut_to }
+import ./amendments { cut_to, limit_to }
 
 // This finds each export by itself, so one that's added later is tried too. The whole crew works on
 // the same series, so what it checks is the roles, and that a stranger gets nothing.
@@ -46,8 +47,12 @@ test "an announcer can't tell who else has been promised what" with scenarios {
     _ = worlds.secretly_either(
       owner: sam,
       outsiders: [ava, anonymous()],
-      () => sam.post_call(Server.promises.make(id, Wording { sponsor: "Fizz", script: "a" }, 2, none)),
-      () => sam.post_call(Server.promises.make(id, Wording { sponsor: "Gulp", script: "b" }, 90, 1)),
+      () => sam.post_call(
+        Server.promises.make(id, Wording { sponsor: "Fizz", script: "a" }, 2, none)
+      ),
+      () => sam.post_call(
+        Server.promises.make(id, Wording { sponsor: "Gulp", script: "b" }, 90, 1)
+      ),
     )
     try_unguessable_calls(ava, id)
   })
@@ -71,13 +76,15 @@ test "an announcer can't tell how many promises there are, what's owed or what a
   })
 }
 
-// two_worlds makes up every other call by itself, but can't guess a whole schedule or a ticket.
+// two_worlds makes up every other call by itself, but can't guess a schedule, a ticket or a limit.
 fn try_unguessable_calls(outsider: TestClient, id: Str) {
   saved = producer().send(Server.schedule.of(id))
   ticket = entry_of(producer(), id, "Acme").ticket
+  stale = Seen.of(ShownLimit { most_per_game: 1, changes: 0 })
   for client in [copy outsider, anonymous()] {
     expect client.send(Server.schedule.save(id, Edit.of(saved, saved))) fails _
     expect client.send(Server.airings.log(Seen.of(ticket), 1)) fails _
+    expect client.send(Server.amendments.set_limit(id, ticket.promise_id, stale, 2)) fails _
   }
 }
 
@@ -115,7 +122,11 @@ fn set_up_crew(name: Str) -> Customer {
 // The generated requests are modeled on these. They leave the series one win from its end.
 fn work_on_a_series(pat: TestClient, seller: TestClient, sponsor: Str) {
   id = new_series(pat)
-  change_schedule(pat, id, it => { it.games[0].date = time.Date.parse("2027-03-01") })
+  change_schedule(pat, id, it => {
+    it.games[0].date = time.Date.parse("2027-03-01")
+    it.games[0].most_per_sponsor = 2
+  })
+
   made = sell(seller, id, sponsor, 4)
   wording = Wording { sponsor, script: made.script }
   _ = seller.send(Server.amendments.reword(id, made.id, Edit.of(wording, Wording {
@@ -124,6 +135,7 @@ fn work_on_a_series(pat: TestClient, seller: TestClient, sponsor: Str) {
   })))
 
   cut_to(seller, id, sponsor, 3)
+  limit_to(seller, id, sponsor, 2)
   air(pat, id, sponsor, 1)
   log_results(pat, id, "1121")
   pat.send(Server.results.reopen(Seen.of(score_of(pat, id))))

@@ -2,11 +2,12 @@
 import calls { Edit, Seen }
 import server/backend { Tx, User }
 import ../share/best_of_seven { is_over }
-import ../share/book { Balance, Book }
+import ../share/book { Balance, Book, ShownLimit }
+import ../share/planner { Limit }
 import ./access { Insider }
 import ./promises { Wording, is_set_up, is_true_book, open_book }
 import ./roles { Role }
-import ./state { Cut, Promise, SponsorChange, Stamp, State }
+import ./state { Cut, LimitChange, Promise, SponsorChange, Stamp, State }
 
 export mutation reword(
   user: User,
@@ -79,6 +80,70 @@ export mutation reword(
   }
 
   wording
+}
+
+// None clears the limit. The promise keeps its place in line.
+export mutation set_limit(
+  user: User,
+  edit db: State,
+  edit tx: Tx,
+  series_id: Text,
+  id: Text,
+  seen: Seen<ShownLimit>,
+  most_per_game: Limit?,
+) {
+  // Until the series is over, sales staff can change a limit that's still as they saw it. Such a
+  // change is only refused to save a sale, and no other call is accepted.
+  spec stored = (old db).promise(series_id, id)
+  spec is_fair = user.role == Role.sales.rank
+    and (old db).series.row(series_id) is some(series)
+    and not is_over(series.winners)
+    and stored is some(shown)
+    and shown.most_per_game == seen.value.most_per_game
+    and shown.limit_changes.size == seen.value.changes
+  claim if user.role == (old tx).role {
+    if is_fair {
+      succeeds or not is_set_up(old db, series_id) or undoes_a_sale(old db, db, series_id, id)
+    } else {
+      fails
+    }
+  }
+
+  // Only that promise's limit changes, with the record that `State.rules` asks for.
+  claim if succeeds and stored is some(was) {
+    if most_per_game == was.most_per_game {
+      identical(db, old db)
+    } else {
+      db.promise(series_id, id) is some(now)
+        and now == Promise { ..was, most_per_game, limit_changes: now.limit_changes }
+        and db.differs_only_in_promise(old db, series_id, id)
+        and keeps_other_sales(old db, db, series_id, id)
+    }
+  }
+
+  access.permit(tx.role, :sell)
+  insider = access.insider(user)
+  saved = access.promise(db, insider, series_id, id)
+  if is_over(access.series(db, series_id).winners) {
+    fail calls.invalid("This series is over, so the limit can't change.")
+  }
+
+  seen.check_unchanged(
+    ShownLimit { most_per_game: saved.most_per_game, changes: saved.limit_changes.size },
+    message: "This promise's limit has changed since you saw it. Check it again.",
+  )
+
+  if most_per_game == saved.most_per_game { return }
+
+  change = LimitChange {
+    made: Stamp(tx),
+    from: saved.most_per_game,
+    to: most_per_game,
+    others_before: saved.cuts.size + saved.sponsor_changes.size,
+  }
+
+  changed = Promise { ..saved, most_per_game, limit_changes: saved.limit_changes + [change] }
+  put_if_others_stay_safe(edit db, insider, series_id, id, changed, "most_per_game")
 }
 
 // A refusal is shown at `field`. The store then discards the whole change, so nothing is saved.

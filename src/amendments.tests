@@ -26,6 +26,12 @@ pub fn cut_to(seller: TestClient, id: Str, sponsor: Str, total: Int) {
   seller.send(Server.amendments.cut(id, entry.id, Seen.of(entry.balance()), total))
 }
 
+// Changes a promise's limit, from a screen that's up to date.
+pub fn limit_to(seller: TestClient, id: Str, sponsor: Str, most: Limit?) {
+  entry = entry_of(seller, id, sponsor)
+  seller.send(Server.amendments.set_limit(id, entry.id, Seen.of(entry.shown_limit()), most))
+}
+
 test "a cut makes room for newer promises, but can't add mentions or remove aired ones"
     with scenarios {
   play(() => {
@@ -111,6 +117,7 @@ test "a producer can't change a promise" with scenarios {
     (pat, _, id) = sold_series()
     acme = entry_of(pat, id, "Acme").id
     expect cut_to(pat, id, "Acme", 0) fails e and e.kind is :forbidden
+    expect limit_to(pat, id, "Acme", 1) fails e and e.kind is :forbidden
     expect pat.send(Server.amendments.reword(id, acme, Edit.of(acme_wording, acme_wording))) fails e
       and e.kind is :forbidden
   })

@@ -1,10 +1,11 @@
 // A game's most per sponsor, and a promise's most per game.
-import calls { Edit }
+import calls { Edit, Seen }
+import tasks
 import test_tabs { BrowserTab, css }
 import server/scenarios { TestClient, wait }
 import ../share/planner { Limit, in_short }
 import ./airings { air, entry_of }
-import ./amendments { change_wording, cut_to }
+import ./amendments { change_wording, cut_to, limit_to }
 import ./main { play }
 import ./people { producer, staff }
 import ./promises { book_of, column, sell }
@@ -227,6 +228,46 @@ test "a producer logs mentions beyond a promise's own limit" with scenarios {
   })
 }
 
+test "the history has each change of limit in order, even when the server's clock goes back"
+    with scenarios, test_tabs {
+  play(() => {
+    ((_, sam, id), lee) = (series_with(none), staff("lee", :sales))
+    acme = sell(sam, id, "Acme", 3)
+    wait(1h)
+    limit_to(lee, id, "Acme", 2)
+    scenarios.move_clock(-2h)
+    change_wording(sam, id, "Acme", it => { it.sponsor = "Zest" })
+    for _ in 0..2 { limit_to(sam, id, "Zest", 60) }
+    cut_to(sam, id, "Zest", 2)
+    limit_to(lee, id, "Zest", none)
+    tab = sam.open_tab("/series/{id}/promises/{acme.id}")
+    expect tab.texts(css(".history p")) == [
+      "sam promised 3 mentions",
+      "lee changed the most per game from no limit to 2",
+      "sam changed the sponsor from Acme to Zest",
+      "sam changed the most per game from 2 to 60",
+      "sam cut it from 3 to 2",
+      "lee changed the most per game from 60 to no limit",
+    ]
+    expect tab.texts(css(".history time"))[1] == "Mar 1, 2027, 10:00 AM"
+  })
+}
+
+const limit_has_changed = "This promise's limit has changed since you saw it. Check it again."
+
+test "a change from an old screen is refused, even if the limit has been changed back"
+    with scenarios {
+  play(() => {
+    (_, sam, id) = series_with(none)
+    acme = sell(sam, id, "Acme", 3, most_per_game: 1)
+    from_old_screen = Server.amendments.set_limit(id, acme.id, Seen.of(acme.shown_limit()), 3)
+    for most in [2, 1] {
+      limit_to(sam, id, "Acme", most)
+      expect sam.send(from_old_screen) fails e and e.message == limit_has_changed
+    }
+  })
+}
+
 // ## Someone else's sale
 
 fn undoing(names: Str) -> Text { "That would take {names} out of Safe, so nothing was saved." }
@@ -263,5 +304,29 @@ test "a refusal names each promise that would lose out, and one may lose its own
       and e.message == undoing("COLA (no. 3), cola (no. 4)")
     change_wording(sam, id, "Zest", it => { it.sponsor = "Cola" })
     expect plans(sam, id)[4] == "Cola (no. 5) 0-0-0-0-1 At risk, held back"
+  })
+}
+
+test "when a change of limit races a sale, whoever was told Safe stays so" with scenarios {
+  play(() => {
+    ((_, sam, id), lee) = (series_with(none), staff("lee", :sales))
+    acme = sell(sam, id, "Acme", 8, most_per_game: 2)
+    raising = Server.amendments.set_limit(id, acme.id, Seen.of(acme.shown_limit()), 3)
+    accepted = simulate(only: [], () => tasks.map_index(2, i => {
+      if i == 0 {
+        lee.post_call(raising).status() == 200
+      } else {
+        sell(sam, id, "Zest", 8, most_per_game: 2).placement.standing is :safe
+      }
+    }))
+
+    (is_raised, was_told_safe) = (accepted[0], accepted[1])
+    expect is_raised != was_told_safe
+    expect plans(sam, id)
+      == if is_raised {
+        ["Acme 3-3-2 Safe", "Zest 1-1-2-2-2 At risk, held back"]
+      } else {
+        ["Acme 2-2-2-2 Safe", "Zest 2-2-2-2 Safe"]
+      }
   })
 }

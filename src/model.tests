@@ -151,6 +151,7 @@ type Step =
   | sell_limited(extra: Pick, most: Tight)
   | cut(promise: Pick, total: Pick)
   | reword(promise: Pick, sponsor: Pick)
+  | set_limit(promise: Pick, most: Tight?)
   | air_tonight(promise: Pick)
   | air_in(promise: Pick, game: GameNumber)
   | reuse_ticket(row: Pick)
@@ -197,6 +198,7 @@ fn take_step(edit model: Model, crew: Crew, step: Step) {
     }
     :reword(pick, sponsor) =>
       reword(edit model, crew, pick % model.promises.size, sponsors[sponsor])
+    :set_limit(pick, most) => set_limit(edit model, crew, pick % model.promises.size, most)
     :air_tonight(pick) => air(edit model, crew, pick % model.promises.size, min(played + 1, 7))
     :air_in(pick, game) => air(edit model, crew, pick % model.promises.size, game)
     :reuse_ticket(pick) => if not model.log.is_empty() {
@@ -274,6 +276,19 @@ fn reword(edit model: Model, crew: Crew, promise: Int, sponsor: Str) {
   }
 }
 
+fn set_limit(edit model: Model, crew: Crew, promise: Int, most: Tight?) {
+  (entry, was) =
+    (book_of(crew.sue, crew.id).entries[promise], model.promises[promise].most_per_game)
+  (now, seen) = (most.map(it => Int(it)), Seen.of(entry.shown_limit()))
+  var later = copy model
+  later.promises[promise].most_per_game = now
+  later.promises[promise].history.push("sue: limit {was else 0} to {now else 0}")
+  is_fair = not has_ended(model.winners) and model.others_stay_safe(later, promise)
+  limiting = Server.amendments.set_limit(crew.id, entry.id, seen, most.map(it => Limit(it)))
+  expect is_accepted(() => crew.sue.send(limiting)) == is_fair
+  if is_fair and now != was { model = later }
+}
+
 fn air(edit model: Model, crew: Crew, promise: Int, game: GameNumber) {
   ticket = book_of(crew.pat, crew.id).entries[promise].ticket
   is_fair = model.owed(promise) > 0 and has_reached(model.winners, game) and model.free(game) > 0
@@ -287,6 +302,7 @@ fn in_words(amendment: Amendment) -> Text {
   match amendment.terms {
     :cut(from, to) => "{amendment.by}: {from} to {to}"
     :sponsor(from, to) => "{amendment.by}: {from} to {to}"
+    :limit(from, to) => "{amendment.by}: limit {from else 0} to {to else 0}"
   }
 }
 
@@ -396,5 +412,16 @@ test "it agrees through games' limits that a sponsor's promises share" with scen
     :set_game_limit(5, 1), :air_tonight(2), :air_tonight(2), :air_tonight(0), :take_back(1),
     :set_game_limit(1, 1), :restart, :win(:first), :air_tonight(2), :reopen, :take_back(3), :reopen,
     :set_game_limit(1, none), :cut(1, 3), :sell_limited(2, 1), :air_tonight(3),
+  ])
+}
+
+test "it agrees through changes of limit among cuts and changes of sponsor" with scenarios {
+  set_time_limit(2m)
+  run_steps([
+    :set_limit(1, 2), :cut(1, 5), :set_limit(1, 1), :reword(1, 0), :set_limit(1, 1),
+    :set_limit(2, 2), :cut(1, 4), :reword(1, 3), :sell_limited(1, 1), :set_limit(1, none),
+    :set_limit(1, 2), :restart, :set_limit(2, 1), :set_limit(0, 1), :set_game_limit(1, 1),
+    :reword(0, 3), :air_tonight(1), :win(:first), :win(:first), :win(:first), :win(:first),
+    :set_limit(1, 3), :reopen, :set_limit(1, 3),
   ])
 }

@@ -141,6 +141,11 @@ fn amendments_of(db: State, promise: Promise) -> List<Amendment> {
     amendments.insert(change.cuts_before + changes_before, shown)
   }
 
+  for changes_before, change in promise.limit_changes {
+    shown = amendment(db, change.made, :limit(change.from, change.to))
+    amendments.insert(change.others_before + changes_before, shown)
+  }
+
   amendments
 }
 

@@ -49,6 +49,9 @@ pub data Cut { made: Stamp, from: Size, to: Size }
 // back.
 pub data SponsorChange { made: Stamp, from: SponsorName, to: SponsorName, cuts_before: Size }
 
+// `others_before` counts the promise's earlier cuts and changes of sponsor, for the same reason.
+pub data LimitChange { made: Stamp, from: Limit?, to: Limit?, others_before: Size }
+
 pub data Promise {
   sponsor: SponsorName,
   script: Script,
@@ -58,6 +61,7 @@ pub data Promise {
   cuts: List<Cut> = [],
   sponsor_changes: List<SponsorChange> = [],
   most_per_game: Limit? = none,
+  limit_changes: List<LimitChange> = [],
 } where aired <= promised
 
 pub fn Promise.first_sponsor(self) -> SponsorName { @sponsor_changes.first()?.from else @sponsor }

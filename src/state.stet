@@ -220,6 +220,14 @@ pub State is saved_state.Stored {
 
     kept_originals = tx.keeps_rule("what was first promised is never lost", keeps_the_original)
     proved require kept_originals
+
+    limits_are_recorded = promises.all_changes(before.promises, (_, was, now) => {
+      records_its_limit(was?.read(reader), now?.read(reader), tx)
+    })
+
+    kept_limit_changes =
+      tx.keeps_rule("each change of limit is recorded, with who made it", limits_are_recorded)
+    proved require kept_limit_changes
   }
 
   // These run after every change too, and a new release tests them on the rows that it starts with.
@@ -306,6 +314,7 @@ pub fn has_same_terms(was: Promise?, now: Promise?) -> Bool {
     and later.cuts == earlier.cuts
     and later.sponsor_changes == earlier.sponsor_changes
     and later.most_per_game == earlier.most_per_game
+    and later.limit_changes == earlier.limit_changes
 }
 
 // A promise's cuts gain a line when its total changes, and are otherwise left alone.
@@ -329,4 +338,22 @@ fn records_its_sponsor(was: Promise?, now: Promise?, tx: saved_state.Tx) -> Bool
   }
 
   later.sponsor_changes == earlier.sponsor_changes + [change]
+}
+
+// And for its changes of limit.
+fn records_its_limit(was: Promise?, now: Promise?, tx: saved_state.Tx) -> Bool {
+  later = now else return true
+  earlier = was else return later.limit_changes.is_empty()
+  if later.most_per_game == earlier.most_per_game {
+    return later.limit_changes == earlier.limit_changes
+  }
+
+  change = LimitChange {
+    made: Stamp(tx),
+    from: earlier.most_per_game,
+    to: later.most_per_game,
+    others_before: earlier.cuts.size + earlier.sponsor_changes.size,
+  }
+
+  later.limit_changes == earlier.limit_changes + [change]
 }

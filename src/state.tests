@@ -9,6 +9,7 @@ const anns_cut = Cut { made: stamp, from: 3, to: 2 }
 const cut_acme = Promise { ..acme, promised: 2, aired: 1, cuts: [anns_cut] }
 const anns_change = SponsorChange { made: stamp, from: "Bolt", to: "Volt", cuts_before: 0 }
 const volt = Promise { ..acme, sponsor: "Volt", sponsor_changes: [anns_change] }
+const anns_limit = LimitChange { made: stamp, from: none, to: 2, others_before: 0 }
 
 // Game 1 is over, and one of Acme's mentions has aired in Game 2.
 fn sample_state() -> State {
@@ -226,6 +227,28 @@ test "an earlier change of sponsor stays in the record, even if the name is chan
     == "each change of sponsor is recorded, with who made it"
 }
 
+test "each change of limit is recorded with who made it, and stays in the record" {
+  rule = "each change of limit is recorded, with who made it"
+  limited = Promise { ..acme, sponsor: "Bolt", most_per_game: 2, limit_changes: [anns_limit] }
+  expect broken_rule(:sales, db => db.put_promise("finals", "bolt", limited)) is none
+  expect broken_rule(:sales, db => db.put_promise("finals", "new", limited)) == rule
+
+  var was_limited = sample_state()
+  was_limited.put_promise("finals", "bolt", limited)
+  record: List<LimitChange> = each(
+    [],
+    [anns_limit, anns_limit],
+    [LimitChange { ..anns_limit, made: Stamp { ..stamp, by: "bo" } }],
+    [LimitChange { ..anns_limit, from: 1 }],
+    [LimitChange { ..anns_limit, to: 3 }],
+    [LimitChange { ..anns_limit, others_before: 1 }],
+  )
+  forged = Promise { ..limited, limit_changes: record }
+  for before in [sample_state(), was_limited] {
+    expect broken_rule_from(before, :sales, db => db.put_promise("finals", "bolt", forged)) == rule
+  }
+}
+
 test "a new promise joins the back of its own series' line" {
   var two_series = sample_state()
   two_series.series.put("earlier", finals)
@@ -262,6 +285,7 @@ test "a producer can't change any one of a promise's terms" {
     Promise { ..bolt, cuts: [anns_cut] },
     Promise { ..bolt, sponsor_changes: [anns_change] },
     Promise { ..bolt, most_per_game: 2 },
+    Promise { ..bolt, limit_changes: [anns_limit] },
   )
   expect broken_rule(:producer, db => db.put_promise("finals", "bolt", changed))
     == "only sales staff enter or change a promise"

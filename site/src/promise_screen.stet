@@ -5,6 +5,7 @@ import locale
 import widgets/menus
 import ../../share/best_of_seven { games_reached, most_games }
 import ../../share/book { Book, Entry }
+import ../../share/planner { Limit }
 import ../../src/account
 import ../../src/airings
 import ../../src/promises
@@ -111,6 +112,10 @@ view GamesCard(book: Book, entry: Entry) {
   </div>
 }
 
+fn figure(limit: Limit?) -> Text {
+  if limit is some(most) { "{most}" } else { "no limit" }
+}
+
 view HistoryCard(entry: Entry) {
   <div class="card stack">
     <h2>"History"</h2>
@@ -128,6 +133,8 @@ view HistoryCard(entry: Entry) {
               match amendment.terms {
                 :cut(from, to) => "{amendment.by} cut it from {from} to {to}"
                 :sponsor(from, to) => "{amendment.by} changed the sponsor from {from} to {to}"
+                :limit(from, to) =>
+                  "{amendment.by} changed the most per game from {figure(from)} to {figure(to)}"
               }
             </p>
             <small><time>{locale.date_time(amendment.at)}</time></small>
