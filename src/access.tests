@@ -4,7 +4,6 @@ import server/access_test { Customer }
 import server/request_search
 import server/scenarios { TestClient, anonymous }
 import server/two_worlds
-import ../share/book { ShownLimit }
 import ./airings { air, entry_of }
 import ./main { play }
 import ./people { id_of, producer, staff }
@@ -79,12 +78,15 @@ test "an announcer can't tell how many promises there are, what's owed or what a
 // two_worlds makes up every other call by itself, but can't guess a schedule, a ticket or a limit.
 fn try_unguessable_calls(outsider: TestClient, id: Str) {
   saved = producer().send(Server.schedule.of(id))
-  ticket = entry_of(producer(), id, "Acme").ticket
-  stale = Seen.of(ShownLimit { most_per_game: 1, changes: 0 })
+  acme = entry_of(producer(), id, "Acme")
   for client in [copy outsider, anonymous()] {
     expect client.send(Server.schedule.save(id, Edit.of(saved, saved))) fails _
-    expect client.send(Server.airings.log(Seen.of(ticket), 1)) fails _
-    expect client.send(Server.amendments.set_limit(id, ticket.promise_id, stale, 2)) fails _
+    expect client.send(Server.airings.log(Seen.of(acme.ticket), 1)) fails _
+
+    // A seller may do this, and two_worlds compares the replies.
+    _ = client.post_call(
+      Server.amendments.set_limit(id, acme.id, Seen.of(acme.shown_limit()), none)
+    )
   }
 }
 
