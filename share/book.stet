@@ -160,6 +160,20 @@ pub fn Book.try_promise(self, sponsor: Str, mentions: Size, most_per_game: Limit
   planner.plan(@winners, @free, @limits, demands)[@entries.size]
 }
 
+// Where the promise at this index would go if it had this limit.
+pub fn Book.try_limit(self, at: Size, most_per_game: Limit?) -> Placement {
+  require at < @entries.size
+
+  spec changed = @demands().with_item_at(at, Demand { ..@entries[at].demand(), most_per_game })
+  claim if @is_planned() {
+    result.is_placed_after(@placements()[..at], @winners, @free, @limits, changed)
+  }
+
+  var demands = @entries.map(entry => entry.demand())
+  demands[at].most_per_game = most_per_game
+  planner.plan(@winners, @free, @limits, demands)[at]
+}
+
 // How many slots are open in the certain games, whatever the limits.
 pub fn Book.open_certain_slots(self) -> Int {
   spec certain_slots = slots_within(@winners, @free, certain_games(@winners))

@@ -24,12 +24,14 @@ fn plans(client: TestClient, id: Str) -> List<Text> {
   book_of(client, id).entries.map(it => "{it.name} {in_short(it.placement)}")
 }
 
+fn previewed(tab: BrowserTab) -> Text { tab.texts(css("dialog [role=status]")).join("") }
+
 // Fills in New promise.
 fn preview(tab: BrowserTab, sponsor: Str, mentions: Str, limit: Str) -> Text {
   tab.type("Mentions promised", mentions)
   tab.type("Most per game", limit)
   tab.type("Sponsor", sponsor)
-  tab.texts(css("dialog [role=status]")).join("")
+  previewed(tab)
 }
 
 const out_of_range = "Enter a whole number from 1 to 60, or leave it blank."
@@ -228,6 +230,92 @@ test "a producer logs mentions beyond a promise's own limit" with scenarios {
   })
 }
 
+fn limit_form(seller: TestClient, id: Str, sponsor: Str) -> BrowserTab {
+  tab = seller.open_tab("/series/{id}/promises/{entry_of(seller, id, sponsor).id}")
+  tab.click("Change limit")
+  tab
+}
+
+fn save_limit(tab: BrowserTab, typed: Str) {
+  tab.type("Most per game", typed)
+  tab.click("Save")
+}
+
+test "a limit is changed in place, but not from a form that shows an older one"
+    with scenarios, test_tabs {
+  play(() => {
+    ((pat, sam, id), lee) = (series_with(none), staff("lee", :sales))
+    _ = (sell(sam, id, "Acme", 8, most_per_game: 1), sell(sam, id, "Zest", 5))
+    (sams, lees) = (limit_form(sam, id, "Acme"), limit_form(lee, id, "Acme"))
+    expect lees.value("Most per game") == "1"
+    expect previewed(lees)
+      == "No room. 1 mention won't fit, even in seven games. Held back by a limit."
+    sams.type("Most per game", "3")
+    lees.type("Most per game", "2")
+    expect previewed(lees) == "Safe. Done by Game 4."
+
+    // Sam's change is either on its way already, or is sent once the page has heard of Lee's.
+    is_on_its_way = each(true, false)
+    if is_on_its_way {
+      sams.set_network(:late_request(2s))
+      sams.click("Save")
+    }
+
+    lees.click("Save")
+    wait(5s)
+    if not is_on_its_way { sams.click("Save") }
+    expect sams.has_text(css("dialog"), "changed since") and sams.value("Most per game") == "3"
+    expect plans(sam, id) == ["Acme 2-2-2-2 Safe", "Zest 2-2-1 Safe"]
+
+    set_game_limit(pat, id, 1, 1)
+    before = book_of(sam, id)
+    expect plans(sam, id) == ["Acme 1-2-2-2-1 At risk, held back", "Zest 1-2-2 Safe"]
+    scenarios.kill()
+    scenarios.start([])
+    lees.reload()
+    expect book_of(sam, id) == before and lees.is_visible("At most 2 a game")
+    expect lees.texts(css(".history p"))
+      == ["sam promised 8 mentions", "lee changed the most per game from 1 to 2"]
+  })
+}
+
+test "a limit is set and cleared, and a figure that doesn't fit is refused"
+    with scenarios, test_tabs {
+  play(() => {
+    (_, sam, id) = series_with(none)
+    _ = sell(sam, id, "Acme", 8)
+    tab = limit_form(sam, id, "Acme")
+    expect tab.value("Most per game") == "" and previewed(tab) == "Safe. Done by Game 2."
+    for (wrong, reason) in bad_limits {
+      save_limit(tab, wrong)
+      expect tab.texts(css(".field-error")) == [reason] and previewed(tab) == ""
+    }
+
+    save_limit(tab, "3")
+    expect plans(sam, id) == ["Acme 3-3-2 Safe"] and tab.is_visible("At most 3 a game")
+    tab.click("Change limit")
+    save_limit(tab, "")
+    expect plans(sam, id) == ["Acme 4-4 Safe"] and tab.count(css(".most-per-game")) == 0
+  })
+}
+
+test "a limit can't change once the series is over, and no longer holds anything back"
+    with scenarios, test_tabs {
+  play(() => {
+    (pat, sam, id) = series_with(none)
+    _ = sell(sam, id, "Acme", 3, most_per_game: 1)
+    tab = limit_form(sam, id, "Acme")
+    expect not pat.open_tab(tab.address()).is_visible("Change limit")
+    log_results(pat, id, "1111")
+    wait(5s)
+    save_limit(tab, "2")
+    expect tab.is_visible("This series is over, so the limit can't change.")
+    tab.click("Cancel")
+    expect tab.texts(css("hgroup p")) == ["At most 1 a game", "Short 3 mentions never aired"]
+    expect not tab.is_visible("Change limit")
+  })
+}
+
 test "the history has each change of limit in order, even when the server's clock goes back"
     with scenarios, test_tabs {
   play(() => {
@@ -271,6 +359,36 @@ test "a change from an old screen is refused, even if the limit has been changed
 // ## Someone else's sale
 
 fn undoing(names: Str) -> Text { "That would take {names} out of Safe, so nothing was saved." }
+
+test "a change of limit can cost a promise its own standing, but not another's"
+    with scenarios, test_tabs {
+  play(() => {
+    (_, sam, id) = series_with(none)
+    for sponsor in ["Acme", "Zest"] { _ = sell(sam, id, sponsor, 8, most_per_game: 2) }
+    before = book_of(sam, id)
+    expect plans(sam, id) == ["Acme 2-2-2-2 Safe", "Zest 2-2-2-2 Safe"]
+    tab = limit_form(sam, id, "Acme")
+    for typed in ["3", ""] {
+      save_limit(tab, typed)
+      expect tab.texts(css(".field-error")) == [undoing("Zest")] and book_of(sam, id) == before
+    }
+
+    tab.type("Most per game", "1")
+    expect previewed(tab).starts_with("No room.")
+    tab.click("Save")
+    expect plans(sam, id) == ["Acme 1-1-1-1-1-1-1 No room, held back", "Zest 2-2-2-2 Safe"]
+  })
+}
+
+test "lowering a limit is refused too, if it would take the later slots that another needs"
+    with scenarios {
+  play(() => {
+    (pat, sam, id) = series_with(none)
+    schedule.set_slots(pat, id, 4, 1)
+    _ = (sell(sam, id, "Acme", 4, most_per_game: 2), sell(sam, id, "Zest", 4, most_per_game: 1))
+    expect limit_to(sam, id, "Acme", 1) fails e and e.message == undoing("Zest")
+  })
+}
 
 test "a change of sponsor is refused while it would take another promise out of Safe"
     with scenarios, test_tabs {

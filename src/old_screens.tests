@@ -4,11 +4,11 @@ import calls { Seen }
 import test_tabs { BrowserTab, css }
 import server/scenarios { TestClient, wait }
 import ./airings { air, entry_of, play_games }
-import ./amendments { change_wording, cut_to }
+import ./amendments { change_wording, cut_to, limit_to }
 import ./main { play }
 import ./promises { book_of, column, sold_series }
 import ./results { log_results, score_of }
-import ./schedule { set_slots }
+import ./schedule { set_game_limit, set_slots }
 import ./series { swap_teams }
 
 data Crew { pat: TestClient, sam: TestClient, id: Text }
@@ -25,6 +25,7 @@ table Decision | last_press: Str     | meaning: Str {
   log_airing   | "In Game 2"         | "Bolt aired in Game 2"
   take_back    | "Take it back"      | "Acme's airing 1 was taken back"
   withdraw     | "Cut promise"       | "Bolt was cut from 5 to 0"
+  limit        | "Save"              | "Bolt's limit went from 0 to 2"
   log_result   | "Ridge won"         | "Ridge won Game 2"
   give_game    | "Change the result" | "Ridge won Game 1"
   reopen       | "Reopen it"         | "Game 1 has no result"
@@ -39,20 +40,24 @@ fn begin(crew: Crew, decision: Decision) -> BrowserTab {
     :log_airing => (bolt, ["Log an airing"])
     :take_back => ("/log", ["Take back airing 1 of Acme"])
     :withdraw => (bolt, ["Cut or withdraw"])
+    :limit => (bolt, ["Change limit"])
     :log_result => ("", ["Log the result"])
     :give_game => ("", ["Correct a result", "Give Game 1 to Ridge"])
     :reopen => ("", ["Correct a result", "Reopen Game 1"])
   }
 
-  tab = (if decision is :withdraw { sam } else { pat }).open_tab("/series/{id}{screen}")
+  tab = (if decision is :withdraw | :limit { sam } else { pat }).open_tab("/series/{id}{screen}")
   for press in presses { tab.click(press) }
   if decision is :withdraw { tab.type("New total", "0") }
+  if decision is :limit { tab.type("Most per game", "2") }
   tab
 }
 
 table Change    | is_harmless: Bool {
   new_script    | true
   more_slots    | true
+  game_limit    | true
+  new_limit     | false
   new_sponsor   | false
   cut           | false
   airing        | false
@@ -69,6 +74,8 @@ fn make_change(crew: Crew, change: Change) {
   match change {
     :new_script => change_wording(sam, id, "Bolt", it => { it.script = "Bolt!" })
     :more_slots => set_slots(pat, id, 2, 9)
+    :game_limit => set_game_limit(pat, id, 2, 1)
+    :new_limit => limit_to(sam, id, "Bolt", 1)
     :new_sponsor => change_wording(sam, id, "Bolt", it => { it.sponsor = "Zest" })
     :cut => cut_to(sam, id, "Bolt", 3)
     :airing => air(pat, id, "Bolt", 2)
@@ -95,6 +102,11 @@ fn facts(crew: Crew) -> List<Text> {
     for amendment in entry.amendments {
       if amendment.terms is :cut(from, to) {
         found.push("{entry.sponsor} was cut from {from} to {to}")
+      }
+
+      // A limit is the promise's, whoever its sponsor is by then.
+      if amendment.terms is :limit(from, to) {
+        found.push("{entry.first_sponsor}'s limit went from {from else 0} to {to else 0}")
       }
     }
   }

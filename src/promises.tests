@@ -273,6 +273,7 @@ test "a click beside a form's dialog doesn't lose what was typed, and Escape sti
     (person, address, button, field): (TestClient, Text, Text, Text) = each(
       (sam, "/series/{id}", "New promise", "Script"),
       (sam, acme, "Edit wording", "Script"),
+      (sam, acme, "Change limit", "Most per game"),
       (sam, acme, "Cut or withdraw", "New total"),
       (pat, "/", "New series", "First team"),
       (pat, "/people", "Invite someone", "Their name"),

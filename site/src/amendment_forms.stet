@@ -1,27 +1,37 @@
-// The forms in which sales staff reword a promise or cut it.
+// The forms in which sales staff reword a promise, change its limit or cut it.
 import calls
 import editing { Draft }
 import icons { Icon }
-import ../../share/book { Entry }
+import ../../share/best_of_seven
+import ../../share/book { Book, Entry }
 import ../../src/amendments
 import ../../src/promises { Wording }
 import ./layout { Field, FormButtons, Modal }
+import ./standing { Preview, limit_in }
 
-pub view Amendments(series_id: Text, entry: Entry, is_over: Bool) {
+pub view Amendments(series_id: Text, book: Book, entry: Entry) {
+  live is_over = best_of_seven.is_over(book.winners)
   var is_rewording = false
+  var is_limiting = false
   var is_cutting = false
 
   <button on.click={@is_rewording = true}><Icon name={icons.pencil}/>"Edit wording"</button>
-  if entry.owed > 0 and not is_over {
+  if not @is_over {
+    <button on.click={@is_limiting = true}><Icon name={icons.gauge}/>"Change limit"</button>
+  }
+  if entry.owed > 0 and not @is_over {
     <button on.click={@is_cutting = true}><Icon name={icons.scissors}/>"Cut or withdraw"</button>
   }
   if @is_rewording {
     <WordingForm
       series_id={series_id}
       entry={entry}
-      is_over={is_over}
+      is_over={@is_over}
       on.close={@is_rewording = false}
     />
+  }
+  if @is_limiting {
+    <LimitForm series_id={series_id} book={book} entry={entry} on.close={@is_limiting = false}/>
   }
   if @is_cutting {
     <CutForm series_id={series_id} entry={entry} on.close={@is_cutting = false}/>
@@ -55,6 +65,44 @@ view WordingForm(series_id: Text, entry: Entry, is_over: Bool, on.close) {
         <p class="muted">"The series is over, so only the script can change."</p>
       }
       <div><label>"Script" <textarea rows="4" value={edit @draft.script}></textarea></label></div>
+      <FormButtons submit="Save" on.cancel={on.close()}/>
+    </form>
+  </Modal>
+}
+
+view LimitForm(series_id: Text, book: Book, entry: Entry, on.close) {
+  live decision = calls.deciding_on(entry.shown_limit())
+  live saved: Text = if entry.most_per_game is some(most) { "{most}" } else { "" }
+  var typed: Text? = none
+
+  <Modal title="Change the limit for {entry.name}" on.close={on.close()}>
+    <form
+      on.submit={
+        await Server.amendments.set_limit(series_id, entry.id, @decision.seen, form)
+        on.close()
+      }
+    >
+      <p>
+        if entry.most_per_game is some(most) {
+          "It has at most {most} a game. Leave this blank for no limit."
+        } else {
+          "It has no limit of its own."
+        }
+      </p>
+      <Field
+        label="Most per game"
+        name="most_per_game"
+        type="number"
+        placeholder="No limit"
+        value={@saved}
+        on.input={@typed = value}
+      />
+      <div role="status">
+        text = @typed else @saved
+        if limit_in(text) is not none or text.is_blank() {
+          <Preview placement={book.try_limit(entry.place - 1, limit_in(text))}/>
+        }
+      </div>
       <FormButtons submit="Save" on.cancel={on.close()}/>
     </form>
   </Modal>
