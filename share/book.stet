@@ -1,8 +1,10 @@
 // A series' promises and the plan for them, as producers and sales staff are shown it.
+part book_proof
+
 import time
 import unicode
-import ./best_of_seven { GameNumber, Side, certain_games }
-import ./planner { Demand, GameLimits, Limit, PerGame, Placement, slots_within, within }
+import ./best_of_seven { GameNumber, Side, certain_games, most_games }
+import ./planner { Demand, GameLimits, Limit, PerGame, Placement, Plan, slots_within, within }
 
 // What a producer hands in to log a promise's next airing. Each number works once, which is why an
 // old screen can't pay off a mention twice. `sponsor` and `tonight` are as the screen showed them.
@@ -109,12 +111,51 @@ pub data Book {
 
 // Each promise has the placement that its place in line and the limits give it. The claims on a
 // book's figures start from this, and it's proved of every book that the server sends.
-pub spec fn Book.is_planned(self) -> Bool {
-  planner.is_plan(@placements(), @winners, @free, @limits, @demands())
+pub spec fn Book.is_planned(self) -> Bool { @plan().is_right() }
+
+pub spec fn Book.plan(self) -> Plan {
+  Plan {
+    winners: @winners,
+    free: @free,
+    limits: @limits,
+    demands: @demands(),
+    placements: @placements(),
+  }
 }
 
 pub spec fn Book.placements(self) -> [Placement] { @entries.map(it => it.placement) }
 pub spec fn Book.demands(self) -> [Demand] { @entries.map(it => it.demand()) }
+
+// The harm that must never happen: a sponsor is heard more often in a game than was agreed. Only
+// what has aired can be past a limit, and then the plan adds nothing to it.
+pub proof fn the_plan_keeps_to_the_limits(book: Book, sponsor_key: Text, game: Size) {
+  require book.is_planned() and game < 7
+
+  spec aired =
+    book.entries.sum(it => if it.sponsor_key == sponsor_key { it.aired_by_game[game] } else { 0 })
+  spec planned = book.entries.sum(it => if it.sponsor_key == sponsor_key {
+    it.placement.by_game[game]
+  } else {
+    0
+  })
+
+  claim if book.limits[game] is some(most) { planned == 0 or aired + planned <= most }
+  claim every it in book.entries {
+    if it.most_per_game is some(most) and it.placement.by_game[game] > 0 {
+      it.aired_by_game[game] + it.placement.by_game[game] <= most
+    }
+  }
+
+  counts_what_aired(book, sponsor_key, game, book.entries.size)
+  oldest_keep_to_the_limit(book, sponsor_key, game, book.entries.size)
+  prove every i, it in book.entries {
+    if it.most_per_game is some(most) and it.placement.by_game[game] > 0 {
+      it.aired_by_game[game] + it.placement.by_game[game] <= most
+    }
+  } by {
+    planner.one_turn(book.plan(), i, game)
+  }
+}
 
 // A game's list, which has the promises that have aired in it or are still to.
 pub fn Book.entries_in(self, game: GameNumber) -> List<Entry> {
@@ -157,7 +198,17 @@ pub fn Book.try_promise(self, sponsor: Str, mentions: Size, most_per_game: Limit
   var demand = Demand { sponsor_key: none, owed: mentions, most_per_game }
   if not sponsor.is_blank() { demand.sponsor_key = unicode.name_key(sponsor) }
   demands = @entries.map(entry => entry.demand()) + [demand]
-  planner.plan(@winners, @free, @limits, demands)[@entries.size]
+  placements = planner.plan(@winners, @free, @limits, demands)
+  prove if @is_planned() { placements[..@entries.size] == @placements() } by {
+    planner.a_sale_moves_nobody(
+      @plan(),
+      Plan { ..@plan(), demands, placements },
+      demands[@entries.size],
+    )
+  }
+
+  prove demands == with_it
+  placements[@entries.size]
 }
 
 // Where the promise at this index would go if it had this limit.
@@ -171,7 +222,14 @@ pub fn Book.try_limit(self, at: Size, most_per_game: Limit?) -> Placement {
 
   var demands = @entries.map(entry => entry.demand())
   demands[at].most_per_game = most_per_game
-  planner.plan(@winners, @free, @limits, demands)[at]
+  placements = planner.plan(@winners, @free, @limits, demands)
+  prove demands == changed
+  prove if @is_planned() { placements[..at] == @placements()[..at] } by {
+    planner.same_airings(@demands(), demands, demands.size)
+    planner.oldest_are_alike(@plan(), Plan { ..@plan(), demands, placements }, at)
+  }
+
+  placements[at]
 }
 
 // How many slots are open in the certain games, whatever the limits.
@@ -181,9 +239,21 @@ pub fn Book.open_certain_slots(self) -> Int {
     result == certain_slots - @entries.sum(it => it.placement.certain)
   }
 
-  tonight = best_of_seven.tonight(@winners) else return 0
+  prove if @is_planned() {
+    @plan().left_within(@entries.size, min(certain_games(@winners), 7))
+      == certain_slots - @entries.sum(it => it.placement.certain)
+  } by {
+    certain_slots_add_up(self)
+  }
+
   var open = 0
-  for game in tonight..=certain_games(@winners) { open += @open_in(game) }
+  for game in 0..min(certain_games(@winners), most_games) {
+    invariant open == @plan().left_within(@entries.size, game)
+
+    prove @entries.sum(it => it.planned_in(game + 1)) == @placements().sum(it => it.by_game[game])
+    if game >= @winners.size and not best_of_seven.is_over(@winners) { open += @open_in(game + 1) }
+  }
+
   open
 }
 
@@ -191,20 +261,28 @@ pub fn Book.open_certain_slots(self) -> Int {
 pub fn Book.safe_to_sell(self) -> Int {
   // That's all of each certain game's open slots, as far as its limit goes.
   claim if @is_planned() {
-    result == range_list(0, min(certain_games(@winners), 7)).sum(game => {
-      planner.capped(planner.slots_left(@placements(), @winners, @free, game), @limits[game], 0)
-    })
+    result == planner.open_to_one_sponsor(
+      @placements(),
+      @winners,
+      @free,
+      @limits,
+      min(certain_games(@winners), 7),
+    )
   }
 
-  @try_promise("", @free.sum(), none).certain
+  largest = @try_promise("", @free.sum(), none)
+  proof if @is_planned() { a_new_sponsors_share(self, @free.sum(), largest) }
+  largest.certain
 }
 
 // A seller who keeps to that figure is never let down by it, and it never costs them a safe sale.
 pub proof fn safe_to_sell_is_the_limit(book: Book, mentions: Size) {
   require book.is_planned()
-  claim if book.safe_to_sell() returns most {
-    (book.try_promise("", mentions, none).standing is :safe) == (0 < mentions <= most)
+  claim if book.safe_to_sell() returns most and book.try_promise("", mentions, none) returns it {
+    (it.standing is :safe) == (0 < mentions <= most)
   }
+
+  if book.try_promise("", mentions, none) returns it { a_new_sponsors_share(book, mentions, it) }
 }
 
 // The names of the promises, other than the one that's changed, that are safe here but not later.
@@ -212,8 +290,17 @@ pub fn Book.undone_sales(self, later: Book, changed_id: Str) -> List<Text> {
   claim result == @entries.filter(it => it.is_undone_in(later, changed_id)).map(it => it.name)
 
   still_safe = Set.of(later.entries.filter(it => it.placement.standing is :safe).map(it => it.id))
-  others = @entries.filter(it => it.id != changed_id and it.placement.standing is :safe)
-  others.filter(it => not still_safe.has(it.id)).map(it => it.name)
+  undone = @entries.filter(it => {
+    it.id != changed_id and it.placement.standing is :safe and not still_safe.has(it.id)
+  })
+
+  prove every it in @entries {
+    still_safe.has(it.id)
+      == (any other in later.entries { other.id == it.id and other.placement.standing is :safe })
+  }
+
+  prove undone == @entries.filter(it => it.is_undone_in(later, changed_id))
+  undone.map(it => it.name)
 }
 
 pub spec fn Entry.is_undone_in(self, later: Book, changed_id: Str) -> Bool {
@@ -260,22 +347,19 @@ pub proof fn tally_follows_the_slots(book: Book) {
   spec tally = Tally(book.entries)
   spec certain_slots = slots_within(book.winners, book.free, certain_games(book.winners))
   claim tally.owed() == owed and tally.certain <= min(owed, certain_slots)
-  claim if planner.has_no_limits(book.limits, book.demands()) {
+  claim if book.plan().has_no_limits() {
     tally.certain == min(owed, certain_slots)
       and tally.unplaced == max(0, owed - slots_within(book.winners, book.free, 7))
   }
 
-  if planner.has_no_limits(book.limits, book.demands()) {
-    oldest_fill_the_slots(book, book.entries.size, certain_games(book.winners))
-    oldest_fill_the_slots(book, book.entries.size, 7)
+  certain_slots_add_up(book)
+  mentions_add_up(book, book.entries.size)
+  if book.plan().has_no_limits() {
+    planner.oldest_fill_the_line(
+      book.plan(),
+      book.entries.size,
+      min(certain_games(book.winners), 7),
+    )
+    planner.oldest_fill_the_line(book.plan(), book.entries.size, 7)
   }
-}
-
-proof fn oldest_fill_the_slots(book: Book, oldest: Size, games: Int) {
-  require book.is_planned() and oldest <= book.entries.size and games >= 0
-  require planner.has_no_limits(book.limits, book.demands())
-  claim book.entries[..oldest].sum(it => within(it.placement.by_game, games))
-    == min(book.entries[..oldest].sum(it => it.owed), slots_within(book.winners, book.free, games))
-
-  if oldest > 0 { oldest_fill_the_slots(book, oldest - 1, games) }
 }

@@ -1,4 +1,6 @@
 // Fits the mentions that are owed into the games that are left, oldest promise first.
+part planner_proof
+
 import ./best_of_seven { GameNumber, Side, certain_games, is_over, most_games }
 
 // A count of mentions or of slots for each game, with Game 1's at index 0.
@@ -69,11 +71,30 @@ pub fn plan(
 
   var room = usable_slots(winners, free), used = aired_by_sponsor(demands)
   var placements = List<Placement>()
-  for demand in demands {
+  for i, demand in demands {
+    invariant placements.size == i
+    invariant every at in 0..i {
+      placements[at].is_placed_after(placements[..at], winners, free, limits, demands)
+    }
+
+    invariant every game in 0..7 {
+      room[game] == slots_left(placements, winners, free, game)
+        and placements.sum(it => it.by_game[game]) <= free[game]
+    }
+
+    invariant every sponsor: Text? {
+      every game in 0..7 {
+        (used.get(sponsor) else no_mentions)[game] == used_by(sponsor, demands, placements, game)
+      }
+    }
+
     so_far = used.get(demand.sponsor_key) else no_mentions
     placement = place(winners, edit room, demand.owed, allowance(demand, limits, so_far))
+    prove placement.is_placed_after(placements, winners, free, limits, demands)
     used[demand.sponsor_key] = plus(so_far, placement.by_game)
+    spec older = placements
     placements.push(placement)
+    prove placements[..i] == older
   }
 
   placements
@@ -97,24 +118,77 @@ pub proof fn safe_promises_outlast_any_ending(
   best_of_seven.certain_games_are_played(whole_series, played)
 }
 
-// Where nobody has set a limit, each promise takes the slots that follow the older ones'.
-pub proof fn without_limits_is_one_line(
-  placements: [Placement],
+// What `plan` was given, and its placements. The rules below are about those that follow `is_plan`.
+pub spec data Plan {
   winners: [Side],
   free: PerGame,
   limits: GameLimits,
   demands: [Demand],
-) {
-  require is_plan(placements, winners, free, limits, demands) and has_no_limits(limits, demands)
-  claim every i, it in placements {
-    it.is_in_line(winners, free, demands[..i].sum(older => older.owed), demands[i].owed)
-      and not it.is_held_back
+  placements: [Placement],
+} where winners.size <= Size.max_items() and demands.size <= Size.max_items()
+
+pub spec fn Plan.is_right(self) -> Bool { is_plan(@placements, @winners, @free, @limits, @demands) }
+
+pub spec fn Plan.has_same_games(self, other: Plan) -> Bool {
+  @winners == other.winners and @free == other.free and @limits == other.limits
+}
+
+// A new promise moves no older one.
+pub proof fn a_sale_moves_nobody(before: Plan, after: Plan, sale: Demand) {
+  require before.is_right() and after.is_right() and before.has_same_games(after)
+  require after.demands == before.demands + [sale]
+    and (every game in 0..7 { sale.aired[game] == 0 })
+  claim after.placements[..before.placements.size] == before.placements
+
+  prove every sponsor: Text? {
+    every game in 0..7 {
+      aired_by(sponsor, before.demands, game) == aired_by(sponsor, after.demands, game)
+    }
+  }
+
+  oldest_are_alike(before, after, before.demands.size)
+}
+
+// A cut lets other promises move up, and some of them then use more of their sponsor's limit in an
+// early game. Even so, it takes none of them out of Safe.
+pub proof fn a_cut_undoes_no_sale(before: Plan, after: Plan, cut: Size, owed: Size) {
+  require before.is_right() and after.is_right() and before.has_same_games(after)
+  require cut < before.demands.size and owed <= before.demands[cut].owed
+  require after.demands == before.demands.with_item_at(cut, Demand { ..before.demands[cut], owed })
+  claim every i, it in before.placements {
+    if i != cut and it.standing is :safe { after.placements[i].standing is :safe }
+  }
+
+  same_airings(before.demands, after.demands, before.demands.size)
+  nobody_falls_behind(before, after, min(certain_games(before.winners), 7))
+  prove every i, it in before.placements {
+    if i != cut and it.standing is :safe { after.placements[i].standing is :safe }
+  } by {
+    is_safe_when_done(before, i)
+    is_safe_when_done(after, i)
   }
 }
 
-pub spec fn has_no_limits(limits: GameLimits, demands: [Demand]) -> Bool {
-  (every game in 0..7 { limits[game] is none })
-    and (every it in demands { it.most_per_game is none })
+// Where nobody has set a limit, each promise takes the slots that follow the older ones'.
+pub proof fn without_limits_is_one_line(it: Plan, at: Size) {
+  require it.is_right() and it.has_no_limits() and at < it.demands.size
+
+  spec ahead = it.demands[..at].sum(older => older.owed)
+  claim it.placements[at].is_in_line(it.winners, it.free, ahead, it.demands[at].owed)
+  claim not it.placements[at].is_held_back
+
+  prove every games in 0..=7 {
+    within(it.placements[at].by_game, games)
+      == min(it.demands[at].owed, max(0, slots_within(it.winners, it.free, games) - ahead))
+  } by {
+    oldest_fill_the_line(it, at, games)
+    oldest_fill_the_line(it, at + 1, games)
+  }
+}
+
+pub spec fn Plan.has_no_limits(self) -> Bool {
+  (every game in 0..7 { @limits[game] is none })
+    and (every it in @demands { it.most_per_game is none })
 }
 
 // Lay the usable slots out in a row, earliest first. Older promises take the first `ahead` of them,
@@ -158,22 +232,29 @@ pub spec fn Placement.is_placed_after(
   demand = demands.get(older.size) else return false
   @accounts_for(winners, demand.owed)
     and (every game in 0..7 {
-      @by_game[game] == capped(
-        capped(
-          @could_take(demand.owed, older, winners, free, game),
-          demand.most_per_game,
-          demand.aired[game],
-        ),
-        limits[game],
-        aired_for(demand.sponsor_key, demands, game)
-          + planned_for(demand.sponsor_key, demands, older, game),
-      )
+      @by_game[game] == @share(older, winners, free, limits, demands, game)
     })
     and @is_held_back
       == (@standing is :at_risk | :no_room
         and (any game in 0..7 {
           @by_game[game] < @could_take(demand.owed, older, winners, free, game)
         }))
+}
+
+// What it takes in a game: all that it could, as far as its own limit and then the game's allow.
+pub spec fn Placement.share(
+  self,
+  older: [Placement],
+  winners: [Side],
+  free: PerGame,
+  limits: GameLimits,
+  demands: [Demand],
+  game: Int,
+) -> Int {
+  demand = demands[older.size]
+  wanted = @could_take(demand.owed, older, winners, free, game)
+  within_its_own = capped(wanted, demand.most_per_game, demand.aired[game])
+  capped(within_its_own, limits[game], used_by(demand.sponsor_key, demands, older, game))
 }
 
 // What it would take in a game but for the limits: all it has left, as far as slots are free.
@@ -194,27 +275,38 @@ pub spec fn slots_left(placements: [Placement], winners: [Side], free: PerGame, 
   free[game] - placements.sum(it => it.by_game[game])
 }
 
+// How many of those slots one new sponsor could have, up to the end of this many games.
+pub spec fn open_to_one_sponsor(
+  placements: [Placement],
+  winners: [Side],
+  free: PerGame,
+  limits: GameLimits,
+  games: Int,
+) -> Int {
+  if not (0 < games <= 7) { return 0 }
+  open_to_one_sponsor(placements, winners, free, limits, games - 1)
+    + capped(slots_left(placements, winners, free, games - 1), limits[games - 1], 0)
+}
+
 // As many of `wanted` as a limit allows, when `counted` mentions count toward it already.
 pub spec fn capped(wanted: Int, limit: Limit?, counted: Int) -> Int {
   if limit is some(most) { min(wanted, max(0, most - counted)) } else { wanted }
 }
 
-// What all of a sponsor's promises have aired in a game.
-pub spec fn aired_for(sponsor: Text?, demands: [Demand], game: Int) -> Int {
-  demands.sum(it => if it.sponsor_key == sponsor { it.aired[game] } else { 0 })
+// What counts toward a sponsor's limit in a game: what all their promises have aired there, and
+// what's theirs by these placements of the oldest promises.
+pub spec fn used_by(sponsor: Text?, demands: [Demand], placements: [Placement], game: Int) -> Int {
+  claim result >= 0
+
+  if not (0 <= game < 7) or placements.size > demands.size { return 0 }
+  if placements.is_empty() { return aired_by(sponsor, demands, game) }
+  last = placements.size - 1
+  its = if demands[last].sponsor_key == sponsor { placements[last].by_game[game] } else { 0 }
+  used_by(sponsor, demands, placements[..last], game) + its
 }
 
-// What a sponsor has in a game, by these placements of the oldest promises.
-pub spec fn planned_for(
-  sponsor: Text?,
-  demands: [Demand],
-  placements: [Placement],
-  game: Int,
-) -> Int {
-  last = placements.size - 1
-  if last < 0 or last >= demands.size or not (0 <= game < 7) { return 0 }
-  its = if demands[last].sponsor_key == sponsor { placements[last].by_game[game] } else { 0 }
-  planned_for(sponsor, demands, placements[..last], game) + its
+pub spec fn aired_by(sponsor: Text?, demands: [Demand], game: Int) -> Int {
+  demands.sum(it => if it.sponsor_key == sponsor { it.aired[game] } else { 0 })
 }
 
 pub spec fn Placement.accounts_for(self, winners: [Side], owed: Int) -> Bool {
@@ -261,14 +353,28 @@ fn usable_slots(winners: [Side], free: PerGame) -> PerGame {
 const no_mentions: PerGame = [0; most_games]
 
 fn plus(some_mentions: PerGame, more: PerGame) -> PerGame {
+  claim every game in 0..7 { result[game] == some_mentions[game] + more[game] }
+
   var total = some_mentions
   for game in 0..most_games { total[game] += more[game] }
   total
 }
 
 fn aired_by_sponsor(demands: [Demand]) -> Map<Text?, PerGame> {
+  claim every sponsor: Text? {
+    every game in 0..7 {
+      (result.get(sponsor) else no_mentions)[game] == aired_by(sponsor, demands, game)
+    }
+  }
+
   var aired = Map<Text?, PerGame>()
-  for demand in demands {
+  for i, demand in demands {
+    invariant every sponsor: Text? {
+      every game in 0..7 {
+        (aired.get(sponsor) else no_mentions)[game] == aired_by(sponsor, demands[..i], game)
+      }
+    }
+
     aired[demand.sponsor_key] = plus(aired.get(demand.sponsor_key) else no_mentions, demand.aired)
   }
 
@@ -277,6 +383,11 @@ fn aired_by_sponsor(demands: [Demand]) -> Map<Text?, PerGame> {
 
 // The most that both limits let a promise add to each game, if its sponsor has `used` there.
 fn allowance(demand: Demand, limits: GameLimits, used: PerGame) -> PerGame {
+  claim every game in 0..7 {
+    within_its_own = capped(demand.owed, demand.most_per_game, demand.aired[game])
+    result[game] == capped(within_its_own, limits[game], used[game])
+  }
+
   var allowed: PerGame = [demand.owed; most_games]
   for game in 0..most_games {
     // A producer can log mentions beyond a limit, or lower it to below what has aired.
@@ -296,6 +407,16 @@ fn allowance(demand: Demand, limits: GameLimits, used: PerGame) -> PerGame {
 fn place(winners: [Side], edit room: PerGame, owed: Size, allowed: PerGame) -> Placement {
   claim result.accounts_for(winners, owed)
   claim every game in 0..7 { room[game] + result.by_game[game] == (old room)[game] }
+  claim every game in 0..7 {
+    result.by_game[game]
+      == min(min(owed - within(result.by_game, game), (old room)[game]), allowed[game])
+  }
+
+  claim result.is_held_back
+    == (result.standing is :at_risk | :no_room
+      and (any game in 0..7 {
+        result.by_game[game] < min(owed - within(result.by_game, game), (old room)[game])
+      }))
 
   var by_game = no_mentions, unplaced = owed, games_needed = 0, has_passed_over = false
   for game in 0..most_games {

@@ -3,7 +3,7 @@ part stakes_proof
 
 import ./best_of_seven { GameNumber, Side, certain_games, is_over }
 import ./book { Book, Entry }
-import ./planner { Demand, Standing }
+import ./planner { Demand, Placement, Plan, Standing, within }
 
 // The lists have each promise's name.
 pub data Stakes {
@@ -40,6 +40,7 @@ pub fn Stakes.new(book: Book, tonight: GameNumber, winner: Side) -> Stakes {
   prove if is_current {
     lists_agree(book, tonight, winners, standings, book.entries.size)
   } by {
+    replanning_agrees(book, tonight, Plan { ..book.plan(), winners, demands, placements })
     same_sponsors(book, tonight, winners, standings, book.entries.size)
   }
 

@@ -110,6 +110,11 @@ pub fn airings_of(db: State, _who: Insider, promise_id: Str) -> Map<Int, Airing>
   Map.of(db.airings.all().under(promise_id).to_list(), ((key, airing)) => (key.1, airing))
 }
 
+// The same rows, without their numbers.
+pub fn log_of(db: State, _who: Insider, promise_id: Str) -> List<Airing> {
+  db.airings.all().under(promise_id).values()
+}
+
 // ## The booth
 
 pub data Read { sponsor: Text, script: Text, times: Int }

@@ -109,13 +109,22 @@ export mutation set_limit(
     }
   }
 
-  // Only that promise's limit changes, with the record that `State.rules` asks for.
+  // Only that promise's limit changes, and that's recorded under the caller.
   claim if succeeds and stored is some(was) {
     if most_per_game == was.most_per_game {
       identical(db, old db)
     } else {
       db.promise(series_id, id) is some(now)
         and now == Promise { ..was, most_per_game, limit_changes: now.limit_changes }
+        and now.limit_changes
+          == was.limit_changes + [
+            LimitChange {
+              made: Stamp(old tx),
+              from: was.most_per_game,
+              to: most_per_game,
+              others_before: was.cuts.size + was.sponsor_changes.size,
+            },
+          ]
         and db.differs_only_in_promise(old db, series_id, id)
         and keeps_other_sales(old db, db, series_id, id)
     }

@@ -31,7 +31,7 @@ pub fn open_book(db: State, insider: Insider, series_id: Str) -> Book {
       sponsor_key: keys[i],
       owed: promise.owed(),
       most_per_game: promise.most_per_game,
-      aired: aired_by_game(access.airings_of(db, insider, id).values()),
+      aired: aired_by_game(access.log_of(db, insider, id)),
     }
   })
 
@@ -129,6 +129,7 @@ spec fn is_as_saved(entry: Entry, db: State, series_id: Str) -> Bool {
     and entry.aired == promise.aired
     and entry.owed == promise.promised - promise.aired
     and entry.most_per_game == promise.most_per_game
+    and is_as_logged(entry.aired_by_game, db.airings.all().under(entry.id).values())
     and entry.ticket.series_id == series_id
     and entry.ticket.promise_id == entry.id
     and airings.is_current(db, entry.ticket)
@@ -153,10 +154,14 @@ fn amendment(db: State, made: Stamp, take terms: NewTerms) -> Amendment {
   Amendment { by: account.name_of(db, made.by), at: made.at, terms }
 }
 
-fn aired_by_game(log: [Airing]) -> PerGame {
-  claim every i in 0..7 {
-    result[i] == log.count(it => it.game == i + 1 and it.taken_back is none)
+spec fn is_as_logged(aired: PerGame, log: [Airing]) -> Bool {
+  every i in 0..7 {
+    aired[i] == log.count(it => it.game == i + 1 and it.taken_back is none)
   }
+}
+
+fn aired_by_game(log: [Airing]) -> PerGame {
+  claim is_as_logged(result, log)
 
   var aired: PerGame = [0; most_games]
   for airing in log { aired[airing.game - 1] += airing.mentions() }

@@ -32,7 +32,13 @@ view PromiseForm(id: Text, book: Book, on.close) {
       }
     >
       <OverdueWarning book={book}/>
-      <Field label="Sponsor" name="sponsor" required autocomplete="off" on.input={@sponsor = value}/>
+      <Field
+        label="Sponsor"
+        name="sponsor"
+        required
+        autocomplete="off"
+        on.input={@sponsor = value}
+      />
       <Field
         label="Mentions promised"
         name="mentions"
@@ -40,9 +46,17 @@ view PromiseForm(id: Text, book: Book, on.close) {
         required
         on.input={@typed_mentions = value}
       />
-      <Field label="Most per game" name="most_per_game" type="number" placeholder="No limit" on.input={@typed_limit = value}/>
+      <Field
+        label="Most per game"
+        name="most_per_game"
+        type="number"
+        placeholder="No limit"
+        on.input={@typed_limit = value}
+      />
       <div role="status">
-        if @typed_mentions.to_int() is some(count) and 1 <= count <= 999 and (@limit is not none or @typed_limit.is_blank()) {
+        if @typed_mentions.to_int() is some(count)
+            and 1 <= count <= 999
+            and (@limit is not none or @typed_limit.is_blank()) {
           <Preview placement={book.try_promise(@sponsor, count, @limit)}/>
         } else {
           <p class="alert">"It will be number {book.entries.size + 1} in line."</p>

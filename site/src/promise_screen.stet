@@ -133,8 +133,9 @@ view HistoryCard(entry: Entry) {
               match amendment.terms {
                 :cut(from, to) => "{amendment.by} cut it from {from} to {to}"
                 :sponsor(from, to) => "{amendment.by} changed the sponsor from {from} to {to}"
-                :limit(from, to) =>
-                  "{amendment.by} changed the most per game from {figure(from)} to {figure(to)}"
+                :limit(
+                  from, to,
+                ) => "{amendment.by} changed the most per game from {figure(from)} to {figure(to)}"
               }
             </p>
             <small><time>{locale.date_time(amendment.at)}</time></small>

@@ -7,7 +7,9 @@ import ../../src/promises
 import ./new_promise { NewPromise }
 import ./overdue { OverdueWarning }
 import ./series_layout { SeriesLayout }
-import ./standing { FirstSponsor, Meter, MostPerGame, SponsorLink, StandingBadge, Totals, mentions, outlook_of }
+import ./standing {
+  FirstSponsor, Meter, MostPerGame, SponsorLink, StandingBadge, Totals, mentions, outlook_of,
+}
 import ../../share/best_of_seven
 
 data PromiseRow {
@@ -42,7 +44,10 @@ fn rows(book: Book) -> List<PromiseRow> {
 
 fn room_left(book: Book) -> Text {
   (open, for_one) = (book.open_certain_slots(), book.safe_to_sell())
-  if open == 0 { return "The certain games are full, so no new promise would be safe." }
+  if open == 0 {
+    return "The certain games are full, so no new promise would be safe."
+  }
+
   room = "The certain games still have room for {mentions(open)}"
   if for_one < open { "{room}, or {for_one} for any one new sponsor." } else { "{room}." }
 }

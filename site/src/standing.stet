@@ -63,7 +63,9 @@ pub view FirstSponsor(entry: Entry) {
 }
 
 pub view MostPerGame(entry: Entry) {
-  if entry.most_per_game is some(most) { <p class="most-per-game muted">"At most {most} a game"</p> }
+  if entry.most_per_game is some(most) {
+    <p class="most-per-game muted">"At most {most} a game"</p>
+  }
 }
 
 // The figures beside a meter say the same thing, so screen readers skip it.
