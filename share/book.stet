@@ -207,7 +207,6 @@ pub fn Book.try_promise(self, sponsor: Str, mentions: Size, most_per_game: Limit
     )
   }
 
-  prove demands == with_it
   placements[@entries.size]
 }
 
@@ -223,9 +222,7 @@ pub fn Book.try_limit(self, at: Size, most_per_game: Limit?) -> Placement {
   var demands = @entries.map(entry => entry.demand())
   demands[at].most_per_game = most_per_game
   placements = planner.plan(@winners, @free, @limits, demands)
-  prove demands == changed
   prove if @is_planned() { placements[..at] == @placements()[..at] } by {
-    planner.same_airings(@demands(), demands, demands.size)
     planner.oldest_are_alike(@plan(), Plan { ..@plan(), demands, placements }, at)
   }
 
@@ -299,7 +296,6 @@ pub fn Book.undone_sales(self, later: Book, changed_id: Str) -> List<Text> {
       == (any other in later.entries { other.id == it.id and other.placement.standing is :safe })
   }
 
-  prove undone == @entries.filter(it => it.is_undone_in(later, changed_id))
   undone.map(it => it.name)
 }
 

@@ -65,7 +65,6 @@ proof fn certain_slots_add_up(book: Book) {
       - book.entries.sum(it => it.placement.certain)
 
   planner.slots_add_up(book.plan(), book.entries.size, games)
-  mentions_add_up(book, book.entries.size)
 }
 
 spec fn Book.with_new_sponsor(self, mentions: Size) -> [Demand] {

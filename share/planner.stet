@@ -140,12 +140,6 @@ pub proof fn a_sale_moves_nobody(before: Plan, after: Plan, sale: Demand) {
     and (every game in 0..7 { sale.aired[game] == 0 })
   claim after.placements[..before.placements.size] == before.placements
 
-  prove every sponsor: Text? {
-    every game in 0..7 {
-      aired_by(sponsor, before.demands, game) == aired_by(sponsor, after.demands, game)
-    }
-  }
-
   oldest_are_alike(before, after, before.demands.size)
 }
 
@@ -159,6 +153,7 @@ pub proof fn a_cut_undoes_no_sale(before: Plan, after: Plan, cut: Size, owed: Si
     if i != cut and it.standing is :safe { after.placements[i].standing is :safe }
   }
 
+  // A cut changes nothing that has aired, so the limits start out the same.
   same_airings(before.demands, after.demands, before.demands.size)
   nobody_falls_behind(before, after, min(certain_games(before.winners), 7))
   prove every i, it in before.placements {

@@ -35,8 +35,6 @@ pub proof fn one_turn(it: Plan, at: Int, game: Int) {
       == it.used(sponsor, at, game)
         + if sponsor == demand.sponsor_key { it.gets(at, game) } else { 0 }
   }
-
-  prove it.placements[..at + 1][..at] == it.placements[..at]
 }
 
 proof fn is_safe_when_done(it: Plan, at: Int) {
@@ -145,10 +143,7 @@ pub proof fn gets_nothing_early(it: Plan, at: Size, game: Size) {
   require game <= it.winners.size or is_over(it.winners)
   claim it.still_owes(at, game) == it.demands[at].owed
 
-  if game > 0 {
-    gets_nothing_early(it, at, game - 1)
-    if game <= 7 { one_turn(it, at, game - 1) }
-  }
+  if game > 0 { gets_nothing_early(it, at, game - 1) }
 }
 
 // A promise's placement doesn't depend on what newer ones are owed, or on their limits.
@@ -168,6 +163,7 @@ pub proof fn oldest_are_alike(one: Plan, other: Plan, oldest: Size) {
 
     replanning_moves_nobody(one, other, oldest)
     prove every game in 0..7 { one.gets(at, game) == other.gets(at, game) } by {
+      // The promise finds the game the same in both plans.
       one_turn(one, at, game)
       one_turn(other, at, game)
     }
@@ -186,7 +182,6 @@ proof fn same_mentions_same_placement(one: Plan, other: Plan, at: Size) {
 
   prove one.placements[at].by_game == other.placements[at].by_game
   prove one.placements[at].unplaced == other.placements[at].unplaced
-  prove one.placements[at].standing == other.placements[at].standing
 }
 
 // ## Cuts
@@ -294,9 +289,7 @@ proof fn savings_add_up(
   decreases rest
   claim savings(before, after, oldest, game, omitted) >= 0
 
-  if rest == 0 {
-    no_savings(before, after, oldest, game, omitted)
-  } else {
+  if rest > 0 {
     sponsor = before.demands[rest - 1].sponsor_key
     if omitted.has(sponsor) {
       savings_add_up(before, after, oldest, game, omitted, rest - 1)
@@ -305,14 +298,6 @@ proof fn savings_add_up(
       one_sponsors_savings(before, after, oldest, game, omitted, sponsor)
     }
   }
-}
-
-proof fn no_savings(before: Plan, after: Plan, oldest: Size, game: Size, omitted: [Text?]) {
-  require oldest <= before.demands.size
-  require every i in 0..oldest { omitted.has(before.demands[i].sponsor_key) }
-  claim savings(before, after, oldest, game, omitted) == 0
-
-  if oldest > 0 { no_savings(before, after, oldest - 1, game, omitted) }
 }
 
 proof fn one_sponsors_savings(
@@ -330,6 +315,7 @@ proof fn one_sponsors_savings(
     == before.used(sponsor, oldest, game) - after.used(sponsor, oldest, game)
 
   if oldest > 0 {
+    // Both sides move by what the last of them gets, if it's this sponsor's.
     one_turn(before, oldest - 1, game)
     one_turn(after, oldest - 1, game)
     one_sponsors_savings(before, after, oldest - 1, game, omitted, sponsor)
@@ -353,16 +339,7 @@ pub proof fn slots_add_up(it: Plan, oldest: Size, games: Size) {
   if oldest > 0 {
     slots_add_up(it, oldest - 1, games)
     takes_from_what_is_left(it, oldest - 1, games)
-  } else {
-    all_are_left_at_first(it, games)
   }
-}
-
-proof fn all_are_left_at_first(it: Plan, games: Size) {
-  require games <= 7
-  claim 0 <= it.left_within(0, games) == slots_within(it.winners, it.free, games)
-
-  if games > 0 { all_are_left_at_first(it, games - 1) }
 }
 
 proof fn takes_from_what_is_left(it: Plan, at: Size, games: Size) {
@@ -386,7 +363,6 @@ pub proof fn oldest_fill_the_line(it: Plan, oldest: Size, games: Size) {
   slots_add_up(it, 0, games)
   if oldest > 0 {
     oldest_fill_the_line(it, oldest - 1, games)
-    slots_add_up(it, oldest - 1, games)
     takes_from_what_is_left(it, oldest - 1, games)
   }
 }

@@ -32,7 +32,6 @@ proof fn replanning_agrees(book: Book, tonight: GameNumber, later: Plan) {
     later.demands[i].owed == book.plan().still_owes(i, tonight)
   } by {
     planner.gets_nothing_early(book.plan(), i, tonight - 1)
-    planner.one_turn(book.plan(), i, tonight - 1)
   }
 
   if not is_over(later.winners) {
