@@ -45,15 +45,15 @@ What aired:
 - While a series isn't over, its earliest game that has no result and is dated before the viewer's today is overdue, even if it isn't tonight's. Tonight, Plan, Promises, each promise's page and the New promise form warn that its slots may already be gone. The warning comes and goes without a reload.
 - A promise's age is the order in which the server received it.
 - Slots that are unused when a game's result is logged are lost, so a safe promise can become at risk. So can one whose games are given fewer slots or a new limit, and correcting a result or taking back an earlier game's airing can do the same. Logging or correcting what really happened needs no further warning of that.
-- A producer can log any owed mention in any game that has been reached and has a free slot, even if it wasn't on that game's list or is beyond a limit. In tonight's game, that takes a slot from an older promise.
+- A producer can log any owed mention in any game that has been reached and has a free slot, even if it wasn't on that game's list or is beyond a limit. In tonight's game, that can take a slot from an older promise.
 - A result can't be corrected in a way that removes a game with mentions logged, until those are taken back.
 - A game may have a "Most per sponsor", and a promise a "Most per game". Each is a whole number from 1 to 60, or blank for none. What was saved before there were limits has none.
 - A game's limit is shared by promises that have the same sponsor, in the sense of "Cola (no. 3)". A producer can change it at any time, even to below what has aired, and whatever that does to a safe promise.
 - A mention that aired in a game counts toward both limits there, unless it's taken back. What a newer promise aired counts against the same sponsor's older ones too.
 - Slots that a promise passes over go to newer ones, or stay open, so a newer promise can be Safe while an older one isn't.
 - An At risk or No room promise adds "Held back by a limit" to its outlook if, in some game, a limit made it pass over a free slot while it had mentions left to place. A slot is free if nothing has aired in it and no older promise has it.
-- The New promise preview follows the typed sponsor, mentions and limit, and takes a blank sponsor as a new one. The form that changes a limit previews that promise's own standing. Neither previews a limit that would be refused as a figure.
-- Promises gives the certain games' open slots. If a new sponsor couldn't safely buy them all, it adds how many they could.
+- The New promise preview follows the typed sponsor, mentions and limit, and takes a blank sponsor as a new one. The form that changes a limit previews that promise's own standing. Neither previews a number that can't be a limit, nor says whether another promise would lose out.
+- Until the series is over, Promises gives the certain games' open slots. If a new sponsor couldn't safely buy them all, it adds how many they could.
 - A change of limit keeps the promise's place, and its history has both figures, who and when. Saving the same figure records nothing. A change is refused once if the limit has changed since the form showed it, even if it was changed back.
 - A change of limit or sponsor is refused if, by the plan when it arrives, another promise that's Safe would stop being so. The refusal gives their names as they stand, and nothing is saved, including a script that came with it. A promise may lose its own Safe standing.
 - A promise that doesn't fit is accepted, with a warning.
