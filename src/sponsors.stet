@@ -11,7 +11,12 @@ pub fn in_line(promises: [(Text, Promise)]) -> List<Text> {
 pub fn keys_of(sponsors: [Text]) -> List<Text> { sponsors.map(it => unicode.name_key(it)) }
 
 // What to call each promise, such as "Acme", or "Cola (no. 3)" if Cola has another.
-pub fn promise_names(sponsors: [Text]) -> List<Text> { names_by_key(sponsors, keys_of(sponsors)) }
+pub fn promise_names(sponsors: [Text]) -> List<Text> {
+  claim result.size == sponsors.size
+  claim every i, name in result { name == name_at(sponsors, i) }
+
+  names_by_key(sponsors, keys_of(sponsors))
+}
 
 // The same, for a caller that has the keys, which are slow to work out.
 pub fn names_by_key(sponsors: [Text], keys: [Text]) -> List<Text> {
