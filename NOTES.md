@@ -33,7 +33,9 @@ What aired:
 - Mentions promised always equal those aired plus those still owed.
 - A promise's count of aired mentions is the number in the log, and so is a game's.
 - An old screen can never pay off a mention twice.
-- A tick, a cut or a result from an old screen does what that screen said, or is refused.
+- A tick, marking the rest aired, a cut or a result from an old screen does what that screen said, or is refused.
+- Marking the rest aired leaves the same counts, plan and standings as ticking each of those mentions by hand.
+- Marking the rest aired logs all of those mentions or none.
 - No game has more mentions aired than fit in it.
 - No mention counts as aired in a game that the series hasn't reached.
 - The log is never rewritten. A mistake is marked as taken back, and stays in it.
@@ -46,6 +48,9 @@ What aired:
 - A promise's age is the order in which the server received it.
 - Slots that are unused when a game's result is logged are lost, so a safe promise can become at risk. So can one whose games are given fewer slots or a new limit, and correcting a result or taking back an earlier game's airing can do the same. Logging or correcting what really happened needs no further warning of that.
 - A producer can log any owed mention in any game that has been reached and has a free slot, even if it wasn't on that game's list or is beyond a limit. In tonight's game, that can take a slot from an older promise.
+- While tonight's list has a mention to go, producers have "Mark the rest aired", which asks first, with the count and the game. It logs each such mention in tonight's game as a row of its own, with the producer and the time. Open slots stay open, and no result is logged.
+- Marking the rest aired goes by the list as it was when the button was pressed. It's refused if the game or what's to go has changed since, even to the same count, or if one of those promises has had a mention logged since. A change that the screen showed before the press doesn't stop it.
+- Only the latest tick or marking of the rest has a notice. Its Undo takes back just the mentions that it logged, all at once, and passes over any that have been taken back already.
 - A result can't be corrected in a way that removes a game with mentions logged, until those are taken back.
 - A game may have a "Most per sponsor", and a promise a "Most per game". Each is a whole number from 1 to 60, or blank for none. What was saved before there were limits has none.
 - A game's limit is shared by promises that have the same sponsor, in the sense of "Cola (no. 3)". A producer can change it at any time, even to below what has aired, and whatever that does to a safe promise.
@@ -67,6 +72,7 @@ What aired:
 - While a series is over, the page offers no cut, and no change of sponsor or limit. A form that was opened earlier stays open, and each is refused with the reason. Producers can still log and take back airings. If a corrected result reopens the series, all three are allowed again.
 - What's owed when a series ends stays listed as short, and doesn't carry over to another series.
 - Promises in one series that have the same sponsor, withdrawn or not, are each named with their place in line, as "Cola (no. 3)". Capitals and spaces around the name are ignored. That goes for tonight's list with its buttons and notices, promises at risk, what's riding on tonight, Plan, the Promises table, the notice of a new promise, the promise's page and the log, and not for the booth.
+- In Plan, a name never breaks inside "(no. 3)".
 - The log's sponsor filter gathers all of a sponsor's rows, under the spelling of their oldest promise. Its download has each promise's plain name, and ends with the column "In line".
 - A game holds up to 60 mentions, and a promise is for 1 to 999. Games' dates have to be in order.
 - The chance that's shown for a game treats each game before it as a coin toss. It plays no part in what's called safe. Beside a promise at risk it names its game, as in "88% chance of Game 5".
