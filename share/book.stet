@@ -166,6 +166,17 @@ pub fn Book.aired_in(self, game: GameNumber) -> Int { @entries.sum(it => it.aire
 pub fn Book.planned_in(self, game: GameNumber) -> Int { @entries.sum(it => it.planned_in(game)) }
 pub fn Book.open_in(self, game: GameNumber) -> Int { @free[game - 1] - @planned_in(game) }
 
+// A ticket for each mention that's still to go on tonight's list, in the list's order.
+pub fn Book.tickets_to_go(self) -> List<Ticket> {
+  game = best_of_seven.tonight(@winners) else return []
+  @entries.flat_map(entry => entry.next_tickets(entry.planned_in(game)))
+}
+
+// The tickets that ticking it this many times would hand in.
+fn Entry.next_tickets(self, count: Int) -> List<Ticket> {
+  List.filled_by(count, i => Ticket { ..@ticket, number: @ticket.number + i })
+}
+
 // The earliest game whose date has passed with no result. That needn't be tonight's, which may have
 // no date.
 pub fn Book.overdue_game(self, today: time.Date) -> Broadcast? {

@@ -4,10 +4,10 @@ import server/access_test { Customer }
 import server/request_search
 import server/scenarios { TestClient, anonymous }
 import server/two_worlds
-import ./airings { air, entry_of }
+import ./airings { air, air_the_rest, entry_of }
 import ./main { play }
 import ./people { id_of, producer, staff }
-import ./promises { Wording, sell, sold_series }
+import ./promises { Wording, book_of, sell, sold_series }
 import ./results { log_results, score_of }
 import ./schedule { change_schedule }
 import ./series { new_series }
@@ -79,9 +79,11 @@ test "an announcer can't tell how many promises there are, what's owed or what a
 fn try_unguessable_calls(outsider: TestClient, id: Str) {
   saved = producer().send(Server.schedule.of(id))
   acme = entry_of(producer(), id, "Acme")
+  to_go = book_of(producer(), id).tickets_to_go()
   for client in [copy outsider, anonymous()] {
     expect client.send(Server.schedule.save(id, Edit.of(saved, saved))) fails _
     expect client.send(Server.airings.log(Seen.of(acme.ticket), 1)) fails _
+    expect client.send(Server.airings.log_rest(id, Seen.of(to_go))) fails _
 
     // A seller may do this, and two_worlds compares the replies.
     _ = client.post_call(
@@ -139,6 +141,7 @@ fn work_on_a_series(pat: TestClient, seller: TestClient, sponsor: Str) {
   cut_to(seller, id, sponsor, 3)
   limit_to(seller, id, sponsor, 2)
   air(pat, id, sponsor, 1)
+  _ = air_the_rest(pat, id)
   log_results(pat, id, "1121")
   pat.send(Server.results.reopen(Seen.of(score_of(pat, id))))
   pat.send(Server.results.swap_winner(Seen.of(score_of(pat, id)), 3))

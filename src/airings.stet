@@ -5,6 +5,7 @@ import ../share/best_of_seven { GameNumber, games_reached }
 import ../share/book { Ticket }
 import ./access { Insider }
 import ./account
+import ./promises { open_book }
 import ./roles { Role }
 import ./sponsors
 import ./state { Airing, Game, Promise, Stamp, State }
@@ -183,6 +184,27 @@ fn game_with_room(db: State, series_id: Str, number: GameNumber) -> Game {
   }
 
   game
+}
+
+// Ticks each mention that's still to go on tonight's list. That's one change to the store, so all
+// of them are saved or none is.
+export mutation log_rest(
+  user: User,
+  edit db: State,
+  edit tx: Tx,
+  id: Text,
+  seen: Seen<List<Ticket>>,
+) {
+  access.permit(tx.role, :produce)
+  opened = open_book(db, access.insider(user), id)
+  game = best_of_seven.tonight(opened.winners)
+    else fail calls.invalid("This series is over, so nothing was logged.")
+  seen.check_unchanged(
+    opened.tickets_to_go(),
+    message: "The list has changed since you saw it, so nothing was logged. Check what's to go.",
+  )
+
+  for ticket in seen.value { log(user, edit db, edit tx, Seen.of(ticket), game) }
 }
 
 // The mention is owed again. Taking it back a second time changes nothing.

@@ -19,6 +19,13 @@ pub fn air(client: TestClient, id: Str, sponsor: Str, game: GameNumber) {
   client.send(Server.airings.log(Seen.of(entry_of(client, id, sponsor).ticket), game))
 }
 
+// Marks the rest of tonight's list aired, from such a screen, and returns the tickets that it used.
+pub fn air_the_rest(client: TestClient, id: Str) -> List<Ticket> {
+  tickets = book_of(client, id).tickets_to_go()
+  client.send(Server.airings.log_rest(id, Seen.of(tickets)))
+  tickets
+}
+
 // Airs each game's whole list, and then logs its result as `log_results` does.
 pub fn play_games(pat: TestClient, id: Str, games: Str) {
   for winner in games.chars {

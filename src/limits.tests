@@ -14,13 +14,13 @@ import ./schedule { change_schedule, set_game_limit }
 import ./series { Matchup }
 
 // Returns Pat, Sam and an empty series with four slots a game. Ridge is its first team.
-fn series_with(most_per_sponsor: Limit?) -> (TestClient, TestClient, Text) {
+pub fn series_with(most_per_sponsor: Limit?) -> (TestClient, TestClient, Text) {
   pat = producer()
   matchup = Matchup { title: "Finals", first_team: "Ridge", second_team: "Harbor" }
   (copy pat, staff("sam", :sales), pat.send(Server.series.create(matchup, 4, most_per_sponsor)))
 }
 
-fn plans(client: TestClient, id: Str) -> List<Text> {
+pub fn plans(client: TestClient, id: Str) -> List<Text> {
   book_of(client, id).entries.map(it => "{it.name} {in_short(it.placement)}")
 }
 

@@ -154,6 +154,7 @@ type Step =
   | set_limit(promise: Pick, most: Tight?)
   | air_tonight(promise: Pick)
   | air_in(promise: Pick, game: GameNumber)
+  | air_the_rest
   | reuse_ticket(row: Pick)
   | take_back(row: Pick)
   | set_slots(game: GameNumber, slots: Pick)
@@ -201,6 +202,7 @@ fn take_step(edit model: Model, crew: Crew, step: Step) {
     :set_limit(pick, most) => set_limit(edit model, crew, pick % model.promises.size, most)
     :air_tonight(pick) => air(edit model, crew, pick % model.promises.size, min(played + 1, 7))
     :air_in(pick, game) => air(edit model, crew, pick % model.promises.size, game)
+    :air_the_rest => air_the_rest(edit model, crew)
     :reuse_ticket(pick) => if not model.log.is_empty() {
       used = model.log[pick % model.log.size]
       expect not is_accepted(() => pat.send(Server.airings.log(Seen.of(used.ticket), used.game)))
@@ -294,6 +296,19 @@ fn air(edit model: Model, crew: Crew, promise: Int, game: GameNumber) {
   is_fair = model.owed(promise) > 0 and has_reached(model.winners, game) and model.free(game) > 0
   expect is_accepted(() => crew.pat.send(Server.airings.log(Seen.of(ticket), game))) == is_fair
   if is_fair { model.log.push(ModelAiring { promise, game, ticket }) }
+}
+
+// The model ticks each mention by hand, and plans afresh after each.
+fn air_the_rest(edit model: Model, crew: Crew) {
+  (game, tickets) = (model.winners.size + 1, book_of(crew.pat, crew.id).tickets_to_go())
+  marking = Server.airings.log_rest(crew.id, Seen.of(tickets))
+  expect is_accepted(() => crew.pat.send(marking)) == not has_ended(model.winners)
+  for ticket in tickets {
+    next = model.plan().first_where(it => it.game == game) else panic("too many were logged")
+    model.log.push(ModelAiring { promise: next.promise, game, ticket })
+  }
+
+  expect not model.plan().any(it => it.game == game)
 }
 
 // ## What the screens are sent
@@ -423,5 +438,16 @@ test "it agrees through changes of limit among cuts and changes of sponsor" with
     :set_limit(1, 2), :restart, :set_limit(2, 1), :set_limit(0, 1), :set_game_limit(1, 1),
     :reword(0, 3), :air_tonight(1), :win(:first), :win(:first), :win(:first), :win(:first),
     :set_limit(1, 3), :reopen, :set_limit(1, 3),
+  ])
+}
+
+test "it agrees through marking the rest aired, among ticks, limits and corrections"
+    with scenarios {
+  set_time_limit(2m)
+  run_steps([
+    :reword(0, 0), :reword(2, 2), :set_slots(1, 5), :set_game_limit(1, 2), :set_limit(1, 2),
+    :air_tonight(2), :air_the_rest, :air_the_rest, :reuse_ticket(2), :take_back(0), :take_back(2),
+    :restart, :air_the_rest, :win(:first), :air_tonight(2), :air_the_rest, :win(:first), :reopen,
+    :air_the_rest, :win(:first), :win(:first), :win(:first), :air_the_rest,
   ])
 }
