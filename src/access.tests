@@ -84,6 +84,7 @@ fn try_unguessable_calls(outsider: TestClient, id: Str) {
     expect client.send(Server.schedule.save(id, Edit.of(saved, saved))) fails _
     expect client.send(Server.airings.log(Seen.of(acme.ticket), 1)) fails _
     expect client.send(Server.airings.log_rest(id, Seen.of(to_go))) fails _
+    expect client.send(Server.airings.undo([acme.ticket])) fails e and e.kind is not :not_found
 
     // A seller may do this, and two_worlds compares the replies.
     _ = client.post_call(
@@ -141,7 +142,7 @@ fn work_on_a_series(pat: TestClient, seller: TestClient, sponsor: Str) {
   cut_to(seller, id, sponsor, 3)
   limit_to(seller, id, sponsor, 2)
   air(pat, id, sponsor, 1)
-  _ = air_the_rest(pat, id)
+  pat.send(Server.airings.undo(air_the_rest(pat, id)))
   log_results(pat, id, "1121")
   pat.send(Server.results.reopen(Seen.of(score_of(pat, id))))
   pat.send(Server.results.swap_winner(Seen.of(score_of(pat, id)), 3))

@@ -247,3 +247,9 @@ export mutation take_back(user: User, edit db: State, edit tx: Tx, promise_id: T
   db.games.put((airing.series_id, airing.game), Game { ..broadcast, aired: broadcast.aired - 1 })
   db.airings.put((promise_id, number), Airing { ..airing, taken_back: Stamp(tx) })
 }
+
+// Takes back the mentions that these tickets logged, in one change.
+export mutation undo(user: User, edit db: State, edit tx: Tx, tickets: List<Ticket>) {
+  access.permit(tx.role, :produce)
+  for ticket in tickets { take_back(user, edit db, edit tx, ticket.promise_id, ticket.number) }
+}

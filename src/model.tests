@@ -157,6 +157,7 @@ type Step =
   | air_the_rest
   | reuse_ticket(row: Pick)
   | take_back(row: Pick)
+  | undo(latest_rows: Pick)
   | set_slots(game: GameNumber, slots: Pick)
   | set_game_limit(game: GameNumber, most: Tight?)
   | win(side: Side)
@@ -211,6 +212,11 @@ fn take_step(edit model: Model, crew: Crew, step: Step) {
       edit row = model.log[pick % model.log.size]
       pat.send(Server.airings.take_back(row.ticket.promise_id, row.ticket.number))
       row.counts = false
+    }
+    :undo(latest_rows) => {
+      first = max(0, model.log.size - latest_rows)
+      pat.send(Server.airings.undo(model.log[first..].map(it => it.ticket)))
+      for i in first..model.log.size { model.log[i].counts = false }
     }
     :set_slots(game, slots) => {
       is_fair = slots >= model.slots[game - 1] - model.free(game)
@@ -447,7 +453,8 @@ test "it agrees through marking the rest aired, among ticks, limits and correcti
   run_steps([
     :reword(0, 0), :reword(2, 2), :set_slots(1, 5), :set_game_limit(1, 2), :set_limit(1, 2),
     :air_tonight(2), :air_the_rest, :air_the_rest, :reuse_ticket(2), :take_back(0), :take_back(2),
-    :restart, :air_the_rest, :win(:first), :air_tonight(2), :air_the_rest, :win(:first), :reopen,
-    :air_the_rest, :win(:first), :win(:first), :win(:first), :air_the_rest,
+    :restart, :air_the_rest, :take_back(4), :undo(2), :win(:first), :air_tonight(2), :air_the_rest,
+    :win(:first), :undo(2), :reopen, :air_the_rest, :win(:first), :win(:first), :win(:first),
+    :air_the_rest, :undo(5),
   ])
 }

@@ -92,3 +92,36 @@ test "anything but tonight's whole list is refused, and logs nothing" with scena
     expect aired(pat, id) == [0, 0] and aired(pat, other_id) == [0]
   })
 }
+
+test "an undo that names a mention that isn't in the log takes back nothing" with scenarios {
+  play(() => {
+    (pat, _, id) = acme_and_zest()
+    tickets = air_the_rest(pat, id)
+    unlogged = Ticket { ..tickets[3], number: 2 }
+    expect pat.send(Server.airings.undo(tickets + [unlogged])) fails e and e.kind is :not_found
+    expect aired(pat, id) == [3, 1]
+  })
+}
+
+test "a repeated undo leaves the mentions that have been logged since" with scenarios {
+  play(() => {
+    (pat, _, id) = acme_and_zest()
+    undoing = Server.airings.undo(air_the_rest(pat, id))
+    pat.send(undoing)
+    expect aired(pat, id) == [0, 0]
+    _ = air_the_rest(pat, id)
+    pat.send(undoing)
+    expect aired(pat, id) == [3, 1]
+  })
+}
+
+test "nobody but a producer marks the rest aired, or undoes that" with scenarios {
+  play(() => {
+    ((pat, _, id), other) = (acme_and_zest(), staff("ann", each(:sales, :announcer)))
+    marking = Server.airings.log_rest(id, Seen.of(book_of(pat, id).tickets_to_go()))
+    expect other.send(marking) fails e and e.kind is :forbidden
+    expect aired(pat, id) == [0, 0]
+    expect other.send(Server.airings.undo(air_the_rest(pat, id))) fails e and e.kind is :forbidden
+    expect aired(pat, id) == [3, 1]
+  })
+}
