@@ -251,5 +251,7 @@ export mutation take_back(user: User, edit db: State, edit tx: Tx, promise_id: T
 // Takes back the mentions that these tickets logged, in one change.
 export mutation undo(user: User, edit db: State, edit tx: Tx, tickets: List<Ticket>) {
   access.permit(tx.role, :produce)
-  for ticket in tickets { take_back(user, edit db, edit tx, ticket.promise_id, ticket.number) }
+  for ticket in tickets {
+    take_back(user, edit db, edit tx, ticket.promise_id, ticket.number)
+  }
 }

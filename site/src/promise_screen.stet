@@ -67,7 +67,7 @@ view LogAiring(book: Book, entry: Entry) {
         on.click={
           seen = @decision.seen
           await Server.airings.log(seen, game)
-          rundown.offer_undo(entry.name, seen.value)
+          rundown.offer_undo("a mention of {entry.name}", [seen.value])
         }
       >
         "In Game {game}"

@@ -1,5 +1,5 @@
 .rundown li { gap: 1rem; padding-block: 0.875rem }
-.rundown button { flex: none; min-height: 2.75rem; padding-inline: 1rem }
+.rundown button, .the-rest { flex: none; min-height: 2.75rem; padding-inline: 1rem }
 .read { display: grid; gap: 0.25rem; overflow-wrap: anywhere }
 .read h3 { font-size: 1.0625rem }
 .done h3 { color: var(--muted-foreground) }

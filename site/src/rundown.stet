@@ -1,14 +1,25 @@
 // Tonight's list, on which the producer ticks off each mention as it airs.
-import calls
+import calls { Seen }
 import icons { Icon }
+import widgets/dialog
 import widgets/toasts
 import ../../share/best_of_seven { GameNumber }
 import ../../share/book { Book, Entry, Ticket }
 import ../../src/airings
-import ./standing { SponsorLink }
+import ./standing { SponsorLink, mentions }
 
-pub view Rundown(book: Book, game: GameNumber, may_log: Bool) {
+pub view Rundown(id: Text, book: Book, game: GameNumber, may_log: Bool) {
   live entries = book.entries_in(game)
+
+  // This sends the list that it asked about, so the server refuses it if that has changed since.
+  fn mark_the_rest() {
+    tickets = book.tickets_to_go()
+    count = mentions(tickets.size)
+    if await dialog.confirm("Mark {count} as aired in Game {game}?", accept: "Mark as aired") {
+      await Server.airings.log_rest(id, Seen.of(tickets))
+      offer_undo(count, tickets)
+    }
+  }
 
   <div class="card stack">
     <hgroup>
@@ -27,6 +38,12 @@ pub view Rundown(book: Book, game: GameNumber, may_log: Bool) {
         <RundownRow entry={entry} game={game} may_log={may_log}/>
       }
     </ol>
+    if may_log and book.planned_in(game) > 0 {
+      <button class="the-rest" on.click={await mark_the_rest()}>
+        <Icon name={icons.check_check}/>
+        "Mark the rest aired"
+      </button>
+    }
     if may_log and not book.entries.is_empty() {
       <small class="muted">"If something else aired, log it from its page in Promises."</small>
     }
@@ -56,7 +73,7 @@ view RundownRow(entry: Entry, game: GameNumber, may_log: Bool) {
         on.click={
           seen = @decision.seen
           await Server.airings.log(seen, game)
-          offer_undo(entry.name, seen.value)
+          offer_undo("a mention of {entry.name}", [seen.value])
         }
       >
         <Icon name={icons.mic}/>
@@ -66,11 +83,11 @@ view RundownRow(entry: Entry, game: GameNumber, may_log: Bool) {
   </li>
 }
 
-// Only the latest airing has a toast, so that a busy break doesn't cover the list with them.
-pub action offer_undo(name: Text, ticket: Ticket) {
+// Only the latest logging has a toast, so that a busy break doesn't cover the list with them.
+pub action offer_undo(what: Text, tickets: List<Ticket>) {
   restart if running
 
-  if await toasts.show_with_button("Logged a mention of {name}.", "Undo", kind: :success) {
-    await Server.airings.take_back(ticket.promise_id, ticket.number)
+  if await toasts.show_with_button("Logged {what}.", "Undo", kind: :success) {
+    await Server.airings.undo(tickets)
   }
 }

@@ -41,7 +41,7 @@ view Tonight(id: Text) at "/series/{id}" in SeriesLayout {
   <div class="panels">
     if @tonight is some(game) {
       <div class="stack">
-        <Rundown book={@book} game={game} may_log={@is_producer}/>
+        <Rundown id={id} book={@book} game={game} may_log={@is_producer}/>
         <RidingOnTonight board={@board} book={@book} game={game}/>
       </div>
     }
