@@ -3,7 +3,7 @@
 import calls { Seen }
 import test_tabs { BrowserTab, css }
 import server/scenarios { TestClient, wait }
-import ./airings { air, entry_of, play_games }
+import ./airings { air, air_the_rest, entry_of, play_games }
 import ./amendments { change_wording, cut_to, limit_to }
 import ./main { play }
 import ./promises { book_of, column, sold_series }
@@ -23,6 +23,7 @@ fn second_night() -> Crew {
 table Decision | last_press: Str     | meaning: Str {
   tick         | "Mark aired: Bolt"  | "Bolt aired in Game 2"
   log_airing   | "In Game 2"         | "Bolt aired in Game 2"
+  the_rest     | "Mark as aired"     | "Bolt aired in Game 2, Bolt aired in Game 2, Acme aired in Game 2"
   take_back    | "Take it back"      | "Acme's airing 1 was taken back"
   withdraw     | "Cut promise"       | "Bolt was cut from 5 to 0"
   limit        | "Save"              | "Bolt's limit went from 0 to 2"
@@ -38,6 +39,7 @@ fn begin(crew: Crew, decision: Decision) -> BrowserTab {
   (screen, presses): (Text, List<Text>) = match decision {
     :tick => ("", [])
     :log_airing => (bolt, ["Log an airing"])
+    :the_rest => ("", ["Mark the rest aired"])
     :take_back => ("/log", ["Take back airing 1 of Acme"])
     :withdraw => (bolt, ["Cut or withdraw"])
     :limit => (bolt, ["Change limit"])
@@ -61,6 +63,7 @@ table Change    | is_harmless: Bool {
   new_sponsor   | false
   cut           | false
   airing        | false
+  rest_aired    | false
   taking_back   | false
   swapped_teams | false
   next_result   | false
@@ -79,6 +82,7 @@ fn make_change(crew: Crew, change: Change) {
     :new_sponsor => change_wording(sam, id, "Bolt", it => { it.sponsor = "Zest" })
     :cut => cut_to(sam, id, "Bolt", 3)
     :airing => air(pat, id, "Bolt", 2)
+    :rest_aired => { _ = air_the_rest(pat, id) }
     :taking_back => pat.send(Server.airings.take_back(entry_of(pat, id, "Acme").id, 2))
     :swapped_teams => swap_teams(pat, id)
     :next_result => log_results(pat, id, "1")
@@ -136,7 +140,43 @@ test "a decision that's overtaken does what its screen said, or nothing" with sc
     wait(5s)
     after = facts(crew)
     news = after.filter(fact => after.count(it => it == fact) > before.count(it => it == fact))
-    expect news == [decision.meaning] or (after == before and not change.is_harmless)
+    expect news.join(", ") == decision.meaning
+      or (after == before and not is_harmless(change, decision))
+  })
+}
+
+// The game's slots and limit decide what's on its list, so they matter to marking the rest.
+fn is_harmless(change: Change, decision: Decision) -> Bool {
+  change.is_harmless and not (decision is :the_rest and change is :more_slots | :game_limit)
+}
+
+// Here the screen has caught up behind the question, which is about the list that it had before.
+test "the rest is refused exactly when its list changes while the question is open"
+    with scenarios, test_tabs {
+  set_time_limit(5m)
+  change = each(Change.all)
+  play(() => {
+    crew = second_night()
+    tab = begin(crew, :the_rest)
+    make_change(crew, change)
+    wait(5s)
+    before = facts(crew)
+
+    // These leave nothing to go, so the question leaves with its button.
+    if change is :rest_aired | :reopening {
+      expect tab.has_text(css("body"), "This page changed before you could answer")
+      expect tab.count(css("dialog")) == 0
+      return
+    }
+
+    expect tab.is_visible("Mark 3 mentions as aired in Game 2?")
+    tab.click("Mark as aired")
+    if change is :new_script | :cut | :swapped_teams | :other_winner {
+      expect tab.is_visible("Logged 3 mentions.") and facts(crew).size == before.size + 3
+    } else {
+      expect tab.has_text(css("body"), "The list has changed since you saw it")
+      expect facts(crew) == before and not tab.is_visible("Undo")
+    }
   })
 }
 
