@@ -153,3 +153,20 @@ test "the log's filter gathers all of a sponsor's rows, whatever their capitals"
     expect column(tab, 1) == ["COLA (no. 4)"]
   })
 }
+
+test "in Plan, a name of any length keeps its place in line on one line" with scenarios, test_tabs {
+  set_time_limit(2m)
+  play(() => {
+    (pat, sam, id) = small_series()
+    for letters in 1..=10 {
+      for _ in 0..2 { _ = sell(sam, id, "Harbor {"n".repeat(letters)}", 1) }
+    }
+
+    tab = pat.open_tab("/series/{id}/plan")
+    for width in [390, 1280] {
+      tab.resize(width, 800)
+      heights = tab.bounding_boxes(css(".block .place")).map(box => box.height)
+      expect heights.size == 20 and heights.all(height => height < 20.0)
+    }
+  })
+}

@@ -22,6 +22,7 @@ ul { display: flex; flex-direction: column; gap: 3px; margin: 0; padding: 0; lis
   line-height: 1.3;
   overflow-wrap: anywhere;
 }
+.block :global(.place) { white-space: nowrap }
 .block b { display: flex; align-items: center; gap: 0.25rem }
 .block-aired { --tint: var(--aired) }
 .block-certain { --tint: var(--certain) }

@@ -52,7 +52,11 @@ pub view StandingBadge(entry: Entry) {
 
 pub view SponsorLink(entry: Entry, ...a) {
   <a class="sponsor" href="/series/{entry.ticket.series_id}/promises/{entry.id}" ...>
-    {entry.name}
+    if entry.name.strip_prefix("{entry.sponsor} ") is some(place) {
+      "{entry.sponsor} " <span class="place">{place}</span>
+    } else {
+      {entry.name}
+    }
   </a>
 }
 
