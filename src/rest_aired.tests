@@ -194,6 +194,19 @@ test "Undo leaves the mention that was ticked by hand" with scenarios, test_tabs
   })
 }
 
+test "after an Undo, the next tick isn't taken for one from an old screen"
+    with scenarios, test_tabs {
+  play(() => {
+    (pat, _, id) = acme_and_zest()
+    tab = pat.open_tab("/series/{id}")
+    mark_the_rest(tab)
+    tab.click("Undo")
+    wait(5s)
+    for sponsor in ["Zest", "Acme"] { tab.click("Mark aired: {sponsor}") }
+    expect aired(pat, id) == [1, 1]
+  })
+}
+
 test "a row can be taken back by itself, and the button follows the list and the game"
     with scenarios, test_tabs {
   play(() => {

@@ -16,6 +16,7 @@ pub view Rundown(id: Text, book: Book, game: GameNumber, may_log: Bool) {
     tickets = book.tickets_to_go()
     count = mentions(tickets.size)
     if await dialog.confirm("Mark {count} as aired in Game {game}?", accept: "Mark as aired") {
+      // allow(unchecked-edit): the list changes all night, and the question has just summed it up.
       await Server.airings.log_rest(id, Seen.of(tickets))
       offer_undo(count, tickets)
     }
