@@ -168,8 +168,26 @@ pub fn Book.open_in(self, game: GameNumber) -> Int { @free[game - 1] - @planned_
 
 // A ticket for each mention that's still to go on tonight's list, in the list's order.
 pub fn Book.tickets_to_go(self) -> List<Ticket> {
+  claim @has_to_go(result)
+  claim every ticket in result {
+    any it in @entries { ticket.series_id == it.ticket.series_id }
+  }
+
   game = best_of_seven.tonight(@winners) else return []
   @entries.flat_map(entry => entry.next_tickets(entry.planned_in(game)))
+}
+
+// Each promise has as many of the tickets as it has mentions to go tonight, and there are no
+// others.
+pub spec fn Book.has_to_go(self, tickets: [Ticket]) -> Bool {
+  game = best_of_seven.tonight(@winners) else return tickets.is_empty()
+  every id: Text {
+    tickets.count(it => it.promise_id == id) == @entries.sum(it => if it.ticket.promise_id == id {
+      it.placement.by_game[game - 1]
+    } else {
+      0
+    })
+  }
 }
 
 // The tickets that ticking it this many times would hand in.

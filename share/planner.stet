@@ -164,6 +164,43 @@ pub proof fn a_cut_undoes_no_sale(before: Plan, after: Plan, cut: Size, owed: Si
   }
 }
 
+// Once all of tonight's list has aired, nothing else moves up into tonight's game, even if the
+// limits left some of its slots open.
+pub proof fn airing_the_list_leaves_none_to_go(before: Plan, after: Plan) {
+  require before.is_right() and after.is_right() and before.airs_tonight_as(after)
+  claim every i in 0..after.placements.size { after.gets(i, before.winners.size) == 0 }
+
+  spec tonight = before.winners.size
+  spec all = before.demands.size
+  planned_becomes_aired(before, after, all)
+
+  // Whatever held a promise to its share before is now used up.
+  prove every i in 0..all { after.gets(i, tonight) == 0 } by {
+    gets_nothing_early(before, i, tonight)
+    gets_nothing_early(after, i, tonight)
+    one_turn(before, i, tonight)
+    one_turn(after, i, tonight)
+    turns_only_use_more(before, i + 1, all, tonight)
+    turns_only_use_more(after, 0, i, tonight)
+  }
+}
+
+// `after` plans the same promises, once each mention that this has in tonight's game has aired.
+pub spec fn Plan.airs_tonight_as(self, after: Plan) -> Bool {
+  tonight = @winners.size
+  tonight < 7
+    and not is_over(@winners)
+    and (after.winners == @winners and after.limits == @limits)
+    and after.free[tonight] == @free[tonight] - @placements.sum(it => it.by_game[tonight])
+    and after.demands.size == @demands.size == @placements.size
+    and (every i, it in after.demands {
+      it.sponsor_key == @demands[i].sponsor_key
+        and it.most_per_game == @demands[i].most_per_game
+        and it.owed == @demands[i].owed - @gets(i, tonight)
+        and it.aired[tonight] == @demands[i].aired[tonight] + @gets(i, tonight)
+    })
+}
+
 // Where nobody has set a limit, each promise takes the slots that follow the older ones'.
 pub proof fn without_limits_is_one_line(it: Plan, at: Size) {
   require it.is_right() and it.has_no_limits() and at < it.demands.size

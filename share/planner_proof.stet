@@ -322,6 +322,37 @@ proof fn one_sponsors_savings(
   }
 }
 
+// ## Airing tonight's list
+
+proof fn turns_only_use_more(it: Plan, fewer: Size, more: Size, game: Size) {
+  require it.is_right() and fewer <= more <= it.demands.size and game < 7
+  claim it.left(more, game) <= it.left(fewer, game)
+  claim every sponsor: Text? {
+    it.used(sponsor, more, game) >= it.used(sponsor, fewer, game)
+  }
+
+  if more > fewer {
+    turns_only_use_more(it, fewer, more - 1, game)
+    one_turn(it, more - 1, game)
+  }
+}
+
+proof fn planned_becomes_aired(before: Plan, after: Plan, oldest: Size) {
+  require before.is_right() and before.airs_tonight_as(after) and oldest <= before.demands.size
+
+  spec tonight = before.winners.size
+  claim every sponsor: Text? {
+    aired_by(sponsor, after.demands[..oldest], tonight)
+        - aired_by(sponsor, before.demands[..oldest], tonight)
+      == before.used(sponsor, oldest, tonight) - before.used(sponsor, 0, tonight)
+  }
+
+  if oldest > 0 {
+    planned_becomes_aired(before, after, oldest - 1)
+    one_turn(before, oldest - 1, tonight)
+  }
+}
+
 // ## Adding up a plan
 
 pub spec fn Plan.left_within(self, oldest: Int, games: Int) -> Int {

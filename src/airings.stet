@@ -2,10 +2,10 @@
 import calls { Seen }
 import server/backend { Tx, User }
 import ../share/best_of_seven { GameNumber, games_reached }
-import ../share/book { Ticket }
+import ../share/book { Book, Ticket }
 import ./access { Insider }
 import ./account
-import ./promises { open_book }
+import ./promises { is_true_book, open_book }
 import ./roles { Role }
 import ./sponsors
 import ./state { Airing, Game, Promise, Stamp, State }
@@ -195,6 +195,22 @@ export mutation log_rest(
   id: Text,
   seen: Seen<List<Ticket>>,
 ) {
+  // What the screen showed is all that the true plan has to go tonight.
+  claim if succeeds {
+    any true_book: Book {
+      is_true_book(true_book, old db, id) and true_book.has_to_go(seen.value)
+    }
+  }
+
+  // Each of those is logged in tonight's game, just as by a tick, and nothing else changes.
+  claim if succeeds {
+    (old tx).role == Role.producer.rank
+      and (every ticket in seen.value { ticket.series_id == id })
+      and (old db).series.row(id) is some(series)
+      and best_of_seven.tonight(series.winners) is some(tonight)
+      and has_only_logged(old db, db, seen.value, tonight, Stamp(old tx))
+  }
+
   access.permit(tx.role, :produce)
   opened = open_book(db, access.insider(user), id)
   game = best_of_seven.tonight(opened.winners)
@@ -204,7 +220,43 @@ export mutation log_rest(
     message: "The list has changed since you saw it, so nothing was logged. Check what's to go.",
   )
 
-  for ticket in seen.value { log(user, edit db, edit tx, Seen.of(ticket), game) }
+  spec was = db
+  for done, ticket in seen.value {
+    invariant has_only_logged(was, db, seen.value[..done], game, Stamp(tx))
+    invariant if was.has_numbered_log() { db.has_numbered_log() }
+
+    log(user, edit db, edit tx, Seen.of(ticket), game)
+  }
+}
+
+// Each ticket was unused and has a row of its own, which paid off one mention and took one slot.
+spec fn has_only_logged(
+  was: State,
+  now: State,
+  tickets: [Ticket],
+  game: GameNumber,
+  logged: Stamp,
+) -> Bool {
+  (every it in tickets {
+    was.airings.row((it.promise_id, it.number)) is none
+      and now.airings.row((it.promise_id, it.number))
+        == Airing { series_id: it.series_id, promise_id: it.promise_id, game, logged }
+  })
+    and (every key: (Text, Int) {
+      now.airings.row(key) == was.airings.row(key)
+        or (any it in tickets { (it.promise_id, it.number) == key })
+    })
+    and (every key: (Text, Text) {
+      paid = tickets.count(it => (it.series_id, it.promise_id) == key)
+      now.promise(key.0, key.1)
+        == was.promise(key.0, key.1).map(it => Promise { ..it, aired: it.aired + paid })
+    })
+    and (every key: (Text, Int) {
+      taken = tickets.count(it => (it.series_id, Int(game)) == key)
+      now.games.row(key) == was.games.row(key).map(it => Game { ..it, aired: it.aired + taken })
+    })
+    and identical(now.series, was.series)
+    and identical(now.names, was.names)
 }
 
 // The mention is owed again. Taking it back a second time changes nothing.
@@ -250,8 +302,25 @@ export mutation take_back(user: User, edit db: State, edit tx: Tx, promise_id: T
 
 // Takes back the mentions that these tickets logged, in one change.
 export mutation undo(user: User, edit db: State, edit tx: Tx, tickets: List<Ticket>) {
+  // Each of their rows is marked, unless it was already, and no other row is touched.
+  claim if succeeds { has_only_taken_back(old db, db, tickets, Stamp(old tx)) }
+
   access.permit(tx.role, :produce)
-  for ticket in tickets {
+  spec was = db
+  for done, ticket in tickets {
+    invariant has_only_taken_back(was, db, tickets[..done], Stamp(tx))
+
     take_back(user, edit db, edit tx, ticket.promise_id, ticket.number)
+  }
+}
+
+spec fn has_only_taken_back(was: State, now: State, tickets: [Ticket], stamp: Stamp) -> Bool {
+  every key: (Text, Int) {
+    if any it in tickets { (it.promise_id, it.number) == key } {
+      was.airings.row(key) is some(row)
+        and now.airings.row(key) == Airing { ..row, taken_back: row.taken_back else stamp }
+    } else {
+      now.airings.row(key) == was.airings.row(key)
+    }
   }
 }
