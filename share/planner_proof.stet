@@ -331,10 +331,7 @@ proof fn turns_only_use_more(it: Plan, fewer: Size, more: Size, game: Size) {
     it.used(sponsor, more, game) >= it.used(sponsor, fewer, game)
   }
 
-  if more > fewer {
-    turns_only_use_more(it, fewer, more - 1, game)
-    one_turn(it, more - 1, game)
-  }
+  if more > fewer { turns_only_use_more(it, fewer, more - 1, game) }
 }
 
 proof fn planned_becomes_aired(before: Plan, after: Plan, oldest: Size) {
@@ -347,10 +344,7 @@ proof fn planned_becomes_aired(before: Plan, after: Plan, oldest: Size) {
       == before.used(sponsor, oldest, tonight) - before.used(sponsor, 0, tonight)
   }
 
-  if oldest > 0 {
-    planned_becomes_aired(before, after, oldest - 1)
-    one_turn(before, oldest - 1, tonight)
-  }
+  if oldest > 0 { planned_becomes_aired(before, after, oldest - 1) }
 }
 
 // ## Adding up a plan
