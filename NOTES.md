@@ -49,7 +49,7 @@ What aired:
 - Slots that are unused when a game's result is logged are lost, so a safe promise can become at risk. So can one whose games are given fewer slots or a new limit, and correcting a result or taking back an earlier game's airing can do the same. Logging or correcting what really happened needs no further warning of that.
 - A producer can log any owed mention in any game that has been reached and has a free slot, even if it wasn't on that game's list or is beyond a limit. In tonight's game, that can take a slot from an older promise.
 - While tonight's list has a mention to go, producers have "Mark the rest aired", which asks first, with the count and the game. It logs each such mention in tonight's game as a row of its own, with the producer and the time. Open slots stay open, and no result is logged.
-- Marking the rest aired goes by the list as it was when the button was pressed. It's refused if the game or what's to go has changed since, even to the same count, or if one of those promises has had a mention logged since. A change that the screen showed before the press doesn't stop it.
+- Marking the rest aired goes by the list as it was when the button was pressed. It's refused if the game or what's to go has changed since, even to the same count, or if one of those promises has had a mention logged or a new sponsor since. A change that the screen showed before the press doesn't stop it. If nothing is left to go, the question closes with a notice.
 - Only the latest tick or marking of the rest has a notice. Its Undo takes back just the mentions that it logged, all at once, and passes over any that have been taken back already.
 - A result can't be corrected in a way that removes a game with mentions logged, until those are taken back.
 - A game may have a "Most per sponsor", and a promise a "Most per game". Each is a whole number from 1 to 60, or blank for none. What was saved before there were limits has none.

@@ -3,7 +3,7 @@
 A broadcast planner that fits promised sponsor mentions into a best-of-seven series, and shows which promises depend on a game that may never be played.
 
 - **Sales staff** enter what each sponsor is owed, with a most per game if they like, and see how safe a promise would be before they make it.
-- **Producers** set how many mentions fit in each game and the most per sponsor, tick off tonight's list, log results, and invite everyone else.
+- **Producers** set how many mentions fit in each game and the most per sponsor, tick off tonight's list or mark the rest of it aired, log results, and invite everyone else.
 - **Announcers** get tonight's scripts in large type.
 
 Promises are planned oldest first. Each takes as many slots as both limits allow in tonight's game, then in the next, and so on. The slots that it passes over go to newer promises, so a newer one can be Safe while an older one isn't. **Older promises are never rearranged to help a newer one,** even where another arrangement would make both Safe.
@@ -24,6 +24,7 @@ About the series and the planner, for any results, slots, limits and promises:
 - The plan never puts in a mention that takes a sponsor or a promise past its limit for a game, counting what has aired.
 - A promise that's still owed something is Short if the series is over, Safe if that plan has all of it in certain games, At risk if it needs a later one, and No room if some is left over. It's held back exactly when it's At risk or No room, and passed over a free slot while it had mentions to place.
 - Adding a promise at the back moves no other. Lowering what one is owed takes no other out of Safe.
+- Once every mention on tonight's list has aired, the plan has none left for tonight, even if the limits left slots open.
 - With no limits, each promise takes the slots that follow the older ones', as it did before there were limits, and none is held back.
 
 About the book, from which the screens draw the promises and the plan:
@@ -42,6 +43,8 @@ About the figures that are worked out from such a book:
 About each of these calls:
 - **Logging an airing** takes the numbered ticket that a screen was shown. It's accepted exactly when a producer hands in the current ticket, something is owed, and the game has been reached and has a free slot, whatever the limits. A ticket names the sponsor and tonight's game, so it stops being current if either changes. It adds one row, for that promise and that game, pays off one mention and changes nothing else. No ticket works twice.
 - **Taking one back** marks its row and returns that one mention, and a second time changes nothing. A producer is only refused if the row, its promise or its game doesn't exist.
+- **Marking the rest aired** is only accepted from a producer whose screen had each promise's true number to go tonight. Each of those mentions then has a new row in tonight's game, with that producer and the time, and pays off one mention and takes one slot, as a tick does. Nothing else changes. That a call which fails saves none of them is up to Stet's store.
+- **An Undo** marks the rows that it names as taken back, unless they already are, and touches no other row of the log.
 - **A new promise** is accepted from sales staff until the series is over. It's saved as it was entered, and the reply has its true placement, including how many of its mentions are in certain games.
 - **A cut** is accepted from sales staff exactly when the series isn't over, the total is lower and no less than what has aired, and the sponsor, the total and the aired count are still those that they were shown. It changes only that total and its record.
 - **Rewording** changes only the wording and the record of sponsors. From a seller's up-to-date form, a new script is always accepted. A new sponsor is accepted exactly when the series isn't over, no mention has been logged, and every other Safe promise stays Safe.
@@ -73,15 +76,16 @@ A change that breaks one of these isn't saved:
 - Only a producer sets someone else's name.
 
 ## What's only tested
-- Everything that the page draws, that it uses the proved figures, and that it sends the ticket, the score or the figures that it showed.
+- Everything that the page draws, that it uses the proved figures, and that it sends the ticket, the list, the score or the figures that it showed.
 - The odds, each game's list and its counts, and the history that's shown for a promise, including its order. The words of a refusal, and that the previews are given what was typed.
 - The log's listing, with its names, its filter and its download. That the overdue warning goes by the viewer's date, which is read once a minute.
 - That a fair correction, renaming or schedule is accepted, and that a renaming, a schedule or a rewording saves what was typed. That a schedule changes no other series. Setting up a series, and all that's about accounts.
+- That a producer's up-to-date list or Undo is accepted. That marking the rest aired leaves the plan and standings of ticking by hand, with none left to go, is proved in parts and only tested as a whole.
 - That strangers see nothing, that only producers see email addresses, and that no other call tells an announcer about a promise. The compiler limits which functions can read one.
 - That data from before there were limits opens unchanged, which test/old_data.py tries with `stet test --scripts` and Python 3.
 - Two people acting at once, lost replies, restarts and disk failures.
 
-src/model.tests also runs generated steps on the real server, and compares its replies with a plain model of the rules. src/old_screens.tests has other people's changes overtake each decision about a result, an airing, a cut or a limit. src/limits.tests has the cases about limits.
+src/model.tests also runs generated steps on the real server, and compares its replies with a plain model of the rules. src/old_screens.tests has other people's changes overtake each decision about a result, an airing, a cut or a limit. src/limits.tests has the cases about limits, and src/rest_aired.tests those about marking the rest aired.
 
 ## Reading the code
 NOTES.md has the rules and the open questions. Start with share/best_of_seven.stet and share/planner.stet, and leave the files that end in _proof for last. Then read src/rows.stet and src/state.stet for what's saved, and src/access.stet for who may do what. Most other files in src/ export what the screens in site/src/ call.
