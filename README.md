@@ -18,69 +18,77 @@ Open http://127.0.0.1:8080 and sign in as that first producer. Set up a series, 
 `stet test` runs the tests, which need Node 22.15 or later and Chromium, and `stet prove` runs the proofs.
 
 ## What's proved
-About the series and the planner, for any results, slots, limits and promises:
-- A game is called certain exactly when the series can't end without it. It's reached exactly when all the games before it have results that didn't end the series.
+The series and the plan, for any results, slots, limits and promises:
+- A game is called certain exactly when the series can't end without it. It has been *reached* exactly when all the games before it have results that didn't end the series.
 - Oldest first, each promise takes all that the free slots and both limits allow in each game that's left. No mention is lost, and no slot is used twice.
-- The plan never puts in a mention that takes a sponsor or a promise past its limit for a game, counting what has aired.
-- A promise that's still owed something is Short if the series is over, Safe if that plan has all of it in certain games, At risk if it needs a later one, and No room if some is left over. It's held back exactly when it's At risk or No room, and passed over a free slot while it had mentions to place.
-- Adding a promise at the back moves no other. Lowering what one is owed takes no other out of Safe.
+- The plan never puts in a mention that takes a sponsor or a promise past its limit for a game, counting what has aired. A producer can still log one.
+- A promise that's still owed something is Short if the series is over. Otherwise it's Safe if the plan has all of it in certain games, No room if some is left over, and At risk if it fits but needs a later game.
+- However the series ends, the games that a Safe promise is planned in are played.
+- A promise is "Held back by a limit" exactly when it's At risk or No room, and a limit made it pass over a free slot.
+- A new promise moves no other, and a cut takes no other out of Safe.
 - Once every mention on tonight's list has aired, the plan has none left for tonight, even if the limits left slots open.
-- With no limits, each promise takes the slots that follow the older ones', as it did before there were limits, and none is held back.
+- With no limits, each promise takes the slots that follow the older ones', and none is held back.
 
-About the book, from which the screens draw the promises and the plan:
-- It has the saved score, and each game's real free slots and limit. It lists each of the series' promises once, in the order of their ids, with what's really owed, its limit, what the log says it aired in each game, its own placement, and the sponsor and total that it was first entered with.
-- A promise's name has its place in line exactly when another in the series has the same sponsor. Stet's `unicode.name_key` decides which are the same, for a game's limit too, and that it ignores capitals is only tested here.
-- Producers and sales staff can open it, and nobody else can. The booth is sent tonight's part of that plan, and whether it's refused doesn't depend on any promise.
+What the screens are given:
+- They get the saved score, each game's free slots and limit, and each of the series' promises once, in its place in line. Each promise has its true plan, its limit, what it's owed, what the log says it aired in each game, and the sponsor and total that it was first entered with.
+- A promise is named with its place in line, as in "Cola (no. 3)", exactly when another in the series has the same sponsor.
+- Only producers and sales staff can get all of that. The list that's made for the booth is just tonight's part of the plan.
 
-About the figures that are worked out from such a book:
+The figures that are worked out from that:
 - A promise is plain Delivered only if all that was first promised has aired. Any other that owes nothing is Delivered as cut, or Withdrawn if it was cut to nothing.
-- The game that's called overdue is the earliest that has no result and is dated before the given day. There's none if there's no such game, or the series is over.
-- A preview plans a new promise behind all the others, by its sponsor, its mentions and its limit. One of a new limit plans that promise in its own place.
-- The room that's left is the certain games' open slots. A promise to a blank sponsor, with no limit of its own, previews as safe exactly when it's no larger than the room for one new sponsor.
+- The overdue game is the earliest that has no result and is dated before today. None is overdue once the series is over.
+- A preview plans a new promise behind all the others, and a promise with a new limit in its own place.
+- The room that's left is the certain games' open slots. A new promise with a blank sponsor and no limit previews as Safe exactly when it's no larger than the room "for any one new sponsor".
 - The totals count each mention as aired, certain, uncertain or without room, as the plan has it, and add up to what's promised.
-- What's riding on tonight says whether a win would end the series, and which game it would make certain. It names exactly the promises at risk whose games would all be certain, and if the series would end, those that tonight's list doesn't finish.
+- What's riding on tonight says whether a win would end the series, and which game it would make certain. It names exactly the promises that would become Safe or be left Short, if the rest of tonight's list airs.
 
-About each of these calls:
-- **Logging an airing** takes the numbered ticket that a screen was shown. It's accepted exactly when a producer hands in the current ticket, something is owed, and the game has been reached and has a free slot, whatever the limits. A ticket names the sponsor and tonight's game, so it stops being current if either changes. It adds one row, for that promise and that game, pays off one mention and changes nothing else. No ticket works twice.
-- **Taking one back** marks its row and returns that one mention, and a second time changes nothing. A producer is only refused if the row, its promise or its game doesn't exist.
-- **Marking the rest aired** is only accepted from a producer whose screen had each promise's true number to go tonight. Each of those mentions then has a new row in tonight's game, with that producer and the time, and pays off one mention and takes one slot, as a tick does. Nothing else changes. That a call which fails saves none of them is up to Stet's store.
-- **An Undo** marks the rows that it names as taken back, unless they already are, and touches no other row of the log.
-- **A new promise** is accepted from sales staff until the series is over. It's saved as it was entered, and the reply has its true placement, including how many of its mentions are in certain games.
-- **A cut** is accepted from sales staff exactly when the series isn't over, the total is lower and no less than what has aired, and the sponsor, the total and the aired count are still those that they were shown. It changes only that total and its record.
-- **Rewording** changes only the wording and the record of sponsors. From a seller's up-to-date form, a new script is always accepted. A new sponsor is accepted exactly when the series isn't over, no mention has been logged, and every other Safe promise stays Safe.
-- **A change of limit** is accepted from sales staff exactly when the series isn't over, the limit and its count of changes are those that they were shown, and every other Safe promise stays Safe. It changes only that limit and its record.
-- **Logging or correcting a result** only works from the current score, and makes just that change to the winners and none to the names. Renaming a series or a team changes no game's winning side. A saved schedule has its dates in order.
+What each action does:
+- **Logging an airing** is accepted exactly when it's from a producer whose screen is up to date, something is owed, and the game has been reached and has a free slot. Up to date means that it has the promise's sponsor, its latest row in the log, and tonight's game. It adds one row, pays off one mention and changes nothing else. The same press never counts twice.
+- **Taking one back** marks its row and makes that one mention owed again, and a second time changes nothing. A producer can take back any row whose promise and game exist.
+- **Marking the rest aired** is only accepted from a producer whose screen had each promise's true number to go tonight. Each of those mentions gets its own row in tonight's game, with that producer and the time, and counts just as a tick does. Nothing else changes.
+- **An Undo** marks the rows that it names as taken back, unless they already are, and touches no other row.
+- **A new promise** is accepted from sales staff until the series is over. It's saved as it was entered, and the reply has its true plan.
+- **A cut** is accepted from sales staff exactly when the series isn't over, the new total is lower but no less than what has aired, and the form had the current sponsor, total and aired count. It changes only that total and its record.
+- **Editing the wording** changes only the script, the sponsor and the record of sponsors. A new script from a seller's up-to-date form is always accepted. A new sponsor is only accepted if the series isn't over and no mention has been logged.
+- **A change of limit** is only accepted from sales staff, if the series isn't over and the limit hasn't changed since the form showed it. It changes only that limit and its record.
+- **A change of sponsor or limit** is never saved if it takes another promise out of Safe. That's checked on every call, by comparing the true plans before and after. That a harmless one is accepted is only tested.
+- **Logging or correcting a result** only works from the current score, and changes just that result.
+- **Renaming** leaves each win with the first or the second team, so swapping their names swaps the score.
+- **A saved schedule** has its dates in order.
 
-About every change that the server can save, including those of calls that are added later:
+Every change that the server can save, even by a call that's added later:
 - Only a producer changes a series, its games or the log. Only sales staff enter a promise or change its terms.
-- A new score or a team's new name puts every earlier score out of date.
-- A promise's count of aired mentions is the number in the log, and so is a game's. What's owed is the rest of the promise.
-- A promise never grows and is never deleted. Each cut is recorded with who made it, and that record is never changed.
-- Each change of sponsor is recorded with both names, who made it and when, and that record is never changed. The sponsor and the total that a promise was entered with are never lost.
-- Each change of a promise's limit is recorded with both figures, who made it and when, and that record is never changed.
+- A new score, or a team's new name, makes the score on every older screen out of date.
+- A promise's count of aired mentions is its rows in the log that aren't taken back, and so is a game's. What's owed is the rest of the promise.
+- A promise never grows and is never deleted. The sponsor and the total that it was entered with are never lost.
+- Each cut, change of sponsor and change of a promise's limit is recorded with the old and the new, who made it and when. That record is never changed.
 - Nothing is promised once a series is over, and a sponsor can't change once a mention has been logged.
-- While a series is over, sales staff can't change any of its promises' sponsors, totals or aired counts. So they can't change who is short, or by how much.
+- While a series is over, sales staff can't change who is short, or by how much.
 - A row of the log can be marked as taken back, and is otherwise never changed.
 - No mention counts as aired in a game that the series hasn't reached.
 
-That sales staff take no other promise out of Safe is shown call by call, so a call that's added later needs its own reason. A change of sponsor or limit is checked on every call, by comparing the true plans before and after it. A new promise and a cut need no check, by the planner's rule above. That the real calls give the planner just such a change is proved in parts, and only tested as a whole.
-
-The line and these rules are about promises, and not sponsors. Until the series is over, sales staff can give an unaired promise to another sponsor, who takes its place in line. A change of sponsor from before these were recorded has left no trace. "Who made it" is an account, and the name that's shown for one can change. That a promise and a row of the log have the right person's stamp is proved of today's calls, and not of later ones.
-
-The proofs take Stet's store and sign-in on trust, including that a call and its change see the same role. They're about calls that return, so they don't rule out a panic, which saves nothing. They stop at the values that the page is given or works out, and say nothing of how it draws them.
+### Where the proofs stop
+- **The page isn't proved.** The proofs end at the figures that it's given or works out, and don't cover what it draws, what it sends, or that a preview follows what's typed. REVIEWS.md has the bugs that were found there.
+- **Safe is about the plan as it stands.** A promise can lose it when slots go unused, or when a producer changes a game, logs an unlisted mention or corrects a mistake.
+- **Sales staff are only kept from taking another promise out of Safe.** A change of sponsor or limit can still take one from At risk to No room. For a new promise and a cut, the rule is proved of the planner, and only tested through the whole call.
+- **The rules follow a promise, and not its sponsor.** Until the series is over, sales staff can give an unaired promise to another sponsor, who takes its place in line and its limit. A change of sponsor from before these were recorded has left no trace.
+- **"The same sponsor" goes by the typed name.** That capitals and the spaces around it are ignored is only tested. Any other difference, even a curly apostrophe or a doubled space, makes another sponsor with a limit of their own.
+- **"Who" is an account,** and the name that's shown for one can change.
+- **A call that's added later needs its own proof** that it takes no other promise out of Safe, and that a new promise or row of the log names the right person.
+- **Stet's store and sign-in are taken on trust,** including that a caller's role doesn't change within a call, and that a call which fails saves nothing. That's what makes marking the rest aired all or none. The proofs don't rule out a panic, which also saves nothing.
 
 ## What's checked at run time
 A change that breaks one of these isn't saved:
-- A new promise's id sorts after the others in its series. This is what makes the order of the ids oldest first.
+- A new promise joins the back of its series' line. The proofs go by that line, so this is what makes it oldest first.
 - No game follows a fourth win, no game airs more than fits, and no promise airs more than was promised.
 - Only a producer sets someone else's name.
 
 ## What's only tested
-- Everything that the page draws, that it uses the proved figures, and that it sends the ticket, the list, the score or the figures that it showed.
-- The odds, each game's list and its counts, and the history that's shown for a promise, including its order. The words of a refusal, and that the previews are given what was typed.
+- Everything that the page draws, that it uses the proved figures, and that it sends the mention, the list, the score or the figures that it showed.
+- The odds, each game's list and its counts, and the seller and the history that are shown for a promise, including its order. The words of a refusal, and that the previews are given what was typed.
 - The log's listing, with its names, its filter and its download. That the overdue warning goes by the viewer's date, which is read once a minute.
-- That a fair correction, renaming or schedule is accepted, and that a renaming, a schedule or a rewording saves what was typed. That a schedule changes no other series. Setting up a series, and all that's about accounts.
-- That a producer's up-to-date list or Undo is accepted. That marking the rest aired leaves the plan and standings of ticking by hand, with none left to go, is proved in parts and only tested as a whole.
+- That a fair correction, renaming, schedule or change of sponsor or limit is accepted, and that a renaming, a schedule or a new wording saves what was typed. That a schedule changes no other series. Setting up a series, and all that's about accounts.
+- That a producer's up-to-date list or Undo is accepted. That marking the rest aired leaves the plan and standings of ticking by hand, with none left to go, is proved in parts and only tested as a whole. That the booth is sent the list that's made for it.
 - That strangers see nothing, that only producers see email addresses, and that no other call tells an announcer about a promise. The compiler limits which functions can read one.
 - That data from before there were limits opens unchanged, which test/old_data.py tries with `stet test --scripts` and Python 3.
 - Two people acting at once, lost replies, restarts and disk failures.
