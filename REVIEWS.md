@@ -40,3 +40,31 @@ NOTES.md already accepts these three, which could also hurt someone:
 - **Size:** 3,000 promises with the longest names and scripts, at 60 slots a game. Tonight, Plan, Promises, Log and Booth each opened in about a second or less in Chromium.
 
 I didn't try real mail, backups, disk failures or any other browser.
+
+## 2027-01-08, a second review, of 451eaf6
+I looked where the review above didn't, and found one more small bug in the page, which saves nothing wrong. I found none in the server. The code hasn't changed since that review, so its two bugs are still open.
+
+The cases start as above. I saw each on the built server, and in Chromium if it's about the page.
+
+### Bugs
+**1. A limit that isn't a number is previewed as no limit, and so can show "Safe".**
+- Input: Sam opens "New promise", and types Acme, 10 mentions, and `1-2` for "Most per game".
+- Right answer: no standing, as for `0` or `1.5`. NOTES.md says that neither form previews a number that can't be a limit. And the promise is No room at 1 a game and At risk at 2, so it isn't safe on either reading.
+- What it did: it said "Safe. Done by Game 3." Saving was refused with "Enter a whole number.", and the green "Safe" stayed under that. It's the same for `2-`, and in "Change limit", where `2e` and `-` do it too.
+
+### For the owner to decide
+The rules allow each of these. The ones that could hurt most come first.
+
+1. **A seller's change during a game changes who is logged as having aired.** Acme and Zest are promised 4 each, so tonight's list is Acme's 4. Suppose that those are read, and Pat leaves the logging to the final whistle. Sam then limits Acme to 1 a game. Pat is still asked "Mark 4 mentions as aired in Game 1?", and that logs 1 for Acme and 3 for Zest, who was never read. This is like the first question above, but needs no open slot, and the count gives no hint. Should the question name the sponsors?
+2. **"Mark the rest aired" logs a game that's dated next week.** Acme is promised 8, and Game 2 is set for a week from today. Pat logs Game 1's result before catching up, presses the button, and confirms "Mark 4 mentions as aired in Game 2?". Game 2's list is then all aired, and Game 1 has nothing. Should the question warn of a game whose date hasn't come?
+3. **On a slow line, Undo can take back the tick before the one that was meant.** With 8 slots, Acme and Bolt are promised 4 each, and replies take 1.5 seconds. Pat has ticked Bolt, and now ticks Acme by mistake and presses Undo at once. The notice is still Bolt's, so Bolt's mention is taken back and Acme's is logged. On that line, three presses of Acme's button 0.6 seconds apart logged one mention. Should the old notice go as soon as the next tick is pressed?
+4. **A data file that's cut short opens as an earlier state, even with DATA_THERE=1.** With half of state.1 gone, 20 promises and 20 airings became 12 and none. The server says in its log that it dropped an incomplete line, and then serves. That's how Stet's store recovers from a crash, so it matters when the folder is moved.
+5. **People says "Invited" for someone who has no working link.** If the relay refuses the address, Pat is still told "They've been sent a link", and only the server's log says otherwise. Disabling an invited person and enabling them again also ends their link.
+
+### What I tried
+- **Mail,** through a relay of my own on this machine: refused and unusual addresses among good ones, an outage with a kill and a restart, an invitation withdrawn or repeated, missing settings, and a SITE_URL that ends in a slash.
+- **The data folder:** a file cut short, emptied, missing or with one bit changed, a folder reached through a link, and a second server on it. A write that failed for lack of room, while marking the rest aired, was refused and logged nothing.
+- **Sessions:** being disabled with a question open, changing role with a screen open, signing out and pressing Back, an announcer signing in on a seller's browser, changing a password, and restarting once the first producer was demoted or disabled.
+- **The page:** nine tabs in one browser, a 45-second outage, a lost Undo followed by a tick, a correction that's overtaken by the producer's own result, taking back a row while the log moves, two people in Setup or in the wording, and reloading or going Back with a form or a question open. Also double taps, a held Enter, the tables' search and filters, the booth printed from light and dark mode, small phones, and time zones from UTC−8 to UTC+14.
+
+I couldn't try backups, since this toolchain doesn't make out/backup. I didn't try mail over TLS or with a login, a proxy, or any other browser.
