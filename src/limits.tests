@@ -27,7 +27,7 @@ pub fn plans(client: TestClient, id: Str) -> List<Text> {
 fn previewed(tab: BrowserTab) -> Text { tab.texts(css("dialog [role=status]")).join("") }
 
 // Fills in New promise.
-fn preview(tab: BrowserTab, sponsor: Str, mentions: Str, limit: Str) -> Text {
+pub fn preview(tab: BrowserTab, sponsor: Str, mentions: Str, limit: Str) -> Text {
   tab.type("Mentions promised", mentions)
   tab.type("Most per game", limit)
   tab.type("Sponsor", sponsor)

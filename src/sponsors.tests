@@ -2,8 +2,9 @@ import test_tabs { BrowserTab, css }
 import server/scenarios { TestClient, wait }
 import ./airings { air }
 import ./amendments { change_wording, cut_to }
+import ./limits { plans, preview, series_with }
 import ./main { play }
-import ./promises { column, filter_by, sell }
+import ./promises { book_of, column, filter_by, sell }
 import ./results { log_results }
 import ./series { small_series }
 
@@ -168,5 +169,66 @@ test "in Plan, a name of any length keeps its place in line on one line" with sc
       heights = tab.bounding_boxes(css(".block .place")).map(box => box.height)
       expect heights.size == 20 and heights.all(height => height < 20.0)
     }
+  })
+}
+
+// ## Spellings that look alike
+
+test "a phone's apostrophe doesn't get a sponsor a game's limit twice" with scenarios, test_tabs {
+  play(() => {
+    (pat, sam, id) = series_with(2)
+    for sponsor in ["McDonald's", "McDonald’s"] { _ = sell(sam, id, sponsor, 8) }
+    expect plans(sam, id)
+      == ["McDonald's (no. 1) 2-2-2-2 Safe", "McDonald’s (no. 2) 0-0-0-0-2-2-2 No room, held back"]
+
+    for sponsor in ["McDonald's", "McDonald’s"] {
+      air(pat, id, sponsor, 1)
+      wait(1m)
+    }
+
+    tab = pat.open_tab("/series/{id}/log")
+    filter_by(tab, "Sponsor", "McDonald's")
+    expect column(tab, 1) == ["McDonald’s (no. 2)", "McDonald's (no. 1)"]
+  })
+}
+
+test "the preview takes any spacing for the same sponsor, but not a hyphen or no space"
+    with scenarios, test_tabs {
+  play(() => {
+    (_, sam, id) = series_with(2)
+    _ = sell(sam, id, "Coca Cola", 2)
+    tab = sam.open_tab("/series/{id}/promises")
+    tab.click("New promise")
+    for sponsor in ["coca  cola", "coca\u{a0}cola"] {
+      expect preview(tab, sponsor, "8", "")
+        == "At risk. Needs Game 5, with 2 mentions uncertain. Held back by a limit."
+    }
+
+    for sponsor in ["Coca-Cola", "CocaCola"] {
+      expect preview(tab, sponsor, "8", "") == "Safe. Done by Game 4."
+    }
+  })
+}
+
+test "a change to a look-alike sponsor can't take another promise out of Safe" with scenarios {
+  play(() => {
+    (_, sam, id) = series_with(2)
+    _ = (sell(sam, id, "Acme", 2), sell(sam, id, "McDonald's", 7))
+    before = book_of(sam, id)
+    expect change_wording(sam, id, "Acme", it => { it.sponsor = "McDonald’s" }) fails e
+      and e.message == "That would take McDonald's out of Safe, so nothing was saved."
+    expect book_of(sam, id) == before
+  })
+}
+
+test "respelling a sponsor is a recorded change, and the name stays as it's typed" with scenarios {
+  play(() => {
+    (_, sam, id) = series_with(2)
+    _ = sell(sam, id, "Joe's Bar", 2)
+    respelled: Text = each("Joe’s Bar", "Joe's  Bar", "Joe's\u{a0}Bar")
+    change_wording(sam, id, "Joe's Bar", it => { it.sponsor = respelled })
+    entry = book_of(sam, id).entries[0]
+    expect entry.name == respelled and entry.first_sponsor == "Joe's Bar"
+    expect entry.amendments.map(it => it.terms) == [:sponsor("Joe's Bar", respelled)]
   })
 }
