@@ -51,8 +51,13 @@ fn Model.free(self, game: Int) -> Int {
   @slots[game - 1] - @log.count(it => it.counts and it.game == game)
 }
 
+// This is enough for the spellings that the steps use.
+fn plainly(sponsor: Str) -> Text {
+  sponsor.lower_ascii().replace("’", "'").replace("\u{a0}", " ").replace("  ", " ")
+}
+
 fn Model.has_same_sponsor(self, promise: Int, other: Int) -> Bool {
-  @promises[promise].sponsor.lower_ascii() == @promises[other].sponsor.lower_ascii()
+  plainly(@promises[promise].sponsor) == plainly(@promises[other].sponsor)
 }
 
 data ModelMention { promise: Int, game: Int }
@@ -115,7 +120,7 @@ fn Model.is_held_back(self, promise: Int) -> Bool {
 
 fn Model.name(self, promise: Int) -> Text {
   sponsor = @promises[promise].sponsor
-  is_shared = @promises.count(it => it.sponsor.lower_ascii() == sponsor.lower_ascii()) > 1
+  is_shared = @promises.count(it => plainly(it.sponsor) == plainly(sponsor)) > 1
   if is_shared { "{sponsor} (no. {promise + 1})" } else { sponsor }
 }
 
@@ -167,7 +172,7 @@ type Step =
 
 type Steps = List<Step> where it.size <= 24
 
-const sponsors: List<Text> = ["Acme", "Acme", "ACME", "Zest", "Sponsor 99", "sponsor 98"]
+const sponsors: List<Text> = ["Al's", "Al's", "AL’S", "Zest", "Sponsor 99", "sponsor \u{a0}98"]
 
 // Pat produces, Sam sells and Sue amends.
 data Crew { id: Text, pat: TestClient, sam: TestClient, sue: TestClient, ava: TestClient }

@@ -1,3 +1,5 @@
+import calls { Seen }
+import sim
 import test_tabs { BrowserTab, css }
 import server/scenarios { TestClient, wait }
 import ./airings { air }
@@ -230,5 +232,62 @@ test "respelling a sponsor is a recorded change, and the name stays as it's type
     entry = book_of(sam, id).entries[0]
     expect entry.name == respelled and entry.first_sponsor == "Joe's Bar"
     expect entry.amendments.map(it => it.terms) == [:sponsor("Joe's Bar", respelled)]
+  })
+}
+
+// What may stand between two words of a name. Each of these makes another sponsor than the rest.
+type Joint = apostrophe | gap | apostrophe_and_gap | hyphen | backtick | nothing
+
+// These are all of Unicode's white space.
+const spaces = " \u{a0}\t\n\u{b}\u{c}\r\u{85}\u{1680}\u{2000}\u{2001}\u{2002}\u{2003}\u{2004}"
+  + "\u{2005}\u{2006}\u{2007}\u{2008}\u{2009}\u{200a}\u{2028}\u{2029}\u{202f}\u{205f}\u{3000}"
+
+fn drawn_from(choices: Str, count: Int) -> Text {
+  var drawn = ""
+  for _ in 0..count { drawn.push_char(sim.one_of(choices.chars.list())) }
+  drawn
+}
+
+// One of the ways to type the name that has these joints.
+fn any_spelling(joints: [Joint]) -> Text {
+  var name = drawn_from(spaces, Sim.below(3)) + drawn_from("oO", 1)
+  for joint in joints {
+    (apostrophe, gap) = (drawn_from("'‘’", 1), drawn_from(spaces, 1 + Sim.below(3)))
+    name += match joint {
+      :apostrophe => apostrophe
+      :gap => gap
+      :apostrophe_and_gap => apostrophe + gap
+      :hyphen => "-"
+      :backtick => "`"
+      :nothing => ""
+    }
+
+    name += drawn_from("éÉ", 1)
+  }
+
+  name + drawn_from(spaces, Sim.below(3))
+}
+
+test "two spellings are one sponsor exactly when they differ in capitals, apostrophes or spacing" (
+  joints: [Joint; 3],
+  other_middle: Joint?,
+) with scenarios {
+  set_time_limit(2m)
+  others = [joints[0], other_middle else joints[1], joints[2]]
+  (first, second, is_same) = (any_spelling(joints), any_spelling(others), joints == others)
+  play(() => {
+    (pat, sam, id) = series_with(2)
+    _ = sell(sam, id, first, 8)
+    previewed = book_of(sam, id).try_promise(second, 8, none)
+    expect sell(sam, id, second, 8).placement == previewed
+    expect plans(sam, id)
+      == if is_same {
+        ["{first} (no. 1) 2-2-2-2 Safe", "{second} (no. 2) 0-0-0-0-2-2-2 No room, held back"]
+      } else {
+        ["{first} 2-2-2-2 Safe", "{second} 2-2-2-2 Safe"]
+      }
+
+    pat.send(Server.airings.log(Seen.of(book_of(pat, id).entries[1].ticket), 1))
+    expect pat.send(Server.airings.all(id))[0].filed_under == if is_same { first } else { second }
   })
 }
