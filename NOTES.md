@@ -19,6 +19,7 @@ The series and the plan:
 - A game is called certain exactly when it's played whoever wins the games before it.
 - Oldest first, each promise gets the earliest free slots that the limits allow, and no slot goes to two mentions.
 - The plan never puts in a mention that takes a sponsor or a promise past its limit for a game, counting what has aired.
+- Spellings that differ only in capitals, apostrophes or spacing share one sponsor's limit.
 - A promise is called safe only if all its remaining mentions fit into certain games, within those limits.
 - Nothing that sales staff do to one promise takes another out of Safe.
 - A promise never grows, and is never deleted. Each cut is recorded, with who made it.
@@ -53,7 +54,8 @@ What aired:
 - Only the latest tick or marking of the rest has a notice. Its Undo takes back just the mentions that it logged, all at once, and passes over any that have been taken back already.
 - A result can't be corrected in a way that removes a game with mentions logged, until those are taken back.
 - A game may have a "Most per sponsor", and a promise a "Most per game". Each is a whole number from 1 to 60, or blank for none. What was saved before there were limits has none.
-- A game's limit is shared by promises that have the same sponsor, in the sense of "Cola (no. 3)". A producer can change it at any time, even to below what has aired, and whatever that does to a safe promise.
+- Wherever "the same sponsor" matters, capitals and spaces around the name are ignored, the apostrophes `'`, `‘` and `’` are one, and any run of white space is one space. That goes for promises that are already saved too. Any other difference, such as a hyphen, makes another sponsor. Names stay as typed.
+- A game's limit is shared by promises that have the same sponsor. A producer can change it at any time, even to below what has aired, and whatever that does to a safe promise.
 - A mention that aired in a game counts toward both limits there, unless it's taken back. What a newer promise aired counts against the same sponsor's older ones too.
 - Slots that a promise passes over go to newer ones, or stay open, so a newer promise can be Safe while an older one isn't.
 - An At risk or No room promise adds "Held back by a limit" to its outlook if, in some game, a limit made it pass over a free slot while it had mentions left to place. A slot is free if nothing has aired in it and no older promise has it.
@@ -67,11 +69,11 @@ What aired:
 - A promise that has been cut and owes nothing is "Delivered as cut", with "2 aired of 5 first promised", and the status filter tells it from "Delivered". One that's cut to nothing is "Withdrawn".
 - A cut is refused once if the promise's sponsor, total or aired count has changed since the form showed it.
 - A promise's script can always change, and that isn't recorded.
-- A change of sponsor keeps the promise's place. Its history lists each one in order with its cuts and changes of limit, with both names, who and when. A change of capitals counts as one.
+- A change of sponsor keeps the promise's place. Its history lists each one in order with its cuts and changes of limit, with both names, who and when. A change of capitals, apostrophes or spacing counts as one.
 - While a sponsor's name differs from the original, Promises and the promise's page add "first entered as Acme", and searching Promises finds either name. For a promise that was saved before changes were recorded, the original is the sponsor that it had then.
 - While a series is over, the page offers no cut, and no change of sponsor or limit. A form that was opened earlier stays open, and each is refused with the reason. Producers can still log and take back airings. If a corrected result reopens the series, all three are allowed again.
 - What's owed when a series ends stays listed as short, and doesn't carry over to another series.
-- Promises in one series that have the same sponsor, withdrawn or not, are each named with their place in line, as "Cola (no. 3)". Capitals and spaces around the name are ignored. That goes for tonight's list with its buttons and notices, promises at risk, what's riding on tonight, Plan, the Promises table, the notice of a new promise, the promise's page and the log, and not for the booth.
+- Promises in one series that have the same sponsor, withdrawn or not, are each named with their place in line, as "Cola (no. 3)". That goes for tonight's list with its buttons and notices, promises at risk, what's riding on tonight, Plan, the Promises table, the notice of a new promise, the promise's page and the log, and not for the booth.
 - In Plan, a name never breaks inside "(no. 3)".
 - The log's sponsor filter gathers all of a sponsor's rows, under the spelling of their oldest promise. Its download has each promise's plain name, and ends with the column "In line".
 - A game holds up to 60 mentions, and a promise is for 1 to 999. Games' dates have to be in order.

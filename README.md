@@ -8,6 +8,8 @@ A broadcast planner that fits promised sponsor mentions into a best-of-seven ser
 
 Promises are planned oldest first. Each takes as many slots as both limits allow in tonight's game, then in the next, and so on. The slots that it passes over go to newer promises, so a newer one can be Safe while an older one isn't. **Older promises are never rearranged to help a newer one,** even where another arrangement would make both Safe.
 
+**A sponsor is known by their name.** Capitals and the spaces around it are ignored, the apostrophes `'`, `‘` and `’` count as one, and so does any run of spaces of any kind. **Any other difference makes another sponsor, with a limit of their own.** So `Coca-Cola` and `CocaCola` aren't `Coca Cola`, and nor is a name that has an accent or an invisible character added.
+
 ## Starting it
 
     stet build
@@ -72,7 +74,7 @@ Every change that the server can save, even by a call that's added later:
 - **Safe is about the plan as it stands.** A promise can lose it when slots go unused, or when a producer changes a game, logs an unlisted mention or corrects a mistake.
 - **Sales staff are only kept from taking another promise out of Safe.** A change of sponsor or limit can still take one from At risk to No room. For a new promise and a cut, the rule is proved of the planner, and only tested through the whole call.
 - **The rules follow a promise, and not its sponsor.** Until the series is over, sales staff can give an unaired promise to another sponsor, who takes its place in line and its limit. A change of sponsor from before these were recorded has left no trace.
-- **"The same sponsor" goes by the typed name.** That capitals and the spaces around it are ignored is only tested. Any other difference, even a curly apostrophe or a doubled space, makes another sponsor with a limit of their own.
+- **"The same sponsor" goes by the typed name.** Which spellings are one sponsor, as described at the top, is only tested.
 - **"Who" is an account,** and the name that's shown for one can change.
 - **A call that's added later needs its own proof** that it takes no other promise out of Safe, and that a new promise or row of the log names the right person.
 - **Stet's store and sign-in are taken on trust,** including that a caller's role doesn't change within a call, and that a call which fails saves nothing. That's what makes marking the rest aired all or none. The proofs don't rule out a panic, which also saves nothing.

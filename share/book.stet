@@ -2,9 +2,9 @@
 part book_proof
 
 import time
-import unicode
 import ./best_of_seven { GameNumber, Side, certain_games, most_games }
 import ./planner { Demand, GameLimits, Limit, PerGame, Placement, Plan, slots_within, within }
+import ./spelling
 
 // What a producer hands in to log a promise's next airing. Each number works once, which is why an
 // old screen can't pay off a mention twice. `sponsor` and `tonight` are as the screen showed them.
@@ -33,7 +33,7 @@ pub data Entry {
   key id: Text,
   place: Int,  // The oldest promise is first in line.
   sponsor: Text,
-  sponsor_key: Text,  // The same for all of a sponsor's promises, whatever their capitals.
+  sponsor_key: Text,  // The same for all of a sponsor's promises, however each is spelled.
   name: Text,  // The sponsor, with the place in line if they have another promise in the series.
   script: Text,
   seller: Text,
@@ -218,14 +218,14 @@ spec fn Book.is_overdue(self, game: Broadcast, today: time.Date) -> Bool {
 
 // Where a promise would go if it were made now. A blank sponsor is taken as a new one.
 pub fn Book.try_promise(self, sponsor: Str, mentions: Size, most_per_game: Limit?) -> Placement {
-  spec key = if sponsor.is_blank() { none } else { some(unicode.name_key(sponsor)) }
+  spec key = if sponsor.is_blank() { none } else { some(spelling.key_of(sponsor)) }
   spec with_it = @demands() + [Demand { sponsor_key: key, owed: mentions, most_per_game }]
   claim if @is_planned() {
     result.is_placed_after(@placements(), @winners, @free, @limits, with_it)
   }
 
   var demand = Demand { sponsor_key: none, owed: mentions, most_per_game }
-  if not sponsor.is_blank() { demand.sponsor_key = unicode.name_key(sponsor) }
+  if not sponsor.is_blank() { demand.sponsor_key = spelling.key_of(sponsor) }
   demands = @entries.map(entry => entry.demand()) + [demand]
   placements = planner.plan(@winners, @free, @limits, demands)
   prove if @is_planned() { placements[..@entries.size] == @placements() } by {

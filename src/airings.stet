@@ -16,7 +16,7 @@ pub data LoggedAiring {
   place: Int,  // This, `sponsor` and `name` are as in the promise's `Entry`.
   sponsor: Text,
   name: Text,
-  filed_under: Text,  // The same for all of a sponsor's rows, whatever capitals each promise has.
+  filed_under: Text,  // The same for all of a sponsor's rows, however each promise spells it.
   game: Int,
   at: Moment,
   by: Text,

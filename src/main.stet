@@ -4,6 +4,7 @@
 import cores
 import settings
 import system
+import unicode
 import server/backend
 import server/built_page
 import server/compression
@@ -12,9 +13,11 @@ import server/earlier_pages
 import server/http
 import server/private_rows
 import server/saved_state
+import ../share/spelling
 import ./access
 import ./people
 import ./routes
+import ./series
 import ./state { database }
 
 // Only these can look inside a saved promise. This doesn't cover a copy of what's in one.
@@ -24,6 +27,9 @@ claim never uses private_rows.read_as except [
   state.State.rules,
   state.State.invariants,
 ]
+
+// A sponsor that was compared by `name_key` alone could get a game's limit twice.
+claim never uses unicode.name_key except [spelling.key_of, series.Matchup.check_teams]
 
 fn main() {
   system.private_file_modes()  // so that this machine's other users can't read what it saves

@@ -1,10 +1,10 @@
 // What each sponsor is owed, and where it fits.
 import calls
-import unicode
 import server/backend { Tx, User }
 import ../share/best_of_seven { most_games }
 import ../share/book { Amendment, Book, Broadcast, Entry, NewTerms }
 import ../share/planner { Demand, Limit, PerGame }
+import ../share/spelling
 import ./access { Insider }
 import ./account
 import ./airings
@@ -121,7 +121,7 @@ spec fn has_true_names(entries: [Entry]) -> Bool {
 spec fn is_as_saved(entry: Entry, db: State, series_id: Str) -> Bool {
   promise = db.promise(series_id, entry.id) else return false
   entry.sponsor == promise.sponsor
-    and entry.sponsor_key == unicode.name_key(promise.sponsor)
+    and entry.sponsor_key == spelling.key_of(promise.sponsor)
     and entry.script == promise.script
     and entry.first_sponsor == promise.first_sponsor()
     and entry.first_promised == promise.first_promised()

@@ -1,5 +1,5 @@
 // Telling apart a series' promises to the same sponsor.
-import unicode
+import ../share/spelling
 import ./state { Promise }
 
 // The other functions take this, which has the sponsor of each of a series' promises in order.
@@ -7,8 +7,7 @@ pub fn in_line(promises: [(Text, Promise)]) -> List<Text> {
   promises.map(((_, promise)) => Text(promise.sponsor))
 }
 
-// Two promises have the same sponsor exactly when they have the same key.
-pub fn keys_of(sponsors: [Text]) -> List<Text> { sponsors.map(it => unicode.name_key(it)) }
+pub fn keys_of(sponsors: [Text]) -> List<Text> { sponsors.map(it => spelling.key_of(it)) }
 
 // What to call each promise, such as "Acme", or "Cola (no. 3)" if Cola has another.
 pub fn promise_names(sponsors: [Text]) -> List<Text> {
@@ -20,7 +19,7 @@ pub fn promise_names(sponsors: [Text]) -> List<Text> {
 
 // The same, for a caller that has the keys, which are slow to work out.
 pub fn names_by_key(sponsors: [Text], keys: [Text]) -> List<Text> {
-  proved require keys == sponsors.map(it => unicode.name_key(it))
+  proved require keys == sponsors.map(it => spelling.key_of(it))
   claim result.size == sponsors.size
   claim every i, name in result { name == name_at(sponsors, i) }
 
@@ -40,7 +39,7 @@ pub fn names_by_key(sponsors: [Text], keys: [Text]) -> List<Text> {
 
 pub spec fn name_at(sponsors: [Text], at: Int) -> Text {
   has_another = any i in 0..sponsors.size {
-    i != at and unicode.name_key(sponsors[i]) == unicode.name_key(sponsors[at])
+    i != at and spelling.key_of(sponsors[i]) == spelling.key_of(sponsors[at])
   }
 
   if has_another { "{sponsors[at]} (no. {at + 1})" } else { sponsors[at] }
@@ -50,7 +49,7 @@ pub spec fn name_at(sponsors: [Text], at: Int) -> Text {
 pub fn first_spellings(sponsors: [Text]) -> List<Text> {
   var first = Map<Text, Text>(), spellings = List<Text>()
   for sponsor in sponsors {
-    spellings.push(first.get_or_insert(unicode.name_key(sponsor), sponsor))
+    spellings.push(first.get_or_insert(spelling.key_of(sponsor), sponsor))
   }
 
   spellings

@@ -242,6 +242,8 @@ type Joint = apostrophe | gap | apostrophe_and_gap | hyphen | backtick | nothing
 const spaces = " \u{a0}\t\n\u{b}\u{c}\r\u{85}\u{1680}\u{2000}\u{2001}\u{2002}\u{2003}\u{2004}"
   + "\u{2005}\u{2006}\u{2007}\u{2008}\u{2009}\u{200a}\u{2028}\u{2029}\u{202f}\u{205f}\u{3000}"
 
+expect spaces.chars.list().all(space => spelling.key_of("a{space}b") == spelling.key_of("a b"))
+
 fn drawn_from(choices: Str, count: Int) -> Text {
   var drawn = ""
   for _ in 0..count { drawn.push_char(sim.one_of(choices.chars.list())) }
