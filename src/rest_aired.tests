@@ -20,7 +20,7 @@ fn acme_and_zest() -> (TestClient, TestClient, Text) {
   (pat, sam, id)
 }
 
-fn aired(client: TestClient, id: Str) -> List<Int> {
+pub fn aired(client: TestClient, id: Str) -> List<Int> {
   book_of(client, id).entries.map(it => Int(it.aired))
 }
 
@@ -132,7 +132,7 @@ test "nobody but a producer marks the rest aired, or undoes that" with scenarios
 
 const the_button = "Mark the rest aired"
 
-fn mark_the_rest(tab: BrowserTab) {
+pub fn mark_the_rest(tab: BrowserTab) {
   tab.click(the_button)
   tab.click("Mark as aired")
 }
