@@ -4,6 +4,7 @@ import server/scenarios { TestClient, becomes_true, wait }
 import ./airings { air }
 import ./limits { series_with }
 import ./main { play }
+import ./people { staff }
 import ./promises { sell }
 import ./rest_aired { aired, mark_the_rest }
 import ./schedule { set_slots }
@@ -57,4 +58,91 @@ test "a question that's canceled leaves the notice and its Undo" with scenarios,
     tab.click("Undo")
     expect aired(pat, id) == [0, 0]
   })
+}
+
+// ## Any run of presses
+
+type Way = tick | from_its_page | the_rest
+
+// A press that's overtaken is refused, since someone else logs that mention first.
+type Line = quick | slow | overtaken
+
+// A slow press is answered during a long pause, and the next press is made before that otherwise.
+data Press { way: Way, line: Line, is_pause_long: Bool }
+
+// Does all but the last press, and returns that, with the notice that it should bring. This is none
+// if the screen has nothing left to log in that way.
+fn get_ready(tab: BrowserTab, way: Way, sponsor: Str) -> (Text, Text)? {
+  if not tab.is_visible("The list") { tab.click("Tonight") }
+  expect becomes_true(5s, () => tab.is_visible("The list"))
+  if not tab.is_visible("Mark aired: {sponsor}") { return none }
+  match way {
+    :tick => ("Mark aired: {sponsor}", "Logged a mention of {sponsor}.")
+    :from_its_page => {
+      tab.click(css(".rundown a", text: sponsor))
+      expect becomes_true(5s, () => tab.is_visible("Log an airing"))
+      tab.click("Log an airing")
+      (css("[role=menuitem]"), "Logged a mention of {sponsor}.")
+    }
+    :the_rest => {
+      if tab.attribute("Mark the rest aired", "aria-busy") == "true" { return none }
+      tab.click("Mark the rest aired")
+      count = tab.texts(css("dialog h2"))[0].words().list()[1]
+      ("Mark as aired", "Logged {count} mentions.")
+    }
+  }
+}
+
+// Waits, and meanwhile sees no notice but this one.
+fn watch(tab: BrowserTab, notice: Str, tenths: Int) {
+  for _ in 0..tenths {
+    expect tab.count(css(".toast")) == tab.count(css(".toast"), showing: notice) <= 1
+    wait(100ms)
+  }
+}
+
+// Each press has a sponsor of its own, so that its notice can't be taken for another's.
+fn run_presses(presses: [Press]) {
+  play(() => {
+    (pat, sam, id) = series_with(none)
+    set_slots(pat, id, 1, 30)
+    for i in 0..presses.size { _ = sell(sam, id, "Sponsor {i}", 5) }
+    tab = staff("quinn", :producer).open_tab("/series/{id}")
+    var latest = "", must_be_saved = false, has_marked_the_rest = false
+    for i, press in presses {
+      (button, notice) = get_ready(tab, press.way, "Sponsor {i}") else continue
+      if press.line is not :quick { tab.set_network(:late_request(1.5s), optional: true) }
+      tab.click(button)
+      if press.line is :overtaken and aired(pat, id)[i] < 5 { air(pat, id, "Sponsor {i}", 1) }
+      watch(tab, notice, if press.is_pause_long { 20 } else { 6 })
+
+      // Marking the rest can clash with a press that's on its way.
+      has_marked_the_rest = has_marked_the_rest or press.way is :the_rest
+      must_be_saved = press.line is not :overtaken and not has_marked_the_rest
+      latest = notice
+    }
+
+    watch(tab, latest, 50)
+    expect tab.is_visible("Undo") or not must_be_saved
+    if not tab.is_visible("Undo") { return }
+
+    // It takes back as many as the notice says, which are the last that this page logged.
+    count = latest.words().list()[1].to_int() else 1
+    tab.click("Undo")
+    wait(5s)
+    own_rows = pat.send(Server.airings.all(id)).filter(it => it.by == "quinn")
+    expect own_rows.map(it => it.taken_back_by is not none)
+      == List.filled_by(own_rows.size, i => i < count)
+  })
+}
+
+test "Undo is only ever offered for the last press" (presses: [Press; 3])
+    with scenarios, test_tabs {
+  set_time_limit(5m)
+  run_presses(presses)
+}
+
+test "a tick that's answered after the next press has no notice" with scenarios, test_tabs {
+  slow_tick = Press { way: :tick, line: :slow, is_pause_long: false }
+  run_presses([slow_tick, Press { ..slow_tick, line: each(Line.all) }])
 }
