@@ -37,6 +37,7 @@ What aired:
 - A tick, marking the rest aired, a cut or a result from an old screen does what that screen said, or is refused.
 - Marking the rest aired leaves the same counts, plan and standings as ticking each of those mentions by hand.
 - Marking the rest aired logs all of those mentions or none.
+- Undo is only ever offered for the last thing that a producer pressed to log on that page.
 - No game has more mentions aired than fit in it.
 - No mention counts as aired in a game that the series hasn't reached.
 - The log is never rewritten. A mistake is marked as taken back, and stays in it.
@@ -51,7 +52,8 @@ What aired:
 - A producer can log any owed mention in any game that has been reached and has a free slot, even if it wasn't on that game's list or is beyond a limit. In tonight's game, that can take a slot from an older promise.
 - While tonight's list has a mention to go, producers have "Mark the rest aired", which asks first, with the count and the game. It logs each such mention in tonight's game as a row of its own, with the producer and the time. Open slots stay open, and no result is logged.
 - Marking the rest aired goes by the list as it was when the button was pressed. It's refused if the game or what's to go has changed since, even to the same count, or if one of those promises has had a mention logged or a new sponsor since. A change that the screen showed before the press doesn't stop it. If nothing is left to go, the question closes with a notice.
-- Only the latest tick or marking of the rest has a notice. Its Undo takes back just the mentions that it logged, all at once, and passes over any that have been taken back already.
+- The notice of an airing goes as soon as the producer presses to log another, or confirms marking the rest aired. The new notice comes once that's saved, unless they've pressed again by then. If it's refused, no earlier notice returns.
+- A notice's Undo takes back just the mentions that it logged, all at once, and passes over any that have been taken back already.
 - A result can't be corrected in a way that removes a game with mentions logged, until those are taken back.
 - A game may have a "Most per sponsor", and a promise a "Most per game". Each is a whole number from 1 to 60, or blank for none. What was saved before there were limits has none.
 - Wherever "the same sponsor" matters, capitals and spaces around the name are ignored, the apostrophes `'`, `‘` and `’` are one, and any run of white space is one space. That goes for promises that are already saved too. Any other difference, such as a hyphen, makes another sponsor. Names stay as typed.

@@ -50,6 +50,16 @@ test "the earlier notice doesn't return when the next press is refused" with sce
   })
 }
 
+test "a tick that the page stops takes the earlier notice away too" with scenarios, test_tabs {
+  play(() => {
+    (_, id, tab) = after_bolts_tick()
+    air(staff("quinn", :producer), id, "Acme", 1)
+    expect becomes_true(5s, () => tab.is_visible("2 aired · 6 to go · 0 open"))
+    tab.click("Mark aired: Acme")
+    expect tab.has_text(css("#notices"), "has changed since") and not tab.is_visible("Undo")
+  })
+}
+
 test "a question that's canceled leaves the notice and its Undo" with scenarios, test_tabs {
   play(() => {
     (pat, id, tab) = after_bolts_tick()
@@ -73,14 +83,15 @@ data Press { way: Way, line: Line, is_pause_long: Bool }
 // Does all but the last press, and returns that, with the notice that it should bring. This is none
 // if the screen has nothing left to log in that way.
 fn get_ready(tab: BrowserTab, way: Way, sponsor: Str) -> (Text, Text)? {
-  if not tab.is_visible("The list") { tab.click("Tonight") }
-  expect becomes_true(5s, () => tab.is_visible("The list"))
+  if not tab.is_visible(css(".rundown")) { tab.click("Tonight") }
+  expect becomes_true(5s, () => tab.is_visible(css(".rundown")))
   if not tab.is_visible("Mark aired: {sponsor}") { return none }
   match way {
     :tick => ("Mark aired: {sponsor}", "Logged a mention of {sponsor}.")
     :from_its_page => {
       tab.click(css(".rundown a", text: sponsor))
-      expect becomes_true(5s, () => tab.is_visible("Log an airing"))
+      expect becomes_true(5s, () => tab.is_visible(css(".history")))
+      if tab.is_visible("Delivered") { return none }
       tab.click("Log an airing")
       (css("[role=menuitem]"), "Logged a mention of {sponsor}.")
     }

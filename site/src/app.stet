@@ -1,11 +1,13 @@
 // The page. Each screen is a view with an address. To add one, write it in a file of its own and
 // import that file here.
 import calls { CallError }
+import ../../src/airings
 import ./booth_screen
 import ./layout { Layout }
 import ./account_screen
 import ./home_screen
 import ./log_screen
+import ./logging
 import ./people_screen
 import ./plan_screen
 import ./promise_screen
@@ -14,6 +16,10 @@ import ./reset_screens
 import ./setup_screen
 import ./sign_in { Welcome }
 import ./tonight_screen
+
+// Any other way to log an airing would leave an earlier press's Undo on the screen.
+claim never uses airings.log except [logging.log_one]
+claim never uses airings.log_rest except [logging.log_rest]
 
 // This takes a screen's place if there's no such address, or if a query that the screen awaits is
 // refused.

@@ -11,8 +11,8 @@ import ../../src/airings
 import ../../src/promises
 import ./amendment_forms { Amendments }
 import ./log_screen { LogTable }
+import ./logging
 import ./overdue { OverdueWarning }
-import ./rundown
 import ./series_layout { SeriesLayout }
 import ./standing { FirstSponsor, MostPerGame, StandingBadge, Totals, mentions, outlook_of }
 
@@ -63,13 +63,7 @@ view LogAiring(book: Book, entry: Entry) {
   <menus.Menu>
     view label() { "Log an airing" <Icon name={icons.chevron_down}/> }
     for game in 1..=games_reached(book.winners) {
-      <menus.MenuItem
-        on.click={
-          seen = @decision.seen
-          await Server.airings.log(seen, game)
-          rundown.offer_undo("a mention of {entry.name}", [seen.value])
-        }
-      >
+      <menus.MenuItem on.click={await logging.log_one(entry.name, @decision.seen, game)}>
         "In Game {game}"
         if book.free[game - 1] == 0 { " (full)" }
       </menus.MenuItem>

@@ -1,11 +1,10 @@
 // Tonight's list, on which the producer ticks off each mention as it airs.
-import calls { Seen }
+import calls
 import icons { Icon }
 import widgets/dialog
-import widgets/toasts
 import ../../share/best_of_seven { GameNumber }
-import ../../share/book { Book, Entry, Ticket }
-import ../../src/airings
+import ../../share/book { Book, Entry }
+import ./logging
 import ./standing { SponsorLink, mentions }
 
 pub view Rundown(id: Text, book: Book, game: GameNumber, may_log: Bool) {
@@ -16,9 +15,7 @@ pub view Rundown(id: Text, book: Book, game: GameNumber, may_log: Bool) {
     tickets = book.tickets_to_go()
     count = mentions(tickets.size)
     if await dialog.confirm("Mark {count} as aired in Game {game}?", accept: "Mark as aired") {
-      // allow(unchecked-edit): the list changes all night, and the question has just summed it up.
-      await Server.airings.log_rest(id, Seen.of(tickets))
-      offer_undo(count, tickets)
+      await logging.log_rest(id, tickets)
     }
   }
 
@@ -71,24 +68,11 @@ view RundownRow(entry: Entry, game: GameNumber, may_log: Bool) {
       <button
         class="primary"
         aria-label="Mark aired: {entry.name}"
-        on.click={
-          seen = @decision.seen
-          await Server.airings.log(seen, game)
-          offer_undo("a mention of {entry.name}", [seen.value])
-        }
+        on.click={await logging.log_one(entry.name, @decision.seen, game)}
       >
         <Icon name={icons.mic}/>
         "Mark aired"
       </button>
     }
   </li>
-}
-
-// Only the latest logging has a toast, so that a busy break doesn't cover the list with them.
-pub action offer_undo(what: Text, tickets: List<Ticket>) {
-  restart if running
-
-  if await toasts.show_with_button("Logged {what}.", "Undo", kind: :success) {
-    await Server.airings.undo(tickets)
-  }
 }
