@@ -70,6 +70,29 @@ test "a question that's canceled leaves the notice and its Undo" with scenarios,
   })
 }
 
+test "a reload while the notice shows doesn't put a saved airing in doubt"
+    with scenarios, test_tabs {
+  play(() => {
+    (pat, sam, id) = series_with(none)
+    acme = sell(sam, id, "Acme", 3)
+    (screen, presses, count): (Text, List<Text>, Int) = each(
+      ("", ["Mark aired: Acme"], 1),
+      ("/promises/{acme.id}", ["Log an airing", "In Game 1"], 1),
+      ("", ["Mark the rest aired", "Mark as aired"], 3),
+    )
+    tab = pat.open_tab("/series/{id}{screen}")
+    for press in presses { tab.click(press) }
+    wait(3s)
+    expect tab.is_visible("Undo") and aired(pat, id) == [count]
+
+    is_undone = each(false, true)
+    if is_undone { tab.click("Undo") }
+    tab.reload()
+    expect tab.browser_messages().is_empty() and tab.count(css("#notices")) == 0
+    expect aired(pat, id) == [if is_undone { 0 } else { count }]
+  })
+}
+
 // ## Any run of presses
 
 type Way = tick | from_its_page | the_rest
