@@ -221,3 +221,61 @@ test "other people's changes never open a dialog, even when they're undone"
     }
   })
 }
+
+// ## Leaving the screen
+
+// Reloads, and says whether the browser asked first, and whether the new page has a warning.
+fn doubts_at_reload(tab: BrowserTab) -> (Bool, Bool) {
+  tab.reload()
+  (tab.browser_messages() == ["Leave site?"], tab.screen().contains("may not have been saved"))
+}
+
+table Stage  | is_in_doubt: Bool {
+  not_sent   | false
+  unanswered | true
+  just_saved | false
+  saved      | false
+}
+
+fn reach(tab: BrowserTab, stage: Stage, last_press: Str) {
+  if stage is :unanswered { tab.set_network(:late_reply(1.5s)) }
+  if stage is not :not_sent { tab.click(last_press) }
+  if stage is :saved { wait(3s) }
+}
+
+test "a reload puts a decision in doubt exactly while it's unanswered" with scenarios, test_tabs {
+  set_time_limit(5m)
+  (decision, stage) = (each(Decision.all), each(Stage.all))
+  play(() => {
+    tab = begin(second_night(), decision)
+    reach(tab, stage, decision.last_press)
+    expect doubts_at_reload(tab) == (stage.is_in_doubt, stage.is_in_doubt)
+  })
+}
+
+test "a reload puts an Undo or a form in doubt exactly while it's unanswered"
+    with scenarios, test_tabs {
+  set_time_limit(5m)
+  (last_press, stage) = (each("Undo", "Make promise", "Save games"), each(Stage.all))
+  play(() => {
+    crew = second_night()
+    tab = (if last_press == "Make promise" { crew.sam } else { crew.pat }).open_tab(
+      "/series/{crew.id}"
+    )
+    match last_press {
+      "Undo" => tab.click("Mark aired: Bolt")
+      "Make promise" => {
+        tab.click("New promise")
+        tab.type("Sponsor", "Fizz")
+        tab.type("Mentions promised", "1")
+      }
+      else => {
+        tab.click("Setup")
+        tab.type("Mentions in Game 7", "1")
+      }
+    }
+
+    reach(tab, stage, last_press)
+    expect doubts_at_reload(tab) == (stage.is_in_doubt, stage.is_in_doubt)
+  })
+}
