@@ -54,6 +54,7 @@ What aired:
 - Marking the rest aired goes by the list as it was when the button was pressed. It's refused if the game or what's to go has changed since, even to the same count, or if one of those promises has had a mention logged or a new sponsor since. A change that the screen showed before the press doesn't stop it. If nothing is left to go, the question closes with a notice.
 - The notice of an airing goes as soon as the producer presses to log another, or confirms marking the rest aired. The new notice comes once that's saved, unless they've pressed again by then. If it's refused, no earlier notice returns.
 - A notice's Undo takes back just the mentions that it logged, all at once, and passes over any that have been taken back already.
+- Leaving or reloading the page brings a question, and then a warning, only while a save is unanswered. A notice that offers Undo brings neither.
 - A result can't be corrected in a way that removes a game with mentions logged, until those are taken back.
 - A game may have a "Most per sponsor", and a promise a "Most per game". Each is a whole number from 1 to 60, or blank for none. What was saved before there were limits has none.
 - Wherever "the same sponsor" matters, capitals and spaces around the name are ignored, the apostrophes `'`, `‘` and `’` are one, and any run of white space is one space. That goes for promises that are already saved too. Any other difference, such as a hyphen, makes another sponsor. Names stay as typed.

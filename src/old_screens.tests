@@ -226,8 +226,9 @@ test "other people's changes never open a dialog, even when they're undone"
 
 // Reloads, and says whether the browser asked first, and whether the new page has a warning.
 fn doubts_at_reload(tab: BrowserTab) -> (Bool, Bool) {
+  warning = "Your last change may not have been saved before you left. Please check."
   tab.reload()
-  (tab.browser_messages() == ["Leave site?"], tab.screen().contains("may not have been saved"))
+  (tab.browser_messages() == ["Leave site?"], tab.screen().contains(warning))
 }
 
 table Stage  | is_in_doubt: Bool {

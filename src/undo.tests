@@ -4,7 +4,7 @@ import server/scenarios { TestClient, becomes_true, wait }
 import ./airings { air }
 import ./limits { series_with }
 import ./main { play }
-import ./people { staff }
+import ./people { id_of, staff }
 import ./promises { sell }
 import ./rest_aired { aired, mark_the_rest }
 import ./schedule { set_slots }
@@ -67,6 +67,34 @@ test "a question that's canceled leaves the notice and its Undo" with scenarios,
     tab.click("Cancel")
     tab.click("Undo")
     expect aired(pat, id) == [0, 0]
+  })
+}
+
+test "an Undo that's on its way isn't lost to the next tick" with scenarios, test_tabs {
+  play(() => {
+    (pat, id, tab) = after_bolts_tick()
+    tab.set_network(each(:late_request(1.5s), :lost_request(1)))
+    tab.click("Undo")
+    tab.click("Mark aired: Acme")
+    wait(5s)
+    expect aired(pat, id) == [1, 0] and tab.is_visible("Logged a mention of Acme.")
+  })
+}
+
+test "an Undo that's refused says so, and the next one is still offered" with scenarios, test_tabs {
+  play(() => {
+    (pat, id, _) = after_bolts_tick()
+    tab = staff("quinn", :producer).open_tab("/series/{id}")
+    tab.click("Mark aired: Acme")
+    pat.send(Server.people.set_role(id_of("quinn"), :sales))
+    tab.click("Undo")
+    expect tab.is_visible("Only a producer can do that.") and aired(pat, id) == [1, 1]
+
+    pat.send(Server.people.set_role(id_of("quinn"), :producer))
+    wait(5s)
+    tab.click("Mark aired: Bolt")
+    tab.click("Undo")
+    expect aired(pat, id) == [1, 1] and tab.count(css(".toast")) == 0
   })
 }
 

@@ -7,7 +7,10 @@ import ../../share/book { Ticket }
 import ../../src/airings
 import ./standing { mentions }
 
+data Logged { what: Text, tickets: List<Ticket> }
+
 var latest_press = 0
+var undoable: Logged? = none
 
 pub fn log_one(name: Text, seen: Seen<Ticket>, game: GameNumber) {
   press = begin_press()
@@ -24,20 +27,23 @@ pub fn log_rest(series_id: Text, tickets: List<Ticket>) {
 }
 
 fn begin_press() -> Int {
-  offer_undo.stop()
+  @undoable = none
   @latest_press += 1
   @latest_press
 }
 
 // On a slow line, a press may be answered after the next has been made.
 fn finish_press(press: Int, what: Text, tickets: List<Ticket>) {
-  if press == @latest_press { offer_undo(what, tickets) }
+  if press == @latest_press { @undoable = Logged { what, tickets } }
 }
 
-action offer_undo(what: Text, tickets: List<Ticket>) {
-  restart if running
+// This is a task, since the page takes an action that's waiting here for a save on its way, and
+// would warn of it at a reload.
+task offer_undo {
+  restart on @undoable
 
-  if await toasts.show_with_button("Logged {what}.", "Undo", kind: :success) {
-    await Server.airings.undo(tickets)
+  logged = @undoable else return
+  if await toasts.show_with_button("Logged {logged.what}.", "Undo", kind: :success) {
+    await Server.airings.undo(logged.tickets)
   }
 }
