@@ -24,7 +24,7 @@ pub fn plans(client: TestClient, id: Str) -> List<Text> {
   book_of(client, id).entries.map(it => "{it.name} {in_short(it.placement)}")
 }
 
-fn previewed(tab: BrowserTab) -> Text { tab.texts(css("dialog [role=status]")).join("") }
+pub fn previewed(tab: BrowserTab) -> Text { tab.texts(css("dialog [role=status]")).join("") }
 
 // Fills in New promise.
 pub fn preview(tab: BrowserTab, sponsor: Str, mentions: Str, limit: Str) -> Text {
@@ -230,7 +230,7 @@ test "a producer logs mentions beyond a promise's own limit" with scenarios {
   })
 }
 
-fn limit_form(seller: TestClient, id: Str, sponsor: Str) -> BrowserTab {
+pub fn limit_form(seller: TestClient, id: Str, sponsor: Str) -> BrowserTab {
   tab = seller.open_tab("/series/{id}/promises/{entry_of(seller, id, sponsor).id}")
   tab.click("Change limit")
   tab

@@ -1,0 +1,75 @@
+// The standing that "New promise" and "Change limit" show for what's typed in them.
+import test_tabs { BrowserTab, css }
+import server/scenarios { TestClient, wait }
+import ./amendments { limit_to }
+import ./limits { limit_form, preview, previewed, series_with }
+import ./main { play }
+import ./promises { book_of, sell }
+
+const mistyped: List<Text> = ["1-2", "2-", "2e", "-"]
+
+fn new_promise_form(seller: TestClient, id: Str) -> BrowserTab {
+  tab = seller.open_tab("/series/{id}/promises")
+  tab.click("New promise")
+  tab
+}
+
+test "a new promise with a mistyped limit has no standing, until that's mended or cleared"
+    with scenarios, test_tabs {
+  play(() => {
+    (_, sam, id) = series_with(none)
+    tab = new_promise_form(sam, id)
+    expect preview(tab, "Acme", "10", "2")
+      == "At risk. Needs Game 5, with 2 mentions uncertain. Held back by a limit."
+    for typed in mistyped {
+      tab.type("Most per game", typed)
+      expect previewed(tab) == "It will be number 1 in line."
+      tab.click("Make promise")
+      expect tab.texts(css(".field-error")) == ["Enter a whole number."]
+      expect book_of(sam, id).entries.is_empty()
+    }
+
+    tab.type("Most per game", "")
+    expect previewed(tab) == "Safe. Done by Game 3."
+  })
+}
+
+const at_one_a_game = "At risk. Needs Game 6, with 2 mentions uncertain. Held back by a limit."
+
+test "a mistyped change of limit has no standing" with scenarios, test_tabs {
+  play(() => {
+    (_, sam, id) = series_with(none)
+    _ = sell(sam, id, "Acme", 6, most_per_game: 1)
+    tab = limit_form(sam, id, "Acme")
+    expect previewed(tab) == at_one_a_game
+    for typed in mistyped {
+      tab.type("Most per game", typed)
+      expect previewed(tab) == ""
+    }
+
+    for (typed, standing) in [
+      ("", "Safe. Done by Game 2."),
+      ("2", "Safe. Done by Game 3."),
+      ("1", at_one_a_game),
+    ] {
+      tab.type("Most per game", typed)
+      expect previewed(tab) == standing
+    }
+  })
+}
+
+test "the preview stays with the field when someone else changes the limit and changes it back"
+    with scenarios, test_tabs {
+  play(() => {
+    (_, sam, id) = series_with(none)
+    _ = sell(sam, id, "Acme", 6, most_per_game: 1)
+    tab = limit_form(sam, id, "Acme")
+    if each(true, false) { tab.type("Most per game", "2") }
+    for most in [2, 1] {
+      limit_to(sam, id, "Acme", most)
+      wait(5s)
+    }
+
+    expect (tab.value("Most per game"), previewed(tab)) == ("1", at_one_a_game)
+  })
+}
