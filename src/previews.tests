@@ -1,6 +1,7 @@
 // The standing that "New promise" and "Change limit" show for what's typed in them.
 import test_tabs { BrowserTab, css }
 import server/scenarios { TestClient, wait }
+import ../share/planner { Limit }
 import ./amendments { limit_to }
 import ./limits { limit_form, preview, previewed, series_with }
 import ./main { play }
@@ -71,5 +72,60 @@ test "the preview stays with the field when someone else changes the limit and c
     }
 
     expect (tab.value("Most per game"), previewed(tab)) == ("1", at_one_a_game)
+  })
+}
+
+// ## Anything that's typed
+
+table Key | text: Str {
+  one     | "1"
+  two     | "2"
+  zero    | "0"
+  minus   | "-"
+  plus    | "+"
+  point   | "."
+  letter  | "e"
+  space   | " "
+  arabic  | "٢"
+}
+
+type Keys = List<Key> where it.size <= 3
+type Few = Int where 1 <= it <= 2
+type Step = retype(Keys) | backspace | someone_else_saves(Few?)
+type Steps = List<Step> where it.size <= 4
+
+// Saving is the judge, so this doesn't have to know what makes a limit.
+test "a preview is the standing that saving gives, and there's none if saving is refused" (
+  is_new: Bool,
+  steps: Steps,
+) with scenarios, test_tabs {
+  set_time_limit(5m)
+  play(() => {
+    (_, sam, id) = series_with(none)
+    _ = sell(sam, id, "Acme", 6, most_per_game: 1)
+    tab = if is_new { new_promise_form(sam, id) } else { limit_form(sam, id, "Acme") }
+    if is_new { _ = preview(tab, "Zest", "9", "") }
+    for step in steps {
+      match step {
+        :retype(keys) => tab.type("Most per game", keys.map(it => it.text).join(""))
+        :backspace => tab.press_in("Most per game", "backspace")
+        :someone_else_saves(most) => {
+          limit_to(sam, id, "Acme", most.map(it => Limit(it)))
+          wait(5s)
+        }
+      }
+    }
+
+    shown = tab.texts(css("dialog [role=status] :is(.success, .warning, .danger)"))
+    tab.click(css("dialog button.primary"))
+    if tab.screen().contains("changed since") { tab.click("Save") }
+    if tab.count(css("dialog")) == 1 {
+      expect shown.is_empty() and tab.count(css(".field-error")) == 1
+    } else if is_new {
+      expect shown.map(it => "Zest: {it}") == tab.texts(css(".toast > :not(button)"))
+    } else {
+      on_its_page = tab.texts(css("hgroup p:last-child"))
+      expect shown.map(it => it.replace(".", "")) == on_its_page.map(it => it.replace(".", ""))
+    }
   })
 }
