@@ -21,6 +21,7 @@ The series and the plan:
 - The plan never puts in a mention that takes a sponsor or a promise past its limit for a game, counting what has aired.
 - Spellings that differ only in capitals, apostrophes or spacing share one sponsor's limit.
 - A promise is called safe only if all its remaining mentions fit into certain games, within those limits.
+- A preview is always of the figures that its form shows at that moment.
 - Nothing that sales staff do to one promise takes another out of Safe.
 - A promise never grows, and is never deleted. Each cut is recorded, with who made it.
 - A new promise joins the back of the line, and nothing is promised once a series is over.
@@ -62,7 +63,7 @@ What aired:
 - A mention that aired in a game counts toward both limits there, unless it's taken back. What a newer promise aired counts against the same sponsor's older ones too.
 - Slots that a promise passes over go to newer ones, or stay open, so a newer promise can be Safe while an older one isn't.
 - An At risk or No room promise adds "Held back by a limit" to its outlook if, in some game, a limit made it pass over a free slot while it had mentions left to place. A slot is free if nothing has aired in it and no older promise has it.
-- The New promise preview follows the typed sponsor, mentions and limit, and takes a blank sponsor as a new one. The form that changes a limit previews that promise's own standing. Neither previews a number that can't be a limit, nor says whether another promise would lose out.
+- The New promise preview follows the typed sponsor, mentions and limit, and takes a blank sponsor as a new one. The form that changes a limit previews that promise's own standing. Neither shows a standing for text that can't be a limit, such as `0` or `1-2`, nor says whether another promise would lose out. Only a field that's empty, or has just spaces, means no limit.
 - Until the series is over, Promises gives the certain games' open slots. If a new sponsor couldn't safely buy them all, it adds how many they could.
 - A change of limit keeps the promise's place, and its history has both figures, who and when. Saving the same figure records nothing. A change is refused once if the limit has changed since the form showed it, even if it was changed back.
 - A change of limit or sponsor is refused if, by the plan when it arrives, another promise that's Safe would stop being so. The refusal gives their names as they stand, and nothing is saved, including a script that came with it. A promise may lose its own Safe standing.

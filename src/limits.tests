@@ -40,6 +40,7 @@ const bad_limits: List<(Text, Text)> = [
   ("0", out_of_range),
   ("61", out_of_range),
   ("1.5", "Enter a whole number."),
+  ("1-2", "Enter a whole number."),
 ]
 
 // ## A game's limit

@@ -35,6 +35,17 @@ test "a new promise with a mistyped limit has no standing, until that's mended o
   })
 }
 
+test "a mistyped number of mentions has no standing either" with scenarios, test_tabs {
+  play(() => {
+    (_, sam, id) = series_with(none)
+    tab = new_promise_form(sam, id)
+    for typed in mistyped {
+      expect preview(tab, "Acme", "2", "") == "Safe. Done by Game 1."
+      expect preview(tab, "Acme", typed, "") == "It will be number 1 in line."
+    }
+  })
+}
+
 const at_one_a_game = "At risk. Needs Game 6, with 2 mentions uncertain. Held back by a limit."
 
 test "a mistyped change of limit has no standing" with scenarios, test_tabs {

@@ -7,7 +7,8 @@ import ../../share/book { Book, Entry }
 import ../../src/amendments
 import ../../src/promises { Wording }
 import ./layout { Field, FormButtons, Modal }
-import ./standing { Preview, limit_in }
+import ./limit_field { LimitField, limit_in }
+import ./standing { Preview }
 
 pub view Amendments(series_id: Text, book: Book, entry: Entry) {
   live is_over = best_of_seven.is_over(book.winners)
@@ -73,7 +74,16 @@ view WordingForm(series_id: Text, entry: Entry, is_over: Bool, on.close) {
 view LimitForm(series_id: Text, book: Book, entry: Entry, on.close) {
   live decision = calls.deciding_on(entry.shown_limit())
   live saved: Text = if entry.most_per_game is some(most) { "{most}" } else { "" }
-  var typed: Text? = none
+  var typed = @saved
+  var last_saved = @saved
+
+  // Someone else's change comes into the field, unless that has another figure typed in it.
+  task follow_saved {
+    restart on @saved
+
+    if @typed == @last_saved { @typed = @saved }
+    @last_saved = @saved
+  }
 
   <Modal title="Change the limit for {entry.name}" on.close={on.close()}>
     <form
@@ -89,18 +99,10 @@ view LimitForm(series_id: Text, book: Book, entry: Entry, on.close) {
           "It has no limit of its own."
         }
       </p>
-      <Field
-        label="Most per game"
-        name="most_per_game"
-        type="number"
-        placeholder="No limit"
-        value={@saved}
-        on.input={@typed = value}
-      />
+      <LimitField typed={edit @typed}/>
       <div role="status">
-        text = @typed else @saved
-        if limit_in(text) is not none or text.is_blank() {
-          <Preview placement={book.try_limit(entry.place - 1, limit_in(text))}/>
+        if limit_in(@typed) is :valid(limit) {
+          <Preview placement={book.try_limit(entry.place - 1, limit)}/>
         }
       </div>
       <FormButtons submit="Save" on.cancel={on.close()}/>

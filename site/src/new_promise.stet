@@ -4,8 +4,9 @@ import widgets/toasts
 import ../../share/book { Book }
 import ../../src/promises
 import ./layout { Field, FormButtons, Modal }
+import ./limit_field { LimitField, limit_in }
 import ./overdue { OverdueWarning }
-import ./standing { Preview, limit_in, verdict }
+import ./standing { Preview, verdict }
 
 pub view NewPromise(id: Text, book: Book) {
   var is_open = false
@@ -20,7 +21,6 @@ view PromiseForm(id: Text, book: Book, on.close) {
   var sponsor = ""
   var typed_mentions = ""
   var typed_limit = ""
-  live limit = limit_in(@typed_limit)
 
   <Modal title="New promise" on.close={on.close()}>
     <form
@@ -46,18 +46,12 @@ view PromiseForm(id: Text, book: Book, on.close) {
         required
         on.input={@typed_mentions = value}
       />
-      <Field
-        label="Most per game"
-        name="most_per_game"
-        type="number"
-        placeholder="No limit"
-        on.input={@typed_limit = value}
-      />
+      <LimitField typed={edit @typed_limit}/>
       <div role="status">
         if @typed_mentions.to_int() is some(count)
             and 1 <= count <= 999
-            and (@limit is not none or @typed_limit.is_blank()) {
-          <Preview placement={book.try_promise(@sponsor, count, @limit)}/>
+            and limit_in(@typed_limit) is :valid(limit) {
+          <Preview placement={book.try_promise(@sponsor, count, limit)}/>
         } else {
           <p class="alert">"It will be number {book.entries.size + 1} in line."</p>
         }

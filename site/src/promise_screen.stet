@@ -35,7 +35,7 @@ view OnePromise(
         <p><StandingBadge entry={entry}/> " {outlook_of(entry)}"</p>
       </hgroup>
       if @me.may.has(:sell) {
-        <Amendments series_id={id} book={@book} entry={entry}/>
+        <Amendments key={entry.id} series_id={id} book={@book} entry={entry}/>
       }
       if @is_producer and entry.owed > 0 { <LogAiring book={@book} entry={entry}/> }
     </header>

@@ -1,7 +1,7 @@
 // The words, badges and bars that say how promises stand.
 import ../../share/best_of_seven { Side }
 import ../../share/book { Entry, Tally }
-import ../../share/planner { Limit, Placement, Standing }
+import ../../share/planner { Placement, Standing }
 
 pub fn mentions(count: Int) -> Text { count.with_noun("mention", "mentions") }
 
@@ -40,9 +40,6 @@ pub fn verdict(placement: Placement) -> Text { "{placement.standing.label}. {out
 pub view Preview(placement: Placement) {
   <p class="alert {tone(placement.standing)}">{verdict(placement)}</p>
 }
-
-// This is none if the field is blank, and also if it would be refused.
-pub fn limit_in(typed: Str) -> Limit? { Limit.of(try typed.to_int()) }
 
 pub view StandingBadge(entry: Entry) {
   live color: Literal = if entry.promised == 0 { "muted" } else { tone(entry.placement.standing) }
