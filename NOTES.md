@@ -82,5 +82,6 @@ What aired:
 - The log's sponsor filter gathers all of a sponsor's rows, under the spelling of their oldest promise. Its download has each promise's plain name, and ends with the column "In line".
 - A game holds up to 60 mentions, and a promise is for 1 to 999. Games' dates have to be in order.
 - The chance that's shown for a game treats each game before it as a coin toss. It plays no part in what's called safe. Beside a promise at risk it names its game, as in "88% chance of Game 5".
+- On a phone, every notice sits clear of the bottom tabs, and the page scrolls clear of it. While a dialog is open, the notices of what was saved move to the top, away from its buttons.
 - Cancel and Escape discard what's been typed in a dialog. A click outside it does nothing.
 - A series can be renamed, but not deleted. Wins stay with the first or the second team when they're renamed, so swapping the two names swaps the score.

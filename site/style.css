@@ -29,3 +29,16 @@
 .sign-in-again[open] { display: grid; gap: 1rem }
 .sign-in-again > .row { order: -1 }
 .sign-in-again::backdrop { background: var(--background) }
+
+/* Up to this width the look puts the tabs along the bottom, 3.5rem high. Notices go above them. */
+@media screen and (max-width: 48rem) {
+  .toasts { --toasts-inset: auto 1rem 4.25rem auto }
+  #notices { bottom: 4.25rem }
+
+  /* There they could cover an open form's buttons. */
+  :root:has(:modal) .toasts { --toasts-inset: 0.5rem 1rem auto auto }
+
+  /* The room for one notice is always there, so that the list doesn't jump at each tick. */
+  .shell > main { padding-block-end: 9rem }
+  :root:has(.toast ~ .toast) .shell > main { padding-block-end: 50dvh }
+}
