@@ -10,6 +10,10 @@ Promises are planned oldest first. Each takes as many slots as both limits allow
 
 **A sponsor is known by their name.** Capitals and the spaces around it are ignored, the apostrophes `'`, `‘` and `’` count as one, and so does any run of spaces of any kind. **Any other difference makes another sponsor, with a limit of their own.** So `Coca-Cola` and `CocaCola` aren't `Coca Cola`, and nor is a name that has an accent or an invisible character added.
 
+Two things to watch for:
+- **"Mark the rest aired" logs the list and the game as they stand at the press, whatever was read.** A sale or a change of limit during the game can change that list, and once the result is logged, the list is the next game's. So check it first, and catch up before logging the result.
+- **Disabling a producer leaves their invitations open** until they're withdrawn on the People screen. Whoever they invited can still join, even as a producer.
+
 ## Starting it
 
     stet build
@@ -70,7 +74,7 @@ Every change that the server can save, even by a call that's added later:
 - No mention counts as aired in a game that the series hasn't reached.
 
 ### Where the proofs stop
-- **The page isn't proved.** The proofs end at the figures that it's given or works out, and don't cover what it draws, what it sends, or that a preview follows what's typed. REVIEWS.md has the bugs that were found there.
+- **The page isn't proved.** The proofs end at the figures that it's given or works out, and don't cover what it draws, what it sends, or that a preview follows what's typed. The compiler does check that every airing is logged through site/src/logging.stet, which has the rule about Undo.
 - **Safe is about the plan as it stands.** A promise can lose it when slots go unused, or when a producer changes a game, logs an unlisted mention or corrects a mistake.
 - **Sales staff are only kept from taking another promise out of Safe.** A change of sponsor or limit can still take one from At risk to No room. For a new promise and a cut, the rule is proved of the planner, and only tested through the whole call.
 - **The rules follow a promise, and not its sponsor.** Until the series is over, sales staff can give an unaired promise to another sponsor, who takes its place in line and its limit. A change of sponsor from before these were recorded has left no trace.
@@ -87,6 +91,7 @@ A change that breaks one of these isn't saved:
 
 ## What's only tested
 - Everything that the page draws, that it uses the proved figures, and that it sends the mention, the list, the score or the figures that it showed.
+- That Undo is only offered for the last press, that a reload only warns of a save that's unanswered, that a preview is of what its form shows, and that notices keep clear of a phone's tabs.
 - The odds, each game's list and its counts, and the seller and the history that are shown for a promise, including its order. The words of a refusal, and that the previews are given what was typed.
 - The log's listing, with its names, its filter and its download. That the overdue warning goes by the viewer's date, which is read once a minute.
 - That a fair correction, renaming, schedule or change of sponsor or limit is accepted, and that a renaming, a schedule or a new wording saves what was typed. That a schedule changes no other series. Setting up a series, and all that's about accounts.
@@ -95,7 +100,7 @@ A change that breaks one of these isn't saved:
 - That data from before there were limits opens unchanged, which test/old_data.py tries with `stet test --scripts` and Python 3.
 - Two people acting at once, lost replies, restarts and disk failures.
 
-src/model.tests also runs generated steps on the real server, and compares its replies with a plain model of the rules. src/old_screens.tests has other people's changes overtake each decision about a result, an airing, a cut or a limit. src/limits.tests has the cases about limits, and src/rest_aired.tests those about marking the rest aired.
+src/model.tests also runs generated steps on the real server, and compares its replies with a plain model of the rules. src/old_screens.tests has other people's changes overtake each decision about a result, an airing, a cut or a limit. src/limits.tests has the cases about limits, and src/rest_aired.tests those about marking the rest aired. src/sponsors.tests draws spellings of a name, src/undo.tests runs of presses on a slow line, and src/previews.tests what's typed for a limit. src/phone.tests measures the notices in Chromium.
 
 ## Reading the code
 NOTES.md has the rules and the open questions. Start with share/best_of_seven.stet and share/planner.stet, and leave the files that end in _proof for last. Then read src/rows.stet and src/state.stet for what's saved, and src/access.stet for who may do what. Most other files in src/ export what the screens in site/src/ call.

@@ -1,4 +1,5 @@
 # Reviews
+The three bugs below have been fixed, and the owner has answered the questions. Look-alike sponsors, Undo on a slow line and the notice over a phone's tabs were changed, and the rest stay as built.
 
 ## 2027-01-08, of ddcaf3d
 I found two small bugs, both in the page. Neither loses data or miscounts a mention, and I found none in the server.
