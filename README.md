@@ -8,7 +8,7 @@ A broadcast planner that fits promised sponsor mentions into a best-of-seven ser
 
 Promises are planned oldest first. Each takes as many slots as both limits allow in tonight's game, then in the next, and so on. The slots that it passes over go to newer promises, so a newer one can be Safe while an older one isn't. **Older promises are never rearranged to help a newer one,** even where another arrangement would make both Safe.
 
-**A sponsor is known by their name.** Capitals and the spaces around it are ignored, the apostrophes `'`, `‘` and `’` count as one, and so does any run of spaces of any kind. **Any other difference makes another sponsor, with a limit of their own.** So `Coca-Cola` and `CocaCola` aren't `Coca Cola`, and nor is a name that has an accent or an invisible character added.
+**A sponsor is known by their name.** Capitals and the spaces around it are ignored, the apostrophes `'`, `‘` and `’` count as one, and so does any run of spaces of any kind. **Any other difference makes another sponsor, with a limit of their own.** So `Coca-Cola` and `CocaCola` aren't `Coca Cola`, and nor is a name that has an accent or a zero-width space added.
 
 Two things to watch for:
 - **"Mark the rest aired" logs the list and the game as they stand at the press, whatever was read.** A sale or a change of limit during the game can change that list, and once the result is logged, the list is the next game's. So check it first, and catch up before logging the result.

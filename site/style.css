@@ -35,10 +35,10 @@
   .toasts { --toasts-inset: auto 1rem 4.25rem auto }
   #notices { bottom: 4.25rem }
 
-  /* There they could cover an open form's buttons. */
-  :root:has(:modal) .toasts { --toasts-inset: 0.5rem 1rem auto auto }
+  /* While a dialog is open the toasts are inside it, and there they could cover its buttons. */
+  :modal .toasts { --toasts-inset: 0.5rem 1rem auto auto }
 
   /* The room for one notice is always there, so that the list doesn't jump at each tick. */
   .shell > main { padding-block-end: 9rem }
-  :root:has(.toast ~ .toast) .shell > main { padding-block-end: 50dvh }
+  .shell:has(~ * .toast ~ .toast) { padding-block-end: 18rem }
 }
