@@ -4,14 +4,17 @@ import server/access_test { Customer }
 import server/request_search
 import server/scenarios { TestClient, anonymous }
 import server/two_worlds
-import ./airings { air, air_the_rest, entry_of }
+import ./airings
+import ./helpers {
+  air, air_the_rest, book_of, change_schedule, cut_to, entry_of, id_of, limit_to, log_results,
+  new_series, producer, score_of, sell, sold_series, staff,
+}
 import ./main { play }
-import ./people { id_of, producer, staff }
-import ./promises { Wording, book_of, sell, sold_series }
-import ./results { log_results, score_of }
-import ./schedule { change_schedule }
-import ./series { new_series }
-import ./amendments { cut_to, limit_to }
+import ./people
+import ./promises { Wording }
+import ./results
+import ./schedule
+import ./amendments
 
 // This finds each export by itself, so one that's added later is tried too. The whole crew works on
 // the same series, so what it checks is the roles, and that a stranger gets nothing.

@@ -2,42 +2,13 @@ import tasks
 import test_tabs { css }
 import time
 import server/scenarios { TestClient, becomes_true, kill, start, wait }
-import ../share/book { Entry }
-import ./amendments { change_wording }
+import ./helpers {
+  air, book_of, change_schedule, change_wording, column, entry_of, id_of, log_results, score_of,
+  set_slots, sold_series, staff,
+}
 import ./main { play }
-import ./people { id_of, staff }
-import ./promises { book_of, column, sold_series }
-import ./results { log_results, score_of }
-import ./schedule { change_schedule, set_slots }
-
-pub fn entry_of(client: TestClient, id: Str, sponsor: Str) -> Entry {
-  book_of(client, id).entries.first_where(it => it.sponsor == sponsor) else panic("not listed")
-}
-
-// Logs one mention, from a screen that's up to date.
-pub fn air(client: TestClient, id: Str, sponsor: Str, game: GameNumber) {
-  client.send(Server.airings.log(Seen.of(entry_of(client, id, sponsor).ticket), game))
-}
-
-// Marks the rest of tonight's list aired, from such a screen, and returns the tickets that it used.
-pub fn air_the_rest(client: TestClient, id: Str) -> List<Ticket> {
-  tickets = book_of(client, id).tickets_to_go()
-  client.send(Server.airings.log_rest(id, Seen.of(tickets)))
-  tickets
-}
-
-// Airs each game's whole list, and then logs its result as `log_results` does.
-pub fn play_games(pat: TestClient, id: Str, games: Str) {
-  for winner in games.chars {
-    book = book_of(pat, id)
-    game = book.winners.size + 1
-    for entry in book.entries {
-      for _ in 0..entry.planned_in(game) { air(pat, id, entry.sponsor, game) }
-    }
-
-    log_results(pat, id, "{winner}")
-  }
-}
+import ./people
+import ./results
 
 fn aired_and_owed(client: TestClient, id: Str, sponsor: Str) -> (Int, Int) {
   entry = entry_of(client, id, sponsor)

@@ -2,35 +2,16 @@ import calls { Seen }
 import tasks
 import test_tabs { BrowserTab, css }
 import server/scenarios { TestClient, wait }
-import ./airings { air, entry_of }
+import ./airings
+import ./helpers {
+  air, book_of, change_wording, column, cut_to, entry_of, filter_by, limit_to, log_results,
+  score_of, sell, small_series, sold_series, staff, standings,
+}
 import ./main { play }
-import ./people { staff }
-import ./promises { book_of, column, filter_by, sell, sold_series, standings }
-import ./results { log_results, score_of }
-import ./series { small_series }
+import ./results
 
 const acme_wording = Wording { sponsor: "Acme", script: "Brought to you by Acme." }
 const too_late_to_cut = "This series is over, so its promises can't be cut."
-
-pub fn change_wording(seller: TestClient, id: Str, sponsor: Str, make_edit: fn(edit Wording)) {
-  entry = entry_of(seller, id, sponsor)
-  was = Wording { sponsor: entry.sponsor, script: entry.script }
-  var now = copy was
-  make_edit(edit now)
-  _ = seller.send(Server.amendments.reword(id, entry.id, Edit.of(was, now)))
-}
-
-// Cuts a promise, from a screen that's up to date.
-pub fn cut_to(seller: TestClient, id: Str, sponsor: Str, total: Int) {
-  entry = entry_of(seller, id, sponsor)
-  seller.send(Server.amendments.cut(id, entry.id, Seen.of(entry.balance()), total))
-}
-
-// Changes a promise's limit, from a screen that's up to date.
-pub fn limit_to(seller: TestClient, id: Str, sponsor: Str, most: Limit?) {
-  entry = entry_of(seller, id, sponsor)
-  seller.send(Server.amendments.set_limit(id, entry.id, Seen.of(entry.shown_limit()), most))
-}
 
 test "a cut makes room for newer promises, but can't add mentions or remove aired ones"
     with scenarios {

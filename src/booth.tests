@@ -1,10 +1,7 @@
 import test_tabs { css }
 import server/scenarios { becomes_true }
-import ./airings { air, play_games }
+import ./helpers { air, log_results, play_games, sold_series, staff }
 import ./main { play }
-import ./people { staff }
-import ./promises { sold_series }
-import ./results { log_results }
 
 test "an announcer's reads count down as the producer logs them" with scenarios, test_tabs {
   play(() => {

@@ -2,37 +2,15 @@
 import calls { Edit, Seen }
 import tasks
 import test_tabs { BrowserTab, css }
-import server/scenarios { TestClient, wait }
-import ../share/planner { Limit, in_short }
-import ./airings { air, entry_of }
-import ./amendments { change_wording, cut_to, limit_to }
+import server/scenarios { wait }
+import ./airings
+import ./amendments
+import ./helpers {
+  air, book_of, change_wording, column, cut_to, entry_of, limit_form, limit_to, log_results, plans,
+  preview, previewed, producer, sell, series_with, set_game_limit, set_slots, staff,
+}
 import ./main { play }
-import ./people { producer, staff }
-import ./promises { book_of, column, sell }
-import ./results { log_results }
-import ./schedule { change_schedule, set_game_limit }
-import ./series { Matchup }
-
-// Returns Pat, Sam and an empty series with four slots a game. Ridge is its first team.
-pub fn series_with(most_per_sponsor: Limit?) -> (TestClient, TestClient, Text) {
-  pat = producer()
-  matchup = Matchup { title: "Finals", first_team: "Ridge", second_team: "Harbor" }
-  (copy pat, staff("sam", :sales), pat.send(Server.series.create(matchup, 4, most_per_sponsor)))
-}
-
-pub fn plans(client: TestClient, id: Str) -> List<Text> {
-  book_of(client, id).entries.map(it => "{it.name} {in_short(it.placement)}")
-}
-
-pub fn previewed(tab: BrowserTab) -> Text { tab.texts(css("dialog [role=status]")).join("") }
-
-// Fills in New promise.
-pub fn preview(tab: BrowserTab, sponsor: Str, mentions: Str, limit: Str) -> Text {
-  tab.type("Mentions promised", mentions)
-  tab.type("Most per game", limit)
-  tab.type("Sponsor", sponsor)
-  previewed(tab)
-}
+import ./schedule
 
 const out_of_range = "Enter a whole number from 1 to 60, or leave it blank."
 
@@ -231,12 +209,6 @@ test "a producer logs mentions beyond a promise's own limit" with scenarios {
   })
 }
 
-pub fn limit_form(seller: TestClient, id: Str, sponsor: Str) -> BrowserTab {
-  tab = seller.open_tab("/series/{id}/promises/{entry_of(seller, id, sponsor).id}")
-  tab.click("Change limit")
-  tab
-}
-
 fn save_limit(tab: BrowserTab, typed: Str) {
   tab.type("Most per game", typed)
   tab.click("Save")
@@ -385,7 +357,7 @@ test "lowering a limit is refused too, if it would take the later slots that ano
     with scenarios {
   play(() => {
     (pat, sam, id) = series_with(none)
-    schedule.set_slots(pat, id, 4, 1)
+    set_slots(pat, id, 4, 1)
     _ = (sell(sam, id, "Acme", 4, most_per_game: 2), sell(sam, id, "Zest", 4, most_per_game: 1))
     expect limit_to(sam, id, "Acme", 1) fails e and e.message == undoing("Zest")
   })

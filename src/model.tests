@@ -8,12 +8,12 @@ import ../share/planner { Limit }
 import ./airings
 import ./amendments
 import ./booth
+import ./helpers {
+  aired, book_of, new_series, producer, score_of, sell, set_game_limit, set_slots, staff,
+}
 import ./main { play }
-import ./people { producer, staff }
-import ./promises { Wording, book_of, sell }
-import ./results { score_of }
-import ./schedule { set_game_limit, set_slots }
-import ./series { new_series }
+import ./promises { Wording }
+import ./results
 
 data ModelPromise {
   sponsor: Text,

@@ -3,13 +3,14 @@
 import calls { Seen }
 import test_tabs { BrowserTab, css }
 import server/scenarios { TestClient, wait }
-import ./airings { air, air_the_rest, entry_of, play_games }
-import ./amendments { change_wording, cut_to, limit_to }
+import ./airings
+import ./helpers {
+  air, air_the_rest, book_of, change_wording, column, cut_to, entry_of, limit_to, log_results,
+  play_games, score_of, set_game_limit, set_slots, sold_series, swap_teams,
+}
 import ./main { play }
-import ./promises { book_of, column, sold_series }
-import ./results { log_results, score_of }
-import ./schedule { set_game_limit, set_slots }
-import ./series { swap_teams }
+import ./results
+import ./series
 
 data Crew { pat: TestClient, sam: TestClient, id: Text }
 

@@ -1,27 +1,11 @@
 import tasks
-import test_tabs { open_tab }
-import server/scenarios { TestClient, anonymous, checkpoint }
-import ./account { mailed_code, signed_in }
+import test_tabs
+import server/scenarios { anonymous, checkpoint }
+import ./account
+import ./helpers { id_of, mailed_code, producer, signed_in, staff }
 import ./main { play }
 import ./people
 import ./reset
-import ./roles { Role }
-
-// Signs in the first producer, whom the settings in `play` add.
-pub fn producer() -> TestClient { signed_in("pat") }
-
-// Returns someone whom that producer has invited.
-pub fn staff(name: Str, role: Role) -> TestClient {
-  since = checkpoint()
-  producer().send(Server.people.invite(name, "{name}@example.com", role))
-  anonymous().send(Server.reset.set_password(mailed_code(name, since), "a-password"))
-  signed_in(name)
-}
-
-pub fn id_of(name: Str) -> Text {
-  everyone = producer().send(Server.people.list())
-  copy (everyone.first_where(it => it.email == "{name}@example.com") else panic("not listed")).id
-}
 
 test "a producer invites another, moves them to sales, and disables them"
     with scenarios, test_tabs {

@@ -1,12 +1,8 @@
 // On a phone, the tabs are at the bottom of the window, and so are the notices.
 import test_tabs { BrowserTab, css }
-import server/scenarios { TestClient, wait }
-import ./airings { air }
-import ./limits { series_with }
+import server/scenarios { wait }
+import ./helpers { air, aired, sell, series_with, set_slots }
 import ./main { play }
-import ./promises { sell }
-import ./rest_aired { aired }
-import ./schedule { set_slots }
 
 test "after a tick, going for Booth opens the booth and takes nothing back"
     with scenarios, test_tabs {

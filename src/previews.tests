@@ -1,19 +1,13 @@
 // The standing that "New promise" and "Change limit" show for what's typed in them.
-import test_tabs { BrowserTab, css }
-import server/scenarios { TestClient, wait }
+import test_tabs { css }
+import server/scenarios { wait }
 import ../share/planner { Limit }
-import ./amendments { limit_to }
-import ./limits { limit_form, preview, previewed, series_with }
+import ./helpers {
+  book_of, limit_form, limit_to, new_promise_form, preview, previewed, sell, series_with,
+}
 import ./main { play }
-import ./promises { book_of, sell }
 
 const mistyped: List<Text> = ["1-2", "2-", "2e", "-"]
-
-fn new_promise_form(seller: TestClient, id: Str) -> BrowserTab {
-  tab = seller.open_tab("/series/{id}/promises")
-  tab.click("New promise")
-  tab
-}
 
 test "a new promise with a mistyped limit has no standing, until that's mended or cleared"
     with scenarios, test_tabs {

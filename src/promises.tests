@@ -1,41 +1,11 @@
 import tasks
-import test_tabs { BrowserTab, css }
+import test_tabs { css }
 import server/scenarios { TestClient, anonymous }
-import ./airings { play_games }
+import ./helpers {
+  book_of, column, is_to_scale, log_results, new_series, play_games, producer, sell, set_slots,
+  small_series, sold_series, staff, standings,
+}
 import ./main { play }
-import ./people { producer, staff }
-import ./results { log_results }
-import ./schedule { set_slots }
-import ./series { new_series, small_series }
-
-pub fn sell(
-  seller: TestClient,
-  id: Str,
-  sponsor: SponsorName,
-  mentions: Mentions,
-  most_per_game: Limit? = none,
-) -> Entry {
-  wording = Wording { sponsor, script: "Brought to you by {sponsor}." }
-  seller.send(Server.promises.make(id, wording, mentions, most_per_game))
-}
-
-// Returns Pat the producer, Sam from sales, and a series that Sam has oversold by two. With three
-// slots a game, the plan is AAA ABB BBB CCC CCD DDD EEE, and two of Echo's are left over.
-pub fn sold_series() -> (TestClient, TestClient, Text) {
-  (pat, sam) = (producer(), staff("sam", :sales))
-  id = new_series(pat)
-  for (sponsor, mentions) in [("Acme", 4), ("Bolt", 5), ("Cola", 5), ("Dune", 4), ("Echo", 5)] {
-    _ = sell(sam, id, sponsor, mentions)
-  }
-
-  (pat, sam, id)
-}
-
-pub fn book_of(client: TestClient, id: Str) -> Book { client.send(Server.promises.all(id)) }
-
-pub fn standings(client: TestClient, id: Str) -> Text {
-  book_of(client, id).entries.map(entry => entry.placement.standing.name).join(" ")
-}
 
 test "the plan follows the slots and the results" with scenarios {
   play(() => {
@@ -100,22 +70,6 @@ test "only sales staff make promises, and an announcer or a stranger can't read 
 }
 
 // ## Through the page
-
-pub fn column(tab: BrowserTab, number: Int) -> List<Text> {
-  tab.texts(css("tbody tr > :nth-child({number})"))
-}
-
-pub fn filter_by(tab: BrowserTab, heading: Str, choice: Str) {
-  tab.click("Filter by {heading}")
-  tab.click(choice)
-}
-
-// Whether the parts of a drawing are as large as these numbers say, to within `slack` pixels.
-pub fn is_to_scale(pixels: [F64], numbers: [F64], slack: F64) -> Bool {
-  unit = pixels.sum() / numbers.sum()
-  pixels.size == numbers.size
-    and List.filled_by(pixels.size, i => pixels[i] - numbers[i] * unit).all(it => it.abs() <= slack)
-}
 
 test "the table and the totals say where each promise stands" with scenarios, test_tabs {
   play(() => {

@@ -1,16 +1,14 @@
 // Marking the rest of tonight's list aired.
 import calls { Seen }
 import tasks
-import test_tabs { BrowserTab, css }
+import test_tabs
 import server/scenarios { TestClient, becomes_true, kill, start, wait }
-import ./airings { air, air_the_rest }
-import ./limits { plans, series_with }
+import ./airings
+import ./helpers {
+  air, air_the_rest, aired, book_of, change_schedule, column, log_results, mark_the_rest,
+  new_series, plans, sell, series_with, staff,
+}
 import ./main { play }
-import ./people { staff }
-import ./promises { book_of, column, sell }
-import ./results { log_results }
-import ./schedule { change_schedule }
-import ./series { new_series }
 import ../share/book { Ticket }
 
 // Tonight's list is three for Acme and one for Zest.
@@ -18,10 +16,6 @@ fn acme_and_zest() -> (TestClient, TestClient, Text) {
   (pat, sam, id) = series_with(none)
   for (sponsor, mentions) in [("Acme", 3), ("Zest", 6)] { _ = sell(sam, id, sponsor, mentions) }
   (pat, sam, id)
-}
-
-pub fn aired(client: TestClient, id: Str) -> List<Int> {
-  book_of(client, id).entries.map(it => Int(it.aired))
 }
 
 test "the longest list is logged whole, and is still there after a restart" with scenarios {
@@ -131,11 +125,6 @@ test "nobody but a producer marks the rest aired, or undoes that" with scenarios
 // ## Through the page
 
 const the_button = "Mark the rest aired"
-
-pub fn mark_the_rest(tab: BrowserTab) {
-  tab.click(the_button)
-  tab.click("Mark as aired")
-}
 
 test "one button logs the rest of the list, once it's confirmed" with scenarios, test_tabs {
   play(() => {

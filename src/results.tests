@@ -1,19 +1,9 @@
 import tasks
 import test_tabs { css }
-import server/scenarios { TestClient, wait }
+import server/scenarios { wait }
 import ../share/best_of_seven { series_of }
+import ./helpers { log_results, new_series, producer, score_of, staff, swap_teams }
 import ./main { play }
-import ./people { producer, staff }
-import ./series { new_series, swap_teams }
-
-pub fn score_of(client: TestClient, id: Str) -> Score { client.send(Server.series.one(id)).score }
-
-// Logs results such as "112", in which Harbor won twice and then lost.
-pub fn log_results(pat: TestClient, id: Str, games: Str) {
-  for winner in series_of(games) {
-    pat.send(Server.results.log(Seen.of(score_of(pat, id)), winner))
-  }
-}
 
 test "the scoreboard follows a series from its first game to its last" with scenarios, test_tabs {
   play(() => {

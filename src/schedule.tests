@@ -1,26 +1,11 @@
 import test_tabs { BrowserTab, css }
 import server/scenarios { TestClient, wait }
-import ./airings { air }
+import ./helpers {
+  air, change_schedule, finals, is_to_scale, log_results, new_series, producer, sell, set_slots,
+  small_series, sold_series, staff, standings,
+}
 import ./main { play }
-import ./people { producer, staff }
-import ./promises { is_to_scale, sell, sold_series, standings }
-import ./results { log_results }
-import ./series { finals, new_series, small_series }
-
-pub fn change_schedule(client: TestClient, id: Str, make_edit: fn(edit Schedule)) {
-  was = client.send(Server.schedule.of(id))
-  var now = copy was
-  make_edit(edit now)
-  _ = client.send(Server.schedule.save(id, Edit.of(was, now)))
-}
-
-pub fn set_slots(client: TestClient, id: Str, game: GameNumber, slots: Slots) {
-  change_schedule(client, id, it => { it.games[game - 1].slots = slots })
-}
-
-pub fn set_game_limit(client: TestClient, id: Str, game: GameNumber, most: Limit?) {
-  change_schedule(client, id, it => { it.games[game - 1].most_per_sponsor = most })
-}
+import ./series
 
 fn slots_of(client: TestClient, id: Str) -> List<Slots> {
   client.send(Server.schedule.of(id)).games.map(game => game.slots)

@@ -1,29 +1,7 @@
 import test_tabs { css }
-import server/scenarios { TestClient }
-import ./airings { play_games }
-import ./amendments { change_wording }
+import server/scenarios
+import ./helpers { change_wording, new_series, play_games, producer, sell, staff }
 import ./main { play }
-import ./people { producer, staff }
-import ./promises { sell }
-
-pub const finals = Matchup { title: "Finals", first_team: "Harbor", second_team: "Ridge" }
-
-// Three mentions fit in each of its games.
-pub fn new_series(pat: TestClient) -> Text { pat.send(Server.series.create(finals, 3, none)) }
-
-// Returns Pat, Sam and an empty series with two slots a game. Ridge is its first team.
-pub fn small_series() -> (TestClient, TestClient, Text) {
-  pat = producer()
-  matchup = Matchup { ..finals, first_team: "Ridge", second_team: "Harbor" }
-  id = pat.send(Server.series.create(matchup, 2, none))
-  (pat, staff("sam", :sales), id)
-}
-
-pub fn swap_teams(pat: TestClient, id: Str) {
-  was = pat.send(Server.series.one(id)).matchup
-  swapped = Matchup { ..was, first_team: was.second_team, second_team: was.first_team }
-  _ = pat.send(Server.series.rename(id, Edit.of(was, swapped)))
-}
 
 test "a producer sets up series, which are listed newest first" with scenarios, test_tabs {
   play(() => {

@@ -2,13 +2,12 @@ import calls { Seen }
 import sim
 import test_tabs { BrowserTab, css }
 import server/scenarios { TestClient, wait }
-import ./airings { air }
-import ./amendments { change_wording, cut_to }
-import ./limits { plans, preview, series_with }
+import ./airings
+import ./helpers {
+  air, book_of, change_wording, column, cut_to, filter_by, log_results, new_series, plans, preview,
+  sell, series_with, small_series,
+}
 import ./main { play }
-import ./promises { book_of, column, filter_by, sell }
-import ./results { log_results }
-import ./series { small_series }
 
 expect promise_names([]).is_empty() and promise_names(["Cola", "Colas"]) == ["Cola", "Colas"]
 
@@ -89,7 +88,7 @@ test "a withdrawn promise still counts, and one in another series or to a former
     with scenarios, test_tabs {
   play(() => {
     (pat, sam, id) = small_series()
-    _ = sell(sam, series.new_series(pat), "Cola", 1)
+    _ = sell(sam, new_series(pat), "Cola", 1)
     for sponsor in ["Cola", "COLA"] { _ = sell(sam, id, sponsor, 1) }
     cut_to(sam, id, "Cola", 0)
     tab = pat.open_tab("/series/{id}")

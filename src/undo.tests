@@ -1,13 +1,10 @@
 // The notice of what was just logged, and its Undo.
 import test_tabs { BrowserTab, css }
 import server/scenarios { TestClient, becomes_true, wait }
-import ./airings { air }
-import ./limits { series_with }
+import ./airings
+import ./helpers { air, aired, id_of, mark_the_rest, sell, series_with, set_slots, staff }
 import ./main { play }
-import ./people { id_of, staff }
-import ./promises { sell }
-import ./rest_aired { aired, mark_the_rest }
-import ./schedule { set_slots }
+import ./people
 
 // Tonight's list is four each for Acme and Bolt, and Pat has just ticked Bolt.
 fn after_bolts_tick() -> (TestClient, Text, BrowserTab) {
