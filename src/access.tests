@@ -129,7 +129,7 @@ fn set_up_crew(name: Str) -> Customer {
 
 // The generated requests are modeled on these. They leave the series one win from its end.
 fn work_on_a_series(pat: TestClient, seller: TestClient, sponsor: Str) {
-  id = new_series(pat)
+  id = new_series(pat, slots: 3)
   change_schedule(pat, id, it => {
     it.games[0].date = time.Date.parse("2027-03-01")
     it.games[0].most_per_sponsor = 2

@@ -108,7 +108,7 @@ test "a producer ticks off tonight's list, and sales staff watch" with scenarios
     expect truck.is_visible("2 aired · 1 to go · 0 open")
     truck.click("Log the result")
     expect truck.has_text(css("dialog"), "The list still has 1 mention to go.")
-    truck.click("Harbor won")
+    truck.click("Ridge won")
 
     truck.click("Mark aired: Bolt")
     expect becomes_true(15s, () => office.is_visible("23 promised = 3 aired + 20 owed"))

@@ -4,8 +4,8 @@ import test_tabs { BrowserTab, css }
 import server/scenarios { TestClient, wait }
 import ./airings
 import ./helpers {
-  air, book_of, change_wording, column, cut_to, entry_of, filter_by, limit_to, log_results,
-  score_of, sell, small_series, sold_series, staff, standings,
+  air, book_of, change_wording, column, cut_to, empty_series, entry_of, filter_by, limit_to,
+  log_results, score_of, sell, sold_series, staff, standings,
 }
 import ./main { play }
 import ./results
@@ -74,7 +74,7 @@ test "once a mention is logged, the script can change but the sponsor can't" wit
 test "when amendments race the last result, each is saved or refused whole, and then none is"
     with scenarios {
   play(() => {
-    ((pat, sam, id), lee) = (small_series(), staff("lee", :sales))
+    ((pat, sam, id), lee) = (empty_series(slots: 2), staff("lee", :sales))
     (acme, bolt) = (sell(sam, id, "Acme", 5), sell(sam, id, "Bolt", 5))
     was = Wording { sponsor: bolt.sponsor, script: bolt.script }
     renaming = Edit.of(was, Wording { sponsor: "Zest", script: "Zest!" })
@@ -140,7 +140,7 @@ fn history(tab: BrowserTab) -> List<Text> { tab.texts(css(".history p")) }
 test "a change of sponsor keeps its place and stays in the history, and a new script leaves none"
     with scenarios, test_tabs {
   play(() => {
-    ((_, sam, id), lee) = (small_series(), staff("lee", :sales))
+    ((_, sam, id), lee) = (empty_series(slots: 2), staff("lee", :sales))
     address = "/series/{id}/promises/{sell(sam, id, "Acme", 3).id}"
     _ = sell(sam, id, "Bolt", 1)
     wait(1h)
@@ -179,7 +179,7 @@ test "a change of sponsor keeps its place and stays in the history, and a new sc
 
 test "the history stays in order when the server's clock goes back" with scenarios, test_tabs {
   play(() => {
-    (_, sam, id) = small_series()
+    (_, sam, id) = empty_series(slots: 2)
     made = sell(sam, id, "Acme", 3)
     cut_to(sam, id, "Acme", 2)
     scenarios.move_clock(-2h)
@@ -241,7 +241,7 @@ test "terms close with the series, even for forms that are open, until it's reop
     with scenarios, test_tabs {
   set_time_limit(2m)
   play(() => {
-    ((pat, sam, id), lee) = (small_series(), staff("lee", :sales))
+    ((pat, sam, id), lee) = (empty_series(slots: 2), staff("lee", :sales))
     (acme, zest) = (sell(sam, id, "Acme", 5), sell(sam, id, "Zest", 3))
     for _ in 0..2 { air(pat, id, "Acme", 1) }
     log_results(pat, id, "111")
@@ -287,7 +287,7 @@ test "terms close with the series, even for forms that are open, until it's reop
 test "a promise that's cut to what has aired is delivered as cut, until one is taken back"
     with scenarios, test_tabs {
   play(() => {
-    (pat, sam, id) = small_series()
+    (pat, sam, id) = empty_series(slots: 2)
     acme = sell(sam, id, "Acme", 5)
     for _ in 0..2 { air(pat, id, "Acme", 1) }
     cut_to(sam, id, "Acme", 2)
@@ -305,7 +305,7 @@ test "a promise that's cut to what has aired is delivered as cut, until one is t
 test "only a promise that aired all that was first promised is filtered as delivered"
     with scenarios, test_tabs {
   play(() => {
-    (pat, sam, id) = small_series()
+    (pat, sam, id) = empty_series(slots: 2)
     for (sponsor, mentions) in [("Acme", 6), ("Zest", 1), ("Bolt", 2)] {
       _ = sell(sam, id, sponsor, mentions)
     }

@@ -59,31 +59,27 @@ pub fn id_of(name: Str) -> Text {
 
 // ## A series and its games
 
-pub const finals = Matchup { title: "Finals", first_team: "Harbor", second_team: "Ridge" }
+pub const finals = Matchup { title: "Finals", first_team: "Ridge", second_team: "Harbor" }
 
-// Three mentions fit in each of its games.
-pub fn new_series(pat: TestClient) -> Text { pat.send(Server.series.create(finals, 3, none)) }
-
-// Returns Pat, Sam and an empty series with two slots a game. Ridge is its first team.
-pub fn small_series() -> (TestClient, TestClient, Text) {
-  pat = producer()
-  matchup = Matchup { ..finals, first_team: "Ridge", second_team: "Harbor" }
-  id = pat.send(Server.series.create(matchup, 2, none))
-  (pat, staff("sam", :sales), id)
+// Sets up those finals with this many slots in each game, and returns their id.
+pub fn new_series(pat: TestClient, slots: Slots, most_per_sponsor: Limit? = none) -> Text {
+  pat.send(Server.series.create(finals, slots, most_per_sponsor))
 }
 
-// Returns Pat, Sam and an empty series with four slots a game. Ridge is its first team.
-pub fn series_with(most_per_sponsor: Limit?) -> (TestClient, TestClient, Text) {
-  pat = producer()
-  matchup = Matchup { title: "Finals", first_team: "Ridge", second_team: "Harbor" }
-  (copy pat, staff("sam", :sales), pat.send(Server.series.create(matchup, 4, most_per_sponsor)))
-}
-
-// Returns Pat the producer, Sam from sales, and a series that Sam has oversold by two. With three
-// slots a game, the plan is AAA ABB BBB CCC CCD DDD EEE, and two of Echo's are left over.
-pub fn sold_series() -> (TestClient, TestClient, Text) {
+// Returns Pat the producer, Sam from sales, and such a series.
+pub fn empty_series(
+  slots: Slots,
+  most_per_sponsor: Limit? = none,
+) -> (TestClient, TestClient, Text) {
   (pat, sam) = (producer(), staff("sam", :sales))
-  id = new_series(pat)
+  id = new_series(pat, slots, most_per_sponsor)
+  (pat, sam, id)
+}
+
+// The same, once Sam has oversold it by two. With three slots a game, the plan is
+// AAA ABB BBB CCC CCD DDD EEE, and two of Echo's are left over.
+pub fn sold_series() -> (TestClient, TestClient, Text) {
+  (pat, sam, id) = empty_series(slots: 3)
   for (sponsor, mentions) in [("Acme", 4), ("Bolt", 5), ("Cola", 5), ("Dune", 4), ("Echo", 5)] {
     _ = sell(sam, id, sponsor, mentions)
   }
@@ -114,7 +110,7 @@ pub fn set_game_limit(client: TestClient, id: Str, game: GameNumber, most: Limit
 
 pub fn score_of(client: TestClient, id: Str) -> Score { client.send(Server.series.one(id)).score }
 
-// Logs results such as "112", in which Harbor won twice and then lost.
+// Logs results such as "112", in which the first team, Ridge, won twice and then lost.
 pub fn log_results(pat: TestClient, id: Str, games: Str) {
   for winner in series_of(games) {
     pat.send(Server.results.log(Seen.of(score_of(pat, id)), winner))
@@ -185,6 +181,8 @@ pub fn play_games(pat: TestClient, id: Str, games: Str) {
 
 pub fn book_of(client: TestClient, id: Str) -> Book { client.send(Server.promises.all(id)) }
 
+// The oldest promise whose sponsor is spelled just so. Each helper that takes a sponsor means this
+// one.
 pub fn entry_of(client: TestClient, id: Str, sponsor: Str) -> Entry {
   book_of(client, id).entries.first_where(it => it.sponsor == sponsor) else panic("not listed")
 }
@@ -193,6 +191,7 @@ pub fn standings(client: TestClient, id: Str) -> Text {
   book_of(client, id).entries.map(entry => entry.placement.standing.name).join(" ")
 }
 
+// Such as "Acme 2-2-1 Safe", which has the mentions that are planned in Games 1, 2 and 3.
 pub fn plans(client: TestClient, id: Str) -> List<Text> {
   book_of(client, id).entries.map(it => "{it.name} {in_short(it.placement)}")
 }
@@ -215,7 +214,7 @@ pub fn limit_form(seller: TestClient, id: Str, sponsor: Str) -> BrowserTab {
   tab
 }
 
-// Fills in New promise.
+// Fills in New promise, and returns its preview.
 pub fn preview(tab: BrowserTab, sponsor: Str, mentions: Str, limit: Str) -> Text {
   tab.type("Mentions promised", mentions)
   tab.type("Most per game", limit)

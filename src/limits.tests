@@ -6,8 +6,9 @@ import server/scenarios { wait }
 import ./airings
 import ./amendments
 import ./helpers {
-  air, book_of, change_wording, column, cut_to, entry_of, limit_form, limit_to, log_results, plans,
-  preview, previewed, producer, sell, series_with, set_game_limit, set_slots, staff,
+  air, book_of, change_wording, column, cut_to, empty_series, entry_of, limit_form, limit_to,
+  log_results, new_promise_form, plans, preview, previewed, producer, sell, set_game_limit,
+  set_slots, staff,
 }
 import ./main { play }
 import ./schedule
@@ -25,7 +26,7 @@ const bad_limits: List<(Text, Text)> = [
 
 test "a game's limit spreads each sponsor out, until it's cleared" with scenarios, test_tabs {
   play(() => {
-    (pat, sam, id) = series_with(2)
+    (pat, sam, id) = empty_series(slots: 4, most_per_sponsor: 2)
     for (sponsor, mentions) in [("Acme", 9), ("Zest", 3), ("Bolt", 2)] {
       _ = sell(sam, id, sponsor, mentions)
     }
@@ -52,7 +53,7 @@ test "a game's limit spreads each sponsor out, until it's cleared" with scenario
 test "a sponsor's promises share a game's limit, and the preview follows what's typed"
     with scenarios, test_tabs {
   play(() => {
-    (_, sam, id) = series_with(3)
+    (_, sam, id) = empty_series(slots: 4, most_per_sponsor: 3)
     for (sponsor, mentions) in [("Cola", 4), ("Acme", 1), ("COLA", 5)] {
       _ = sell(sam, id, sponsor, mentions)
     }
@@ -113,7 +114,7 @@ test "a new series takes one limit for all seven games, and Plan shows each game
 
 test "sales staff can't change a game's limit" with scenarios {
   play(() => {
-    (pat, sam, id) = series_with(2)
+    (pat, sam, id) = empty_series(slots: 4, most_per_sponsor: 2)
     was = pat.send(Server.schedule.of(id))
     var now = copy was
     now.games[0].most_per_sponsor = none
@@ -125,7 +126,7 @@ test "sales staff can't change a game's limit" with scenarios {
 test "a producer logs mentions beyond a limit, and they count until they're taken back"
     with scenarios, test_tabs {
   play(() => {
-    (pat, sam, id) = series_with(2)
+    (pat, sam, id) = empty_series(slots: 4, most_per_sponsor: 2)
     (acme, _) = (sell(sam, id, "Acme", 8), sell(sam, id, "Zest", 2))
     expect plans(sam, id) == ["Acme 2-2-2-2 Safe", "Zest 2 Safe"]
     (page, tonight) = (pat.open_tab("/series/{id}"), sam.open_tab("/series/{id}"))
@@ -161,7 +162,7 @@ test "a producer logs mentions beyond a limit, and they count until they're take
 test "a game's limit can go below what has aired, whichever of the sponsor's promises aired it"
     with scenarios {
   play(() => {
-    (pat, sam, id) = series_with(none)
+    (pat, sam, id) = empty_series(slots: 4)
     for sponsor in ["Cola", "COLA "] { _ = sell(sam, id, sponsor, 2) }
     for _ in 0..2 { air(pat, id, "COLA ", 1) }
     set_game_limit(pat, id, 1, 1)
@@ -174,9 +175,8 @@ test "a game's limit can go below what has aired, whichever of the sponsor's pro
 test "a seller enters a promise's limit, and is told that it's held back"
     with scenarios, test_tabs {
   play(() => {
-    (_, sam, id) = series_with(none)
-    tab = sam.open_tab("/series/{id}/promises")
-    tab.click("New promise")
+    (_, sam, id) = empty_series(slots: 4)
+    tab = new_promise_form(sam, id)
     tab.type("Sponsor", "Acme")
     tab.type("Mentions promised", "8")
     for (wrong, reason) in bad_limits {
@@ -202,7 +202,7 @@ test "a seller enters a promise's limit, and is told that it's held back"
 
 test "a producer logs mentions beyond a promise's own limit" with scenarios {
   play(() => {
-    (pat, sam, id) = series_with(none)
+    (pat, sam, id) = empty_series(slots: 4)
     _ = sell(sam, id, "Acme", 4, most_per_game: 1)
     for _ in 0..2 { air(pat, id, "Acme", 1) }
     expect plans(sam, id) == ["Acme 0-1-1 Safe"]
@@ -217,7 +217,7 @@ fn save_limit(tab: BrowserTab, typed: Str) {
 test "a limit is changed in place, but not from a form that shows an older one"
     with scenarios, test_tabs {
   play(() => {
-    ((pat, sam, id), lee) = (series_with(none), staff("lee", :sales))
+    ((pat, sam, id), lee) = (empty_series(slots: 4), staff("lee", :sales))
     _ = (sell(sam, id, "Acme", 8, most_per_game: 1), sell(sam, id, "Zest", 5))
     (sams, lees) = (limit_form(sam, id, "Acme"), limit_form(lee, id, "Acme"))
     expect lees.value("Most per game") == "1"
@@ -255,7 +255,7 @@ test "a limit is changed in place, but not from a form that shows an older one"
 test "a limit is set and cleared, and a figure that doesn't fit is refused"
     with scenarios, test_tabs {
   play(() => {
-    (_, sam, id) = series_with(none)
+    (_, sam, id) = empty_series(slots: 4)
     _ = sell(sam, id, "Acme", 8)
     tab = limit_form(sam, id, "Acme")
     expect tab.value("Most per game") == "" and previewed(tab) == "Safe. Done by Game 2."
@@ -275,7 +275,7 @@ test "a limit is set and cleared, and a figure that doesn't fit is refused"
 test "a limit can't change once the series is over, and no longer holds anything back"
     with scenarios, test_tabs {
   play(() => {
-    (pat, sam, id) = series_with(none)
+    (pat, sam, id) = empty_series(slots: 4)
     _ = sell(sam, id, "Acme", 3, most_per_game: 1)
     tab = limit_form(sam, id, "Acme")
     expect not pat.open_tab(tab.address()).is_visible("Change limit")
@@ -292,7 +292,7 @@ test "a limit can't change once the series is over, and no longer holds anything
 test "the history has each change of limit in order, even when the server's clock goes back"
     with scenarios, test_tabs {
   play(() => {
-    ((_, sam, id), lee) = (series_with(none), staff("lee", :sales))
+    ((_, sam, id), lee) = (empty_series(slots: 4), staff("lee", :sales))
     acme = sell(sam, id, "Acme", 3)
     wait(1h)
     limit_to(lee, id, "Acme", 2)
@@ -319,7 +319,7 @@ const limit_has_changed = "This promise's limit has changed since you saw it. Ch
 test "a change from an old screen is refused, even if the limit has been changed back"
     with scenarios {
   play(() => {
-    (_, sam, id) = series_with(none)
+    (_, sam, id) = empty_series(slots: 4)
     acme = sell(sam, id, "Acme", 3, most_per_game: 1)
     from_old_screen = Server.amendments.set_limit(id, acme.id, Seen.of(acme.shown_limit()), 3)
     for most in [2, 1] {
@@ -336,7 +336,7 @@ fn undoing(names: Str) -> Text { "That would take {names} out of Safe, so nothin
 test "a change of limit can cost a promise its own standing, but not another's"
     with scenarios, test_tabs {
   play(() => {
-    (_, sam, id) = series_with(none)
+    (_, sam, id) = empty_series(slots: 4)
     for sponsor in ["Acme", "Zest"] { _ = sell(sam, id, sponsor, 8, most_per_game: 2) }
     before = book_of(sam, id)
     expect plans(sam, id) == ["Acme 2-2-2-2 Safe", "Zest 2-2-2-2 Safe"]
@@ -356,7 +356,7 @@ test "a change of limit can cost a promise its own standing, but not another's"
 test "lowering a limit is refused too, if it would take the later slots that another needs"
     with scenarios {
   play(() => {
-    (pat, sam, id) = series_with(none)
+    (pat, sam, id) = empty_series(slots: 4)
     set_slots(pat, id, 4, 1)
     _ = (sell(sam, id, "Acme", 4, most_per_game: 2), sell(sam, id, "Zest", 4, most_per_game: 1))
     expect limit_to(sam, id, "Acme", 1) fails e and e.message == undoing("Zest")
@@ -366,7 +366,7 @@ test "lowering a limit is refused too, if it would take the later slots that ano
 test "a change of sponsor is refused while it would take another promise out of Safe"
     with scenarios, test_tabs {
   play(() => {
-    ((_, sam, id), lee) = (series_with(2), staff("lee", :sales))
+    ((_, sam, id), lee) = (empty_series(slots: 4, most_per_sponsor: 2), staff("lee", :sales))
     (acme, _) = (sell(sam, id, "Acme", 2), sell(sam, id, "Cola", 7))
     before = book_of(sam, id)
     expect plans(sam, id) == ["Acme 2 Safe", "Cola 2-2-2-1 Safe"]
@@ -386,7 +386,7 @@ test "a change of sponsor is refused while it would take another promise out of 
 test "a refusal names each promise that would lose out, and one may lose its own standing"
     with scenarios {
   play(() => {
-    (_, sam, id) = series_with(2)
+    (_, sam, id) = empty_series(slots: 4, most_per_sponsor: 2)
     for (sponsor, mentions) in [("Acme", 3), ("Cola", 5), ("COLA", 1), ("cola", 2), ("Zest", 1)] {
       _ = sell(sam, id, sponsor, mentions)
     }
@@ -400,7 +400,7 @@ test "a refusal names each promise that would lose out, and one may lose its own
 
 test "when a change of limit races a sale, whoever was told Safe stays so" with scenarios {
   play(() => {
-    ((_, sam, id), lee) = (series_with(none), staff("lee", :sales))
+    ((_, sam, id), lee) = (empty_series(slots: 4), staff("lee", :sales))
     acme = sell(sam, id, "Acme", 8, most_per_game: 2)
     raising = Server.amendments.set_limit(id, acme.id, Seen.of(acme.shown_limit()), 3)
     accepted = simulate(only: [], () => tasks.map_index(2, i => {

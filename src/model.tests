@@ -379,9 +379,9 @@ fn compare(model: Model, crew: Crew) {
 fn run_steps(steps: [Step]) {
   play(() => {
     (pat, sam) = (producer(), staff("sam", :sales))
-    _ = sell(sam, new_series(pat), "Elsewhere", 9)
+    _ = sell(sam, new_series(pat, slots: 3), "Elsewhere", 9)
     crew = Crew {
-      id: new_series(pat),
+      id: new_series(pat, slots: 3),
       pat,
       sam,
       sue: staff("sue", :sales),

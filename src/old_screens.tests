@@ -6,7 +6,7 @@ import server/scenarios { TestClient, wait }
 import ./airings
 import ./helpers {
   air, air_the_rest, book_of, change_wording, column, cut_to, entry_of, limit_to, log_results,
-  play_games, score_of, set_game_limit, set_slots, sold_series, swap_teams,
+  new_promise_form, play_games, score_of, set_game_limit, set_slots, sold_series, swap_teams,
 }
 import ./main { play }
 import ./results
@@ -14,7 +14,7 @@ import ./series
 
 data Crew { pat: TestClient, sam: TestClient, id: Text }
 
-// Harbor won Game 1, in which Acme aired three times. Bolt is on tonight's list, and hasn't aired.
+// Ridge won Game 1, in which Acme aired three times. Bolt is on tonight's list, and hasn't aired.
 fn second_night() -> Crew {
   (pat, sam, id) = sold_series()
   play_games(pat, id, "1")
@@ -28,8 +28,8 @@ table Decision | last_press: Str     | meaning: Str {
   take_back    | "Take it back"      | "Acme's airing 1 was taken back"
   withdraw     | "Cut promise"       | "Bolt was cut from 5 to 0"
   limit        | "Save"              | "Bolt's limit went from 0 to 2"
-  log_result   | "Ridge won"         | "Ridge won Game 2"
-  give_game    | "Change the result" | "Ridge won Game 1"
+  log_result   | "Harbor won"        | "Harbor won Game 2"
+  give_game    | "Change the result" | "Harbor won Game 1"
   reopen       | "Reopen it"         | "Game 1 has no result"
 }
 
@@ -45,7 +45,7 @@ fn begin(crew: Crew, decision: Decision) -> BrowserTab {
     :withdraw => (bolt, ["Cut or withdraw"])
     :limit => (bolt, ["Change limit"])
     :log_result => ("", ["Log the result"])
-    :give_game => ("", ["Correct a result", "Give Game 1 to Ridge"])
+    :give_game => ("", ["Correct a result", "Give Game 1 to Harbor"])
     :reopen => ("", ["Correct a result", "Reopen Game 1"])
   }
 
@@ -189,8 +189,7 @@ test "a new promise that's overtaken is announced as the table then shows it"
   play(() => {
     crew = second_night()
     for sponsor in ["Cola", "Dune", "Echo"] { cut_to(crew.sam, crew.id, sponsor, 0) }
-    tab = crew.sam.open_tab("/series/{crew.id}/promises")
-    tab.click("New promise")
+    tab = new_promise_form(crew.sam, crew.id)
     tab.type("Sponsor", "Fizz")
     tab.type("Mentions promised", mentions)
     tab.set_network(:late_request(2s))

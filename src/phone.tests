@@ -1,13 +1,13 @@
 // On a phone, the tabs are at the bottom of the window, and so are the notices.
 import test_tabs { BrowserTab, css }
 import server/scenarios { wait }
-import ./helpers { air, aired, sell, series_with, set_slots }
+import ./helpers { air, aired, empty_series, sell, set_slots }
 import ./main { play }
 
 test "after a tick, going for Booth opens the booth and takes nothing back"
     with scenarios, test_tabs {
   play(() => {
-    (pat, sam, id) = series_with(none)
+    (pat, sam, id) = empty_series(slots: 4)
     for sponsor in ["Acme", "Bolt"] { _ = sell(sam, id, sponsor, 2) }
     tab = pat.open_tab("/series/{id}")
     tab.resize(390, 800)
@@ -24,7 +24,7 @@ type Notice = logged | refused | waiting | several_sales
 
 // Opens Tonight, and brings up the notice. It names a sponsor with the longest name if it can.
 fn showing(notice: Notice, width: Int, height: Int) -> BrowserTab {
-  (pat, sam, id) = series_with(none)
+  (pat, sam, id) = empty_series(slots: 4)
   long_name = "Waterworks ".repeat(5) + "World"
   set_slots(pat, id, 1, 12)
   for sponsor in ["Acme", "Bolt", "Cola", "Dune", long_name, long_name] {

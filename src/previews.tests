@@ -3,7 +3,7 @@ import test_tabs { css }
 import server/scenarios { wait }
 import ../share/planner { Limit }
 import ./helpers {
-  book_of, limit_form, limit_to, new_promise_form, preview, previewed, sell, series_with,
+  book_of, empty_series, limit_form, limit_to, new_promise_form, preview, previewed, sell,
 }
 import ./main { play }
 
@@ -12,7 +12,7 @@ const mistyped: List<Text> = ["1-2", "2-", "2e", "-"]
 test "a new promise with a mistyped limit has no standing, until that's mended or cleared"
     with scenarios, test_tabs {
   play(() => {
-    (_, sam, id) = series_with(none)
+    (_, sam, id) = empty_series(slots: 4)
     tab = new_promise_form(sam, id)
     expect preview(tab, "Acme", "10", "2")
       == "At risk. Needs Game 5, with 2 mentions uncertain. Held back by a limit."
@@ -31,7 +31,7 @@ test "a new promise with a mistyped limit has no standing, until that's mended o
 
 test "a mistyped number of mentions has no standing either" with scenarios, test_tabs {
   play(() => {
-    (_, sam, id) = series_with(none)
+    (_, sam, id) = empty_series(slots: 4)
     tab = new_promise_form(sam, id)
     for typed in mistyped {
       expect preview(tab, "Acme", "2", "") == "Safe. Done by Game 1."
@@ -44,7 +44,7 @@ const at_one_a_game = "At risk. Needs Game 6, with 2 mentions uncertain. Held ba
 
 test "a mistyped change of limit has no standing" with scenarios, test_tabs {
   play(() => {
-    (_, sam, id) = series_with(none)
+    (_, sam, id) = empty_series(slots: 4)
     _ = sell(sam, id, "Acme", 6, most_per_game: 1)
     tab = limit_form(sam, id, "Acme")
     expect previewed(tab) == at_one_a_game
@@ -67,7 +67,7 @@ test "a mistyped change of limit has no standing" with scenarios, test_tabs {
 test "the preview stays with the field when someone else changes the limit and changes it back"
     with scenarios, test_tabs {
   play(() => {
-    (_, sam, id) = series_with(none)
+    (_, sam, id) = empty_series(slots: 4)
     _ = sell(sam, id, "Acme", 6, most_per_game: 1)
     tab = limit_form(sam, id, "Acme")
     if each(true, false) { tab.type("Most per game", "2") }
@@ -106,7 +106,7 @@ test "a preview is the standing that saving gives, and there's none if saving is
 ) with scenarios, test_tabs {
   set_time_limit(5m)
   play(() => {
-    (_, sam, id) = series_with(none)
+    (_, sam, id) = empty_series(slots: 4)
     _ = sell(sam, id, "Acme", 6, most_per_game: 1)
     tab = if is_new { new_promise_form(sam, id) } else { limit_form(sam, id, "Acme") }
     if is_new { _ = preview(tab, "Zest", "9", "") }

@@ -2,8 +2,8 @@ import tasks
 import test_tabs { css }
 import server/scenarios { TestClient, anonymous }
 import ./helpers {
-  book_of, column, is_to_scale, log_results, new_series, play_games, producer, sell, set_slots,
-  small_series, sold_series, staff, standings,
+  book_of, column, empty_series, is_to_scale, log_results, new_promise_form, new_series, play_games,
+  producer, sell, set_slots, sold_series, staff, standings,
 }
 import ./main { play }
 
@@ -26,7 +26,7 @@ test "the plan follows the slots and the results" with scenarios {
 test "each series has its own promises, in the order that they were made" with scenarios {
   play(() => {
     (pat, sam, _) = sold_series()
-    other = new_series(pat)
+    other = new_series(pat, slots: 3)
     for sponsor in ["Zed", "Acme"] { _ = sell(sam, other, sponsor, 6) }
     expect book_of(pat, other).entries.map(entry => entry.sponsor) == ["Zed", "Acme"]
     expect standings(pat, other) == "safe safe"
@@ -49,7 +49,7 @@ test "a promise joins the back of the line even if the server's clock has gone b
 test "when two people sell the last certain slots at once, only one is told it's safe"
     with scenarios {
   play(() => {
-    (id, sellers) = (new_series(producer()), [staff("sam", :sales), staff("sue", :sales)])
+    (id, sellers) = (new_series(producer(), slots: 3), [staff("sam", :sales), staff("sue", :sales)])
     made = tasks.map_index(2, i => sell(sellers[i], id, "Sponsor {i}", 12))
     expect made.map(entry => entry.placement.standing.name).sorted().join(" ") == "no_room safe"
   })
@@ -95,7 +95,7 @@ test "the table and the totals say where each promise stands" with scenarios, te
 
 test "a seller sees how safe a promise would be before making it" with scenarios, test_tabs {
   play(() => {
-    tab = staff("sam", :sales).open_tab("/series/{new_series(producer())}/promises")
+    tab = staff("sam", :sales).open_tab("/series/{new_series(producer(), slots: 3)}/promises")
     expect tab.is_visible("No sponsor has been promised anything yet.")
     tab.click("New promise")
     tab.type("Sponsor", "Acme")
@@ -115,9 +115,8 @@ test "a seller sees how safe a promise would be before making it" with scenarios
 
 test "a promise is made once, whatever the network does" with scenarios, test_tabs {
   play(() => {
-    (id, sam) = (new_series(producer()), staff("sam", :sales))
-    tab = sam.open_tab("/series/{id}/promises")
-    tab.click("New promise")
+    (id, sam) = (new_series(producer(), slots: 3), staff("sam", :sales))
+    tab = new_promise_form(sam, id)
     tab.type("Sponsor", "Acme")
     tab.type("Mentions promised", "7")
     tab.set_network(each(:lost_request(1), :lost_reply(1), :repeat(5s)))
@@ -138,10 +137,10 @@ test "the promises at risk are listed with their odds, and with what each result
     expect is_to_scale(widths, [9.0, 3.0, 9.0, 2.0], 1.0)
     expect tab.texts(css(".odds")) == ["50% chance of Game 5", "25% chance of Game 6"]
     expect tab.texts(css(".outcome > *")) == [
-      "A win for Harbor",
+      "A win for Ridge",
       "The series ends.",
       "Left short: Cola, Dune, and Echo",
-      "A win for Ridge",
+      "A win for Harbor",
       "Game 5 becomes certain.",
       "Made safe: Cola",
     ]
@@ -157,7 +156,7 @@ test "the promises at risk are listed with their odds, and with what each result
 
 test "the odds beside a promise at risk name the game that it needs" with scenarios, test_tabs {
   play(() => {
-    (_, sam, id) = small_series()
+    (_, sam, id) = empty_series(slots: 2)
     _ = sell(sam, id, "Acme", 9)
     expect sam.open_tab("/series/{id}").texts(css(".at-risk small"))
       == ["Needs Game 5, with 1 mention uncertain", "88% chance of Game 5"]
@@ -166,7 +165,7 @@ test "the odds beside a promise at risk name the game that it needs" with scenar
 
 test "a series with no promises has an empty list and nothing at risk" with scenarios, test_tabs {
   play(() => {
-    tab = producer().open_tab("/series/{new_series(producer())}")
+    tab = producer().open_tab("/series/{new_series(producer(), slots: 3)}")
     expect tab.is_visible("0 aired · 0 to go · 3 open")
     expect tab.is_visible("None. All that's owed fits into certain games.")
     expect tab.count(css(".outcome p", text: "No more games become certain.")) == 2
@@ -185,7 +184,7 @@ test "a promise that's safe already isn't said to be riding on tonight" with sce
 test "a seller who is beaten to the certain slots is told that their promise is at risk"
     with scenarios, test_tabs {
   play(() => {
-    (id, sue) = (new_series(producer()), staff("sue", :sales))
+    (id, sue) = (new_series(producer(), slots: 3), staff("sue", :sales))
     tab = staff("sam", :sales).open_tab("/series/{id}")
     tab.click("New promise")
     tab.type("Sponsor", "Acme")
@@ -202,7 +201,7 @@ test "a seller whose promise arrives just after a result is told its true uncert
     with scenarios, test_tabs {
   play(() => {
     pat = producer()
-    id = new_series(pat)
+    id = new_series(pat, slots: 3)
     log_results(pat, id, "1")
     tab = staff("sam", :sales).open_tab("/series/{id}")
     tab.click("New promise")

@@ -5,15 +5,15 @@ import test_tabs
 import server/scenarios { TestClient, becomes_true, kill, start, wait }
 import ./airings
 import ./helpers {
-  air, air_the_rest, aired, book_of, change_schedule, column, log_results, mark_the_rest,
-  new_series, plans, sell, series_with, staff,
+  air, air_the_rest, aired, book_of, change_schedule, column, empty_series, log_results,
+  mark_the_rest, new_series, plans, sell, staff,
 }
 import ./main { play }
 import ../share/book { Ticket }
 
 // Tonight's list is three for Acme and one for Zest.
 fn acme_and_zest() -> (TestClient, TestClient, Text) {
-  (pat, sam, id) = series_with(none)
+  (pat, sam, id) = empty_series(slots: 4)
   for (sponsor, mentions) in [("Acme", 3), ("Zest", 6)] { _ = sell(sam, id, sponsor, mentions) }
   (pat, sam, id)
 }
@@ -21,7 +21,7 @@ fn acme_and_zest() -> (TestClient, TestClient, Text) {
 test "the longest list is logged whole, and is still there after a restart" with scenarios {
   set_time_limit(2m)
   play(() => {
-    (pat, sam, id) = series_with(none)
+    (pat, sam, id) = empty_series(slots: 4)
     change_schedule(pat, id, it => {
       for edit game in it.games { game.slots = 60 }
     })
@@ -71,7 +71,7 @@ test "when two producers mark the rest and a third ticks at once, only one of th
 test "anything but tonight's whole list is refused, and logs nothing" with scenarios {
   play(() => {
     (pat, sam, id) = acme_and_zest()
-    other_id = new_series(pat)
+    other_id = new_series(pat, slots: 3)
     _ = sell(sam, other_id, "Acme", 4)
     tickets = book_of(pat, id).tickets_to_go()
     wrong_lists: List<List<Ticket>> = [
@@ -154,7 +154,7 @@ test "one button logs the rest of the list, once it's confirmed" with scenarios,
 
 test "a slot that the limits left open stays open" with scenarios, test_tabs {
   play(() => {
-    (pat, sam, id) = series_with(2)
+    (pat, sam, id) = empty_series(slots: 4, most_per_sponsor: 2)
     for (sponsor, mentions) in [("Cola", 3), ("Acme", 1), ("COLA", 2)] {
       _ = sell(sam, id, sponsor, mentions)
     }
@@ -222,7 +222,7 @@ test "a row can be taken back by itself, and the button follows the list and the
 test "only a producer has the button, and only while there's a mention to go"
     with scenarios, test_tabs {
   play(() => {
-    (pat, sam, id) = series_with(none)
+    (pat, sam, id) = empty_series(slots: 4)
     (truck, office) = (pat.open_tab("/series/{id}"), sam.open_tab("/series/{id}"))
     expect not truck.is_visible(the_button)
     _ = sell(sam, id, "Acme", 3)

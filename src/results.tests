@@ -8,22 +8,22 @@ import ./main { play }
 test "the scoreboard follows a series from its first game to its last" with scenarios, test_tabs {
   play(() => {
     pat = producer()
-    id = new_series(pat)
+    id = new_series(pat, slots: 3)
     tab = pat.open_tab("/series/{id}")
     expect tab.is_visible("Best of seven")
-    for winner in ["Ridge won", "Harbor won", "Ridge won"] {
+    for winner in ["Harbor won", "Ridge won", "Harbor won"] {
       tab.click("Log the result")
       tab.click(winner)
     }
 
-    expect tab.texts(css(".wins")) == ["1", "2"] and tab.is_visible("Ridge ahead 2–1")
+    expect tab.texts(css(".wins")) == ["1", "2"] and tab.is_visible("Harbor ahead 2–1")
     expect tab.texts(css(".game-strip small"))
-      == ["Ridge", "Harbor", "Ridge", "Up next", "Certain", "If necessary", "If necessary"]
+      == ["Harbor", "Ridge", "Harbor", "Up next", "Certain", "If necessary", "If necessary"]
 
     log_results(pat, id, "22")
     tab.reload()
-    expect tab.is_visible("Ridge won 4–1") and not tab.is_visible("Log the result")
-    expect tab.texts(css(".game-strip small"))[4..] == ["Ridge", "Not needed", "Not needed"]
+    expect tab.is_visible("Harbor won 4–1") and not tab.is_visible("Log the result")
+    expect tab.texts(css(".game-strip small"))[4..] == ["Harbor", "Not needed", "Not needed"]
     expect log_results(pat, id, "1") fails e and e.message == "This series is already over."
   })
 }
@@ -32,13 +32,13 @@ test "a producer gives an earlier game to the other team, and reopens the last"
     with scenarios, test_tabs {
   play(() => {
     pat = producer()
-    id = new_series(pat)
+    id = new_series(pat, slots: 3)
     log_results(pat, id, "1111")
     tab = pat.open_tab("/series/{id}")
     tab.click("Correct a result")
-    tab.click("Give Game 2 to Ridge")
+    tab.click("Give Game 2 to Harbor")
     tab.click("Change the result")
-    expect tab.is_visible("Harbor ahead 3–1")
+    expect tab.is_visible("Ridge ahead 3–1")
     tab.click("Correct a result")
     tab.click("Reopen Game 4")
     tab.click("Reopen it")
@@ -49,7 +49,7 @@ test "a producer gives an earlier game to the other team, and reopens the last"
 test "a correction can't make a series that couldn't have happened" with scenarios {
   play(() => {
     pat = producer()
-    id = new_series(pat)
+    id = new_series(pat, slots: 3)
     expect pat.send(Server.results.reopen(Seen.of(score_of(pat, id)))) fails e
       and e.message == "No result has been logged yet."
     log_results(pat, id, "11122")
@@ -64,7 +64,7 @@ test "a correction can't make a series that couldn't have happened" with scenari
 test "when two producers log the same game at once, it counts once" with scenarios {
   play(() => {
     producers = [producer(), staff("quinn", :producer)]
-    id = new_series(producers[0])
+    id = new_series(producers[0], slots: 3)
     logging = Server.results.log(Seen.of(score_of(producers[0], id)), :first)
     replies = tasks.map_index(2, i => producers[i].post_call(logging))
     expect replies.count(reply => reply.status() == 200) == 1
@@ -75,7 +75,7 @@ test "when two producers log the same game at once, it counts once" with scenari
 test "a result that arrives late doesn't undo a reopening" with scenarios {
   play(() => {
     pat = producer()
-    id = new_series(pat)
+    id = new_series(pat, slots: 3)
     logging = Server.results.log(Seen.of(score_of(pat, id)), :first)
     pat.send(logging)
     pat.send(Server.results.reopen(Seen.of(score_of(pat, id))))
@@ -87,7 +87,7 @@ test "a result that arrives late doesn't undo a reopening" with scenarios {
 test "sales staff can't log or correct a result" with scenarios, test_tabs {
   play(() => {
     (pat, sam) = (producer(), staff("sam", :sales))
-    id = new_series(pat)
+    id = new_series(pat, slots: 3)
     log_results(pat, id, "1")
     (tab, seen) = (sam.open_tab("/series/{id}"), Seen.of(score_of(sam, id)))
     expect not tab.is_visible("Log the result") and not tab.is_visible("Correct a result")
@@ -101,15 +101,15 @@ test "a win doesn't go to the loser when the teams' names have just been swapped
     with scenarios, test_tabs {
   play(() => {
     pat = producer()
-    id = new_series(pat)
+    id = new_series(pat, slots: 3)
     log_results(pat, id, "111")
     tab = staff("quinn", :producer).open_tab("/series/{id}")
     tab.click("Log the result")
     tab.set_network(:late_request(2s))
-    tab.click("Ridge won")
+    tab.click("Harbor won")
     swap_teams(pat, id)
     wait(5s)
-    expect tab.is_visible("Ridge ahead 3–0") and tab.has_text(css("body"), "has changed since")
+    expect tab.is_visible("Harbor ahead 3–0") and tab.has_text(css("body"), "has changed since")
   })
 }
 
@@ -117,7 +117,7 @@ test "a question that someone else answered doesn't come back when its game is r
     with scenarios, test_tabs {
   play(() => {
     pat = producer()
-    id = new_series(pat)
+    id = new_series(pat, slots: 3)
     tab = staff("quinn", :producer).open_tab("/series/{id}")
     tab.click("Log the result")
     log_results(pat, id, "1")

@@ -1,8 +1,8 @@
 import test_tabs { BrowserTab, css }
 import server/scenarios { TestClient, wait }
 import ./helpers {
-  air, change_schedule, finals, is_to_scale, log_results, new_series, producer, sell, set_slots,
-  small_series, sold_series, staff, standings,
+  air, change_schedule, empty_series, finals, is_to_scale, log_results, new_series, producer, sell,
+  set_slots, sold_series, staff, standings,
 }
 import ./main { play }
 import ./series
@@ -15,7 +15,7 @@ test "a producer sets each game's slots and date, and is told of mistakes"
     with scenarios, test_tabs {
   play(() => {
     pat = producer()
-    id = new_series(pat)
+    id = new_series(pat, slots: 3)
     tab = pat.open_tab("/series/{id}/setup")
     tab.type("Mentions in Game 2", "-1")
     tab.click("Save games")
@@ -37,7 +37,7 @@ test "a producer sets each game's slots and date, and is told of mistakes"
 test "an old schedule doesn't overwrite a newer one, and each has all seven games" with scenarios {
   play(() => {
     pat = producer()
-    id = new_series(pat)
+    id = new_series(pat, slots: 3)
     as_it_was = pat.send(Server.schedule.of(id))
     set_slots(pat, id, 7, 0)
     expect pat.send(Server.schedule.save(id, Edit.of(as_it_was, as_it_was))) fails _
@@ -50,7 +50,8 @@ test "an old schedule doesn't overwrite a newer one, and each has all seven game
 test "saving a schedule leaves the other series alone" with scenarios {
   play(() => {
     pat = producer()
-    (earlier, id, later) = (new_series(pat), new_series(pat), new_series(pat))
+    (earlier, id, later) =
+      (new_series(pat, slots: 3), new_series(pat, slots: 3), new_series(pat, slots: 3))
     set_slots(pat, id, 1, 9)
     expect slots_of(pat, id) == [9, 3, 3, 3, 3, 3, 3]
     for other in [earlier, later] { expect slots_of(pat, other) == [3, 3, 3, 3, 3, 3, 3] }
@@ -60,7 +61,7 @@ test "saving a schedule leaves the other series alone" with scenarios {
 test "sales staff can't make room for their own promises, or rename a team"
     with scenarios, test_tabs {
   play(() => {
-    (id, sam) = (new_series(producer()), staff("sam", :sales))
+    (id, sam) = (new_series(producer(), slots: 3), staff("sam", :sales))
     expect sam.open_tab("/series/{id}/setup").is_visible("Only a producer can do that.")
     saved = producer().send(Server.schedule.of(id))
     expect sam.send(Server.schedule.save(id, Edit.of(saved, saved))) fails e
@@ -114,7 +115,7 @@ test "an overdue result is shown wherever slots are sold, until it's logged"
     with scenarios, test_tabs {
   set_time_limit(2m)
   play(() => {
-    (pat, sam, id) = small_series()
+    (pat, sam, id) = empty_series(slots: 2)
     log_results(pat, id, "1")
     set_date(pat, id, 2, "2027-02-28")
     acme = sell(sam, id, "Acme", 6)
@@ -137,7 +138,7 @@ test "an overdue result is shown wherever slots are sold, until it's logged"
 test "the warning is about the earliest such game, and none once the series is over"
     with scenarios, test_tabs {
   play(() => {
-    (pat, sam, id) = small_series()
+    (pat, sam, id) = empty_series(slots: 2)
     tab = sam.open_tab("/series/{id}")
     for (game, date) in [(3, "2027-02-27"), (5, "2027-02-28"), (6, "2027-03-01")] {
       set_date(pat, id, game, date)
@@ -160,7 +161,7 @@ test "the warning is about the earliest such game, and none once the series is o
 test "the warning appears on an open screen at the viewer's midnight" with scenarios, test_tabs {
   set_time_limit(2m)
   play(() => {
-    (pat, sam, id) = small_series()
+    (pat, sam, id) = empty_series(slots: 2)
     set_date(pat, id, 1, "2027-03-01")
     sam.open_tab("/").close()  // This signs in Sam's browser.
     tab = test_tabs.open_blank_tab("sam")

@@ -8,7 +8,7 @@ test "a producer sets up series, which are listed newest first" with scenarios, 
     pat = producer()
     tab = pat.open_tab("/")
     expect tab.is_visible("No series yet")
-    _ = new_series(pat)
+    _ = new_series(pat, slots: 3)
     tab.click("New series")
     tab.type("Name of the series", "Semifinal")
     tab.type("First team", "Lakes")
@@ -26,18 +26,18 @@ test "nobody but a producer can set up a series" with scenarios, test_tabs {
   play(() => {
     other = staff("sam", each(:sales, :announcer))
     expect not other.open_tab("/").is_visible("New series")
-    expect new_series(other) fails e and e.message == "Only a producer can do that."
+    expect new_series(other, slots: 3) fails e and e.message == "Only a producer can do that."
   })
 }
 
 test "a producer corrects a team's name" with scenarios, test_tabs {
   play(() => {
     pat = producer()
-    tab = pat.open_tab("/series/{new_series(pat)}")
+    tab = pat.open_tab("/series/{new_series(pat, slots: 3)}")
     tab.click("Setup")
     tab.type("Second team", "Summit")
     tab.click("Save names")
-    expect tab.texts(css(".teams span")) == ["Harbor", "Summit"]
+    expect tab.texts(css(".teams span")) == ["Ridge", "Summit"]
   })
 }
 

@@ -4,8 +4,8 @@ import test_tabs { BrowserTab, css }
 import server/scenarios { TestClient, wait }
 import ./airings
 import ./helpers {
-  air, book_of, change_wording, column, cut_to, filter_by, log_results, new_series, plans, preview,
-  sell, series_with, small_series,
+  air, book_of, change_wording, column, cut_to, empty_series, filter_by, log_results,
+  new_promise_form, new_series, plans, preview, sell,
 }
 import ./main { play }
 
@@ -16,7 +16,7 @@ expect promise_names(["Éclair", "Acme", "éCLAIR ", "Eclair", "Éclair"])
 
 // Ridge has won Game 1, and the plan for the rest is CC CC CC CA CC CC, with five left over.
 fn two_colas() -> (TestClient, TestClient, Text) {
-  (pat, sam, id) = small_series()
+  (pat, sam, id) = empty_series(slots: 2)
   log_results(pat, id, "1")
   for (sponsor, mentions) in [("Cola", 7), ("Acme", 1), ("Cola", 9)] {
     _ = sell(sam, id, sponsor, mentions)
@@ -70,10 +70,9 @@ test "the table, the plan and a promise's page tell them apart" with scenarios, 
 test "the notice of a new promise tells them apart, and the table's search finds that name"
     with scenarios, test_tabs {
   play(() => {
-    (_, sam, id) = small_series()
+    (_, sam, id) = empty_series(slots: 2)
     _ = sell(sam, id, "Cola", 1)
-    tab = sam.open_tab("/series/{id}/promises")
-    tab.click("New promise")
+    tab = new_promise_form(sam, id)
     tab.type("Sponsor", "COLA")
     tab.type("Mentions promised", "1")
     tab.click("Make promise")
@@ -87,8 +86,8 @@ test "the notice of a new promise tells them apart, and the table's search finds
 test "a withdrawn promise still counts, and one in another series or to a former sponsor doesn't"
     with scenarios, test_tabs {
   play(() => {
-    (pat, sam, id) = small_series()
-    _ = sell(sam, new_series(pat), "Cola", 1)
+    (pat, sam, id) = empty_series(slots: 2)
+    _ = sell(sam, new_series(pat, slots: 3), "Cola", 1)
     for sponsor in ["Cola", "COLA"] { _ = sell(sam, id, sponsor, 1) }
     cut_to(sam, id, "Cola", 0)
     tab = pat.open_tab("/series/{id}")
@@ -102,7 +101,7 @@ test "a withdrawn promise still counts, and one in another series or to a former
 test "a tick that's overtaken by a change of sponsor says which of their promises it now is"
     with scenarios, test_tabs {
   play(() => {
-    (pat, sam, id) = small_series()
+    (pat, sam, id) = empty_series(slots: 2)
     for sponsor in ["Cola", "Acme"] { _ = sell(sam, id, sponsor, 1) }
     tab = pat.open_tab("/series/{id}")
     tab.set_network(:late_request(2s))
@@ -159,7 +158,7 @@ test "the log's filter gathers all of a sponsor's rows, whatever their capitals"
 test "in Plan, a name of any length keeps its place in line on one line" with scenarios, test_tabs {
   set_time_limit(2m)
   play(() => {
-    (pat, sam, id) = small_series()
+    (pat, sam, id) = empty_series(slots: 2)
     for letters in 1..=10 {
       for _ in 0..2 { _ = sell(sam, id, "Harbor {"n".repeat(letters)}", 1) }
     }
@@ -177,7 +176,7 @@ test "in Plan, a name of any length keeps its place in line on one line" with sc
 
 test "a phone's apostrophe doesn't get a sponsor a game's limit twice" with scenarios, test_tabs {
   play(() => {
-    (pat, sam, id) = series_with(2)
+    (pat, sam, id) = empty_series(slots: 4, most_per_sponsor: 2)
     for sponsor in ["McDonald's", "McDonald’s"] { _ = sell(sam, id, sponsor, 8) }
     expect plans(sam, id)
       == ["McDonald's (no. 1) 2-2-2-2 Safe", "McDonald’s (no. 2) 0-0-0-0-2-2-2 No room, held back"]
@@ -196,10 +195,9 @@ test "a phone's apostrophe doesn't get a sponsor a game's limit twice" with scen
 test "the preview takes any spacing for the same sponsor, but not a hyphen or no space"
     with scenarios, test_tabs {
   play(() => {
-    (_, sam, id) = series_with(2)
+    (_, sam, id) = empty_series(slots: 4, most_per_sponsor: 2)
     _ = sell(sam, id, "Coca Cola", 2)
-    tab = sam.open_tab("/series/{id}/promises")
-    tab.click("New promise")
+    tab = new_promise_form(sam, id)
     for sponsor in ["coca  cola", "coca\u{a0}cola"] {
       expect preview(tab, sponsor, "8", "")
         == "At risk. Needs Game 5, with 2 mentions uncertain. Held back by a limit."
@@ -213,7 +211,7 @@ test "the preview takes any spacing for the same sponsor, but not a hyphen or no
 
 test "a change to a look-alike sponsor can't take another promise out of Safe" with scenarios {
   play(() => {
-    (_, sam, id) = series_with(2)
+    (_, sam, id) = empty_series(slots: 4, most_per_sponsor: 2)
     _ = (sell(sam, id, "Acme", 2), sell(sam, id, "McDonald's", 7))
     before = book_of(sam, id)
     expect change_wording(sam, id, "Acme", it => { it.sponsor = "McDonald’s" }) fails e
@@ -224,7 +222,7 @@ test "a change to a look-alike sponsor can't take another promise out of Safe" w
 
 test "respelling a sponsor is a recorded change, and the name stays as it's typed" with scenarios {
   play(() => {
-    (_, sam, id) = series_with(2)
+    (_, sam, id) = empty_series(slots: 4, most_per_sponsor: 2)
     _ = sell(sam, id, "Joe's Bar", 2)
     respelled: Text = each("Joe’s Bar", "Joe's  Bar", "Joe's\u{a0}Bar")
     change_wording(sam, id, "Joe's Bar", it => { it.sponsor = respelled })
@@ -277,7 +275,7 @@ test "two spellings are one sponsor exactly when they differ in capitals, apostr
   others = [joints[0], other_middle else joints[1], joints[2]]
   (first, second, is_same) = (any_spelling(joints), any_spelling(others), joints == others)
   play(() => {
-    (pat, sam, id) = series_with(2)
+    (pat, sam, id) = empty_series(slots: 4, most_per_sponsor: 2)
     _ = sell(sam, id, first, 8)
     previewed = book_of(sam, id).try_promise(second, 8, none)
     expect sell(sam, id, second, 8).placement == previewed

@@ -1,7 +1,7 @@
 // These tests break each rule on purpose. The mutations never do, so nothing else would notice if a
 // rule were weakened or removed.
 
-const finals = Series { title: "Finals", first_team: "Harbor", second_team: "Ridge" }
+const finals = Series { title: "Finals", first_team: "Ridge", second_team: "Harbor" }
 
 const stamp = Stamp { by: "ann", at: Moment.epoch() }
 const acme = Promise { sponsor: "Acme", script: "", made: stamp, promised: 3 }

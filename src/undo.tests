@@ -2,13 +2,13 @@
 import test_tabs { BrowserTab, css }
 import server/scenarios { TestClient, becomes_true, wait }
 import ./airings
-import ./helpers { air, aired, id_of, mark_the_rest, sell, series_with, set_slots, staff }
+import ./helpers { air, aired, empty_series, id_of, mark_the_rest, sell, set_slots, staff }
 import ./main { play }
 import ./people
 
 // Tonight's list is four each for Acme and Bolt, and Pat has just ticked Bolt.
 fn after_bolts_tick() -> (TestClient, Text, BrowserTab) {
-  (pat, sam, id) = series_with(none)
+  (pat, sam, id) = empty_series(slots: 4)
   set_slots(pat, id, 1, 8)
   for sponsor in ["Acme", "Bolt"] { _ = sell(sam, id, sponsor, 4) }
   tab = pat.open_tab("/series/{id}")
@@ -98,7 +98,7 @@ test "an Undo that's refused says so, and the next one is still offered" with sc
 test "a reload while the notice shows doesn't put a saved airing in doubt"
     with scenarios, test_tabs {
   play(() => {
-    (pat, sam, id) = series_with(none)
+    (pat, sam, id) = empty_series(slots: 4)
     acme = sell(sam, id, "Acme", 3)
     (screen, presses, count): (Text, List<Text>, Int) = each(
       ("", ["Mark aired: Acme"], 1),
@@ -163,7 +163,7 @@ fn watch(tab: BrowserTab, notice: Str, tenths: Int) {
 // Each press has a sponsor of its own, so that its notice can't be taken for another's.
 fn run_presses(presses: [Press]) {
   play(() => {
-    (pat, sam, id) = series_with(none)
+    (pat, sam, id) = empty_series(slots: 4)
     set_slots(pat, id, 1, 30)
     for i in 0..presses.size { _ = sell(sam, id, "Sponsor {i}", 5) }
     tab = staff("quinn", :producer).open_tab("/series/{id}")
