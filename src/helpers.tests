@@ -164,13 +164,15 @@ pub fn air_the_rest(client: TestClient, id: Str) -> List<Ticket> {
   tickets
 }
 
-// Airs each game's whole list, and then logs its result as `log_results` does.
+// Ticks each mention on each game's list, and then logs its result as `log_results` does.
 pub fn play_games(pat: TestClient, id: Str, games: Str) {
   for winner in games.chars {
     book = book_of(pat, id)
     game = book.winners.size + 1
-    for entry in book.entries {
-      for _ in 0..entry.planned_in(game) { air(pat, id, entry.sponsor, game) }
+    for i, entry in book.entries {
+      for _ in 0..entry.planned_in(game) {
+        pat.send(Server.airings.log(Seen.of(book_of(pat, id).entries[i].ticket), game))
+      }
     }
 
     log_results(pat, id, "{winner}")

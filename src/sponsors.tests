@@ -4,8 +4,8 @@ import test_tabs { BrowserTab, css }
 import server/scenarios { TestClient, wait }
 import ./airings
 import ./helpers {
-  air, book_of, change_wording, column, cut_to, empty_series, filter_by, log_results,
-  new_promise_form, new_series, plans, preview, sell,
+  air, aired, book_of, change_wording, column, cut_to, empty_series, filter_by, log_results,
+  new_promise_form, new_series, plans, play_games, preview, sell,
 }
 import ./main { play }
 
@@ -109,6 +109,15 @@ test "a tick that's overtaken by a change of sponsor says which of their promise
     change_wording(sam, id, "Acme", it => { it.sponsor = "Cola" })
     wait(5s)
     expect tab.has_text(css("body"), "That promise is now to Cola (no. 2). Check")
+  })
+}
+
+test "two promises that are spelled alike each get their own airings" with scenarios {
+  play(() => {
+    (pat, sam, id) = empty_series(slots: 4)
+    for mentions in [1, 6] { _ = sell(sam, id, "Cola", mentions) }
+    play_games(pat, id, "1")
+    expect aired(pat, id) == [1, 3]
   })
 }
 
