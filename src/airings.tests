@@ -3,8 +3,8 @@ import test_tabs { css }
 import time
 import server/scenarios { TestClient, becomes_true, kill, start, wait }
 import ./helpers {
-  air, book_of, change_schedule, change_wording, column, entry_of, id_of, log_results, score_of,
-  set_slots, sold_series, staff,
+  air, book_of, change_schedule, change_wording, column, empty_series, entry_of, id_of, log_results,
+  mark_the_rest, plans, score_of, sell, set_slots, sold_series, staff,
 }
 import ./main { play }
 import ./people
@@ -188,6 +188,44 @@ test "a tick counts once, whatever the network does" with scenarios, test_tabs {
     tab.double_click("Mark aired: Acme")
     wait(45s)
     expect tab.is_visible("1 of 3 aired") and aired_and_owed(pat, id, "Acme") == (1, 3)
+  })
+}
+
+test "a full game is offered as full, and an airing in it is refused" with scenarios, test_tabs {
+  play(() => {
+    (pat, sam, id) = empty_series(slots: 4)
+    acme = sell(sam, id, "Acme", 6)
+    tab = pat.open_tab("/series/{id}")
+    mark_the_rest(tab)
+    tab.click("Log the result")
+    tab.click("Ridge won")
+    tab.click(css(".rundown a", text: "Acme"))
+    expect tab.address() == "/series/{id}/promises/{acme.id}"
+
+    tab.click("Log an airing")
+    expect tab.texts(css("[role=menuitem]")) == ["In Game 1 (full)", "In Game 2"]
+    tab.click("In Game 1 (full)")
+    expect tab.is_visible("Game 1 is full. If more really aired, give it more room in Setup.")
+    expect tab.is_visible("6 promised = 4 aired + 2 owed") and not tab.is_visible("Undo")
+    expect aired_and_owed(pat, id, "Acme") == (4, 2)
+  })
+}
+
+test "a game with no slots has an empty list, and promises go to the next"
+    with scenarios, test_tabs {
+  play(() => {
+    (pat, sam, id) = empty_series(slots: 4)
+    set_slots(pat, id, 1, 0)
+    tab = pat.open_tab("/series/{id}")
+    expect tab.texts(css(".empty"))
+      == ["This list fills up as sales staff enter what each sponsor is owed."]
+
+    _ = sell(sam, id, "Acme", 2)
+    wait(5s)
+    expect tab.texts(css(".empty")) == ["No mentions are planned for this game."]
+    expect tab.is_visible("0 aired · 0 to go · 0 open")
+      and not tab.is_visible("Mark the rest aired")
+    expect plans(pat, id) == ["Acme 0-2 Safe"]
   })
 }
 

@@ -2,8 +2,8 @@ import tasks
 import test_tabs { css }
 import server/scenarios { TestClient, anonymous }
 import ./helpers {
-  book_of, column, empty_series, is_to_scale, log_results, new_promise_form, new_series, play_games,
-  producer, sell, set_slots, sold_series, staff, standings,
+  book_of, column, empty_series, filter_by, is_to_scale, log_results, new_promise_form, new_series,
+  play_games, producer, sell, set_slots, sold_series, staff, standings,
 }
 import ./main { play }
 
@@ -90,6 +90,26 @@ test "the table and the totals say where each promise stands" with scenarios, te
     expect tab.attribute(css(".totals .meter .fill-uncertain"), "style") == "flex-grow: 9;"
     expect tab.is_visible("The certain games are full, so no new promise would be safe.")
     expect not tab.is_visible("New promise")
+  })
+}
+
+test "a filter changes neither a promise's place in line nor the totals" with scenarios, test_tabs {
+  play(() => {
+    ((_, sam, id), sue) = (empty_series(slots: 4), staff("sue", :sales))
+    _ = (sell(sam, id, "Acme", 2), sell(sue, id, "Bolt", 3))
+    tab = sam.open_tab("/series/{id}/promises")
+    filter_by(tab, "Sold by", "sue")
+    expect column(tab, 1) == ["Bolt"] and column(tab, 2) == ["2"]
+    expect tab.is_visible("5 promised = 0 aired + 5 owed")
+  })
+}
+
+test "a promise isn't found under another series" with scenarios, test_tabs {
+  play(() => {
+    (pat, sam, id) = empty_series(slots: 4)
+    (acme, other_id) = (sell(sam, id, "Acme", 2), new_series(pat, slots: 4))
+    tab = sam.open_tab("/series/{other_id}/promises/{acme.id}")
+    expect tab.texts(css("h1")) == ["There's no such promise."]
   })
 }
 

@@ -28,6 +28,23 @@ test "the scoreboard follows a series from its first game to its last" with scen
   })
 }
 
+test "each team's button has the score that its win would make, and Not yet logs nothing"
+    with scenarios, test_tabs {
+  play(() => {
+    pat = producer()
+    id = new_series(pat, slots: 4)
+    (games, if_ridge, if_harbor) =
+      each(("1", "Ridge ahead 2–0", "Tied 1–1"), ("111", "Ridge won 4–0", "Ridge ahead 3–1"))
+    log_results(pat, id, games)
+    tab = pat.open_tab("/series/{id}")
+    tab.click("Log the result")
+    expect tab.is_visible("Who won Game {games.size + 1}?")
+    expect tab.texts(css(".choices button > *")) == ["Ridge", if_ridge, "Harbor", if_harbor]
+    tab.click("Not yet")
+    expect tab.count(css("dialog")) == 0 and score_of(pat, id).winners == series_of(games)
+  })
+}
+
 test "a producer gives an earlier game to the other team, and reopens the last"
     with scenarios, test_tabs {
   play(() => {

@@ -1,8 +1,8 @@
 import test_tabs { BrowserTab, css }
 import server/scenarios { TestClient, wait }
 import ./helpers {
-  air, change_schedule, empty_series, finals, is_to_scale, log_results, new_series, producer, sell,
-  set_slots, sold_series, staff, standings,
+  air, change_schedule, empty_series, finals, is_to_scale, log_results, mark_the_rest, new_series,
+  producer, sell, set_slots, sold_series, staff, standings,
 }
 import ./main { play }
 import ./series
@@ -71,6 +71,10 @@ test "sales staff can't make room for their own promises, or rename a team"
   })
 }
 
+fn blocks_by_game(tab: BrowserTab) -> List<Text> {
+  List.filled_by(7, i => tab.texts(css("#game-{i + 1} li")).join(", "))
+}
+
 test "the plan shows what aired, what was wasted, what's to come and what's left out"
     with scenarios, test_tabs {
   play(() => {
@@ -80,7 +84,7 @@ test "the plan shows what aired, what was wasted, what's to come and what's left
     air(pat, id, "Bolt", 2)
     set_slots(pat, id, 5, 4)
     tab = sam.open_tab("/series/{id}/plan")
-    expect List.filled_by(7, i => tab.texts(css("#game-{i + 1} li")).join(", ")) == [
+    expect blocks_by_game(tab) == [
       "Acme ×1 aired, 2 unused",
       "Bolt ×1 aired, Acme ×2",
       "Acme ×1, Bolt ×2",
@@ -96,6 +100,25 @@ test "the plan shows what aired, what was wasted, what's to come and what's left
     expect is_to_scale(heights, [1.0, 2.0, 4.0], 5.0)
     expect tab.texts(css(".left-out li")) == ["Echo ×3"]
     expect tab.texts(css("#game-5 small")) == ["4 slots", "88% chance"]
+  })
+}
+
+test "after a sweep, the plan shows what went unused and what never aired"
+    with scenarios, test_tabs {
+  play(() => {
+    (pat, sam, id) = empty_series(slots: 4)
+    _ = sell(sam, id, "Acme", 30)
+    tab = sam.open_tab("/series/{id}/plan")
+    expect tab.texts(css(".left-out h2, .left-out li")) == ["No room in any game", "Acme ×2"]
+
+    mark_the_rest(pat.open_tab("/series/{id}"))
+    log_results(pat, id, "1111")
+    wait(5s)
+    expect blocks_by_game(tab) == ["Acme ×4 aired", "4 unused", "4 unused", "4 unused", "", "", ""]
+    expect tab.texts(css(".heading b"))[4..] == ["Not needed"; 3]
+    expect tab.texts(css(".left-out h2, .left-out li")) == ["Never aired", "Acme ×26"]
+    tab.click("Promises")
+    expect tab.is_visible("The series is over, so nothing more can be promised.")
   })
 }
 

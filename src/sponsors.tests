@@ -121,6 +121,46 @@ test "two promises that are spelled alike each get their own airings" with scena
   })
 }
 
+test "one screen ticks off two promises to one sponsor, from game to game"
+    with scenarios, test_tabs {
+  play(() => {
+    (pat, sam, id) = empty_series(slots: 4)
+    (_, second) = (sell(sam, id, "Cola", 1), sell(sam, id, "Cola", 6))
+    tab = pat.open_tab("/series/{id}")
+    ticks_by_game: List<List<Int>> = [[1, 2, 2, 2], [2, 2, 2], [], []]
+    for places in ticks_by_game {
+      for place in places { tab.click("Mark aired: Cola (no. {place})") }
+      tab.click("Log the result")
+      tab.click("Ridge won")
+    }
+
+    expect tab.is_visible("Promises that fell short") and tab.is_visible("None. Nothing is owed.")
+    tab.click("Promises")
+    expect column(tab, 3) == ["Delivered", "Delivered"]
+    tab.visit("/series/{id}/promises/{second.id}")
+    expect tab.texts(css(".by-game li")) == ["Game 1 3 aired", "Game 2 3 aired"]
+  })
+}
+
+test "a sponsor whose own name ends like a place in line keeps it as typed"
+    with scenarios, test_tabs {
+  play(() => {
+    (_, sam, id) = empty_series(slots: 4)
+    for sponsor in ["Studio (no. 2)", "Studio"] { _ = sell(sam, id, sponsor, 1) }
+    tab = sam.open_tab("/series/{id}/plan")
+    expect tab.texts(css(".block a")) == ["Studio (no. 2)", "Studio"]
+    expect tab.count(css(".place")) == 0
+
+    _ = sell(sam, id, "STUDIO (no. 2)", 1)
+    wait(5s)
+    expect tab.texts(css(".block a"))
+      == ["Studio (no. 2) (no. 1)", "Studio", "STUDIO (no. 2) (no. 3)"]
+    expect tab.texts(css(".place")) == ["(no. 1)", "(no. 3)"]
+    tab.click("Booth")
+    expect tab.texts(css(".reads h2")) == ["Studio (no. 2)", "Studio", "STUDIO (no. 2)"]
+  })
+}
+
 // The first and the last field of each line.
 fn downloaded(tab: BrowserTab) -> List<Text> {
   tab.click("Download")
