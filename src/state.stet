@@ -1,6 +1,6 @@
 // What the server saves, and the rules that it follows. Rows are held in memory, and each change is
 // synced to a log on disk before the reply is sent.
-part rows
+part rows, rules
 
 import time
 import server/members
@@ -101,133 +101,61 @@ pub State is saved_state.Stored {
   staff_role = Role.producer.rank  // The lowest rank for an export that takes `Staff`.
 
   // This runs after every change, whichever mutation made it. If a rule is broken, nothing is
-  // saved.
+  // saved. Each `proved require` proves that no call can break the rule above it, and rules.stet
+  // says just what each rule means.
   fn rules(before: State, after: State, edit tx: saved_state.Tx) {
-    State { names, series, games, promises, airings } = after
-    is_producer = tx.role == Role.producer.rank
+    // A new table won't compile until it's listed here, as a reminder to give it rules.
+    State { names: _, series: _, games: _, promises: _, airings: _ } = after
 
-    only_own_name = names.all_changes(before.names, (member_id, _, _) => member_id == tx.user_id)
-    tx.guard_rule("only a producer can set someone else's name", only_own_name or is_producer)
+    change = Change { before, after, role: tx.role, stamp: Stamp(tx) }
 
-    airings_by_producer = airings.all_changes(before.airings, (_, _, _) => is_producer)
-    kept_airings =
-      tx.keeps_rule("only a producer logs an airing or takes one back", airings_by_producer)
-    proved require kept_airings
+    // People's names.
+    tx.guard_rule("only a producer can set someone else's name", change.may_set_names())
 
-    series_by_producer = series.all_changes(before.series, (_, _, _) => is_producer)
-      and games.all_changes(before.games, (_, _, _) => is_producer)
-    kept_series = tx.keeps_rule("only a producer changes a series or its games", series_by_producer)
-    proved require kept_series
+    // The log, which `invariants` also ties to the counts of what aired.
+    var kept =
+      tx.keeps_rule("only a producer logs an airing or takes one back", change.may_edit_the_log())
+    proved require kept
+    kept = tx.keeps_rule("the log is never rewritten", change.only_adds_or_takes_back())
+    proved require kept
 
-    // A result is only accepted from a screen that has the latest revision.
-    dates_old_scores = series.all_changes(before.series, (_, was, now) => {
-      (some(earlier), some(later)) = (was, now) else return true
-      later.revision > earlier.revision
-        or (later.revision == earlier.revision and has_same_score(earlier, later))
-    })
+    // A series and its games.
+    kept = tx.keeps_rule("only a producer changes a series or its games", change.may_edit_series())
+    proved require kept
+    kept = tx.keeps_rule("a new score or team has a later revision", change.dates_old_scores())
+    proved require kept
 
-    kept_revisions = tx.keeps_rule("a new score or team has a later revision", dates_old_scores)
-    proved require kept_revisions
+    // Promises. Joining the back isn't proved, since it rests on the order of the store's ids.
+    kept = tx.keeps_rule("only sales staff enter or change a promise", change.may_set_terms())
+    proved require kept
+    kept = tx.keeps_rule("a promise never grows, and is never deleted", change.only_shrinks())
+    proved require kept
+    kept = tx.keeps_rule("nothing is promised once a series is over", change.promises_in_time())
+    proved require kept
+    kept = tx.keeps_rule(
+      "sales staff change no shortfall while a series is over",
+      change.keeps_shortfalls(),
+    )
+    proved require kept
+    kept = tx.keeps_rule("every promise is the insiders'", change.keeps_promises_readable())
+    proved require kept
+    kept = tx.keeps_rule("a sponsor is fixed once a mention is logged", change.keeps_sponsors())
+    proved require kept
+    tx.guard_rule("a new promise joins the back of the line", change.joins_the_back())
 
-    reader = private_rows.read_as(insiders)
-    promises_by_sales = promises.all_changes(before.promises, (_, was, now) => {
-      tx.role == Role.sales.rank or has_same_terms(was?.read(reader), now?.read(reader))
-    })
-
-    kept_sellers = tx.keeps_rule("only sales staff enter or change a promise", promises_by_sales)
-    proved require kept_sellers
-
-    only_shrinks = promises.all_changes(before.promises, (_, was, now) => {
-      earlier = was?.read(reader) else return true
-      now?.read(reader) is some(later) and later.promised <= earlier.promised
-    })
-
-    kept_sizes = tx.keeps_rule("a promise never grows, and is never deleted", only_shrinks)
-    proved require kept_sizes
-
-    log_is_kept = airings.all_changes(before.airings, (_, was, now) => {
-      earlier = was else return true
-      earlier.taken_back is none and now == Airing { ..earlier, taken_back: Stamp(tx) }
-    })
-
-    kept_log = tx.keeps_rule("the log is never rewritten", log_is_kept)
-    proved require kept_log
-
-    made_in_time = promises.all_changes(before.promises, ((series_id, _), was, _) => {
-      was is not none or (series.get(series_id) is some(its) and not is_over(its.winners))
-    })
-
-    kept_deadline = tx.keeps_rule("nothing is promised once a series is over", made_in_time)
-    proved require kept_deadline
-
-    // A producer can still log what aired, and take it back.
-    shortfalls_stand = promises.all_changes(before.promises, ((series_id, _), was, now) => {
-      is_producer
-        or not (before.series.get(series_id) is some(its) and is_over(its.winners))
-        or has_same_balance(was?.read(reader), now?.read(reader))
-    })
-
-    kept_shortfalls =
-      tx.keeps_rule("sales staff change no shortfall while a series is over", shortfalls_stand)
-    proved require kept_shortfalls
-
-    // This one isn't proved, since it rests on the order of the store's ids.
-    joins_the_back = promises.all_changes(before.promises, (key, was, _) => {
-      was is not none or before.promises.all().under(key.0).after(key).count() == 0
-    })
-
-    tx.guard_rule("a new promise joins the back of the line", joins_the_back)
-
-    // The other rules can't see inside a promise that has any other owner.
-    all_readable = promises.all_new_values(before.promises, it => it.owner, it => it == insiders)
-    kept_owner = tx.keeps_rule("every promise is the insiders'", all_readable)
-    proved require kept_owner
-
-    // A mention that was taken back counts too, since it's still in the log.
-    sponsor_is_fixed = promises.all_changes(before.promises, ((_, id), was, now) => {
-      earlier = was?.read(reader) else return true
-      now?.read(reader)?.sponsor == earlier.sponsor or airings.count_under(id) == 0
-    })
-
-    kept_sponsors = tx.keeps_rule("a sponsor is fixed once a mention is logged", sponsor_is_fixed)
-    proved require kept_sponsors
-
-    cuts_are_recorded = promises.all_changes(before.promises, (_, was, now) => {
-      records_its_cut(was?.read(reader), now?.read(reader), tx)
-    })
-
-    kept_cuts = tx.keeps_rule("each cut is recorded, with who made it", cuts_are_recorded)
-    proved require kept_cuts
-
-    sponsors_are_recorded = promises.all_changes(before.promises, (_, was, now) => {
-      records_its_sponsor(was?.read(reader), now?.read(reader), tx)
-    })
-
-    kept_sponsor_changes =
-      tx.keeps_rule("each change of sponsor is recorded, with who made it", sponsors_are_recorded)
-    proved require kept_sponsor_changes
-
-    // This is the harm that those two records are there to prevent.
-    keeps_the_original = promises.all_changes(before.promises, (_, was, now) => {
-      later = now?.read(reader) else return false
-      if was?.read(reader) is some(earlier) {
-        later.first_sponsor() == earlier.first_sponsor()
-          and later.first_promised() == earlier.first_promised()
-      } else {
-        later.first_sponsor() == later.sponsor and later.first_promised() == later.promised
-      }
-    })
-
-    kept_originals = tx.keeps_rule("what was first promised is never lost", keeps_the_original)
-    proved require kept_originals
-
-    limits_are_recorded = promises.all_changes(before.promises, (_, was, now) => {
-      records_its_limit(was?.read(reader), now?.read(reader), tx)
-    })
-
-    kept_limit_changes =
-      tx.keeps_rule("each change of limit is recorded, with who made it", limits_are_recorded)
-    proved require kept_limit_changes
+    // A promise's three records of amendments.
+    kept = tx.keeps_rule("each cut is recorded, with who made it", change.records_cuts())
+    proved require kept
+    kept = tx.keeps_rule(
+      "each change of sponsor is recorded, with who made it",
+      change.records_sponsors(),
+    )
+    proved require kept
+    kept =
+      tx.keeps_rule("each change of limit is recorded, with who made it", change.records_limits())
+    proved require kept
+    kept = tx.keeps_rule("what was first promised is never lost", change.keeps_originals())
+    proved require kept
   }
 
   // These run after every change too, and a new release tests them on the rows that it starts with.
@@ -289,71 +217,4 @@ pub State is saved_state.Stored {
     )
     proved require kept_reach
   }
-}
-
-fn has_same_score(was: Series, now: Series) -> Bool {
-  now.winners == was.winners
-    and now.first_team == was.first_team
-    and now.second_team == was.second_team
-}
-
-fn has_same_balance(was: Promise?, now: Promise?) -> Bool {
-  (some(earlier), some(later)) = (was, now) else return false
-  later.sponsor == earlier.sponsor
-    and later.promised == earlier.promised
-    and later.aired == earlier.aired
-}
-
-// Whether a promise is the same, apart from how much of it has aired.
-pub fn has_same_terms(was: Promise?, now: Promise?) -> Bool {
-  (some(earlier), some(later)) = (was, now) else return false
-  later.sponsor == earlier.sponsor
-    and later.script == earlier.script
-    and later.made == earlier.made
-    and later.promised == earlier.promised
-    and later.cuts == earlier.cuts
-    and later.sponsor_changes == earlier.sponsor_changes
-    and later.most_per_game == earlier.most_per_game
-    and later.limit_changes == earlier.limit_changes
-}
-
-// A promise's cuts gain a line when its total changes, and are otherwise left alone.
-fn records_its_cut(was: Promise?, now: Promise?, tx: saved_state.Tx) -> Bool {
-  later = now else return true
-  earlier = was else return later.cuts.is_empty()
-  if later.promised == earlier.promised { return later.cuts == earlier.cuts }
-  later.cuts == earlier.cuts + [Cut { made: Stamp(tx), from: earlier.promised, to: later.promised }]
-}
-
-// The same goes for its changes of sponsor.
-fn records_its_sponsor(was: Promise?, now: Promise?, tx: saved_state.Tx) -> Bool {
-  later = now else return true
-  earlier = was else return later.sponsor_changes.is_empty()
-  if later.sponsor == earlier.sponsor { return later.sponsor_changes == earlier.sponsor_changes }
-  change = SponsorChange {
-    made: Stamp(tx),
-    from: earlier.sponsor,
-    to: later.sponsor,
-    cuts_before: earlier.cuts.size,
-  }
-
-  later.sponsor_changes == earlier.sponsor_changes + [change]
-}
-
-// And for its changes of limit.
-fn records_its_limit(was: Promise?, now: Promise?, tx: saved_state.Tx) -> Bool {
-  later = now else return true
-  earlier = was else return later.limit_changes.is_empty()
-  if later.most_per_game == earlier.most_per_game {
-    return later.limit_changes == earlier.limit_changes
-  }
-
-  change = LimitChange {
-    made: Stamp(tx),
-    from: earlier.most_per_game,
-    to: later.most_per_game,
-    others_before: earlier.cuts.size + earlier.sponsor_changes.size,
-  }
-
-  later.limit_changes == earlier.limit_changes + [change]
 }
