@@ -5,7 +5,8 @@ import server/private_rows { Reader }
 import ../share/best_of_seven { most_games }
 import ../share/book { Book }
 import ../share/planner { GameLimits, PerGame }
-import ./promises
+import ./books
+import ./booth { Read }
 import ./roles { Role }
 import ./state { Airing, Game, Promise, Series, State }
 
@@ -117,8 +118,6 @@ pub fn log_of(db: State, _who: Insider, promise_id: Str) -> List<Airing> {
 
 // ## The booth
 
-pub data Read { sponsor: Text, script: Text, times: Int }
-
 // Everyone who is signed in may see this much of the promises. The Insider never leaves here.
 pub fn tonights_reads(db: State, series_id: Str) -> List<Read> {
   claim if succeeds {
@@ -128,42 +127,15 @@ pub fn tonights_reads(db: State, series_id: Str) -> List<Read> {
   // It's tonight's part of the true plan, and nothing else.
   claim if succeeds {
     any true_book: Book {
-      promises.is_true_book(true_book, db, series_id) and is_tonights_list(result, true_book)
+      books.is_true_book(true_book, db, series_id) and booth.is_tonights_list(result, true_book)
     }
   }
 
   // Whether it's refused doesn't depend on any promise.
-  claim succeeds == promises.is_set_up(db, series_id)
+  claim succeeds == books.is_set_up(db, series_id)
 
-  book = promises.open_book(db, Insider { reader: private_rows.read_as(state.insiders) }, series_id)
-  reads = reads_in(book)
-  prove promises.is_true_book(book, db, series_id) and is_tonights_list(reads, book)
+  book = books.open_book(db, Insider { reader: private_rows.read_as(state.insiders) }, series_id)
+  reads = booth.reads_in(book)
+  prove books.is_true_book(book, db, series_id) and booth.is_tonights_list(reads, book)
   reads
-}
-
-fn reads_in(book: Book) -> List<Read> {
-  claim is_tonights_list(result, book)
-
-  tonight = best_of_seven.tonight(book.winners) else return []
-  lines = book.entries.map(it => Read {
-    sponsor: it.sponsor,
-    script: it.script,
-    times: it.planned_in(tonight),
-  })
-
-  prove lines == in_next_game(book)
-  lines.filter(line => line.times > 0)
-}
-
-spec fn is_tonights_list(reads: [Read], book: Book) -> Bool {
-  if best_of_seven.is_over(book.winners) { return reads.is_empty() }
-  reads == in_next_game(book).filter(line => line.times > 0)
-}
-
-spec fn in_next_game(book: Book) -> [Read] {
-  book.entries.map(it => Read {
-    sponsor: it.sponsor,
-    script: it.script,
-    times: it.placement.by_game.get(book.winners.size) else 0,
-  })
 }

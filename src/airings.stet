@@ -5,7 +5,7 @@ import ../share/best_of_seven { GameNumber, games_reached }
 import ../share/book { Book, Ticket }
 import ./access { Insider }
 import ./account
-import ./promises { is_true_book, open_book }
+import ./books { is_true_book, open_book }
 import ./roles { Role }
 import ./sponsors
 import ./state { Airing, Game, Promise, Stamp, State }

@@ -5,7 +5,8 @@ import ../share/best_of_seven { is_over }
 import ../share/book { Balance, Book, ShownLimit }
 import ../share/planner { Limit }
 import ./access { Insider }
-import ./promises { Wording, is_set_up, is_true_book, open_book }
+import ./books { is_set_up, is_true_book, open_book }
+import ./promises { Wording }
 import ./roles { Role }
 import ./state { Cut, LimitChange, Promise, SponsorChange, Stamp, State }
 
