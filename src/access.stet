@@ -2,9 +2,7 @@
 import calls
 import server/backend { User }
 import server/private_rows { Reader }
-import ../share/best_of_seven { most_games }
 import ../share/book { Book }
-import ../share/planner { GameLimits, PerGame }
 import ./books
 import ./booth { Read }
 import ./roles { Role }
@@ -45,36 +43,6 @@ pub fn game(db: State, series_id: Str, number: Int) -> Game {
   db.games.get((series_id, number)) else fail calls.not_found("There's no such series.")
 }
 
-pub fn free_slots(db: State, series_id: Str) -> PerGame {
-  claim succeeds == (every number in 1..=7 { db.games.row((series_id, number)) is not none })
-  claim if succeeds {
-    every i in 0..7 {
-      db.games.row((series_id, i + 1)) is some(it) and result[i] == it.slots - it.aired
-    }
-  }
-
-  var free: PerGame = [0; most_games]
-  for i in 0..most_games {
-    Game { slots, aired, .. } = game(db, series_id, i + 1)
-    free[i] = slots - aired
-  }
-
-  free
-}
-
-pub fn game_limits(db: State, series_id: Str) -> GameLimits {
-  claim succeeds == (every number in 1..=7 { db.games.row((series_id, number)) is not none })
-  claim if succeeds {
-    every i in 0..7 {
-      db.games.row((series_id, i + 1)) is some(it) and result[i] == it.most_per_sponsor
-    }
-  }
-
-  var limits: GameLimits = [none; most_games]
-  for i in 0..most_games { limits[i] = game(db, series_id, i + 1).most_per_sponsor }
-  limits
-}
-
 // ## Promises
 
 // A caller who may see the promises. Only this module can make one, so no query can skip the check.
@@ -106,12 +74,8 @@ pub fn promise(db: State, who: Insider, series_id: Str, id: Str) -> Promise {
   stored.read(who.reader) else panic("every promise is the insiders'")
 }
 
-// A promise's part of the log, by ticket number.
-pub fn airings_of(db: State, _who: Insider, promise_id: Str) -> Map<Int, Airing> {
-  Map.of(db.airings.all().under(promise_id).to_list(), ((key, airing)) => (key.1, airing))
-}
-
-// The same rows, without their numbers.
+// A promise's rows in the log, in order. `State.invariants` sees to it that they're numbered from 1
+// with no gaps, so a row's ticket number is its position plus one.
 pub fn log_of(db: State, _who: Insider, promise_id: Str) -> List<Airing> {
   db.airings.all().under(promise_id).values()
 }

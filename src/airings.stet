@@ -31,10 +31,10 @@ export query all(user: User, db: State, id: Text) -> List<LoggedAiring> {
   (names, spellings) = (sponsors.promise_names(line), sponsors.first_spellings(line))
   var logged = List<LoggedAiring>()
   for i, (promise_id, promise) in promises {
-    for number, airing in access.airings_of(db, insider, promise_id) {
+    for earlier, airing in access.log_of(db, insider, promise_id) {
       logged.push(LoggedAiring {
         promise_id,
-        number,
+        number: earlier + 1,
         place: i + 1,
         sponsor: promise.sponsor,
         name: names[i],

@@ -3,22 +3,21 @@ part true_book
 
 import ../share/best_of_seven { most_games }
 import ../share/book { Amendment, Book, Broadcast, Entry, NewTerms }
-import ../share/planner { Demand, PerGame }
+import ../share/planner { Demand, GameLimits, PerGame }
 import ../share/spelling
 import ./access { Insider }
 import ./account
 import ./airings
 import ./sponsors
-import ./state { Airing, Promise, Stamp, State }
+import ./state { Airing, Game, Promise, Stamp, State }
 
 // The plan is never saved, so it can't fall behind the promises, the slots or the score.
 pub fn open_book(db: State, insider: Insider, series_id: Str) -> Book {
   claim succeeds == is_set_up(db, series_id)
   claim if succeeds { is_true_book(result, db, series_id) }
 
-  winners = access.series(db, series_id).winners
-  (promises, free) = (access.promises_in(db, insider, series_id), access.free_slots(db, series_id))
-  limits = access.game_limits(db, series_id)
+  blank = blank_book(db, series_id)
+  promises = access.promises_in(db, insider, series_id)
   line = sponsors.in_line(promises)
   keys = sponsors.keys_of(line)
   names = sponsors.names_by_key(line, keys)
@@ -32,7 +31,7 @@ pub fn open_book(db: State, insider: Insider, series_id: Str) -> Book {
     }
   })
 
-  placements = planner.plan(winners, free, limits, demands)
+  placements = planner.plan(blank.winners, blank.free, blank.limits, demands)
   var entries = List<Entry>()
   for i, (id, promise) in promises {
     invariant entries.size == i
@@ -71,7 +70,25 @@ pub fn open_book(db: State, insider: Insider, series_id: Str) -> Book {
   }
 
   prove entries.map(it => it.sponsor) == line
-  Book { winners, games: broadcasts(db, series_id), free, limits, entries }
+  Book { ..blank, entries }
+}
+
+// It has the series' score and its games, and no promises yet.
+fn blank_book(db: State, series_id: Str) -> Book {
+  claim succeeds == is_set_up(db, series_id)
+  claim if succeeds { has_saved_games(result, db, series_id) }
+
+  winners = access.series(db, series_id).winners
+  var games = List<Broadcast>()
+  var free: PerGame = [0; most_games], limits: GameLimits = [none; most_games]
+  for number in 1..=most_games {
+    Game { slots, date, aired, most_per_sponsor } = access.game(db, series_id, number)
+    games.push(Broadcast { number, slots, date })
+    free[number - 1] = slots - aired
+    limits[number - 1] = most_per_sponsor
+  }
+
+  Book { winners, games, free, limits, entries: [] }
 }
 
 // Merges a promise's three records into one history. The order of these steps matters. A change of
@@ -102,11 +119,4 @@ fn aired_by_game(log: [Airing]) -> PerGame {
   var aired: PerGame = [0; most_games]
   for airing in log { aired[airing.game - 1] += airing.mentions() }
   aired
-}
-
-fn broadcasts(db: State, series_id: Str) -> List<Broadcast> {
-  List.filled_by(most_games, i => {
-    game = access.game(db, series_id, i + 1)
-    Broadcast { number: i + 1, slots: game.slots, date: game.date }
-  })
 }

@@ -374,6 +374,8 @@ fn compare(model: Model, crew: Crew) {
       sponsor = model.promises[it.promise].sponsor
       "{it.promise + 1} {sponsor} {model.name(it.promise)} {it.game} {it.counts}"
     })
+
+  expect logged.map(it => it.number) == model.log.map(it => it.ticket.number)
 }
 
 fn run_steps(steps: [Step]) {
