@@ -50,6 +50,11 @@ pub data Entry {
   ticket: Ticket,
 } where promised == aired + owed
 
+// What follows the sponsor in a promise's name, if they have another in the series.
+pub fn place_label(place: Int) -> Text { "(no. {place})" }
+
+pub fn Entry.has_place_in_name(self) -> Bool { @name != @sponsor }
+
 pub fn Entry.balance(self) -> Balance {
   Balance { sponsor: @sponsor, promised: @promised, aired: @aired }
 }

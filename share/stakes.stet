@@ -41,15 +41,15 @@ pub fn Stakes.new(book: Book, tonight: GameNumber, winner: Side) -> Stakes {
     lists_agree(book, tonight, winners, standings, book.entries.size)
   } by {
     replanning_agrees(book, tonight, Plan { ..book.plan(), winners, demands, placements })
-    same_sponsors(book, tonight, winners, standings, book.entries.size)
+    same_names(book, tonight, winners, standings, book.entries.size)
   }
 
   certain = certain_games(winners)
   Stakes {
     ends_series: is_over(winners),
     newly_certain_game: if certain > certain_games(book.winners) { certain } else { none },
-    made_safe: sponsors_who_become(:safe, book, standings),
-    left_short: sponsors_who_become(:short, book, standings),
+    made_safe: names_that_become(:safe, book, standings),
+    left_short: names_that_become(:short, book, standings),
   }
 }
 
@@ -69,15 +69,15 @@ spec fn is_left_short(entry: Entry, tonight: GameNumber, later: [Side]) -> Bool 
   is_over(later) and entry.owed > entry.placement.by_game[tonight - 1]
 }
 
-fn sponsors_who_become(standing: Standing, book: Book, later: [Standing]) -> List<Text> {
-  claim result == oldest_who_become(standing, book, later, book.entries.size)
+fn names_that_become(standing: Standing, book: Book, later: [Standing]) -> List<Text> {
+  claim result == oldest_that_become(standing, book, later, book.entries.size)
 
-  var sponsors = List<Text>()
+  var names = List<Text>()
   for i, entry in book.entries {
-    invariant sponsors == oldest_who_become(standing, book, later, i)
+    invariant names == oldest_that_become(standing, book, later, i)
 
-    if later[i] == standing and entry.placement.standing != standing { sponsors.push(entry.name) }
+    if later[i] == standing and entry.placement.standing != standing { names.push(entry.name) }
   }
 
-  sponsors
+  names
 }

@@ -44,13 +44,13 @@ test "each night's forecast comes true once its list has aired" (setup: Setup, l
 
     tomorrow = limited_book(today.winners + [luck[game - 1]], free, today.limits, demands)
 
-    safe_already = sponsors_in(today, :safe)
-    expect forecast.made_safe == sponsors_in(tomorrow, :safe).filter(it => not safe_already.has(it))
-    expect forecast.left_short == sponsors_in(tomorrow, :short)
+    safe_already = names_in(today, :safe)
+    expect forecast.made_safe == names_in(tomorrow, :safe).filter(it => not safe_already.has(it))
+    expect forecast.left_short == names_in(tomorrow, :short)
     today = tomorrow
   }
 }
 
-fn sponsors_in(book: Book, standing: Standing) -> List<Text> {
+fn names_in(book: Book, standing: Standing) -> List<Text> {
   book.entries.filter(it => it.placement.standing == standing).map(it => it.name)
 }

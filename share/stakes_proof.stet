@@ -71,7 +71,7 @@ proof fn keeps_its_slots(
   claim agrees_on(entry, tonight, later, replanned.standing)
 }
 
-spec fn oldest_who_become(
+spec fn oldest_that_become(
   standing: Standing,
   book: Book,
   later: [Standing],
@@ -79,7 +79,7 @@ spec fn oldest_who_become(
 ) -> [Text] {
   if oldest <= 0 or oldest > book.entries.size or oldest > later.size { return [] }
   entry = book.entries[oldest - 1]
-  earlier = oldest_who_become(standing, book, later, oldest - 1)
+  earlier = oldest_that_become(standing, book, later, oldest - 1)
   if later[oldest - 1] == standing and entry.placement.standing != standing {
     earlier + [entry.name]
   } else {
@@ -95,13 +95,13 @@ spec fn lists_agree(
   oldest: Size,
 ) -> Bool {
   entries = book.entries[..min(oldest, book.entries.size)]
-  oldest_who_become(:safe, book, standings, oldest)
+  oldest_that_become(:safe, book, standings, oldest)
       == entries.filter(it => is_made_safe(it, later)).map(it => it.name)
-    and oldest_who_become(:short, book, standings, oldest)
+    and oldest_that_become(:short, book, standings, oldest)
       == entries.filter(it => is_left_short(it, tonight, later)).map(it => it.name)
 }
 
-proof fn same_sponsors(
+proof fn same_names(
   book: Book,
   tonight: GameNumber,
   later: [Side],
@@ -112,5 +112,5 @@ proof fn same_sponsors(
   require every i, entry in book.entries { agrees_on(entry, tonight, later, standings[i]) }
   claim lists_agree(book, tonight, later, standings, oldest)
 
-  if oldest > 0 { same_sponsors(book, tonight, later, standings, oldest - 1) }
+  if oldest > 0 { same_names(book, tonight, later, standings, oldest - 1) }
 }

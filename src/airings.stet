@@ -27,8 +27,8 @@ pub data LoggedAiring {
 export query all(user: User, db: State, id: Text) -> List<LoggedAiring> {
   insider = access.insider(user)
   promises = access.promises_in(db, insider, id)
-  line = sponsors.in_line(promises)
-  (names, spellings) = (sponsors.promise_names(line), sponsors.first_spellings(line))
+  namings = sponsors.name_promises(promises)
+  spellings = sponsors.first_spellings(namings)
   var logged = List<LoggedAiring>()
   for i, (promise_id, promise) in promises {
     for earlier, airing in access.log_of(db, insider, promise_id) {
@@ -37,7 +37,7 @@ export query all(user: User, db: State, id: Text) -> List<LoggedAiring> {
         number: earlier + 1,
         place: i + 1,
         sponsor: promise.sponsor,
-        name: names[i],
+        name: namings[i].name,
         filed_under: spellings[i],
         game: airing.game,
         at: airing.logged.at,
@@ -138,7 +138,7 @@ export mutation log(user: User, edit db: State, edit tx: Tx, seen: Seen<Ticket>,
 fn promise_name(db: State, insider: Insider, series_id: Str, id: Str) -> Text {
   promises = access.promises_in(db, insider, series_id)
   at = promises.find_where(it => it.0 == id) else panic("the caller has just read it")
-  sponsors.promise_names(sponsors.in_line(promises))[at]
+  sponsors.name_promises(promises)[at].name
 }
 
 // The ticket is unused and current, something is owed, and the game is reached and has room.

@@ -18,13 +18,11 @@ pub fn open_book(db: State, insider: Insider, series_id: Str) -> Book {
 
   blank = blank_book(db, series_id)
   promises = access.promises_in(db, insider, series_id)
-  line = sponsors.in_line(promises)
-  keys = sponsors.keys_of(line)
-  names = sponsors.names_by_key(line, keys)
+  namings = sponsors.name_promises(promises)
   demands = List.filled_by(promises.size, i => {
     (id, promise) = promises[i]
     Demand {
-      sponsor_key: keys[i],
+      sponsor_key: namings[i].sponsor_key,
       owed: promise.owed(),
       most_per_game: promise.most_per_game,
       aired: aired_by_game(access.log_of(db, insider, id)),
@@ -45,14 +43,14 @@ pub fn open_book(db: State, insider: Insider, series_id: Str) -> Book {
         and entry.placement == placements[at]
     }
 
-    invariant every at, entry in entries { entry.sponsor == line[at] and entry.name == names[at] }
+    invariant every at, entry in entries { entry.sponsor == namings[at].sponsor and entry.name == namings[at].name }
 
     entries.push(Entry {
       id,
       place: i + 1,
       sponsor: promise.sponsor,
-      sponsor_key: keys[i],
-      name: names[i],
+      sponsor_key: namings[i].sponsor_key,
+      name: namings[i].name,
       script: promise.script,
       seller: account.name_of(db, promise.made.by),
       made_at: promise.made.at,
@@ -69,7 +67,7 @@ pub fn open_book(db: State, insider: Insider, series_id: Str) -> Book {
     })
   }
 
-  prove entries.map(it => it.sponsor) == line
+  prove entries.map(it => it.sponsor) == promises.map(it => Text(it.1.sponsor))
   Book { ..blank, entries }
 }
 

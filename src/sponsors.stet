@@ -1,28 +1,23 @@
 // Telling apart a series' promises to the same sponsor.
+import ../share/book { place_label }
 import ../share/spelling
 import ./state { Promise }
 
-// The other functions take this, which has the sponsor of each of a series' promises in order.
-pub fn in_line(promises: [(Text, Promise)]) -> List<Text> {
-  promises.map(((_, promise)) => Text(promise.sponsor))
-}
+// These three are as in the promise's `Entry`.
+pub data Naming { sponsor: Text, sponsor_key: Text, name: Text }
 
-pub fn keys_of(sponsors: [Text]) -> List<Text> { sponsors.map(it => spelling.key_of(it)) }
+// Takes all of a series' promises in order, and says what to call each one, such as "Acme", or
+// "Cola (no. 3)" if Cola has another. The keys are slow to work out, so they come back too.
+pub fn name_promises(promises: [(Text, Promise)]) -> List<Naming> {
+  spec line = promises.map(it => Text(it.1.sponsor))
+  claim result.size == promises.size
+  claim every i, it in result {
+    it.sponsor == line[i]
+      and it.sponsor_key == spelling.key_of(line[i])
+      and it.name == name_at(line, i)
+  }
 
-// What to call each promise, such as "Acme", or "Cola (no. 3)" if Cola has another.
-pub fn promise_names(sponsors: [Text]) -> List<Text> {
-  claim result.size == sponsors.size
-  claim every i, name in result { name == name_at(sponsors, i) }
-
-  names_by_key(sponsors, keys_of(sponsors))
-}
-
-// The same, for a caller that has the keys, which are slow to work out.
-pub fn names_by_key(sponsors: [Text], keys: [Text]) -> List<Text> {
-  proved require keys == sponsors.map(it => spelling.key_of(it))
-  claim result.size == sponsors.size
-  claim every i, name in result { name == name_at(sponsors, i) }
-
+  keys = promises.map(((_, promise)) => spelling.key_of(promise.sponsor))
   var counts = Map<Text, Int>()
   for at, key in keys {
     invariant every other: Text {
@@ -32,8 +27,10 @@ pub fn names_by_key(sponsors: [Text], keys: [Text]) -> List<Text> {
     counts.get_or_insert(key, 0) += 1
   }
 
-  List.filled_by(sponsors.size, i => {
-    if counts.get(keys[i]) == 1 { sponsors[i] } else { "{sponsors[i]} (no. {i + 1})" }
+  List.filled_by(promises.size, i => {
+    sponsor = promises[i].1.sponsor
+    name: Text = if counts.get(keys[i]) == 1 { sponsor } else { "{sponsor} {place_label(i + 1)}" }
+    Naming { sponsor, sponsor_key: keys[i], name }
   })
 }
 
@@ -46,10 +43,10 @@ pub spec fn name_at(sponsors: [Text], at: Int) -> Text {
 }
 
 // Each promise's sponsor, spelled as on the oldest of that sponsor's promises.
-pub fn first_spellings(sponsors: [Text]) -> List<Text> {
+pub fn first_spellings(namings: [Naming]) -> List<Text> {
   var first = Map<Text, Text>(), spellings = List<Text>()
-  for sponsor in sponsors {
-    spellings.push(first.get_or_insert(spelling.key_of(sponsor), sponsor))
+  for it in namings {
+    spellings.push(first.get_or_insert(it.sponsor_key, it.sponsor))
   }
 
   spellings

@@ -8,6 +8,13 @@ import ./helpers {
   new_promise_form, new_series, plans, play_games, preview, sell,
 }
 import ./main { play }
+import ./state { SponsorName, Stamp }
+
+fn promise_names(sponsors: [SponsorName]) -> List<Text> {
+  made = Stamp { by: "sam", at: Moment.epoch() }
+  promises = sponsors.map(sponsor => (Text(""), Promise { sponsor, script: "", made, promised: 1 }))
+  name_promises(promises).map(it => it.name)
+}
 
 expect promise_names([]).is_empty() and promise_names(["Cola", "Colas"]) == ["Cola", "Colas"]
 

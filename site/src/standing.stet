@@ -1,6 +1,6 @@
 // The words, badges and bars that say how promises stand.
 import ../../share/best_of_seven { Side }
-import ../../share/book { Entry, Tally }
+import ../../share/book { Entry, Tally, place_label }
 import ../../share/planner { Placement, Standing }
 
 pub fn mentions(count: Int) -> Text { count.with_noun("mention", "mentions") }
@@ -47,12 +47,13 @@ pub view StandingBadge(entry: Entry) {
   <span class="badge {@color}">{entry.status()}</span>
 }
 
+// The place in line has a span of its own, so that Plan can keep it on one line.
 pub view SponsorLink(entry: Entry, ...a) {
   <a class="sponsor" href="/series/{entry.ticket.series_id}/promises/{entry.id}" ...>
-    if entry.name.strip_prefix("{entry.sponsor} ") is some(place) {
-      "{entry.sponsor} " <span class="place">{place}</span>
+    if entry.has_place_in_name() {
+      "{entry.sponsor} " <span class="place">{place_label(entry.place)}</span>
     } else {
-      {entry.name}
+      {entry.sponsor}
     }
   </a>
 }
