@@ -1,4 +1,4 @@
-// The steps behind the planner's rules that compare two plans, or that add up a whole one.
+// The steps behind the planner's theorems that compare two plans, or that add up a whole one.
 part of planner
 
 // Here `game` is an index, so it's also the number of games that come before that one.
