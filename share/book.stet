@@ -133,32 +133,32 @@ pub spec fn Book.demands(self) -> [Demand] { @entries.map(it => it.demand()) }
 
 // The harm that must never happen: a sponsor is heard more often in a game than was agreed. Only
 // what has aired can be past a limit, and then the plan adds nothing to it.
-pub proof fn the_plan_keeps_to_the_limits(book: Book, sponsor_key: Text, game: Size) {
-  require book.is_planned() and game < 7
+pub proof fn the_plan_keeps_to_the_limits(book: Book, sponsor_key: Text, index: Size) {
+  require book.is_planned() and index < 7
 
   spec aired =
-    book.entries.sum(it => if it.sponsor_key == sponsor_key { it.aired_by_game[game] } else { 0 })
+    book.entries.sum(it => if it.sponsor_key == sponsor_key { it.aired_by_game[index] } else { 0 })
   spec planned = book.entries.sum(it => if it.sponsor_key == sponsor_key {
-    it.placement.by_game[game]
+    it.placement.by_game[index]
   } else {
     0
   })
 
-  claim if book.limits[game] is some(most) { planned == 0 or aired + planned <= most }
+  claim if book.limits[index] is some(most) { planned == 0 or aired + planned <= most }
   claim every it in book.entries {
-    if it.most_per_game is some(most) and it.placement.by_game[game] > 0 {
-      it.aired_by_game[game] + it.placement.by_game[game] <= most
+    if it.most_per_game is some(most) and it.placement.by_game[index] > 0 {
+      it.aired_by_game[index] + it.placement.by_game[index] <= most
     }
   }
 
-  counts_what_aired(book, sponsor_key, game, book.entries.size)
-  oldest_keep_to_the_limit(book, sponsor_key, game, book.entries.size)
+  counts_what_aired(book, sponsor_key, index, book.entries.size)
+  oldest_keep_to_the_limit(book, sponsor_key, index, book.entries.size)
   prove every i, it in book.entries {
-    if it.most_per_game is some(most) and it.placement.by_game[game] > 0 {
-      it.aired_by_game[game] + it.placement.by_game[game] <= most
+    if it.most_per_game is some(most) and it.placement.by_game[index] > 0 {
+      it.aired_by_game[index] + it.placement.by_game[index] <= most
     }
   } by {
-    planner.one_turn(book.plan(), i, game)
+    planner.one_turn(book.plan(), i, index)
   }
 }
 
@@ -203,7 +203,7 @@ fn Entry.next_tickets(self, count: Int) -> List<Ticket> {
 // The earliest game whose date has passed with no result. That needn't be tonight's, which may have
 // no date.
 pub fn Book.overdue_game(self, today: time.Date) -> Broadcast? {
-  claim (result is none) == (every game in @games { not @is_overdue(game, today) })
+  claim (result is none) == (every it in @games { not @is_overdue(it, today) })
   claim if result is some(found) {
     any i in 0..@games.size {
       @games[i] == found
@@ -213,12 +213,12 @@ pub fn Book.overdue_game(self, today: time.Date) -> Broadcast? {
   }
 
   tonight = try best_of_seven.tonight(@winners)
-  @games.first_where(game => game.number >= tonight and game.date is some(day) and day < today)
+  @games.first_where(it => it.number >= tonight and it.date is some(day) and day < today)
 }
 
-spec fn Book.is_overdue(self, game: Broadcast, today: time.Date) -> Bool {
-  day = game.date else return false
-  not best_of_seven.is_over(@winners) and game.number > @winners.size and day < today
+spec fn Book.is_overdue(self, broadcast: Broadcast, today: time.Date) -> Bool {
+  day = broadcast.date else return false
+  not best_of_seven.is_over(@winners) and broadcast.number > @winners.size and day < today
 }
 
 // Where a promise would go if it were made now. A blank sponsor is taken as a new one.
@@ -278,11 +278,11 @@ pub fn Book.open_certain_slots(self) -> Int {
   }
 
   var open = 0
-  for game in 0..min(certain_games(@winners), most_games) {
-    invariant open == @plan().left_within(@entries.size, game)
+  for game in 1..=min(certain_games(@winners), most_games) {
+    invariant open == @plan().left_within(@entries.size, game - 1)
 
-    prove @entries.sum(it => it.planned_in(game + 1)) == @placements().sum(it => it.by_game[game])
-    if game >= @winners.size and not best_of_seven.is_over(@winners) { open += @open_in(game + 1) }
+    prove @entries.sum(it => it.planned_in(game)) == @placements().sum(it => it.by_game[game - 1])
+    if game > @winners.size and not best_of_seven.is_over(@winners) { open += @open_in(game) }
   }
 
   open

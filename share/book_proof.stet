@@ -1,34 +1,34 @@
 // Carries the planner's rules over to a book's entries.
 part of book
 
-proof fn counts_what_aired(book: Book, sponsor_key: Text, game: Size, oldest: Size) {
-  require game < 7 and oldest <= book.entries.size
-  claim planner.aired_by(some(sponsor_key), book.demands()[..oldest], game)
+proof fn counts_what_aired(book: Book, sponsor_key: Text, index: Size, oldest: Size) {
+  require index < 7 and oldest <= book.entries.size
+  claim planner.aired_by(some(sponsor_key), book.demands()[..oldest], index)
     == book.entries[..oldest].sum(it => if it.sponsor_key == sponsor_key {
-      it.aired_by_game[game]
+      it.aired_by_game[index]
     } else {
       0
     })
 
-  if oldest > 0 { counts_what_aired(book, sponsor_key, game, oldest - 1) }
+  if oldest > 0 { counts_what_aired(book, sponsor_key, index, oldest - 1) }
 }
 
-proof fn oldest_keep_to_the_limit(book: Book, sponsor_key: Text, game: Size, oldest: Size) {
-  require book.is_planned() and game < 7 and oldest <= book.entries.size
+proof fn oldest_keep_to_the_limit(book: Book, sponsor_key: Text, index: Size, oldest: Size) {
+  require book.is_planned() and index < 7 and oldest <= book.entries.size
 
-  spec aired = planner.aired_by(some(sponsor_key), book.demands(), game)
+  spec aired = planner.aired_by(some(sponsor_key), book.demands(), index)
   spec planned = book.entries[..oldest].sum(it => if it.sponsor_key == sponsor_key {
-    it.placement.by_game[game]
+    it.placement.by_game[index]
   } else {
     0
   })
 
-  claim book.plan().used(some(sponsor_key), oldest, game) == aired + planned
-  claim if book.limits[game] is some(most) { planned == 0 or aired + planned <= most }
+  claim book.plan().used(some(sponsor_key), oldest, index) == aired + planned
+  claim if book.limits[index] is some(most) { planned == 0 or aired + planned <= most }
 
   if oldest > 0 {
-    oldest_keep_to_the_limit(book, sponsor_key, game, oldest - 1)
-    planner.one_turn(book.plan(), oldest - 1, game)
+    oldest_keep_to_the_limit(book, sponsor_key, index, oldest - 1)
+    planner.one_turn(book.plan(), oldest - 1, index)
   }
 }
 
@@ -109,10 +109,10 @@ proof fn takes_what_is_open(book: Book, mentions: Size, it: Placement, games: Si
   }
 }
 
-proof fn has_used_nothing(book: Book, mentions: Size, game: Size, oldest: Size) {
-  require game < 7 and oldest <= book.entries.size
-  claim planner.used_by(none, book.with_new_sponsor(mentions), book.placements()[..oldest], game)
+proof fn has_used_nothing(book: Book, mentions: Size, index: Size, oldest: Size) {
+  require index < 7 and oldest <= book.entries.size
+  claim planner.used_by(none, book.with_new_sponsor(mentions), book.placements()[..oldest], index)
     == 0
 
-  if oldest > 0 { has_used_nothing(book, mentions, game, oldest - 1) }
+  if oldest > 0 { has_used_nothing(book, mentions, index, oldest - 1) }
 }

@@ -5,7 +5,8 @@ part planner_spec, planner_theorems, planner_proof
 
 import ./best_of_seven { GameNumber, Side, certain_games, is_over, most_games }
 
-// A count of mentions or of slots for each game, with Game 1's at index 0.
+// A count of mentions or of slots for each game. Throughout share/, `game` is a game's number, from
+// 1, and `index` is its position in one of these, from 0, which is how many games come before it.
 pub type PerGame = [Size; most_games]
 
 // The most mentions that a sponsor or a promise may have in one game.
@@ -43,7 +44,7 @@ pub data Placement {
 // The last game that has one of the promise's mentions.
 pub fn Placement.last_game(self) -> GameNumber? {
   claim if result is some(game) { @by_game[game - 1] > 0 }
-  claim every later in (result else 0)..7 { @by_game[later] == 0 }
+  claim every index in (result else 0)..7 { @by_game[index] == 0 }
 
   GameNumber.of((try @by_game.find_last_where(mentions => mentions > 0)) + 1)
 }
@@ -62,12 +63,12 @@ pub fn plan(
   claim every i, it in result { it.by_game.sum() + it.unplaced == demands[i].owed }
 
   // No slot goes to two mentions.
-  claim every game in 0..7 { result.sum(it => it.by_game[game]) <= free[game] }
+  claim every index in 0..7 { result.sum(it => it.by_game[index]) <= free[index] }
 
   // Nothing is planned for a game that has ended, or once the series has.
   claim every it in result {
-    every game in 0..7 {
-      if game < winners.size or is_over(winners) { it.by_game[game] == 0 }
+    every index in 0..7 {
+      if index < winners.size or is_over(winners) { it.by_game[index] == 0 }
     }
   }
 
@@ -87,14 +88,14 @@ pub fn plan(
       placements[at].is_placed_after(placements[..at], winners, free, limits, demands)
     }
 
-    invariant every game in 0..7 {
-      room[game] == slots_left(placements, winners, free, game)
-        and placements.sum(it => it.by_game[game]) <= free[game]
+    invariant every index in 0..7 {
+      room[index] == slots_left(placements, winners, free, index)
+        and placements.sum(it => it.by_game[index]) <= free[index]
     }
 
     invariant every sponsor: Text? {
-      every game in 0..7 {
-        (used.get(sponsor) else no_mentions)[game] == used_by(sponsor, demands, placements, game)
+      every index in 0..7 {
+        (used.get(sponsor) else no_mentions)[index] == used_by(sponsor, demands, placements, index)
       }
     }
 
@@ -112,13 +113,13 @@ pub fn plan(
 
 // A free slot is no use in a game that has ended, or that will never be played.
 fn usable_slots(winners: [Side], free: PerGame) -> PerGame {
-  claim every game in 0..7 {
-    result[game] == if game < winners.size or is_over(winners) { 0 } else { free[game] }
+  claim every index in 0..7 {
+    result[index] == if index < winners.size or is_over(winners) { 0 } else { free[index] }
   }
 
   var room = free
-  for game in 0..most_games {
-    if game < winners.size or is_over(winners) { room[game] = 0 }
+  for index in 0..most_games {
+    if index < winners.size or is_over(winners) { room[index] = 0 }
   }
 
   room
@@ -127,25 +128,25 @@ fn usable_slots(winners: [Side], free: PerGame) -> PerGame {
 const no_mentions: PerGame = [0; most_games]
 
 fn plus(some_mentions: PerGame, more: PerGame) -> PerGame {
-  claim every game in 0..7 { result[game] == some_mentions[game] + more[game] }
+  claim every index in 0..7 { result[index] == some_mentions[index] + more[index] }
 
   var total = some_mentions
-  for game in 0..most_games { total[game] += more[game] }
+  for index in 0..most_games { total[index] += more[index] }
   total
 }
 
 fn aired_by_sponsor(demands: [Demand]) -> Map<Text?, PerGame> {
   claim every sponsor: Text? {
-    every game in 0..7 {
-      (result.get(sponsor) else no_mentions)[game] == aired_by(sponsor, demands, game)
+    every index in 0..7 {
+      (result.get(sponsor) else no_mentions)[index] == aired_by(sponsor, demands, index)
     }
   }
 
   var aired = Map<Text?, PerGame>()
   for i, demand in demands {
     invariant every sponsor: Text? {
-      every game in 0..7 {
-        (aired.get(sponsor) else no_mentions)[game] == aired_by(sponsor, demands[..i], game)
+      every index in 0..7 {
+        (aired.get(sponsor) else no_mentions)[index] == aired_by(sponsor, demands[..i], index)
       }
     }
 
@@ -157,20 +158,20 @@ fn aired_by_sponsor(demands: [Demand]) -> Map<Text?, PerGame> {
 
 // The most that both limits let a promise add to each game, if its sponsor has `used` there.
 fn allowance(demand: Demand, limits: GameLimits, used: PerGame) -> PerGame {
-  claim every game in 0..7 {
-    within_its_own = capped(demand.owed, demand.most_per_game, demand.aired[game])
-    result[game] == capped(within_its_own, limits[game], used[game])
+  claim every index in 0..7 {
+    within_its_own = capped(demand.owed, demand.most_per_game, demand.aired[index])
+    result[index] == capped(within_its_own, limits[index], used[index])
   }
 
   var allowed: PerGame = [demand.owed; most_games]
-  for game in 0..most_games {
+  for index in 0..most_games {
     // A producer can log mentions beyond a limit, or lower it to below what has aired.
     if demand.most_per_game is some(most) {
-      allowed[game] = min(allowed[game], max(0, most - demand.aired[game]))
+      allowed[index] = min(allowed[index], max(0, most - demand.aired[index]))
     }
 
-    if limits[game] is some(most) {
-      allowed[game] = min(allowed[game], max(0, most - used[game]))
+    if limits[index] is some(most) {
+      allowed[index] = min(allowed[index], max(0, most - used[index]))
     }
   }
 
@@ -180,26 +181,26 @@ fn allowance(demand: Demand, limits: GameLimits, used: PerGame) -> PerGame {
 // Takes the earliest slots that are allowed out of `room`.
 fn place(winners: [Side], edit room: PerGame, owed: Size, allowed: PerGame) -> Placement {
   claim result.accounts_for(winners, owed)
-  claim every game in 0..7 { room[game] + result.by_game[game] == (old room)[game] }
-  claim every game in 0..7 {
-    result.by_game[game]
-      == min(min(owed - within(result.by_game, game), (old room)[game]), allowed[game])
+  claim every index in 0..7 { room[index] + result.by_game[index] == (old room)[index] }
+  claim every index in 0..7 {
+    result.by_game[index]
+      == min(min(owed - within(result.by_game, index), (old room)[index]), allowed[index])
   }
 
   claim result.is_held_back
     == (result.standing is :at_risk | :no_room
-      and (any game in 0..7 {
-        result.by_game[game] < min(owed - within(result.by_game, game), (old room)[game])
+      and (any index in 0..7 {
+        result.by_game[index] < min(owed - within(result.by_game, index), (old room)[index])
       }))
 
   var by_game = no_mentions, unplaced = owed, games_needed = 0, has_passed_over = false
-  for game in 0..most_games {
-    wanted = min(unplaced, room[game])
-    taken = min(wanted, allowed[game])
-    by_game[game] = taken
-    room[game] -= taken
+  for index in 0..most_games {
+    wanted = min(unplaced, room[index])
+    taken = min(wanted, allowed[index])
+    by_game[index] = taken
+    room[index] -= taken
     unplaced -= taken
-    if taken > 0 { games_needed = game + 1 }
+    if taken > 0 { games_needed = index + 1 }
     if taken < wanted { has_passed_over = true }
   }
 

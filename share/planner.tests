@@ -103,14 +103,14 @@ pub data Setup { slots: [Few; 7], limits: [Tight?; 7], sales: List<Sale>, has_li
 
 pub fn Setup.free(self) -> PerGame {
   var free = no_mentions
-  for game in 0..7 { free[game] = @slots[game] }
+  for index in 0..7 { free[index] = @slots[index] }
   free
 }
 
 pub fn Setup.game_limits(self) -> GameLimits {
   var limits = no_limits
-  for game in 0..7 {
-    if @has_limits and @limits[game] is some(most) { limits[game] = most }
+  for index in 0..7 {
+    if @has_limits and @limits[index] is some(most) { limits[index] = most }
   }
 
   limits

@@ -1,39 +1,38 @@
 // The steps behind the planner's theorems that compare two plans, or that add up a whole one.
 part of planner
 
-// Here `game` is an index, so it's also the number of games that come before that one.
-pub spec fn Plan.gets(self, at: Int, game: Int) -> Int { @placements[at].by_game[game] }
+pub spec fn Plan.gets(self, at: Int, index: Int) -> Int { @placements[at].by_game[index] }
 
-pub spec fn Plan.still_owes(self, at: Int, game: Int) -> Int {
-  @demands[at].owed - within(@placements[at].by_game, game)
+pub spec fn Plan.still_owes(self, at: Int, index: Int) -> Int {
+  @demands[at].owed - within(@placements[at].by_game, index)
 }
 
-pub spec fn Plan.left(self, oldest: Int, game: Int) -> Int {
+pub spec fn Plan.left(self, oldest: Int, index: Int) -> Int {
   if not (0 <= oldest <= @placements.size) { return 0 }
-  slots_left(@placements[..oldest], @winners, @free, game)
+  slots_left(@placements[..oldest], @winners, @free, index)
 }
 
-pub spec fn Plan.used(self, sponsor: Text?, oldest: Int, game: Int) -> Int {
-  used_by(sponsor, @demands, @placements[..oldest], game)
+pub spec fn Plan.used(self, sponsor: Text?, oldest: Int, index: Int) -> Int {
+  used_by(sponsor, @demands, @placements[..oldest], index)
 }
 
 // What happens when one promise has its turn at one game.
-pub proof fn one_turn(it: Plan, at: Int, game: Int) {
-  require it.is_right() and 0 <= at < it.demands.size and 0 <= game < 7
+pub proof fn one_turn(it: Plan, at: Int, index: Int) {
+  require it.is_right() and 0 <= at < it.demands.size and 0 <= index < 7
 
   spec demand = it.demands[at]
-  spec wanted = min(it.still_owes(at, game), it.left(at, game))
-  claim it.gets(at, game) == capped(
-    capped(wanted, demand.most_per_game, demand.aired[game]),
-    it.limits[game],
-    it.used(demand.sponsor_key, at, game),
+  spec wanted = min(it.still_owes(at, index), it.left(at, index))
+  claim it.gets(at, index) == capped(
+    capped(wanted, demand.most_per_game, demand.aired[index]),
+    it.limits[index],
+    it.used(demand.sponsor_key, at, index),
   )
-  claim 0 <= it.still_owes(at, game + 1) == it.still_owes(at, game) - it.gets(at, game)
-  claim 0 <= it.left(at + 1, game) == it.left(at, game) - it.gets(at, game)
+  claim 0 <= it.still_owes(at, index + 1) == it.still_owes(at, index) - it.gets(at, index)
+  claim 0 <= it.left(at + 1, index) == it.left(at, index) - it.gets(at, index)
   claim every sponsor: Text? {
-    it.used(sponsor, at + 1, game)
-      == it.used(sponsor, at, game)
-        + if sponsor == demand.sponsor_key { it.gets(at, game) } else { 0 }
+    it.used(sponsor, at + 1, index)
+      == it.used(sponsor, at, index)
+        + if sponsor == demand.sponsor_key { it.gets(at, index) } else { 0 }
   }
 }
 
@@ -53,8 +52,8 @@ pub spec fn differs_only_in_owed(one: Demand, other: Demand) -> Bool {
 
 pub spec fn have_same_airings(some_demands: [Demand], others: [Demand]) -> Bool {
   every sponsor: Text? {
-    every game in 0..7 {
-      aired_by(sponsor, some_demands, game) == aired_by(sponsor, others, game)
+    every index in 0..7 {
+      aired_by(sponsor, some_demands, index) == aired_by(sponsor, others, index)
     }
   }
 }
@@ -87,10 +86,10 @@ pub spec fn Plan.goes_on_as(self, later: Plan, oldest: Int) -> Bool {
 }
 
 spec fn Plan.leaves_the_same(self, later: Plan, oldest: Int) -> Bool {
-  every game in later.winners.size..7 {
-    @left(oldest, game) == later.left(oldest, game)
+  every index in later.winners.size..7 {
+    @left(oldest, index) == later.left(oldest, index)
       and (every sponsor: Text? {
-        @used(sponsor, oldest, game) == later.used(sponsor, oldest, game)
+        @used(sponsor, oldest, index) == later.used(sponsor, oldest, index)
       })
   }
 }
@@ -100,50 +99,52 @@ pub proof fn replanning_moves_nobody(first: Plan, later: Plan, oldest: Size) {
   require first.goes_on_as(later, oldest)
   claim first.leaves_the_same(later, oldest)
   claim every i in 0..oldest {
-    every game in later.winners.size..=7 { first.still_owes(i, game) == later.still_owes(i, game) }
+    every index in later.winners.size..=7 {
+      first.still_owes(i, index) == later.still_owes(i, index)
+    }
   }
 
   if oldest > 0 {
     at = oldest - 1
     replanning_moves_nobody(first, later, at)
-    prove every game in later.winners.size..=7 {
-      first.still_owes(at, game) == later.still_owes(at, game)
+    prove every index in later.winners.size..=7 {
+      first.still_owes(at, index) == later.still_owes(at, index)
     } by {
-      keeps_pace(first, later, at, game)
+      keeps_pace(first, later, at, index)
     }
 
-    prove every game in later.winners.size..7 {
-      first.left(oldest, game) == later.left(oldest, game)
+    prove every index in later.winners.size..7 {
+      first.left(oldest, index) == later.left(oldest, index)
         and (every sponsor: Text? {
-          first.used(sponsor, oldest, game) == later.used(sponsor, oldest, game)
+          first.used(sponsor, oldest, index) == later.used(sponsor, oldest, index)
         })
     } by {
-      one_turn(first, at, game)
-      one_turn(later, at, game)
+      one_turn(first, at, index)
+      one_turn(later, at, index)
     }
   }
 }
 
-proof fn keeps_pace(first: Plan, later: Plan, at: Size, game: Int) {
+proof fn keeps_pace(first: Plan, later: Plan, at: Size, index: Int) {
   require first.goes_on_as(later, at + 1) and first.leaves_the_same(later, at)
-  require later.winners.size <= game <= 7
-  claim first.still_owes(at, game) == later.still_owes(at, game)
+  require later.winners.size <= index <= 7
+  claim first.still_owes(at, index) == later.still_owes(at, index)
 
-  if game > later.winners.size {
-    keeps_pace(first, later, at, game - 1)
-    one_turn(first, at, game - 1)
-    one_turn(later, at, game - 1)
+  if index > later.winners.size {
+    keeps_pace(first, later, at, index - 1)
+    one_turn(first, at, index - 1)
+    one_turn(later, at, index - 1)
   } else {
-    gets_nothing_early(later, at, game)
+    gets_nothing_early(later, at, index)
   }
 }
 
-pub proof fn gets_nothing_early(it: Plan, at: Size, game: Size) {
+pub proof fn gets_nothing_early(it: Plan, at: Size, index: Size) {
   require it.is_right() and at < it.demands.size
-  require game <= it.winners.size or is_over(it.winners)
-  claim it.still_owes(at, game) == it.demands[at].owed
+  require index <= it.winners.size or is_over(it.winners)
+  claim it.still_owes(at, index) == it.demands[at].owed
 
-  if game > 0 { gets_nothing_early(it, at, game - 1) }
+  if index > 0 { gets_nothing_early(it, at, index - 1) }
 }
 
 // A promise's placement doesn't depend on what newer ones are owed, or on their limits.
@@ -162,10 +163,10 @@ pub proof fn oldest_are_alike(one: Plan, other: Plan, oldest: Size) {
     }
 
     replanning_moves_nobody(one, other, oldest)
-    prove every game in 0..7 { one.gets(at, game) == other.gets(at, game) } by {
+    prove every index in 0..7 { one.gets(at, index) == other.gets(at, index) } by {
       // The promise finds the game the same in both plans.
-      one_turn(one, at, game)
-      one_turn(other, at, game)
+      one_turn(one, at, index)
+      one_turn(other, at, index)
     }
 
     same_mentions_same_placement(one, other, at)
@@ -177,7 +178,7 @@ proof fn same_mentions_same_placement(one: Plan, other: Plan, at: Size) {
   require at < one.demands.size and at < other.demands.size
   require one.demands[at].owed == other.demands[at].owed
   require one.placements[..at] == other.placements[..at]
-  require every game in 0..7 { one.gets(at, game) == other.gets(at, game) }
+  require every index in 0..7 { one.gets(at, index) == other.gets(at, index) }
   claim one.placements[at] == other.placements[at]
 
   prove one.placements[at].by_game == other.placements[at].by_game
@@ -201,13 +202,13 @@ spec fn Plan.is_cut_to(self, after: Plan) -> Bool {
     })
 }
 
-spec fn Plan.owes_no_more(self, before: Plan, game: Int) -> Bool {
-  every i in 0..@demands.size { @still_owes(i, game) <= before.still_owes(i, game) }
+spec fn Plan.owes_no_more(self, before: Plan, index: Int) -> Bool {
+  every i in 0..@demands.size { @still_owes(i, index) <= before.still_owes(i, index) }
 }
 
-spec fn Plan.uses_no_more(self, before: Plan, oldest: Int, game: Int) -> Bool {
+spec fn Plan.uses_no_more(self, before: Plan, oldest: Int, index: Int) -> Bool {
   every sponsor: Text? {
-    @used(sponsor, oldest, game) <= before.used(sponsor, oldest, game)
+    @used(sponsor, oldest, index) <= before.used(sponsor, oldest, index)
   }
 }
 
@@ -216,61 +217,61 @@ proof fn nobody_falls_behind(before: Plan, after: Plan, games: Size) {
   claim after.owes_no_more(before, games)
 
   if games > 0 {
-    game = games - 1
-    nobody_falls_behind(before, after, game)
+    index = games - 1
+    nobody_falls_behind(before, after, index)
     prove every i in 0..after.demands.size {
       after.still_owes(i, games) <= before.still_owes(i, games)
     } by {
-      is_offered_as_much(before, after, i, game)
+      is_offered_as_much(before, after, i, index)
     }
   }
 }
 
-proof fn is_offered_as_much(before: Plan, after: Plan, at: Size, game: Size) {
-  require before.is_cut_to(after) and at < before.demands.size and game < 7
-  require after.owes_no_more(before, game)
-  claim after.still_owes(at, game + 1) <= before.still_owes(at, game + 1)
+proof fn is_offered_as_much(before: Plan, after: Plan, at: Size, index: Size) {
+  require before.is_cut_to(after) and at < before.demands.size and index < 7
+  require after.owes_no_more(before, index)
+  claim after.still_owes(at, index + 1) <= before.still_owes(at, index + 1)
 
-  one_turn(before, at, game)
-  one_turn(after, at, game)
-  if before.left(at, game) > 0 {
-    no_sponsor_uses_more(before, after, at, game)
-    savings_add_up(before, after, at, game, [], at)
-    all_savings_are_left(before, after, at, game)
+  one_turn(before, at, index)
+  one_turn(after, at, index)
+  if before.left(at, index) > 0 {
+    no_sponsor_uses_more(before, after, at, index)
+    savings_add_up(before, after, at, index, [], at)
+    all_savings_are_left(before, after, at, index)
   }
 }
 
-proof fn no_sponsor_uses_more(before: Plan, after: Plan, oldest: Size, game: Size) {
-  require before.is_cut_to(after) and oldest <= before.demands.size and game < 7
-  require after.owes_no_more(before, game) and before.left(oldest, game) > 0
-  claim after.uses_no_more(before, oldest, game)
+proof fn no_sponsor_uses_more(before: Plan, after: Plan, oldest: Size, index: Size) {
+  require before.is_cut_to(after) and oldest <= before.demands.size and index < 7
+  require after.owes_no_more(before, index) and before.left(oldest, index) > 0
+  claim after.uses_no_more(before, oldest, index)
 
   if oldest > 0 {
-    one_turn(before, oldest - 1, game)
-    one_turn(after, oldest - 1, game)
-    no_sponsor_uses_more(before, after, oldest - 1, game)
+    one_turn(before, oldest - 1, index)
+    one_turn(after, oldest - 1, index)
+    no_sponsor_uses_more(before, after, oldest - 1, index)
   }
 }
 
 // How many fewer slots the oldest promises take in a game, leaving out those of some sponsors.
-spec fn savings(before: Plan, after: Plan, oldest: Int, game: Int, omitted: [Text?]) -> Int {
+spec fn savings(before: Plan, after: Plan, oldest: Int, index: Int, omitted: [Text?]) -> Int {
   if not (0 < oldest <= before.placements.size and oldest <= after.placements.size) { return 0 }
-  if oldest > before.demands.size or not (0 <= game < 7) { return 0 }
+  if oldest > before.demands.size or not (0 <= index < 7) { return 0 }
   at = oldest - 1
   is_omitted = omitted.has(before.demands[at].sponsor_key)
-  savings(before, after, at, game, omitted)
-    + if is_omitted { 0 } else { before.gets(at, game) - after.gets(at, game) }
+  savings(before, after, at, index, omitted)
+    + if is_omitted { 0 } else { before.gets(at, index) - after.gets(at, index) }
 }
 
-proof fn all_savings_are_left(before: Plan, after: Plan, oldest: Size, game: Size) {
-  require before.is_cut_to(after) and oldest <= before.demands.size and game < 7
-  claim after.left(oldest, game)
-    == before.left(oldest, game) + savings(before, after, oldest, game, [])
+proof fn all_savings_are_left(before: Plan, after: Plan, oldest: Size, index: Size) {
+  require before.is_cut_to(after) and oldest <= before.demands.size and index < 7
+  claim after.left(oldest, index)
+    == before.left(oldest, index) + savings(before, after, oldest, index, [])
 
   if oldest > 0 {
-    one_turn(before, oldest - 1, game)
-    one_turn(after, oldest - 1, game)
-    all_savings_are_left(before, after, oldest - 1, game)
+    one_turn(before, oldest - 1, index)
+    one_turn(after, oldest - 1, index)
+    all_savings_are_left(before, after, oldest - 1, index)
   }
 }
 
@@ -279,23 +280,23 @@ proof fn savings_add_up(
   before: Plan,
   after: Plan,
   oldest: Size,
-  game: Size,
+  index: Size,
   omitted: [Text?],
   rest: Size,
 ) {
-  require before.is_cut_to(after) and rest <= oldest <= before.demands.size and game < 7
-  require after.uses_no_more(before, oldest, game)
+  require before.is_cut_to(after) and rest <= oldest <= before.demands.size and index < 7
+  require after.uses_no_more(before, oldest, index)
   require every i in rest..oldest { omitted.has(before.demands[i].sponsor_key) }
   decreases rest
-  claim savings(before, after, oldest, game, omitted) >= 0
+  claim savings(before, after, oldest, index, omitted) >= 0
 
   if rest > 0 {
     sponsor = before.demands[rest - 1].sponsor_key
     if omitted.has(sponsor) {
-      savings_add_up(before, after, oldest, game, omitted, rest - 1)
+      savings_add_up(before, after, oldest, index, omitted, rest - 1)
     } else {
-      savings_add_up(before, after, oldest, game, omitted + [sponsor], rest - 1)
-      one_sponsors_savings(before, after, oldest, game, omitted, sponsor)
+      savings_add_up(before, after, oldest, index, omitted + [sponsor], rest - 1)
+      one_sponsors_savings(before, after, oldest, index, omitted, sponsor)
     }
   }
 }
@@ -304,34 +305,34 @@ proof fn one_sponsors_savings(
   before: Plan,
   after: Plan,
   oldest: Size,
-  game: Size,
+  index: Size,
   omitted: [Text?],
   sponsor: Text?,
 ) {
-  require before.is_cut_to(after) and oldest <= before.demands.size and game < 7
+  require before.is_cut_to(after) and oldest <= before.demands.size and index < 7
   require not omitted.has(sponsor)
-  claim savings(before, after, oldest, game, omitted)
-      - savings(before, after, oldest, game, omitted + [sponsor])
-    == before.used(sponsor, oldest, game) - after.used(sponsor, oldest, game)
+  claim savings(before, after, oldest, index, omitted)
+      - savings(before, after, oldest, index, omitted + [sponsor])
+    == before.used(sponsor, oldest, index) - after.used(sponsor, oldest, index)
 
   if oldest > 0 {
     // Both sides move by what the last of them gets, if it's this sponsor's.
-    one_turn(before, oldest - 1, game)
-    one_turn(after, oldest - 1, game)
-    one_sponsors_savings(before, after, oldest - 1, game, omitted, sponsor)
+    one_turn(before, oldest - 1, index)
+    one_turn(after, oldest - 1, index)
+    one_sponsors_savings(before, after, oldest - 1, index, omitted, sponsor)
   }
 }
 
 // ## Airing tonight's list
 
-proof fn turns_only_use_more(it: Plan, fewer: Size, more: Size, game: Size) {
-  require it.is_right() and fewer <= more <= it.demands.size and game < 7
-  claim it.left(more, game) <= it.left(fewer, game)
+proof fn turns_only_use_more(it: Plan, fewer: Size, more: Size, index: Size) {
+  require it.is_right() and fewer <= more <= it.demands.size and index < 7
+  claim it.left(more, index) <= it.left(fewer, index)
   claim every sponsor: Text? {
-    it.used(sponsor, more, game) >= it.used(sponsor, fewer, game)
+    it.used(sponsor, more, index) >= it.used(sponsor, fewer, index)
   }
 
-  if more > fewer { turns_only_use_more(it, fewer, more - 1, game) }
+  if more > fewer { turns_only_use_more(it, fewer, more - 1, index) }
 }
 
 proof fn planned_becomes_aired(before: Plan, after: Plan, oldest: Size) {

@@ -27,13 +27,13 @@ pub spec fn Placement.is_placed_after(
 ) -> Bool {
   demand = demands.get(older.size) else return false
   @accounts_for(winners, demand.owed)
-    and (every game in 0..7 {
-      @by_game[game] == @share(older, winners, free, limits, demands, game)
+    and (every index in 0..7 {
+      @by_game[index] == @share(older, winners, free, limits, demands, index)
     })
     and @is_held_back
       == (@standing is :at_risk | :no_room
-        and (any game in 0..7 {
-          @by_game[game] < @could_take(demand.owed, older, winners, free, game)
+        and (any index in 0..7 {
+          @by_game[index] < @could_take(demand.owed, older, winners, free, index)
         }))
 }
 
@@ -45,12 +45,12 @@ pub spec fn Placement.share(
   free: PerGame,
   limits: GameLimits,
   demands: [Demand],
-  game: Int,
+  index: Int,
 ) -> Int {
   demand = demands[older.size]
-  wanted = @could_take(demand.owed, older, winners, free, game)
-  within_its_own = capped(wanted, demand.most_per_game, demand.aired[game])
-  capped(within_its_own, limits[game], used_by(demand.sponsor_key, demands, older, game))
+  wanted = @could_take(demand.owed, older, winners, free, index)
+  within_its_own = capped(wanted, demand.most_per_game, demand.aired[index])
+  capped(within_its_own, limits[index], used_by(demand.sponsor_key, demands, older, index))
 }
 
 // What it would take in a game but for the limits: all it has left, as far as slots are free.
@@ -60,15 +60,15 @@ pub spec fn Placement.could_take(
   older: [Placement],
   winners: [Side],
   free: PerGame,
-  game: Int,
+  index: Int,
 ) -> Int {
-  min(owed - within(@by_game, game), slots_left(older, winners, free, game))
+  min(owed - within(@by_game, index), slots_left(older, winners, free, index))
 }
 
 // A game's slots that can still be used, and that none of these placements has.
-pub spec fn slots_left(placements: [Placement], winners: [Side], free: PerGame, game: Int) -> Int {
-  if is_over(winners) or not (winners.size <= game < 7) { return 0 }
-  free[game] - placements.sum(it => it.by_game[game])
+pub spec fn slots_left(placements: [Placement], winners: [Side], free: PerGame, index: Int) -> Int {
+  if is_over(winners) or not (winners.size <= index < 7) { return 0 }
+  free[index] - placements.sum(it => it.by_game[index])
 }
 
 // How many of those slots one new sponsor could have, up to the end of this many games.
@@ -91,18 +91,18 @@ pub spec fn capped(wanted: Int, limit: Limit?, counted: Int) -> Int {
 
 // What counts toward a sponsor's limit in a game: what all their promises have aired there, and
 // what's theirs by these placements of the oldest promises.
-pub spec fn used_by(sponsor: Text?, demands: [Demand], placements: [Placement], game: Int) -> Int {
+pub spec fn used_by(sponsor: Text?, demands: [Demand], placements: [Placement], index: Int) -> Int {
   claim result >= 0
 
-  if not (0 <= game < 7) or placements.size > demands.size { return 0 }
-  if placements.is_empty() { return aired_by(sponsor, demands, game) }
+  if not (0 <= index < 7) or placements.size > demands.size { return 0 }
+  if placements.is_empty() { return aired_by(sponsor, demands, index) }
   last = placements.size - 1
-  its = if demands[last].sponsor_key == sponsor { placements[last].by_game[game] } else { 0 }
-  used_by(sponsor, demands, placements[..last], game) + its
+  its = if demands[last].sponsor_key == sponsor { placements[last].by_game[index] } else { 0 }
+  used_by(sponsor, demands, placements[..last], index) + its
 }
 
-pub spec fn aired_by(sponsor: Text?, demands: [Demand], game: Int) -> Int {
-  demands.sum(it => if it.sponsor_key == sponsor { it.aired[game] } else { 0 })
+pub spec fn aired_by(sponsor: Text?, demands: [Demand], index: Int) -> Int {
+  demands.sum(it => if it.sponsor_key == sponsor { it.aired[index] } else { 0 })
 }
 
 pub spec fn Placement.accounts_for(self, winners: [Side], owed: Int) -> Bool {
@@ -129,5 +129,5 @@ pub spec fn Placement.has_true_standing(self, winners: [Side], owed: Int) -> Boo
 }
 
 pub spec fn Placement.is_done_within(self, games: Int) -> Bool {
-  @unplaced == 0 and (every game in 0..7 { game < games or @by_game[game] == 0 })
+  @unplaced == 0 and (every index in 0..7 { index < games or @by_game[index] == 0 })
 }

@@ -39,7 +39,7 @@ pub spec fn Plan.has_same_games(self, other: Plan) -> Bool {
 pub proof fn a_sale_moves_nobody(before: Plan, after: Plan, sale: Demand) {
   require before.is_right() and after.is_right() and before.has_same_games(after)
   require after.demands == before.demands + [sale]
-    and (every game in 0..7 { sale.aired[game] == 0 })
+    and (every index in 0..7 { sale.aired[index] == 0 })
   claim after.placements[..before.placements.size] == before.placements
 
   oldest_are_alike(before, after, before.demands.size)
@@ -72,34 +72,34 @@ pub proof fn airing_the_list_leaves_none_to_go(before: Plan, after: Plan) {
   require before.is_right() and after.is_right() and before.airs_tonight_as(after)
   claim every i in 0..after.placements.size { after.gets(i, before.winners.size) == 0 }
 
-  spec tonight = before.winners.size
+  spec index = before.winners.size
   spec all = before.demands.size
   planned_becomes_aired(before, after, all)
 
   // Whatever held a promise to its share before is now used up.
-  prove every i in 0..all { after.gets(i, tonight) == 0 } by {
-    gets_nothing_early(before, i, tonight)
-    gets_nothing_early(after, i, tonight)
-    one_turn(before, i, tonight)
-    one_turn(after, i, tonight)
-    turns_only_use_more(before, i + 1, all, tonight)
-    turns_only_use_more(after, 0, i, tonight)
+  prove every i in 0..all { after.gets(i, index) == 0 } by {
+    gets_nothing_early(before, i, index)
+    gets_nothing_early(after, i, index)
+    one_turn(before, i, index)
+    one_turn(after, i, index)
+    turns_only_use_more(before, i + 1, all, index)
+    turns_only_use_more(after, 0, i, index)
   }
 }
 
 // `after` plans the same promises, once each mention that this has in tonight's game has aired.
 pub spec fn Plan.airs_tonight_as(self, after: Plan) -> Bool {
-  tonight = @winners.size
-  tonight < 7
+  index = @winners.size
+  index < 7
     and not is_over(@winners)
     and (after.winners == @winners and after.limits == @limits)
-    and after.free[tonight] == @free[tonight] - @placements.sum(it => it.by_game[tonight])
+    and after.free[index] == @free[index] - @placements.sum(it => it.by_game[index])
     and after.demands.size == @demands.size == @placements.size
     and (every i, it in after.demands {
       it.sponsor_key == @demands[i].sponsor_key
         and it.most_per_game == @demands[i].most_per_game
-        and it.owed == @demands[i].owed - @gets(i, tonight)
-        and it.aired[tonight] == @demands[i].aired[tonight] + @gets(i, tonight)
+        and it.owed == @demands[i].owed - @gets(i, index)
+        and it.aired[index] == @demands[i].aired[index] + @gets(i, index)
     })
 }
 
@@ -121,7 +121,7 @@ pub proof fn without_limits_is_one_line(it: Plan, at: Size) {
 }
 
 pub spec fn Plan.has_no_limits(self) -> Bool {
-  (every game in 0..7 { @limits[game] is none })
+  (every index in 0..7 { @limits[index] is none })
     and (every it in @demands { it.most_per_game is none })
 }
 
