@@ -39,7 +39,12 @@ pub fn is_possible(winners: [Side]) -> Bool {
 // How many games the series is sure to have, counting those already played. It's shortest if the
 // leader wins out, and then has the leader's four wins and whatever the other team has now.
 pub fn certain_games(winners: [Side]) -> Int {
-  wins_needed + min(wins(winners, :first), wins(winners, :second))
+  spec shortest = 4 + min(wins(winners, :first), wins(winners, :second))
+  claim if is_possible(winners) { result == shortest }
+
+  // A plain list of winners could give both teams four wins, though no series does. The proofs
+  // cover such lists too, and use the result to slice the seven games, so it stops at seven.
+  min(wins_needed + min(wins(winners, :first), wins(winners, :second)), most_games)
 }
 
 // However a series goes on, it can't end before the games that were called certain.

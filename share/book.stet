@@ -2,7 +2,7 @@
 part book_proof
 
 import time
-import ./best_of_seven { GameNumber, Side, certain_games, most_games }
+import ./best_of_seven { GameNumber, Side, certain_games }
 import ./planner { Demand, GameLimits, Limit, PerGame, Placement, Plan, slots_within, within }
 import ./spelling
 
@@ -271,14 +271,14 @@ pub fn Book.open_certain_slots(self) -> Int {
   }
 
   prove if @is_planned() {
-    @plan().left_within(@entries.size, min(certain_games(@winners), 7))
+    @plan().left_within(@entries.size, certain_games(@winners))
       == certain_slots - @entries.sum(it => it.placement.certain)
   } by {
     certain_slots_add_up(self)
   }
 
   var open = 0
-  for game in 1..=min(certain_games(@winners), most_games) {
+  for game in 1..=certain_games(@winners) {
     invariant open == @plan().left_within(@entries.size, game - 1)
 
     prove @entries.sum(it => it.planned_in(game)) == @placements().sum(it => it.by_game[game - 1])
@@ -297,7 +297,7 @@ pub fn Book.safe_to_sell(self) -> Int {
       @winners,
       @free,
       @limits,
-      min(certain_games(@winners), 7),
+      certain_games(@winners),
     )
   }
 
@@ -385,11 +385,7 @@ pub proof fn tally_follows_the_slots(book: Book) {
   certain_slots_add_up(book)
   mentions_add_up(book, book.entries.size)
   if book.plan().has_no_limits() {
-    planner.oldest_fill_the_line(
-      book.plan(),
-      book.entries.size,
-      min(certain_games(book.winners), 7),
-    )
+    planner.oldest_fill_the_line(book.plan(), book.entries.size, certain_games(book.winners))
     planner.oldest_fill_the_line(book.plan(), book.entries.size, 7)
   }
 }

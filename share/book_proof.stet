@@ -44,7 +44,7 @@ proof fn mentions_add_up(book: Book, oldest: Size) {
   claim entries.sum(it => it.placement.by_game.sum()) == placements.sum(it => within(it.by_game, 7))
   claim owed
     >= entries.sum(it => it.placement.certain)
-    == placements.sum(it => within(it.by_game, min(certain_games(book.winners), 7)))
+    == placements.sum(it => within(it.by_game, certain_games(book.winners)))
 
   if oldest > 0 {
     mentions_add_up(book, oldest - 1)
@@ -58,7 +58,7 @@ proof fn mentions_add_up(book: Book, oldest: Size) {
 proof fn certain_slots_add_up(book: Book) {
   require book.is_planned()
 
-  spec games = min(certain_games(book.winners), 7)
+  spec games = certain_games(book.winners)
   claim 0
     <= book.plan().left_within(book.entries.size, games)
     == slots_within(book.winners, book.free, certain_games(book.winners))
@@ -80,7 +80,7 @@ proof fn a_new_sponsors_share(book: Book, mentions: Size, it: Placement) {
     book.with_new_sponsor(mentions),
   )
 
-  spec games = min(certain_games(book.winners), 7)
+  spec games = certain_games(book.winners)
   spec most =
     planner.open_to_one_sponsor(book.placements(), book.winners, book.free, book.limits, games)
   claim it.certain == min(mentions, most) and most <= book.free.sum()

@@ -207,7 +207,7 @@ fn place(winners: [Side], edit room: PerGame, owed: Size, allowed: PerGame) -> P
   outcome = standing(winners, games_needed, unplaced)
   Placement {
     by_game,
-    certain: by_game[..min(certain_games(winners), most_games)].sum(),
+    certain: by_game[..certain_games(winners)].sum(),
     unplaced,
     standing: outcome,
     is_held_back: has_passed_over and outcome is :at_risk | :no_room,

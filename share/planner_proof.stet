@@ -39,7 +39,7 @@ pub proof fn one_turn(it: Plan, at: Int, index: Int) {
 proof fn is_safe_when_done(it: Plan, at: Int) {
   require it.is_right() and 0 <= at < it.demands.size
 
-  spec uncertain = it.still_owes(at, min(certain_games(it.winners), 7))
+  spec uncertain = it.still_owes(at, certain_games(it.winners))
   claim uncertain >= 0
   claim (it.placements[at].standing is :safe) == (it.demands[at].owed > 0 and uncertain == 0)
 }

@@ -57,7 +57,7 @@ pub proof fn a_cut_undoes_no_sale(before: Plan, after: Plan, cut: Size, owed: Si
 
   // A cut changes nothing that has aired, so the limits start out the same.
   same_airings(before.demands, after.demands, before.demands.size)
-  nobody_falls_behind(before, after, min(certain_games(before.winners), 7))
+  nobody_falls_behind(before, after, certain_games(before.winners))
   prove every i, it in before.placements {
     if i != cut and it.standing is :safe { after.placements[i].standing is :safe }
   } by {

@@ -55,7 +55,7 @@ proof fn keeps_its_slots(
   replanned: Placement,
 ) {
   spec owed = entry.owed - entry.placement.by_game[tonight - 1]
-  spec certain = min(certain_games(later), 7)
+  spec certain = certain_games(later)
 
   require not is_over(winners) and tonight == winners.size + 1
   require certain_games(winners) <= certain_games(later)
