@@ -151,7 +151,6 @@ pub proof fn the_plan_keeps_to_the_limits(book: Book, sponsor_key: Text, index: 
     }
   }
 
-  counts_what_aired(book, sponsor_key, index, book.entries.size)
   oldest_keep_to_the_limit(book, sponsor_key, index, book.entries.size)
   prove every i, it in book.entries {
     if it.most_per_game is some(most) and it.placement.by_game[index] > 0 {

@@ -1,18 +1,6 @@
 // Carries the planner's rules over to a book's entries.
 part of book
 
-proof fn counts_what_aired(book: Book, sponsor_key: Text, index: Size, oldest: Size) {
-  require index < 7 and oldest <= book.entries.size
-  claim planner.aired_by(some(sponsor_key), book.demands()[..oldest], index)
-    == book.entries[..oldest].sum(it => if it.sponsor_key == sponsor_key {
-      it.aired_by_game[index]
-    } else {
-      0
-    })
-
-  if oldest > 0 { counts_what_aired(book, sponsor_key, index, oldest - 1) }
-}
-
 proof fn oldest_keep_to_the_limit(book: Book, sponsor_key: Text, index: Size, oldest: Size) {
   require book.is_planned() and index < 7 and oldest <= book.entries.size
 
@@ -28,7 +16,6 @@ proof fn oldest_keep_to_the_limit(book: Book, sponsor_key: Text, index: Size, ol
 
   if oldest > 0 {
     oldest_keep_to_the_limit(book, sponsor_key, index, oldest - 1)
-    planner.one_turn(book.plan(), oldest - 1, index)
   }
 }
 

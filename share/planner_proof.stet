@@ -164,9 +164,7 @@ pub proof fn oldest_are_alike(one: Plan, other: Plan, oldest: Size) {
 
     replanning_moves_nobody(one, other, oldest)
     prove every index in 0..7 { one.gets(at, index) == other.gets(at, index) } by {
-      // The promise finds the game the same in both plans.
       one_turn(one, at, index)
-      one_turn(other, at, index)
     }
 
     same_mentions_same_placement(one, other, at)

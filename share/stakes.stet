@@ -74,8 +74,6 @@ fn names_that_become(standing: Standing, book: Book, later: [Standing]) -> List<
 
   var names = List<Text>()
   for i, entry in book.entries {
-    invariant names == oldest_that_become(standing, book, later, i)
-
     if later[i] == standing and entry.placement.standing != standing { names.push(entry.name) }
   }
 

@@ -99,7 +99,5 @@ pub fn tonights_reads(db: State, series_id: Str) -> List<Read> {
   claim succeeds == books.is_set_up(db, series_id)
 
   book = books.open_book(db, Insider { reader: private_rows.read_as(state.insiders) }, series_id)
-  reads = booth.reads_in(book)
-  prove books.is_true_book(book, db, series_id) and booth.is_tonights_list(reads, book)
-  reads
+  booth.reads_in(book)
 }

@@ -43,7 +43,9 @@ pub fn open_book(db: State, insider: Insider, series_id: Str) -> Book {
         and entry.placement == placements[at]
     }
 
-    invariant every at, entry in entries { entry.sponsor == namings[at].sponsor and entry.name == namings[at].name }
+    invariant every at, entry in entries {
+      entry.sponsor == namings[at].sponsor and entry.name == namings[at].name
+    }
 
     entries.push(Entry {
       id,

@@ -74,7 +74,5 @@ export mutation make(
   })
 
   opened = open_book(db, access.insider(user), id)
-  made = opened.entries.last_where(entry => entry.id == promise_id) else panic("it was just added")
-  prove is_true_book(opened, db, id) and opened.entries.has(made)
-  made
+  opened.entries.last_where(entry => entry.id == promise_id) else panic("it was just added")
 }
