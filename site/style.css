@@ -40,5 +40,8 @@
 
   /* The room for one notice is always there, so that the list doesn't jump at each tick. */
   .shell > main { padding-block-end: 9rem }
+
+  /* Two or more toasts need more. They're in a later sibling of the shell, so this looks from there.
+     The plainer :root:has(.toast ~ .toast) made Chromium restyle the whole page. */
   .shell:has(~ * .toast ~ .toast) { padding-block-end: 18rem }
 }

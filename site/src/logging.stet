@@ -5,7 +5,7 @@ import widgets/toasts
 import ../../share/best_of_seven { GameNumber }
 import ../../share/book { Ticket }
 import ../../src/airings
-import ./standing { mentions }
+import ./words { mentions }
 
 data Logged { what: Text, tickets: List<Ticket> }
 

@@ -1,19 +1,7 @@
 // The warning that a game's date has passed with no result.
 import locale
 import ../../share/book { Book }
-
-// Keeps up with the viewer's date, since a screen may be left open overnight.
-pub helper wall_calendar() {
-  var now = Clock.now()
-  pub live today = locale.local_date(@now)
-
-  task keep_time {
-    loop {
-      await sleep(1m)
-      @now = Clock.now()
-    }
-  }
-}
+import ./wall_calendar { wall_calendar }
 
 pub view OverdueWarning(book: Book) {
   live calendar = wall_calendar()

@@ -5,9 +5,9 @@ import ../../share/best_of_seven
 import ../../share/book { Book, Broadcast, Entry }
 import ../../src/promises
 import ./overdue { OverdueWarning }
+import ./promise_labels { SponsorLink }
 import ./risk { Odds }
 import ./series_layout { SeriesLayout }
-import ./standing { SponsorLink }
 
 // The promise that the pointer is on, which stands out in every game that it's in.
 var pointed_at: Text? = none

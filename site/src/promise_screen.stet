@@ -13,8 +13,10 @@ import ./amendment_forms { Amendments }
 import ./log_screen { LogTable }
 import ./logging
 import ./overdue { OverdueWarning }
+import ./promise_labels { FirstSponsor, MostPerGame }
 import ./series_layout { SeriesLayout }
-import ./standing { FirstSponsor, MostPerGame, StandingBadge, Totals, mentions, outlook_of }
+import ./standing { StandingBadge, Totals, outlook_of }
+import ./words { mentions }
 
 view OnePromise(
   id: Text,
@@ -35,6 +37,8 @@ view OnePromise(
         <p><StandingBadge entry={entry}/> " {outlook_of(entry)}"</p>
       </hgroup>
       if @me.may.has(:sell) {
+        // The limit form starts with this promise's limit as its text. The key starts it afresh for
+        // another promise, so that one's text can't be saved over another's. The compiler insists.
         <Amendments key={entry.id} series_id={id} book={@book} entry={entry}/>
       }
       if @is_producer and entry.owed > 0 { <LogAiring book={@book} entry={entry}/> }

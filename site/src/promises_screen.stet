@@ -6,10 +6,10 @@ import ../../src/account
 import ../../src/promises
 import ./new_promise { NewPromise }
 import ./overdue { OverdueWarning }
+import ./promise_labels { FirstSponsor, MostPerGame, SponsorLink }
 import ./series_layout { SeriesLayout }
-import ./standing {
-  FirstSponsor, Meter, MostPerGame, SponsorLink, StandingBadge, Totals, mentions, outlook_of,
-}
+import ./standing { Meter, StandingBadge, Totals, outlook_of }
+import ./words { mentions }
 import ../../share/best_of_seven
 
 data PromiseRow {

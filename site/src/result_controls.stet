@@ -8,7 +8,7 @@ import ../../src/results
 import ../../src/series { Scoreboard }
 import ./layout { Modal }
 import ./scoreboard { score_in_words, team }
-import ./standing { mentions }
+import ./words { mentions }
 
 pub view LogResult(board: Scoreboard, game: GameNumber, unaired: Int) {
   live decision = calls.deciding_on(board.score)

@@ -4,8 +4,9 @@ import ../../share/best_of_seven { GameNumber, Side, chance_of }
 import ../../share/book { Book, Entry, Tally }
 import ../../share/stakes { Stakes }
 import ../../src/series { Scoreboard }
+import ./promise_labels { SponsorLink }
 import ./scoreboard { team }
-import ./standing { Meter, SponsorLink, StandingBadge, outlook }
+import ./standing { Meter, StandingBadge, outlook }
 
 pub view PromisesAtRisk(book: Book) {
   live entries = book.entries.filter(it => it.placement.standing is :at_risk | :no_room | :short)

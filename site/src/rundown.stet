@@ -5,7 +5,8 @@ import widgets/dialog
 import ../../share/best_of_seven { GameNumber }
 import ../../share/book { Book, Entry }
 import ./logging
-import ./standing { SponsorLink, mentions }
+import ./promise_labels { SponsorLink }
+import ./words { mentions }
 
 pub view Rundown(id: Text, book: Book, game: GameNumber, may_log: Bool) {
   live entries = book.entries_in(game)

@@ -1,7 +1,3 @@
-.sponsor { color: inherit; text-decoration: none }
-.sponsor:hover { text-decoration: underline }
-.first-sponsor, .most-per-game { font-size: 0.8125rem; font-weight: 400; overflow-wrap: anywhere }
-
 .meter { display: flex; gap: 2px; min-width: 6rem; height: 0.5rem; overflow: hidden; border-radius: 99px; background: var(--muted) }
 .fill-aired { background: var(--aired) }
 .fill-certain { background: var(--certain) }

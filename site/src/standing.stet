@@ -1,9 +1,8 @@
 // The words, badges and bars that say how promises stand.
 import ../../share/best_of_seven { Side }
-import ../../share/book { Entry, Tally, place_label }
+import ../../share/book { Entry, Tally }
 import ../../share/planner { Placement, Standing }
-
-pub fn mentions(count: Int) -> Text { count.with_noun("mention", "mentions") }
+import ./words { mentions }
 
 pub table tone(standing: Standing) -> Literal {
   :settled           => "primary"
@@ -45,29 +44,6 @@ pub view StandingBadge(entry: Entry) {
   live color: Literal = if entry.promised == 0 { "muted" } else { tone(entry.placement.standing) }
 
   <span class="badge {@color}">{entry.status()}</span>
-}
-
-// The place in line has a span of its own, so that Plan can keep it on one line.
-pub view SponsorLink(entry: Entry, ...a) {
-  <a class="sponsor" href="/series/{entry.ticket.series_id}/promises/{entry.id}" ...>
-    if entry.has_place_in_name() {
-      "{entry.sponsor} " <span class="place">{place_label(entry.place)}</span>
-    } else {
-      {entry.sponsor}
-    }
-  </a>
-}
-
-pub view FirstSponsor(entry: Entry) {
-  if entry.sponsor != entry.first_sponsor {
-    <p class="first-sponsor muted">"first entered as {entry.first_sponsor}"</p>
-  }
-}
-
-pub view MostPerGame(entry: Entry) {
-  if entry.most_per_game is some(most) {
-    <p class="most-per-game muted">"At most {most} a game"</p>
-  }
 }
 
 // The figures beside a meter say the same thing, so screen readers skip it.

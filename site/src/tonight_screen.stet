@@ -6,12 +6,13 @@ import ../../src/account
 import ../../src/promises
 import ../../src/series
 import ./new_promise { NewPromise }
-import ./overdue { OverdueWarning, wall_calendar }
+import ./overdue { OverdueWarning }
 import ./result_controls { CorrectResult, LogResult }
 import ./risk { PromisesAtRisk, RidingOnTonight }
 import ./rundown { Rundown }
 import ./series_layout { SeriesLayout }
 import ./standing { Totals }
+import ./wall_calendar { wall_calendar }
 
 view Tonight(id: Text) at "/series/{id}" in SeriesLayout {
   live me = await Server.account.me()

@@ -1,0 +1,3 @@
+// Words that several screens use.
+
+pub fn mentions(count: Int) -> Text { count.with_noun("mention", "mentions") }
