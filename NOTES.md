@@ -25,13 +25,13 @@ Promises:
 - A promise never grows, and is never deleted. Each cut, change of sponsor and change of limit is recorded with who made it, and that record is never altered.
 - A promise's sponsor is fixed once its first mention is logged, even if that's taken back.
 - A promise is shown as plain "Delivered" only if every mention first promised has aired.
-- While a series is over, sales staff can change nothing but a script, so they can't change who is short or by how much. The page offers them nothing else, and a form that's still open is refused with the reason. What's owed stays listed as short, and doesn't carry over to another series. Producers can still correct the log, and a corrected result that reopens the series allows everything again.
+- While a series is over, sales staff can change nothing but a script, so they can't change who is short or by how much. The page offers them nothing else, and a form that's still open is refused with the reason. What's owed stays listed as short, and doesn't carry over to another series. Producers can still log and take back airings, and a corrected result that reopens the series allows everything again.
 
 What aired:
 
 - Mentions promised always equal those aired plus those still owed. A promise's count of aired mentions is the number in the log, and so is a game's.
 - An old screen can never pay off a mention twice. A tick, a cut or a result from an old screen does what that screen said, or is refused.
-- "Mark the rest aired" logs just the list that was on the screen at the press, all of it or none, exactly as ticking each mention by hand would. It's refused if the game or what's to go has changed since the press, even to the same count, or if one of those promises has had a mention logged or a new sponsor.
+- "Mark the rest aired" asks first, with the count and the game. It logs just the list that was on the screen at the press, all of it or none, exactly as ticking each mention by hand would. It's refused if the game or what's to go has changed since the press, even to the same count, or if one of those promises has had a mention logged or a new sponsor. If nothing is left to go, the question closes with a notice.
 - Undo is only ever offered for the last thing that a producer pressed to log on that page, and only once that's saved. It takes back just the mentions that the press logged, all at once, and passes over any that have been taken back already.
 - No game has more mentions aired than fit in it, and none counts as aired in a game that the series hasn't reached.
 - The log is never rewritten. A mistake is marked as taken back, and stays in it.
